@@ -1,0 +1,60 @@
+// Points, curves and closed outlines.
+
+pub data Point { x: F64, y: F64 }
+
+pub fn Point.plus(self, other: Point) -> Point { Point { x: @x + other.x, y: @y + other.y } }
+pub fn Point.minus(self, other: Point) -> Point { Point { x: @x - other.x, y: @y - other.y } }
+pub fn Point.times(self, factor: F64) -> Point { Point { x: @x * factor, y: @y * factor } }
+pub fn Point.dot(self, other: Point) -> F64 { @x * other.x + @y * other.y }
+pub fn Point.cross(self, other: Point) -> F64 { @x * other.y - @y * other.x }
+pub fn Point.length(self) -> F64 { @x.hypot(@y) }
+pub fn Point.distance_to(self, other: Point) -> F64 { @minus(other).length() }
+pub fn Point.is_finite(self) -> Bool { @x.is_finite() and @y.is_finite() }
+
+// Returns the point that is `share` of the way to `other`.
+pub fn Point.toward(self, other: Point, share: F64) -> Point {
+  @plus(other.minus(self).times(share))
+}
+
+// The two inner control points of a cubic Bézier curve, in the order of SVG's C command.
+pub data Handles { first: Point, second: Point }
+
+// A cubic Bézier curve, or a straight line if it has no handles.
+pub data Curve { start: Point, handles: Handles?, end: Point }
+
+// Returns the point at `t`, which runs from 0 at the start to 1 at the end.
+pub fn Curve.at(self, t: F64) -> Point {
+  handles = @handles else return @start.toward(@end, t)
+  middle = handles.first.toward(handles.second, t)
+  early = @start.toward(handles.first, t).toward(middle, t)
+  late = middle.toward(handles.second.toward(@end, t), t)
+  early.toward(late, t)
+}
+
+// A point that an outline passes through, with the edge from it to the next node.
+pub data Node {
+  point: Point,
+  handles: Handles? = none,  // The edge is straight if there are none.
+  is_pinned: Bool = false,
+}
+
+// The last node's edge leads back to the first node, so an outline can't be open.
+pub data Outline { nodes: List<Node> }
+
+// Returns the outline that joins the points with straight edges.
+pub fn Outline.polygon(points: [Point]) -> Outline {
+  Outline { nodes: points.map(point => Node { point }) }
+}
+
+// Returns the edge that leaves a node.
+pub fn Outline.edge(self, index: Size) -> Curve {
+  require index < @nodes.size
+
+  node = @nodes[index]
+  Curve { start: node.point, handles: node.handles, end: @nodes[(index + 1) % @nodes.size].point }
+}
+
+// Counts the nodes and their handles.
+pub fn Outline.control_point_count(self) -> Int {
+  @nodes.size + 2 * @nodes.count(node => node.handles is not none)
+}

@@ -1,0 +1,15 @@
+import ./shapes { point }
+
+test "a curve follows its handles" {
+  handles = Handles { first: point(0.0, 4.0), second: point(8.0, 4.0) }
+  arch = Curve { start: point(0.0, 0.0), handles, end: point(8.0, 0.0) }
+  expect arch.at(0.0) == arch.start and arch.at(1.0) == arch.end
+  expect arch.at(0.25) == point(1.25, 2.25)
+  expect Curve { ..arch, handles: none }.at(0.25) == point(2.0, 0.0)
+}
+
+test "the last edge closes the outline" {
+  triangle = Outline.polygon([point(1.0, 1.0), point(5.0, 1.0), point(1.0, 4.0)])
+  expect triangle.edge(2) == Curve { start: point(1.0, 4.0), handles: none, end: point(1.0, 1.0) }
+  expect triangle.control_point_count() == 3
+}
