@@ -16,6 +16,18 @@ pub fn Point.toward(self, other: Point, share: F64) -> Point {
   @plus(other.minus(self).times(share))
 }
 
+// Returns a vector of length 1 in the same direction. A zero vector has none, and stays zero.
+pub fn Point.unit(self) -> Point {
+  length = @length()
+  if length == 0.0 { self } else { Point { x: @x / length, y: @y / length } }
+}
+
+// Returns the angle between two vectors, from 0 to 180, or 0 if either is zero.
+pub fn Point.degrees_to(self, other: Point) -> F64 {
+  if @length() == 0.0 or other.length() == 0.0 { return 0.0 }
+  @cross(other).abs().atan2(@dot(other)).to_degrees()
+}
+
 // The two inner control points of a cubic Bézier curve, in the order of SVG's C command.
 pub data Handles { first: Point, second: Point }
 
@@ -29,6 +41,22 @@ pub fn Curve.at(self, t: F64) -> Point {
   early = @start.toward(handles.first, t).toward(middle, t)
   late = middle.toward(handles.second.toward(@end, t), t)
   early.toward(late, t)
+}
+
+// Returns a vector in the direction that the curve sets off in, or zero if it goes nowhere.
+pub fn Curve.leaving(self) -> Point {
+  if @handles is some(handles) {
+    if handles.first != @start { return handles.first.minus(@start) }
+    if handles.second != @start { return handles.second.minus(@start) }
+  }
+
+  @end.minus(@start)
+}
+
+// Returns a vector in the direction that the curve has at its end, or zero if it goes nowhere.
+pub fn Curve.arriving(self) -> Point {
+  handles = @handles.map(handles => Handles { first: handles.second, second: handles.first })
+  Curve { start: @end, handles, end: @start }.leaving().times(-1.0)
 }
 
 // A point that an outline passes through, with the edge from it to the next node.

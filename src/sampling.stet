@@ -59,3 +59,29 @@ pub fn Samples.node_distance(self, node: Size) -> F64 { @distances[@of_node[node
 pub fn Samples.between(self, start: Size, end: Size) -> [Point] {
   @points[@of_node[start]..@of_node[end] + 1]
 }
+
+// Returns the point at a distance along the outline, going around as often as that takes.
+pub fn Samples.point_at(self, distance: F64) -> Point {
+  within = distance.floor_mod(@perimeter())
+  after = @distances.partition_point(each => each <= within)
+  if after == 0 or after == @points.size { return @points[0] }
+  share = (within - @distances[after - 1]) / (@distances[after] - @distances[after - 1])
+  @points[after - 1].toward(@points[after], share)
+}
+
+// Returns how wide the outline is across its long axis.
+pub fn Samples.width(self) -> F64 {
+  one_end = @farthest_from(@points[0])
+  axis = @farthest_from(one_end).minus(one_end).unit()
+  var left = 0.0, right = 0.0
+  for point in @points {
+    offset = axis.cross(point.minus(one_end))
+    (left, right) = (max(left, offset), min(right, offset))
+  }
+
+  left - right
+}
+
+fn Samples.farthest_from(self, from: Point) -> Point {
+  @points.max_by(point => point.distance_to(from)) else panic("an outline has samples")
+}

@@ -29,3 +29,13 @@ test "an allowed error of zero still gives a finite number of samples" {
   expect Samples.of(triangle(), 0.0).points.size == 3 * max_samples_per_edge + 1
   expect Samples.of(Outline.polygon([point(1.0, 1.0)]), 0.0).points.size == 2
 }
+
+test "a distance along the outline wraps around both ways" {
+  samples = Samples.of(triangle(), 5.0)
+  expect samples.point_at(11.0) == point(8.0, 3.0) and samples.point_at(26.0) == point(2.0, 0.0)
+  expect samples.point_at(-5.0) == point(4.0, 3.0)
+}
+
+test "the width is measured across the long axis" {
+  expect (Samples.of(triangle(), 5.0).width() - 4.8).abs() < 1e-9
+}

@@ -1,5 +1,67 @@
 // Shapes that several modules' tests use.
 
-import ./geometry { Point }
+import math { tau }
+import ./geometry { Curve, Handles, Node, Outline, Point }
 
 pub fn point(x: F64, y: F64) -> Point { Point { x, y } }
+
+// Goes counterclockwise around the origin, from the positive x axis.
+pub fn circle(radius: F64, count: Size) -> Outline { flower(radius, 0, 0.0, count) }
+
+// A circle whose radius swells and shrinks by `depth` for each petal.
+pub fn flower(radius: F64, petals: Int, depth: F64, count: Size) -> Outline {
+  Outline.polygon(List.filled_by(count, i => {
+    angle = tau * F64(i) / F64(count)
+    point(angle.cos(), angle.sin()).times(radius + depth * (F64(petals) * angle).cos())
+  }))
+}
+
+pub fn rectangle(width: F64, height: F64) -> Outline {
+  Outline.polygon([point(0.0, 0.0), point(width, 0.0), point(width, height), point(0.0, height)])
+}
+
+// Has five tips, and a corner between each two of them.
+pub fn star(radius: F64) -> Outline { flower(0.7 * radius, 5, 0.3 * radius, 10) }
+
+// Two curves that meet smoothly at the top, and in a corner at the origin.
+pub fn drop() -> Outline {
+  right = Handles { first: point(50.0, 40.0), second: point(40.0, 100.0) }
+  left = Handles { first: point(-25.0, 100.0), second: point(-60.0, 50.0) }
+  Outline {
+    nodes: [
+      Node { point: point(0.0, 0.0), handles: right },
+      Node { point: point(0.0, 100.0), handles: left },
+    ],
+  }
+}
+
+// Cuts each edge into pieces without changing the shape, as combining shapes does.
+pub fn chopped(outline: Outline, pieces: Int) -> Outline {
+  var nodes = List<Node>()
+  for index in 0..outline.nodes.size {
+    var rest = outline.edge(index)
+    for left in reverse 1..pieces + 1 {
+      t = 1.0 / F64(left)
+      var early: Handles? = none, late: Handles? = none
+      if rest.handles is some(handles) {
+        first = rest.start.toward(handles.first, t)
+        middle = handles.first.toward(handles.second, t)
+        last = handles.second.toward(rest.end, t)
+        early = Handles { first, second: first.toward(middle, t) }
+        late = Handles { first: middle.toward(last, t), second: last }
+      }
+
+      nodes.push(Node { point: rest.start, handles: early })
+      rest = Curve { start: rest.at(t), handles: late, end: rest.end }
+    }
+  }
+
+  Outline { nodes }
+}
+
+// Snaps each node to a whole pixel, as tracing a bitmap does.
+pub fn traced(outline: Outline) -> Outline {
+  var points = outline.nodes.map(node => point(node.point.x.round(), node.point.y.round()))
+  points.dedup()
+  Outline.polygon(points)
+}
