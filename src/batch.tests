@@ -1,0 +1,70 @@
+import ./geometry { Curve, Handles, Point }
+import ./shapes { point }
+
+const ample_rounds = 8
+
+// Fits one stretch of the points in each lane. Lane k's ends at `ends[k]`, with `backs[k]`.
+fn fit_points(points: [Point], ends: [Size], backs: [Point], may_turn: F32) -> Fits {
+  var samples = List<Sample>(), distance = 0.0
+  for i, place in points {
+    if i > 0 { distance += place.distance_to(points[i - 1]) }
+    samples.push(Sample { x: F32(place.x), y: F32(place.y), distance: F32(distance) })
+  }
+
+  var stretches = Stretches { start_may_turn: [may_turn; 16], end_may_turn: [may_turn; 16] }
+  for k, end in ends {
+    (stretches.end_x[k], stretches.end_y[k]) = (samples[end].x, samples[end].y)
+    (stretches.back_x[k], stretches.back_y[k]) = (F32(backs[k].x), F32(backs[k].y))
+    stretches.length[k] = samples[end].distance
+  }
+
+  var places = List.filled(samples.size, zeros)
+  fit(samples, stretches, ample_rounds, edit places)
+}
+
+fn points_on(first: Point, second: Point, end: Point) -> List<Point> {
+  curve = Curve { start: point(0.0, 0.0), handles: Handles { first, second }, end }
+  List.filled_by(201, i => curve.at(F64(i) / 200.0))
+}
+
+fn has_handles(fits: Fits, expected: [F32; 4]) -> Bool {
+  [0, 1, 2, 3].all(i => fits.handles[i][0].is_near(expected[i], 0.001))
+}
+
+test "a curve is recovered from its samples and tangents" {
+  points = points_on(point(0.7, 0.0), point(1.0, 0.8), point(1.0, 1.0))
+  fits = fit_points(points, [200], [point(0.0, -1.0)], 0.0)
+  expect has_handles(fits, [0.7, 0.0, 0.2, 0.0]) and fits.curve_error[0] < 1e-4
+}
+
+test "handles turn away from their tangents only at corners" {
+  points = points_on(point(0.5, -0.1), point(1.1, 0.6), point(1.0, 1.0))
+  expect has_handles(fit_points(points, [200], [point(0.0, -1.0)], 1.0), [0.5, -0.1, 0.4, 0.1])
+
+  smooth = fit_points(points, [200], [point(0.0, -1.0)], 0.0)
+  expect smooth.handles[1][0] == 0.0 and smooth.handles[3][0] == 0.0
+}
+
+test "each lane fits its own arc of a circle" {
+  // Sample i is i half degrees around a circle of radius 1, and lane k's arc is 15 + 5k degrees.
+  angles = List.filled_by(181, i => (F64(i) / 2.0).to_radians())
+  points = angles.map(angle => point(angle.sin(), 1.0 - angle.cos()))
+  ends: List<Size> = List.filled_by(16, k => 30 + 10 * k)
+  backs = ends.map(end => point(-angles[end].cos(), -angles[end].sin()))
+  fits = fit_points(points, ends, backs, 0.0)
+  for k, end in ends {
+    // The textbook curve for a quarter circle is off by 0.00027.
+    expect fits.curve_error[k] < 0.00027
+    expect F64(fits.line_error[k]).is_near(1.0 - (angles[end] / 2.0).cos(), 1e-6)
+  }
+}
+
+test "a curve that could bulge between sparse samples has that as its error" {
+  points = [point(0.0, 0.0), point(0.70711, 0.29289), point(1.0, 1.0)]
+  expect fit_points(points, [2], [point(0.0, -1.0)], 0.0).curve_error[0] > 0.05
+}
+
+test "a stretch that goes nowhere has no error" {
+  fits = fit_points([point(0.0, 0.0), point(0.0, 0.0)], [1], [point(0.0, 0.0)], 0.0)
+  expect fits.line_error[0] == 0.0 and fits.curve_error[0] == 0.0
+}
