@@ -3,9 +3,50 @@
 pub module
 
 import ./src/geometry
+import ./src/plain
+import ./src/simplifying
 
 pub type Point = geometry.Point
 pub type Handles = geometry.Handles
 pub type Curve = geometry.Curve
 pub type Node = geometry.Node
 pub type Outline = geometry.Outline
+pub type Mark = plain.Mark
+pub type Simplified = simplifying.Simplified
+
+pub type Problem = bad_allowed_error | bad_corner_degrees | not_finite(outline: Size, node: Size)
+
+Problem is Shown {
+  fn text(self) -> Text {
+    match self {
+      :bad_allowed_error => "the allowed error has to be a finite number, and at least 0"
+      :bad_corner_degrees => "corner_degrees has to be more than 0, and at most 180"
+      :not_finite(outline, node) =>
+        "node {node} of outline {outline} has a coordinate that isn't finite"
+    }
+  }
+}
+
+// Returns each outline with as few of its nodes as will keep all of its samples within
+// `allowed_error`, which is in the units of the coordinates. The first node, the pinned nodes and
+// the corners always stay. A corner is where the outline turns by at least `corner_degrees`.
+pub fn simplify(
+  outlines: [Outline],
+  allowed_error: F64,
+  corner_degrees: F64 = 40.0,
+) -> List<Simplified> fails Problem {
+  if not (allowed_error.is_finite() and allowed_error >= 0.0) { fail :bad_allowed_error }
+  if not (0.0 < corner_degrees <= 180.0) { fail :bad_corner_degrees }
+  for index, outline in outlines {
+    if outline.nodes.find_where(node => not is_finite(node)) is some(node) {
+      fail :not_finite(index, node)
+    }
+  }
+
+  outlines.map(outline => simplifying.simplify(outline, allowed_error, corner_degrees))
+}
+
+fn is_finite(node: Node) -> Bool {
+  handles = node.handles else return node.point.is_finite()
+  node.point.is_finite() and handles.first.is_finite() and handles.second.is_finite()
+}
