@@ -50,7 +50,6 @@ fn sample_count(edge: Curve, allowed_error: F64) -> Int {
   (span / allowed_error).sqrt().ceil().to_int_clamped(1, max_samples_per_edge)
 }
 
-pub fn Samples.node_count(self) -> Int { @of_node.size - 1 }
 pub fn Samples.perimeter(self) -> F64 { @distances[@distances.size - 1] }
 pub fn Samples.node_point(self, node: Size) -> Point { @points[@of_node[node]] }
 pub fn Samples.node_distance(self, node: Size) -> F64 { @distances[@of_node[node]] }

@@ -1,0 +1,147 @@
+// Checks the rules in NOTES.md on many outlines, by measurements that share no code with the
+// package's own check.
+
+import fewer { Curve, Handles, Node, Outline, Point, Simplified, simplify }
+import ../src/sampling { Samples }
+import ../src/shapes { chopped, circle, drop, flower, point, rectangle, star, traced }
+
+// Returns points on the curve, from its textbook formula.
+fn flattened(curve: Curve, steps: Int) -> List<Point> {
+  handles = curve.handles else return [curve.start, curve.end]
+  List.filled_by(steps + 1, step => {
+    t = F64(step) / F64(steps)
+    s = 1.0 - t
+    early = curve.start.times(s * s * s).plus(handles.first.times(3.0 * s * s * t))
+    early.plus(handles.second.times(3.0 * s * t * t)).plus(curve.end.times(t * t * t))
+  })
+}
+
+fn distance_to_path(place: Point, path: [Point]) -> F64 {
+  var least = F64.infinity()
+  for i in 1..path.size {
+    side = path[i].minus(path[i - 1])
+    offset = place.minus(path[i - 1])
+    share = if side.dot(side) == 0.0 { 0.0 } else { offset.dot(side) / side.dot(side) }
+    least = min(least, offset.distance_to(side.times(share.clamp(0.0, 1.0))))
+  }
+
+  least
+}
+
+fn expect_kept_points(original: Outline, answer: Simplified) {
+  expect answer.sources.size == answer.outline.nodes.size
+  expect Set.of(answer.sources).size == answer.sources.size and answer.sources.is_sorted()
+  for index, node in original.nodes {
+    if index == 0 or node.is_pinned or answer.corners.has(index) {
+      expect answer.sources.has(index)
+    }
+  }
+
+  for index, node in answer.outline.nodes {
+    source = original.nodes[answer.sources[index]]
+    expect node.point.x.bits() == source.point.x.bits()
+    expect node.point.y.bits() == source.point.y.bits()
+    expect node.is_pinned == source.is_pinned
+  }
+
+  expect answer.outline.control_point_count() <= original.control_point_count()
+  is_unchanged = answer.outline.nodes.size == original.nodes.size
+  expect is_unchanged == (answer.outline == original) and is_unchanged == (answer.worst is none)
+}
+
+// The shapes here are at most 256 across, so 1,000 steps flatten a curve to within this.
+const flattening_error = 0.001
+
+fn expect_same_shape(original: Outline, answer: Simplified, allowed_error: F64) {
+  mark = answer.worst else return
+  samples = Samples.of(original, allowed_error)
+  var worst = 0.0
+  for index, start in answer.sources {
+    end = answer.sources.get(index + 1) else original.nodes.size
+    edge = answer.outline.edge(index)
+    if end == start + 1 {
+      expect edge == original.edge(start)
+      continue
+    }
+
+    path = flattened(edge, 1000)
+    for sample in samples.between(start, end) { worst = max(worst, distance_to_path(sample, path)) }
+
+    // The other way around: the new curve stays near the samples' path.
+    for place in flattened(edge, 100) {
+      expect distance_to_path(place, samples.between(start, end)) <= 2.0 * allowed_error
+    }
+  }
+
+  expect mark.error <= allowed_error and mark.error.is_near(worst, flattening_error)
+  expect samples.points.has(mark.sample) and mark.sample.distance_to(mark.nearest) == mark.error
+}
+
+fn expect_rules(original: Outline, allowed_error: F64) -> Simplified {
+  answer = simplify([original], allowed_error)[0]
+  expect_kept_points(original, answer)
+  expect_same_shape(original, answer, allowed_error)
+  answer
+}
+
+test "traced and chopped icons keep the rules, and lose most of their nodes" {
+  (original, allowed_error) = each(
+    (traced(circle(20.0, 500)), 1.0),
+    (traced(chopped(star(45.0), 60)), 1.0),
+    (traced(flower(22.0, 4, 5.0, 600)), 0.8),
+    (flower(50.0, 5, 12.0, 120), 0.3),
+    (chopped(drop(), 20), 0.2),
+    (chopped(rectangle(100.0, 0.1), 10), 1.0),
+  )
+
+  expect expect_rules(original, allowed_error).outline.nodes.size * 5 <= original.nodes.size
+}
+
+data Scribble { x: i8, y: i8, bend: (i8, i8)?, is_pinned: Bool }
+type Scribbles = List<Scribble> where it.size <= 8
+type Pieces = Int where 1 <= it <= 4
+
+// These cross themselves, double back, repeat nodes and have cusps.
+fn outline_of(scribbles: Scribbles) -> Outline {
+  Outline {
+    nodes: scribbles.map(scribble => Node {
+      point: point(F64(scribble.x), F64(scribble.y)),
+      handles: scribble.bend.map(((a, b)) => {
+        Handles { first: point(F64(a), F64(b)), second: point(F64(b), F64(scribble.x)) }
+      }),
+    }),
+  }
+}
+
+test "any scribble keeps the rules" (scribbles: Scribbles, pieces: Pieces, error_level: u8) {
+  var original = chopped(outline_of(scribbles), pieces)
+  for index, scribble in scribbles {
+    original.nodes[index * pieces + index % pieces].is_pinned = scribble.is_pinned
+  }
+
+  _ = expect_rules(original, [0.5, 2.0, 10.0, 500.0][error_level % 4])
+}
+
+type Places = List<(F64, F64)> where it.size <= 6
+
+test "no numbers make it panic or move a kept point" (places: Places, allowed_error: F64) {
+  original = Outline.polygon(places.map(((x, y)) => point(x, y)))
+  answers = simplify([original], allowed_error) catch _ {
+    is_in_range = allowed_error.is_finite() and allowed_error >= 0.0
+    expect not (is_in_range and original.nodes.all(node => node.point.is_finite()))
+    return
+  }
+
+  expect_kept_points(original, answers[0])
+  if answers[0].worst is some(mark) { expect mark.error <= allowed_error }
+}
+
+test "the plain check overrules the lanes where rounding moves the curves" {
+  // Out here, coordinates are multiples of 0.125.
+  far = point(1e15, 1e15)
+  original = Outline.polygon(flower(20.0, 3, 4.0, 80).nodes.map(node => node.point.plus(far)))
+  allowed_error = each(0.1, 0.12, 0.15, 0.2)
+  answer = simplify([original], allowed_error)[0]
+  expect_kept_points(original, answer)
+  expect answer.worst is some(mark) and mark.error <= allowed_error
+}
