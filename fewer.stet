@@ -33,7 +33,7 @@ Problem is Shown {
 pub fn simplify(
   outlines: [Outline],
   allowed_error: F64,
-  corner_degrees: F64 = 40.0,
+  corner_degrees: F64 = 35.0,
 ) -> List<Simplified> fails Problem {
   if not (allowed_error.is_finite() and allowed_error >= 0.0) { fail :bad_allowed_error }
   if not (0.0 < corner_degrees <= 180.0) { fail :bad_corner_degrees }

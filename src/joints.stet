@@ -2,14 +2,26 @@
 // direction. A traced outline turns sharply at every pixel, so both are judged from a little way
 // off, where wiggles of the size of the allowed error average out.
 
+import math
 import ./geometry { Outline, Point }
 import ./sampling { Samples }
 
 // How far to look on each side of a node, in grains.
 const reach_in_grains = 8.0
 
+// How many points of the outline to look at within that reach.
+const probe_count = 8
+
+// How far an edge may wander from its direction beside a corner, and still be clean.
+const crisp_degrees = 5.0
+
+// How far to look to tell a corner from a tight bend, and by how many square grains the corner has
+// to be the better fit. These were chosen on traced circles and polygons, like those in the tests.
+const pointed_reach_in_grains = 12.0
+const least_pointed_lead = 0.7
+
 // Two sharp turns that are this close together, in grains, are one blunt corner.
-const corner_size_in_grains = 2.0
+const corner_size_in_grains = 4.0
 
 // A node whose edges differ by less than this was drawn to be smooth.
 const smooth_degrees = 0.5
@@ -20,7 +32,7 @@ pub data Joint { is_corner: Bool, arriving: Point, leaving: Point }
 // Returns the size below which a detail is noise. That is the allowed error, except in an outline
 // so thin that all of it would be noise.
 pub fn grain(samples: Samples, allowed_error: F64) -> F64 {
-  min(allowed_error, samples.width() / 6.0)
+  min(allowed_error, samples.width() / 8.0)
 }
 
 // Returns a joint for each node.
@@ -62,27 +74,65 @@ fn drawn_directions(outline: Outline) -> List<Directions> {
   directions
 }
 
-// A corner turns sharply both up close and from a little way off. The sharpest are taken first, and
-// then hide what is behind them, so that a corner's neighbors don't borrow its turn.
+// A sharp turn between clean edges is a corner. Among wiggles, it also has to look like one from a
+// little way off. The sharpest of those are taken first, and then hide what is behind them, so that
+// a corner's neighbors don't borrow its turn.
 fn find_corners(samples: Samples, drawn: [Directions], grain: F64, degrees: F64) -> List<Bool> {
   reach = grain * reach_in_grains
-  var sharp = List<(Size, F64)>()
+  var is_corner = List.filled(drawn.size, false), sharp = List<(Size, F64)>()
   for node, directions in drawn {
     if directions.turn() < degrees { continue }
     turn = directions_seen(samples, node, Room { behind: reach, ahead: reach }).turn()
-    if turn >= degrees or grain == 0.0 { sharp.push((node, turn)) }
+    if is_crisp(samples, node, directions, grain * corner_size_in_grains) {
+      is_corner[node] = true
+    } else if turn >= degrees and is_pointed(samples, node, grain) {
+      sharp.push((node, turn))
+    }
   }
 
   sharp.sort_by(((_, turn)) => -turn)
-  var is_corner = List.filled(drawn.size, false)
   for (node, _) in sharp {
     room = room_around(samples, is_corner, node, reach)
     is_apart = min(room.behind, room.ahead) > grain * corner_size_in_grains
-    is_corner[node] =
-      grain == 0.0 or (is_apart and directions_seen(samples, node, room).turn() >= degrees)
+    is_corner[node] = is_apart and directions_seen(samples, node, room).turn() >= degrees
   }
 
   is_corner
+}
+
+// Says whether the outline holds its drawn directions for `reach` on both sides of a node.
+fn is_crisp(samples: Samples, node: Size, drawn: Directions, reach: F64) -> Bool {
+  seen = directions_seen(samples, node, Room { behind: reach, ahead: reach })
+  seen.arriving.degrees_to(drawn.arriving) < crisp_degrees
+    and seen.leaving.degrees_to(drawn.leaving) < crisp_degrees
+}
+
+// Says whether the outline around a node is more like a V than a U. The midpoints of chords across
+// a V move away from its tip in proportion to their reach, and across a U in proportion to its
+// square. This compares how much of their movement each of those explains.
+fn is_pointed(samples: Samples, node: Size, grain: F64) -> Bool {
+  here = samples.node_distance(node)
+  middles = List.filled_by(probe_count + 1, step => {
+    distance = grain * pointed_reach_in_grains * F64(step) / F64(probe_count)
+    middle = samples.point_at(here - distance).toward(samples.point_at(here + distance), 0.5)
+    middle.minus(samples.node_point(node))
+  })
+
+  lead = explained(middles, step => step) - explained(middles, step => step * step)
+  lead > least_pointed_lead * grain * grain
+}
+
+// Returns the sum of squares of the part of the points' movement that follows a trend.
+fn explained(points: [Point], trend: fn(F64) -> F64) -> F64 {
+  values = List.filled_by(points.size, step => trend(F64(step)))
+  mean = math.sum(values) / F64(values.size)
+  var covariance = Point { x: 0.0, y: 0.0 }, variance = 0.0
+  for step, value in values {
+    covariance = covariance.plus(points[step].times(value - mean))
+    variance += (value - mean) * (value - mean)
+  }
+
+  covariance.dot(covariance) / variance
 }
 
 // Distances along the outline from a node.
@@ -124,9 +174,9 @@ fn tangent_seen(samples: Samples, node: Size, room: Room) -> Point {
 fn mean_offset(samples: Samples, node: Size, reach: F64) -> Point {
   var mean = Point { x: 0.0, y: 0.0 }
   if reach == 0.0 { return mean }
-  for step in 1..=8 {
-    point = samples.point_at(samples.node_distance(node) + reach * F64(step) / 8.0)
-    mean = mean.plus(point.minus(samples.node_point(node)).times(1.0 / 8.0))
+  for step in 1..=probe_count {
+    point = samples.point_at(samples.node_distance(node) + reach * F64(step) / F64(probe_count))
+    mean = mean.plus(point.minus(samples.node_point(node)).times(1.0 / F64(probe_count)))
   }
 
   mean

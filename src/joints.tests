@@ -2,7 +2,7 @@ import ./shapes { chopped, circle, drop, point, rectangle, star, traced }
 
 fn joints_of(outline: Outline, allowed_error: F64) -> List<Joint> {
   samples = Samples.of(outline, allowed_error)
-  find(outline, samples, grain(samples, allowed_error), 40.0)
+  find(outline, samples, grain(samples, allowed_error), 35.0)
 }
 
 fn corners_of(outline: Outline, allowed_error: F64) -> List<Int> {
@@ -25,7 +25,7 @@ test "a corner has a direction on each side" {
 }
 
 test "the steps of a traced circle aren't corners" {
-  radius = each(15.0, 24.5, 40.0, 77.0)
+  radius = each(8.0, 10.3, 12.0, 15.0, 24.5, 40.0, 77.0)
   expect corners_of(traced(circle(radius, 1000)), 1.0) == []
 }
 
