@@ -48,9 +48,17 @@ pub data Fits {
   line_error: Row,  // The worst sample's distance from the straight line.
 }
 
-// Returns the best curve that each lane found in a number of rounds. `samples` has to reach the end
-// of the longest stretch. `places` is scratch space, for each sample's t in each lane.
-pub simd fn fit(samples: [Sample], stretches: Stretches, rounds: Int, edit places: [Row]) -> Fits {
+// A bulge only means something if `samples` has all of the stretch's samples.
+pub data Effort { rounds: Int, counts_bulge: Bool }
+
+// Returns the best curve that each lane found in any round. `samples` has to reach the end of the
+// longest stretch. `places` is scratch space, for each sample's t in each lane.
+pub simd fn fit(
+  samples: [Sample],
+  stretches: Stretches,
+  effort: Effort,
+  edit places: [Row],
+) -> Fits {
   require places.size == samples.size
 
   var fits = Fits {
@@ -65,8 +73,8 @@ pub simd fn fit(samples: [Sample], stretches: Stretches, rounds: Int, edit place
     handles[2][k] = stretches.length[k] / 3.0
   }
 
-  for round in 0..rounds {
-    sums = slide(samples, stretches, cubics_of(stretches, handles), edit places)
+  for round in 0..effort.rounds {
+    sums = slide(samples, stretches, cubics_of(stretches, handles), effort, edit places)
     for i in 0..4 {
       for k in 0..lane_count {
         is_better = sums.error[k] < fits.curve_error[k]
@@ -78,7 +86,7 @@ pub simd fn fit(samples: [Sample], stretches: Stretches, rounds: Int, edit place
       fits.curve_error[k] = lesser(sums.error[k], fits.curve_error[k])
     }
 
-    if round + 1 < rounds { refit(stretches, sums, edit handles) }
+    if round + 1 < effort.rounds { refit(stretches, sums, edit handles) }
   }
 
   fits
@@ -165,6 +173,7 @@ inline fn slide(
   samples: [Sample],
   stretches: Stretches,
   cubics: Cubics,
+  effort: Effort,
   edit places: [Row],
 ) -> Sums {
   require places.size == samples.size
@@ -222,11 +231,12 @@ inline fn slide(
 
   // Between two places, a curve strays from its chord by at most an eighth of its largest second
   // derivative, times the square of the step.
+  bulge_factor: F32 = if effort.counts_bulge { 0.25 } else { 0.0 }
   var error = zeros
   for k in 0..lane_count {
     (x, y) = (cubics.x[1][k], cubics.y[1][k])
     bend = greater(squared(x, y), squared(x + 3.0 * cubics.x[0][k], y + 3.0 * cubics.y[0][k]))
-    bulge = 0.25 * bend.sqrt() * widest_step[k] * widest_step[k]
+    bulge = bulge_factor * bend.sqrt() * widest_step[k] * widest_step[k]
     error[k] = greater(worst[k].sqrt(), bulge)
   }
 

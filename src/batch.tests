@@ -1,7 +1,7 @@
 import ./geometry { Curve, Handles, Point }
 import ./shapes { point }
 
-const ample_rounds = 8
+const ample = Effort { rounds: 8, counts_bulge: true }
 
 // Fits one stretch of the points in each lane. Lane k's ends at `ends[k]`, with `backs[k]`.
 fn fit_points(points: [Point], ends: [Size], backs: [Point], may_turn: F32) -> Fits {
@@ -19,7 +19,7 @@ fn fit_points(points: [Point], ends: [Size], backs: [Point], may_turn: F32) -> F
   }
 
   var places = List.filled(samples.size, zeros)
-  fit(samples, stretches, ample_rounds, edit places)
+  fit(samples, stretches, ample, edit places)
 }
 
 fn points_on(first: Point, second: Point, end: Point) -> List<Point> {

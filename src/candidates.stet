@@ -5,7 +5,12 @@ import ./geometry { Handles, Outline, Point }
 import ./joints { Joint }
 import ./sampling { Samples }
 
-const rounds = 6
+// A full fit decides whether a stretch passes. A probe fits just a few of its samples, to rule it
+// out cheaply. It has some slack, since it finds a slightly different curve.
+pub table Trial | most_samples: Int | rounds: Int | slack: F64 {
+  full          | Int.max_value()   | 6           | 1.0
+  probe         | 16                | 8           | 1.3
+}
 
 // What single precision may hide, as a share of a stretch's length.
 const rounding_margin = 2e-6
@@ -50,20 +55,20 @@ pub fn Fitter.own_edge(self, start: Size) -> Stretch {
   Stretch { start, end: start + 1, handles, cost }
 }
 
-// Fits a stretch from `start` to each of `ends`, and returns those that pass.
-pub fn Fitter.passing(edit self, start: Size, ends: [Size]) -> List<Stretch> {
+// Fits a stretch from `start` to each of `ends`, and returns those that pass the trial.
+pub fn Fitter.passing(edit self, start: Size, ends: [Size], trial: Trial = :full) -> List<Stretch> {
   require 1 <= ends.size <= lane_count
 
-  fits = @fit(start, ends)
+  fits = @fit(start, ends, trial)
   var passed = List<Stretch>()
   for k, end in ends {
-    if @judge(start, end, fits, k) is some(stretch) { passed.push(stretch) }
+    if @judge(start, end, fits, k, trial.slack) is some(stretch) { passed.push(stretch) }
   }
 
   passed
 }
 
-fn Fitter.fit(edit self, start: Size, ends: [Size]) -> Fits {
+fn Fitter.fit(edit self, start: Size, ends: [Size], trial: Trial) -> Fits {
   frame = Frame {
     origin: @samples.node_point(start),
     axis: @leaving(start),
@@ -85,13 +90,18 @@ fn Fitter.fit(edit self, start: Size, ends: [Size]) -> Fits {
   }
 
   farthest = ends.max() else panic("a batch has a stretch")
+  first = @samples.of_node[start]
+  span = @samples.of_node[farthest] - first
+  count = min(span, trial.most_samples)
   @loaded.clear()
-  for index in @samples.of_node[start] + 1..=@samples.of_node[farthest] {
-    @loaded.push(frame.sample(@samples, index))
+  for step in 1..=count {
+    offset = if count == span { step } else { step * span / count }
+    @loaded.push(frame.sample(@samples, first + offset))
   }
 
-  @places.grow_to(@loaded.size, batch.zeros)
-  batch.fit(@loaded, stretches, rounds, edit @places[..@loaded.size])
+  @places.grow_to(count, batch.zeros)
+  effort = batch.Effort { rounds: trial.rounds, counts_bulge: count == span }
+  batch.fit(@loaded, stretches, effort, edit @places[..count])
 }
 
 fn may_turn(joint: Joint) -> F32 {
@@ -112,14 +122,14 @@ fn Frame.sample(self, samples: Samples, index: Size) -> batch.Sample {
 }
 
 // Returns lane k's line or curve, if either passes.
-fn Fitter.judge(self, start: Size, end: Size, fits: Fits, k: Int) -> Stretch? {
+fn Fitter.judge(self, start: Size, end: Size, fits: Fits, k: Int, slack: F64) -> Stretch? {
   margin = rounding_margin * (@samples.node_distance(end) - @samples.node_distance(start))
   line_error = F64(fits.line_error[k]) / @scale + margin
   curve_error = F64(fits.curve_error[k]) / @scale + margin
-  curve_passes = curve_error <= @allowed_error and @has_room_for_curve(start, end)
+  curve_passes = curve_error <= slack * @allowed_error and @has_room_for_curve(start, end)
 
   // A line is held to the grain, or a thin outline could become two lines with nothing between.
-  if line_error <= @grain {
+  if line_error <= slack * @grain {
     cost = @line_cost(start, end)
     if cost == 0.0 or not curve_passes or line_error <= curve_error {
       return Stretch { start, end, handles: none, cost: cost + @error_cost(line_error) }

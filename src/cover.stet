@@ -22,19 +22,17 @@ pub fn fewest(
   count = must_keep.size
   finish = Stretch { start: count, end: count, handles: none, cost: 0.0 }
   var routes = List.filled(count + 1, Route { stretch_count: 0, cost: 0.0, first: finish })
-  var next_kept = count
-  for start in reverse 0..count {
-    var best = route_by(fitter.own_edge(start), routes)
-    ends: List<Size> = List.filled_by(next_kept - start - 1, i => start + 2 + i)
-    for some_ends in ends.chunks(lane_count) {
-      for stretch in fitter.passing(start, some_ends) {
-        route = route_by(stretch, routes)
-        if route.is_better_than(best) and accept(stretch) { best = route }
-      }
-    }
 
-    routes[start] = best
-    if must_keep[start] { next_kept = start }
+  // Where a fitted stretch from `start` may end, with the fewest stretches left to go first.
+  var ends = List<Size>()
+  for start in reverse 0..count {
+    routes[start] = best_route(edit fitter, start, ends, routes, accept)
+    if must_keep[start] {
+      ends.clear()
+    } else {
+      left = routes[start + 1].stretch_count
+      ends.insert(ends.partition_point(end => routes[end].stretch_count <= left), start + 1)
+    }
   }
 
   var stretches = List<Stretch>(), at = 0
@@ -44,6 +42,45 @@ pub fn fewest(
   }
 
   stretches
+}
+
+// Most candidates fail, and most of the rest wouldn't be chosen. So they are probed in order of
+// promise, and only the best of those that survive get a full fit.
+fn best_route(
+  edit fitter: Fitter,
+  start: Size,
+  ends: [Size],
+  routes: [Route],
+  accept: fn(Stretch) -> Bool,
+) -> Route {
+  var best = route_by(fitter.own_edge(start), routes), prospects = List<Route>(), probed = 0
+  while probed < ends.size and routes[ends[probed]].stretch_count < best.stretch_count {
+    // Ends that leave as many stretches are probed together, so that their costs can be compared.
+    left = routes[ends[probed]].stretch_count
+    prospects.clear()
+    while probed < ends.size and routes[ends[probed]].stretch_count == left {
+      some_ends = ends[probed..].first_items(lane_count)
+      for stretch in fitter.passing(start, some_ends, :probe) {
+        prospects.push(route_by(stretch, routes))
+      }
+
+      probed += some_ends.size
+    }
+
+    prospects.sort_with((a, b) => a.is_better_than(b))
+    for rivals in prospects.chunks(lane_count) {
+      if not rivals[0].is_better_than(best) { break }
+      for stretch in fitter.passing(start, rivals.map(route => route.first.end)) {
+        route = route_by(stretch, routes)
+        if route.is_better_than(best) and accept(stretch) { best = route }
+      }
+
+      // The remaining prospects could at most tie, and their probes showed higher costs.
+      if best.stretch_count <= rivals[rivals.size - 1].stretch_count { break }
+    }
+  }
+
+  best
 }
 
 fn route_by(first: Stretch, routes: [Route]) -> Route {

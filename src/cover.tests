@@ -1,4 +1,5 @@
-import ./shapes { circle, flower }
+import ./geometry { Outline }
+import ./shapes { chopped, circle, drop, flower, star, traced }
 
 fn nodes_of(stretches: [Stretch]) -> List<Int> { stretches.map(stretch => Int(stretch.start)) }
 
@@ -47,4 +48,49 @@ test "no choice of nodes gives a smaller cover" (refused: [[Bool; 13]; 12], kept
   stretches = fewest(edit fitter, must_keep, stretch => not refused[stretch.start][stretch.end])
   expect stretches.size == least
   expect stretches.all(stretch => passes[stretch.start][stretch.end])
+}
+
+// The plain version of the search gives every candidate a full fit, and counts the fewest.
+fn plain_fewest(edit fitter: Fitter, must_keep: [Bool]) -> Int {
+  var least = List.filled_by(must_keep.size + 1, node => Int(node))
+  for start in 0..must_keep.size {
+    least[start + 1] = min(least[start + 1], least[start] + 1)
+    var ends = List<Size>()
+    for end in start + 2..must_keep.size + 1 {
+      if must_keep[end - 1] { break }
+      ends.push(end)
+    }
+
+    for some_ends in ends.chunks(lane_count) {
+      for stretch in fitter.passing(start, some_ends) {
+        least[stretch.end] = min(least[stretch.end], least[start] + 1)
+      }
+    }
+  }
+
+  least[must_keep.size]
+}
+
+fn expect_as_few_as_plain(outline: Outline, allowed_error: F64) {
+  var fitter = Fitter.new(outline, allowed_error, 35.0)
+  must_keep = fitter.joints.map(joint => joint.is_corner)
+  expect fewest(edit fitter, must_keep, _ => true).size == plain_fewest(edit fitter, must_keep)
+}
+
+test "the search finds as few stretches as fitting every candidate does" {
+  (outline, allowed_error) = each(
+    (circle(100.0, 70), 0.1),
+    (flower(50.0, 5, 12.0, 90), 0.4),
+    (chopped(drop(), 12), 0.3),
+    (traced(flower(14.0, 3, 3.0, 400)), 0.8),
+    (traced(chopped(star(25.0), 30)), 1.0),
+  )
+
+  expect_as_few_as_plain(outline, allowed_error)
+}
+
+test "it does on generated flowers too" (petals: u8, depth: u8, error_level: u8, is_traced: Bool) {
+  drawn = flower(12.0, Int(petals % 7), F64(depth) / 64.0, 48)
+  allowed_error = 0.1 + F64(error_level) / 200.0
+  expect_as_few_as_plain(if is_traced { traced(drawn) } else { drawn }, allowed_error)
 }
