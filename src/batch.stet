@@ -74,17 +74,19 @@ pub simd fn fit(
   }
 
   for round in 0..effort.rounds {
-    sums = slide(samples, stretches, cubics_of(stretches, handles), effort, edit places)
+    cubics = cubics_of(stretches, handles)
+    slide(samples, stretches, cubics, edit places)
+    sums = measure(samples, stretches, cubics, places)
+    var error = if effort.counts_bulge { bulges(cubics, places) } else { zeros }
+    for k in 0..lane_count { error[k] = greater(sums.error[k], error[k]) }
     for i in 0..4 {
       for k in 0..lane_count {
-        is_better = sums.error[k] < fits.curve_error[k]
+        is_better = error[k] < fits.curve_error[k]
         fits.handles[i][k] = if is_better { handles[i][k] } else { fits.handles[i][k] }
       }
     }
 
-    for k in 0..lane_count {
-      fits.curve_error[k] = lesser(sums.error[k], fits.curve_error[k])
-    }
+    for k in 0..lane_count { fits.curve_error[k] = lesser(error[k], fits.curve_error[k]) }
 
     if round + 1 < effort.rounds { refit(stretches, sums, edit handles) }
   }
@@ -157,49 +159,55 @@ inline fn gap_and_slope(cubic: [Row; 3], k: Int, t: F32, target: F32) -> (F32, F
   (quadratic.mul_add(-t, target), cubic[0][k].mul_add(t, linear).mul_add(t, quadratic))
 }
 
-// What a slide learns: each curve's error, and the least-squares equations for a better curve.
+// Returns one over a curve's squared speed, kept finite where the curve comes to a stop.
+inline fn per_speed_squared(speed_x: F32, speed_y: F32, length: F32) -> F32 {
+  1.0 / speed_x.mul_add(speed_x, speed_y.mul_add(speed_y, 1e-4 * length * length + 1e-30))
+}
+
+// Slides each sample toward its nearest place on each lane's curve.
+inline fn slide(samples: [Sample], stretches: Stretches, cubics: Cubics, edit places: [Row]) {
+  require places.size == samples.size
+
+  for i, sample in samples {
+    var place = places[i]
+    for k in 0..lane_count {
+      (x, y) = sample_in(stretches, k, sample)
+      (gap_x, speed_x) = gap_and_slope(cubics.x, k, place[k], x)
+      (gap_y, speed_y) = gap_and_slope(cubics.y, k, place[k], y)
+      along = gap_x.mul_add(speed_x, gap_y * speed_y)
+      step = along * per_speed_squared(speed_x, speed_y, stretches.length[k])
+      place[k] = between(place[k] + between(step, -longest_slide, longest_slide), 0.0, 1.0)
+    }
+
+    places[i] = place
+  }
+}
+
+// Each curve's error, and the least-squares equations for a better curve.
 data Sums {
   error: Row,
   matrix: [[Row; 4]; 4],  // It's symmetric, and only the upper triangle is filled in.
   pull: [Row; 4],
 }
 
-// Slides each sample toward its nearest place on each lane's curve, and sums what's left.
-//
 // Only a sample's distance across the curve goes into the equations, since the next slide removes
 // any distance along it. That converges in a few rounds, where fitting to fixed places takes
 // dozens.
-inline fn slide(
-  samples: [Sample],
-  stretches: Stretches,
-  cubics: Cubics,
-  effort: Effort,
-  edit places: [Row],
-) -> Sums {
+inline fn measure(samples: [Sample], stretches: Stretches, cubics: Cubics, places: [Row]) -> Sums {
   require places.size == samples.size
 
-  var matrix = [[zeros; 4]; 4], pull = [zeros; 4]
-  var worst = zeros, previous = zeros, widest_step = zeros, least_speed_squared = zeros
-  for k in 0..lane_count {
-    least_speed_squared[k] = 1e-4 * stretches.length[k] * stretches.length[k] + 1e-30
-  }
-
+  var matrix = [[zeros; 4]; 4], pull = [zeros; 4], worst = zeros
   for i, sample in samples {
-    var place = places[i], effects = [zeros; 4], weight = zeros, across = zeros
+    place = places[i]
+    var effects = [zeros; 4], weight = zeros, across = zeros
     for k in 0..lane_count {
+      t = place[k]
       (x, y) = sample_in(stretches, k, sample)
-      (old_gap_x, speed_x) = gap_and_slope(cubics.x, k, place[k], x)
-      (old_gap_y, speed_y) = gap_and_slope(cubics.y, k, place[k], y)
-      weight[k] = 1.0 / speed_x.mul_add(speed_x, speed_y.mul_add(speed_y, least_speed_squared[k]))
-      step = old_gap_x.mul_add(speed_x, old_gap_y * speed_y) * weight[k]
-      t = between(place[k] + between(step, -longest_slide, longest_slide), 0.0, 1.0)
-
-      (gap_x, _) = gap_and_slope(cubics.x, k, t, x)
-      (gap_y, _) = gap_and_slope(cubics.y, k, t, y)
+      (gap_x, speed_x) = gap_and_slope(cubics.x, k, t, x)
+      (gap_y, speed_y) = gap_and_slope(cubics.y, k, t, y)
       worst[k] = greater(squared(gap_x, gap_y), worst[k])
-      widest_step[k] = greater((t - previous[k]).abs(), widest_step[k])
-      previous[k] = t
-      place[k] = t
+      across[k] = speed_x.mul_add(gap_y, -speed_y * gap_x)
+      weight[k] = per_speed_squared(speed_x, speed_y, stretches.length[k])
 
       // How far each of the four handle offsets moves the curve toward its left, times its speed.
       both = 3.0 * t * (1.0 - t)
@@ -210,10 +218,8 @@ inline fn slide(
       effects[1][k] = early * speed_x
       effects[2][k] = late * speed_x.mul_add(back_y, -speed_y * back_x)
       effects[3][k] = late * speed_x.mul_add(back_x, speed_y * back_y)
-      across[k] = speed_x.mul_add(gap_y, -speed_y * gap_x)
     }
 
-    places[i] = place
     for row in 0..4 {
       var weighted = zeros
       for k in 0..lane_count {
@@ -229,18 +235,28 @@ inline fn slide(
     }
   }
 
-  // Between two places, a curve strays from its chord by at most an eighth of its largest second
-  // derivative, times the square of the step.
-  bulge_factor: F32 = if effort.counts_bulge { 0.25 } else { 0.0 }
-  var error = zeros
+  for k in 0..lane_count { worst[k] = worst[k].sqrt() }
+  Sums { error: worst, matrix, pull }
+}
+
+// Between two places, a curve strays from its chord by at most an eighth of its largest second
+// derivative, times the square of the step.
+inline fn bulges(cubics: Cubics, places: [Row]) -> Row {
+  var previous = zeros, widest_step = zeros, bulge = zeros
+  for place in places {
+    for k in 0..lane_count {
+      widest_step[k] = greater((place[k] - previous[k]).abs(), widest_step[k])
+      previous[k] = place[k]
+    }
+  }
+
   for k in 0..lane_count {
     (x, y) = (cubics.x[1][k], cubics.y[1][k])
     bend = greater(squared(x, y), squared(x + 3.0 * cubics.x[0][k], y + 3.0 * cubics.y[0][k]))
-    bulge = bulge_factor * bend.sqrt() * widest_step[k] * widest_step[k]
-    error[k] = greater(worst[k].sqrt(), bulge)
+    bulge[k] = 0.25 * bend.sqrt() * widest_step[k] * widest_step[k]
   }
 
-  Sums { error, matrix, pull }
+  bulge
 }
 
 // Moves the handles to the least-squares solution, by Gaussian elimination.
