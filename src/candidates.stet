@@ -8,8 +8,8 @@ import ./sampling { Samples }
 // A full fit decides whether a stretch passes. A probe fits just a few of its samples, to rule it
 // out cheaply. It has some slack, since it finds a slightly different curve.
 pub table Trial | most_samples: Int | rounds: Int | slack: F64 {
-  full          | Int.max_value()   | 6           | 1.0
-  probe         | 16                | 8           | 1.3
+  full          | Int.max_value()   | 8           | 1.0
+  probe         | 16                | 10          | 1.3
 }
 
 // What single precision may hide, as a share of a stretch's length.
