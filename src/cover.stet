@@ -1,10 +1,13 @@
-// Chooses the fewest passing stretches that cover an outline. That is a shortest path from the
-// outline's start back to its start, and it's worked out from the last node backward.
+// Chooses the fewest passing stretches that cover an outline. The nodes that have to be kept cut it
+// into runs. Each run's cover is a shortest path, which is worked out from its last node backward.
 
 import ./batch { lane_count }
 import ./candidates { Fitter, Stretch }
 
-// The best way from a node to the end of the outline.
+// How many nodes the search does between its attempts to rule out more work.
+const review_interval = 16
+
+// A way from a node to the end of its run.
 data Route { stretch_count: Int, cost: F64, first: Stretch }
 
 fn Route.is_better_than(self, other: Route) -> Bool {
@@ -20,40 +23,66 @@ pub fn fewest(
   accept: fn(Stretch) -> Bool,
 ) -> List<Stretch> {
   count = must_keep.size
-  finish = Stretch { start: count, end: count, handles: none, cost: 0.0 }
-  var routes = List.filled(count + 1, Route { stretch_count: 0, cost: 0.0, first: finish })
-
-  // Where a fitted stretch from `start` may end, with the fewest stretches left to go first.
-  var ends = List<Size>()
-  for start in reverse 0..count {
-    routes[start] = best_route(edit fitter, start, ends, routes, accept)
-    if must_keep[start] {
-      ends.clear()
-    } else {
-      left = routes[start + 1].stretch_count
-      ends.insert(ends.partition_point(end => routes[end].stretch_count <= left), start + 1)
+  var routes = List.filled(count + 1, no_route(0)), stretches = List<Stretch>(), at = 0
+  for last in 1..=count {
+    if last < count and not must_keep[last] { continue }
+    search_run(edit fitter, at, last, edit routes, accept)
+    while at < last {
+      stretches.push(routes[at].first)
+      at = routes[at].first.end
     }
-  }
-
-  var stretches = List<Stretch>(), at = 0
-  while at < count {
-    stretches.push(routes[at].first)
-    at = routes[at].first.end
   }
 
   stretches
 }
 
+// Finds the best route from one kept node to the next. Other nodes between them get a route too,
+// which is the best one if that could matter.
+fn search_run(
+  edit fitter: Fitter,
+  first: Size,
+  last: Size,
+  edit routes: [Route],
+  accept: fn(Stretch) -> Bool,
+) {
+  routes[last] = no_route(0)
+
+  // Where a fitted stretch from `start` may end, with the fewest stretches left to go first.
+  var ends = List<Size>()
+  var opening = no_route(last - first + 1)
+  for start in reverse first + 1..last {
+    // Once `first` has a route, a stretch is no use to a later node unless that node would need
+    // fewer stretches than the route has. If one curve spans the run, that rules out everything.
+    if (last - start) % review_interval == 2 {
+      opening = improved(opening, edit fitter, first, ends, routes, accept)
+    }
+
+    useful = ends.partition_point(end => routes[end].stretch_count + 1 < opening.stretch_count)
+    own = route_by(fitter.own_edge(start), routes)
+    routes[start] = improved(own, edit fitter, start, ends[..useful], routes, accept)
+
+    left = routes[start + 1].stretch_count
+    ends.insert(ends.partition_point(end => routes[end].stretch_count <= left), start + 1)
+  }
+
+  own = route_by(fitter.own_edge(first), routes)
+  routes[first] = improved(own, edit fitter, first, ends, routes, accept)
+}
+
+// Returns the best of `known` and the routes that begin with a stretch from `start` to one of
+// `ends`.
+//
 // Most candidates fail, and most of the rest wouldn't be chosen. So they are probed in order of
 // promise, and only the best of those that survive get a full fit.
-fn best_route(
+fn improved(
+  known: Route,
   edit fitter: Fitter,
   start: Size,
   ends: [Size],
   routes: [Route],
   accept: fn(Stretch) -> Bool,
 ) -> Route {
-  var best = route_by(fitter.own_edge(start), routes), prospects = List<Route>(), probed = 0
+  var best = known, prospects = List<Route>(), probed = 0
   while probed < ends.size and routes[ends[probed]].stretch_count < best.stretch_count {
     // Ends that leave as many stretches are probed together, so that their costs can be compared.
     left = routes[ends[probed]].stretch_count
@@ -86,4 +115,9 @@ fn best_route(
 fn route_by(first: Stretch, routes: [Route]) -> Route {
   rest = routes[first.end]
   Route { stretch_count: rest.stretch_count + 1, cost: rest.cost + first.cost, first }
+}
+
+// Stands for the end of a run, or for a route that hasn't been found.
+fn no_route(stretch_count: Int) -> Route {
+  Route { stretch_count, cost: 0.0, first: Stretch { start: 0, end: 0, handles: none, cost: 0.0 } }
 }
