@@ -4,7 +4,7 @@ import fewer
 import ./gallery
 
 fn main() {
-  for (detail, runs) in [(1.0, 20), (4.0, 1)] {
+  for (detail, runs) in [(1.0, 20), (4.0, 3), (16.0, 1)] {
     for icon in gallery.icons(detail) {
       var best = 24h, nodes_after = 0
       for _ in 0..runs {

@@ -3,6 +3,7 @@
 
 import ./batch { lane_count }
 import ./candidates { Fitter, Stretch }
+import ./horizon
 
 // How many nodes the search does between its attempts to rule out more work.
 const review_interval = 16
@@ -49,14 +50,16 @@ fn search_run(
 
   // Where a fitted stretch from `start` may end, with the fewest stretches left to go first.
   var ends = List<Size>()
-  var opening = no_route(last - first + 1)
+  var opening = no_route(last - first + 1), farthest = last
   for start in reverse first + 1..last {
-    // Once `first` has a route, a stretch is no use to a later node unless that node would need
-    // fewer stretches than the route has. If one curve spans the run, that rules out everything.
     if (last - start) % review_interval == 2 {
+      farthest = horizon.find(fitter.samples, start, farthest, fitter.allowed_error)
+      ends.retain(end => end <= farthest)
       opening = improved(opening, edit fitter, first, ends, routes, accept)
     }
 
+    // Once `first` has a route, a stretch is no use to a later node unless that node would need
+    // fewer stretches than the route has. If one curve spans the run, that rules out everything.
     useful = ends.partition_point(end => routes[end].stretch_count + 1 < opening.stretch_count)
     own = route_by(fitter.own_edge(start), routes)
     routes[start] = improved(own, edit fitter, start, ends[..useful], routes, accept)
