@@ -58,6 +58,7 @@ pub fn Fitter.own_edge(self, start: Size) -> Stretch {
 // Fits a stretch from `start` to each of `ends`, and returns those that pass the trial.
 pub fn Fitter.passing(edit self, start: Size, ends: [Size], trial: Trial = :full) -> List<Stretch> {
   require 1 <= ends.size <= lane_count
+  claim every stretch in result { stretch.start == start and ends.has(stretch.end) }
 
   fits = @fit(start, ends, trial)
   var passed = List<Stretch>()

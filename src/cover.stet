@@ -16,6 +16,23 @@ fn Route.is_better_than(self, other: Route) -> Bool {
     or (@stretch_count == other.stretch_count and @cost < other.cost)
 }
 
+// Each stretch moves forward from where the one before it ended, from node 0 to node `last`.
+pub spec fn are_in_order(stretches: [Stretch], last: Int) -> Bool {
+  (if stretches.is_empty() { last == 0 } else { stretches[stretches.size - 1].end == last })
+    and every i in 0..stretches.size {
+      stretches[i].start < stretches[i].end <= last
+        and stretches[i].start == if i == 0 { 0 } else { stretches[i - 1].end }
+    }
+}
+
+spec fn Route.leads_on(self, start: Int, last: Int) -> Bool {
+  @first.start == start and start < @first.end <= last
+}
+
+spec fn is_a_choice(route: Route, known: Route, start: Int, ends: [Size]) -> Bool {
+  identical(route, known) or (route.first.start == start and ends.has(route.first.end))
+}
+
 // Returns the stretches in order. None of them passes over a node that `must_keep` marks, and a
 // fitted one is only used if `accept` agrees.
 pub fn fewest(
@@ -23,12 +40,35 @@ pub fn fewest(
   must_keep: [Bool],
   accept: fn(Stretch) -> Bool,
 ) -> List<Stretch> {
+  claim are_in_order(result, must_keep.size)
+  claim every node in 0..must_keep.size {
+    if node == 0 or must_keep[node] { result.any(stretch => stretch.start == node) }
+  }
+
   count = must_keep.size
   var routes = List.filled(count + 1, no_route(0)), stretches = List<Stretch>(), at = 0
-  for last in 1..=count {
+  for last in 1..count + 1 {
+    invariant at < last and are_in_order(stretches, at) and routes.size == count + 1
+    invariant every node in 0..last {
+      if node < count and node != at and (node == 0 or must_keep[node]) {
+        stretches.any(stretch => stretch.start == node)
+      }
+    }
+
+    invariant if last == count + 1 { at == count }
+
     if last < count and not must_keep[last] { continue }
     search_run(edit fitter, at, last, edit routes, accept)
+    spec first = at
     while at < last {
+      decreases last - at
+      invariant first <= at <= last and are_in_order(stretches, at)
+      invariant every node in 0..last {
+        if node != at and (node == 0 or must_keep[node]) {
+          stretches.any(stretch => stretch.start == node)
+        }
+      }
+
       stretches.push(routes[at].first)
       at = routes[at].first.end
     }
@@ -46,12 +86,18 @@ fn search_run(
   edit routes: [Route],
   accept: fn(Stretch) -> Bool,
 ) {
+  require first < last < routes.size
+  claim every node in first..last { routes[node].leads_on(node, last) }
+
   routes[last] = no_route(0)
 
   // Where a fitted stretch from `start` may end, with the fewest stretches left to go first.
   var ends = List<Size>()
   var opening = no_route(last - first + 1), farthest = last
   for start in reverse first + 1..last {
+    invariant every end in ends { start < end <= last }
+    invariant every node in start..last { routes[node].leads_on(node, last) }
+
     if (last - start) % review_interval == 2 {
       farthest = horizon.find(fitter.samples, start, farthest, fitter.allowed_error)
       ends.retain(end => end <= farthest)
@@ -85,14 +131,22 @@ fn improved(
   routes: [Route],
   accept: fn(Stretch) -> Bool,
 ) -> Route {
+  claim is_a_choice(result, known, start, ends)
+
   var best = known, prospects = List<Route>(), probed = 0
   while probed < ends.size and routes[ends[probed]].stretch_count < best.stretch_count {
+    invariant is_a_choice(best, known, start, ends)
+
     // Ends that leave as many stretches are probed together, so that their costs can be compared.
     left = routes[ends[probed]].stretch_count
     prospects.clear()
     while probed < ends.size and routes[ends[probed]].stretch_count == left {
+      invariant every route in prospects { ends.has(route.first.end) }
+
       some_ends = ends[probed..].first_items(lane_count)
       for stretch in fitter.passing(start, some_ends, :probe) {
+        invariant every route in prospects { ends.has(route.first.end) }
+
         prospects.push(route_by(stretch, routes))
       }
 
@@ -100,16 +154,38 @@ fn improved(
     }
 
     prospects.sort_with((a, b) => a.is_better_than(b))
-    for rivals in prospects.chunks(lane_count) {
+    for at in 0..prospects.size by lane_count {
+      invariant is_a_choice(best, known, start, ends)
+
+      rivals = prospects[at..min(at + lane_count, prospects.size)]
       if not rivals[0].is_better_than(best) { break }
-      for stretch in fitter.passing(start, rivals.map(route => route.first.end)) {
-        route = route_by(stretch, routes)
-        if route.is_better_than(best) and accept(stretch) { best = route }
-      }
+      rival_ends = rivals.map(route => route.first.end)
+      prove every end in rival_ends { ends.has(end) }
+      best = fully_fitted(best, edit fitter, start, rival_ends, routes, accept)
 
       // The remaining prospects could at most tie, and their probes showed higher costs.
       if best.stretch_count <= rivals[rivals.size - 1].stretch_count { break }
     }
+  }
+
+  best
+}
+
+// Does the same for one batch of ends, with no probes.
+fn fully_fitted(
+  known: Route,
+  edit fitter: Fitter,
+  start: Size,
+  ends: [Size],
+  routes: [Route],
+  accept: fn(Stretch) -> Bool,
+) -> Route {
+  claim is_a_choice(result, known, start, ends)
+
+  var best = known
+  for stretch in fitter.passing(start, ends) {
+    route = route_by(stretch, routes)
+    if route.is_better_than(best) and accept(stretch) { best = route }
   }
 
   best
