@@ -35,6 +35,20 @@ pub fn simplify(
   allowed_error: F64,
   corner_degrees: F64 = 35.0,
 ) -> List<Simplified> fails Problem {
+  claim if succeeds {
+    result.size == outlines.size and every i in 0..outlines.size {
+      result[i].has_nodes_of(outlines[i])
+        and result[i].keeps_what_it_must(outlines[i])
+        and result[i].is_smaller_or_unchanged(outlines[i], allowed_error)
+    }
+  }
+
+  claim succeeds
+    == (allowed_error.is_finite()
+      and allowed_error >= 0.0
+      and 0.0 < corner_degrees <= 180.0
+      and outlines.all(outline => outline.nodes.all(node => is_finite(node))))
+
   if not (allowed_error.is_finite() and allowed_error >= 0.0) { fail :bad_allowed_error }
   if not (0.0 < corner_degrees <= 180.0) { fail :bad_corner_degrees }
   for index, outline in outlines {

@@ -13,30 +13,59 @@ pub data Simplified {
   worst: Mark?,  // The sample that is farthest from its curve, or none if nothing was changed.
 }
 
-pub fn simplify(outline: Outline, allowed_error: F64, corner_degrees: F64) -> Simplified {
-  if outline.nodes.is_empty() {
-    return Simplified { outline, sources: [], corners: [], worst: none }
+// The nodes are some of the original ones, in order and at the very same coordinates.
+pub spec fn Simplified.has_nodes_of(self, original: Outline) -> Bool {
+  @sources.size == @outline.nodes.size and every i in 0..@sources.size {
+    @sources[i] < original.nodes.size
+      and (i == 0 or @sources[i - 1] < @sources[i])
+      and identical(@outline.nodes[i].point, original.nodes[@sources[i]].point)
   }
+}
+
+pub spec fn Simplified.keeps_what_it_must(self, original: Outline) -> Bool {
+  every node in 0..original.nodes.size {
+    if node == 0 or original.nodes[node].is_pinned or @corners.has(node) { @sources.has(node) }
+  }
+}
+
+pub spec fn Simplified.is_smaller_or_unchanged(
+  self,
+  original: Outline,
+  allowed_error: F64,
+) -> Bool {
+  match @worst {
+    none => identical(@outline, original)
+    some(mark) => @outline.nodes.size < original.nodes.size and mark.error <= allowed_error
+  }
+}
+
+pub fn simplify(outline: Outline, allowed_error: F64, corner_degrees: F64) -> Simplified {
+  claim result.has_nodes_of(outline) and result.keeps_what_it_must(outline)
+  claim result.is_smaller_or_unchanged(outline, allowed_error)
+
+  if outline.nodes.is_empty() { return unchanged(outline, []) }
 
   var fitter = Fitter.new(outline, allowed_error, corner_degrees)
   samples = copy fitter.samples
-  var corners = List<Size>(), must_keep = List<Bool>()
-  for index, node in outline.nodes {
-    if fitter.joints[index].is_corner { corners.push(index) }
-    must_keep.push(node.is_pinned or fitter.joints[index].is_corner)
-  }
-
+  is_corner = fitter.joints.map(joint => joint.is_corner)
+  corners = indexes_of(is_corner)
+  must_keep = List.filled_by(outline.nodes.size, i => outline.nodes[i].is_pinned or is_corner[i])
   var stretches = cover.fewest(edit fitter, must_keep, _ => true)
   var worst = worst_error(samples, stretches)
 
   // The check is too slow to run on every candidate, and seldom disagrees with the lanes. It can
   // when the coordinates are so large that rounding moves a handle by about the allowed error.
-  if worst is some(mark) and mark.error > allowed_error {
+  if worst is some(mark) and not (mark.error <= allowed_error) {
     stretches = cover.fewest(edit fitter, must_keep, stretch => {
       stretch_error(samples, stretch).error <= allowed_error
     })
 
     worst = worst_error(samples, stretches)
+  }
+
+  if stretches.size >= outline.nodes.size { return unchanged(outline, corners) }
+  if not (worst is some(mark) and mark.error <= allowed_error) {
+    panic("a smaller cover has fitted stretches, and they have all passed the check")
   }
 
   nodes =
@@ -45,10 +74,49 @@ pub fn simplify(outline: Outline, allowed_error: F64, corner_degrees: F64) -> Si
   Simplified { outline: Outline { nodes }, sources, corners, worst }
 }
 
+fn unchanged(outline: Outline, take corners: List<Size>) -> Simplified {
+  claim result.has_nodes_of(outline) and result.keeps_what_it_must(outline)
+  claim identical(result.outline, outline) and result.worst is none
+
+  sources: List<Size> = List.filled_by(outline.nodes.size, node => node)
+  prove every node in 0..outline.nodes.size { sources[node] == node }
+  Simplified { outline, sources, corners, worst: none }
+}
+
+fn indexes_of(marks: [Bool]) -> List<Size> {
+  claim every index in result { index < marks.size and marks[index] }
+
+  var indexes = List<Size>()
+  for index, is_marked in marks {
+    if is_marked { indexes.push(index) }
+  }
+
+  indexes
+}
+
 // The outline's own edges have no error, so this is none if there are only those.
 fn worst_error(samples: Samples, stretches: [Stretch]) -> Mark? {
-  fitted = stretches.filter(stretch => stretch.end > stretch.start + 1)
-  fitted.map(stretch => stretch_error(samples, stretch)).max_by(mark => mark.error)
+  claim every stretch in stretches {
+    if stretch.end > stretch.start + 1 {
+      result is some(mark) and stretch_error(samples, stretch).error <= mark.error
+    }
+  }
+
+  var worst: Mark? = none
+  for i, stretch in stretches {
+    invariant every done in stretches[..i] {
+      if done.end > done.start + 1 {
+        worst is some(mark) and stretch_error(samples, done).error <= mark.error
+      }
+    }
+
+    if stretch.end == stretch.start + 1 { continue }
+    mark = stretch_error(samples, stretch)
+    if worst is some(known) and known.error >= mark.error { continue }
+    worst = mark
+  }
+
+  worst
 }
 
 fn stretch_error(samples: Samples, stretch: Stretch) -> Mark {

@@ -134,6 +134,11 @@ test "no numbers make it panic or move a kept point" (places: Places, allowed_er
 
   expect_kept_points(original, answers[0])
   if answers[0].worst is some(mark) { expect mark.error <= allowed_error }
+  for node in answers[0].outline.nodes {
+    if node.handles is some(handles) {
+      expect handles.first.is_finite() and handles.second.is_finite()
+    }
+  }
 }
 
 test "the plain check overrules the lanes where rounding moves the curves" {
