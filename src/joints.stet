@@ -84,7 +84,9 @@ fn find_corners(samples: Samples, drawn: [Directions], grain: F64, degrees: F64)
     if directions.turn() < degrees { continue }
     turn = directions_seen(samples, node, Room { behind: reach, ahead: reach }).turn()
     if is_crisp(samples, node, directions, grain * corner_size_in_grains) {
-      is_corner[node] = true
+      // Seen from far enough, the small steps beside a corner can line up with its sides too.
+      room = room_around(samples, is_corner, node, reach)
+      is_corner[node] = min(room.behind, room.ahead) >= grain * corner_size_in_grains / 2.0
     } else if turn >= degrees and is_pointed(samples, node, grain) {
       sharp.push((node, turn))
     }

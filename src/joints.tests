@@ -61,3 +61,9 @@ test "a node that was drawn smooth keeps its direction, however tight the bend" 
   expect joints[1]
     == Joint { is_corner: false, arriving: point(-1.0, 0.0), leaving: point(-1.0, 0.0) }
 }
+
+test "a large allowed error doesn't turn a corner's steps into more corners" {
+  places = [(0.0, 0.0), (100.0, 0.0), (100.0, 0.5), (100.5, 0.5), (100.5, 100.0), (0.0, 100.0)]
+  outline = Outline.polygon(places.map(((x, y)) => point(x, y)))
+  expect corners_of(outline, 10.0) == [0, 1, 4, 5]
+}
