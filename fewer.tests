@@ -93,3 +93,5 @@ test "bad numbers are refused" {
   expect simplify([drop(), drop(), broken], 1.0) fails :not_finite(2, 1)
   expect simplify([Outline.polygon([point(0.0, F64.infinity())])], 1.0) fails :not_finite(0, 0)
 }
+
+expect "{Problem.not_finite(2, 1)}" == "node 1 of outline 2 has a coordinate that isn't finite"

@@ -42,6 +42,7 @@ fn expect_kept_points(original: Outline, answer: Simplified) {
     expect node.point.x.bits() == source.point.x.bits()
     expect node.point.y.bits() == source.point.y.bits()
     expect node.is_pinned == source.is_pinned
+    if node.handles is some(both) { expect both.first.is_finite() and both.second.is_finite() }
   }
 
   expect answer.outline.control_point_count() <= original.control_point_count()
@@ -134,11 +135,15 @@ test "no numbers make it panic or move a kept point" (places: Places, allowed_er
 
   expect_kept_points(original, answers[0])
   if answers[0].worst is some(mark) { expect mark.error <= allowed_error }
-  for node in answers[0].outline.nodes {
-    if node.handles is some(handles) {
-      expect handles.first.is_finite() and handles.second.is_finite()
-    }
-  }
+}
+
+test "an icon at the edge of the range of numbers keeps the rules" {
+  scale = each(1e-320, 1e-300, 1e-160, 1e150, 1e160, 1e300, 1e306, 7e306)
+  original = Outline.polygon(flower(20.0, 3, 4.0, 18).nodes.map(node => node.point.times(scale)))
+  allowed_error = each(0.2, 20.0) * scale
+  answer = simplify([original], allowed_error)[0]
+  expect_kept_points(original, answer)
+  if answer.worst is some(mark) { expect mark.error <= allowed_error }
 }
 
 test "the plain check overrules the lanes where rounding moves the curves" {
