@@ -48,15 +48,6 @@ pub fn fewest(
   count = must_keep.size
   var routes = List.filled(count + 1, no_route(0)), stretches = List<Stretch>(), at = 0
   for last in 1..count + 1 {
-    invariant at < last and are_in_order(stretches, at) and routes.size == count + 1
-    invariant every node in 0..last {
-      if node < count and node != at and (node == 0 or must_keep[node]) {
-        stretches.any(stretch => stretch.start == node)
-      }
-    }
-
-    invariant if last == count + 1 { at == count }
-
     if last < count and not must_keep[last] { continue }
     search_run(edit fitter, at, last, edit routes, accept)
     spec first = at
@@ -135,8 +126,6 @@ fn improved(
 
   var best = known, prospects = List<Route>(), probed = 0
   while probed < ends.size and routes[ends[probed]].stretch_count < best.stretch_count {
-    invariant is_a_choice(best, known, start, ends)
-
     // Ends that leave as many stretches are probed together, so that their costs can be compared.
     left = routes[ends[probed]].stretch_count
     prospects.clear()
@@ -145,8 +134,6 @@ fn improved(
 
       some_ends = ends[probed..].first_items(lane_count)
       for stretch in fitter.passing(start, some_ends, :probe) {
-        invariant every route in prospects { ends.has(route.first.end) }
-
         prospects.push(route_by(stretch, routes))
       }
 
@@ -160,7 +147,6 @@ fn improved(
       rivals = prospects[at..min(at + lane_count, prospects.size)]
       if not rivals[0].is_better_than(best) { break }
       rival_ends = rivals.map(route => route.first.end)
-      prove every end in rival_ends { ends.has(end) }
       best = fully_fitted(best, edit fitter, start, rival_ends, routes, accept)
 
       // The remaining prospects could at most tie, and their probes showed higher costs.

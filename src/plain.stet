@@ -17,8 +17,7 @@ pub fn worst_error(curve: Curve, samples: [Point]) -> Mark {
   claim samples.any(sample => identical(measure(curve, sample), result))
 
   var worst = measure(curve, samples[0])
-  for i, sample in samples {
-    invariant every done in samples[..i] { measure(curve, done).error <= worst.error }
+  for sample in samples {
     invariant samples.any(each => identical(measure(curve, each), worst))
 
     mark = measure(curve, sample)

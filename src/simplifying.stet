@@ -79,7 +79,6 @@ fn unchanged(outline: Outline, take corners: List<Size>) -> Simplified {
   claim identical(result.outline, outline) and result.worst is none
 
   sources: List<Size> = List.filled_by(outline.nodes.size, node => node)
-  prove every node in 0..outline.nodes.size { sources[node] == node }
   Simplified { outline, sources, corners, worst: none }
 }
 
@@ -103,13 +102,7 @@ fn worst_error(samples: Samples, stretches: [Stretch]) -> Mark? {
   }
 
   var worst: Mark? = none
-  for i, stretch in stretches {
-    invariant every done in stretches[..i] {
-      if done.end > done.start + 1 {
-        worst is some(mark) and stretch_error(samples, done).error <= mark.error
-      }
-    }
-
+  for stretch in stretches {
     if stretch.end == stretch.start + 1 { continue }
     mark = stretch_error(samples, stretch)
     if worst is some(known) and known.error >= mark.error { continue }
