@@ -6,10 +6,10 @@ import ./joints { Joint }
 import ./sampling { Samples }
 
 // A full fit decides whether a stretch passes. A probe fits just a few of its samples, to rule it
-// out cheaply. It has some slack, since it finds a slightly different curve.
+// out cheaply. It needs slack, since a few noisy samples can lead it to a worse curve.
 pub table Trial | most_samples: Int | rounds: Int | slack: F64 {
   full          | Int.max_value()   | 8           | 1.0
-  probe         | 16                | 10          | 1.3
+  probe         | 16                | 10          | 2.0
 }
 
 // What single precision may hide, as a share of a stretch's length.

@@ -1,3 +1,4 @@
+import ../demo/gallery
 import ./geometry { Outline }
 import ./shapes { chopped, circle, drop, flower, star, traced }
 
@@ -94,4 +95,9 @@ test "it does on generated flowers too" (petals: u8, depth: u8, error_level: u8,
   drawn = flower(12.0, Int(petals % 7), F64(depth) / 64.0, 48)
   allowed_error = 0.1 + F64(error_level) / 200.0
   expect_as_few_as_plain(if is_traced { traced(drawn) } else { drawn }, allowed_error)
+}
+
+test "a probe doesn't rule out a noisy stretch that only just passes" {
+  gear = gallery.icons(1.3)[1]
+  expect_as_few_as_plain(gear.outlines[0], 0.65 * gear.allowed_error)
 }
