@@ -61,6 +61,13 @@ pub fn simplify(
 }
 
 fn is_finite(node: Node) -> Bool {
+  claim result
+    == (node.point.x.is_finite() and node.point.y.is_finite() and match node.handles {
+      none => true
+      some(both) =>
+        [both.first.x, both.first.y, both.second.x, both.second.y].all(n => n.is_finite())
+    })
+
   handles = node.handles else return node.point.is_finite()
   node.point.is_finite() and handles.first.is_finite() and handles.second.is_finite()
 }
