@@ -6,6 +6,9 @@
   points along each edge.
 - **May an outline get fewer nodes but more control points?** Two lines (2 points) could become one
   curve (3 points). That goes against the title, so such a stretch doesn't pass.
+- **Should a shape that is thinner than the allowed error be allowed to vanish?** Two lines with
+  nothing between them would be within the error. We assume not, so a line may miss its samples by
+  at most an eighth of the outline's width.
 
 ## Rules that must always hold
 1. No sample of my outline ends up farther from the result than the error that I allowed.
@@ -15,3 +18,18 @@
    than I gave.
 5. An outline that can't be simplified comes back exactly as I gave it.
 6. The mark is on the sample that is farthest from its curve, and says how far that is.
+
+## Other rules
+- "Can't be simplified" means that no cover has fewer nodes. An empty outline is unchanged too.
+- An edge between two neighboring nodes that both stay is left exactly as it was.
+- A pin or the start isn't a corner by itself: two fitted curves meet smoothly there. A line, or an
+  edge that was left as it was, may meet its neighbor at an angle.
+- Among covers of equal size, smooth lines are preferred, then curves, then lines with a kink, and
+  smaller errors throughout. That choice is made from estimates.
+- Corners are judged at the scale of the allowed error. Sharp turns within about four times that of
+  each other count as one corner, and a traced bend with a radius that small may count as a corner.
+- A stretch that doubles back three times along an axis or a diagonal may not be tried.
+- A stretch passes only with a margin of two millionths of its length, for rounding. So an allowed
+  error of 0 removes nothing but repeated nodes.
+- Outlines are simplified separately. Two that are closer than twice the allowed error may come to
+  touch, and so may two sides of one outline.
