@@ -1,0 +1,27 @@
+import ../demo/icon_set
+import ../src/shapes { flower }
+
+test "small icons get the reference's answers" {
+  icon = icon_set.icon(each(0..24), 0.12)
+  for outline in icon.outlines { expect agrees(outline, icon.allowed_error) }
+}
+
+test "odd outlines get the reference's answers" (seed: u64) {
+  case = odd_case(seed, 40)
+  expect agrees(case.outline, case.allowed_error, case.corner_degrees)
+}
+
+type Places = List<(F64, F64)> where it.size <= 6
+
+test "any numbers get the reference's answers" (places: Places, allowed_error: F64) {
+  outline = Outline.polygon(places.map(((x, y)) => Point { x, y }))
+  if allowed_error.is_finite() and outline.nodes.all(node => node.point.is_finite()) {
+    expect agrees(outline, allowed_error.abs(), each(35.0, 180.0))
+  }
+}
+
+test "an icon at the edge of the range of numbers gets the reference's answer" {
+  scale = each(1e-320, 1e-310, 1e-300, 1e-160, 1e150, 1e160, 1e300, 1e306, 7e306)
+  outline = Outline.polygon(flower(20.0, 3, 4.0, 24).nodes.map(node => node.point.times(scale)))
+  expect agrees(outline, each(0.2, 20.0) * scale, each(35.0, 180.0))
+}

@@ -1,0 +1,185 @@
+// Works out how the outline passes through each node: around a corner, or smoothly in some
+// direction. A traced outline turns sharply at every pixel, so both are judged from a little way
+// off, where wiggles of the size of the allowed error average out.
+
+import math
+import ../../src/geometry { Outline, Point }
+import ./sampling { Samples }
+
+// How far to look on each side of a node, in grains.
+const reach_in_grains = 8.0
+
+// How many points of the outline to look at within that reach.
+const probe_count = 8
+
+// How far an edge may wander from its direction beside a corner, and still be clean.
+const crisp_degrees = 5.0
+
+// How far to look to tell a corner from a tight bend, and by how many square grains the corner has
+// to be the better fit. These were chosen on traced circles and polygons, like those in the tests.
+const pointed_reach_in_grains = 12.0
+const least_pointed_lead = 0.7
+
+// Two sharp turns that are this close together, in grains, are one blunt corner.
+const corner_size_in_grains = 4.0
+
+// A node whose edges differ by less than this was drawn to be smooth.
+const smooth_degrees = 0.5
+
+// The directions have length 1, unless the outline goes nowhere. They differ only at a corner.
+pub data Joint { is_corner: Bool, arriving: Point, leaving: Point }
+
+// Returns the size below which a detail is noise. That is the allowed error, except in an outline
+// so thin that all of it would be noise.
+pub fn grain(samples: Samples, allowed_error: F64) -> F64 {
+  min(allowed_error, samples.width() / 8.0)
+}
+
+// Returns a joint for each node.
+pub fn find(outline: Outline, samples: Samples, grain: F64, corner_degrees: F64) -> List<Joint> {
+  reach = grain * reach_in_grains
+  drawn = drawn_directions(outline)
+  is_corner = find_corners(samples, drawn, grain, corner_degrees)
+  List.filled_by(drawn.size, node => {
+    room = room_around(samples, is_corner, node, reach)
+    if is_corner[node] {
+      seen = directions_seen(samples, node, room)
+      return Joint { is_corner: true, arriving: seen.arriving.unit(), leaving: seen.leaving.unit() }
+    }
+
+    touches_curve = outline.nodes[node].handles is not none
+      or outline.nodes[(node + drawn.size - 1) % drawn.size].handles is not none
+    is_drawn_smooth = touches_curve and drawn[node].turn() < smooth_degrees
+    tangent = if is_drawn_smooth { drawn[node].arriving } else { tangent_seen(samples, node, room) }
+    Joint { is_corner: false, arriving: tangent.unit(), leaving: tangent.unit() }
+  })
+}
+
+data Directions { arriving: Point, leaving: Point }
+
+fn Directions.turn(self) -> F64 { @arriving.degrees_to(@leaving) }
+
+// Returns the directions of the edges at each node. Where a node is repeated, its last copy gets
+// the whole turn.
+fn drawn_directions(outline: Outline) -> List<Directions> {
+  zero = Point { x: 0.0, y: 0.0 }
+  edges = List.filled_by(outline.nodes.size, node => outline.edge(node))
+  var arriving = edges.last_where(edge => edge.arriving() != zero)?.arriving() else zero
+  var directions = List<Directions>()
+  for edge in edges {
+    directions.push(Directions { arriving, leaving: edge.leaving() })
+    if edge.arriving() != zero { arriving = edge.arriving() }
+  }
+
+  directions
+}
+
+// A sharp turn between clean edges is a corner. Among wiggles, it also has to look like one from a
+// little way off. The sharpest of those are taken first, and then hide what is behind them, so that
+// a corner's neighbors don't borrow its turn.
+fn find_corners(samples: Samples, drawn: [Directions], grain: F64, degrees: F64) -> List<Bool> {
+  reach = grain * reach_in_grains
+  var is_corner = List.filled(drawn.size, false), sharp = List<(Size, F64)>()
+  for node, directions in drawn {
+    if directions.turn() < degrees { continue }
+    turn = directions_seen(samples, node, Room { behind: reach, ahead: reach }).turn()
+    if is_crisp(samples, node, directions, grain * corner_size_in_grains) {
+      // Seen from far enough, the small steps beside a corner can line up with its sides too.
+      room = room_around(samples, is_corner, node, reach)
+      is_corner[node] = min(room.behind, room.ahead) >= grain * corner_size_in_grains / 2.0
+    } else if turn >= degrees and is_pointed(samples, node, grain) {
+      sharp.push((node, turn))
+    }
+  }
+
+  sharp.sort_by(((_, turn)) => -turn)
+  for (node, _) in sharp {
+    room = room_around(samples, is_corner, node, reach)
+    is_apart = min(room.behind, room.ahead) > grain * corner_size_in_grains
+    is_corner[node] = is_apart and directions_seen(samples, node, room).turn() >= degrees
+  }
+
+  is_corner
+}
+
+// Says whether the outline holds its drawn directions for `reach` on both sides of a node.
+fn is_crisp(samples: Samples, node: Size, drawn: Directions, reach: F64) -> Bool {
+  seen = directions_seen(samples, node, Room { behind: reach, ahead: reach })
+  seen.arriving.degrees_to(drawn.arriving) < crisp_degrees
+    and seen.leaving.degrees_to(drawn.leaving) < crisp_degrees
+}
+
+// Says whether the outline around a node is more like a V than a U. The midpoints of chords across
+// a V move away from its tip in proportion to their reach, and across a U in proportion to its
+// square. This compares how much of their movement each of those explains.
+fn is_pointed(samples: Samples, node: Size, grain: F64) -> Bool {
+  here = samples.node_distance(node)
+  middles = List.filled_by(probe_count + 1, step => {
+    distance = grain * pointed_reach_in_grains * F64(step) / F64(probe_count)
+    middle = samples.point_at(here - distance).toward(samples.point_at(here + distance), 0.5)
+    middle.minus(samples.node_point(node))
+  })
+
+  lead = explained(middles, step => step) - explained(middles, step => step * step)
+  lead > least_pointed_lead * grain * grain
+}
+
+// Returns the sum of squares of the part of the points' movement that follows a trend.
+fn explained(points: [Point], trend: fn(F64) -> F64) -> F64 {
+  values = List.filled_by(points.size, step => trend(F64(step)))
+  mean = math.sum(values) / F64(values.size)
+  var covariance = Point { x: 0.0, y: 0.0 }, variance = 0.0
+  for step, value in values {
+    covariance = covariance.plus(points[step].times(value - mean))
+    variance += (value - mean) * (value - mean)
+  }
+
+  covariance.dot(covariance) / variance
+}
+
+// Distances along the outline from a node.
+data Room { behind: F64, ahead: F64 }
+
+// Returns how far the outline goes each way before it meets a corner, up to `reach`.
+fn room_around(samples: Samples, is_corner: [Bool], node: Size, reach: F64) -> Room {
+  count = is_corner.size
+  var behind = 0.0, ahead = 0.0
+  for step in 1..=count {
+    other = (node - step).floor_mod(count)
+    behind += samples.node_distance(other + 1) - samples.node_distance(other)
+    if behind >= reach or is_corner[other] { break }
+  }
+
+  for step in 0..count {
+    other = (node + step) % count
+    ahead += samples.node_distance(other + 1) - samples.node_distance(other)
+    if ahead >= reach or is_corner[(other + 1) % count] { break }
+  }
+
+  Room { behind: min(behind, reach), ahead: min(ahead, reach) }
+}
+
+fn directions_seen(samples: Samples, node: Size, room: Room) -> Directions {
+  Directions {
+    arriving: mean_offset(samples, node, -room.behind).times(-1.0),
+    leaving: mean_offset(samples, node, room.ahead),
+  }
+}
+
+// This looks equally far both ways, so that the outline's bend cancels out.
+fn tangent_seen(samples: Samples, node: Size, room: Room) -> Point {
+  reach = min(room.behind, room.ahead)
+  mean_offset(samples, node, reach).minus(mean_offset(samples, node, -reach))
+}
+
+// Returns the vector from a node to the middle of the next `reach` of the outline.
+fn mean_offset(samples: Samples, node: Size, reach: F64) -> Point {
+  var mean = Point { x: 0.0, y: 0.0 }
+  if reach == 0.0 { return mean }
+  for step in 1..=probe_count {
+    point = samples.point_at(samples.node_distance(node) + reach * F64(step) / F64(probe_count))
+    mean = mean.plus(point.minus(samples.node_point(node)).times(1.0 / F64(probe_count)))
+  }
+
+  mean
+}

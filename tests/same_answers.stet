@@ -1,0 +1,26 @@
+// Compares the package with its reference version, on outlines that are too large for a test. It's
+// also the only place where the search really runs on several cores.
+//
+// Usage: same_answers [ICON_COUNT ODD_COUNT MOST_NODES]
+
+import error
+import parallel
+import ../demo/icon_set
+import ./comparing
+
+fn main() {
+  numbers = Env.args().map(arg => arg.to_int() else panic("the arguments are numbers"))
+  for number in 0..(numbers.get(0) else 48) {
+    icon = icon_set.icon(number)
+    if not icon.outlines.all(outline => comparing.agrees(outline, icon.allowed_error)) {
+      fail error.other("icon {number} gets another answer")
+    }
+  }
+
+  parallel.each_index(numbers.get(1) else 1500, seed => {
+    case = comparing.odd_case(u64(seed), numbers.get(2) else 400)
+    if not comparing.agrees(case.outline, case.allowed_error, case.corner_degrees) {
+      fail error.other("odd outline {seed} gets another answer")
+    }
+  })
+}
