@@ -1,10 +1,16 @@
-// The vector code. It fits a curve to each of 16 stretches that leave the same node, one in each
-// lane. The stretches overlap, so each sample is loaded once and sent to every lane.
+// The vector code. It fits a curve to each of 16 stretches, one in each lane.
 //
-// Coordinates are single precision. The shared start is their origin, and the outline leaves it
+// Coordinates are single precision. A stretch's start is their origin, and the outline leaves it
 // along the x axis.
+//
+// A fit is so sensitive that another rounding can lead it to another curve. So the order of the
+// arithmetic here is part of the package's answers.
+
+import masks { bitmask_x16 }
 
 pub const lane_count = 16
+
+const all_lanes: u16 = 0xffff
 
 // A handle's length along its tangent, as a share of the stretch's length. A shorter one would look
 // like a kink, and a longer one makes a loop.
@@ -48,11 +54,16 @@ pub data Fits {
   line_error: Row,  // The worst sample's distance from the straight line.
 }
 
-// A bulge only means something if `samples` has all of the stretch's samples.
-pub data Effort { rounds: Int, counts_bulge: Bool }
+// A bulge only means something if there are all of the stretch's samples. An error that is above
+// `limit` isn't worked out exactly, and may be reported as any number above it.
+pub data Effort { rounds: Int, counts_bulge: Bool, limit: F32 }
 
-// Returns the best curve that each lane found in any round. `samples` has to reach the end of the
-// longest stretch. `places` is scratch space, for each sample's t in each lane.
+// A sample for each lane.
+data Samples { x: Row, y: Row, distance: Row }
+
+// Returns the best curve that each lane found in any round. The stretches leave the same node, so
+// each sample is loaded once and sent to every lane. `samples` has to reach the end of the longest
+// stretch. `places` is scratch space, for each sample's t in each lane.
 pub simd fn fit(
   samples: [Sample],
   stretches: Stretches,
@@ -61,75 +72,185 @@ pub simd fn fit(
 ) -> Fits {
   require places.size == samples.size
 
+  shared = samples.partition_point(sample => {
+    bitmask_x16(k => sample.distance < stretches.length[k]) == all_lanes
+  })
+
+  fit_lanes(stretches, effort, shared, edit places, (i, is_shared) => {
+    spread(samples[i], stretches, is_shared)
+  })
+}
+
+// A lane takes every sample beyond its own stretch to be the stretch's end. That lies on the curve
+// at t = 1, where the handles have no weight, so it needs no mask.
+inline fn spread(sample: Sample, stretches: Stretches, is_shared: Bool) -> Samples {
+  var x = zeros, y = zeros
+  for k in 0..lane_count {
+    is_inside = is_shared or sample.distance < stretches.length[k]
+    x[k] = if is_inside { sample.x } else { stretches.end_x[k] }
+    y[k] = if is_inside { sample.y } else { stretches.end_y[k] }
+  }
+
+  Samples { x, y, distance: [sample.distance; lane_count] }
+}
+
+// The first `shared` samples are inside every lane's stretch. They get loops of their own, which
+// tell `sample_at` so.
+inline fn fit_lanes(
+  stretches: Stretches,
+  effort: Effort,
+  shared: Size,
+  edit places: [Row],
+  sample_at: fn(Size, Bool) -> Samples,
+) -> Fits {
+  require shared <= places.size
+
   var fits = Fits {
     handles: [zeros; 4],
     curve_error: [F32.infinity(); lane_count],
-    line_error: place_on_lines(samples, stretches, edit places),
+    line_error: line_errors(stretches, effort.limit, places.size, i => sample_at(i, false)),
   }
 
+  place_by_distance(stretches, edit places, i => sample_at(i, false))
+  var handles = first_handles(stretches), is_smooth = stretches.are_smooth()
+  for _ in 1..effort.rounds {
+    cubics = cubics_of(stretches, handles)
+    for i in 0..shared {
+      places[i] = slid(sample_at(i, true), places[i], stretches, cubics)
+    }
+
+    for i in shared..places.size {
+      places[i] = slid(sample_at(i, false), places[i], stretches, cubics)
+    }
+
+    if is_smooth {
+      sums = measure(stretches, cubics, true, shared, places, sample_at)
+      fits.keep_better(handles, sums.error, cubics, places, effort)
+      is_smooth = refit_smooth(stretches, sums, edit handles)
+    }
+
+    if not is_smooth {
+      sums = measure(stretches, cubics, false, shared, places, sample_at)
+      fits.keep_better(handles, sums.error, cubics, places, effort)
+      refit(stretches, sums, edit handles)
+    }
+  }
+
+  // The last round only has to find the errors, and can stop once none of them can be of use.
+  cubics = cubics_of(stretches, handles)
+  var worst = zeros, error = zeros
+  for phase in [3, 7, 1, 5, 0, 4, 2, 6] {
+    for i in phase..places.size by 8 {
+      sample = sample_at(i, false)
+      place = slid(sample, places[i], stretches, cubics)
+      for k in 0..lane_count {
+        (gap_x, _) = gap_and_slope(cubics.x, k, place[k], sample.x[k])
+        (gap_y, _) = gap_and_slope(cubics.y, k, place[k], sample.y[k])
+        worst[k] = greater(squared(gap_x, gap_y), worst[k])
+      }
+
+      places[i] = place
+    }
+
+    for k in 0..lane_count { error[k] = worst[k].sqrt() }
+    if not fits.may_gain(error, effort.limit) { return fits }
+  }
+
+  fits.keep_better(handles, error, cubics, places, effort)
+  fits
+}
+
+inline fn Stretches.are_smooth(self) -> Bool {
+  bitmask_x16(k => @start_may_turn[k] + @end_may_turn[k] > 0.0) == 0
+}
+
+inline fn first_handles(stretches: Stretches) -> HandleRows {
   var handles = [zeros; 4]
   for k in 0..lane_count {
     handles[0][k] = stretches.length[k] / 3.0
     handles[2][k] = stretches.length[k] / 3.0
   }
 
-  for round in 0..effort.rounds {
-    cubics = cubics_of(stretches, handles)
-    slide(samples, stretches, cubics, edit places)
-    sums = measure(samples, stretches, cubics, places)
-    var error = if effort.counts_bulge { bulges(cubics, places) } else { zeros }
-    for k in 0..lane_count { error[k] = greater(sums.error[k], error[k]) }
-    for i in 0..4 {
-      for k in 0..lane_count {
-        is_better = error[k] < fits.curve_error[k]
-        fits.handles[i][k] = if is_better { handles[i][k] } else { fits.handles[i][k] }
-      }
-    }
+  handles
+}
 
-    for k in 0..lane_count { fits.curve_error[k] = lesser(error[k], fits.curve_error[k]) }
+// Says whether a round whose samples are this far off could give any lane a better, passing curve.
+inline fn Fits.may_gain(self, error: Row, limit: F32) -> Bool {
+  bitmask_x16(k => (error[k] < @curve_error[k]) & (not (error[k] > limit))) != 0
+}
 
-    if round + 1 < effort.rounds { refit(stretches, sums, edit handles) }
+inline fn Fits.keep_better(
+  edit self,
+  handles: HandleRows,
+  sample_error: Row,
+  cubics: Cubics,
+  places: [Row],
+  effort: Effort,
+) {
+  var error = zeros
+  if effort.counts_bulge {
+    if not @may_gain(sample_error, effort.limit) { return }
+    error = bulges(cubics, places)
   }
 
-  fits
+  for k in 0..lane_count { error[k] = greater(sample_error[k], error[k]) }
+  for i in 0..4 {
+    for k in 0..lane_count {
+      @handles[i][k] = if error[k] < @curve_error[k] { handles[i][k] } else { @handles[i][k] }
+    }
+  }
+
+  for k in 0..lane_count { @curve_error[k] = lesser(error[k], @curve_error[k]) }
 }
 
-// A lane takes every sample beyond its own stretch to be the stretch's end. That lies on the curve
-// at t = 1, where the handles have no weight, so it needs no mask.
-inline fn sample_in(stretches: Stretches, k: Int, sample: Sample) -> (F32, F32) {
-  is_inside = sample.distance < stretches.length[k]
-  (
-    if is_inside { sample.x } else { stretches.end_x[k] },
-    if is_inside { sample.y } else { stretches.end_y[k] },
-  )
-}
-
-// Gives each sample a first t, by its distance along the outline, and returns the lines' errors.
-inline fn place_on_lines(samples: [Sample], stretches: Stretches, edit places: [Row]) -> Row {
-  require places.size == samples.size
-
-  var per_length = zeros, per_chord_squared = zeros, worst = zeros
+// Gives each sample a first t, by its distance along the outline.
+inline fn place_by_distance(
+  stretches: Stretches,
+  edit places: [Row],
+  sample_at: fn(Size) -> Samples,
+) {
+  var per_length = zeros
   for k in 0..lane_count {
     per_length[k] = 1.0 / greater(stretches.length[k], F32.smallest_normal())
+  }
+
+  for i in 0..places.size {
+    distance = sample_at(i).distance
+    var place = zeros
+    for k in 0..lane_count { place[k] = lesser(distance[k] * per_length[k], 1.0) }
+    places[i] = place
+  }
+}
+
+// It starts in the middle, since that sample alone usually rules out every line.
+inline fn line_errors(
+  stretches: Stretches,
+  limit: F32,
+  count: Size,
+  sample_at: fn(Size) -> Samples,
+) -> Row {
+  var per_chord_squared = zeros, worst = zeros, error = zeros
+  for k in 0..lane_count {
     chord_squared = squared(stretches.end_x[k], stretches.end_y[k])
     per_chord_squared[k] = 1.0 / greater(chord_squared, F32.smallest_normal())
   }
 
-  for i, sample in samples {
-    var place = zeros
-    for k in 0..lane_count {
-      (x, y) = sample_in(stretches, k, sample)
-      (end_x, end_y) = (stretches.end_x[k], stretches.end_y[k])
-      share = between(x.mul_add(end_x, y * end_y) * per_chord_squared[k], 0.0, 1.0)
-      worst[k] = greater(squared(share.mul_add(end_x, -x), share.mul_add(end_y, -y)), worst[k])
-      place[k] = lesser(sample.distance * per_length[k], 1.0)
+  for (from, to) in [(count / 2, min(count / 2 + 1, count)), (0, count)] {
+    for i in from..to {
+      sample = sample_at(i)
+      for k in 0..lane_count {
+        (x, y) = (sample.x[k], sample.y[k])
+        (end_x, end_y) = (stretches.end_x[k], stretches.end_y[k])
+        share = between(x.mul_add(end_x, y * end_y) * per_chord_squared[k], 0.0, 1.0)
+        worst[k] = greater(squared(share.mul_add(end_x, -x), share.mul_add(end_y, -y)), worst[k])
+      }
     }
 
-    places[i] = place
+    for k in 0..lane_count { error[k] = worst[k].sqrt() }
+    if bitmask_x16(k => error[k] > limit) == all_lanes { break }
   }
 
-  for k in 0..lane_count { worst[k] = worst[k].sqrt() }
-  worst
+  error
 }
 
 // For each axis, the coefficients of t³, t² and t.
@@ -164,79 +285,110 @@ inline fn per_speed_squared(speed_x: F32, speed_y: F32, length: F32) -> F32 {
   1.0 / speed_x.mul_add(speed_x, speed_y.mul_add(speed_y, 1e-4 * length * length + 1e-30))
 }
 
-// Slides each sample toward its nearest place on each lane's curve.
-inline fn slide(samples: [Sample], stretches: Stretches, cubics: Cubics, edit places: [Row]) {
-  require places.size == samples.size
-
-  for i, sample in samples {
-    var place = places[i]
-    for k in 0..lane_count {
-      (x, y) = sample_in(stretches, k, sample)
-      (gap_x, speed_x) = gap_and_slope(cubics.x, k, place[k], x)
-      (gap_y, speed_y) = gap_and_slope(cubics.y, k, place[k], y)
-      along = gap_x.mul_add(speed_x, gap_y * speed_y)
-      step = along * per_speed_squared(speed_x, speed_y, stretches.length[k])
-      place[k] = between(place[k] + between(step, -longest_slide, longest_slide), 0.0, 1.0)
-    }
-
-    places[i] = place
+// Slides a sample toward its nearest place on each lane's curve, and returns the new places.
+inline fn slid(sample: Samples, place: Row, stretches: Stretches, cubics: Cubics) -> Row {
+  var moved = zeros
+  for k in 0..lane_count {
+    (gap_x, speed_x) = gap_and_slope(cubics.x, k, place[k], sample.x[k])
+    (gap_y, speed_y) = gap_and_slope(cubics.y, k, place[k], sample.y[k])
+    along = gap_x.mul_add(speed_x, gap_y * speed_y)
+    step = along * per_speed_squared(speed_x, speed_y, stretches.length[k])
+    moved[k] = between(place[k] + between(step, -longest_slide, longest_slide), 0.0, 1.0)
   }
+
+  moved
 }
 
 // Each curve's error, and the least-squares equations for a better curve.
 data Sums {
-  error: Row,
-  matrix: [[Row; 4]; 4],  // It's symmetric, and only the upper triangle is filled in.
-  pull: [Row; 4],
+  error: Row = zeros,
+  // It's symmetric, and only the upper triangle is filled in.
+  matrix: [[Row; 4]; 4] = [[zeros; 4]; 4],
+  pull: [Row; 4] = [zeros; 4],
+}
+
+// If `is_smooth`, this leaves out the sums that only a handle that may turn has a use for.
+inline fn measure(
+  stretches: Stretches,
+  cubics: Cubics,
+  is_smooth: Bool,
+  shared: Size,
+  places: [Row],
+  sample_at: fn(Size, Bool) -> Samples,
+) -> Sums {
+  require shared <= places.size
+
+  var sums = Sums {}
+  for i in 0..shared {
+    sums.add(sample_at(i, true), places[i], stretches, cubics, is_smooth)
+  }
+
+  for i in shared..places.size {
+    sums.add(sample_at(i, false), places[i], stretches, cubics, is_smooth)
+  }
+
+  // These put right the square and the sign that `add` leaves.
+  for k in 0..lane_count {
+    sums.error[k] = sums.error[k].sqrt()
+    sums.pull[0][k] = -sums.pull[0][k]
+  }
+
+  for column in 1..4 {
+    for k in 0..lane_count { sums.matrix[0][column][k] = -sums.matrix[0][column][k] }
+  }
+
+  sums
 }
 
 // Only a sample's distance across the curve goes into the equations, since the next slide removes
 // any distance along it. That converges in a few rounds, where fitting to fixed places takes
 // dozens.
-inline fn measure(samples: [Sample], stretches: Stretches, cubics: Cubics, places: [Row]) -> Sums {
-  require places.size == samples.size
+inline fn Sums.add(
+  edit self,
+  sample: Samples,
+  place: Row,
+  stretches: Stretches,
+  cubics: Cubics,
+  is_smooth: Bool,
+) {
+  var effects = [zeros; 4], weight = zeros, across = zeros
+  for k in 0..lane_count {
+    t = place[k]
+    (gap_x, speed_x) = gap_and_slope(cubics.x, k, t, sample.x[k])
+    (gap_y, speed_y) = gap_and_slope(cubics.y, k, t, sample.y[k])
+    @error[k] = greater(squared(gap_x, gap_y), @error[k])
+    across[k] = speed_x.mul_add(gap_y, -(speed_y * gap_x))
+    weight[k] = per_speed_squared(speed_x, speed_y, stretches.length[k])
 
-  var matrix = [[zeros; 4]; 4], pull = [zeros; 4], worst = zeros
-  for i, sample in samples {
-    place = places[i]
-    var effects = [zeros; 4], weight = zeros, across = zeros
-    for k in 0..lane_count {
-      t = place[k]
-      (x, y) = sample_in(stretches, k, sample)
-      (gap_x, speed_x) = gap_and_slope(cubics.x, k, t, x)
-      (gap_y, speed_y) = gap_and_slope(cubics.y, k, t, y)
-      worst[k] = greater(squared(gap_x, gap_y), worst[k])
-      across[k] = speed_x.mul_add(gap_y, -speed_y * gap_x)
-      weight[k] = per_speed_squared(speed_x, speed_y, stretches.length[k])
+    // How far each of the four handle offsets moves the curve toward its left, times its speed.
+    // The first has the wrong sign, which saves an instruction.
+    both = 3.0 * t * (1.0 - t)
+    late = both * t
+    early = both - late
+    (back_x, back_y) = (stretches.back_x[k], stretches.back_y[k])
+    effects[0][k] = early * speed_y
+    effects[1][k] = early * speed_x
+    effects[2][k] = late * speed_x.mul_add(back_y, -(speed_y * back_x))
+    effects[3][k] = late * speed_x.mul_add(back_x, speed_y * back_y)
+  }
 
-      // How far each of the four handle offsets moves the curve toward its left, times its speed.
-      both = 3.0 * t * (1.0 - t)
-      late = both * t
-      early = both - late
-      (back_x, back_y) = (stretches.back_x[k], stretches.back_y[k])
-      effects[0][k] = -early * speed_y
-      effects[1][k] = early * speed_x
-      effects[2][k] = late * speed_x.mul_add(back_y, -speed_y * back_x)
-      effects[3][k] = late * speed_x.mul_add(back_x, speed_y * back_y)
+  for row in 0..4 {
+    var weighted = zeros
+    for k in 0..lane_count { weighted[k] = effects[row][k] * weight[k] }
+    if not is_smooth or row % 2 == 0 {
+      for k in 0..lane_count {
+        @pull[row][k] = weighted[k].mul_add(across[k], @pull[row][k])
+      }
     }
 
-    for row in 0..4 {
-      var weighted = zeros
-      for k in 0..lane_count {
-        weighted[k] = effects[row][k] * weight[k]
-        pull[row][k] = weighted[k].mul_add(across[k], pull[row][k])
-      }
-
-      for column in row..4 {
+    for column in row..4 {
+      if not is_smooth or column == row or (row == 0 and column == 2) {
         for k in 0..lane_count {
-          matrix[row][column][k] = weighted[k].mul_add(effects[column][k], matrix[row][column][k])
+          @matrix[row][column][k] = weighted[k].mul_add(effects[column][k], @matrix[row][column][k])
         }
       }
     }
   }
-
-  for k in 0..lane_count { worst[k] = worst[k].sqrt() }
-  Sums { error: worst, matrix, pull }
 }
 
 // Between two places, a curve strays from its chord by at most an eighth of its largest second
@@ -259,17 +411,50 @@ inline fn bulges(cubics: Cubics, places: [Row]) -> Row {
   bulge
 }
 
-// Moves the handles to the least-squares solution, by Gaussian elimination.
-inline fn refit(stretches: Stretches, sums: Sums, edit handles: HandleRows) {
-  ones: Row = [1.0; lane_count]
-  may_move = [ones, stretches.start_may_turn, ones, stretches.end_may_turn]
-  var matrix = sums.matrix, step = sums.pull, resistance = zeros
+inline fn resistances(stretches: Stretches, sums: Sums) -> Row {
+  matrix = sums.matrix
+  var resistance = zeros
   for k in 0..lane_count {
     share = sums.error[k] / stretches.length[k]
     total = matrix[0][0][k] + matrix[1][1][k] + matrix[2][2][k] + matrix[3][3][k]
     resistance[k] = total * (damping * share * share + least_damping) + 1e-12
   }
 
+  resistance
+}
+
+// This is what is left of `refit` when no handle may turn, and its other terms are all multiplied
+// by zero. That isn't so for a number that isn't finite, so then it does nothing and returns false.
+inline fn refit_smooth(stretches: Stretches, sums: Sums, edit handles: HandleRows) -> Bool {
+  resistance = resistances(stretches, sums)
+  var first = zeros, second = zeros
+  for k in 0..lane_count {
+    mixed = sums.matrix[0][2][k]
+    first_pivot = 1.0 / (sums.matrix[0][0][k] + resistance[k])
+    factor = mixed * first_pivot
+    second_pivot = 1.0 / (sums.matrix[2][2][k] + resistance[k] - factor * mixed)
+    second[k] = (sums.pull[2][k] - factor * sums.pull[0][k]) * second_pivot
+    first[k] = (sums.pull[0][k] - mixed * second[k]) * first_pivot
+  }
+
+  are_finite = bitmask_x16(k => (first[k] + second[k] + resistance[k]).abs() < F32.infinity())
+  if are_finite != all_lanes { return false }
+  for k in 0..lane_count {
+    (shortest, longest) =
+      (shortest_handle * stretches.length[k], longest_handle * stretches.length[k])
+    handles[0][k] = between(handles[0][k] + first[k], shortest, longest)
+    handles[2][k] = between(handles[2][k] + second[k], shortest, longest)
+  }
+
+  true
+}
+
+// Moves the handles to the least-squares solution, by Gaussian elimination.
+inline fn refit(stretches: Stretches, sums: Sums, edit handles: HandleRows) {
+  ones: Row = [1.0; lane_count]
+  may_move = [ones, stretches.start_may_turn, ones, stretches.end_may_turn]
+  resistance = resistances(stretches, sums)
+  var matrix = sums.matrix, step = sums.pull
   for row in 0..4 {
     for column in row..4 {
       for k in 0..lane_count {

@@ -1,10 +1,14 @@
 import ./geometry { Curve, Handles, Point }
 import ./shapes { point }
 
-const ample = Effort { rounds: 8, counts_bulge: true }
-
 // Fits one stretch of the points in each lane. Lane k's ends at `ends[k]`, with `backs[k]`.
-fn fit_points(points: [Point], ends: [Size], backs: [Point], may_turn: F32) -> Fits {
+fn fit_points(
+  points: [Point],
+  ends: [Size],
+  backs: [Point],
+  may_turn: F32,
+  limit: F32 = F32.infinity(),
+) -> Fits {
   var samples = List<Sample>(), distance = 0.0
   for i, place in points {
     if i > 0 { distance += place.distance_to(points[i - 1]) }
@@ -19,7 +23,7 @@ fn fit_points(points: [Point], ends: [Size], backs: [Point], may_turn: F32) -> F
   }
 
   var places = List.filled(samples.size, zeros)
-  fit(samples, stretches, ample, edit places)
+  fit(samples, stretches, Effort { rounds: 8, counts_bulge: true, limit }, edit places)
 }
 
 fn points_on(first: Point, second: Point, end: Point) -> List<Point> {
@@ -67,4 +71,21 @@ test "a curve that could bulge between sparse samples has that as its error" {
 test "a stretch that goes nowhere has no error" {
   fits = fit_points([point(0.0, 0.0), point(0.0, 0.0)], [1], [point(0.0, 0.0)], 0.0)
   expect fits.line_error[0] == 0.0 and fits.curve_error[0] == 0.0
+}
+
+test "a limit changes no error that is within it" {
+  samples = points_on(point(0.7, 0.0), point(1.0, 0.8), point(1.0, 1.0))
+  ends: List<Size> = List.filled_by(16, k => 20 + 12 * k)
+  backs = ends.map(end => samples[end - 9].minus(samples[end]).unit())
+  exact = fit_points(samples, ends, backs, 0.0)
+  limit = exact.curve_error[each(0..16)]
+  limited = fit_points(samples, ends, backs, 0.0, limit)
+  for k in 0..16 {
+    for (full, short) in [
+      (exact.curve_error, limited.curve_error),
+      (exact.line_error, limited.line_error),
+    ] {
+      expect if full[k] <= limit { short[k] == full[k] } else { short[k] > limit }
+    }
+  }
 }

@@ -101,8 +101,14 @@ fn Fitter.fit(edit self, start: Size, ends: [Size], trial: Trial) -> Fits {
   }
 
   @places.grow_to(count, batch.zeros)
-  effort = batch.Effort { rounds: trial.rounds, counts_bulge: count == span }
+  effort = batch.Effort { rounds: trial.rounds, counts_bulge: count == span, limit: @limit(trial) }
   batch.fit(@loaded, stretches, effort, edit @places[..count])
+}
+
+// Returns an error in the lanes' units, above which nothing passes however it's rounded.
+fn Fitter.limit(self, trial: Trial) -> F32 {
+  most = trial.slack * @allowed_error + F64.smallest_normal()
+  F32(most * @scale * 1.001) + F32.smallest_normal()
 }
 
 fn may_turn(joint: Joint) -> F32 {
