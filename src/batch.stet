@@ -54,6 +54,10 @@ pub data Fits {
   line_error: Row,  // The worst sample's distance from the straight line.
 }
 
+pub fn Fits.rules_out(self, k: Int, limit: F32) -> Bool {
+  (@curve_error[k] > limit) & (@line_error[k] > limit)
+}
+
 // A bulge only means something if there are all of the stretch's samples. An error that is above
 // `limit` isn't worked out exactly, and may be reported as any number above it.
 pub data Effort { rounds: Int, counts_bulge: Bool, limit: F32 }
@@ -139,8 +143,8 @@ inline fn fit_lanes(
   // The last round only has to find the errors, and can stop once none of them can be of use.
   cubics = cubics_of(stretches, handles)
   var worst = zeros, error = zeros
-  for phase in [3, 7, 1, 5, 0, 4, 2, 6] {
-    for i in phase..places.size by 8 {
+  for phase in [1, 3, 0, 2] {
+    for i in phase..places.size by 4 {
       sample = sample_at(i, false)
       place = slid(sample, places[i], stretches, cubics)
       for k in 0..lane_count {
@@ -301,10 +305,9 @@ inline fn slid(sample: Samples, place: Row, stretches: Stretches, cubics: Cubics
 
 // Each curve's error, and the least-squares equations for a better curve.
 data Sums {
-  error: Row = zeros,
-  // It's symmetric, and only the upper triangle is filled in.
-  matrix: [[Row; 4]; 4] = [[zeros; 4]; 4],
-  pull: [Row; 4] = [zeros; 4],
+  error: Row,
+  matrix: [[Row; 4]; 4],  // It's symmetric, and only the upper triangle is filled in.
+  pull: [Row; 4],
 }
 
 // If `is_smooth`, this leaves out the sums that only a handle that may turn has a use for.
@@ -318,7 +321,9 @@ inline fn measure(
 ) -> Sums {
   require shared <= places.size
 
-  var sums = Sums {}
+  // Written as one constant, this would be copied into memory and loaded back.
+  var matrix = [[zeros; 4]; 4], pull = [zeros; 4]
+  var sums = Sums { error: zeros, matrix, pull }
   for i in 0..shared {
     sums.add(sample_at(i, true), places[i], stretches, cubics, is_smooth)
   }

@@ -7,10 +7,15 @@ import ./sampling { Samples }
 
 // A full fit decides whether a stretch passes. A probe fits just a few of its samples, to rule it
 // out cheaply. It needs slack, since a few noisy samples can lead it to a worse curve.
-pub table Trial | most_samples: Int | rounds: Int | slack: F64 {
-  full          | Int.max_value()   | 8           | 1.0
-  probe         | 16                | 10          | 2.0
+table Trial | rounds: Int | slack: F64 {
+  full      | 8           | 1.0
+  probe     | 10          | 2.0
 }
+
+// How many of a stretch's samples a probe has.
+const probe_size = 16
+
+const no_sample = batch.Sample { x: 0.0, y: 0.0, distance: 0.0 }
 
 // What single precision may hide, as a share of a stretch's length.
 const rounding_margin = 2e-6
@@ -34,8 +39,6 @@ pub type Fitter {
   pub readonly allowed_error: F64,
   grain: F64,
   scale: F64,  // The lanes measure in perimeters, so that an icon of any size fits their range.
-  loaded: List<batch.Sample> = [],
-  places: List<Row> = [],
 }
 
 pub fn Fitter.new(take outline: Outline, allowed_error: F64, corner_degrees: F64) -> Fitter {
@@ -55,54 +58,113 @@ pub fn Fitter.own_edge(self, start: Size) -> Stretch {
   Stretch { start, end: start + 1, handles, cost }
 }
 
-// Fits a stretch from `start` to each of `ends`, and returns those that pass the trial.
-pub fn Fitter.passing(edit self, start: Size, ends: [Size], trial: Trial = :full) -> List<Stretch> {
-  require 1 <= ends.size <= lane_count
-  claim every stretch in result { stretch.start == start and ends.has(stretch.end) }
+// The stretches that leave one node. It keeps the samples that their fits have in common.
+pub type Fan {
+  fitter: read Fitter,
+  start: Size,
+  frame: Frame,
+  loaded: List<batch.Sample> = [],
+  places: List<Row> = [],
+}
 
-  fits = @fit(start, ends, trial)
+pub fn Fitter.fan(self, start: Size) -> Fan {
+  claim result.start == start
+
+  Fan { fitter: self, start, frame: @frame(start) }
+}
+
+// Fits a stretch to each of `ends`, and returns those that pass.
+pub fn Fan.passing(edit self, ends: [Size]) -> List<Stretch> {
+  require 1 <= ends.size <= lane_count
+  claim every stretch in result { stretch.start == old @start and ends.has(stretch.end) }
+
+  limit = @fitter.limit(:full)
+  fits = @fit(ends, batch.Effort { rounds: Trial.full.rounds, counts_bulge: true, limit })
   var passed = List<Stretch>()
   for k, end in ends {
-    if @judge(start, end, fits, k, trial.slack) is some(stretch) { passed.push(stretch) }
+    if fits.rules_out(k, limit) { continue }
+    if @fitter.stretch(@start, end, fits, k) is some(stretch) { passed.push(stretch) }
   }
 
   passed
 }
 
-fn Fitter.fit(edit self, start: Size, ends: [Size], trial: Trial) -> Fits {
-  frame = Frame {
+// Probes a stretch to each of `ends`, and calls `survive` with the index and the estimated cost of
+// each one that isn't ruled out. They share their samples, which are spread over the longest.
+pub fn Fan.probe(edit self, ends: [Size], survive: fn(Size, F64)) {
+  require 1 <= ends.size <= lane_count
+
+  span = @span(ends)
+  limit = @fitter.limit(:probe)
+  effort = batch.Effort { rounds: Trial.probe.rounds, counts_bulge: span <= probe_size, limit }
+  fits = if span <= probe_size {
+    @fit(ends, effort)
+  } else {
+    first = @fitter.samples.of_node[@start]
+    var samples = [no_sample; probe_size], places = [batch.zeros; probe_size]
+    for i in 0..probe_size {
+      samples[i] = @frame.sample(@fitter.samples, first + (i + 1) * span / probe_size)
+    }
+
+    batch.fit(samples, @stretches(ends), effort, edit places)
+  }
+
+  for k, end in ends {
+    if fits.rules_out(k, limit) { continue }
+    if @fitter.judge(@start, end, fits, k, :probe) is some(verdict) { survive(k, verdict.cost) }
+  }
+}
+
+// Counts the samples after the start of the longest stretch.
+fn Fan.span(self, ends: [Size]) -> Size {
+  farthest = ends.max() else panic("a batch has a stretch")
+  @fitter.samples.of_node[farthest] - @fitter.samples.of_node[@start]
+}
+
+// Fits the stretches to all of their samples.
+fn Fan.fit(edit self, ends: [Size], effort: batch.Effort) -> Fits {
+  (span, known) = (@span(ends), @loaded.size)
+  if span > known {
+    @loaded.grow_to(span, no_sample)
+    @places = List.filled(span, batch.zeros)
+    @frame.load(@fitter.samples, @fitter.samples.of_node[@start] + 1 + known, edit @loaded[known..])
+  }
+
+  batch.fit(@loaded[..span], @stretches(ends), effort, edit @places[..span])
+}
+
+fn Fitter.frame(self, start: Size) -> Frame {
+  Frame {
     origin: @samples.node_point(start),
     axis: @leaving(start),
     distance: @samples.node_distance(start),
     scale: @scale,
   }
+}
 
-  // Spare lanes repeat the last stretch.
-  var stretches = batch.Stretches { start_may_turn: [may_turn(@joints[start]); lane_count] }
+// Spare lanes repeat the last stretch.
+simd fn Fan.stretches(self, ends: [Size]) -> batch.Stretches {
+  require 1 <= ends.size <= lane_count
+
+  var x = [0.0; lane_count], y = [0.0; lane_count], distance = [0.0; lane_count]
+  var arriving_x = [0.0; lane_count], arriving_y = [0.0; lane_count], end_may_turn = batch.zeros
   for k in 0..lane_count {
     end = ends[min(k, ends.size - 1)]
-    sample = frame.sample(@samples, @samples.of_node[end])
-    (stretches.end_x[k], stretches.end_y[k]) = (sample.x, sample.y)
-    stretches.length[k] = sample.distance
-    joint = @joint(end)
-    stretches.back_x[k] = F32(-frame.axis.dot(joint.arriving))
-    stretches.back_y[k] = F32(-frame.axis.cross(joint.arriving))
-    stretches.end_may_turn[k] = may_turn(joint)
+    joint = @fitter.joint(end)
+    Point { x: end_x, y: end_y } = @fitter.samples.node_point(end)
+    (x[k], y[k], distance[k]) = (end_x, end_y, @fitter.samples.node_distance(end))
+    (arriving_x[k], arriving_y[k]) = (joint.arriving.x, joint.arriving.y)
+    end_may_turn[k] = may_turn(joint)
   }
 
-  farthest = ends.max() else panic("a batch has a stretch")
-  first = @samples.of_node[start]
-  span = @samples.of_node[farthest] - first
-  count = min(span, trial.most_samples)
-  @loaded.clear()
-  for step in 1..=count {
-    offset = if count == span { step } else { step * span / count }
-    @loaded.push(frame.sample(@samples, first + offset))
+  start_may_turn = [may_turn(@fitter.joints[@start]); lane_count]
+  var stretches = batch.Stretches { start_may_turn, end_may_turn }
+  for k in 0..lane_count {
+    arriving = Point { x: arriving_x[k], y: arriving_y[k] }
+    @frame.set_end(Point { x: x[k], y: y[k] }, distance[k], arriving, k, edit stretches)
   }
 
-  @places.grow_to(count, batch.zeros)
-  effort = batch.Effort { rounds: trial.rounds, counts_bulge: count == span, limit: @limit(trial) }
-  batch.fit(@loaded, stretches, effort, edit @places[..count])
+  stretches
 }
 
 // Returns an error in the lanes' units, above which nothing passes however it's rounded.
@@ -119,38 +181,76 @@ fn may_turn(joint: Joint) -> F32 {
 // the origin loses nothing.
 data Frame { origin: Point, axis: Point, distance: F64, scale: F64 }
 
-fn Frame.sample(self, samples: Samples, index: Size) -> batch.Sample {
-  offset = samples.points[index].minus(@origin).times(@scale)
+inline fn Frame.sample(self, samples: Samples, index: Size) -> batch.Sample {
+  @convert(samples.points[index], samples.distances[index])
+}
+
+inline fn Frame.convert(self, point: Point, distance: F64) -> batch.Sample {
+  offset = point.minus(@origin).times(@scale)
   batch.Sample {
     x: F32(@axis.dot(offset)),
     y: F32(@axis.cross(offset)),
-    distance: F32((samples.distances[index] - @distance) * @scale),
+    distance: F32((distance - @distance) * @scale),
   }
 }
 
-// Returns lane k's line or curve, if either passes.
-fn Fitter.judge(self, start: Size, end: Size, fits: Fits, k: Int, slack: F64) -> Stretch? {
+inline fn Frame.set_end(
+  self,
+  end: Point,
+  distance: F64,
+  arriving: Point,
+  k: Int,
+  edit stretches: batch.Stretches,
+) {
+  sample = @convert(end, distance)
+  (stretches.end_x[k], stretches.end_y[k]) = (sample.x, sample.y)
+  stretches.length[k] = sample.distance
+  stretches.back_x[k] = F32(-@axis.dot(arriving))
+  stretches.back_y[k] = F32(-@axis.cross(arriving))
+}
+
+// Fills `loaded` with the samples from `first` on.
+simd fn Frame.load(self, samples: Samples, first: Size, edit loaded: [batch.Sample]) {
+  points = samples.points[first..first + loaded.size]
+  distances = samples.distances[first..first + loaded.size]
+  for i in 0..loaded.size { loaded[i] = @convert(points[i], distances[i]) }
+}
+
+data Verdict { is_line: Bool, cost: F64 }
+
+// Chooses between lane k's line and its curve, if either passes.
+inline fn Fitter.judge(self, start: Size, end: Size, fits: Fits, k: Int, trial: Trial) -> Verdict? {
   margin = rounding_margin * (@samples.node_distance(end) - @samples.node_distance(start))
   line_error = F64(fits.line_error[k]) / @scale + margin
   curve_error = F64(fits.curve_error[k]) / @scale + margin
-  curve_passes = curve_error <= slack * @allowed_error and @has_room_for_curve(start, end)
+  curve_passes = curve_error <= trial.slack * @allowed_error and @has_room_for_curve(start, end)
 
   // A line is held to the grain, or a thin outline could become two lines with nothing between.
-  if line_error <= slack * @grain {
+  if line_error <= trial.slack * @grain {
     cost = @line_cost(start, end)
     if cost == 0.0 or not curve_passes or line_error <= curve_error {
-      return Stretch { start, end, handles: none, cost: cost + @error_cost(line_error) }
+      return Verdict { is_line: true, cost: cost + @error_cost(line_error) }
     }
   }
 
   if not curve_passes { return none }
+  Verdict { is_line: false, cost: curve_cost + @error_cost(curve_error) }
+}
+
+// Returns lane k's line or curve from a full fit, if either passes.
+fn Fitter.stretch(self, start: Size, end: Size, fits: Fits, k: Int) -> Stretch? {
+  verdict = try @judge(start, end, fits, k, :full)
+  if verdict.is_line {
+    return Stretch { start, end, handles: none, cost: verdict.cost }
+  }
+
   back = @joint(end).arriving.times(-1.0)
   handles = Handles {
     first: @handle(start, @leaving(start), fits.handles[0][k], fits.handles[1][k]),
     second: @handle(end, back, fits.handles[2][k], fits.handles[3][k]),
   }
 
-  Stretch { start, end, handles, cost: curve_cost + @error_cost(curve_error) }
+  Stretch { start, end, handles, cost: verdict.cost }
 }
 
 fn Fitter.handle(self, node: Size, tangent: Point, along: F32, left: F32) -> Point {

@@ -3,8 +3,8 @@ import ./plain
 import ./shapes { chopped, circle, drop, flower, point, rectangle, traced }
 
 fn fit_one(outline: Outline, allowed_error: F64, start: Size, end: Size) -> Stretch? {
-  var fitter = Fitter.new(outline, allowed_error, 40.0)
-  fitter.passing(start, [end]).first()
+  fitter = Fitter.new(outline, allowed_error, 40.0)
+  fitter.fan(start).passing([end]).first()
 }
 
 test "a straight stretch becomes a line, and one around a corner fails" {
@@ -30,12 +30,12 @@ test "two lines never become a curve" {
 }
 
 test "a lane's answer doesn't depend on the other lanes" {
-  var fitter = Fitter.new(flower(50.0, 3, 8.0, 120), 0.3, 40.0)
+  fitter = Fitter.new(flower(50.0, 3, 8.0, 120), 0.3, 40.0)
   ends: List<Size> = List.filled_by(16, k => 52 - 3 * k)
-  together = fitter.passing(4, ends)
+  together = fitter.fan(4).passing(ends)
   expect 3 < together.size < 13
   for end in ends {
-    alone = fitter.passing(4, [end])
+    alone = fitter.fan(4).passing([end])
     expect alone.size == together.count(stretch => stretch.end == end)
     for stretch in alone {
       expect together.any(other => other.end == end and other.cost.is_near(stretch.cost, 1e-3))
@@ -80,12 +80,13 @@ test "the lanes pass what the plain fit passes, and nothing that the plain check
     (traced(circle(25.0, 600)), 1.0),
   )
 
-  var fitter = Fitter.new(outline, allowed_error, 40.0), plain_passes = 0
+  fitter = Fitter.new(outline, allowed_error, 40.0)
+  var plain_passes = 0
   for start in [0, 7, 22, 41] {
     ends: List<Size> = List.filled_by(16, k => start + 5 + 4 * k)
-    passed = fitter.passing(start, ends)
+    passed = fitter.fan(start).passing(ends)
     for end in ends {
-      points = copy fitter.samples.between(start, end)
+      points = fitter.samples.between(start, end)
       back = fitter.joints[end].arriving.times(-1.0)
       plain_error = plain_fit_error(points, fitter.joints[start].leaving, back)
 

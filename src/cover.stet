@@ -35,13 +35,9 @@ spec fn is_a_choice(route: Route, known: Route, start: Int, ends: [Size]) -> Boo
 
 // Returns the stretches in order. None of them passes over a node that `must_keep` marks, and a
 // fitted one is only used if `accept` agrees.
-pub fn fewest(
-  edit fitter: Fitter,
-  must_keep: [Bool],
-  accept: fn(Stretch) -> Bool,
-) -> List<Stretch> {
-  claim are_in_order(result, must_keep.size)
-  claim every node in 0..must_keep.size {
+pub fn fewest(fitter: Fitter, must_keep: [Bool], accept: fn(Stretch) -> Bool) -> List<Stretch> {
+  tested claim are_in_order(result, must_keep.size)
+  tested claim every node in 0..must_keep.size {
     if node == 0 or must_keep[node] { result.any(stretch => stretch.start == node) }
   }
 
@@ -49,7 +45,7 @@ pub fn fewest(
   var routes = List.filled(count + 1, no_route(0)), stretches = List<Stretch>(), at = 0
   for last in 1..count + 1 {
     if last < count and not must_keep[last] { continue }
-    search_run(edit fitter, at, last, edit routes, accept)
+    search_run(fitter, at, last, edit routes, accept)
     spec first = at
     while at < last {
       decreases last - at
@@ -71,14 +67,14 @@ pub fn fewest(
 // Finds the best route from one kept node to the next. Other nodes between them get a route too,
 // which is the best one if that could matter.
 fn search_run(
-  edit fitter: Fitter,
+  fitter: Fitter,
   first: Size,
   last: Size,
   edit routes: [Route],
   accept: fn(Stretch) -> Bool,
 ) {
   require first < last < routes.size
-  claim every node in first..last { routes[node].leads_on(node, last) }
+  tested claim every node in first..last { routes[node].leads_on(node, last) }
 
   routes[last] = no_route(0)
 
@@ -92,21 +88,21 @@ fn search_run(
     if (last - start) % review_interval == 2 {
       farthest = horizon.find(fitter.samples, start, farthest, fitter.allowed_error)
       ends.retain(end => end <= farthest)
-      opening = improved(opening, edit fitter, first, ends, routes, accept)
+      opening = improved(opening, fitter, first, ends, routes, accept)
     }
 
     // Once `first` has a route, a stretch is no use to a later node unless that node would need
     // fewer stretches than the route has. If one curve spans the run, that rules out everything.
     useful = ends.partition_point(end => routes[end].stretch_count + 1 < opening.stretch_count)
     own = route_by(fitter.own_edge(start), routes)
-    routes[start] = improved(own, edit fitter, start, ends[..useful], routes, accept)
+    routes[start] = improved(own, fitter, start, ends[..useful], routes, accept)
 
     left = routes[start + 1].stretch_count
     ends.insert(ends.partition_point(end => routes[end].stretch_count <= left), start + 1)
   }
 
   own = route_by(fitter.own_edge(first), routes)
-  routes[first] = improved(own, edit fitter, first, ends, routes, accept)
+  routes[first] = improved(own, fitter, first, ends, routes, accept)
 }
 
 // Returns the best of `known` and the routes that begin with a stretch from `start` to one of
@@ -116,38 +112,41 @@ fn search_run(
 // promise, and only the best of those that survive get a full fit.
 fn improved(
   known: Route,
-  edit fitter: Fitter,
+  fitter: Fitter,
   start: Size,
   ends: [Size],
   routes: [Route],
   accept: fn(Stretch) -> Bool,
 ) -> Route {
-  claim is_a_choice(result, known, start, ends)
+  tested claim is_a_choice(result, known, start, ends)
 
-  var best = known, prospects = List<Route>(), probed = 0
+  var best = known, prospects = List<Prospect>(), probed = 0, fan = fitter.fan(start)
   while probed < ends.size and routes[ends[probed]].stretch_count < best.stretch_count {
     // Ends that leave as many stretches are probed together, so that their costs can be compared.
     left = routes[ends[probed]].stretch_count
     prospects.clear()
     while probed < ends.size and routes[ends[probed]].stretch_count == left {
-      invariant every route in prospects { ends.has(route.first.end) }
-
       some_ends = ends[probed..].first_items(lane_count)
-      for stretch in fitter.passing(start, some_ends, :probe) {
-        prospects.push(route_by(stretch, routes))
-      }
+      fan.probe(some_ends, (k, cost) => {
+        rest = routes[some_ends[k]]
+        prospects.push(Prospect {
+          stretch_count: rest.stretch_count + 1,
+          cost: rest.cost + cost,
+          end: some_ends[k],
+        })
+      })
 
       probed += some_ends.size
     }
 
-    prospects.sort_with((a, b) => a.is_better_than(b))
     for at in 0..prospects.size by lane_count {
-      invariant is_a_choice(best, known, start, ends)
-
-      rivals = prospects[at..min(at + lane_count, prospects.size)]
-      if not rivals[0].is_better_than(best) { break }
-      rival_ends = rivals.map(route => route.first.end)
-      best = fully_fitted(best, edit fitter, start, rival_ends, routes, accept)
+      bring_best_forward(edit prospects[at..])
+      rivals = prospects[at..].first_items(lane_count)
+      if not best.may_lose_to(rivals[0]) { break }
+      for stretch in fan.passing(rivals.map(rival => rival.end)) {
+        route = route_by(stretch, routes)
+        if route.is_better_than(best) and accept(stretch) { best = route }
+      }
 
       // The remaining prospects could at most tie, and their probes showed higher costs.
       if best.stretch_count <= rivals[rivals.size - 1].stretch_count { break }
@@ -157,24 +156,34 @@ fn improved(
   best
 }
 
-// Does the same for one batch of ends, with no probes.
-fn fully_fitted(
-  known: Route,
-  edit fitter: Fitter,
-  start: Size,
-  ends: [Size],
-  routes: [Route],
-  accept: fn(Stretch) -> Bool,
-) -> Route {
-  claim is_a_choice(result, known, start, ends)
+// A route whose first stretch has only been probed.
+data Prospect { stretch_count: Int, cost: F64, end: Size }
 
-  var best = known
-  for stretch in fitter.passing(start, ends) {
-    route = route_by(stretch, routes)
-    if route.is_better_than(best) and accept(stretch) { best = route }
+fn Prospect.goes_before(self, other: Prospect) -> Bool {
+  if @stretch_count != other.stretch_count { return @stretch_count < other.stretch_count }
+  if @cost != other.cost { @cost < other.cost } else { @end > other.end }
+}
+
+fn Route.may_lose_to(self, prospect: Prospect) -> Bool {
+  prospect.stretch_count < @stretch_count
+    or (prospect.stretch_count == @stretch_count and prospect.cost < @cost)
+}
+
+// Sorts a batch of the best prospects to the front. The rest are seldom needed.
+fn bring_best_forward(edit prospects: [Prospect]) {
+  for i in 1..prospects.size {
+    prospect = prospects[i]
+    var at = min(i, lane_count)
+    if not prospect.goes_before(prospects[at - 1]) { continue }
+    prospects[i] = prospects[at - 1]
+    at -= 1
+    while at > 0 and prospect.goes_before(prospects[at - 1]) {
+      prospects[at] = prospects[at - 1]
+      at -= 1
+    }
+
+    prospects[at] = prospect
   }
-
-  best
 }
 
 fn route_by(first: Stretch, routes: [Route]) -> Route {

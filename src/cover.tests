@@ -5,27 +5,29 @@ import ./shapes { chopped, circle, drop, flower, star, traced }
 fn nodes_of(stretches: [Stretch]) -> List<Int> { stretches.map(stretch => Int(stretch.start)) }
 
 test "a kept node ends a stretch" {
-  var fitter = Fitter.new(circle(100.0, 60), 3.0, 40.0), must_keep = List.filled(60, false)
-  expect nodes_of(fewest(edit fitter, must_keep, _ => true)) == [0, 30]
+  fitter = Fitter.new(circle(100.0, 60), 3.0, 40.0)
+  var must_keep = List.filled(60, false)
+  expect nodes_of(fewest(fitter, must_keep, _ => true)) == [0, 30]
   must_keep[7] = true
   must_keep[8] = true
-  expect nodes_of(fewest(edit fitter, must_keep, _ => true)) == [0, 7, 8, 34]
+  expect nodes_of(fewest(fitter, must_keep, _ => true)) == [0, 7, 8, 34]
 }
 
 test "if no fitted stretch is accepted, the outline's own edges cover it" {
-  var fitter = Fitter.new(circle(100.0, 8), 30.0, 90.0)
-  expect nodes_of(fewest(edit fitter, [false; 8], _ => false)) == [0, 1, 2, 3, 4, 5, 6, 7]
+  fitter = Fitter.new(circle(100.0, 8), 30.0, 90.0)
+  expect nodes_of(fewest(fitter, [false; 8], _ => false)) == [0, 1, 2, 3, 4, 5, 6, 7]
 }
 
 // Rejecting stretches at random makes the longest first step a poor choice.
 test "no choice of nodes gives a smaller cover" (refused: [[Bool; 13]; 12], kept: u8) {
-  var fitter = Fitter.new(flower(50.0, 2, 10.0, 12), 6.0, 90.0)
+  fitter = Fitter.new(flower(50.0, 2, 10.0, 12), 6.0, 90.0)
   must_keep = List.filled_by(12, node => node == kept % 24)
   var passes = [[false; 13]; 12]
   for start in 0..12 {
     passes[start][start + 1] = true
     for end in start + 2..13 {
-      passes[start][end] = not refused[start][end] and not fitter.passing(start, [end]).is_empty()
+      passes[start][end] =
+        not refused[start][end] and not fitter.fan(start).passing([end]).is_empty()
     }
   }
 
@@ -46,13 +48,13 @@ test "no choice of nodes gives a smaller cover" (refused: [[Bool; 13]; 12], kept
     if is_cover { least = min(least, choice.count_ones() - 1) }
   }
 
-  stretches = fewest(edit fitter, must_keep, stretch => not refused[stretch.start][stretch.end])
+  stretches = fewest(fitter, must_keep, stretch => not refused[stretch.start][stretch.end])
   expect stretches.size == least
   expect stretches.all(stretch => passes[stretch.start][stretch.end])
 }
 
 // The plain version of the search gives every candidate a full fit, and counts the fewest.
-fn plain_fewest(edit fitter: Fitter, must_keep: [Bool]) -> Int {
+fn plain_fewest(fitter: Fitter, must_keep: [Bool]) -> Int {
   var least = List.filled_by(must_keep.size + 1, node => Int(node))
   for start in 0..must_keep.size {
     least[start + 1] = min(least[start + 1], least[start] + 1)
@@ -63,7 +65,7 @@ fn plain_fewest(edit fitter: Fitter, must_keep: [Bool]) -> Int {
     }
 
     for some_ends in ends.chunks(lane_count) {
-      for stretch in fitter.passing(start, some_ends) {
+      for stretch in fitter.fan(start).passing(some_ends) {
         least[stretch.end] = min(least[stretch.end], least[start] + 1)
       }
     }
@@ -73,9 +75,9 @@ fn plain_fewest(edit fitter: Fitter, must_keep: [Bool]) -> Int {
 }
 
 fn expect_as_few_as_plain(outline: Outline, allowed_error: F64) {
-  var fitter = Fitter.new(outline, allowed_error, 35.0)
+  fitter = Fitter.new(outline, allowed_error, 35.0)
   must_keep = fitter.joints.map(joint => joint.is_corner)
-  expect fewest(edit fitter, must_keep, _ => true).size == plain_fewest(edit fitter, must_keep)
+  expect fewest(fitter, must_keep, _ => true).size == plain_fewest(fitter, must_keep)
 }
 
 test "the search finds as few stretches as fitting every candidate does" {
@@ -100,4 +102,15 @@ test "it does on generated flowers too" (petals: u8, depth: u8, error_level: u8,
 test "a probe doesn't rule out a noisy stretch that only just passes" {
   gear = gallery.icons(1.3)[1]
   expect_as_few_as_plain(gear.outlines[0], 0.65 * gear.allowed_error)
+}
+
+test "the best prospects come to the front in order, and none is lost" (drawn: List<(Bool, u8)>) {
+  var prospects = List.filled_by(drawn.size, end => {
+    Prospect { stretch_count: Int(drawn[end].0), cost: F64(drawn[end].1 % 8), end }
+  })
+
+  sorted = prospects.sorted_by(each => (each.stretch_count, each.cost, -each.end))
+  bring_best_forward(edit prospects)
+  expect prospects.first_items(lane_count) == sorted.first_items(lane_count)
+  expect prospects.sorted_by(each => each.end) == sorted.sorted_by(each => each.end)
 }

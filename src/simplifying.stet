@@ -40,23 +40,23 @@ pub spec fn Simplified.is_smaller_or_unchanged(
 }
 
 pub fn simplify(outline: Outline, allowed_error: F64, corner_degrees: F64) -> Simplified {
-  claim result.has_nodes_of(outline) and result.keeps_what_it_must(outline)
-  claim result.is_smaller_or_unchanged(outline, allowed_error)
+  tested claim result.has_nodes_of(outline) and result.keeps_what_it_must(outline)
+  tested claim result.is_smaller_or_unchanged(outline, allowed_error)
 
   if outline.nodes.is_empty() { return unchanged(outline, []) }
 
-  var fitter = Fitter.new(outline, allowed_error, corner_degrees)
-  samples = copy fitter.samples
+  fitter = Fitter.new(outline, allowed_error, corner_degrees)
+  samples = fitter.samples
   is_corner = fitter.joints.map(joint => joint.is_corner)
   corners = indexes_of(is_corner)
   must_keep = List.filled_by(outline.nodes.size, i => outline.nodes[i].is_pinned or is_corner[i])
-  var stretches = cover.fewest(edit fitter, must_keep, _ => true)
+  var stretches = cover.fewest(fitter, must_keep, _ => true)
   var worst = worst_error(samples, stretches)
 
   // The check is too slow to run on every candidate, and seldom disagrees with the lanes. It can
   // when the coordinates are so large that rounding moves a handle by about the allowed error.
   if worst is some(mark) and not (mark.error <= allowed_error) {
-    stretches = cover.fewest(edit fitter, must_keep, stretch => {
+    stretches = cover.fewest(fitter, must_keep, stretch => {
       stretch_error(samples, stretch).error <= allowed_error
     })
 
