@@ -63,7 +63,7 @@ pub fn Fits.rules_out(self, k: Int, limit: F32) -> Bool {
 pub data Effort { rounds: Int, counts_bulge: Bool, limit: F32 }
 
 // A sample for each lane.
-data Samples { x: Row, y: Row, distance: Row }
+pub data Samples { x: Row, y: Row, distance: Row }
 
 // Returns the best curve that each lane found in any round. The stretches leave the same node, so
 // each sample is loaded once and sent to every lane. `samples` has to reach the end of the longest
@@ -85,17 +85,33 @@ pub simd fn fit(
   })
 }
 
+// Does the same for stretches that leave different nodes, so each lane has its own samples. A lane
+// with fewer of them begins with zeros, which lie on its curve at t = 0 and so have no effect.
+pub simd fn fit_apart(samples: [Samples], stretches: Stretches, effort: Effort) -> Fits {
+  var places = List.filled(samples.size, zeros)
+  fit_lanes(stretches, effort, 0, edit places, (i, _) => samples[i])
+}
+
 // A lane takes every sample beyond its own stretch to be the stretch's end. That lies on the curve
 // at t = 1, where the handles have no weight, so it needs no mask.
-inline fn spread(sample: Sample, stretches: Stretches, is_shared: Bool) -> Samples {
-  var x = zeros, y = zeros
-  for k in 0..lane_count {
-    is_inside = is_shared or sample.distance < stretches.length[k]
-    x[k] = if is_inside { sample.x } else { stretches.end_x[k] }
-    y[k] = if is_inside { sample.y } else { stretches.end_y[k] }
-  }
+pub inline fn Samples.set(
+  edit self,
+  k: Int,
+  sample: Sample,
+  stretches: Stretches,
+  is_shared: Bool = false,
+) {
+  is_inside = is_shared or sample.distance < stretches.length[k]
+  @x[k] = if is_inside { sample.x } else { stretches.end_x[k] }
+  @y[k] = if is_inside { sample.y } else { stretches.end_y[k] }
+  @distance[k] = sample.distance
+}
 
-  Samples { x, y, distance: [sample.distance; lane_count] }
+inline fn spread(sample: Sample, stretches: Stretches, is_shared: Bool) -> Samples {
+  var x = zeros, y = zeros, distance = zeros
+  var samples = Samples { x, y, distance }
+  for k in 0..lane_count { samples.set(k, sample, stretches, is_shared) }
+  samples
 }
 
 // The first `shared` samples are inside every lane's stretch. They get loops of their own, which

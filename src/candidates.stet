@@ -16,6 +16,7 @@ table Trial | rounds: Int | slack: F64 {
 const probe_size = 16
 
 const no_sample = batch.Sample { x: 0.0, y: 0.0, distance: 0.0 }
+const no_samples = batch.Samples { x: batch.zeros, y: batch.zeros, distance: batch.zeros }
 
 // What single precision may hide, as a share of a stretch's length.
 const rounding_margin = 2e-6
@@ -131,6 +132,120 @@ fn Fan.fit(edit self, ends: [Size], effort: batch.Effort) -> Fits {
   }
 
   batch.fit(@loaded[..span], @stretches(ends), effort, edit @places[..span])
+}
+
+// Returns those of `starts` whose stretch to `end` isn't ruled out by a probe. Each has to be more
+// than a probe's samples away from it.
+pub fn Fitter.probe_to(self, starts: [Size], end: Size) -> List<Size> {
+  require 1 <= starts.size <= lane_count
+
+  frames = @frames(starts)
+  stretches = @stretches_to(starts, frames, end)
+  var samples = [no_samples; probe_size]
+  for k in 0..lane_count {
+    first = @samples.of_node[starts[min(k, starts.size - 1)]]
+    span = @samples.of_node[end] - first
+    for i in 0..probe_size {
+      sample = frames[k].sample(@samples, first + (i + 1) * span / probe_size)
+      samples[i].set(k, sample, stretches)
+    }
+  }
+
+  effort = batch.Effort { rounds: Trial.probe.rounds, counts_bulge: false, limit: @limit(:probe) }
+  fits = batch.fit_apart(samples, stretches, effort)
+  var survivors = List<Size>()
+  for k, start in starts {
+    if @judge(start, end, fits, k, :probe) is not none { survivors.push(start) }
+  }
+
+  survivors
+}
+
+// Says whether `probe_to` and `passing_to` can take a stretch. The zeros that they pad a lane with
+// only have no effect where the numbers are finite.
+pub fn Fitter.can_fit_apart(self, start: Size, end: Size) -> Bool {
+  @samples.of_node[end] - @samples.of_node[start] > probe_size
+    and (@scale * @samples.perimeter()).is_finite()
+}
+
+// Fits a stretch from each of `starts` to `end`, and returns those that pass.
+pub fn Fitter.passing_to(self, starts: [Size], end: Size) -> List<Stretch> {
+  require 1 <= starts.size <= lane_count
+  claim every stretch in result { starts.has(stretch.start) and stretch.end == end }
+
+  frames = @frames(starts)
+  stretches = @stretches_to(starts, frames, end)
+  effort = batch.Effort { rounds: Trial.full.rounds, counts_bulge: true, limit: @limit(:full) }
+  fits = batch.fit_apart(@samples_to(starts, frames, end, stretches), stretches, effort)
+  var passed = List<Stretch>()
+  for k, start in starts {
+    if @stretch(start, end, fits, k) is some(stretch) { passed.push(stretch) }
+  }
+
+  passed
+}
+
+type Frames = [Frame; lane_count]
+
+// Spare lanes repeat the last start.
+fn Fitter.frames(self, starts: [Size]) -> Frames {
+  var frames = [@frame(starts[starts.size - 1]); lane_count]
+  for k, start in starts { frames[k] = @frame(start) }
+  frames
+}
+
+fn Fitter.stretches_to(self, starts: [Size], frames: Frames, end: Size) -> batch.Stretches {
+  joint = @joint(end)
+  var stretches = batch.Stretches { end_may_turn: [may_turn(joint); lane_count] }
+  for k in 0..lane_count {
+    stretches.start_may_turn[k] = may_turn(@joints[starts[min(k, starts.size - 1)]])
+    (point, distance) = (@samples.node_point(end), @samples.node_distance(end))
+    frames[k].set_end(point, distance, joint.arriving, k, edit stretches)
+  }
+
+  stretches
+}
+
+simd fn Fitter.samples_to(
+  self,
+  starts: [Size],
+  frames: Frames,
+  end: Size,
+  stretches: batch.Stretches,
+) -> List<batch.Samples> {
+  var x = [0.0; lane_count], y = [0.0; lane_count], distance = [0.0; lane_count]
+  var axis_x = [0.0; lane_count], axis_y = [0.0; lane_count]
+  for k, frame in frames {
+    (x[k], y[k], distance[k]) = (frame.origin.x, frame.origin.y, frame.distance)
+    (axis_x[k], axis_y[k]) = (frame.axis.x, frame.axis.y)
+  }
+
+  first = @samples.of_node[starts.min() else panic("a batch has a stretch")] + 1
+  var rows = List.filled(@samples.of_node[end] + 1 - first, no_samples)
+  for i in 0..rows.size {
+    (point, along) = (@samples.points[first + i], @samples.distances[first + i])
+    var row = no_samples
+    for k in 0..lane_count {
+      frame = Frame {
+        origin: Point { x: x[k], y: y[k] },
+        axis: Point { x: axis_x[k], y: axis_y[k] },
+        distance: distance[k],
+        scale: @scale,
+      }
+
+      row.set(k, frame.convert(point, along), stretches)
+    }
+
+    rows[i] = row
+  }
+
+  for k in 0..lane_count {
+    for edit row in rows[..@samples.of_node[starts[min(k, starts.size - 1)]] + 1 - first] {
+      (row.x[k], row.y[k], row.distance[k]) = (0.0, 0.0, 0.0)
+    }
+  }
+
+  rows
 }
 
 fn Fitter.frame(self, start: Size) -> Frame {

@@ -3,10 +3,8 @@
 
 import ./batch { lane_count }
 import ./candidates { Fitter, Stretch }
+import ./finishing
 import ./horizon
-
-// How many nodes the search does between its attempts to rule out more work.
-const review_interval = 16
 
 // A way from a node to the end of its run.
 data Route { stretch_count: Int, cost: F64, first: Stretch }
@@ -35,7 +33,11 @@ spec fn is_a_choice(route: Route, known: Route, start: Int, ends: [Size]) -> Boo
 
 // Returns the stretches in order. None of them passes over a node that `must_keep` marks, and a
 // fitted one is only used if `accept` agrees.
-pub fn fewest(fitter: Fitter, must_keep: [Bool], accept: fn(Stretch) -> Bool) -> List<Stretch> {
+pub fn fewest(
+  fitter: Fitter,
+  must_keep: [Bool],
+  accept: pure fn(Stretch) -> Bool,
+) -> List<Stretch> {
   tested claim are_in_order(result, must_keep.size)
   tested claim every node in 0..must_keep.size {
     if node == 0 or must_keep[node] { result.any(stretch => stretch.start == node) }
@@ -71,12 +73,25 @@ fn search_run(
   first: Size,
   last: Size,
   edit routes: [Route],
-  accept: fn(Stretch) -> Bool,
+  accept: pure fn(Stretch) -> Bool,
 ) {
   require first < last < routes.size
-  tested claim every node in first..last { routes[node].leads_on(node, last) }
+  tested claim routes[first].leads_on(first, last)
 
   routes[last] = no_route(0)
+  horizons = horizon.for_reviews(fitter.samples, first, last, fitter.allowed_error)
+  if horizons.all(each => each == last) {
+    for stretch in finishing.find(fitter, first, first + 1, last, accept).flatten() {
+      routes[first] = route_by(stretch, routes)
+      return
+    }
+  }
+
+  in_sight =
+    max(first + 1, last - 1 - horizon.review_interval * horizons.count(each => each == last))
+  for stretches in finishing.find(fitter, in_sight, last, last, accept) {
+    for stretch in stretches { routes[stretch.start] = route_by(stretch, routes) }
+  }
 
   // Where a fitted stretch from `start` may end, with the fewest stretches left to go first.
   var ends = List<Size>()
@@ -85,8 +100,8 @@ fn search_run(
     invariant every end in ends { start < end <= last }
     invariant every node in start..last { routes[node].leads_on(node, last) }
 
-    if (last - start) % review_interval == 2 {
-      farthest = horizon.find(fitter.samples, start, farthest, fitter.allowed_error)
+    if (last - start) % horizon.review_interval == 2 {
+      farthest = horizons[(last - start) / horizon.review_interval]
       ends.retain(end => end <= farthest)
       opening = improved(opening, fitter, first, ends, routes, accept)
     }
@@ -95,7 +110,11 @@ fn search_run(
     // fewer stretches than the route has. If one curve spans the run, that rules out everything.
     useful = ends.partition_point(end => routes[end].stretch_count + 1 < opening.stretch_count)
     own = route_by(fitter.own_edge(start), routes)
-    routes[start] = improved(own, fitter, start, ends[..useful], routes, accept)
+    is_tried = start >= in_sight and finishing.tries(fitter, start, last)
+    if useful == 0 or routes[start].stretch_count != 1 {
+      rivals = if is_tried and useful == 1 { 0 } else { useful }
+      routes[start] = improved(own, fitter, start, ends[..rivals], routes, accept)
+    }
 
     left = routes[start + 1].stretch_count
     ends.insert(ends.partition_point(end => routes[end].stretch_count <= left), start + 1)
@@ -116,7 +135,7 @@ fn improved(
   start: Size,
   ends: [Size],
   routes: [Route],
-  accept: fn(Stretch) -> Bool,
+  accept: pure fn(Stretch) -> Bool,
 ) -> Route {
   tested claim is_a_choice(result, known, start, ends)
 

@@ -1,11 +1,16 @@
 // Finds where an outline has zigzagged too often for any one curve to follow it. That keeps the
 // search of a long, wavy outline from trying every pair of its nodes.
 
+import arrays
 import ./geometry { Point }
 import ./sampling { Samples }
 
+// How many nodes the search does between its attempts to rule out more work. The first review is
+// two nodes before the end of the run.
+pub const review_interval = 16
+
 // Along any axis, a cubic's speed is a quadratic, so it turns back at most twice.
-const most_reversals = 2
+const most_reversals = 2.0
 
 const diagonal = 0.5.sqrt()
 
@@ -16,31 +21,74 @@ const axes = [
   Point { x: diagonal, y: -diagonal },
 ]
 
-// Returns the last node, up to `limit`, that a stretch from `start` or before it could reach.
-pub fn find(samples: Samples, start: Size, limit: Size, allowed_error: F64) -> Size {
-  var horizon = limit
-  for axis in axes {
-    horizon = along_axis(samples, start, horizon, axis, allowed_error)
-  }
+const lane_count = 8
 
-  horizon
-}
+const zeros = [0.0; lane_count]
 
-// A leg counts once it's longer than the allowed error at both of its ends could explain.
-fn along_axis(samples: Samples, start: Size, limit: Size, axis: Point, allowed_error: F64) -> Size {
-  origin = samples.node_point(start)
-  var low = 0.0, high = 0.0, legs = 0, heading = 0
-  for node in start + 1..=limit {
-    place = samples.node_point(node).minus(origin).dot(axis)
-    (low, high) = (min(low, place), max(high, place))
-    turns_up = heading != 1 and place - low > 2.0 * allowed_error
-    turns_down = heading != -1 and high - place > 2.0 * allowed_error
-    if turns_up or turns_down {
-      legs += 1
-      if legs > most_reversals + 1 { return node - 1 }
-      (heading, low, high) = (if turns_up { 1 } else { -1 }, place, place)
+// For each review of a run, returns the last node that a stretch from there or before it could
+// reach.
+pub fn for_reviews(samples: Samples, first: Size, last: Size, allowed_error: F64) -> List<Size> {
+  starts: List<Size> = List.filled_by((last - first + review_interval - 3) / review_interval, i => {
+    last - 2 - i * review_interval
+  })
+
+  var horizons = List<Size>(), horizon = last
+  for some_starts in starts.chunks(lane_count) {
+    for found in find(samples, some_starts, horizon, allowed_error)[..some_starts.size] {
+      horizon = min(horizon, found)
+      horizons.push(horizon)
     }
   }
 
-  limit
+  horizons
+}
+
+// Returns the horizon of each start, up to `limit`. A leg counts once it's longer than the allowed
+// error at both of its ends could explain.
+simd fn find(
+  samples: Samples,
+  starts: [Size],
+  limit: Size,
+  allowed_error: F64,
+) -> [Size; lane_count] {
+  require 1 <= starts.size <= lane_count
+
+  var from = zeros, x = zeros, y = zeros, horizons = zeros
+  for k in 0..lane_count {
+    start = starts[min(k, starts.size - 1)]
+    origin = samples.node_point(start)
+    (from[k], x[k], y[k], horizons[k]) = (F64(start), origin.x, origin.y, F64(limit))
+  }
+
+  var low = [zeros; 4], high = [zeros; 4], legs = [zeros; 4], heading = [zeros; 4]
+  for node in (starts.min() else panic("there is a start")) + 1..limit + 1 {
+    (point, number) = (samples.node_point(node), F64(node))
+    var most_legs = zeros
+    for a in 0..4 {
+      for k in 0..lane_count {
+        along = point.minus(Point { x: x[k], y: y[k] }).dot(axes[a])
+        place = if number > from[k] { along } else { 0.0 }
+        (least, most) = (min(low[a][k], place), max(high[a][k], place))
+        turns_up = (heading[a][k] != 1.0) & (place - least > 2.0 * allowed_error)
+        turns_down = (heading[a][k] != -1.0) & (most - place > 2.0 * allowed_error)
+        turns = turns_up | turns_down
+        legs[a][k] += if turns { 1.0 } else { 0.0 }
+        heading[a][k] = if turns_up { 1.0 } else if turns_down { -1.0 } else { heading[a][k] }
+        low[a][k] = if turns { place } else { least }
+        high[a][k] = if turns { place } else { most }
+        most_legs[k] = if legs[a][k] > most_legs[k] { legs[a][k] } else { most_legs[k] }
+      }
+    }
+
+    var open = 0
+    for k in 0..lane_count {
+      is_past = (most_legs[k] > most_reversals + 1.0) & (number <= horizons[k])
+      horizons[k] = if is_past { number - 1.0 } else { horizons[k] }
+      open += Int(number < horizons[k])
+    }
+
+    if open == 0 { break }
+  }
+
+  arrays.map(horizons, horizon => Size(horizon.to_int() else panic("it's a node's number")))
 }

@@ -1,8 +1,11 @@
+import ../tests/comparing
+import ../tests/reference/horizon as reference_horizon
+import ../tests/reference/sampling as reference_sampling
 import ./geometry { Curve, Handles, Outline }
 import ./shapes { point }
 
 fn horizon_of(points: [Point], allowed_error: F64) -> Size {
-  find(Samples.of(Outline.polygon(points), allowed_error), 0, points.size - 1, allowed_error)
+  find(Samples.of(Outline.polygon(points), allowed_error), [0], points.size - 1, allowed_error)[0]
 }
 
 test "the horizon comes before the fourth leg of a zigzag, unless the error hides the legs" {
@@ -24,4 +27,19 @@ test "it never cuts short points that are near one curve" (
   })
 
   expect horizon_of(points, 3.0) == 23
+}
+
+test "each review gets the horizon that the reference finds" (seed: u64) {
+  case = comparing.odd_case(seed, 400)
+  samples = Samples.of(case.outline, max(case.allowed_error, 0.3))
+  reference = reference_sampling.Samples.of(case.outline, max(case.allowed_error, 0.3))
+  last = case.outline.nodes.size
+  var expected = List<Size>()
+  for start in reverse 2..last {
+    if (last - start) % review_interval != 2 { continue }
+    limit = expected.last() else last
+    expected.push(reference_horizon.find(reference, start, limit, case.allowed_error))
+  }
+
+  expect for_reviews(samples, 1, last, case.allowed_error) == expected
 }
