@@ -2,6 +2,7 @@
 
 pub module
 
+import parallel
 import ./src/geometry
 import ./src/plain
 import ./src/simplifying
@@ -57,7 +58,7 @@ pub fn simplify(
     }
   }
 
-  outlines.map(outline => simplifying.simplify(outline, allowed_error, corner_degrees))
+  parallel.map(outlines, outline => simplifying.simplify(outline, allowed_error, corner_degrees))
 }
 
 fn is_finite(node: Node) -> Bool {

@@ -1,18 +1,18 @@
 // Chooses the fewest passing stretches that cover an outline. The nodes that have to be kept cut it
 // into runs. Each run's cover is a shortest path, which is worked out from its last node backward.
 
-import ./batch { lane_count }
+import parallel
 import ./candidates { Fitter, Stretch }
 import ./finishing
-import ./horizon
+import ./horizon { review_interval }
+import ./search { End, Route, Search, View, no_route, too_many }
 
-// A way from a node to the end of its run.
-data Route { stretch_count: Int, cost: F64, first: Stretch }
+// How many searches may be under way. More would keep the cores busier, but waste more work when a
+// review makes them start again.
+const most_searches = 32
 
-fn Route.is_better_than(self, other: Route) -> Bool {
-  @stretch_count < other.stretch_count
-    or (@stretch_count == other.stretch_count and @cost < other.cost)
-}
+// With fewer ends than this, a search is too short to be worth handing to another core.
+const least_ends_to_share = 32
 
 // Each stretch moves forward from where the one before it ended, from node 0 to node `last`.
 pub spec fn are_in_order(stretches: [Stretch], last: Int) -> Bool {
@@ -21,14 +21,6 @@ pub spec fn are_in_order(stretches: [Stretch], last: Int) -> Bool {
       stretches[i].start < stretches[i].end <= last
         and stretches[i].start == if i == 0 { 0 } else { stretches[i - 1].end }
     }
-}
-
-spec fn Route.leads_on(self, start: Int, last: Int) -> Bool {
-  @first.start == start and start < @first.end <= last
-}
-
-spec fn is_a_choice(route: Route, known: Route, start: Int, ends: [Size]) -> Bool {
-  identical(route, known) or (route.first.start == start and ends.has(route.first.end))
 }
 
 // Returns the stretches in order. None of them passes over a node that `must_keep` marks, and a
@@ -43,174 +35,224 @@ pub fn fewest(
     if node == 0 or must_keep[node] { result.any(stretch => stretch.start == node) }
   }
 
-  count = must_keep.size
-  var routes = List.filled(count + 1, no_route(0)), stretches = List<Stretch>(), at = 0
-  for last in 1..count + 1 {
-    if last < count and not must_keep[last] { continue }
-    search_run(fitter, at, last, edit routes, accept)
-    spec first = at
-    while at < last {
-      decreases last - at
-      invariant first <= at <= last and are_in_order(stretches, at)
-      invariant every node in 0..last {
-        if node != at and (node == 0 or must_keep[node]) {
-          stretches.any(stretch => stretch.start == node)
-        }
-      }
+  var kept: List<Size> = [0]
+  for node in 1..must_keep.size + 1 {
+    if node == must_keep.size or must_keep[node] { kept.push(node) }
+  }
 
-      stretches.push(routes[at].first)
-      at = routes[at].first.end
-    }
+  parallel.filled_by(kept.size - 1, i => cover_run(fitter, kept[i], kept[i + 1], accept)).flatten()
+}
+
+// Returns the best stretches from one kept node to the next.
+fn cover_run(
+  fitter: Fitter,
+  first: Size,
+  last: Size,
+  accept: pure fn(Stretch) -> Bool,
+) -> List<Stretch> {
+  require first < last
+
+  if last == first + 1 { return [fitter.own_edge(first)] }
+  horizons = horizon.for_reviews(fitter.samples, first, last, fitter.allowed_error)
+  if horizons.all(each => each == last) {
+    whole = finishing.find(fitter, first, first + 1, last, accept).flatten()
+    if not whole.is_empty() { return whole }
+  }
+
+  var run = Run.new(fitter, first, last, horizons, accept)
+  while run.next >= first or not run.tasks.is_empty() {
+    run.add_tasks(fitter)
+    run.advance_tasks(fitter, accept)
+    run.retire_tasks()
+  }
+
+  var stretches = List<Stretch>(), at = first
+  while at < last {
+    stretch = run.route(at).first
+    stretches.push(stretch)
+    at = stretch.end
   }
 
   stretches
 }
 
-// Finds the best route from one kept node to the next. Other nodes between them get a route too,
-// which is the best one if that could matter.
-fn search_run(
+type Run {
+  first: Size,
+  last: Size,
+  horizons: List<Size>,
+  // For each node, a route that is the best one if that could matter.
+  routes: List<Route>,
+  // The nodes that have been searched, apart from those that are beyond the horizon.
+  ends: List<End>,
+  // The fewest stretches that a review has found for `first`. A stretch is no use to a later node
+  // unless that node would need fewer.
+  opening: Int,
+  tasks: List<Task> = [],  // They are in the order that one core would do them in.
+  next: Int,               // The node that is next to get a task.
+  reviewed: Size,          // Where `opening` was found.
+}
+
+// A review searches from `first`, among the ends that `node` has. Any other task searches from
+// `node` itself.
+data Task { node: Size, is_review: Bool, search: Search, is_recorded: Bool = false }
+
+fn Run.new(
   fitter: Fitter,
   first: Size,
   last: Size,
-  edit routes: [Route],
+  take horizons: List<Size>,
   accept: pure fn(Stretch) -> Bool,
-) {
-  require first < last < routes.size
-  tested claim routes[first].leads_on(first, last)
-
-  routes[last] = no_route(0)
-  horizons = horizon.for_reviews(fitter.samples, first, last, fitter.allowed_error)
-  if horizons.all(each => each == last) {
-    for stretch in finishing.find(fitter, first, first + 1, last, accept).flatten() {
-      routes[first] = route_by(stretch, routes)
-      return
-    }
-  }
-
-  in_sight =
-    max(first + 1, last - 1 - horizon.review_interval * horizons.count(each => each == last))
+) -> Run {
+  in_sight = max(first + 1, last - 1 - review_interval * horizons.count(each => each == last))
+  var routes = List.filled(last + 1 - first, no_route(0))
   for stretches in finishing.find(fitter, in_sight, last, last, accept) {
-    for stretch in stretches { routes[stretch.start] = route_by(stretch, routes) }
+    for stretch in stretches { routes[stretch.start - first] = no_route(0).after(stretch) }
   }
 
-  // Where a fitted stretch from `start` may end, with the fewest stretches left to go first.
-  var ends = List<Size>()
-  var opening = no_route(last - first + 1), farthest = last
-  for start in reverse first + 1..last {
-    invariant every end in ends { start < end <= last }
-    invariant every node in start..last { routes[node].leads_on(node, last) }
-
-    if (last - start) % horizon.review_interval == 2 {
-      farthest = horizons[(last - start) / horizon.review_interval]
-      ends.retain(end => end <= farthest)
-      opening = improved(opening, fitter, first, ends, routes, accept)
-    }
-
-    // Once `first` has a route, a stretch is no use to a later node unless that node would need
-    // fewer stretches than the route has. If one curve spans the run, that rules out everything.
-    useful = ends.partition_point(end => routes[end].stretch_count + 1 < opening.stretch_count)
-    own = route_by(fitter.own_edge(start), routes)
-    is_tried = start >= in_sight and finishing.tries(fitter, start, last)
-    if useful == 0 or routes[start].stretch_count != 1 {
-      rivals = if is_tried and useful == 1 { 0 } else { useful }
-      routes[start] = improved(own, fitter, start, ends[..rivals], routes, accept)
-    }
-
-    left = routes[start + 1].stretch_count
-    ends.insert(ends.partition_point(end => routes[end].stretch_count <= left), start + 1)
+  ends: List<End> = [End { stretch_count: 0, node: last }]
+  Run {
+    first,
+    last,
+    horizons,
+    routes,
+    ends,
+    opening: last - first + 1,
+    next: last - 1,
+    reviewed: last,
   }
-
-  own = route_by(fitter.own_edge(first), routes)
-  routes[first] = improved(own, fitter, first, ends, routes, accept)
 }
 
-// Returns the best of `known` and the routes that begin with a stretch from `start` to one of
-// `ends`.
-//
-// Most candidates fail, and most of the rest wouldn't be chosen. So they are probed in order of
-// promise, and only the best of those that survive get a full fit.
-fn improved(
-  known: Route,
-  fitter: Fitter,
-  start: Size,
-  ends: [Size],
-  routes: [Route],
-  accept: pure fn(Stretch) -> Bool,
-) -> Route {
-  tested claim is_a_choice(result, known, start, ends)
+fn Run.route(self, node: Size) -> Route { @routes[node - @first] }
 
-  var best = known, prospects = List<Prospect>(), probed = 0, fan = fitter.fan(start)
-  while probed < ends.size and routes[ends[probed]].stretch_count < best.stretch_count {
-    // Ends that leave as many stretches are probed together, so that their costs can be compared.
-    left = routes[ends[probed]].stretch_count
-    prospects.clear()
-    while probed < ends.size and routes[ends[probed]].stretch_count == left {
-      some_ends = ends[probed..].first_items(lane_count)
-      fan.probe(some_ends, (k, cost) => {
-        rest = routes[some_ends[k]]
-        prospects.push(Prospect {
-          stretch_count: rest.stretch_count + 1,
-          cost: rest.cost + cost,
-          end: some_ends[k],
-        })
-      })
+fn Run.farthest_from(self, node: Size) -> Size {
+  steps = @last - 2 - max(node, @first + 1)
+  if steps < 0 { @last } else { @horizons[steps / review_interval] }
+}
 
-      probed += some_ends.size
+fn Run.add_tasks(edit self, fitter: Fitter) {
+  var room = if @ends.size < least_ends_to_share { 1 } else { most_searches }
+  room -= @tasks.count(task => not task.search.is_done)
+  while room > 0 and @next >= @first {
+    node = Size(@next)
+    if node > @first and (@last - node) % review_interval == 2 and node < @reviewed {
+      @add_review(node)
+      room -= 1
     }
 
-    for at in 0..prospects.size by lane_count {
-      bring_best_forward(edit prospects[at..])
-      rivals = prospects[at..].first_items(lane_count)
-      if not best.may_lose_to(rivals[0]) { break }
-      for stretch in fan.passing(rivals.map(rival => rival.end)) {
-        route = route_by(stretch, routes)
-        if route.is_better_than(best) and accept(stretch) { best = route }
+    if @add_node(fitter, node) { room -= 1 }
+    @next -= 1
+  }
+}
+
+fn Run.add_review(edit self, node: Size) {
+  var search = Search.new(@first, node + 2, @farthest_from(node))
+  search.beat(no_route(@opening))
+  @tasks.push(Task { node, is_review: true, search })
+}
+
+// Returns whether the node needs a task.
+fn Run.add_node(edit self, fitter: Fitter, node: Size) -> Bool {
+  if @route(node).stretch_count == 1 and @opening > 1 {
+    @record(node, @route(node))
+    return false
+  }
+
+  // If only the end of the run is of use, there's no need to try that stretch again.
+  farthest = @farthest_from(node)
+  is_refused = node > @first and @opening <= 2 and finishing.tries(fitter, node, @last)
+  search = Search.new(node, if is_refused { @last + 1 } else { node + 2 }, farthest)
+  @tasks.push(Task { node, is_review: false, search })
+  true
+}
+
+fn Run.record(edit self, node: Size, route: Route) {
+  @routes[node - @first] = route
+  end = End { stretch_count: route.stretch_count, node, cost: route.cost }
+  @ends.insert(@ends.partition_point(each => each.goes_before(end)), end)
+}
+
+// What a task may rely on, while the searches of later nodes are still under way.
+data Outlook {
+  unsure: End,  // None of those nodes will go before this one in the order of ends.
+  own: Route?,
+  least_own: Int,
+}
+
+fn Run.outlooks(self, fitter: Fitter) -> List<Outlook> {
+  var outlooks = List<Outlook>(), unsure = End { stretch_count: too_many, node: 0 }
+  var latest = unsure
+  for task in @tasks {
+    // A stretch never ends at the very next node, so that one only matters to the own edge.
+    is_next_unsure = latest.node == task.node + 1
+    if not is_next_unsure and latest.goes_before(unsure) { unsure = latest }
+    var outlook = Outlook { unsure, own: none, least_own: latest.stretch_count + 1 }
+    if not task.is_review and not task.search.is_done {
+      if not is_next_unsure {
+        own = @route(task.node + 1).after(fitter.own_edge(task.node))
+        outlook = Outlook { unsure, own, least_own: own.stretch_count }
       }
 
-      // The remaining prospects could at most tie, and their probes showed higher costs.
-      if best.stretch_count <= rivals[rivals.size - 1].stretch_count { break }
-    }
-  }
-
-  best
-}
-
-// A route whose first stretch has only been probed.
-data Prospect { stretch_count: Int, cost: F64, end: Size }
-
-fn Prospect.goes_before(self, other: Prospect) -> Bool {
-  if @stretch_count != other.stretch_count { return @stretch_count < other.stretch_count }
-  if @cost != other.cost { @cost < other.cost } else { @end > other.end }
-}
-
-fn Route.may_lose_to(self, prospect: Prospect) -> Bool {
-  prospect.stretch_count < @stretch_count
-    or (prospect.stretch_count == @stretch_count and prospect.cost < @cost)
-}
-
-// Sorts a batch of the best prospects to the front. The rest are seldom needed.
-fn bring_best_forward(edit prospects: [Prospect]) {
-  for i in 1..prospects.size {
-    prospect = prospects[i]
-    var at = min(i, lane_count)
-    if not prospect.goes_before(prospects[at - 1]) { continue }
-    prospects[i] = prospects[at - 1]
-    at -= 1
-    while at > 0 and prospect.goes_before(prospects[at - 1]) {
-      prospects[at] = prospects[at - 1]
-      at -= 1
+      if latest.goes_before(unsure) { unsure = latest }
+      latest = End { stretch_count: min(task.search.least, outlook.least_own), node: task.node }
     }
 
-    prospects[at] = prospect
+    outlooks.push(outlook)
+  }
+
+  outlooks
+}
+
+fn Run.advance_tasks(edit self, fitter: Fitter, accept: pure fn(Stretch) -> Bool) {
+  outlooks = @outlooks(fitter)
+  (ends, first, opening) = (@ends[..], @first, @opening)
+  @tasks.parallel_each((i, edit task) => {
+    if task.search.is_done { return }
+    useless = if task.is_review or task.node == first { too_many } else { opening - 1 }
+    task.search.advance(fitter, view_of(ends, outlooks[i], useless), accept)
+  })
+
+  for i in 0..@tasks.size {
+    if @tasks[i].search.is_done and not @tasks[i].is_review and not @tasks[i].is_recorded {
+      @tasks[i].is_recorded = true
+      @record(@tasks[i].node, @tasks[i].search.best)
+    }
   }
 }
 
-fn route_by(first: Stretch, routes: [Route]) -> Route {
-  rest = routes[first.end]
-  Route { stretch_count: rest.stretch_count + 1, cost: rest.cost + first.cost, first }
+// Leaves out the ends that have `useless` stretches left to go, or more.
+fn view_of(ends: [End], outlook: Outlook, useless: Int) -> View {
+  known =
+    ends.partition_point(end => end.stretch_count < useless and end.goes_before(outlook.unsure))
+  least_beyond = outlook.unsure.stretch_count
+  View {
+    ends: ends[..known],
+    least_beyond: if least_beyond < useless { least_beyond } else { too_many },
+    own: outlook.own,
+    least_own: outlook.least_own,
+  }
 }
 
-// Stands for the end of a run, or for a route that hasn't been found.
-fn no_route(stretch_count: Int) -> Route {
-  Route { stretch_count, cost: 0.0, first: Stretch { start: 0, end: 0, handles: none, cost: 0.0 } }
+// Drops the tasks at the front that are done. The tasks after a review assume that it finds
+// nothing, so they have to start again if it does.
+fn Run.retire_tasks(edit self) {
+  var count = 0
+  while count < @tasks.size and @tasks[count].search.is_done {
+    (node, found) = (@tasks[count].node, @tasks[count].search.best.stretch_count)
+    if @tasks[count].is_review and found < @opening {
+      @opening = found
+      @tasks.clear()
+      @ends.retain(end => end.node > node)
+      (@next, @reviewed) = (node, node)
+      return
+    }
+
+    if @tasks[count].is_review {
+      farthest = @tasks[count].search.farthest
+      @ends.retain(end => end.node <= farthest)
+    }
+
+    count += 1
+  }
+
+  @tasks.remove_range(0, count)
 }

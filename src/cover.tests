@@ -1,4 +1,8 @@
 import ../demo/gallery
+import ../tests/comparing
+import ../tests/reference/candidates as reference_candidates
+import ../tests/reference/cover as reference_cover
+import ./batch { lane_count }
 import ./geometry { Outline }
 import ./shapes { chopped, circle, drop, flower, star, traced }
 
@@ -104,13 +108,24 @@ test "a probe doesn't rule out a noisy stretch that only just passes" {
   expect_as_few_as_plain(gear.outlines[0], 0.65 * gear.allowed_error)
 }
 
-test "the best prospects come to the front in order, and none is lost" (drawn: List<(Bool, u8)>) {
-  var prospects = List.filled_by(drawn.size, end => {
-    Prospect { stretch_count: Int(drawn[end].0), cost: F64(drawn[end].1 % 8), end }
+// With so many stretches refused, neighbors need different numbers of them, and searches often
+// have to wait for each other.
+test "searches that are under way together choose what the reference does" (seed: u64, odds: u8) {
+  set_time_limit(120s)
+  case = comparing.odd_case(seed, 90)
+  allowed_error = max(case.allowed_error, 0.5)
+  must_keep = case.outline.nodes.map(node => node.is_pinned)
+  fitter = Fitter.new(case.outline, allowed_error, 180.0)
+  var reference = reference_candidates.Fitter.new(case.outline, allowed_error, 180.0)
+  expected = reference_cover.fewest(edit reference, must_keep, stretch => {
+    is_lucky(stretch.start, stretch.end, odds)
   })
 
-  sorted = prospects.sorted_by(each => (each.stretch_count, each.cost, -each.end))
-  bring_best_forward(edit prospects)
-  expect prospects.first_items(lane_count) == sorted.first_items(lane_count)
-  expect prospects.sorted_by(each => each.end) == sorted.sorted_by(each => each.end)
+  found = fewest(fitter, must_keep, stretch => is_lucky(stretch.start, stretch.end, odds))
+  expect found.map(stretch => (stretch.end, stretch.handles, stretch.cost))
+    == expected.map(stretch => (stretch.end, stretch.handles, stretch.cost))
+}
+
+fn is_lucky(start: Size, end: Size, odds: u8) -> Bool {
+  (start * 7919 + end * end * 31) % 101 % (1 + Int(odds % 32)) == 0
 }

@@ -25,3 +25,8 @@ test "an icon at the edge of the range of numbers gets the reference's answer" {
   outline = Outline.polygon(flower(20.0, 3, 4.0, 24).nodes.map(node => node.point.times(scale)))
   expect agrees(outline, each(0.2, 20.0) * scale, each(35.0, 180.0))
 }
+
+test "an own edge that is found late settles a search as an early one does" {
+  case = odd_case(311, 400)
+  expect agrees(case.outline, case.allowed_error, case.corner_degrees)
+}

@@ -1,0 +1,185 @@
+// Looks for the best route from one node. Many nodes are searched at once, so the routes that a
+// search needs may not be known yet. It goes as far as the known ones take it, and carries on from
+// there when it's called again. So it makes the same fits as it would if it had known them all.
+
+import ./batch { lane_count }
+import ./candidates { Fan, Fitter, Stretch }
+
+// More stretches than any route has.
+pub const too_many = 1 << 60
+
+// Some searches take dozens of full fits. They pause, so that the other cores don't wait for them.
+const fits_per_turn = 2
+
+// A way from a node to the end of its run.
+pub data Route { stretch_count: Int, cost: F64, first: Stretch }
+
+// Stands for the end of a run, or for a route that hasn't been found.
+pub fn no_route(stretch_count: Int) -> Route {
+  Route { stretch_count, cost: 0.0, first: Stretch { start: 0, end: 0, handles: none, cost: 0.0 } }
+}
+
+pub fn Route.after(self, first: Stretch) -> Route {
+  Route { stretch_count: @stretch_count + 1, cost: @cost + first.cost, first }
+}
+
+fn Route.loses_to(self, stretch_count: Int, cost: F64) -> Bool {
+  stretch_count < @stretch_count or (stretch_count == @stretch_count and cost < @cost)
+}
+
+// A node where a stretch may end, with what its own route takes.
+pub data End { stretch_count: Int, node: Size, cost: F64 = 0.0 }
+
+// Ends are tried in this order: the fewest stretches left to go, and then the farthest.
+pub fn End.goes_before(self, other: End) -> Bool {
+  @stretch_count < other.stretch_count
+    or (@stretch_count == other.stretch_count and @node > other.node)
+}
+
+// What is known so far.
+pub data View {
+  ends: [End],        // They are in order, and no other end will turn up among them.
+  least_beyond: Int,  // The fewest stretches that an end after those could leave.
+  own: Route?,        // The route that begins with the node's own edge.
+  least_own: Int,     // The fewest stretches that it could have.
+}
+
+pub type Search {
+  pub readonly start: Size,
+  pub readonly nearest: Size,  // The ends from this node to `farthest` are tried.
+  pub readonly farthest: Size,
+  pub readonly best: Route = no_route(too_many),
+  pub readonly is_done: Bool = false,
+  // The fewest stretches that a route with a fitted stretch could turn out to have.
+  pub readonly least: Int = 1,
+  has_own: Bool = false,
+  last_probed: End = End { stretch_count: -1, node: 0 },
+  // Ends that leave as many stretches are probed together, so that their costs can be compared.
+  // While that goes on, this is how many they leave.
+  group: Int = -1,
+  prospects: List<Prospect> = [],
+  last_rival_count: Int = 0,  // The stretches in the route of the last prospect that was fitted.
+}
+
+pub fn Search.new(start: Size, nearest: Size, farthest: Size) -> Search {
+  Search { start, nearest, farthest }
+}
+
+// Makes the search start from a route that it has to beat, and not from the node's own edge.
+pub fn Search.beat(edit self, route: Route) {
+  if not route.loses_to(@best.stretch_count, @best.cost) { @best = route }
+  @has_own = true
+}
+
+// Most candidates fail, and most of the rest wouldn't be chosen. So they are probed in order of
+// promise, and only the best of those that survive get a full fit.
+pub fn Search.advance(edit self, fitter: Fitter, view: View, accept: pure fn(Stretch) -> Bool) {
+  if not @has_own and view.own is some(own) { @beat(own) }
+
+  // A route with fewer stretches than this beats the own edge, whatever that turns out to take.
+  sure = if @has_own { too_many + 1 } else { view.least_own }
+  var fan = fitter.fan(@start), fits_left = fits_per_turn
+  var at = view.ends.partition_point(end => not @last_probed.goes_before(end))
+  loop {
+    while at < view.ends.size and not @may_end_at(view.ends[at]) { at += 1 }
+    left = view.ends.get(at)?.stretch_count else view.least_beyond
+    @least = min(@best.stretch_count, left + 1)
+    if left <= @group {
+      if not @probe_batch(edit fan, view, edit at) { return }
+    } else if not @prospects.is_empty() {
+      @group = -1
+      bring_best_forward(edit @prospects)
+      leader = @prospects[0]
+      @least = min(@least, leader.stretch_count())
+
+      // Once the best route is as short as the last rival's, the remaining prospects could at most
+      // tie, and their probes showed higher costs.
+      is_settled = @best.stretch_count <= @last_rival_count
+      if is_settled or not @best.loses_to(leader.stretch_count(), leader.cost) {
+        @prospects.clear()
+      } else if leader.stretch_count() < sure and fits_left > 0 {
+        @fit_rivals(edit fan, accept)
+        fits_left -= 1
+      } else {
+        return
+      }
+    } else if @best.loses_to(left + 1, 0.0) {
+      if at == view.ends.size or left + 1 >= sure { return }
+      (@group, @last_rival_count) = (left, 0)
+    } else {
+      @is_done = @best.stretch_count < sure
+      @prospects = []
+      return
+    }
+  }
+}
+
+fn Search.may_end_at(self, end: End) -> Bool { @nearest <= end.node <= @farthest }
+
+// Probes the next batch of ends, or returns false if those aren't all known yet.
+fn Search.probe_batch(edit self, edit fan: Fan, view: View, edit at: Int) -> Bool {
+  var ends = [@last_probed; lane_count], nodes = [Size(0); lane_count], count = 0
+  while count < lane_count and at < view.ends.size {
+    end = view.ends[at]
+    at += 1
+    if not @may_end_at(end) { continue }
+    (ends[count], nodes[count]) = (end, end.node)
+    count += 1
+  }
+
+  if count < lane_count and view.least_beyond < too_many { return false }
+  fan.probe(nodes[..count], (k, cost) => {
+    @prospects.push(Prospect { end: ends[k], cost: ends[k].cost + cost })
+  })
+
+  @last_probed = ends[count - 1]
+  true
+}
+
+// Gives a full fit to the batch of prospects at the front, and drops them.
+fn Search.fit_rivals(edit self, edit fan: Fan, accept: pure fn(Stretch) -> Bool) {
+  rivals = @prospects.first_items(lane_count).map(rival => rival.end)
+  for stretch in fan.passing(rivals.map(end => end.node)) {
+    end = rivals.first_where(end => end.node == stretch.end) else panic("it was asked for")
+    route = Route {
+      stretch_count: end.stretch_count + 1,
+      cost: end.cost + stretch.cost,
+      first: stretch,
+    }
+
+    if @best.loses_to(route.stretch_count, route.cost) and accept(stretch) { @best = route }
+  }
+
+  @last_rival_count = @prospects[rivals.size - 1].stretch_count()
+  @prospects.remove_range(0, rivals.size)
+}
+
+// A route whose first stretch has only been probed.
+data Prospect { end: End, cost: F64 }
+
+fn Prospect.stretch_count(self) -> Int { @end.stretch_count + 1 }
+
+fn Prospect.goes_before(self, other: Prospect) -> Bool {
+  if @end.stretch_count == other.end.stretch_count and @cost != other.cost {
+    @cost < other.cost
+  } else {
+    @end.goes_before(other.end)
+  }
+}
+
+// Sorts a batch of the best prospects to the front. The rest are seldom needed.
+fn bring_best_forward(edit prospects: [Prospect]) {
+  for i in 1..prospects.size {
+    prospect = prospects[i]
+    var at = min(i, lane_count)
+    if not prospect.goes_before(prospects[at - 1]) { continue }
+    prospects[i] = prospects[at - 1]
+    at -= 1
+    while at > 0 and prospect.goes_before(prospects[at - 1]) {
+      prospects[at] = prospects[at - 1]
+      at -= 1
+    }
+
+    prospects[at] = prospect
+  }
+}
