@@ -135,14 +135,8 @@ inline fn fit_lanes(
   var handles = first_handles(stretches), is_smooth = stretches.are_smooth()
   for _ in 1..effort.rounds {
     cubics = cubics_of(stretches, handles)
-    for i in 0..shared {
-      places[i] = slid(sample_at(i, true), places[i], stretches, cubics)
-    }
-
-    for i in shared..places.size {
-      places[i] = slid(sample_at(i, false), places[i], stretches, cubics)
-    }
-
+    slide(stretches, cubics, edit places[..shared], i => sample_at(i, true))
+    slide(stretches, cubics, edit places[shared..], i => sample_at(shared + i, false))
     if is_smooth {
       sums = measure(stretches, cubics, true, shared, places, sample_at)
       fits.keep_better(handles, sums.error, cubics, places, effort)
@@ -300,23 +294,69 @@ inline fn gap_and_slope(cubic: [Row; 3], k: Int, t: F32, target: F32) -> (F32, F
   (quadratic.mul_add(-t, target), cubic[0][k].mul_add(t, linear).mul_add(t, quadratic))
 }
 
-// Returns one over a curve's squared speed, kept finite where the curve comes to a stop.
-inline fn per_speed_squared(speed_x: F32, speed_y: F32, length: F32) -> F32 {
-  1.0 / speed_x.mul_add(speed_x, speed_y.mul_add(speed_y, 1e-4 * length * length + 1e-30))
+// Returns a curve's squared speed, kept above zero where the curve comes to a stop.
+inline fn speed_squared(speed_x: F32, speed_y: F32, length: F32) -> F32 {
+  speed_x.mul_add(speed_x, speed_y.mul_add(speed_y, 1e-4 * length * length + 1e-30))
 }
 
-// Slides a sample toward its nearest place on each lane's curve, and returns the new places.
+// Slides each sample toward its nearest place on each lane's curve. A slide has three stages, each
+// of which waits for the last, so the loop does each stage for a different sample.
+inline fn slide(
+  stretches: Stretches,
+  cubics: Cubics,
+  edit places: [Row],
+  sample_at: fn(Size) -> Samples,
+) {
+  if places.size < 2 {
+    for i in 0..places.size { places[i] = slid(sample_at(i), places[i], stretches, cubics) }
+    return
+  }
+
+  var step = tug_on(sample_at(0), places[0], stretches, cubics).step()
+  var tug = tug_on(sample_at(1), places[1], stretches, cubics)
+  for i in 2..places.size {
+    next_tug = tug_on(sample_at(i), places[i], stretches, cubics)
+    next_step = tug.step()
+    places[i - 2] = moved(places[i - 2], step)
+    (tug, step) = (next_tug, next_step)
+  }
+
+  places[places.size - 2] = moved(places[places.size - 2], step)
+  places[places.size - 1] = moved(places[places.size - 1], tug.step())
+}
+
 inline fn slid(sample: Samples, place: Row, stretches: Stretches, cubics: Cubics) -> Row {
-  var moved = zeros
+  moved(place, tug_on(sample, place, stretches, cubics).step())
+}
+
+// `along` is how far ahead of its place a sample is, times the curve's speed there.
+data Tug { along: Row, speed_squared: Row }
+
+inline fn tug_on(sample: Samples, place: Row, stretches: Stretches, cubics: Cubics) -> Tug {
+  var along = zeros, squares = zeros
   for k in 0..lane_count {
     (gap_x, speed_x) = gap_and_slope(cubics.x, k, place[k], sample.x[k])
     (gap_y, speed_y) = gap_and_slope(cubics.y, k, place[k], sample.y[k])
-    along = gap_x.mul_add(speed_x, gap_y * speed_y)
-    step = along * per_speed_squared(speed_x, speed_y, stretches.length[k])
-    moved[k] = between(place[k] + between(step, -longest_slide, longest_slide), 0.0, 1.0)
+    along[k] = gap_x.mul_add(speed_x, gap_y * speed_y)
+    squares[k] = speed_squared(speed_x, speed_y, stretches.length[k])
   }
 
-  moved
+  Tug { along, speed_squared: squares }
+}
+
+inline fn Tug.step(self) -> Row {
+  var step = zeros
+  for k in 0..lane_count { step[k] = @along[k] * (1.0 / @speed_squared[k]) }
+  step
+}
+
+inline fn moved(place: Row, step: Row) -> Row {
+  var row = zeros
+  for k in 0..lane_count {
+    row[k] = between(place[k] + between(step[k], -longest_slide, longest_slide), 0.0, 1.0)
+  }
+
+  row
 }
 
 // Each curve's error, and the least-squares equations for a better curve.
@@ -379,7 +419,7 @@ inline fn Sums.add(
     (gap_y, speed_y) = gap_and_slope(cubics.y, k, t, sample.y[k])
     @error[k] = greater(squared(gap_x, gap_y), @error[k])
     across[k] = speed_x.mul_add(gap_y, -(speed_y * gap_x))
-    weight[k] = per_speed_squared(speed_x, speed_y, stretches.length[k])
+    weight[k] = 1.0 / speed_squared(speed_x, speed_y, stretches.length[k])
 
     // How far each of the four handle offsets moves the curve toward its left, times its speed.
     // The first has the wrong sign, which saves an instruction.
