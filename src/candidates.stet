@@ -90,7 +90,7 @@ pub fn Fan.passing(edit self, ends: [Size]) -> List<Stretch> {
   passed
 }
 
-// Probes a stretch to each of `ends`, and calls `survive` with the index and the estimated cost of
+// Probes a stretch to each of `ends`, and calls `survive` with the end and the estimated cost of
 // each one that isn't ruled out. They share their samples, which are spread over the longest.
 pub fn Fan.probe(edit self, ends: [Size], survive: fn(Size, F64)) {
   require 1 <= ends.size <= lane_count
@@ -112,7 +112,7 @@ pub fn Fan.probe(edit self, ends: [Size], survive: fn(Size, F64)) {
 
   for k, end in ends {
     if fits.rules_out(k, limit) { continue }
-    if @fitter.judge(@start, end, fits, k, :probe) is some(verdict) { survive(k, verdict.cost) }
+    if @fitter.judge(@start, end, fits, k, :probe) is some(verdict) { survive(end, verdict.cost) }
   }
 }
 

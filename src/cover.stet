@@ -167,7 +167,7 @@ fn Run.add_node(edit self, fitter: Fitter, node: Size) -> Bool {
 
 fn Run.record(edit self, node: Size, route: Route) {
   @routes[node - @first] = route
-  end = End { stretch_count: route.stretch_count, node, cost: route.cost }
+  end = End { stretch_count: route.stretch_count, node }
   @ends.insert(@ends.partition_point(each => each.goes_before(end)), end)
 }
 
@@ -204,11 +204,11 @@ fn Run.outlooks(self, fitter: Fitter) -> List<Outlook> {
 
 fn Run.advance_tasks(edit self, fitter: Fitter, accept: pure fn(Stretch) -> Bool) {
   outlooks = @outlooks(fitter)
-  (ends, first, opening) = (@ends[..], @first, @opening)
+  (routes, ends, first, opening) = (@routes[..], @ends[..], @first, @opening)
   @tasks.parallel_each((i, edit task) => {
     if task.search.is_done { return }
     useless = if task.is_review or task.node == first { too_many } else { opening - 1 }
-    task.search.advance(fitter, view_of(ends, outlooks[i], useless), accept)
+    task.search.advance(fitter, view_of(routes, first, ends, outlooks[i], useless), accept)
   })
 
   for i in 0..@tasks.size {
@@ -220,11 +220,13 @@ fn Run.advance_tasks(edit self, fitter: Fitter, accept: pure fn(Stretch) -> Bool
 }
 
 // Leaves out the ends that have `useless` stretches left to go, or more.
-fn view_of(ends: [End], outlook: Outlook, useless: Int) -> View {
+fn view_of(routes: [Route], first: Size, ends: [End], outlook: Outlook, useless: Int) -> View {
   known =
     ends.partition_point(end => end.stretch_count < useless and end.goes_before(outlook.unsure))
   least_beyond = outlook.unsure.stretch_count
   View {
+    routes,
+    first,
     ends: ends[..known],
     least_beyond: if least_beyond < useless { least_beyond } else { too_many },
     own: outlook.own,

@@ -4,6 +4,7 @@
 
 import ./batch { lane_count }
 import ./candidates { Fan, Fitter, Stretch }
+import ./prospects { Prospect, Prospects }
 
 // More stretches than any route has.
 pub const too_many = 1 << 60
@@ -27,8 +28,8 @@ fn Route.loses_to(self, stretch_count: Int, cost: F64) -> Bool {
   stretch_count < @stretch_count or (stretch_count == @stretch_count and cost < @cost)
 }
 
-// A node where a stretch may end, with what its own route takes.
-pub data End { stretch_count: Int, node: Size, cost: F64 = 0.0 }
+// A node where a stretch may end, and how many stretches are left to go from there.
+pub data End { stretch_count: Int, node: Size }
 
 // Ends are tried in this order: the fewest stretches left to go, and then the farthest.
 pub fn End.goes_before(self, other: End) -> Bool {
@@ -38,11 +39,15 @@ pub fn End.goes_before(self, other: End) -> Bool {
 
 // What is known so far.
 pub data View {
+  routes: [Route],  // For each node from `first` on. Only the ends' routes are ready.
+  first: Size,
   ends: [End],        // They are in order, and no other end will turn up among them.
   least_beyond: Int,  // The fewest stretches that an end after those could leave.
   own: Route?,        // The route that begins with the node's own edge.
   least_own: Int,     // The fewest stretches that it could have.
 }
+
+fn View.route(self, node: Size) -> read Route { @routes[node - @first] }
 
 pub type Search {
   pub readonly start: Size,
@@ -57,7 +62,7 @@ pub type Search {
   // Ends that leave as many stretches are probed together, so that their costs can be compared.
   // While that goes on, this is how many they leave.
   group: Int = -1,
-  prospects: List<Prospect> = [],
+  prospects: Prospects = Prospects.new(),
   last_rival_count: Int = 0,  // The stretches in the route of the last prospect that was fitted.
 }
 
@@ -86,19 +91,17 @@ pub fn Search.advance(edit self, fitter: Fitter, view: View, accept: pure fn(Str
     @least = min(@best.stretch_count, left + 1)
     if left <= @group {
       if not @probe_batch(edit fan, view, edit at) { return }
-    } else if not @prospects.is_empty() {
+    } else if @prospects.best() is some(leader) {
       @group = -1
-      bring_best_forward(edit @prospects)
-      leader = @prospects[0]
-      @least = min(@least, leader.stretch_count())
+      @least = min(@least, leader.stretch_count)
 
       // Once the best route is as short as the last rival's, the remaining prospects could at most
       // tie, and their probes showed higher costs.
       is_settled = @best.stretch_count <= @last_rival_count
-      if is_settled or not @best.loses_to(leader.stretch_count(), leader.cost) {
-        @prospects.clear()
-      } else if leader.stretch_count() < sure and fits_left > 0 {
-        @fit_rivals(edit fan, accept)
+      if is_settled or not @best.loses_to(leader.stretch_count, leader.cost) {
+        @prospects = Prospects.new()
+      } else if leader.stretch_count < sure and fits_left > 0 {
+        @fit_rivals(edit fan, view, accept)
         fits_left -= 1
       } else {
         return
@@ -108,7 +111,6 @@ pub fn Search.advance(edit self, fitter: Fitter, view: View, accept: pure fn(Str
       (@group, @last_rival_count) = (left, 0)
     } else {
       @is_done = @best.stretch_count < sure
-      @prospects = []
       return
     }
   }
@@ -118,68 +120,37 @@ fn Search.may_end_at(self, end: End) -> Bool { @nearest <= end.node <= @farthest
 
 // Probes the next batch of ends, or returns false if those aren't all known yet.
 fn Search.probe_batch(edit self, edit fan: Fan, view: View, edit at: Int) -> Bool {
-  var ends = [@last_probed; lane_count], nodes = [Size(0); lane_count], count = 0
+  var nodes = [Size(0); lane_count], count = 0
   while count < lane_count and at < view.ends.size {
-    end = view.ends[at]
+    nodes[count] = view.ends[at].node
+    count += Int(@may_end_at(view.ends[at]))
     at += 1
-    if not @may_end_at(end) { continue }
-    (ends[count], nodes[count]) = (end, end.node)
-    count += 1
   }
 
   if count < lane_count and view.least_beyond < too_many { return false }
-  fan.probe(nodes[..count], (k, cost) => {
-    @prospects.push(Prospect { end: ends[k], cost: ends[k].cost + cost })
+  fan.probe(nodes[..count], (end, cost) => {
+    rest = view.route(end)
+    @prospects.add(Prospect { stretch_count: rest.stretch_count + 1, cost: rest.cost + cost, end })
   })
 
-  @last_probed = ends[count - 1]
+  @last_probed = End {
+    stretch_count: view.route(nodes[count - 1]).stretch_count,
+    node: nodes[count - 1],
+  }
+
   true
 }
 
-// Gives a full fit to the batch of prospects at the front, and drops them.
-fn Search.fit_rivals(edit self, edit fan: Fan, accept: pure fn(Stretch) -> Bool) {
-  rivals = @prospects.first_items(lane_count).map(rival => rival.end)
-  for stretch in fan.passing(rivals.map(end => end.node)) {
-    end = rivals.first_where(end => end.node == stretch.end) else panic("it was asked for")
-    route = Route {
-      stretch_count: end.stretch_count + 1,
-      cost: end.cost + stretch.cost,
-      first: stretch,
-    }
+// Gives a full fit to the best batch of prospects, and drops them.
+fn Search.fit_rivals(edit self, edit fan: Fan, view: View, accept: pure fn(Stretch) -> Bool) {
+  var ends = [Size(0); lane_count], count = 0
+  while count < lane_count and @prospects.take_best() is some(rival) {
+    (ends[count], @last_rival_count) = (rival.end, rival.stretch_count)
+    count += 1
+  }
 
+  for stretch in fan.passing(ends[..count]) {
+    route = view.route(stretch.end).after(stretch)
     if @best.loses_to(route.stretch_count, route.cost) and accept(stretch) { @best = route }
-  }
-
-  @last_rival_count = @prospects[rivals.size - 1].stretch_count()
-  @prospects.remove_range(0, rivals.size)
-}
-
-// A route whose first stretch has only been probed.
-data Prospect { end: End, cost: F64 }
-
-fn Prospect.stretch_count(self) -> Int { @end.stretch_count + 1 }
-
-fn Prospect.goes_before(self, other: Prospect) -> Bool {
-  if @end.stretch_count == other.end.stretch_count and @cost != other.cost {
-    @cost < other.cost
-  } else {
-    @end.goes_before(other.end)
-  }
-}
-
-// Sorts a batch of the best prospects to the front. The rest are seldom needed.
-fn bring_best_forward(edit prospects: [Prospect]) {
-  for i in 1..prospects.size {
-    prospect = prospects[i]
-    var at = min(i, lane_count)
-    if not prospect.goes_before(prospects[at - 1]) { continue }
-    prospects[i] = prospects[at - 1]
-    at -= 1
-    while at > 0 and prospect.goes_before(prospects[at - 1]) {
-      prospects[at] = prospects[at - 1]
-      at -= 1
-    }
-
-    prospects[at] = prospect
   }
 }

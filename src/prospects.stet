@@ -1,0 +1,71 @@
+// Ranks the routes whose first stretch has only been probed: by the fewest stretches, then by the
+// least cost, and then in the order that they were added. Usually only the best few are needed, so
+// each is found by a vector scan, and the rest are never sorted.
+
+import masks { bitmask_x16 }
+
+pub data Prospect { stretch_count: Int, cost: F64, end: Size }
+
+// The prospects with one number of stretches. One that has been taken has NaN as its cost.
+data Tier { stretch_count: Int, ends: List<Size> = [], costs: List<F64> = [], left: Size = 0 }
+
+pub type Prospects { tiers: List<Tier> = [] }
+
+pub fn Prospects.new() -> Prospects { Prospects {} }
+
+// They have to be added in order of their numbers of stretches.
+pub inline fn Prospects.add(edit self, prospect: Prospect) {
+  if @tiers.last()?.stretch_count != prospect.stretch_count {
+    @tiers.push(Tier { stretch_count: prospect.stretch_count })
+  }
+
+  edit tier = @tiers[@tiers.size - 1]
+  tier.ends.push(prospect.end)
+  tier.costs.push(prospect.cost)
+  tier.left += 1
+}
+
+pub fn Prospects.best(self) -> Prospect? {
+  tier = try @tiers.first()
+  tier.at(find_least(tier.costs))
+}
+
+pub fn Prospects.take_best(edit self) -> Prospect? {
+  if @tiers.is_empty() { return none }
+  edit tier = @tiers[0]
+  index = find_least(tier.costs)
+  best = tier.at(index)
+  tier.costs[index] = F64.nan()
+  tier.left -= 1
+  if tier.left == 0 { _ = @tiers.remove(0) }
+  best
+}
+
+fn Tier.at(self, index: Size) -> Prospect {
+  Prospect { stretch_count: @stretch_count, cost: @costs[index], end: @ends[index] }
+}
+
+// Returns the index of the first of the least numbers, ignoring NaNs.
+simd fn find_least(numbers: [F64]) -> Size {
+  rest = numbers.size - numbers.size % 16
+  var lanes = [F64.infinity(); 16], least = F64.infinity()
+  for at in 0..rest by 16 {
+    block = numbers[at..at + 16]
+    for k in 0..16 { lanes[k] = lesser(block[k], lanes[k]) }
+  }
+
+  for number in numbers[rest..] { least = lesser(number, least) }
+  for k in 0..8 { lanes[k] = lesser(lanes[k + 8], lanes[k]) }
+  for k in 0..8 { least = lesser(lanes[k], least) }
+  for at in 0..rest by 16 {
+    block = numbers[at..at + 16]
+    found = bitmask_x16(k => block[k] == least)
+    if found != 0 { return at + found.trailing_zeros() }
+  }
+
+  rest + (numbers[rest..].find(least) else panic("a tier has a prospect"))
+}
+
+inline fn lesser(a: F64, b: F64) -> F64 {
+  if a < b { a } else { b }
+}
