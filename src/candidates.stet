@@ -34,7 +34,7 @@ const kink_cost = 2.0
 pub data Stretch { start: Size, end: Size, handles: Handles?, cost: F64 }
 
 pub type Fitter {
-  pub readonly outline: Outline,
+  pub readonly outline: read Outline,
   pub readonly samples: Samples,
   pub readonly joints: List<Joint>,
   pub readonly allowed_error: F64,
@@ -42,7 +42,7 @@ pub type Fitter {
   scale: F64,  // The lanes measure in perimeters, so that an icon of any size fits their range.
 }
 
-pub fn Fitter.new(take outline: Outline, allowed_error: F64, corner_degrees: F64) -> Fitter {
+pub fn Fitter.new(outline: Outline, allowed_error: F64, corner_degrees: F64) -> Fitter {
   require not outline.nodes.is_empty()
 
   samples = Samples.of(outline, allowed_error)

@@ -63,15 +63,20 @@ fn Directions.turn(self) -> F64 { @arriving.degrees_to(@leaving) }
 // the whole turn.
 fn drawn_directions(outline: Outline) -> List<Directions> {
   zero = Point { x: 0.0, y: 0.0 }
-  edges = List.filled_by(outline.nodes.size, node => outline.edge(node))
-  var arriving = edges.last_where(edge => edge.arriving() != zero)?.arriving() else zero
-  var directions = List<Directions>()
-  for edge in edges {
-    directions.push(Directions { arriving, leaving: edge.leaving() })
-    if edge.arriving() != zero { arriving = edge.arriving() }
+  var arriving = zero
+  for node in reverse 0..outline.nodes.size {
+    if outline.edge(node).arriving() != zero {
+      arriving = outline.edge(node).arriving()
+      break
+    }
   }
 
-  directions
+  List.filled_by(outline.nodes.size, node => {
+    edge = outline.edge(node)
+    directions = Directions { arriving, leaving: edge.leaving() }
+    if edge.arriving() != zero { arriving = edge.arriving() }
+    directions
+  })
 }
 
 // A sharp turn between clean edges is a corner. Among wiggles, it also has to look like one from a
@@ -114,11 +119,14 @@ fn is_crisp(samples: Samples, node: Size, drawn: Directions, reach: F64) -> Bool
 // square. This compares how much of their movement each of those explains.
 fn is_pointed(samples: Samples, node: Size, grain: F64) -> Bool {
   here = samples.node_distance(node)
-  middles = List.filled_by(probe_count + 1, step => {
+  var middles = [Point { x: 0.0, y: 0.0 }; probe_count + 1]
+  var behind = samples.of_node[node], ahead = samples.of_node[node]
+  for step in 0..=probe_count {
     distance = grain * pointed_reach_in_grains * F64(step) / F64(probe_count)
-    middle = samples.point_at(here - distance).toward(samples.point_at(here + distance), 0.5)
-    middle.minus(samples.node_point(node))
-  })
+    back = samples.point_at(here - distance, edit behind)
+    middle = back.toward(samples.point_at(here + distance, edit ahead), 0.5)
+    middles[step] = middle.minus(samples.node_point(node))
+  }
 
   lead = explained(middles, step => step) - explained(middles, step => step * step)
   lead > least_pointed_lead * grain * grain
@@ -176,8 +184,10 @@ fn tangent_seen(samples: Samples, node: Size, room: Room) -> Point {
 fn mean_offset(samples: Samples, node: Size, reach: F64) -> Point {
   var mean = Point { x: 0.0, y: 0.0 }
   if reach == 0.0 { return mean }
+  var near = samples.of_node[node]
   for step in 1..=probe_count {
-    point = samples.point_at(samples.node_distance(node) + reach * F64(step) / F64(probe_count))
+    distance = samples.node_distance(node) + reach * F64(step) / F64(probe_count)
+    point = samples.point_at(distance, edit near)
     mean = mean.plus(point.minus(samples.node_point(node)).times(1.0 / F64(probe_count)))
   }
 

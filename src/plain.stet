@@ -13,14 +13,14 @@ pub data Mark { sample: Point, nearest: Point, error: F64 }
 // Returns the mark of the first sample among those that are farthest from the curve.
 pub fn worst_error(curve: Curve, samples: [Point]) -> Mark {
   require not samples.is_empty()
-  claim every sample in samples { measure(curve, sample).error <= result.error }
-  claim samples.any(sample => identical(measure(curve, sample), result))
+  tested claim every sample in samples { measure(curve, sample).error <= result.error }
+  tested claim samples.any(sample => identical(measure(curve, sample), result))
 
   var worst = measure(curve, samples[0])
   for sample in samples {
     invariant samples.any(each => identical(measure(curve, each), worst))
 
-    mark = measure(curve, sample)
+    mark = measure_down_to(curve, sample, worst.error)
     if mark.error > worst.error { worst = mark }
   }
 
@@ -30,8 +30,13 @@ pub fn worst_error(curve: Curve, samples: [Point]) -> Mark {
 pub fn measure(curve: Curve, sample: Point) -> Mark {
   claim not result.error.is_nan()
 
+  measure_down_to(curve, sample, -1.0)
+}
+
+// Stops at the first place that is within `enough` of the sample, though there may be a nearer one.
+fn measure_down_to(curve: Curve, sample: Point, enough: F64) -> Mark {
   var mark = Mark { sample, nearest: curve.end, error: curve.end.distance_to(sample) }
-  search(curve, Piece { low: 0.0, high: 1.0, bulge: bulge(curve) }, halvings, edit mark)
+  search(curve, Piece { low: 0.0, high: 1.0, bulge: bulge(curve) }, halvings, enough, edit mark)
 
   // A NaN comes from overflow. It would lose every comparison, and so never count as the worst.
   if mark.error.is_nan() { mark.error = F64.infinity() }
@@ -42,9 +47,10 @@ pub fn measure(curve: Curve, sample: Point) -> Mark {
 data Piece { low: F64, high: F64, bulge: F64 }
 
 // Moves the mark to a nearer place in the piece, if there is one.
-fn search(curve: Curve, piece: Piece, halvings_left: Int, edit mark: Mark) {
+fn search(curve: Curve, piece: Piece, halvings_left: Int, enough: F64, edit mark: Mark) {
   claim terminates
 
+  if mark.error <= enough { return }
   start = curve.at(piece.low)
   end = curve.at(piece.high)
   chord = end.minus(start)
@@ -63,7 +69,7 @@ fn search(curve: Curve, piece: Piece, halvings_left: Int, edit mark: Mark) {
   late = Piece { low: middle, high: piece.high, bulge: piece.bulge / 4.0 }
   for half in if share < 0.5 { [early, late] } else { [late, early] } {
     // allow(deep-input): The depth is at most `halvings`.
-    search(curve, half, halvings_left - 1, edit mark)
+    search(curve, half, halvings_left - 1, enough, edit mark)
   }
 }
 

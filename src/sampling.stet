@@ -16,6 +16,8 @@ pub fn Samples.of(outline: Outline, allowed_error: F64) -> Samples {
   require not outline.nodes.is_empty()
 
   var points = List<Point>(), of_node = List<Size>()
+  points.reserve(outline.nodes.size + 1)
+  of_node.reserve(outline.nodes.size + 1)
   for index, node in outline.nodes {
     of_node.push(points.size)
     points.push(node.point)
@@ -27,9 +29,9 @@ pub fn Samples.of(outline: Outline, allowed_error: F64) -> Samples {
   of_node.push(points.size)
   points.push(outline.nodes[0].point)
 
-  var distances: List<F64> = [0.0]
+  var distances = List.filled(points.size, 0.0)
   for i in 1..points.size {
-    distances.push(distances[i - 1] + points[i].distance_to(points[i - 1]))
+    distances[i] = distances[i - 1] + points[i].distance_to(points[i - 1])
   }
 
   Samples { points, distances, of_node }
@@ -59,13 +61,29 @@ pub fn Samples.between(self, start: Size, end: Size) -> [Point] {
   @points[@of_node[start]..@of_node[end] + 1]
 }
 
-// Returns the point at a distance along the outline, going around as often as that takes.
-pub fn Samples.point_at(self, distance: F64) -> Point {
-  within = distance.floor_mod(@perimeter())
-  after = @distances.partition_point(each => each <= within)
+// Returns the point at a distance along the outline, going around as often as that takes. `near`
+// is the index of a sample to look near first, and is moved to the one after the point.
+pub fn Samples.point_at(self, distance: F64, edit near: Size) -> Point {
+  within = if 0.0 < distance < @perimeter() { distance } else { distance.floor_mod(@perimeter()) }
+  after = @index_after(within, near)
+  near = after
   if after == 0 or after == @points.size { return @points[0] }
   share = (within - @distances[after - 1]) / (@distances[after] - @distances[after - 1])
   @points[after - 1].toward(@points[after], share)
+}
+
+// Counts the samples that are at most `distance` along the outline.
+inline fn Samples.index_after(self, distance: F64, near: Size) -> Size {
+  if 3 <= near <= @distances.size - 4 {
+    nearby = @distances[near - 3..near + 4]
+    if nearby[0] <= distance < nearby[6] {
+      var after = near - 2
+      for i in 1..6 { after += Int(nearby[i] <= distance) }
+      return after
+    }
+  }
+
+  @distances.partition_point(each => each <= distance)
 }
 
 // Returns how wide the outline is across its long axis.

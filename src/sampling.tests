@@ -32,8 +32,18 @@ test "an allowed error of zero still gives a finite number of samples" {
 
 test "a distance along the outline wraps around both ways" {
   samples = Samples.of(triangle(), 5.0)
-  expect samples.point_at(11.0) == point(8.0, 3.0) and samples.point_at(26.0) == point(2.0, 0.0)
-  expect samples.point_at(-5.0) == point(4.0, 3.0)
+  var near: Size = 0
+  expect samples.point_at(11.0, edit near) == point(8.0, 3.0)
+  expect samples.point_at(26.0, edit near) == point(2.0, 0.0)
+  expect samples.point_at(-5.0, edit near) == point(4.0, 3.0)
+}
+
+test "where it looks first makes no difference" {
+  samples = Samples.of(triangle(), 0.25)
+  distance = F64(each(-2..50)) / 2.0
+  var near: Size = each(0..14), far: Size = 0
+  expect samples.point_at(distance, edit near) == samples.point_at(distance, edit far)
+    and near == far
 }
 
 test "the width is measured across the long axis" {
