@@ -9,7 +9,7 @@ import ./search { End, Route, Search, View, no_route, too_many }
 
 // How many searches may be under way. More would keep the cores busier, but waste more work when a
 // review makes them start again.
-const most_searches = 32
+const most_searches = 64
 
 // With fewer ends than this, a search is too short to be worth handing to another core.
 const least_ends_to_share = 32
@@ -89,7 +89,9 @@ type Run {
   opening: Int,
   tasks: List<Task> = [],  // They are in the order that one core would do them in.
   next: Int,               // The node that is next to get a task.
-  reviewed: Size,          // Where `opening` was found.
+  // A review has come close to finding the first route, so little should be staked on the next one.
+  is_close: Bool = false,
+  reviewed: Size,  // Where `opening` was found.
 }
 
 // A review searches from `first`, among the ends that `node` has. Any other task searches from
@@ -135,6 +137,7 @@ fn Run.add_tasks(edit self, fitter: Fitter) {
   while room > 0 and @next >= @first {
     node = Size(@next)
     if node > @first and (@last - node) % review_interval == 2 and node < @reviewed {
+      if @is_close and @tasks.any(task => task.is_review) { return }
       @add_review(node)
       room -= 1
     }
@@ -242,6 +245,7 @@ fn Run.retire_tasks(edit self) {
     (node, found) = (@tasks[count].node, @tasks[count].search.best.stretch_count)
     if @tasks[count].is_review and found < @opening {
       @opening = found
+      @is_close = false
       @tasks.clear()
       @ends.retain(end => end.node > node)
       (@next, @reviewed) = (node, node)
@@ -249,6 +253,7 @@ fn Run.retire_tasks(edit self) {
     }
 
     if @tasks[count].is_review {
+      @is_close = @opening > @last - @first and @tasks[count].search.has_fitted
       farthest = @tasks[count].search.farthest
       @ends.retain(end => end.node <= farthest)
     }

@@ -10,7 +10,7 @@ import ./prospects { Prospect, Prospects }
 pub const too_many = 1 << 60
 
 // Some searches take dozens of full fits. They pause, so that the other cores don't wait for them.
-const fits_per_turn = 2
+const fits_per_turn = 3
 
 // A way from a node to the end of its run.
 pub data Route { stretch_count: Int, cost: F64, first: Stretch }
@@ -57,6 +57,7 @@ pub type Search {
   pub readonly is_done: Bool = false,
   // The fewest stretches that a route with a fitted stretch could turn out to have.
   pub readonly least: Int = 1,
+  pub readonly has_fitted: Bool = false,
   has_own: Bool = false,
   last_probed: End = End { stretch_count: -1, node: 0 },
   // Ends that leave as many stretches are probed together, so that their costs can be compared.
@@ -103,6 +104,7 @@ pub fn Search.advance(edit self, fitter: Fitter, view: View, accept: pure fn(Str
       } else if leader.stretch_count < sure and fits_left > 0 {
         @fit_rivals(edit fan, view, accept)
         fits_left -= 1
+        @has_fitted = true
       } else {
         return
       }
