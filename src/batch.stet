@@ -63,7 +63,7 @@ pub fn Fits.rules_out(self, k: Int, limit: F32) -> Bool {
 pub data Effort { rounds: Int, counts_bulge: Bool, limit: F32 }
 
 // A sample for each lane.
-pub data Samples { x: Row, y: Row, distance: Row }
+pub data Samples { x: Row, y: Row }
 
 // Returns the best curve that each lane found in any round. The stretches leave the same node, so
 // each sample is loaded once and sent to every lane. `samples` has to reach the end of the longest
@@ -72,9 +72,12 @@ pub simd fn fit(
   samples: [Sample],
   stretches: Stretches,
   effort: Effort,
-  edit places: [Row],
+  edit places: List<Row>,
 ) -> Fits {
-  require places.size == samples.size
+  places.clear()
+  for sample in samples {
+    places.push(first_place([sample.distance; lane_count], stretches))
+  }
 
   shared = samples.partition_point(sample => {
     bitmask_x16(k => sample.distance < stretches.length[k]) == all_lanes
@@ -87,8 +90,16 @@ pub simd fn fit(
 
 // Does the same for stretches that leave different nodes, so each lane has its own samples. A lane
 // with fewer of them begins with zeros, which lie on its curve at t = 0 and so have no effect.
-pub simd fn fit_apart(samples: [Samples], stretches: Stretches, effort: Effort) -> Fits {
-  var places = List.filled(samples.size, zeros)
+pub simd fn fit_apart(
+  samples: [Samples],
+  take distances: List<Row>,
+  stretches: Stretches,
+  effort: Effort,
+) -> Fits {
+  require distances.size == samples.size
+
+  var places = distances
+  for edit place in places { place = first_place(place, stretches) }
   fit_lanes(stretches, effort, 0, edit places, (i, _) => samples[i])
 }
 
@@ -104,12 +115,11 @@ pub inline fn Samples.set(
   is_inside = is_shared or sample.distance < stretches.length[k]
   @x[k] = if is_inside { sample.x } else { stretches.end_x[k] }
   @y[k] = if is_inside { sample.y } else { stretches.end_y[k] }
-  @distance[k] = sample.distance
 }
 
 inline fn spread(sample: Sample, stretches: Stretches, is_shared: Bool) -> Samples {
-  var x = zeros, y = zeros, distance = zeros
-  var samples = Samples { x, y, distance }
+  var x = zeros, y = zeros
+  var samples = Samples { x, y }
   for k in 0..lane_count { samples.set(k, sample, stretches, is_shared) }
   samples
 }
@@ -131,7 +141,6 @@ inline fn fit_lanes(
     line_error: line_errors(stretches, effort.limit, places.size, i => sample_at(i, false)),
   }
 
-  place_by_distance(stretches, edit places, i => sample_at(i, false))
   var handles = first_handles(stretches), is_smooth = stretches.are_smooth()
   for _ in 1..effort.rounds {
     cubics = cubics_of(stretches, handles)
@@ -217,23 +226,15 @@ inline fn Fits.keep_better(
   for k in 0..lane_count { @curve_error[k] = lesser(error[k], @curve_error[k]) }
 }
 
-// Gives each sample a first t, by its distance along the outline.
-inline fn place_by_distance(
-  stretches: Stretches,
-  edit places: [Row],
-  sample_at: fn(Size) -> Samples,
-) {
-  var per_length = zeros
+// Gives a sample a first t, by its distance along the outline.
+inline fn first_place(distance: Row, stretches: Stretches) -> Row {
+  var place = zeros
   for k in 0..lane_count {
-    per_length[k] = 1.0 / greater(stretches.length[k], F32.smallest_normal())
+    per_length = 1.0 / greater(stretches.length[k], F32.smallest_normal())
+    place[k] = lesser(distance[k] * per_length, 1.0)
   }
 
-  for i in 0..places.size {
-    distance = sample_at(i).distance
-    var place = zeros
-    for k in 0..lane_count { place[k] = lesser(distance[k] * per_length[k], 1.0) }
-    places[i] = place
-  }
+  place
 }
 
 // It starts in the middle, since that sample alone usually rules out every line.

@@ -22,7 +22,7 @@ fn fit_points(
     stretches.length[k] = samples[end].distance
   }
 
-  var places = List.filled(samples.size, zeros)
+  var places = List<Row>()
   fit(samples, stretches, Effort { rounds: 8, counts_bulge: true, limit }, edit places)
 }
 

@@ -16,7 +16,7 @@ table Trial | rounds: Int | slack: F64 {
 const probe_size = 16
 
 const no_sample = batch.Sample { x: 0.0, y: 0.0, distance: 0.0 }
-const no_samples = batch.Samples { x: batch.zeros, y: batch.zeros, distance: batch.zeros }
+const no_samples = batch.Samples { x: batch.zeros, y: batch.zeros }
 
 // What single precision may hide, as a share of a stretch's length.
 const rounding_margin = 2e-6
@@ -102,12 +102,12 @@ pub fn Fan.probe(edit self, ends: [Size], survive: fn(Size, F64)) {
     @fit(ends, effort)
   } else {
     first = @fitter.samples.of_node[@start]
-    var samples = [no_sample; probe_size], places = [batch.zeros; probe_size]
+    var samples = [no_sample; probe_size]
     for i in 0..probe_size {
       samples[i] = @frame.sample(@fitter.samples, first + (i + 1) * span / probe_size)
     }
 
-    batch.fit(samples, @stretches(ends), effort, edit places)
+    batch.fit(samples, @stretches(ends), effort, edit @places)
   }
 
   for k, end in ends {
@@ -127,11 +127,12 @@ fn Fan.fit(edit self, ends: [Size], effort: batch.Effort) -> Fits {
   (span, known) = (@span(ends), @loaded.size)
   if span > known {
     @loaded.grow_to(span, no_sample)
-    @places = List.filled(span, batch.zeros)
+    @places = []
+    @places.reserve(span)
     @frame.load(@fitter.samples, @fitter.samples.of_node[@start] + 1 + known, edit @loaded[known..])
   }
 
-  batch.fit(@loaded[..span], @stretches(ends), effort, edit @places[..span])
+  batch.fit(@loaded[..span], @stretches(ends), effort, edit @places)
 }
 
 // Returns those of `starts` whose stretch to `end` isn't ruled out by a probe. Each has to be more
@@ -141,18 +142,19 @@ pub fn Fitter.probe_to(self, starts: [Size], end: Size) -> List<Size> {
 
   frames = @frames(starts)
   stretches = @stretches_to(starts, frames, end)
-  var samples = [no_samples; probe_size]
+  var samples = [no_samples; probe_size], distances = List.filled(probe_size, batch.zeros)
   for k in 0..lane_count {
     first = @samples.of_node[starts[min(k, starts.size - 1)]]
     span = @samples.of_node[end] - first
     for i in 0..probe_size {
       sample = frames[k].sample(@samples, first + (i + 1) * span / probe_size)
       samples[i].set(k, sample, stretches)
+      distances[i][k] = sample.distance
     }
   }
 
   effort = batch.Effort { rounds: Trial.probe.rounds, counts_bulge: false, limit: @limit(:probe) }
-  fits = batch.fit_apart(samples, stretches, effort)
+  fits = batch.fit_apart(samples, distances, stretches, effort)
   var survivors = List<Size>()
   for k, start in starts {
     if @judge(start, end, fits, k, :probe) is not none { survivors.push(start) }
@@ -176,7 +178,8 @@ pub fn Fitter.passing_to(self, starts: [Size], end: Size) -> List<Stretch> {
   frames = @frames(starts)
   stretches = @stretches_to(starts, frames, end)
   effort = batch.Effort { rounds: Trial.full.rounds, counts_bulge: true, limit: @limit(:full) }
-  fits = batch.fit_apart(@samples_to(starts, frames, end, stretches), stretches, effort)
+  (samples, distances) = @samples_to(starts, frames, end, stretches)
+  fits = batch.fit_apart(samples, distances, stretches, effort)
   var passed = List<Stretch>()
   for k, start in starts {
     if @stretch(start, end, fits, k) is some(stretch) { passed.push(stretch) }
@@ -212,7 +215,7 @@ simd fn Fitter.samples_to(
   frames: Frames,
   end: Size,
   stretches: batch.Stretches,
-) -> List<batch.Samples> {
+) -> (List<batch.Samples>, List<Row>) {
   var x = [0.0; lane_count], y = [0.0; lane_count], distance = [0.0; lane_count]
   var axis_x = [0.0; lane_count], axis_y = [0.0; lane_count]
   for k, frame in frames {
@@ -221,10 +224,13 @@ simd fn Fitter.samples_to(
   }
 
   first = @samples.of_node[starts.min() else panic("a batch has a stretch")] + 1
-  var rows = List.filled(@samples.of_node[end] + 1 - first, no_samples)
-  for i in 0..rows.size {
+  count = @samples.of_node[end] + 1 - first
+  var rows = List<batch.Samples>(), distances = List<Row>()
+  rows.reserve(count)
+  distances.reserve(count)
+  for i in 0..count {
     (point, along) = (@samples.points[first + i], @samples.distances[first + i])
-    var row = no_samples
+    var row = no_samples, row_distances = batch.zeros
     for k in 0..lane_count {
       frame = Frame {
         origin: Point { x: x[k], y: y[k] },
@@ -233,19 +239,22 @@ simd fn Fitter.samples_to(
         scale: @scale,
       }
 
-      row.set(k, frame.convert(point, along), stretches)
+      sample = frame.convert(point, along)
+      row.set(k, sample, stretches)
+      row_distances[k] = sample.distance
     }
 
-    rows[i] = row
+    rows.push(row)
+    distances.push(row_distances)
   }
 
   for k in 0..lane_count {
-    for edit row in rows[..@samples.of_node[starts[min(k, starts.size - 1)]] + 1 - first] {
-      (row.x[k], row.y[k], row.distance[k]) = (0.0, 0.0, 0.0)
+    for i in 0..@samples.of_node[starts[min(k, starts.size - 1)]] + 1 - first {
+      (rows[i].x[k], rows[i].y[k], distances[i][k]) = (0.0, 0.0, 0.0)
     }
   }
 
-  rows
+  (rows, distances)
 }
 
 fn Fitter.frame(self, start: Size) -> Frame {
