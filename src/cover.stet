@@ -30,8 +30,8 @@ pub fn fewest(
   must_keep: [Bool],
   accept: pure fn(Stretch) -> Bool,
 ) -> List<Stretch> {
-  tested claim are_in_order(result, must_keep.size)
-  tested claim every node in 0..must_keep.size {
+  claim are_in_order(result, must_keep.size)
+  claim every node in 0..must_keep.size {
     if node == 0 or must_keep[node] { result.any(stretch => stretch.start == node) }
   }
 
@@ -40,7 +40,42 @@ pub fn fewest(
     if node == must_keep.size or must_keep[node] { kept.push(node) }
   }
 
-  parallel.filled_by(kept.size - 1, i => cover_run(fitter, kept[i], kept[i + 1], accept)).flatten()
+  runs = parallel.filled_by(kept.size - 1, i => cover_run(fitter, kept[i], kept[i + 1], accept))
+  joined(runs.flatten(), must_keep)
+}
+
+// The search is too intricate to trust with pins and corners, so this checks what it found.
+fn joined(found: [Stretch], must_keep: [Bool]) -> List<Stretch> {
+  claim are_in_order(result, must_keep.size)
+  claim every node in 0..must_keep.size {
+    if node == 0 or must_keep[node] { result.any(stretch => stretch.start == node) }
+  }
+
+  count = must_keep.size
+  var stretches = List<Stretch>(), at = 0
+  for last in 1..count + 1 {
+    if last < count and not must_keep[last] { continue }
+    spec first = at
+    while at < last {
+      decreases last - at
+      invariant first <= at <= last and are_in_order(stretches, at)
+      invariant every node in 0..last {
+        if node != at and (node == 0 or must_keep[node]) {
+          stretches.any(stretch => stretch.start == node)
+        }
+      }
+
+      stretch = found[stretches.size]
+      if not (stretch.start == at and at < stretch.end <= last) {
+        panic("each stretch leads on from the one before it, within its run")
+      }
+
+      stretches.push(stretch)
+      at = stretch.end
+    }
+  }
+
+  stretches
 }
 
 // Returns the best stretches from one kept node to the next.

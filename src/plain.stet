@@ -7,14 +7,17 @@ import ./geometry { Curve, Point }
 // A piece this short is within a billionth of the curve's size from its chord.
 const halvings = 15
 
+// No comparison with this is true, so a search never stops early for it.
+const never_enough = F64.nan()
+
 // How far a sample is from a curve, and the place on the curve that is nearest to it.
 pub data Mark { sample: Point, nearest: Point, error: F64 }
 
 // Returns the mark of the first sample among those that are farthest from the curve.
 pub fn worst_error(curve: Curve, samples: [Point]) -> Mark {
   require not samples.is_empty()
-  tested claim every sample in samples { measure(curve, sample).error <= result.error }
-  tested claim samples.any(sample => identical(measure(curve, sample), result))
+  claim every sample in samples { measure(curve, sample).error <= result.error }
+  claim samples.any(sample => identical(measure(curve, sample), result))
 
   var worst = measure(curve, samples[0])
   for sample in samples {
@@ -30,46 +33,99 @@ pub fn worst_error(curve: Curve, samples: [Point]) -> Mark {
 pub fn measure(curve: Curve, sample: Point) -> Mark {
   claim not result.error.is_nan()
 
-  measure_down_to(curve, sample, -1.0)
+  without_nan(search(curve, whole(curve), halvings, never_enough, mark_at_end(curve, sample)))
 }
 
 // Stops at the first place that is within `enough` of the sample, though there may be a nearer one.
 fn measure_down_to(curve: Curve, sample: Point, enough: F64) -> Mark {
-  var mark = Mark { sample, nearest: curve.end, error: curve.end.distance_to(sample) }
-  search(curve, Piece { low: 0.0, high: 1.0, bulge: bulge(curve) }, halvings, enough, edit mark)
+  claim is_as_good(result, measure(curve, sample), enough)
 
-  // A NaN comes from overflow. It would lose every comparison, and so never count as the worst.
-  if mark.error.is_nan() { mark.error = F64.infinity() }
-  mark
+  start = mark_at_end(curve, sample)
+  proof stopping_loses_nothing(curve, whole(curve), halvings, enough, start)
+  without_nan(search(curve, whole(curve), halvings, enough, start))
+}
+
+spec fn is_as_good(early: Mark, full: Mark, enough: F64) -> Bool {
+  identical(early, full) or full.error <= early.error <= enough
+}
+
+fn mark_at_end(curve: Curve, sample: Point) -> Mark {
+  Mark { sample, nearest: curve.end, error: curve.end.distance_to(sample) }
+}
+
+// A NaN comes from overflow. It would lose every comparison, and so never count as the worst.
+fn without_nan(mark: Mark) -> Mark {
+  if mark.error.is_nan() { Mark { ..mark, error: F64.infinity() } } else { mark }
 }
 
 // The part of a curve from t = low to t = high, which stays within `bulge` of its chord.
 data Piece { low: F64, high: F64, bulge: F64 }
 
-// Moves the mark to a nearer place in the piece, if there is one.
-fn search(curve: Curve, piece: Piece, halvings_left: Int, enough: F64, edit mark: Mark) {
-  claim terminates
+fn whole(curve: Curve) -> Piece { Piece { low: 0.0, high: 1.0, bulge: bulge(curve) } }
 
-  if mark.error <= enough { return }
+// Returns the mark, moved to a nearer place in the piece if there is one.
+fn search(curve: Curve, piece: Piece, halvings_left: Int, enough: F64, known: Mark) -> Mark {
+  claim terminates
+  claim identical(result, known) or result.error < known.error
+
+  if known.error <= enough { return known }
+  (mark, one, other) = look_at(curve, piece, known) else return known
+  if halvings_left <= 0 { return mark }
+
+  // allow(deep-input): The depth is at most `halvings`.
+  search(
+    curve,
+    other,
+    halvings_left - 1,
+    enough,
+    search(curve, one, halvings_left - 1, enough, mark),
+  )
+}
+
+// Tries the place that the piece's chord points to. Returns the nearer mark and the piece's halves,
+// with the likelier one first, or none if no place in the piece could be nearer.
+fn look_at(curve: Curve, piece: Piece, known: Mark) -> (Mark, Piece, Piece)? {
+  claim if result is some((mark, _, _)) { identical(mark, known) or mark.error < known.error }
+
   start = curve.at(piece.low)
   end = curve.at(piece.high)
   chord = end.minus(start)
-  along = mark.sample.minus(start).dot(chord) / chord.dot(chord)
+  along = known.sample.minus(start).dot(chord) / chord.dot(chord)
   share = if along > 0.0 { min(along, 1.0) } else { 0.0 }
-  may_be_nearer = start.toward(end, share).distance_to(mark.sample) - piece.bulge < mark.error
-  if not may_be_nearer { return }
+  may_be_nearer = start.toward(end, share).distance_to(known.sample) - piece.bulge < known.error
+  if not may_be_nearer { return none }
 
   place = curve.at(piece.low + share * (piece.high - piece.low))
-  error = place.distance_to(mark.sample)
-  if error < mark.error { mark = Mark { sample: mark.sample, nearest: place, error } }
-  if halvings_left <= 0 { return }
-
+  error = place.distance_to(known.sample)
+  mark = if error < known.error { Mark { ..known, nearest: place, error } } else { known }
   middle = (piece.low + piece.high) / 2.0
   early = Piece { low: piece.low, high: middle, bulge: piece.bulge / 4.0 }
   late = Piece { low: middle, high: piece.high, bulge: piece.bulge / 4.0 }
-  for half in if share < 0.5 { [early, late] } else { [late, early] } {
-    // allow(deep-input): The depth is at most `halvings`.
-    search(curve, half, halvings_left - 1, enough, edit mark)
+  if share < 0.5 { (mark, early, late) } else { (mark, late, early) }
+}
+
+proof fn stopping_loses_nothing(
+  curve: Curve,
+  piece: Piece,
+  halvings_left: Int,
+  enough: F64,
+  known: Mark,
+) {
+  claim is_as_good(
+    search(curve, piece, halvings_left, enough, known),
+    search(curve, piece, halvings_left, never_enough, known),
+    enough,
+  )
+
+  if halvings_left > 0 and look_at(curve, piece, known) is some((mark, one, other)) {
+    stopping_loses_nothing(curve, one, halvings_left - 1, enough, mark)
+    stopping_loses_nothing(
+      curve,
+      other,
+      halvings_left - 1,
+      enough,
+      search(curve, one, halvings_left - 1, enough, mark),
+    )
   }
 }
 

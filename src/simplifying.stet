@@ -40,8 +40,8 @@ pub spec fn Simplified.is_smaller_or_unchanged(
 }
 
 pub fn simplify(outline: Outline, allowed_error: F64, corner_degrees: F64) -> Simplified {
-  tested claim result.has_nodes_of(outline) and result.keeps_what_it_must(outline)
-  tested claim result.is_smaller_or_unchanged(outline, allowed_error)
+  claim result.has_nodes_of(outline) and result.keeps_what_it_must(outline)
+  claim result.is_smaller_or_unchanged(outline, allowed_error)
 
   if outline.nodes.is_empty() { return unchanged(outline, []) }
 
