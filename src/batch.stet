@@ -90,6 +90,7 @@ pub simd fn fit(
 
 // Does the same for stretches that leave different nodes, so each lane has its own samples. A lane
 // with fewer of them begins with zeros, which lie on its curve at t = 0 and so have no effect.
+// `distances` says how far along its stretch each sample is.
 pub simd fn fit_apart(
   samples: [Samples],
   take distances: List<Row>,

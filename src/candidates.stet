@@ -209,6 +209,7 @@ fn Fitter.stretches_to(self, starts: [Size], frames: Frames, end: Size) -> batch
   stretches
 }
 
+// Returns each lane's samples and their distances, with zeros before the lane's own start.
 simd fn Fitter.samples_to(
   self,
   starts: [Size],

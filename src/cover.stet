@@ -1,5 +1,9 @@
 // Chooses the fewest passing stretches that cover an outline. The nodes that have to be kept cut it
 // into runs. Each run's cover is a shortest path, which is worked out from its last node backward.
+//
+// Every so often, a review looks for a route from the run's first node, which can rule out work.
+// Many searches and reviews are under way at once, but each sees just what it would if they were
+// done one after another. So the answer doesn't depend on the number of cores.
 
 import parallel
 import ./candidates { Fitter, Stretch }
@@ -122,11 +126,11 @@ type Run {
   // The fewest stretches that a review has found for `first`. A stretch is no use to a later node
   // unless that node would need fewer.
   opening: Int,
-  tasks: List<Task> = [],  // They are in the order that one core would do them in.
-  next: Int,               // The node that is next to get a task.
+  reviewed: Size,  // The node whose review found that.
   // A review has come close to finding the first route, so little should be staked on the next one.
   is_close: Bool = false,
-  reviewed: Size,  // Where `opening` was found.
+  tasks: List<Task> = [],  // They are in the order that one core would do them in.
+  next: Int,               // The node that is next to get a task.
 }
 
 // A review searches from `first`, among the ends that `node` has. Any other task searches from
@@ -140,6 +144,7 @@ fn Run.new(
   take horizons: List<Size>,
   accept: pure fn(Stretch) -> Bool,
 ) -> Run {
+  // From this node on, the end of the run is within the horizon.
   in_sight = max(first + 1, last - 1 - review_interval * horizons.count(each => each == last))
   var routes = List.filled(last + 1 - first, no_route(0))
   for stretches in finishing.find(fitter, in_sight, last, last, accept) {
@@ -195,10 +200,10 @@ fn Run.add_node(edit self, fitter: Fitter, node: Size) -> Bool {
     return false
   }
 
-  // If only the end of the run is of use, there's no need to try that stretch again.
-  farthest = @farthest_from(node)
+  // If only the end of the run is of use, and that stretch has been refused, no end is left to try.
   is_refused = node > @first and @opening <= 2 and finishing.tries(fitter, node, @last)
-  search = Search.new(node, if is_refused { @last + 1 } else { node + 2 }, farthest)
+  nearest = if is_refused { @last + 1 } else { node + 2 }
+  search = Search.new(node, nearest, @farthest_from(node))
   @tasks.push(Task { node, is_review: false, search })
   true
 }
@@ -217,6 +222,7 @@ data Outlook {
 }
 
 fn Run.outlooks(self, fitter: Fitter) -> List<Outlook> {
+  // `latest` is the earliest place in the order of ends that the last unfinished node could take.
   var outlooks = List<Outlook>(), unsure = End { stretch_count: too_many, node: 0 }
   var latest = unsure
   for task in @tasks {
