@@ -30,7 +30,8 @@ The demo draws five icons before and after, with their corners, pins and worst e
 
 ## What goes in and comes out
 `simplify(outlines, allowed_error, corner_degrees = 35.0)` returns a `Simplified` for each outline.
-It fails with a `Problem` if a number isn't finite or is out of range. It uses no ports or threads.
+It fails with a `Problem` if a number isn't finite or is out of range. It uses no ports. It works
+on every idle core, and gives the same answers on any number of them. `STET_CORES=1` keeps it to one.
 
 An `Outline` is a list of nodes. A `Node` has a `point`, may be pinned, and has `handles` if the
 edge to the next node is a curve. The last edge leads back to the first node, so you needn't repeat
@@ -52,35 +53,44 @@ With much less, the pixels' steps count as corners and stay.
 3. Each of 16 SIMD lanes takes a candidate, and alternates between fitting a cubic and sliding the
    samples to their nearest places on it (src/batch.stet). A quick probe on 16 samples rules out
    most candidates first.
-4. A shortest-path search picks the fewest stretches that pass (src/cover.stet).
+4. A shortest-path search picks the fewest stretches that pass (src/cover.stet). Up to 64 nodes are
+   searched at once, and each waits only for the routes that it needs (src/search.stet).
 5. The plain version measures the chosen curves again, a sample at a time and in double precision
    (src/plain.stet). If it refuses one, the search is repeated with only stretches that it accepts.
 
 ## Speed
-These are demo/bench.stet's five icons, on one core of an AMD EPYC with AVX-512. With only AVX2 they
-take about 1.8 times as long. Each ends up with 4 to 32 nodes.
+These times are from a shared Intel Xeon with four cores and AVX-512. One core takes about 3.3 times
+as long, and four with only AVX2 about 1.4 times.
+
+demo/load.stet simplifies 200 different icons, with 178,000 nodes in all, in about 6.4 s and 8 MB.
+demo/bench.stet's five icons each end up with 4 to 32 nodes:
 
 | Nodes in the icon | Time |
 |-|-|
-| 300 to 650 | 2 to 15 ms |
-| 1,100 to 2,500 | 9 to 175 ms |
-| 4,600 to 10,000 | 0.1 to 2.7 s |
+| 300 to 650 | 1 to 7 ms |
+| 1,100 to 2,500 | 4 to 75 ms |
+| 4,600 to 10,000 | 0.02 to 1.2 s |
 
 Time grows with the square of the number of nodes in a run. It grows with their cube if the allowed
-error is just below the tracing's noise: a traced heart of 3,000 nodes took 5 s at 0.6 pixels.
+error is just below the tracing's noise: a traced heart of 3,000 nodes took 1.5 s at 0.6 pixels.
+
+Nine tenths of the time goes to fits, and most of those fail. They can't be cut short or estimated
+without changing answers, since a fit that looks hopeless can still pass in a later round.
 
 ## What's proved and what's tested
 An outline can't be open, since its type has no way to say so.
 
 **Proved,** for every call that returns:
-- The first node, every pinned node and every node in `corners` is kept. Each node of the result is
-  an original one, in order, at exactly the same coordinates.
+- Each node of the result is an original one, at exactly the same coordinates.
 - An outline comes back either with fewer nodes, or exactly as it was.
 - `simplify` fails exactly when a coordinate or the allowed error isn't finite, the allowed error
   is negative, or `corner_degrees` isn't above 0 and at most 180.
 
-**Checked on every call:** each sample of a replaced stretch is within the allowed error of its new
-curve, by the plain version. That the plain version measures correctly is only tested.
+**Checked on every call:**
+- The first node, every pinned node and every node in `corners` is kept, and the nodes stay in order.
+  It's proved that an answer which passes the check does that, but not that the search always passes.
+- Each sample of a replaced stretch is within the allowed error of its new curve, by the plain
+  version. That the plain version measures correctly is only tested.
 
 **Only tested:**
 - The stretches are the fewest that pass. The search is compared with one that fits every candidate,
@@ -88,4 +98,5 @@ curve, by the plain version. That the plain version measures correctly is only t
 - Corners are found, and curves meet smoothly elsewhere.
 - Between samples, a new curve stays within twice the allowed error of the path through them.
 - The mark is on the worst sample, and a result never has more control points than the original.
-- No input causes a panic.
+- Every bit of an answer is the same as from the untuned version in tests/reference/.
+- No input causes a panic, or a search that never ends.
