@@ -1,7 +1,6 @@
 // Finds where an outline has zigzagged too often for any one curve to follow it. That keeps the
 // search of a long, wavy outline from trying every pair of its nodes.
 
-import arrays
 import ./geometry { Point }
 import ./sampling { Samples }
 
@@ -34,7 +33,7 @@ pub fn for_reviews(samples: Samples, first: Size, last: Size, allowed_error: F64
 
   var horizons = List<Size>(), horizon = last
   for some_starts in starts.chunks(lane_count) {
-    for found in find(samples, some_starts, horizon, allowed_error)[..some_starts.size] {
+    for found in find(samples, some_starts, horizon, allowed_error) {
       horizon = min(horizon, found)
       horizons.push(horizon)
     }
@@ -45,12 +44,7 @@ pub fn for_reviews(samples: Samples, first: Size, last: Size, allowed_error: F64
 
 // Returns the horizon of each start, up to `limit`. A leg counts once it's longer than the allowed
 // error at both of its ends could explain.
-simd fn find(
-  samples: Samples,
-  starts: [Size],
-  limit: Size,
-  allowed_error: F64,
-) -> [Size; lane_count] {
+simd fn find(samples: Samples, starts: [Size], limit: Size, allowed_error: F64) -> List<Size> {
   require 1 <= starts.size <= lane_count
 
   var from = zeros, x = zeros, y = zeros, horizons = zeros
@@ -90,5 +84,5 @@ simd fn find(
     if open == 0 { break }
   }
 
-  arrays.map(horizons, horizon => Size(horizon.to_int() else panic("it's a node's number")))
+  horizons[..starts.size].map(horizon => Size(horizon.to_int() else panic("it's a node's number")))
 }
