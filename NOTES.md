@@ -9,11 +9,6 @@
 - **Should a shape that is thinner than the allowed error be allowed to vanish?** Two lines with
   nothing between them would be within the error. We assume not, so a line may miss its samples by
   at most an eighth of the outline's width.
-- **May the answers change, to mend a lapse in rule 4?** The search can find a short route from a
-  run's first node, skip the work that this makes useless, and later drop that route because it
-  doubles back three times. It then keeps far more nodes than it needs. In tests/comparing.stet,
-  `odd_case(347, 300)` keeps 97 where the search had found 3. The error bound still holds. Tuning
-  had to keep every answer, so this is left as it was.
 - **Does it matter which of several equally small covers is chosen?** We assume so, and keep the
   choice to the last bit. It depends on which candidates share a batch, so nearly every node has to
   be searched. A search that was free to choose another such cover could skip most of them.

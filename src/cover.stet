@@ -105,6 +105,10 @@ fn cover_run(
     run.retire_tasks()
   }
 
+  // The last search misses a review's route if that has since gone beyond the horizon. The other
+  // nodes were only searched for routes that could beat it, so nothing else would come close.
+  if run.opening.stretch_count < run.route(first).stretch_count { run.routes[0] = run.opening }
+
   var stretches = List<Stretch>(), at = first
   while at < last {
     stretch = run.route(at).first
@@ -123,9 +127,9 @@ type Run {
   routes: List<Route>,
   // The nodes that have been searched, apart from those that are beyond the horizon.
   ends: List<End>,
-  // The fewest stretches that a review has found for `first`. A stretch is no use to a later node
-  // unless that node would need fewer.
-  opening: Int,
+  // The shortest route that a review has found for `first`. A stretch is no use to a later node
+  // unless that node would need fewer stretches.
+  opening: Route,
   reviewed: Size,  // The node whose review found that.
   // A review has come close to finding the first route, so little should be staked on the next one.
   is_close: Bool = false,
@@ -158,7 +162,7 @@ fn Run.new(
     horizons,
     routes,
     ends,
-    opening: last - first + 1,
+    opening: no_route(last - first + 1),
     next: last - 1,
     reviewed: last,
   }
@@ -189,19 +193,20 @@ fn Run.add_tasks(edit self, fitter: Fitter) {
 
 fn Run.add_review(edit self, node: Size) {
   var search = Search.new(@first, node + 2, @farthest_from(node))
-  search.beat(no_route(@opening))
+  search.beat(no_route(@opening.stretch_count))
   @tasks.push(Task { node, is_review: true, search })
 }
 
 // Returns whether the node needs a task.
 fn Run.add_node(edit self, fitter: Fitter, node: Size) -> Bool {
-  if @route(node).stretch_count == 1 and @opening > 1 {
+  if @route(node).stretch_count == 1 and @opening.stretch_count > 1 {
     @record(node, @route(node))
     return false
   }
 
   // If only the end of the run is of use, and that stretch has been refused, no end is left to try.
-  is_refused = node > @first and @opening <= 2 and finishing.tries(fitter, node, @last)
+  is_refused =
+    node > @first and @opening.stretch_count <= 2 and finishing.tries(fitter, node, @last)
   nearest = if is_refused { @last + 1 } else { node + 2 }
   search = Search.new(node, nearest, @farthest_from(node))
   @tasks.push(Task { node, is_review: false, search })
@@ -248,7 +253,7 @@ fn Run.outlooks(self, fitter: Fitter) -> List<Outlook> {
 
 fn Run.advance_tasks(edit self, fitter: Fitter, accept: pure fn(Stretch) -> Bool) {
   outlooks = @outlooks(fitter)
-  (routes, ends, first, opening) = (@routes[..], @ends[..], @first, @opening)
+  (routes, ends, first, opening) = (@routes[..], @ends[..], @first, @opening.stretch_count)
   @tasks.parallel_each((i, edit task) => {
     if task.search.is_done { return }
     useless = if task.is_review or task.node == first { too_many } else { opening - 1 }
@@ -283,8 +288,8 @@ fn view_of(routes: [Route], first: Size, ends: [End], outlook: Outlook, useless:
 fn Run.retire_tasks(edit self) {
   var count = 0
   while count < @tasks.size and @tasks[count].search.is_done {
-    (node, found) = (@tasks[count].node, @tasks[count].search.best.stretch_count)
-    if @tasks[count].is_review and found < @opening {
+    (node, found) = (@tasks[count].node, @tasks[count].search.best)
+    if @tasks[count].is_review and found.stretch_count < @opening.stretch_count {
       @opening = found
       @is_close = false
       @tasks.clear()
@@ -294,7 +299,7 @@ fn Run.retire_tasks(edit self) {
     }
 
     if @tasks[count].is_review {
-      @is_close = @opening > @last - @first and @tasks[count].search.has_fitted
+      @is_close = @opening.stretch_count > @last - @first and @tasks[count].search.has_fitted
       farthest = @tasks[count].search.farthest
       @ends.retain(end => end.node <= farthest)
     }

@@ -1,8 +1,8 @@
 import ../demo/gallery
 import ../tests/comparing
+import ../tests/every_candidate
 import ../tests/reference/candidates as reference_candidates
 import ../tests/reference/cover as reference_cover
-import ./batch { lane_count }
 import ./geometry { Outline }
 import ./shapes { chopped, circle, drop, flower, star, traced }
 
@@ -57,31 +57,11 @@ test "no choice of nodes gives a smaller cover" (refused: [[Bool; 13]; 12], kept
   expect stretches.all(stretch => passes[stretch.start][stretch.end])
 }
 
-// The plain version of the search gives every candidate a full fit, and counts the fewest.
-fn plain_fewest(fitter: Fitter, must_keep: [Bool]) -> Int {
-  var least = List.filled_by(must_keep.size + 1, node => Int(node))
-  for start in 0..must_keep.size {
-    least[start + 1] = min(least[start + 1], least[start] + 1)
-    var ends = List<Size>()
-    for end in start + 2..must_keep.size + 1 {
-      if must_keep[end - 1] { break }
-      ends.push(end)
-    }
-
-    for some_ends in ends.chunks(lane_count) {
-      for stretch in fitter.fan(start).passing(some_ends) {
-        least[stretch.end] = min(least[stretch.end], least[start] + 1)
-      }
-    }
-  }
-
-  least[must_keep.size]
-}
-
 fn expect_as_few_as_plain(outline: Outline, allowed_error: F64) {
   fitter = Fitter.new(outline, allowed_error, 35.0)
   must_keep = fitter.joints.map(joint => joint.is_corner)
-  expect fewest(fitter, must_keep, _ => true).size == plain_fewest(fitter, must_keep)
+  least = every_candidate.fewest(fitter, must_keep).of_all
+  expect fewest(fitter, must_keep, _ => true).size == least
 }
 
 test "the search finds as few stretches as fitting every candidate does" {
@@ -101,6 +81,16 @@ test "it does on generated flowers too" (petals: u8, depth: u8, error_level: u8,
   drawn = flower(12.0, Int(petals % 7), F64(depth) / 64.0, 48)
   allowed_error = 0.1 + F64(error_level) / 200.0
   expect_as_few_as_plain(if is_traced { traced(drawn) } else { drawn }, allowed_error)
+}
+
+test "it does on outlines that double back" (seed: u64) {
+  set_time_limit(120s)
+  expect every_candidate.find_fault(every_candidate.doubling_back(seed, 48)) is none
+}
+
+test "a review's route is kept when it goes beyond the horizon" {
+  case = each(comparing.odd_case(1013, 60), every_candidate.doubling_back(34, 60))
+  expect every_candidate.find_fault(case) is none
 }
 
 test "a probe doesn't rule out a noisy stretch that only just passes" {

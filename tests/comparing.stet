@@ -1,5 +1,6 @@
 // Compares the package with the version in reference/, which is the package as it was before it was
-// tuned. That one takes a node at a time, on one core, and is not to be made faster.
+// tuned. That one takes a node at a time, on one core, and is not to be made faster. A mend that
+// changes answers is made in both.
 
 import fewer { Outline, Point }
 import math { tau }

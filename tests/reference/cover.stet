@@ -57,7 +57,8 @@ fn search_run(
     if (last - start) % review_interval == 2 {
       farthest = horizon.find(fitter.samples, start, farthest, fitter.allowed_error)
       ends.retain(end => end <= farthest)
-      opening = improved(opening, edit fitter, first, ends, routes, accept)
+      found = improved(opening, edit fitter, first, ends, routes, accept)
+      if found.stretch_count < opening.stretch_count { opening = found }
     }
 
     // Once `first` has a route, a stretch is no use to a later node unless that node would need
@@ -72,6 +73,9 @@ fn search_run(
 
   own = route_by(fitter.own_edge(first), routes)
   routes[first] = improved(own, edit fitter, first, ends, routes, accept)
+
+  // The opening's first stretch may have gone beyond the horizon since it was found.
+  if opening.stretch_count < routes[first].stretch_count { routes[first] = opening }
 }
 
 // Returns the best of `known` and the routes that begin with a stretch from `start` to one of

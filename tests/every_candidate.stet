@@ -1,0 +1,98 @@
+// The plain version of the search. It gives every candidate a full fit, with no probes, horizons or
+// reviews, and shares only the fits with the real one.
+
+import math { tau }
+import random
+import ../src/batch { lane_count }
+import ../src/candidates { Fitter }
+import ../src/cover
+import ../src/geometry { Outline, Point }
+import ./comparing { Case }
+
+// The fewest stretches that cover an outline, out of all that pass, and out of those that the
+// search has to try.
+pub data Counts { of_all: Int, of_required: Int }
+
+pub fn fewest(fitter: Fitter, must_keep: [Bool]) -> Counts {
+  var least = List.filled_by(must_keep.size + 1, node => Counts { of_all: node, of_required: node })
+  for start in 0..must_keep.size {
+    for end in [start + 1] + passing_ends(fitter, must_keep, start) {
+      least[end].of_all = min(least[end].of_all, least[start].of_all + 1)
+      count = least[start].of_required + 1
+      if count < least[end].of_required and not doubles_back_three_times(fitter, start, end) {
+        least[end].of_required = count
+      }
+    }
+  }
+
+  least[must_keep.size]
+}
+
+fn passing_ends(fitter: Fitter, must_keep: [Bool], start: Size) -> List<Int> {
+  var ends = List<Size>(), passing = List<Int>()
+  for end in start + 2..must_keep.size + 1 {
+    if must_keep[end - 1] { break }
+    ends.push(end)
+  }
+
+  for some_ends in ends.chunks(lane_count) {
+    for stretch in fitter.fan(start).passing(some_ends) { passing.push(stretch.end) }
+  }
+
+  passing
+}
+
+// Looks for five nodes that go to and fro along an axis or a diagonal, each time by more than twice
+// the allowed error.
+fn doubles_back_three_times(fitter: Fitter, start: Size, end: Size) -> Bool {
+  nodes = fitter.outline.nodes
+  points = List.filled_by(end + 1 - start, i => nodes[(start + i) % nodes.size].point)
+  [(1.0, 0.0), (0.0, 1.0), (1.0, 1.0), (1.0, -1.0)].any(((x, y)) => {
+    axis = Point { x, y }.unit()
+    places = points.map(point => point.minus(points[0]).dot(axis))
+
+    // The most legs that end at each node, with the last one going up or going down.
+    var up = List.filled(places.size, 0), down = List.filled(places.size, 0)
+    for to, place in places {
+      for from in 0..to {
+        if place - places[from] > 2.0 * fitter.allowed_error {
+          up[to] = max(up[to], down[from] + 1)
+        } else if places[from] - place > 2.0 * fitter.allowed_error {
+          down[to] = max(down[to], up[from] + 1)
+        }
+      }
+    }
+
+    (up + down).any(legs => legs >= 4)
+  })
+}
+
+// Says what is wrong with the number of stretches that the real search finds, if anything is.
+pub fn find_fault(case: Case) -> Text? {
+  fitter = Fitter.new(case.outline, case.allowed_error, case.corner_degrees)
+  must_keep = List.filled_by(case.outline.nodes.size, node => {
+    case.outline.nodes[node].is_pinned or fitter.joints[node].is_corner
+  })
+
+  found = cover.fewest(fitter, must_keep, _ => true).size
+  least = fewest(fitter, must_keep)
+  if least.of_all <= found <= least.of_required { return none }
+  "it found {found} stretches, and not {least.of_all} to {least.of_required}"
+}
+
+// Returns an oval whose pen keeps going back over its own track, so that one curve can pass near
+// all of a stretch that zigzags. Its turns aren't corners, which would cut it into short runs.
+pub fn doubling_back(seed: u64, most_nodes: Size) -> Case {
+  var rng = random.new(seed)
+  count = most_nodes / 2 + rng.below(most_nodes / 2)
+  (swing, period) = (3.0 + 7.0 * rng.float(), 1.5 + 4.0 * rng.float())
+  (radius, height) = (F64(count) / 6.0, [1.0, 0.5, 0.1][rng.below(3)])
+  noise = [0.0, 0.3, 1.0][rng.below(3)]
+  outline = Outline.polygon(List.filled_by(count, i => {
+    angle = tau * (F64(i) + swing * (F64(i) / period).sin()) / F64(count)
+    reach = radius + noise * rng.float()
+    Point { x: reach * angle.cos(), y: height * reach * angle.sin() }
+  }))
+
+  Case { outline, allowed_error: 0.5 + 2.0 * rng.float(), corner_degrees: 180.0 }
+}

@@ -1,0 +1,28 @@
+// Compares the search with fitting every candidate, on outlines that are too large for a test. The
+// reference has to agree too, on the ones that double back.
+//
+// Usage: fewest [CASE_COUNT MOST_NODES]
+
+import error
+import parallel
+import ./comparing
+import ./every_candidate
+
+fn main() {
+  numbers = Env.args().map(arg => arg.to_int() else panic("the arguments are numbers"))
+  most_nodes = numbers.get(1) else 300
+  parallel.each_index(numbers.get(0) else 400, seed => {
+    if every_candidate.find_fault(comparing.odd_case(u64(seed), most_nodes)) is some(fault) {
+      fail error.other("odd outline {seed}: {fault}")
+    }
+
+    case = every_candidate.doubling_back(u64(seed), most_nodes)
+    if every_candidate.find_fault(case) is some(fault) {
+      fail error.other("outline {seed} that doubles back: {fault}")
+    }
+
+    if not comparing.agrees(case.outline, case.allowed_error, case.corner_degrees) {
+      fail error.other("outline {seed} that doubles back gets another answer from the reference")
+    }
+  })
+}
