@@ -6,10 +6,11 @@ import ./joints { Joint }
 import ./sampling { Samples }
 
 // A full fit decides whether a stretch passes. A probe fits just a few of its samples, to rule it
-// out cheaply. It needs slack, since a few noisy samples can lead it to a worse curve.
-table Trial | rounds: Int | slack: F64 {
-  full      | 8           | 1.0
-  probe     | 10          | 2.0
+// out cheaply. It needs slack, since a few noisy samples can lead it to a worse curve. It needs
+// more on an outline that doubles back, but giving that much to every outline takes a third longer.
+table Trial | rounds: Int | slack: F64 | slack_if_doubling_back: F64 {
+  full      | 8           | 1.0        | 1.0
+  probe     | 10          | 2.0        | 4.0
 }
 
 // How many of a stretch's samples a probe has.
@@ -40,6 +41,7 @@ pub type Fitter {
   pub readonly allowed_error: F64,
   grain: F64,
   scale: F64,  // The lanes measure in perimeters, so that an icon of any size fits their range.
+  doubles_back: Bool,
 }
 
 pub fn Fitter.new(outline: Outline, allowed_error: F64, corner_degrees: F64) -> Fitter {
@@ -49,7 +51,8 @@ pub fn Fitter.new(outline: Outline, allowed_error: F64, corner_degrees: F64) -> 
   grain = joints.grain(samples, allowed_error)
   found = joints.find(outline, samples, grain, corner_degrees)
   scale = if samples.perimeter() > 0.0 { 1.0 / samples.perimeter() } else { 1.0 }
-  Fitter { outline, samples, joints: found, allowed_error, grain, scale }
+  doubles_back = joints.has_hairpin(samples, found)
+  Fitter { outline, samples, joints: found, allowed_error, grain, scale, doubles_back }
 }
 
 // Returns the stretch that is one of the outline's own edges. It has no error, so it always passes.
@@ -292,9 +295,13 @@ simd fn Fan.stretches(self, ends: [Size]) -> batch.Stretches {
   stretches
 }
 
+fn Fitter.slack(self, trial: Trial) -> F64 {
+  if @doubles_back { trial.slack_if_doubling_back } else { trial.slack }
+}
+
 // Returns an error in the lanes' units, above which nothing passes however it's rounded.
 fn Fitter.limit(self, trial: Trial) -> F32 {
-  most = trial.slack * @allowed_error + F64.smallest_normal()
+  most = @slack(trial) * @allowed_error + F64.smallest_normal()
   F32(most * @scale * 1.001) + F32.smallest_normal()
 }
 
@@ -348,10 +355,10 @@ inline fn Fitter.judge(self, start: Size, end: Size, fits: Fits, k: Int, trial: 
   margin = rounding_margin * (@samples.node_distance(end) - @samples.node_distance(start))
   line_error = F64(fits.line_error[k]) / @scale + margin
   curve_error = F64(fits.curve_error[k]) / @scale + margin
-  curve_passes = curve_error <= trial.slack * @allowed_error and @has_room_for_curve(start, end)
+  curve_passes = curve_error <= @slack(trial) * @allowed_error and @has_room_for_curve(start, end)
 
   // A line is held to the grain, or a thin outline could become two lines with nothing between.
-  if line_error <= trial.slack * @grain {
+  if line_error <= @slack(trial) * @grain {
     cost = @line_cost(start, end)
     if cost == 0.0 or not curve_passes or line_error <= curve_error {
       return Verdict { is_line: true, cost: cost + @error_cost(line_error) }

@@ -98,6 +98,11 @@ test "a probe doesn't rule out a noisy stretch that only just passes" {
   expect_as_few_as_plain(gear.outlines[0], 0.65 * gear.allowed_error)
 }
 
+test "a probe doesn't rule out a stretch that doubles back" {
+  seed: u64 = each(4413, 10057, 20321, 20524, 21980, 40197, 45798, 48123)
+  expect every_candidate.find_fault(every_candidate.doubling_back(seed, 60)) is none
+}
+
 // With so many stretches refused, neighbors need different numbers of them, and searches often
 // have to wait for each other.
 test "searches that are under way together choose what the reference does" (seed: u64, odds: u8) {

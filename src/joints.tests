@@ -67,3 +67,10 @@ test "a large allowed error doesn't turn a corner's steps into more corners" {
   outline = Outline.polygon(places.map(((x, y)) => point(x, y)))
   expect corners_of(outline, 10.0) == [0, 1, 4, 5]
 }
+
+test "a sharp turn is a hairpin unless it's a corner" {
+  samples = Samples.of(chopped(star(50.0), 10), 1.0)
+  (corner_degrees, expected) = each((35.0, false), (180.0, true))
+  joints = find(chopped(star(50.0), 10), samples, 1.0, corner_degrees)
+  expect has_hairpin(samples, joints) == expected
+}

@@ -6,10 +6,11 @@ import ./joints { Joint }
 import ./sampling { Samples }
 
 // A full fit decides whether a stretch passes. A probe fits just a few of its samples, to rule it
-// out cheaply. It needs slack, since a few noisy samples can lead it to a worse curve.
-pub table Trial | most_samples: Int | rounds: Int | slack: F64 {
-  full          | Int.max_value()   | 8           | 1.0
-  probe         | 16                | 10          | 2.0
+// out cheaply. It needs slack, since a few noisy samples can lead it to a worse curve. It needs
+// more on an outline that doubles back.
+pub table Trial | most_samples: Int | rounds: Int | slack: F64 | slack_if_doubling_back: F64 {
+  full          | Int.max_value()   | 8           | 1.0        | 1.0
+  probe         | 16                | 10          | 2.0        | 4.0
 }
 
 // What single precision may hide, as a share of a stretch's length.
@@ -34,6 +35,7 @@ pub type Fitter {
   pub readonly allowed_error: F64,
   grain: F64,
   scale: F64,  // The lanes measure in perimeters, so that an icon of any size fits their range.
+  doubles_back: Bool,
   loaded: List<batch.Sample> = [],
   places: List<Row> = [],
 }
@@ -45,7 +47,8 @@ pub fn Fitter.new(take outline: Outline, allowed_error: F64, corner_degrees: F64
   grain = joints.grain(samples, allowed_error)
   found = joints.find(outline, samples, grain, corner_degrees)
   scale = if samples.perimeter() > 0.0 { 1.0 / samples.perimeter() } else { 1.0 }
-  Fitter { outline, samples, joints: found, allowed_error, grain, scale }
+  doubles_back = joints.has_hairpin(samples, found)
+  Fitter { outline, samples, joints: found, allowed_error, grain, scale, doubles_back }
 }
 
 // Returns the stretch that is one of the outline's own edges. It has no error, so it always passes.
@@ -60,9 +63,10 @@ pub fn Fitter.passing(edit self, start: Size, ends: [Size], trial: Trial = :full
   require 1 <= ends.size <= lane_count
 
   fits = @fit(start, ends, trial)
+  slack = if @doubles_back { trial.slack_if_doubling_back } else { trial.slack }
   var passed = List<Stretch>()
   for k, end in ends {
-    if @judge(start, end, fits, k, trial.slack) is some(stretch) { passed.push(stretch) }
+    if @judge(start, end, fits, k, slack) is some(stretch) { passed.push(stretch) }
   }
 
   passed

@@ -55,6 +55,17 @@ pub fn find(outline: Outline, samples: Samples, grain: F64, corner_degrees: F64)
   })
 }
 
+// Says whether the outline turns by more than a right angle at a node that isn't a corner.
+pub fn has_hairpin(samples: Samples, joints: [Joint]) -> Bool {
+  for node in 1..joints.size {
+    around = samples.points[samples.of_node[node] - 1..]
+    turns_back = around[1].minus(around[0]).dot(around[2].minus(around[1])) < 0.0
+    if turns_back and not joints[node].is_corner { return true }
+  }
+
+  false
+}
+
 data Directions { arriving: Point, leaving: Point }
 
 fn Directions.turn(self) -> F64 { @arriving.degrees_to(@leaving) }
