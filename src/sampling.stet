@@ -12,13 +12,57 @@ pub data Samples {
   of_node: List<Size>,   // The index in `points` of each node.
 }
 
+// Every node is a sample, in order, and the start is the last one too.
+pub spec fn Samples.has_nodes_of(self, outline: Outline) -> Bool {
+  count = outline.nodes.size
+  count > 0
+    and @of_node.size == count + 1
+    and @of_node[0] == 0
+    and @of_node[count] == @points.size - 1
+    and identical(@points[@points.size - 1], outline.nodes[0].point)
+    and are_node_samples(@points, @of_node[..count], outline)
+    and every early in 0..count {
+      every late in early + 1..count + 1 { @of_node[early] < @of_node[late] }
+    }
+}
+
+spec fn are_node_samples(points: [Point], of_node: [Size], outline: Outline) -> Bool {
+  of_node.size <= outline.nodes.size and every node in 0..of_node.size {
+    of_node[node] < points.size and identical(points[of_node[node]], outline.nodes[node].point)
+  }
+}
+
+// The samples cut the edge into equal steps of t. The first of them is the edge's node.
+spec fn are_along(points: [Point], first: Int, next: Int, edge: Curve, allowed_error: F64) -> Bool {
+  count = sample_count(edge, allowed_error)
+  0 <= first and next == first + count and next <= points.size and every step in 1..count {
+    identical(points[first + step], edge.at(F64(step) / F64(count)))
+  }
+}
+
 pub fn Samples.of(outline: Outline, allowed_error: F64) -> Samples {
   require not outline.nodes.is_empty()
+  claim result.has_nodes_of(outline)
+  claim every node in 0..outline.nodes.size {
+    (first, next) = (result.of_node[node], result.of_node[node + 1])
+    are_along(result.points, first, next, outline.edge(node), allowed_error)
+  }
 
   var points = List<Point>(), of_node = List<Size>()
   points.reserve(outline.nodes.size + 1)
   of_node.reserve(outline.nodes.size + 1)
   for index, node in outline.nodes {
+    invariant of_node.size == index and are_node_samples(points, of_node, outline)
+    invariant if index == 0 { points.is_empty() } else { of_node[0] == 0 }
+    invariant every early in 0..index {
+      every late in early + 1..index { of_node[early] < of_node[late] }
+    }
+
+    invariant every done in 0..index {
+      next = if done + 1 == index { points.size } else { of_node[done + 1] }
+      are_along(points, of_node[done], next, outline.edge(done), allowed_error)
+    }
+
     of_node.push(points.size)
     points.push(node.point)
     edge = outline.edge(index)

@@ -1,19 +1,35 @@
 // Checks the rules in NOTES.md on many outlines, by measurements that share no code with the
-// package's own check.
+// package's own check or its sampler.
 
 import fewer { Curve, Handles, Node, Outline, Point, Simplified, simplify }
-import ../src/sampling { Samples }
 import ../src/shapes { chopped, circle, drop, flower, point, rectangle, star, traced }
+import ./every_candidate
 
-// Returns points on the curve, from its textbook formula.
+// Uses the textbook formula.
+fn place_on(curve: Curve, t: F64) -> Point {
+  s = 1.0 - t
+  handles = curve.handles else return curve.start.times(s).plus(curve.end.times(t))
+  early = curve.start.times(s * s * s).plus(handles.first.times(3.0 * s * s * t))
+  early.plus(handles.second.times(3.0 * s * t * t)).plus(curve.end.times(t * t * t))
+}
+
 fn flattened(curve: Curve, steps: Int) -> List<Point> {
-  handles = curve.handles else return [curve.start, curve.end]
-  List.filled_by(steps + 1, step => {
-    t = F64(step) / F64(steps)
-    s = 1.0 - t
-    early = curve.start.times(s * s * s).plus(handles.first.times(3.0 * s * s * t))
-    early.plus(handles.second.times(3.0 * s * t * t)).plus(curve.end.times(t * t * t))
-  })
+  if curve.handles is none { return [curve.start, curve.end] }
+  List.filled_by(steps + 1, step => place_on(curve, F64(step) / F64(steps)))
+}
+
+// Returns an edge's samples without its end, as NOTES.md defines them.
+fn samples_of_edge(edge: Curve, allowed_error: F64) -> List<Point> {
+  var span = edge.start.distance_to(edge.end) / 2.0
+  if edge.handles is some(both) {
+    sides = [(edge.start, both.first), (both.first, both.second), (both.second, edge.end)]
+    lengths = sides.map(((from, to)) => from.distance_to(to))
+    span = 2.0 * (lengths[0] + lengths[1] + lengths[2])
+  }
+
+  var steps = 1
+  while steps < 256 and F64(steps * steps) < span / allowed_error { steps += 1 }
+  List.filled_by(steps, step => place_on(edge, F64(step) / F64(steps)))
 }
 
 fn distance_to_path(place: Point, path: [Point]) -> F64 {
@@ -55,8 +71,7 @@ const flattening_error = 0.001
 
 fn expect_same_shape(original: Outline, answer: Simplified, allowed_error: F64) {
   mark = answer.worst else return
-  samples = Samples.of(original, allowed_error)
-  var worst = 0.0
+  var worst = 0.0, is_mark_found = false
   for index, start in answer.sources {
     end = answer.sources.get(index + 1) else original.nodes.size
     edge = answer.outline.edge(index)
@@ -65,21 +80,34 @@ fn expect_same_shape(original: Outline, answer: Simplified, allowed_error: F64) 
       continue
     }
 
+    replaced = List.filled_by(end - start, i => original.edge(start + i))
+    samples = replaced.flat_map(each => samples_of_edge(each, allowed_error)) + [edge.end]
     path = flattened(edge, 1000)
-    for sample in samples.between(start, end) { worst = max(worst, distance_to_path(sample, path)) }
+    for sample in samples { worst = max(worst, distance_to_path(sample, path)) }
+    if samples.any(sample => sample.distance_to(mark.sample) < 1e-9) {
+      is_mark_found = is_mark_found or distance_to_path(mark.nearest, path) <= flattening_error
+    }
 
     // The other way around: the new curve stays near the samples' path.
     for place in flattened(edge, 100) {
-      expect distance_to_path(place, samples.between(start, end)) <= 2.0 * allowed_error
+      expect distance_to_path(place, samples) <= 2.0 * allowed_error
+    }
+
+    // Places that aren't samples are near it too. An old curve may bulge from the samples' path by
+    // three eighths of the allowed error.
+    for old_edge in replaced {
+      for t in [0.17, 0.5, 0.79] {
+        expect distance_to_path(place_on(old_edge, t), path) <= 2.375 * allowed_error
+      }
     }
   }
 
   expect mark.error <= allowed_error and mark.error.is_near(worst, flattening_error)
-  expect samples.points.has(mark.sample) and mark.sample.distance_to(mark.nearest) == mark.error
+  expect is_mark_found and mark.sample.distance_to(mark.nearest) == mark.error
 }
 
-fn expect_rules(original: Outline, allowed_error: F64) -> Simplified {
-  answer = simplify([original], allowed_error)[0]
+fn expect_rules(original: Outline, allowed_error: F64, corner_degrees: F64 = 35.0) -> Simplified {
+  answer = simplify([original], allowed_error, corner_degrees)[0]
   expect_kept_points(original, answer)
   expect_same_shape(original, answer, allowed_error)
   answer
@@ -96,6 +124,12 @@ test "traced and chopped icons keep the rules, and lose most of their nodes" {
   )
 
   expect expect_rules(original, allowed_error).outline.nodes.size * 5 <= original.nodes.size
+}
+
+test "outlines that double back keep the rules" (seed: u64) {
+  set_time_limit(120s)
+  case = every_candidate.doubling_back(seed, 30)
+  _ = expect_rules(case.outline, case.allowed_error, case.corner_degrees)
 }
 
 data Scribble { x: i8, y: i8, bend: (i8, i8)?, is_pinned: Bool }
