@@ -34,6 +34,21 @@ const kink_cost = 2.0
 // of nodes, which stands for the return to the start.
 pub data Stretch { start: Size, end: Size, handles: Handles?, cost: F64 }
 
+// A stretch of one edge is that edge as it was. A longer one has no more control points than the
+// edges that it replaces.
+pub spec fn Stretch.may_replace(self, outline: Outline) -> Bool {
+  if not (@start < @end <= outline.nodes.size) { return false }
+  if @end == @start + 1 { return identical(@handles, outline.nodes[@start].handles) }
+  @handles is none
+    or @end - @start >= 3
+    or outline.nodes[@start].handles is not none
+    or outline.nodes[@start + 1].handles is not none
+}
+
+pub spec fn Stretch.is_usable(self, outline: Outline, accept: pure fn(Stretch) -> Bool) -> Bool {
+  @may_replace(outline) and (@end == @start + 1 or accept(self))
+}
+
 pub type Fitter {
   pub readonly outline: read Outline,
   pub readonly samples: Samples,
@@ -57,6 +72,8 @@ pub fn Fitter.new(outline: Outline, allowed_error: F64, corner_degrees: F64) -> 
 
 // Returns the stretch that is one of the outline's own edges. It has no error, so it always passes.
 pub fn Fitter.own_edge(self, start: Size) -> Stretch {
+  claim result.start == start and result.end == start + 1 and result.may_replace(@outline)
+
   handles = @outline.nodes[start].handles
   cost = if handles is none { @line_cost(start, start + 1) } else { curve_cost }
   Stretch { start, end: start + 1, handles, cost }
@@ -64,15 +81,15 @@ pub fn Fitter.own_edge(self, start: Size) -> Stretch {
 
 // The stretches that leave one node. It keeps the samples that their fits have in common.
 pub type Fan {
-  fitter: read Fitter,
-  start: Size,
+  pub readonly fitter: read Fitter,
+  pub readonly start: Size,
   frame: Frame,
   loaded: List<batch.Sample> = [],
   places: List<Row> = [],
 }
 
 pub fn Fitter.fan(self, start: Size) -> Fan {
-  claim result.start == start
+  claim result.start == start and identical(result.fitter.outline, @outline)
 
   Fan { fitter: self, start, frame: @frame(start) }
 }
@@ -80,7 +97,12 @@ pub fn Fitter.fan(self, start: Size) -> Fan {
 // Fits a stretch to each of `ends`, and returns those that pass.
 pub fn Fan.passing(edit self, ends: [Size]) -> List<Stretch> {
   require 1 <= ends.size <= lane_count
-  claim every stretch in result { stretch.start == old @start and ends.has(stretch.end) }
+  claim every stretch in result { stretch.start == @start and ends.has(stretch.end) }
+  claim every stretch in result {
+    if @start + 2 <= stretch.end <= @fitter.outline.nodes.size {
+      stretch.may_replace(@fitter.outline)
+    }
+  }
 
   limit = @fitter.limit(:full)
   fits = @fit(ends, batch.Effort { rounds: Trial.full.rounds, counts_bulge: true, limit })
@@ -142,6 +164,7 @@ fn Fan.fit(edit self, ends: [Size], effort: batch.Effort) -> Fits {
 // than a probe's samples away from it.
 pub fn Fitter.probe_to(self, starts: [Size], end: Size) -> List<Size> {
   require 1 <= starts.size <= lane_count
+  claim every start in result { starts.has(start) }
 
   frames = @frames(starts)
   stretches = @stretches_to(starts, frames, end)
@@ -177,6 +200,9 @@ pub fn Fitter.can_fit_apart(self, start: Size, end: Size) -> Bool {
 pub fn Fitter.passing_to(self, starts: [Size], end: Size) -> List<Stretch> {
   require 1 <= starts.size <= lane_count
   claim every stretch in result { starts.has(stretch.start) and stretch.end == end }
+  claim every stretch in result {
+    if stretch.start + 2 <= end <= @outline.nodes.size { stretch.may_replace(@outline) }
+  }
 
   frames = @frames(starts)
   stretches = @stretches_to(starts, frames, end)
@@ -371,6 +397,12 @@ inline fn Fitter.judge(self, start: Size, end: Size, fits: Fits, k: Int, trial: 
 
 // Returns lane k's line or curve from a full fit, if either passes.
 fn Fitter.stretch(self, start: Size, end: Size, fits: Fits, k: Int) -> Stretch? {
+  claim if result is some(stretch) {
+    stretch.start == start
+      and stretch.end == end
+      and if start + 2 <= end <= @outline.nodes.size { stretch.may_replace(@outline) }
+  }
+
   verdict = try @judge(start, end, fits, k, :full)
   if verdict.is_line {
     return Stretch { start, end, handles: none, cost: verdict.cost }

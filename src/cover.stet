@@ -5,11 +5,14 @@
 // Many searches and reviews are under way at once, but each sees just what it would if they were
 // done one after another. So the answer doesn't depend on the number of cores.
 
+part proofs/cover
+
 import parallel
 import ./candidates { Fitter, Stretch }
 import ./finishing
+import ./geometry { Outline }
 import ./horizon { review_interval }
-import ./search { End, Route, Search, View, no_route, too_many }
+import ./search { End, Route, Search, View, are_short, no_route, too_many }
 
 // How many searches may be under way. More would keep the cores busier, but waste more work when a
 // review makes them start again.
@@ -18,12 +21,12 @@ const most_searches = 64
 // With fewer ends than this, a search is too short to be worth handing to another core.
 const least_ends_to_share = 32
 
-// Each stretch moves forward from where the one before it ended, from node 0 to node `last`.
-pub spec fn are_in_order(stretches: [Stretch], last: Int) -> Bool {
-  (if stretches.is_empty() { last == 0 } else { stretches[stretches.size - 1].end == last })
+// Each stretch moves forward from where the one before it ended, from node `first` to node `last`.
+pub spec fn are_in_order(stretches: [Stretch], first: Int, last: Int) -> Bool {
+  (if stretches.is_empty() { last == first } else { stretches[stretches.size - 1].end == last })
     and every i in 0..stretches.size {
-      stretches[i].start < stretches[i].end <= last
-        and stretches[i].start == if i == 0 { 0 } else { stretches[i - 1].end }
+      first <= stretches[i].start < stretches[i].end <= last
+        and stretches[i].start == if i == 0 { first } else { stretches[i - 1].end }
     }
 }
 
@@ -34,49 +37,37 @@ pub fn fewest(
   must_keep: [Bool],
   accept: pure fn(Stretch) -> Bool,
 ) -> List<Stretch> {
-  claim are_in_order(result, must_keep.size)
+  proved require must_keep.size == fitter.outline.nodes.size
+  claim are_in_order(result, 0, must_keep.size)
+  claim every stretch in result { stretch.is_usable(fitter.outline, accept) }
   claim every node in 0..must_keep.size {
     if node == 0 or must_keep[node] { result.any(stretch => stretch.start == node) }
   }
 
   var kept: List<Size> = [0]
   for node in 1..must_keep.size + 1 {
+    invariant kept.size > 0 and kept[0] == 0 and kept[kept.size - 1] < node
+    invariant node <= must_keep.size or kept[kept.size - 1] == must_keep.size
+    invariant every i in 0..kept.size { kept[i] < node and (i == 0 or kept[i - 1] < kept[i]) }
+    invariant every i in 0..kept.size {
+      every between in kept[i] + 1..if i + 1 < kept.size { kept[i + 1] } else { node } {
+        not must_keep[between]
+      }
+    }
+
     if node == must_keep.size or must_keep[node] { kept.push(node) }
   }
 
   runs = parallel.filled_by(kept.size - 1, i => cover_run(fitter, kept[i], kept[i + 1], accept))
-  joined(runs.flatten(), must_keep)
-}
-
-// The search is too intricate to trust with pins and corners, so this checks what it found.
-fn joined(found: [Stretch], must_keep: [Bool]) -> List<Stretch> {
-  claim are_in_order(result, must_keep.size)
-  claim every node in 0..must_keep.size {
-    if node == 0 or must_keep[node] { result.any(stretch => stretch.start == node) }
-  }
-
-  count = must_keep.size
-  var stretches = List<Stretch>(), at = 0
-  for last in 1..count + 1 {
-    if last < count and not must_keep[last] { continue }
-    spec first = at
-    while at < last {
-      decreases last - at
-      invariant first <= at <= last and are_in_order(stretches, at)
-      invariant every node in 0..last {
-        if node != at and (node == 0 or must_keep[node]) {
-          stretches.any(stretch => stretch.start == node)
-        }
-      }
-
-      stretch = found[stretches.size]
-      if not (stretch.start == at and at < stretch.end <= last) {
-        panic("each stretch leads on from the one before it, within its run")
-      }
-
-      stretches.push(stretch)
-      at = stretch.end
+  var stretches = List<Stretch>()
+  for i, run in runs {
+    invariant are_in_order(stretches, 0, kept[i])
+    invariant every stretch in stretches { stretch.is_usable(fitter.outline, accept) }
+    invariant every node in 0..kept[i] {
+      if node == 0 or must_keep[node] { stretches.any(stretch => stretch.start == node) }
     }
+
+    stretches.extend(run)
   }
 
   stretches
@@ -90,19 +81,25 @@ fn cover_run(
   accept: pure fn(Stretch) -> Bool,
 ) -> List<Stretch> {
   require first < last
+  proved require last <= fitter.outline.nodes.size
+  claim are_in_order(result, first, last)
+  claim every stretch in result { stretch.is_usable(fitter.outline, accept) }
 
   if last == first + 1 { return [fitter.own_edge(first)] }
   horizons = horizon.for_reviews(fitter.samples, first, last, fitter.allowed_error)
   if horizons.all(each => each == last) {
-    whole = finishing.find(fitter, first, first + 1, last, accept).flatten()
-    if not whole.is_empty() { return whole }
+    whole = finishing.find(fitter, first, first + 1, last, accept)
+    if whole.first() is some(stretch) { return [stretch] }
   }
 
   var run = Run.new(fitter, first, last, horizons, accept)
   while run.next >= first or not run.tasks.is_empty() {
-    run.add_tasks(fitter)
-    run.advance_tasks(fitter, accept)
-    run.retire_tasks()
+    invariant run.is_sound(accept)
+
+    run.add_tasks(accept)
+    run.advance_tasks(accept)
+    run.record_tasks(accept)
+    run.retire_tasks(accept)
   }
 
   // The last search misses a review's route if that has since gone beyond the horizon. The other
@@ -111,6 +108,9 @@ fn cover_run(
 
   var stretches = List<Stretch>(), at = first
   while at < last {
+    invariant first <= at <= last and are_in_order(stretches, first, at)
+    invariant every each in stretches { each.is_usable(fitter.outline, accept) }
+
     stretch = run.route(at).first
     stretches.push(stretch)
     at = stretch.end
@@ -119,7 +119,9 @@ fn cover_run(
   stretches
 }
 
+// The methods that only name `accept` in their claims are passed it for those.
 type Run {
+  fitter: read Fitter,
   first: Size,
   last: Size,
   horizons: List<Size>,
@@ -148,15 +150,22 @@ fn Run.new(
   take horizons: List<Size>,
   accept: pure fn(Stretch) -> Bool,
 ) -> Run {
+  proved require first < last <= fitter.outline.nodes.size and horizons.all(each => each <= last)
+  claim result.is_sound(accept) and result.first == first and result.last == last
+  claim identical(result.fitter.outline, fitter.outline)
+
   // From this node on, the end of the run is within the horizon.
   in_sight = max(first + 1, last - 1 - review_interval * horizons.count(each => each == last))
   var routes = List.filled(last + 1 - first, no_route(0))
-  for stretches in finishing.find(fitter, in_sight, last, last, accept) {
-    for stretch in stretches { routes[stretch.start - first] = no_route(0).after(stretch) }
+  for stretch in finishing.find(fitter, in_sight, last, last, accept) {
+    invariant are_sound(routes, first, last, fitter.outline, accept)
+
+    routes[stretch.start - first] = no_route(0).after(stretch)
   }
 
   ends: List<End> = [End { stretch_count: 0, node: last }]
   Run {
+    fitter,
     first,
     last,
     horizons,
@@ -175,10 +184,15 @@ fn Run.farthest_from(self, node: Size) -> Size {
   if steps < 0 { @last } else { @horizons[steps / review_interval] }
 }
 
-fn Run.add_tasks(edit self, fitter: Fitter) {
+fn Run.add_tasks(edit self, accept: pure fn(Stretch) -> Bool) {
+  proved require @is_sound(accept)
+  claim @is_sound(accept)
+
   var room = if @ends.size < least_ends_to_share { 1 } else { most_searches }
   room -= @tasks.count(task => not task.search.is_done)
   while room > 0 and @next >= @first {
+    invariant @is_sound(accept)
+
     node = Size(@next)
     if node > @first and (@last - node) % review_interval == 2 and node < @reviewed {
       if @is_close and @tasks.any(task => task.is_review) { return }
@@ -186,7 +200,7 @@ fn Run.add_tasks(edit self, fitter: Fitter) {
       room -= 1
     }
 
-    if @add_node(fitter, node) { room -= 1 }
+    if @add_node(node) { room -= 1 }
     @next -= 1
   }
 }
@@ -198,7 +212,7 @@ fn Run.add_review(edit self, node: Size) {
 }
 
 // Returns whether the node needs a task.
-fn Run.add_node(edit self, fitter: Fitter, node: Size) -> Bool {
+fn Run.add_node(edit self, node: Size) -> Bool {
   if @route(node).stretch_count == 1 and @opening.stretch_count > 1 {
     @record(node, @route(node))
     return false
@@ -206,7 +220,7 @@ fn Run.add_node(edit self, fitter: Fitter, node: Size) -> Bool {
 
   // If only the end of the run is of use, and that stretch has been refused, no end is left to try.
   is_refused =
-    node > @first and @opening.stretch_count <= 2 and finishing.tries(fitter, node, @last)
+    node > @first and @opening.stretch_count <= 2 and finishing.tries(@fitter, node, @last)
   nearest = if is_refused { @last + 1 } else { node + 2 }
   search = Search.new(node, nearest, @farthest_from(node))
   @tasks.push(Task { node, is_review: false, search })
@@ -226,18 +240,26 @@ data Outlook {
   least_own: Int,
 }
 
-fn Run.outlooks(self, fitter: Fitter) -> List<Outlook> {
+fn Run.outlooks(self, accept: pure fn(Stretch) -> Bool) -> List<Outlook> {
+  proved require @is_sound(accept)
+  claim result.size == @tasks.size
+  claim every i in 0..result.size { result[i].suits(@tasks[i], @last, @fitter.outline, accept) }
+
   // `latest` is the earliest place in the order of ends that the last unfinished node could take.
   var outlooks = List<Outlook>(), unsure = End { stretch_count: too_many, node: 0 }
   var latest = unsure
-  for task in @tasks {
+  for at, task in @tasks {
+    invariant outlooks.size == at
+      and (latest.node == 0 or latest.stretch_count <= @last - latest.node)
+    invariant every i in 0..at { outlooks[i].suits(@tasks[i], @last, @fitter.outline, accept) }
+
     // A stretch never ends at the very next node, so that one only matters to the own edge.
     is_next_unsure = latest.node == task.node + 1
     if not is_next_unsure and latest.goes_before(unsure) { unsure = latest }
     var outlook = Outlook { unsure, own: none, least_own: latest.stretch_count + 1 }
     if not task.is_review and not task.search.is_done {
       if not is_next_unsure {
-        own = @route(task.node + 1).after(fitter.own_edge(task.node))
+        own = @route(task.node + 1).after(@fitter.own_edge(task.node))
         outlook = Outlook { unsure, own, least_own: own.stretch_count }
       }
 
@@ -251,16 +273,29 @@ fn Run.outlooks(self, fitter: Fitter) -> List<Outlook> {
   outlooks
 }
 
-fn Run.advance_tasks(edit self, fitter: Fitter, accept: pure fn(Stretch) -> Bool) {
-  outlooks = @outlooks(fitter)
+fn Run.advance_tasks(edit self, accept: pure fn(Stretch) -> Bool) {
+  proved require @is_sound(accept)
+  claim @is_sound(accept)
+
+  outlooks = @outlooks(accept)
+  fitter = @fitter
   (routes, ends, first, opening) = (@routes[..], @ends[..], @first, @opening.stretch_count)
   @tasks.parallel_each((i, edit task) => {
     if task.search.is_done { return }
     useless = if task.is_review or task.node == first { too_many } else { opening - 1 }
     task.search.advance(fitter, view_of(routes, first, ends, outlooks[i], useless), accept)
   })
+}
+
+fn Run.record_tasks(edit self, accept: pure fn(Stretch) -> Bool) {
+  proved require @is_sound(accept)
+  claim @is_sound(accept)
+  claim are_recorded_if_done(@tasks)
 
   for i in 0..@tasks.size {
+    invariant @is_sound(accept)
+    invariant are_recorded_if_done(@tasks[..i])
+
     if @tasks[i].search.is_done and not @tasks[i].is_review and not @tasks[i].is_recorded {
       @tasks[i].is_recorded = true
       @record(@tasks[i].node, @tasks[i].search.best)
@@ -285,9 +320,16 @@ fn view_of(routes: [Route], first: Size, ends: [End], outlook: Outlook, useless:
 
 // Drops the tasks at the front that are done. The tasks after a review assume that it finds
 // nothing, so they have to start again if it does.
-fn Run.retire_tasks(edit self) {
+fn Run.retire_tasks(edit self, accept: pure fn(Stretch) -> Bool) {
+  proved require @is_sound(accept)
+  proved require are_recorded_if_done(@tasks)
+
+  claim @is_sound(accept)
+
   var count = 0
   while count < @tasks.size and @tasks[count].search.is_done {
+    invariant 0 <= count <= @tasks.size and every task in @tasks[..count] { task.search.is_done }
+
     (node, found) = (@tasks[count].node, @tasks[count].search.best)
     if @tasks[count].is_review and found.stretch_count < @opening.stretch_count {
       @opening = found

@@ -10,25 +10,49 @@ pub fn tries(fitter: Fitter, start: Size, last: Size) -> Bool {
   start + 2 <= last and fitter.can_fit_apart(start, last)
 }
 
-// Returns the passing stretches to `last` from the nodes that it tries in `from..to`, in batches.
+// Returns the passing stretches to `last` from the nodes that it tries in `from..to`.
 pub fn find(
   fitter: Fitter,
   from: Size,
   to: Size,
   last: Size,
   accept: pure fn(Stretch) -> Bool,
-) -> List<List<Stretch>> {
+) -> List<Stretch> {
+  proved require last <= fitter.outline.nodes.size
+  claim every stretch in result {
+    from <= stretch.start < to and stretch.end == last and stretch.is_usable(fitter.outline, accept)
+  }
+
   var starts = List<Size>()
   for start in from..to {
+    invariant are_within(starts, from, min(to, last - 1))
+
     if tries(fitter, start, last) { starts.push(start) }
   }
 
-  probed = parallel.map(starts.chunks(lane_count).list(), some_starts => {
-    fitter.probe_to(some_starts, last)
-  })
-
+  batches = starts.chunks(lane_count).list()
+  prove every batch in batches { are_within(batch, from, min(to, last - 1)) }
+  probed = parallel.map(batches, some_starts => fitter.probe_to(some_starts, last))
+  prove every batch in probed { are_within(batch, from, min(to, last - 1)) }
   survivors = probed.flatten()
-  parallel.map(survivors.chunks(lane_count).list(), some_starts => {
+  prove are_within(survivors, from, min(to, last - 1))
+  rivals = survivors.chunks(lane_count).list()
+  prove every batch in rivals { are_within(batch, from, min(to, last - 1)) }
+  passed = parallel.map(rivals, some_starts => {
     fitter.passing_to(some_starts, last).filter(stretch => accept(stretch))
   })
+
+  prove every batch in passed {
+    every stretch in batch {
+      from <= stretch.start < to
+        and stretch.end == last
+        and stretch.is_usable(fitter.outline, accept)
+    }
+  }
+
+  passed.flatten()
+}
+
+spec fn are_within(nodes: [Size], from: Int, to: Int) -> Bool {
+  every node in nodes { from <= node < to }
 }

@@ -27,6 +27,8 @@ const zeros = [0.0; lane_count]
 // For each review of a run, returns the last node that a stretch from there or before it could
 // reach.
 pub fn for_reviews(samples: Samples, first: Size, last: Size, allowed_error: F64) -> List<Size> {
+  claim result.all(horizon => horizon <= last)
+
   starts: List<Size> = List.filled_by((last - first + review_interval - 3) / review_interval, i => {
     last - 2 - i * review_interval
   })

@@ -11,6 +11,12 @@ data Tier { stretch_count: Int, ends: List<Size> = [], costs: List<F64> = [], le
 
 pub type Prospects { tiers: List<Tier> = [] }
 
+pub spec fn Prospects.end_within(self, nearest: Int, farthest: Int) -> Bool {
+  every tier in @tiers {
+    every end in tier.ends { nearest <= end <= farthest }
+  }
+}
+
 pub fn Prospects.new() -> Prospects { Prospects {} }
 
 // They have to be added in order of their numbers of stretches.

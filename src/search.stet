@@ -4,6 +4,7 @@
 
 import ./batch { lane_count }
 import ./candidates { Fan, Fitter, Stretch }
+import ./geometry { Outline }
 import ./prospects { Prospect, Prospects }
 
 // More stretches than any route has.
@@ -18,6 +19,20 @@ pub data Route { stretch_count: Int, cost: F64, first: Stretch }
 // Stands for the end of a run, or for a route that hasn't been found.
 pub fn no_route(stretch_count: Int) -> Route {
   Route { stretch_count, cost: 0.0, first: Stretch { start: 0, end: 0, handles: none, cost: 0.0 } }
+}
+
+// The route moves on from `node` by a usable stretch, and doesn't pass `last`.
+pub spec fn Route.leads_on(
+  self,
+  node: Int,
+  last: Int,
+  outline: Outline,
+  accept: pure fn(Stretch) -> Bool,
+) -> Bool {
+  @first.start == node
+    and @first.end <= last
+    and @first.is_usable(outline, accept)
+    and 1 <= @stretch_count <= last - node
 }
 
 pub fn Route.after(self, first: Stretch) -> Route {
@@ -47,6 +62,14 @@ pub data View {
   least_own: Int,     // The fewest stretches that it could have.
 }
 
+// The last node of the run.
+pub spec fn View.last(self) -> Int { @first + @routes.size - 1 }
+
+// No route has more stretches than there are edges left.
+pub spec fn are_short(routes: [Route]) -> Bool {
+  every i in 0..routes.size { 0 <= routes[i].stretch_count < routes.size - i }
+}
+
 fn View.route(self, node: Size) -> read Route { @routes[node - @first] }
 
 pub type Search {
@@ -58,13 +81,22 @@ pub type Search {
   // The fewest stretches that a route with a fitted stretch could turn out to have.
   pub readonly least: Int = 1,
   pub readonly has_fitted: Bool = false,
-  has_own: Bool = false,
+  pub readonly has_own: Bool = false,
   last_probed: End = End { stretch_count: -1, node: 0 },
   // Ends that leave as many stretches are probed together, so that their costs can be compared.
   // While that goes on, this is how many they leave.
   group: Int = -1,
   prospects: Prospects = Prospects.new(),
   last_rival_count: Int = 0,  // The stretches in the route of the last prospect that was fitted.
+}
+
+// It only tries ends within the run, and it isn't done until it has a route.
+pub spec fn Search.is_sound(self, last: Int) -> Bool {
+  @start + 2 <= @nearest
+    and @farthest <= last
+    and @prospects.end_within(@nearest, @farthest)
+    and @best.stretch_count <= too_many
+    and (@best.stretch_count < too_many or not (@has_own or @is_done))
 }
 
 pub fn Search.new(start: Size, nearest: Size, farthest: Size) -> Search {
@@ -80,6 +112,16 @@ pub fn Search.beat(edit self, route: Route) {
 // Most candidates fail, and most of the rest wouldn't be chosen. So they are probed in order of
 // promise, and only the best of those that survive get a full fit.
 pub fn Search.advance(edit self, fitter: Fitter, view: View, accept: pure fn(Stretch) -> Bool) {
+  proved require @is_sound(view.last()) and view.last() <= fitter.outline.nodes.size
+  proved require are_short(view.routes)
+  proved require match view.own {
+    some(own) => own.leads_on(@start, view.last(), fitter.outline, accept)
+    none => @has_own or view.least_own <= too_many
+  }
+
+  claim @is_sound(view.last()) and (@has_own or not old @has_own)
+  claim identical(@best, old @best) or @best.leads_on(@start, view.last(), fitter.outline, accept)
+
   if not @has_own and view.own is some(own) { @beat(own) }
 
   // A route with fewer stretches than this beats the own edge, whatever that turns out to take.
@@ -87,6 +129,11 @@ pub fn Search.advance(edit self, fitter: Fitter, view: View, accept: pure fn(Str
   var fan = fitter.fan(@start), fits_left = fits_per_turn
   var at = view.ends.partition_point(end => not @last_probed.goes_before(end))
   loop {
+    invariant @is_sound(view.last())
+    invariant fan.start == @start and identical(fan.fitter.outline, fitter.outline)
+    invariant identical(@best, old @best)
+      or @best.leads_on(@start, view.last(), fitter.outline, accept)
+
     while at < view.ends.size and not @may_end_at(view.ends[at]) { at += 1 }
     left = view.ends.get(at)?.stretch_count else view.least_beyond
     @least = min(@best.stretch_count, left + 1)
@@ -122,8 +169,13 @@ fn Search.may_end_at(self, end: End) -> Bool { @nearest <= end.node <= @farthest
 
 // Probes the next batch of ends, or returns false if those aren't all known yet.
 fn Search.probe_batch(edit self, edit fan: Fan, view: View, edit at: Int) -> Bool {
+  proved require @is_sound(view.last())
+  claim @is_sound(view.last())
+
   var nodes = [Size(0); lane_count], count = 0
   while count < lane_count and at < view.ends.size {
+    invariant every k in 0..count { @nearest <= nodes[k] <= @farthest }
+
     nodes[count] = view.ends[at].node
     count += Int(@may_end_at(view.ends[at]))
     at += 1
@@ -145,8 +197,17 @@ fn Search.probe_batch(edit self, edit fan: Fan, view: View, edit at: Int) -> Boo
 
 // Gives a full fit to the best batch of prospects, and drops them.
 fn Search.fit_rivals(edit self, edit fan: Fan, view: View, accept: pure fn(Stretch) -> Bool) {
+  proved require @is_sound(view.last()) and view.last() <= fan.fitter.outline.nodes.size
+  proved require are_short(view.routes) and fan.start == @start
+  claim @is_sound(view.last())
+  claim identical(@best, old @best)
+    or @best.leads_on(@start, view.last(), fan.fitter.outline, accept)
+
   var ends = [Size(0); lane_count], count = 0
   while count < lane_count and @prospects.take_best() is some(rival) {
+    invariant @is_sound(view.last())
+    invariant every k in 0..count { @nearest <= ends[k] <= @farthest }
+
     (ends[count], @last_rival_count) = (rival.end, rival.stretch_count)
     count += 1
   }
