@@ -12,7 +12,7 @@ import ./candidates { Fitter, Stretch }
 import ./finishing
 import ./geometry { Outline }
 import ./horizon { review_interval }
-import ./search { End, Route, Search, View, are_short, no_route, too_many }
+import ./search { End, Route, Search, View, are_ranked, are_short, no_route, too_many }
 
 // How many searches may be under way. More would keep the cores busier, but waste more work when a
 // review makes them start again.
@@ -94,6 +94,17 @@ fn cover_run(
 
   var run = Run.new(fitter, first, last, horizons, accept)
   while run.next >= first or not run.tasks.is_empty() {
+    // A restart needs a shorter opening, and the task at the front never waits for another.
+    spec front = run.front_work()
+
+    decreases (
+      run.opening.stretch_count,
+      run.next + 1 - first,
+      run.tasks.size,
+      front.0,
+      front.1,
+      front.2,
+    )
     invariant run.is_sound(accept)
 
     run.add_tasks(accept)
@@ -108,6 +119,7 @@ fn cover_run(
 
   var stretches = List<Stretch>(), at = first
   while at < last {
+    decreases last - at
     invariant first <= at <= last and are_in_order(stretches, first, at)
     invariant every each in stretches { each.is_usable(fitter.outline, accept) }
 
@@ -187,10 +199,17 @@ fn Run.farthest_from(self, node: Size) -> Size {
 fn Run.add_tasks(edit self, accept: pure fn(Stretch) -> Bool) {
   proved require @is_sound(accept)
   claim @is_sound(accept)
+  claim terminates
+  claim @next < old @next or (@next == old @next and identical(@tasks, old @tasks))
+  claim if (old @tasks).is_empty() and old @next >= @first { @next < old @next }
 
   var room = if @ends.size < least_ends_to_share { 1 } else { most_searches }
   room -= @tasks.count(task => not task.search.is_done)
   while room > 0 and @next >= @first {
+    invariant @next < old @next
+      or (@next == old @next
+        and identical(@tasks, old @tasks)
+        and (room > 0 or not @tasks.is_empty()))
     invariant @is_sound(accept)
 
     node = Size(@next)
@@ -244,11 +263,18 @@ fn Run.outlooks(self, accept: pure fn(Stretch) -> Bool) -> List<Outlook> {
   proved require @is_sound(accept)
   claim result.size == @tasks.size
   claim every i in 0..result.size { result[i].suits(@tasks[i], @last, @fitter.outline, accept) }
+  claim if @tasks.first() is some(front) { result[0].is_complete_for(front) }
 
   // `latest` is the earliest place in the order of ends that the last unfinished node could take.
   var outlooks = List<Outlook>(), unsure = End { stretch_count: too_many, node: 0 }
   var latest = unsure
   for at, task in @tasks {
+    invariant if at == 0 {
+      latest.node == 0 and unsure == latest and unsure.stretch_count == too_many
+    } else {
+      outlooks[0].is_complete_for(@tasks[0])
+    }
+
     invariant outlooks.size == at
       and (latest.node == 0 or latest.stretch_count <= @last - latest.node)
     invariant every i in 0..at { outlooks[i].suits(@tasks[i], @last, @fitter.outline, accept) }
@@ -276,6 +302,10 @@ fn Run.outlooks(self, accept: pure fn(Stretch) -> Bool) -> List<Outlook> {
 fn Run.advance_tasks(edit self, accept: pure fn(Stretch) -> Bool) {
   proved require @is_sound(accept)
   claim @is_sound(accept)
+  claim @tasks.size == (old @tasks).size
+  claim if @tasks.first() is some(front) {
+    front.search.is_done or front.search.is_ahead_of((old @tasks)[0].search)
+  }
 
   outlooks = @outlooks(accept)
   fitter = @fitter
@@ -291,6 +321,8 @@ fn Run.record_tasks(edit self, accept: pure fn(Stretch) -> Bool) {
   proved require @is_sound(accept)
   claim @is_sound(accept)
   claim are_recorded_if_done(@tasks)
+  claim @tasks.size == (old @tasks).size
+  claim every i in 0..@tasks.size { identical(@tasks[i].search, (old @tasks)[i].search) }
 
   for i in 0..@tasks.size {
     invariant @is_sound(accept)
@@ -325,6 +357,15 @@ fn Run.retire_tasks(edit self, accept: pure fn(Stretch) -> Bool) {
   proved require are_recorded_if_done(@tasks)
 
   claim @is_sound(accept)
+  claim terminates
+  claim @opening.stretch_count < old @opening.stretch_count
+    or (identical(@opening, old @opening)
+      and @next == old @next
+      and if (old @tasks).first() is some(front) and front.search.is_done {
+        @tasks.size < (old @tasks).size
+      } else {
+        identical(@tasks, old @tasks)
+      })
 
   var count = 0
   while count < @tasks.size and @tasks[count].search.is_done {

@@ -11,6 +11,14 @@ data Tier { stretch_count: Int, ends: List<Size> = [], costs: List<F64> = [], le
 
 pub type Prospects { tiers: List<Tier> = [] }
 
+pub spec fn Prospects.size(self) -> Int {
+  claim result >= 0
+
+  @tiers.sum(tier => tier.left)
+}
+
+pub spec fn Prospects.is_empty(self) -> Bool { @tiers.is_empty() }
+
 pub spec fn Prospects.end_within(self, nearest: Int, farthest: Int) -> Bool {
   every tier in @tiers {
     every end in tier.ends { nearest <= end <= farthest }
@@ -37,6 +45,9 @@ pub fn Prospects.best(self) -> Prospect? {
 }
 
 pub fn Prospects.take_best(edit self) -> Prospect? {
+  claim (result is none) == (old self).is_empty()
+  claim @size() == (old self).size() - Int(result is not none)
+
   if @tiers.is_empty() { return none }
   edit tier = @tiers[0]
   index = find_least(tier.costs)

@@ -52,6 +52,12 @@ pub fn End.goes_before(self, other: End) -> Bool {
     or (@stretch_count == other.stretch_count and @node > other.node)
 }
 
+pub spec fn are_ranked(ends: [End]) -> Bool {
+  every i in 0..ends.size {
+    every later in i + 1..ends.size { not ends[later].goes_before(ends[i]) }
+  }
+}
+
 // What is known so far.
 pub data View {
   routes: [Route],  // For each node from `first` on. Only the ends' routes are ready.
@@ -70,7 +76,15 @@ pub spec fn are_short(routes: [Route]) -> Bool {
   every i in 0..routes.size { 0 <= routes[i].stretch_count < routes.size - i }
 }
 
+// The search has nothing to wait for.
+pub spec fn View.is_complete_for(self, search: Search) -> Bool {
+  @least_beyond == too_many and (search.has_own or @own is not none)
+}
+
 fn View.route(self, node: Size) -> read Route { @routes[node - @first] }
+
+// How many stretches are left to go from the end at an index, or at least, if that isn't known yet.
+fn View.left_at(self, at: Int) -> Int { @ends.get(at)?.stretch_count else @least_beyond }
 
 pub type Search {
   pub readonly start: Size,
@@ -82,11 +96,11 @@ pub type Search {
   pub readonly least: Int = 1,
   pub readonly has_fitted: Bool = false,
   pub readonly has_own: Bool = false,
-  last_probed: End = End { stretch_count: -1, node: 0 },
+  pub readonly last_probed: End = End { stretch_count: -1, node: 0 },
   // Ends that leave as many stretches are probed together, so that their costs can be compared.
   // While that goes on, this is how many they leave.
   group: Int = -1,
-  prospects: Prospects = Prospects.new(),
+  pub readonly prospects: Prospects = Prospects.new(),
   last_rival_count: Int = 0,  // The stretches in the route of the last prospect that was fitted.
 }
 
@@ -97,6 +111,17 @@ pub spec fn Search.is_sound(self, last: Int) -> Bool {
     and @prospects.end_within(@nearest, @farthest)
     and @best.stretch_count <= too_many
     and (@best.stretch_count < too_many or not (@has_own or @is_done))
+}
+
+// It has probed more ends, or has fewer prospects left from the same ones.
+pub spec fn Search.is_ahead_of(self, earlier: Search) -> Bool {
+  earlier.last_probed.goes_before(@last_probed)
+    or (@last_probed == earlier.last_probed and @prospects.size() < earlier.prospects.size())
+}
+
+spec fn Search.is_not_behind(self, earlier: Search) -> Bool {
+  earlier.last_probed.goes_before(@last_probed)
+    or (@last_probed == earlier.last_probed and @prospects.size() <= earlier.prospects.size())
 }
 
 pub fn Search.new(start: Size, nearest: Size, farthest: Size) -> Search {
@@ -113,7 +138,7 @@ pub fn Search.beat(edit self, route: Route) {
 // promise, and only the best of those that survive get a full fit.
 pub fn Search.advance(edit self, fitter: Fitter, view: View, accept: pure fn(Stretch) -> Bool) {
   proved require @is_sound(view.last()) and view.last() <= fitter.outline.nodes.size
-  proved require are_short(view.routes)
+  proved require are_short(view.routes) and are_ranked(view.ends)
   proved require match view.own {
     some(own) => own.leads_on(@start, view.last(), fitter.outline, accept)
     none => @has_own or view.least_own <= too_many
@@ -121,6 +146,8 @@ pub fn Search.advance(edit self, fitter: Fitter, view: View, accept: pure fn(Str
 
   claim @is_sound(view.last()) and (@has_own or not old @has_own)
   claim identical(@best, old @best) or @best.leads_on(@start, view.last(), fitter.outline, accept)
+  claim terminates
+  claim if view.is_complete_for(old self) { @is_done or @is_ahead_of(old self) }
 
   if not @has_own and view.own is some(own) { @beat(own) }
 
@@ -129,13 +156,22 @@ pub fn Search.advance(edit self, fitter: Fitter, view: View, accept: pure fn(Str
   var fan = fitter.fan(@start), fits_left = fits_per_turn
   var at = view.ends.partition_point(end => not @last_probed.goes_before(end))
   loop {
+    decreases (
+      view.ends.size - at,
+      fits_left,
+      Int(not @prospects.is_empty()),
+      Int(view.left_at(at) > @group),
+    )
+    invariant 0 <= at <= view.ends.size and fits_left >= 0
+    invariant every i in at..view.ends.size { (old @last_probed).goes_before(view.ends[i]) }
+    invariant @is_not_behind(old self) and (fits_left == fits_per_turn or @is_ahead_of(old self))
     invariant @is_sound(view.last())
     invariant fan.start == @start and identical(fan.fitter.outline, fitter.outline)
     invariant identical(@best, old @best)
       or @best.leads_on(@start, view.last(), fitter.outline, accept)
 
     while at < view.ends.size and not @may_end_at(view.ends[at]) { at += 1 }
-    left = view.ends.get(at)?.stretch_count else view.least_beyond
+    left = view.left_at(at)
     @least = min(@best.stretch_count, left + 1)
     if left <= @group {
       if not @probe_batch(edit fan, view, edit at) { return }
@@ -169,15 +205,23 @@ fn Search.may_end_at(self, end: End) -> Bool { @nearest <= end.node <= @farthest
 
 // Probes the next batch of ends, or returns false if those aren't all known yet.
 fn Search.probe_batch(edit self, edit fan: Fan, view: View, edit at: Int) -> Bool {
+  proved require at >= 0
   proved require @is_sound(view.last())
   claim @is_sound(view.last())
+  claim terminates
+  claim result or view.least_beyond < too_many
+  claim if result {
+    old at < at <= view.ends.size and view.ends[old at..at].has(@last_probed)
+  }
 
-  var nodes = [Size(0); lane_count], count = 0
+  var nodes = [Size(0); lane_count], count = 0, last_end = @last_probed
   while count < lane_count and at < view.ends.size {
     invariant every k in 0..count { @nearest <= nodes[k] <= @farthest }
+    invariant old at <= at
+      and (count == 0 or (at <= view.ends.size and view.ends[old at..at].has(last_end)))
 
     nodes[count] = view.ends[at].node
-    count += Int(@may_end_at(view.ends[at]))
+    if @may_end_at(view.ends[at]) { (last_end, count) = (view.ends[at], count + 1) }
     at += 1
   }
 
@@ -187,11 +231,7 @@ fn Search.probe_batch(edit self, edit fan: Fan, view: View, edit at: Int) -> Boo
     @prospects.add(Prospect { stretch_count: rest.stretch_count + 1, cost: rest.cost + cost, end })
   })
 
-  @last_probed = End {
-    stretch_count: view.route(nodes[count - 1]).stretch_count,
-    node: nodes[count - 1],
-  }
-
+  @last_probed = last_end
   true
 }
 
@@ -202,11 +242,14 @@ fn Search.fit_rivals(edit self, edit fan: Fan, view: View, accept: pure fn(Stret
   claim @is_sound(view.last())
   claim identical(@best, old @best)
     or @best.leads_on(@start, view.last(), fan.fitter.outline, accept)
+  claim terminates
+  claim @prospects.size() < (old @prospects).size()
 
   var ends = [Size(0); lane_count], count = 0
   while count < lane_count and @prospects.take_best() is some(rival) {
     invariant @is_sound(view.last())
     invariant every k in 0..count { @nearest <= ends[k] <= @farthest }
+    invariant @prospects.size() == (old @prospects).size() - count
 
     (ends[count], @last_rival_count) = (rival.end, rival.stretch_count)
     count += 1

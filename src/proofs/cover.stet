@@ -7,6 +7,7 @@ spec fn Run.is_sound(self, accept: pure fn(Stretch) -> Bool) -> Bool {
     and @first - 1 <= @next < @last
     and @has_sound_tasks(accept)
     and @has_tasks_in_order()
+    and are_ranked(@ends)
     and @misses_no_node(@next + 1)
 }
 
@@ -95,4 +96,16 @@ spec fn Outlook.suits(
     some(own) => not task.is_review and own.leads_on(task.node, last, outline, accept)
     none => task.is_review or task.search.is_done or @least_own <= too_many
   }
+}
+
+spec fn Outlook.is_complete_for(self, task: Task) -> Bool {
+  @unsure.stretch_count == too_many and (task.is_review or task.search.is_done or @own is not none)
+}
+
+// What the search at the front has yet to do. Its last probed end only moves later in their order,
+// and until that moves, its prospects only get fewer.
+spec fn Run.front_work(self) -> (Int, Int, Int) {
+  front = @tasks.first() else return (0, 0, 0)
+  probed = front.search.last_probed
+  (Int.max_value() - probed.stretch_count, probed.node, front.search.prospects.size())
 }
