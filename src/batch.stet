@@ -74,6 +74,9 @@ pub simd fn fit(
   effort: Effort,
   edit places: List<Row>,
 ) -> Fits {
+  claim never panics
+  claim terminates
+
   places.clear()
   for sample in samples {
     places.push(first_place([sample.distance; lane_count], stretches))
@@ -98,6 +101,8 @@ pub simd fn fit_apart(
   effort: Effort,
 ) -> Fits {
   require distances.size == samples.size
+  claim never panics
+  claim terminates
 
   var places = distances
   for edit place in places { place = first_place(place, stretches) }

@@ -61,6 +61,8 @@ pub type Fitter {
 
 pub fn Fitter.new(outline: Outline, allowed_error: F64, corner_degrees: F64) -> Fitter {
   require not outline.nodes.is_empty()
+  claim never panics
+  claim terminates
 
   samples = Samples.of(outline, allowed_error)
   grain = joints.grain(samples, allowed_error)

@@ -27,6 +27,10 @@ const zeros = [0.0; lane_count]
 // For each review of a run, returns the last node that a stretch from there or before it could
 // reach.
 pub fn for_reviews(samples: Samples, first: Size, last: Size, allowed_error: F64) -> List<Size> {
+  proved require first < last < samples.of_node.size
+  claim never panics
+  claim terminates
+  claim result.size == (last - first + review_interval - 3) / review_interval
   claim result.all(horizon => horizon <= last)
 
   starts: List<Size> = List.filled_by((last - first + review_interval - 3) / review_interval, i => {
@@ -35,6 +39,9 @@ pub fn for_reviews(samples: Samples, first: Size, last: Size, allowed_error: F64
 
   var horizons = List<Size>(), horizon = last
   for some_starts in starts.chunks(lane_count) {
+    invariant horizons.size + _rest.remaining().sum(part => part.size) == starts.size
+    invariant horizon <= last and horizons.all(each => each <= last)
+
     for found in find(samples, some_starts, horizon, allowed_error) {
       horizon = min(horizon, found)
       horizons.push(horizon)
@@ -48,9 +55,15 @@ pub fn for_reviews(samples: Samples, first: Size, last: Size, allowed_error: F64
 // error at both of its ends could explain.
 simd fn find(samples: Samples, starts: [Size], limit: Size, allowed_error: F64) -> List<Size> {
   require 1 <= starts.size <= lane_count
+  proved require limit < samples.of_node.size and starts.all(start => start < samples.of_node.size)
+  claim never panics
+  claim terminates
+  claim result.size == starts.size
 
   var from = zeros, x = zeros, y = zeros, horizons = zeros
   for k in 0..lane_count {
+    invariant are_node_numbers(horizons)
+
     start = starts[min(k, starts.size - 1)]
     origin = samples.node_point(start)
     (from[k], x[k], y[k], horizons[k]) = (F64(start), origin.x, origin.y, F64(limit))
@@ -58,6 +71,8 @@ simd fn find(samples: Samples, starts: [Size], limit: Size, allowed_error: F64) 
 
   var low = [zeros; 4], high = [zeros; 4], legs = [zeros; 4], heading = [zeros; 4]
   for node in (starts.min() else panic("there is a start")) + 1..limit + 1 {
+    invariant are_node_numbers(horizons)
+
     (point, number) = (samples.node_point(node), F64(node))
     var most_legs = zeros
     for a in 0..4 {
@@ -78,6 +93,8 @@ simd fn find(samples: Samples, starts: [Size], limit: Size, allowed_error: F64) 
 
     var open = 0
     for k in 0..lane_count {
+      invariant are_node_numbers(horizons)
+
       is_past = (most_legs[k] > most_reversals + 1.0) & (number <= horizons[k])
       horizons[k] = if is_past { number - 1.0 } else { horizons[k] }
       open += Int(number < horizons[k])
@@ -87,4 +104,8 @@ simd fn find(samples: Samples, starts: [Size], limit: Size, allowed_error: F64) 
   }
 
   horizons[..starts.size].map(horizon => Size(horizon.to_int() else panic("it's a node's number")))
+}
+
+spec fn are_node_numbers(lanes: [F64; lane_count]) -> Bool {
+  every k in 0..lane_count { 0.0 <= lanes[k] <= F64(1 << 56) }
 }

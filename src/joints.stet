@@ -32,11 +32,19 @@ pub data Joint { is_corner: Bool, arriving: Point, leaving: Point }
 // Returns the size below which a detail is noise. That is the allowed error, except in an outline
 // so thin that all of it would be noise.
 pub fn grain(samples: Samples, allowed_error: F64) -> F64 {
+  claim never panics
+  claim terminates
+
   min(allowed_error, samples.width() / 8.0)
 }
 
 // Returns a joint for each node.
 pub fn find(outline: Outline, samples: Samples, grain: F64, corner_degrees: F64) -> List<Joint> {
+  proved require samples.of_node.size == outline.nodes.size + 1
+  claim never panics
+  claim terminates
+  claim result.size == outline.nodes.size
+
   reach = grain * reach_in_grains
   drawn = drawn_directions(outline)
   is_corner = find_corners(samples, drawn, grain, corner_degrees)
@@ -57,6 +65,10 @@ pub fn find(outline: Outline, samples: Samples, grain: F64, corner_degrees: F64)
 
 // Says whether the outline turns by more than a right angle at a node that isn't a corner.
 pub fn has_hairpin(samples: Samples, joints: [Joint]) -> Bool {
+  proved require samples.of_node.size == joints.size + 1
+  claim never panics
+  claim terminates
+
   for node in 1..joints.size {
     around = samples.points[samples.of_node[node] - 1..]
     turns_back = around[1].minus(around[0]).dot(around[2].minus(around[1])) < 0.0
@@ -73,6 +85,8 @@ fn Directions.turn(self) -> F64 { @arriving.degrees_to(@leaving) }
 // Returns the directions of the edges at each node. Where a node is repeated, its last copy gets
 // the whole turn.
 fn drawn_directions(outline: Outline) -> List<Directions> {
+  claim result.size == outline.nodes.size
+
   zero = Point { x: 0.0, y: 0.0 }
   var arriving = zero
   for node in reverse 0..outline.nodes.size {
@@ -94,9 +108,16 @@ fn drawn_directions(outline: Outline) -> List<Directions> {
 // little way off. The sharpest of those are taken first, and then hide what is behind them, so that
 // a corner's neighbors don't borrow its turn.
 fn find_corners(samples: Samples, drawn: [Directions], grain: F64, degrees: F64) -> List<Bool> {
+  proved require samples.of_node.size == drawn.size + 1
+  claim never panics
+  claim terminates
+  claim result.size == drawn.size
+
   reach = grain * reach_in_grains
   var is_corner = List.filled(drawn.size, false), sharp = List<(Size, F64)>()
   for node, directions in drawn {
+    invariant is_corner.size == drawn.size and sharp.all(each => each.0 < drawn.size)
+
     if directions.turn() < degrees { continue }
     turn = directions_seen(samples, node, Room { behind: reach, ahead: reach }).turn()
     if is_crisp(samples, node, directions, grain * corner_size_in_grains) {

@@ -16,6 +16,8 @@ pub data Mark { sample: Point, nearest: Point, error: F64 }
 // Returns the mark of the first sample among those that are farthest from the curve.
 pub fn worst_error(curve: Curve, samples: [Point]) -> Mark {
   require not samples.is_empty()
+  claim never panics except ["deep recursion"]
+  claim terminates
   claim every sample in samples { measure(curve, sample).error <= result.error }
   claim samples.any(sample => identical(measure(curve, sample), result))
 

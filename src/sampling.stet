@@ -6,11 +6,16 @@ import ./geometry { Curve, Outline, Point }
 const max_samples_per_edge = 256
 
 // Each list has one more item at its end, for the return to the outline's start.
-pub data Samples {
-  points: List<Point>,
-  distances: List<F64>,  // How far along the outline each point is.
-  of_node: List<Size>,   // The index in `points` of each node.
+pub type Samples {
+  pub readonly points: List<Point>,
+  pub readonly distances: List<F64>,  // How far along the outline each point is.
+  pub readonly of_node: List<Size>,   // The index in `points` of each node.
 }
+  claim @distances.size == @points.size and @of_node.size >= 2
+  claim every index in @of_node { index < @points.size }
+  claim every early in 0..@of_node.size {
+    every late in early + 1..@of_node.size { @of_node[early] < @of_node[late] }
+  }
 
 // Every node is a sample, in order, and the start is the last one too.
 pub spec fn Samples.has_nodes_of(self, outline: Outline) -> Bool {
@@ -21,9 +26,6 @@ pub spec fn Samples.has_nodes_of(self, outline: Outline) -> Bool {
     and @of_node[count] == @points.size - 1
     and identical(@points[@points.size - 1], outline.nodes[0].point)
     and are_node_samples(@points, @of_node[..count], outline)
-    and every early in 0..count {
-      every late in early + 1..count + 1 { @of_node[early] < @of_node[late] }
-    }
 }
 
 spec fn are_node_samples(points: [Point], of_node: [Size], outline: Outline) -> Bool {
@@ -42,6 +44,8 @@ spec fn are_along(points: [Point], first: Int, next: Int, edge: Curve, allowed_e
 
 pub fn Samples.of(outline: Outline, allowed_error: F64) -> Samples {
   require not outline.nodes.is_empty()
+  claim never panics
+  claim terminates
   claim result.has_nodes_of(outline)
   claim every node in 0..outline.nodes.size {
     (first, next) = (result.of_node[node], result.of_node[node + 1])
