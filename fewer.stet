@@ -36,6 +36,9 @@ pub fn simplify(
   allowed_error: F64,
   corner_degrees: F64 = 35.0,
 ) -> List<Simplified> fails Problem {
+  // The only recursion is in the plain check, and is 16 calls deep.
+  claim never panics except ["deep recursion"]
+  claim terminates
   claim if succeeds {
     result.size == outlines.size and every i in 0..outlines.size {
       result[i].has_nodes_of(outlines[i])

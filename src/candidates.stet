@@ -45,8 +45,8 @@ pub spec fn Stretch.may_replace(self, outline: Outline) -> Bool {
     or outline.nodes[@start + 1].handles is not none
 }
 
-pub spec fn Stretch.is_usable(self, outline: Outline, accept: pure fn(Stretch) -> Bool) -> Bool {
-  @may_replace(outline) and (@end == @start + 1 or accept(self))
+pub spec fn Stretch.is_usable(self, fitter: Fitter) -> Bool {
+  @may_replace(fitter.outline) and @cost >= 0.0 and (@end == @start + 1 or fitter.accepts(self))
 }
 
 pub type Fitter {
@@ -57,10 +57,14 @@ pub type Fitter {
   grain: F64,
   scale: F64,  // The lanes measure in perimeters, so that an icon of any size fits their range.
   doubles_back: Bool,
+  // A fitted stretch that has passed is only used if this agrees.
+  pub screen: fn(Samples, Stretch) -> Bool = accept_any(_, _),
 }
+  claim @samples.has_nodes_of(@outline) and @joints.size == @outline.nodes.size
+  claim @allowed_error.is_finite()
 
 pub fn Fitter.new(outline: Outline, allowed_error: F64, corner_degrees: F64) -> Fitter {
-  require not outline.nodes.is_empty()
+  require not outline.nodes.is_empty(), allowed_error.is_finite()
   claim never panics
   claim terminates
 
@@ -72,9 +76,17 @@ pub fn Fitter.new(outline: Outline, allowed_error: F64, corner_degrees: F64) -> 
   Fitter { outline, samples, joints: found, allowed_error, grain, scale, doubles_back }
 }
 
+fn accept_any(_samples: Samples, _stretch: Stretch) -> Bool { true }
+
+pub fn Fitter.accepts(self, stretch: Stretch) -> Bool { @screen(@samples, stretch) }
+
 // Returns the stretch that is one of the outline's own edges. It has no error, so it always passes.
 pub fn Fitter.own_edge(self, start: Size) -> Stretch {
+  proved require start < @outline.nodes.size
+  claim never panics
+  claim terminates
   claim result.start == start and result.end == start + 1 and result.may_replace(@outline)
+  claim result.cost >= 0.0
 
   handles = @outline.nodes[start].handles
   cost = if handles is none { @line_cost(start, start + 1) } else { curve_cost }
@@ -89,9 +101,23 @@ pub type Fan {
   loaded: List<batch.Sample> = [],
   places: List<Row> = [],
 }
+  claim @start < @fitter.outline.nodes.size
+
+spec fn Fan.may_end_at(self, ends: [Size]) -> Bool {
+  1 <= ends.size <= lane_count and ends.all(end => @start + 2 <= end <= @fitter.outline.nodes.size)
+}
+
+spec fn Fitter.may_start_at(self, starts: [Size], end: Size) -> Bool {
+  1 <= starts.size <= lane_count
+    and starts.all(start => start + 2 <= end)
+    and end <= @outline.nodes.size
+}
 
 pub fn Fitter.fan(self, start: Size) -> Fan {
-  claim result.start == start and identical(result.fitter.outline, @outline)
+  proved require start < @outline.nodes.size
+  claim never panics
+  claim terminates
+  claim result.start == start and identical(result.fitter, self)
 
   Fan { fitter: self, start, frame: @frame(start) }
 }
@@ -99,11 +125,14 @@ pub fn Fitter.fan(self, start: Size) -> Fan {
 // Fits a stretch to each of `ends`, and returns those that pass.
 pub fn Fan.passing(edit self, ends: [Size]) -> List<Stretch> {
   require 1 <= ends.size <= lane_count
-  claim every stretch in result { stretch.start == @start and ends.has(stretch.end) }
+  proved require @may_end_at(ends)
+  claim never panics
+  claim terminates
   claim every stretch in result {
-    if @start + 2 <= stretch.end <= @fitter.outline.nodes.size {
-      stretch.may_replace(@fitter.outline)
-    }
+    stretch.start == @start
+      and ends.has(stretch.end)
+      and stretch.may_replace(@fitter.outline)
+      and stretch.cost >= 0.0
   }
 
   limit = @fitter.limit(:full)
@@ -121,36 +150,51 @@ pub fn Fan.passing(edit self, ends: [Size]) -> List<Stretch> {
 // each one that isn't ruled out. They share their samples, which are spread over the longest.
 pub fn Fan.probe(edit self, ends: [Size], survive: fn(Size, F64)) {
   require 1 <= ends.size <= lane_count
+  proved require @may_end_at(ends)
 
-  span = @span(ends)
   limit = @fitter.limit(:probe)
-  effort = batch.Effort { rounds: Trial.probe.rounds, counts_bulge: span <= probe_size, limit }
-  fits = if span <= probe_size {
-    @fit(ends, effort)
-  } else {
-    first = @fitter.samples.of_node[@start]
-    var samples = [no_sample; probe_size]
-    for i in 0..probe_size {
-      samples[i] = @frame.sample(@fitter.samples, first + (i + 1) * span / probe_size)
-    }
-
-    batch.fit(samples, @stretches(ends), effort, edit @places)
-  }
-
+  fits = @fit_roughly(ends, limit)
   for k, end in ends {
     if fits.rules_out(k, limit) { continue }
     if @fitter.judge(@start, end, fits, k, :probe) is some(verdict) { survive(end, verdict.cost) }
   }
 }
 
+// Fits the stretches to a probe's samples.
+inline fn Fan.fit_roughly(edit self, ends: [Size], limit: F32) -> Fits {
+  proved require @may_end_at(ends)
+  claim never panics
+  claim terminates
+
+  span = @span(ends)
+  effort = batch.Effort { rounds: Trial.probe.rounds, counts_bulge: span <= probe_size, limit }
+  if span <= probe_size { return @fit(ends, effort) }
+  first = @fitter.samples.of_node[@start]
+  var samples = [no_sample; probe_size]
+  for i in 0..probe_size {
+    samples[i] = @frame.sample(@fitter.samples, first + (i + 1) * span / probe_size)
+  }
+
+  batch.fit(samples, @stretches(ends), effort, edit @places)
+}
+
 // Counts the samples after the start of the longest stretch.
 fn Fan.span(self, ends: [Size]) -> Size {
+  proved require @may_end_at(ends)
+  claim never panics
+  claim terminates
+  claim @fitter.samples.of_node[@start] + result < @fitter.samples.points.size
+
   farthest = ends.max() else panic("a batch has a stretch")
   @fitter.samples.of_node[farthest] - @fitter.samples.of_node[@start]
 }
 
 // Fits the stretches to all of their samples.
 fn Fan.fit(edit self, ends: [Size], effort: batch.Effort) -> Fits {
+  proved require @may_end_at(ends)
+  claim never panics
+  claim terminates
+
   (span, known) = (@span(ends), @loaded.size)
   if span > known {
     @loaded.grow_to(span, no_sample)
@@ -166,6 +210,9 @@ fn Fan.fit(edit self, ends: [Size], effort: batch.Effort) -> Fits {
 // than a probe's samples away from it.
 pub fn Fitter.probe_to(self, starts: [Size], end: Size) -> List<Size> {
   require 1 <= starts.size <= lane_count
+  proved require @may_start_at(starts, end)
+  claim never panics
+  claim terminates
   claim every start in result { starts.has(start) }
 
   frames = @frames(starts)
@@ -201,9 +248,14 @@ pub fn Fitter.can_fit_apart(self, start: Size, end: Size) -> Bool {
 // Fits a stretch from each of `starts` to `end`, and returns those that pass.
 pub fn Fitter.passing_to(self, starts: [Size], end: Size) -> List<Stretch> {
   require 1 <= starts.size <= lane_count
-  claim every stretch in result { starts.has(stretch.start) and stretch.end == end }
+  proved require @may_start_at(starts, end)
+  claim never panics
+  claim terminates
   claim every stretch in result {
-    if stretch.start + 2 <= end <= @outline.nodes.size { stretch.may_replace(@outline) }
+    starts.has(stretch.start)
+      and stretch.end == end
+      and stretch.may_replace(@outline)
+      and stretch.cost >= 0.0
   }
 
   frames = @frames(starts)
@@ -248,6 +300,11 @@ simd fn Fitter.samples_to(
   end: Size,
   stretches: batch.Stretches,
 ) -> (List<batch.Samples>, List<Row>) {
+  proved require @may_start_at(starts, end)
+  claim never panics
+  claim terminates
+  claim result.0.size == result.1.size
+
   var x = [0.0; lane_count], y = [0.0; lane_count], distance = [0.0; lane_count]
   var axis_x = [0.0; lane_count], axis_y = [0.0; lane_count]
   for k, frame in frames {
@@ -301,6 +358,9 @@ fn Fitter.frame(self, start: Size) -> Frame {
 // Spare lanes repeat the last stretch.
 simd fn Fan.stretches(self, ends: [Size]) -> batch.Stretches {
   require 1 <= ends.size <= lane_count
+  proved require @may_end_at(ends)
+  claim never panics
+  claim terminates
 
   var x = [0.0; lane_count], y = [0.0; lane_count], distance = [0.0; lane_count]
   var arriving_x = [0.0; lane_count], arriving_y = [0.0; lane_count], end_may_turn = batch.zeros
@@ -380,6 +440,13 @@ data Verdict { is_line: Bool, cost: F64 }
 
 // Chooses between lane k's line and its curve, if either passes.
 inline fn Fitter.judge(self, start: Size, end: Size, fits: Fits, k: Int, trial: Trial) -> Verdict? {
+  proved require start + 2 <= end <= @outline.nodes.size and 0 <= k < lane_count
+  claim never panics
+  claim terminates
+  claim if result is some(verdict) {
+    verdict.cost >= 0.0 and (verdict.is_line or @has_room_for_curve(start, end))
+  }
+
   margin = rounding_margin * (@samples.node_distance(end) - @samples.node_distance(start))
   line_error = F64(fits.line_error[k]) / @scale + margin
   curve_error = F64(fits.curve_error[k]) / @scale + margin
@@ -399,10 +466,14 @@ inline fn Fitter.judge(self, start: Size, end: Size, fits: Fits, k: Int, trial: 
 
 // Returns lane k's line or curve from a full fit, if either passes.
 fn Fitter.stretch(self, start: Size, end: Size, fits: Fits, k: Int) -> Stretch? {
+  proved require start + 2 <= end <= @outline.nodes.size and 0 <= k < lane_count
+  claim never panics
+  claim terminates
   claim if result is some(stretch) {
     stretch.start == start
       and stretch.end == end
-      and if start + 2 <= end <= @outline.nodes.size { stretch.may_replace(@outline) }
+      and stretch.may_replace(@outline)
+      and stretch.cost >= 0.0
   }
 
   verdict = try @judge(start, end, fits, k, :full)
@@ -439,6 +510,8 @@ fn Fitter.line_cost(self, start: Size, end: Size) -> F64 {
 }
 
 fn Fitter.error_cost(self, error: F64) -> F64 {
+  claim error.is_nan() or result >= 0.0
+
   if error == 0.0 { 0.0 } else { (error / @allowed_error) * (error / @allowed_error) }
 }
 

@@ -10,7 +10,6 @@ part proofs/cover
 import parallel
 import ./candidates { Fitter, Stretch }
 import ./finishing
-import ./geometry { Outline }
 import ./horizon { review_interval }
 import ./search { End, Route, Search, View, are_ranked, are_short, no_route, too_many }
 
@@ -31,39 +30,26 @@ pub spec fn are_in_order(stretches: [Stretch], first: Int, last: Int) -> Bool {
 }
 
 // Returns the stretches in order. None of them passes over a node that `must_keep` marks, and a
-// fitted one is only used if `accept` agrees.
-pub fn fewest(
-  fitter: Fitter,
-  must_keep: [Bool],
-  accept: pure fn(Stretch) -> Bool,
-) -> List<Stretch> {
+// fitted one is only used if the fitter accepts it.
+pub fn fewest(fitter: Fitter, must_keep: [Bool]) -> List<Stretch> {
   proved require must_keep.size == fitter.outline.nodes.size
+  claim never panics except ["deep recursion"]
+  claim terminates
   claim are_in_order(result, 0, must_keep.size)
-  claim every stretch in result { stretch.is_usable(fitter.outline, accept) }
+  claim every stretch in result { stretch.is_usable(fitter) }
   claim every node in 0..must_keep.size {
     if node == 0 or must_keep[node] { result.any(stretch => stretch.start == node) }
   }
 
-  var kept: List<Size> = [0]
-  for node in 1..must_keep.size + 1 {
-    invariant kept.size > 0 and kept[0] == 0 and kept[kept.size - 1] < node
-    invariant node <= must_keep.size or kept[kept.size - 1] == must_keep.size
-    invariant every i in 0..kept.size { kept[i] < node and (i == 0 or kept[i - 1] < kept[i]) }
-    invariant every i in 0..kept.size {
-      every between in kept[i] + 1..if i + 1 < kept.size { kept[i + 1] } else { node } {
-        not must_keep[between]
-      }
-    }
-
-    if node == must_keep.size or must_keep[node] { kept.push(node) }
-  }
-
-  runs = parallel.filled_by(kept.size - 1, i => cover_run(fitter, kept[i], kept[i + 1], accept))
+  spans = spans_of(must_keep)
+  runs = parallel.map(spans, span => cover_run(fitter, span.first, span.last))
   var stretches = List<Stretch>()
   for i, run in runs {
-    invariant are_in_order(stretches, 0, kept[i])
-    invariant every stretch in stretches { stretch.is_usable(fitter.outline, accept) }
-    invariant every node in 0..kept[i] {
+    spec at = if i == 0 { 0 } else { spans[i - 1].last }
+
+    invariant are_in_order(stretches, 0, at)
+    invariant every stretch in stretches { stretch.is_usable(fitter) }
+    invariant every node in 0..at {
       if node == 0 or must_keep[node] { stretches.any(stretch => stretch.start == node) }
     }
 
@@ -73,26 +59,54 @@ pub fn fewest(
   stretches
 }
 
+// The nodes from one that has to be kept to the next.
+data Span { first: Size, last: Size }
+
+spec fn are_spans_up_to(spans: [Span], last: Int, must_keep: [Bool]) -> Bool {
+  last <= must_keep.size
+    and last == (if spans.is_empty() { 0 } else { spans[spans.size - 1].last })
+    and every i in 0..spans.size {
+      spans[i].first == (if i == 0 { 0 } else { spans[i - 1].last })
+        and spans[i].first < spans[i].last <= last
+        and every node in spans[i].first + 1..spans[i].last { not must_keep[node] }
+    }
+}
+
+fn spans_of(must_keep: [Bool]) -> List<Span> {
+  claim never panics
+  claim terminates
+  claim are_spans_up_to(result, must_keep.size, must_keep)
+
+  var spans = List<Span>(), first: Size = 0
+  for last in 1..must_keep.size + 1 {
+    invariant first < last and are_spans_up_to(spans, first, must_keep)
+    invariant every node in first + 1..last { node < must_keep.size and not must_keep[node] }
+
+    if last < must_keep.size and not must_keep[last] { continue }
+    spans.push(Span { first, last })
+    first = last
+  }
+
+  spans
+}
+
 // Returns the best stretches from one kept node to the next.
-fn cover_run(
-  fitter: Fitter,
-  first: Size,
-  last: Size,
-  accept: pure fn(Stretch) -> Bool,
-) -> List<Stretch> {
+fn cover_run(fitter: Fitter, first: Size, last: Size) -> List<Stretch> {
   require first < last
   proved require last <= fitter.outline.nodes.size
+  claim never panics except ["deep recursion"]
+  claim terminates
   claim are_in_order(result, first, last)
-  claim every stretch in result { stretch.is_usable(fitter.outline, accept) }
+  claim every stretch in result { stretch.is_usable(fitter) }
 
   if last == first + 1 { return [fitter.own_edge(first)] }
   horizons = horizon.for_reviews(fitter.samples, first, last, fitter.allowed_error)
   if horizons.all(each => each == last) {
-    whole = finishing.find(fitter, first, first + 1, last, accept)
+    whole = finishing.find(fitter, first, first + 1, last)
     if whole.first() is some(stretch) { return [stretch] }
   }
 
-  var run = Run.new(fitter, first, last, horizons, accept)
+  var run = Run.new(fitter, first, last, horizons)
   while run.next >= first or not run.tasks.is_empty() {
     // A restart needs a shorter opening, and the task at the front never waits for another.
     spec front = run.front_work()
@@ -105,12 +119,12 @@ fn cover_run(
       front.1,
       front.2,
     )
-    invariant run.is_sound(accept)
+    invariant run.is_sound()
 
-    run.add_tasks(accept)
-    run.advance_tasks(accept)
-    run.record_tasks(accept)
-    run.retire_tasks(accept)
+    run.add_tasks()
+    run.advance_tasks()
+    run.record_tasks()
+    run.retire_tasks()
   }
 
   // The last search misses a review's route if that has since gone beyond the horizon. The other
@@ -121,7 +135,7 @@ fn cover_run(
   while at < last {
     decreases last - at
     invariant first <= at <= last and are_in_order(stretches, first, at)
-    invariant every each in stretches { each.is_usable(fitter.outline, accept) }
+    invariant every each in stretches { each.is_usable(fitter) }
 
     stretch = run.route(at).first
     stretches.push(stretch)
@@ -131,7 +145,6 @@ fn cover_run(
   stretches
 }
 
-// The methods that only name `accept` in their claims are passed it for those.
 type Run {
   fitter: read Fitter,
   first: Size,
@@ -155,22 +168,18 @@ type Run {
 // `node` itself.
 data Task { node: Size, is_review: Bool, search: Search, is_recorded: Bool = false }
 
-fn Run.new(
-  fitter: Fitter,
-  first: Size,
-  last: Size,
-  take horizons: List<Size>,
-  accept: pure fn(Stretch) -> Bool,
-) -> Run {
-  proved require first < last <= fitter.outline.nodes.size and horizons.all(each => each <= last)
-  claim result.is_sound(accept) and result.first == first and result.last == last
-  claim identical(result.fitter.outline, fitter.outline)
+fn Run.new(fitter: Fitter, first: Size, last: Size, take horizons: List<Size>) -> Run {
+  proved require first < last <= fitter.outline.nodes.size and are_horizons(horizons, first, last)
+  claim never panics except ["deep recursion"]
+  claim terminates
+  claim result.is_sound() and result.first == first and result.last == last
+  claim identical(result.fitter, fitter)
 
   // From this node on, the end of the run is within the horizon.
   in_sight = max(first + 1, last - 1 - review_interval * horizons.count(each => each == last))
   var routes = List.filled(last + 1 - first, no_route(0))
-  for stretch in finishing.find(fitter, in_sight, last, last, accept) {
-    invariant are_sound(routes, first, last, fitter.outline, accept)
+  for stretch in finishing.find(fitter, in_sight, last, last) {
+    invariant are_sound(routes, first, last, fitter)
 
     routes[stretch.start - first] = no_route(0).after(stretch)
   }
@@ -196,9 +205,10 @@ fn Run.farthest_from(self, node: Size) -> Size {
   if steps < 0 { @last } else { @horizons[steps / review_interval] }
 }
 
-fn Run.add_tasks(edit self, accept: pure fn(Stretch) -> Bool) {
-  proved require @is_sound(accept)
-  claim @is_sound(accept)
+fn Run.add_tasks(edit self) {
+  proved require @is_sound()
+  claim @is_sound()
+  claim never panics
   claim terminates
   claim @next < old @next or (@next == old @next and identical(@tasks, old @tasks))
   claim if (old @tasks).is_empty() and old @next >= @first { @next < old @next }
@@ -210,7 +220,7 @@ fn Run.add_tasks(edit self, accept: pure fn(Stretch) -> Bool) {
       or (@next == old @next
         and identical(@tasks, old @tasks)
         and (room > 0 or not @tasks.is_empty()))
-    invariant @is_sound(accept)
+    invariant @is_sound()
 
     node = Size(@next)
     if node > @first and (@last - node) % review_interval == 2 and node < @reviewed {
@@ -259,10 +269,12 @@ data Outlook {
   least_own: Int,
 }
 
-fn Run.outlooks(self, accept: pure fn(Stretch) -> Bool) -> List<Outlook> {
-  proved require @is_sound(accept)
+fn Run.outlooks(self) -> List<Outlook> {
+  proved require @is_sound()
+  claim never panics
+  claim terminates
   claim result.size == @tasks.size
-  claim every i in 0..result.size { result[i].suits(@tasks[i], @last, @fitter.outline, accept) }
+  claim every i in 0..result.size { result[i].suits(@tasks[i], @last, @fitter) }
   claim if @tasks.first() is some(front) { result[0].is_complete_for(front) }
 
   // `latest` is the earliest place in the order of ends that the last unfinished node could take.
@@ -277,7 +289,7 @@ fn Run.outlooks(self, accept: pure fn(Stretch) -> Bool) -> List<Outlook> {
 
     invariant outlooks.size == at
       and (latest.node == 0 or latest.stretch_count <= @last - latest.node)
-    invariant every i in 0..at { outlooks[i].suits(@tasks[i], @last, @fitter.outline, accept) }
+    invariant every i in 0..at { outlooks[i].suits(@tasks[i], @last, @fitter) }
 
     // A stretch never ends at the very next node, so that one only matters to the own edge.
     is_next_unsure = latest.node == task.node + 1
@@ -299,33 +311,37 @@ fn Run.outlooks(self, accept: pure fn(Stretch) -> Bool) -> List<Outlook> {
   outlooks
 }
 
-fn Run.advance_tasks(edit self, accept: pure fn(Stretch) -> Bool) {
-  proved require @is_sound(accept)
-  claim @is_sound(accept)
+fn Run.advance_tasks(edit self) {
+  proved require @is_sound()
+  claim @is_sound()
+  claim never panics except ["deep recursion"]
+  claim terminates
   claim @tasks.size == (old @tasks).size
   claim if @tasks.first() is some(front) {
     front.search.is_done or front.search.is_ahead_of((old @tasks)[0].search)
   }
 
-  outlooks = @outlooks(accept)
+  outlooks = @outlooks()
   fitter = @fitter
   (routes, ends, first, opening) = (@routes[..], @ends[..], @first, @opening.stretch_count)
   @tasks.parallel_each((i, edit task) => {
     if task.search.is_done { return }
     useless = if task.is_review or task.node == first { too_many } else { opening - 1 }
-    task.search.advance(fitter, view_of(routes, first, ends, outlooks[i], useless), accept)
+    task.search.advance(fitter, view_of(routes, first, ends, outlooks[i], useless))
   })
 }
 
-fn Run.record_tasks(edit self, accept: pure fn(Stretch) -> Bool) {
-  proved require @is_sound(accept)
-  claim @is_sound(accept)
+fn Run.record_tasks(edit self) {
+  proved require @is_sound()
+  claim @is_sound()
+  claim never panics
+  claim terminates
   claim are_recorded_if_done(@tasks)
   claim @tasks.size == (old @tasks).size
   claim every i in 0..@tasks.size { identical(@tasks[i].search, (old @tasks)[i].search) }
 
   for i in 0..@tasks.size {
-    invariant @is_sound(accept)
+    invariant @is_sound()
     invariant are_recorded_if_done(@tasks[..i])
 
     if @tasks[i].search.is_done and not @tasks[i].is_review and not @tasks[i].is_recorded {
@@ -352,11 +368,12 @@ fn view_of(routes: [Route], first: Size, ends: [End], outlook: Outlook, useless:
 
 // Drops the tasks at the front that are done. The tasks after a review assume that it finds
 // nothing, so they have to start again if it does.
-fn Run.retire_tasks(edit self, accept: pure fn(Stretch) -> Bool) {
-  proved require @is_sound(accept)
+fn Run.retire_tasks(edit self) {
+  proved require @is_sound()
   proved require are_recorded_if_done(@tasks)
 
-  claim @is_sound(accept)
+  claim @is_sound()
+  claim never panics
   claim terminates
   claim @opening.stretch_count < old @opening.stretch_count
     or (identical(@opening, old @opening)

@@ -4,6 +4,7 @@ import ../tests/every_candidate
 import ../tests/reference/candidates as reference_candidates
 import ../tests/reference/cover as reference_cover
 import ./geometry { Outline }
+import ./sampling { Samples }
 import ./shapes { chopped, circle, drop, flower, star, traced }
 
 fn nodes_of(stretches: [Stretch]) -> List<Int> { stretches.map(stretch => Int(stretch.start)) }
@@ -11,20 +12,27 @@ fn nodes_of(stretches: [Stretch]) -> List<Int> { stretches.map(stretch => Int(st
 test "a kept node ends a stretch" {
   fitter = Fitter.new(circle(100.0, 60), 3.0, 40.0)
   var must_keep = List.filled(60, false)
-  expect nodes_of(fewest(fitter, must_keep, _ => true)) == [0, 30]
+  expect nodes_of(fewest(fitter, must_keep)) == [0, 30]
   must_keep[7] = true
   must_keep[8] = true
-  expect nodes_of(fewest(fitter, must_keep, _ => true)) == [0, 7, 8, 34]
+  expect nodes_of(fewest(fitter, must_keep)) == [0, 7, 8, 34]
 }
 
+fn refuse_any(_samples: Samples, _stretch: Stretch) -> Bool { false }
+
 test "if no fitted stretch is accepted, the outline's own edges cover it" {
-  fitter = Fitter.new(circle(100.0, 8), 30.0, 90.0)
-  expect nodes_of(fewest(fitter, [false; 8], _ => false)) == [0, 1, 2, 3, 4, 5, 6, 7]
+  var fitter = Fitter.new(circle(100.0, 8), 30.0, 90.0)
+  fitter.screen = refuse_any(_, _)
+  expect nodes_of(fewest(fitter, [false; 8])) == [0, 1, 2, 3, 4, 5, 6, 7]
+}
+
+fn is_spared(_samples: Samples, stretch: Stretch, refused: [[Bool; 13]; 12]) -> Bool {
+  not refused[stretch.start][stretch.end]
 }
 
 // Rejecting stretches at random makes the longest first step a poor choice.
 test "no choice of nodes gives a smaller cover" (refused: [[Bool; 13]; 12], kept: u8) {
-  fitter = Fitter.new(flower(50.0, 2, 10.0, 12), 6.0, 90.0)
+  var fitter = Fitter.new(flower(50.0, 2, 10.0, 12), 6.0, 90.0)
   must_keep = List.filled_by(12, node => node == kept % 24)
   var passes = [[false; 13]; 12]
   for start in 0..12 {
@@ -52,7 +60,8 @@ test "no choice of nodes gives a smaller cover" (refused: [[Bool; 13]; 12], kept
     if is_cover { least = min(least, choice.count_ones() - 1) }
   }
 
-  stretches = fewest(fitter, must_keep, stretch => not refused[stretch.start][stretch.end])
+  fitter.screen = is_spared(_, _, refused)
+  stretches = fewest(fitter, must_keep)
   expect stretches.size == least
   expect stretches.all(stretch => passes[stretch.start][stretch.end])
 }
@@ -61,7 +70,7 @@ fn expect_as_few_as_plain(outline: Outline, allowed_error: F64) {
   fitter = Fitter.new(outline, allowed_error, 35.0)
   must_keep = fitter.joints.map(joint => joint.is_corner)
   least = every_candidate.fewest(fitter, must_keep).of_all
-  expect fewest(fitter, must_keep, _ => true).size == least
+  expect fewest(fitter, must_keep).size == least
 }
 
 test "the search finds as few stretches as fitting every candidate does" {
@@ -110,15 +119,20 @@ test "searches that are under way together choose what the reference does" (seed
   case = comparing.odd_case(seed, 90)
   allowed_error = max(case.allowed_error, 0.5)
   must_keep = case.outline.nodes.map(node => node.is_pinned)
-  fitter = Fitter.new(case.outline, allowed_error, 180.0)
+  var fitter = Fitter.new(case.outline, allowed_error, 180.0)
+  fitter.screen = is_lucky_stretch(_, _, odds)
   var reference = reference_candidates.Fitter.new(case.outline, allowed_error, 180.0)
   expected = reference_cover.fewest(edit reference, must_keep, stretch => {
     is_lucky(stretch.start, stretch.end, odds)
   })
 
-  found = fewest(fitter, must_keep, stretch => is_lucky(stretch.start, stretch.end, odds))
+  found = fewest(fitter, must_keep)
   expect found.map(stretch => (stretch.end, stretch.handles, stretch.cost))
     == expected.map(stretch => (stretch.end, stretch.handles, stretch.cost))
+}
+
+fn is_lucky_stretch(_samples: Samples, stretch: Stretch, odds: u8) -> Bool {
+  is_lucky(stretch.start, stretch.end, odds)
 }
 
 fn is_lucky(start: Size, end: Size, odds: u8) -> Bool {

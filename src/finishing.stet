@@ -11,16 +11,12 @@ pub fn tries(fitter: Fitter, start: Size, last: Size) -> Bool {
 }
 
 // Returns the passing stretches to `last` from the nodes that it tries in `from..to`.
-pub fn find(
-  fitter: Fitter,
-  from: Size,
-  to: Size,
-  last: Size,
-  accept: pure fn(Stretch) -> Bool,
-) -> List<Stretch> {
+pub fn find(fitter: Fitter, from: Size, to: Size, last: Size) -> List<Stretch> {
   proved require last <= fitter.outline.nodes.size
+  claim never panics except ["deep recursion"]
+  claim terminates
   claim every stretch in result {
-    from <= stretch.start < to and stretch.end == last and stretch.is_usable(fitter.outline, accept)
+    from <= stretch.start < to and stretch.end == last and stretch.is_usable(fitter)
   }
 
   var starts = List<Size>()
@@ -39,14 +35,12 @@ pub fn find(
   rivals = survivors.chunks(lane_count).list()
   prove every batch in rivals { are_within(batch, from, min(to, last - 1)) }
   passed = parallel.map(rivals, some_starts => {
-    fitter.passing_to(some_starts, last).filter(stretch => accept(stretch))
+    fitter.passing_to(some_starts, last).filter(stretch => fitter.accepts(stretch))
   })
 
   prove every batch in passed {
     every stretch in batch {
-      from <= stretch.start < to
-        and stretch.end == last
-        and stretch.is_usable(fitter.outline, accept)
+      from <= stretch.start < to and stretch.end == last and stretch.is_usable(fitter)
     }
   }
 

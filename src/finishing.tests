@@ -17,5 +17,5 @@ test "a stretch gets the same verdict and curve as it does in a batch of its own
     if survives { expected.append(fan.passing([last])) }
   }
 
-  expect expected.size >= 5 and find(fitter, 0, last, last, _ => true) == expected
+  expect expected.size >= 5 and find(fitter, 0, last, last) == expected
 }

@@ -22,17 +22,12 @@ pub fn no_route(stretch_count: Int) -> Route {
 }
 
 // The route moves on from `node` by a usable stretch, and doesn't pass `last`.
-pub spec fn Route.leads_on(
-  self,
-  node: Int,
-  last: Int,
-  outline: Outline,
-  accept: pure fn(Stretch) -> Bool,
-) -> Bool {
+pub spec fn Route.leads_on(self, node: Int, last: Int, fitter: Fitter) -> Bool {
   @first.start == node
     and @first.end <= last
-    and @first.is_usable(outline, accept)
+    and @first.is_usable(fitter)
     and 1 <= @stretch_count <= last - node
+    and @cost >= 0.0
 }
 
 pub fn Route.after(self, first: Stretch) -> Route {
@@ -71,9 +66,20 @@ pub data View {
 // The last node of the run.
 pub spec fn View.last(self) -> Int { @first + @routes.size - 1 }
 
-// No route has more stretches than there are edges left.
+// No route has more stretches than there are edges left, or a cost that can't be ranked.
 pub spec fn are_short(routes: [Route]) -> Bool {
-  every i in 0..routes.size { 0 <= routes[i].stretch_count < routes.size - i }
+  every i in 0..routes.size {
+    0 <= routes[i].stretch_count < routes.size - i and routes[i].cost >= 0.0
+  }
+}
+
+// It's a view of a run that includes `start`.
+pub spec fn View.is_sound(self, start: Size, outline: Outline) -> Bool {
+  @first <= start < @last() <= outline.nodes.size
+    and are_short(@routes)
+    and are_ranked(@ends)
+    and @ends.all(end => end.stretch_count < too_many)
+    and @least_beyond <= too_many
 }
 
 // The search has nothing to wait for.
@@ -109,6 +115,7 @@ pub spec fn Search.is_sound(self, last: Int) -> Bool {
   @start + 2 <= @nearest
     and @farthest <= last
     and @prospects.end_within(@nearest, @farthest)
+    and @group < too_many
     and @best.stretch_count <= too_many
     and (@best.stretch_count < too_many or not (@has_own or @is_done))
 }
@@ -136,16 +143,16 @@ pub fn Search.beat(edit self, route: Route) {
 
 // Most candidates fail, and most of the rest wouldn't be chosen. So they are probed in order of
 // promise, and only the best of those that survive get a full fit.
-pub fn Search.advance(edit self, fitter: Fitter, view: View, accept: pure fn(Stretch) -> Bool) {
-  proved require @is_sound(view.last()) and view.last() <= fitter.outline.nodes.size
-  proved require are_short(view.routes) and are_ranked(view.ends)
+pub fn Search.advance(edit self, fitter: Fitter, view: View) {
+  proved require @is_sound(view.last()) and view.is_sound(@start, fitter.outline)
   proved require match view.own {
-    some(own) => own.leads_on(@start, view.last(), fitter.outline, accept)
+    some(own) => own.leads_on(@start, view.last(), fitter)
     none => @has_own or view.least_own <= too_many
   }
 
   claim @is_sound(view.last()) and (@has_own or not old @has_own)
-  claim identical(@best, old @best) or @best.leads_on(@start, view.last(), fitter.outline, accept)
+  claim identical(@best, old @best) or @best.leads_on(@start, view.last(), fitter)
+  claim never panics except ["deep recursion"]
   claim terminates
   claim if view.is_complete_for(old self) { @is_done or @is_ahead_of(old self) }
 
@@ -166,9 +173,8 @@ pub fn Search.advance(edit self, fitter: Fitter, view: View, accept: pure fn(Str
     invariant every i in at..view.ends.size { (old @last_probed).goes_before(view.ends[i]) }
     invariant @is_not_behind(old self) and (fits_left == fits_per_turn or @is_ahead_of(old self))
     invariant @is_sound(view.last())
-    invariant fan.start == @start and identical(fan.fitter.outline, fitter.outline)
-    invariant identical(@best, old @best)
-      or @best.leads_on(@start, view.last(), fitter.outline, accept)
+    invariant fan.start == @start and identical(fan.fitter, fitter)
+    invariant identical(@best, old @best) or @best.leads_on(@start, view.last(), fitter)
 
     while at < view.ends.size and not @may_end_at(view.ends[at]) { at += 1 }
     left = view.left_at(at)
@@ -185,7 +191,7 @@ pub fn Search.advance(edit self, fitter: Fitter, view: View, accept: pure fn(Str
       if is_settled or not @best.loses_to(leader.stretch_count, leader.cost) {
         @prospects = Prospects.new()
       } else if leader.stretch_count < sure and fits_left > 0 {
-        @fit_rivals(edit fan, view, accept)
+        @fit_rivals(edit fan, view)
         fits_left -= 1
         @has_fitted = true
       } else {
@@ -205,8 +211,15 @@ fn Search.may_end_at(self, end: End) -> Bool { @nearest <= end.node <= @farthest
 
 // Probes the next batch of ends, or returns false if those aren't all known yet.
 fn Search.probe_batch(edit self, edit fan: Fan, view: View, edit at: Int) -> Bool {
-  proved require at >= 0
-  proved require @is_sound(view.last())
+  proved require @is_sound(view.last()) and view.is_sound(@start, fan.fitter.outline)
+  proved require fan.start == @start and 0 <= at <= view.ends.size
+  proved require if at < view.ends.size {
+    @may_end_at(view.ends[at])
+  } else {
+    view.least_beyond < too_many
+  }
+
+  claim never panics
   claim @is_sound(view.last())
   claim terminates
   claim result or view.least_beyond < too_many
@@ -216,6 +229,7 @@ fn Search.probe_batch(edit self, edit fan: Fan, view: View, edit at: Int) -> Boo
 
   var nodes = [Size(0); lane_count], count = 0, last_end = @last_probed
   while count < lane_count and at < view.ends.size {
+    invariant 0 <= count <= lane_count and (count > 0 or at == old at)
     invariant every k in 0..count { @nearest <= nodes[k] <= @farthest }
     invariant old at <= at
       and (count == 0 or (at <= view.ends.size and view.ends[old at..at].has(last_end)))
@@ -236,17 +250,18 @@ fn Search.probe_batch(edit self, edit fan: Fan, view: View, edit at: Int) -> Boo
 }
 
 // Gives a full fit to the best batch of prospects, and drops them.
-fn Search.fit_rivals(edit self, edit fan: Fan, view: View, accept: pure fn(Stretch) -> Bool) {
-  proved require @is_sound(view.last()) and view.last() <= fan.fitter.outline.nodes.size
-  proved require are_short(view.routes) and fan.start == @start
+fn Search.fit_rivals(edit self, edit fan: Fan, view: View) {
+  proved require @is_sound(view.last()) and view.is_sound(@start, fan.fitter.outline)
+  proved require fan.start == @start and not @prospects.is_empty()
+  claim never panics except ["deep recursion"]
   claim @is_sound(view.last())
-  claim identical(@best, old @best)
-    or @best.leads_on(@start, view.last(), fan.fitter.outline, accept)
+  claim identical(@best, old @best) or @best.leads_on(@start, view.last(), fan.fitter)
   claim terminates
   claim @prospects.size() < (old @prospects).size()
 
   var ends = [Size(0); lane_count], count = 0
   while count < lane_count and @prospects.take_best() is some(rival) {
+    invariant 0 <= count <= lane_count and (count > 0 or not @prospects.is_empty())
     invariant @is_sound(view.last())
     invariant every k in 0..count { @nearest <= ends[k] <= @farthest }
     invariant @prospects.size() == (old @prospects).size() - count
@@ -257,6 +272,8 @@ fn Search.fit_rivals(edit self, edit fan: Fan, view: View, accept: pure fn(Stret
 
   for stretch in fan.passing(ends[..count]) {
     route = view.route(stretch.end).after(stretch)
-    if @best.loses_to(route.stretch_count, route.cost) and accept(stretch) { @best = route }
+    if @best.loses_to(route.stretch_count, route.cost) and fan.fitter.accepts(stretch) {
+      @best = route
+    }
   }
 }

@@ -7,14 +7,14 @@ test "a search waits for the ends and the own edge that could change its choice"
   routes = List.filled(61, no_route(1))
   whole = View { routes, first: 0, ends, least_beyond: too_many, own: none, least_own: 3 }
   var search = Search.new(0, 2, 60)
-  search.advance(fitter, View { ..whole, least_beyond: 1 }, _ => true)
+  search.advance(fitter, View { ..whole, least_beyond: 1 })
   expect not search.is_done and search.least == 2 and search.best.stretch_count == too_many
-  search.advance(fitter, whole, _ => true)
+  search.advance(fitter, whole)
   expect search.is_done and search.best.first.end == 21
 
   var tied = Search.new(0, 2, 60)
-  tied.advance(fitter, View { ..whole, least_own: 2 }, _ => true)
+  tied.advance(fitter, View { ..whole, least_own: 2 })
   expect not tied.is_done
-  tied.advance(fitter, View { ..whole, own, least_own: 2 }, _ => true)
+  tied.advance(fitter, View { ..whole, own, least_own: 2 })
   expect tied.is_done and tied.best == search.best
 }

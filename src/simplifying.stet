@@ -40,29 +40,30 @@ pub spec fn Simplified.is_smaller_or_unchanged(
 }
 
 pub fn simplify(outline: Outline, allowed_error: F64, corner_degrees: F64) -> Simplified {
+  proved require allowed_error.is_finite()
+  claim never panics except ["deep recursion"]
+  claim terminates
   claim result.has_nodes_of(outline) and result.keeps_what_it_must(outline)
   claim result.is_smaller_or_unchanged(outline, allowed_error)
 
   if outline.nodes.is_empty() { return unchanged(outline, []) }
 
-  fitter = Fitter.new(outline, allowed_error, corner_degrees)
-  samples = fitter.samples
+  var fitter = Fitter.new(outline, allowed_error, corner_degrees)
   is_corner = fitter.joints.map(joint => joint.is_corner)
   corners = indexes_of(is_corner)
   must_keep = List.filled_by(outline.nodes.size, i => outline.nodes[i].is_pinned or is_corner[i])
-  var stretches = cover.fewest(fitter, must_keep, _ => true)
-  var worst = worst_error(samples, stretches)
+  var stretches = cover.fewest(fitter, must_keep)
+  var worst = worst_error(fitter.samples, stretches)
 
   // The check is too slow to run on every candidate, and seldom disagrees with the lanes. It can
   // when the coordinates are so large that rounding moves a handle by about the allowed error.
   if worst is some(mark) and not (mark.error <= allowed_error) {
-    stretches = cover.fewest(fitter, must_keep, stretch => {
-      stretch_error(samples, stretch).error <= allowed_error
-    })
-
-    worst = worst_error(samples, stretches)
+    fitter.screen = passes_check(_, _, allowed_error)
+    stretches = cover.fewest(fitter, must_keep)
+    worst = worst_error(fitter.samples, stretches)
   }
 
+  prove worst is not none or every i in 0..stretches.size { stretches[i].end == i + 1 }
   if stretches.size >= outline.nodes.size { return unchanged(outline, corners) }
   if not (worst is some(mark) and mark.error <= allowed_error) {
     panic("a smaller cover has fitted stretches, and they have all passed the check")
@@ -95,6 +96,15 @@ fn indexes_of(marks: [Bool]) -> List<Size> {
 
 // The outline's own edges have no error, so this is none if there are only those.
 fn worst_error(samples: Samples, stretches: [Stretch]) -> Mark? {
+  proved require every stretch in stretches { stretch.start < stretch.end < samples.of_node.size }
+  claim never panics except ["deep recursion"]
+  claim terminates
+  claim if result is some(mark) {
+    any stretch in stretches {
+      stretch.end > stretch.start + 1 and identical(stretch_error(samples, stretch), mark)
+    }
+  }
+
   claim every stretch in stretches {
     if stretch.end > stretch.start + 1 {
       result is some(mark) and stretch_error(samples, stretch).error <= mark.error
@@ -110,6 +120,12 @@ fn worst_error(samples: Samples, stretches: [Stretch]) -> Mark? {
   }
 
   worst
+}
+
+// The search may ask about any stretch, so this refuses one that isn't on the outline.
+fn passes_check(samples: Samples, stretch: Stretch, allowed_error: F64) -> Bool {
+  stretch.start < stretch.end < samples.of_node.size
+    and stretch_error(samples, stretch).error <= allowed_error
 }
 
 fn stretch_error(samples: Samples, stretch: Stretch) -> Mark {

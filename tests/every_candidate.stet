@@ -29,8 +29,12 @@ pub fn fewest(fitter: Fitter, must_keep: [Bool]) -> Counts {
 }
 
 fn passing_ends(fitter: Fitter, must_keep: [Bool], start: Size) -> List<Int> {
+  require start < must_keep.size, must_keep.size == fitter.outline.nodes.size
+
   var ends = List<Size>(), passing = List<Int>()
   for end in start + 2..must_keep.size + 1 {
+    invariant ends.all(each => start + 2 <= each <= must_keep.size)
+
     if must_keep[end - 1] { break }
     ends.push(end)
   }
@@ -74,7 +78,7 @@ pub fn find_fault(case: Case) -> Text? {
     case.outline.nodes[node].is_pinned or fitter.joints[node].is_corner
   })
 
-  found = cover.fewest(fitter, must_keep, _ => true).size
+  found = cover.fewest(fitter, must_keep).size
   least = fewest(fitter, must_keep)
   if least.of_all <= found <= least.of_required { return none }
   "it found {found} stretches, and not {least.of_all} to {least.of_required}"

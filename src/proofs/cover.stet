@@ -2,58 +2,50 @@
 
 part of cover
 
-spec fn Run.is_sound(self, accept: pure fn(Stretch) -> Bool) -> Bool {
-  @has_sound_routes(accept)
+spec fn Run.is_sound(self) -> Bool {
+  @has_sound_routes()
     and @first - 1 <= @next < @last
-    and @has_sound_tasks(accept)
+    and @has_sound_tasks()
     and @has_tasks_in_order()
     and are_ranked(@ends)
+    and @ends.all(end => end.stretch_count < too_many)
     and @misses_no_node(@next + 1)
 }
 
 // Each route leads on from its node, or hasn't been found.
-spec fn Run.has_sound_routes(self, accept: pure fn(Stretch) -> Bool) -> Bool {
+spec fn Run.has_sound_routes(self) -> Bool {
   @first < @last <= @fitter.outline.nodes.size
-    and @horizons.all(horizon => horizon <= @last)
-    and are_sound(@routes, @first, @last, @fitter.outline, accept)
-    and (@opening.stretch_count == @last - @first + 1
-      or @opening.leads_on(@first, @last, @fitter.outline, accept))
+    and are_horizons(@horizons, @first, @last)
+    and are_sound(@routes, @first, @last, @fitter)
+    and (@opening.stretch_count == @last - @first + 1 or @opening.leads_on(@first, @last, @fitter))
 }
 
-spec fn are_sound(
-  routes: [Route],
-  first: Int,
-  last: Int,
-  outline: Outline,
-  accept: pure fn(Stretch) -> Bool,
-) -> Bool {
+spec fn are_horizons(horizons: [Size], first: Int, last: Int) -> Bool {
+  horizons.size == (last - first + review_interval - 3) / review_interval
+    and horizons.all(horizon => horizon <= last)
+}
+
+spec fn are_sound(routes: [Route], first: Int, last: Int, fitter: Fitter) -> Bool {
   routes.size == last + 1 - first and every i in 0..routes.size {
-    routes[i].stretch_count == 0 or routes[i].leads_on(first + i, last, outline, accept)
+    (routes[i].stretch_count == 0 and routes[i].cost == 0.0)
+      or routes[i].leads_on(first + i, last, fitter)
   }
 }
 
-spec fn Run.has_sound_tasks(self, accept: pure fn(Stretch) -> Bool) -> Bool {
+spec fn Run.has_sound_tasks(self) -> Bool {
   every task in @tasks {
-    task.is_sound(@first, @last, @opening.stretch_count, @fitter.outline, accept)
+    task.is_sound(@first, @last, @opening.stretch_count, @fitter)
   }
 }
 
 // Its best route leads on, or is still the one that it started with.
-spec fn Task.is_sound(
-  self,
-  first: Int,
-  last: Int,
-  opening: Int,
-  outline: Outline,
-  accept: pure fn(Stretch) -> Bool,
-) -> Bool {
+spec fn Task.is_sound(self, first: Int, last: Int, opening: Int, fitter: Fitter) -> Bool {
   (start, to_beat) = if @is_review { (first, opening) } else { (@node, too_many) }
   first <= @node < last
     and @search.start == start
     and @search.is_sound(last)
     and (not @is_review or @search.has_own)
-    and (@search.best.stretch_count >= to_beat
-      or @search.best.leads_on(start, last, outline, accept))
+    and (@search.best.stretch_count >= to_beat or @search.best.leads_on(start, last, fitter))
 }
 
 spec fn Run.has_tasks_in_order(self) -> Bool {
@@ -85,15 +77,9 @@ spec fn Task.will_record(self, node: Int) -> Bool {
 }
 
 // The search knows its own edge's route, or that this is shorter than no route at all.
-spec fn Outlook.suits(
-  self,
-  task: Task,
-  last: Int,
-  outline: Outline,
-  accept: pure fn(Stretch) -> Bool,
-) -> Bool {
+spec fn Outlook.suits(self, task: Task, last: Int, fitter: Fitter) -> Bool {
   match @own {
-    some(own) => not task.is_review and own.leads_on(task.node, last, outline, accept)
+    some(own) => not task.is_review and own.leads_on(task.node, last, fitter)
     none => task.is_review or task.search.is_done or @least_own <= too_many
   }
 }
