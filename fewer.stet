@@ -44,6 +44,8 @@ pub fn simplify(
       result[i].has_nodes_of(outlines[i])
         and result[i].keeps_what_it_must(outlines[i])
         and result[i].is_smaller_or_unchanged(outlines[i], allowed_error)
+        and result[i].keeps_own_edges(outlines[i])
+        and result[i].outline.control_point_count() <= outlines[i].control_point_count()
     }
   }
 

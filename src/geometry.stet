@@ -84,5 +84,7 @@ pub fn Outline.edge(self, index: Size) -> Curve {
 
 // Counts the nodes and their handles.
 pub fn Outline.control_point_count(self) -> Int {
+  claim result == @nodes.sum(node => if node.handles is none { 1 } else { 3 })
+
   @nodes.size + 2 * @nodes.count(node => node.handles is not none)
 }

@@ -13,6 +13,17 @@ const never_enough = F64.nan()
 // How far a sample is from a curve, and the place on the curve that is nearest to it.
 pub data Mark { sample: Point, nearest: Point, error: F64 }
 
+pub spec fn is_on(place: Point, curve: Curve) -> Bool {
+  identical(place, curve.end) or any t: F64 { 0.0 <= t <= 1.0 and identical(place, curve.at(t)) }
+}
+
+// The place is on the curve, and the error is the sample's distance from it, unless that overflows.
+pub spec fn Mark.is_true_of(self, curve: Curve) -> Bool {
+  distance = @nearest.distance_to(@sample)
+  is_on(@nearest, curve)
+    and (identical(@error, distance) or (distance.is_nan() and @error == F64.infinity()))
+}
+
 // Returns the mark of the first sample among those that are farthest from the curve.
 pub fn worst_error(curve: Curve, samples: [Point]) -> Mark {
   require not samples.is_empty()
@@ -34,6 +45,7 @@ pub fn worst_error(curve: Curve, samples: [Point]) -> Mark {
 
 pub fn measure(curve: Curve, sample: Point) -> Mark {
   claim not result.error.is_nan()
+  claim identical(result.sample, sample) and result.is_true_of(curve)
 
   without_nan(search(curve, whole(curve), halvings, never_enough, mark_at_end(curve, sample)))
 }
@@ -63,12 +75,16 @@ fn without_nan(mark: Mark) -> Mark {
 // The part of a curve from t = low to t = high, which stays within `bulge` of its chord.
 data Piece { low: F64, high: F64, bulge: F64 }
 
+spec fn Piece.is_on_curve(self) -> Bool { 0.0 <= @low <= 1.0 and 0.0 <= @high <= 1.0 }
+
 fn whole(curve: Curve) -> Piece { Piece { low: 0.0, high: 1.0, bulge: bulge(curve) } }
 
 // Returns the mark, moved to a nearer place in the piece if there is one.
 fn search(curve: Curve, piece: Piece, halvings_left: Int, enough: F64, known: Mark) -> Mark {
   claim terminates
   claim identical(result, known) or result.error < known.error
+  claim identical(result.sample, known.sample)
+  claim if piece.is_on_curve() and known.is_true_of(curve) { result.is_true_of(curve) }
 
   if known.error <= enough { return known }
   (mark, one, other) = look_at(curve, piece, known) else return known
@@ -88,6 +104,12 @@ fn search(curve: Curve, piece: Piece, halvings_left: Int, enough: F64, known: Ma
 // with the likelier one first, or none if no place in the piece could be nearer.
 fn look_at(curve: Curve, piece: Piece, known: Mark) -> (Mark, Piece, Piece)? {
   claim if result is some((mark, _, _)) { identical(mark, known) or mark.error < known.error }
+  claim if result is some((mark, one, other)) {
+    identical(mark.sample, known.sample)
+      and if piece.is_on_curve() and known.is_true_of(curve) {
+        mark.is_true_of(curve) and one.is_on_curve() and other.is_on_curve()
+      }
+  }
 
   start = curve.at(piece.low)
   end = curve.at(piece.high)
@@ -97,7 +119,8 @@ fn look_at(curve: Curve, piece: Piece, known: Mark) -> (Mark, Piece, Piece)? {
   may_be_nearer = start.toward(end, share).distance_to(known.sample) - piece.bulge < known.error
   if not may_be_nearer { return none }
 
-  place = curve.at(piece.low + share * (piece.high - piece.low))
+  // The clamp changes nothing, but lets it be proved that the place is on the curve.
+  place = curve.at((piece.low + share * (piece.high - piece.low)).clamp(0.0, 1.0))
   error = place.distance_to(known.sample)
   mark = if error < known.error { Mark { ..known, nearest: place, error } } else { known }
   middle = (piece.low + piece.high) / 2.0

@@ -13,18 +13,37 @@ pub data Simplified {
   worst: Mark?,  // The sample that is farthest from its curve, or none if nothing was changed.
 }
 
-// The nodes are some of the original ones, in order and at the very same coordinates.
+// The nodes are some of the original ones, in order, at the very same coordinates, and pinned if
+// and only if they were.
 pub spec fn Simplified.has_nodes_of(self, original: Outline) -> Bool {
   @sources.size == @outline.nodes.size and every i in 0..@sources.size {
     @sources[i] < original.nodes.size
       and (i == 0 or @sources[i - 1] < @sources[i])
       and identical(@outline.nodes[i].point, original.nodes[@sources[i]].point)
+      and @outline.nodes[i].is_pinned == original.nodes[@sources[i]].is_pinned
   }
 }
 
 pub spec fn Simplified.keeps_what_it_must(self, original: Outline) -> Bool {
   every node in 0..original.nodes.size {
     if node == 0 or original.nodes[node].is_pinned or @corners.has(node) { @sources.has(node) }
+  }
+}
+
+// The original node that an edge ends at. The count of nodes stands for the return to the start.
+pub spec fn Simplified.end_of(self, edge: Int, original: Outline) -> Int {
+  @sources.get(edge + 1) else original.nodes.size
+}
+
+// The edge stands for more than one of the original's.
+pub spec fn Simplified.is_fitted(self, edge: Int, original: Outline) -> Bool {
+  0 <= edge < @sources.size and @end_of(edge, original) != @sources[edge] + 1
+}
+
+// An edge between two neighbors that both stay is left as it was.
+pub spec fn Simplified.keeps_own_edges(self, original: Outline) -> Bool {
+  @has_nodes_of(original) and every i in 0..@sources.size {
+    @is_fitted(i, original) or identical(@outline.edge(i), original.edge(@sources[i]))
   }
 }
 
@@ -45,6 +64,8 @@ pub fn simplify(outline: Outline, allowed_error: F64, corner_degrees: F64) -> Si
   claim terminates
   claim result.has_nodes_of(outline) and result.keeps_what_it_must(outline)
   claim result.is_smaller_or_unchanged(outline, allowed_error)
+  claim result.keeps_own_edges(outline)
+  claim result.outline.control_point_count() <= outline.control_point_count()
 
   if outline.nodes.is_empty() { return unchanged(outline, []) }
 
@@ -65,19 +86,55 @@ pub fn simplify(outline: Outline, allowed_error: F64, corner_degrees: F64) -> Si
 
   prove worst is not none or every i in 0..stretches.size { stretches[i].end == i + 1 }
   if stretches.size >= outline.nodes.size { return unchanged(outline, corners) }
-  if not (worst is some(mark) and mark.error <= allowed_error) {
-    panic("a smaller cover has fitted stretches, and they have all passed the check")
+  replaced(outline, stretches, corners, worst)
+}
+
+fn replaced(
+  outline: Outline,
+  stretches: [Stretch],
+  take corners: List<Size>,
+  worst: Mark?,
+) -> Simplified {
+  proved require cover.are_in_order(stretches, 0, outline.nodes.size)
+  proved require every stretch in stretches { stretch.may_replace(outline) }
+  claim never panics
+  claim result.corners == corners and identical(result.worst, worst)
+  claim result.has_nodes_of(outline) and result.keeps_own_edges(outline)
+  claim result.outline.control_point_count() <= outline.control_point_count()
+  claim result.sources.size == stretches.size and every i in 0..stretches.size {
+    result.sources[i] == stretches[i].start
+      and result.end_of(i, outline) == stretches[i].end
+      and identical(result.outline.nodes[i].handles, stretches[i].handles)
   }
 
-  nodes =
-    stretches.map(stretch => Node { ..outline.nodes[stretch.start], handles: stretch.handles })
+  var nodes = List<Node>()
+  for i, stretch in stretches {
+    spec done = outline.nodes[..if i == 0 { 0 } else { stretches[i - 1].end }]
+
+    invariant nodes.size == i and control_points(nodes) <= control_points(done)
+    invariant every k in 0..i {
+      identical(nodes[k], Node {
+        ..outline.nodes[stretches[k].start],
+        handles: stretches[k].handles,
+      })
+    }
+
+    nodes.push(Node { ..outline.nodes[stretch.start], handles: stretch.handles })
+  }
+
   sources = stretches.map(stretch => stretch.start)
   Simplified { outline: Outline { nodes }, sources, corners, worst }
+}
+
+spec fn control_points(nodes: [Node]) -> Int {
+  nodes.sum(node => if node.handles is none { 1 } else { 3 })
 }
 
 fn unchanged(outline: Outline, take corners: List<Size>) -> Simplified {
   claim result.has_nodes_of(outline) and result.keeps_what_it_must(outline)
   claim identical(result.outline, outline) and result.worst is none
+  claim result.keeps_own_edges(outline)
+    and every i in 0..result.sources.size { not result.is_fitted(i, outline) }
 
   sources: List<Size> = List.filled_by(outline.nodes.size, node => node)
   Simplified { outline, sources, corners, worst: none }
