@@ -5,6 +5,7 @@ pub module
 import parallel
 import ./src/geometry
 import ./src/plain
+import ./src/sampling { Samples }
 import ./src/simplifying
 
 pub type Point = geometry.Point
@@ -46,6 +47,16 @@ pub fn simplify(
         and result[i].is_smaller_or_unchanged(outlines[i], allowed_error)
         and result[i].keeps_own_edges(outlines[i])
         and result[i].outline.control_point_count() <= outlines[i].control_point_count()
+    }
+  }
+
+  claim if succeeds {
+    every i in 0..outlines.size {
+      if result[i].worst is some(mark) {
+        samples = Samples.of(outlines[i], allowed_error)
+        simplifying.stays_near(result[i], outlines[i], samples, allowed_error)
+          and simplifying.is_worst(result[i], mark, outlines[i], samples)
+      }
     }
   }
 

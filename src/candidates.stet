@@ -67,6 +67,8 @@ pub fn Fitter.new(outline: Outline, allowed_error: F64, corner_degrees: F64) -> 
   require not outline.nodes.is_empty(), allowed_error.is_finite()
   claim never panics
   claim terminates
+  claim identical(result.samples, Samples.of(outline, allowed_error))
+    and identical(result.outline, outline)
 
   samples = Samples.of(outline, allowed_error)
   grain = joints.grain(samples, allowed_error)

@@ -24,6 +24,14 @@ pub spec fn Mark.is_true_of(self, curve: Curve) -> Bool {
     and (identical(@error, distance) or (distance.is_nan() and @error == F64.infinity()))
 }
 
+// Some place on the curve is within `distance` of the sample. This doesn't rest on the search
+// below.
+pub spec fn comes_within(curve: Curve, sample: Point, distance: F64) -> Bool {
+  distance == F64.infinity() or any place: Point {
+    is_on(place, curve) and place.distance_to(sample) <= distance
+  }
+}
+
 // Returns the mark of the first sample among those that are farthest from the curve.
 pub fn worst_error(curve: Curve, samples: [Point]) -> Mark {
   require not samples.is_empty()
@@ -31,9 +39,12 @@ pub fn worst_error(curve: Curve, samples: [Point]) -> Mark {
   claim terminates
   claim every sample in samples { measure(curve, sample).error <= result.error }
   claim samples.any(sample => identical(measure(curve, sample), result))
+  claim every sample in samples { comes_within(curve, sample, result.error) }
 
   var worst = measure(curve, samples[0])
-  for sample in samples {
+  for at, sample in samples {
+    invariant not worst.error.is_nan()
+      and every each in samples[..at] { comes_within(curve, each, worst.error) }
     invariant samples.any(each => identical(measure(curve, each), worst))
 
     mark = measure_down_to(curve, sample, worst.error)
@@ -44,6 +55,8 @@ pub fn worst_error(curve: Curve, samples: [Point]) -> Mark {
 }
 
 pub fn measure(curve: Curve, sample: Point) -> Mark {
+  claim never panics except ["deep recursion"]
+  claim terminates
   claim not result.error.is_nan()
   claim identical(result.sample, sample) and result.is_true_of(curve)
 
@@ -53,6 +66,7 @@ pub fn measure(curve: Curve, sample: Point) -> Mark {
 // Stops at the first place that is within `enough` of the sample, though there may be a nearer one.
 fn measure_down_to(curve: Curve, sample: Point, enough: F64) -> Mark {
   claim is_as_good(result, measure(curve, sample), enough)
+  claim comes_within(curve, sample, result.error) and not result.error.is_nan()
 
   start = mark_at_end(curve, sample)
   proof stopping_loses_nothing(curve, whole(curve), halvings, enough, start)

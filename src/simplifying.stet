@@ -1,5 +1,7 @@
 // Simplifies one outline. The lanes propose its curves, and the plain check has the last word.
 
+part proofs/simplifying
+
 import ./candidates { Fitter, Stretch }
 import ./cover
 import ./geometry { Curve, Node, Outline }
@@ -47,6 +49,43 @@ pub spec fn Simplified.keeps_own_edges(self, original: Outline) -> Bool {
   }
 }
 
+// Each sample of a replaced stretch is within the allowed error of the edge that replaces it.
+pub spec fn stays_near(
+  answer: Simplified,
+  original: Outline,
+  samples: Samples,
+  allowed_error: F64,
+) -> Bool {
+  answer.has_nodes_of(original)
+    and samples.has_nodes_of(original)
+    and every i in 0..answer.sources.size {
+      if answer.is_fitted(i, original) {
+        every sample in samples.between(answer.sources[i], answer.end_of(i, original)) {
+          plain.comes_within(answer.outline.edge(i), sample, allowed_error)
+        }
+      }
+    }
+}
+
+// The mark is the plain check's measurement of one of those samples, and no other's is larger.
+pub spec fn is_worst(answer: Simplified, mark: Mark, original: Outline, samples: Samples) -> Bool {
+  answer.has_nodes_of(original)
+    and samples.has_nodes_of(original)
+    and (every i in 0..answer.sources.size {
+      if answer.is_fitted(i, original) {
+        every sample in samples.between(answer.sources[i], answer.end_of(i, original)) {
+          plain.measure(answer.outline.edge(i), sample).error <= mark.error
+        }
+      }
+    })
+    and any i in 0..answer.sources.size {
+      answer.is_fitted(i, original)
+        and any sample in samples.between(answer.sources[i], answer.end_of(i, original)) {
+          identical(plain.measure(answer.outline.edge(i), sample), mark)
+        }
+    }
+}
+
 pub spec fn Simplified.is_smaller_or_unchanged(
   self,
   original: Outline,
@@ -66,6 +105,10 @@ pub fn simplify(outline: Outline, allowed_error: F64, corner_degrees: F64) -> Si
   claim result.is_smaller_or_unchanged(outline, allowed_error)
   claim result.keeps_own_edges(outline)
   claim result.outline.control_point_count() <= outline.control_point_count()
+  claim if result.worst is some(mark) {
+    samples = Samples.of(outline, allowed_error)
+    stays_near(result, outline, samples, allowed_error) and is_worst(result, mark, outline, samples)
+  }
 
   if outline.nodes.is_empty() { return unchanged(outline, []) }
 
@@ -86,9 +129,12 @@ pub fn simplify(outline: Outline, allowed_error: F64, corner_degrees: F64) -> Si
 
   prove worst is not none or every i in 0..stretches.size { stretches[i].end == i + 1 }
   if stretches.size >= outline.nodes.size { return unchanged(outline, corners) }
-  replaced(outline, stretches, corners, worst)
+  answer = replaced(outline, stretches, corners, worst)
+  proof mark_holds_for_answer(answer, outline, fitter.samples, stretches, allowed_error)
+  answer
 }
 
+// Returns the answer whose edges are the stretches.
 fn replaced(
   outline: Outline,
   stretches: [Stretch],
@@ -101,11 +147,7 @@ fn replaced(
   claim result.corners == corners and identical(result.worst, worst)
   claim result.has_nodes_of(outline) and result.keeps_own_edges(outline)
   claim result.outline.control_point_count() <= outline.control_point_count()
-  claim result.sources.size == stretches.size and every i in 0..stretches.size {
-    result.sources[i] == stretches[i].start
-      and result.end_of(i, outline) == stretches[i].end
-      and identical(result.outline.nodes[i].handles, stretches[i].handles)
-  }
+  claim is_made_of(result, stretches, outline)
 
   var nodes = List<Node>()
   for i, stretch in stretches {
@@ -124,10 +166,6 @@ fn replaced(
 
   sources = stretches.map(stretch => stretch.start)
   Simplified { outline: Outline { nodes }, sources, corners, worst }
-}
-
-spec fn control_points(nodes: [Node]) -> Int {
-  nodes.sum(node => if node.handles is none { 1 } else { 3 })
 }
 
 fn unchanged(outline: Outline, take corners: List<Size>) -> Simplified {
@@ -168,6 +206,8 @@ fn worst_error(samples: Samples, stretches: [Stretch]) -> Mark? {
     }
   }
 
+  claim if result is some(mark) { is_worst_of(mark, samples, stretches) }
+
   var worst: Mark? = none
   for stretch in stretches {
     if stretch.end == stretch.start + 1 { continue }
@@ -186,11 +226,13 @@ fn passes_check(samples: Samples, stretch: Stretch, allowed_error: F64) -> Bool 
 }
 
 fn stretch_error(samples: Samples, stretch: Stretch) -> Mark {
-  curve = Curve {
+  plain.worst_error(curve_of(samples, stretch), samples.between(stretch.start, stretch.end))
+}
+
+fn curve_of(samples: Samples, stretch: Stretch) -> Curve {
+  Curve {
     start: samples.node_point(stretch.start),
     handles: stretch.handles,
     end: samples.node_point(stretch.end),
   }
-
-  plain.worst_error(curve, samples.between(stretch.start, stretch.end))
 }
