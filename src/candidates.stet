@@ -148,18 +148,24 @@ pub fn Fan.passing(edit self, ends: [Size]) -> List<Stretch> {
   passed
 }
 
-// Probes a stretch to each of `ends`, and calls `survive` with the end and the estimated cost of
-// each one that isn't ruled out. They share their samples, which are spread over the longest.
-pub fn Fan.probe(edit self, ends: [Size], survive: fn(Size, F64)) {
+// Probes a stretch to each of `ends`, and returns the estimated cost of each one that isn't ruled
+// out. They share their samples, which are spread over the longest.
+pub fn Fan.probe(edit self, ends: [Size]) -> [F64?; lane_count] {
   require 1 <= ends.size <= lane_count
   proved require @may_end_at(ends)
+  claim never panics
+  claim terminates
+  claim every k in 0..lane_count { (result[k] else 0.0) >= 0.0 }
 
   limit = @fitter.limit(:probe)
   fits = @fit_roughly(ends, limit)
+  var costs: [F64?; lane_count] = [none; lane_count]
   for k, end in ends {
     if fits.rules_out(k, limit) { continue }
-    if @fitter.judge(@start, end, fits, k, :probe) is some(verdict) { survive(end, verdict.cost) }
+    costs[k] = @fitter.judge(@start, end, fits, k, :probe)?.cost
   }
+
+  costs
 }
 
 // Fits the stretches to a probe's samples.

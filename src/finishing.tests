@@ -12,9 +12,8 @@ test "a stretch gets the same verdict and curve as it does in a batch of its own
   var expected = List<Stretch>()
   for start in 0..last {
     if not tries(fitter, start, last) { continue }
-    var fan = fitter.fan(start), survives = false
-    fan.probe([last], (_, _) => { survives = true })
-    if survives { expected.append(fan.passing([last])) }
+    var fan = fitter.fan(start)
+    if fan.probe([last])[0] is not none { expected.append(fan.passing([last])) }
   }
 
   expect expected.size >= 5 and find(fitter, 0, last, last) == expected

@@ -44,6 +44,9 @@ pub inline fn Prospects.add(edit self, prospect: Prospect) {
   edit tier = @tiers[@tiers.size - 1]
   tier.ends.push(prospect.end)
   tier.costs.push(prospect.cost)
+
+  // The count can't overflow, since the list didn't.
+  prove tier.left < tier.costs.size
   tier.left += 1
 }
 

@@ -240,10 +240,14 @@ fn Search.probe_batch(edit self, edit fan: Fan, view: View, edit at: Int) -> Boo
   }
 
   if count < lane_count and view.least_beyond < too_many { return false }
-  fan.probe(nodes[..count], (end, cost) => {
+  costs = fan.probe(nodes[..count])
+  for k, end in nodes[..count] {
+    invariant @is_sound(view.last())
+
+    cost = costs[k] else continue
     rest = view.route(end)
     @prospects.add(Prospect { stretch_count: rest.stretch_count + 1, cost: rest.cost + cost, end })
-  })
+  }
 
   @last_probed = last_end
   true
