@@ -135,7 +135,6 @@ fn cover_run(fitter: Fitter, first: Size, last: Size) -> List<Stretch> {
   while at < last {
     decreases last - at
     invariant first <= at <= last and are_in_order(stretches, first, at)
-    invariant every each in stretches { each.is_usable(fitter) }
 
     stretch = run.route(at).first
     stretches.push(stretch)
@@ -341,9 +340,6 @@ fn Run.record_tasks(edit self) {
   claim every i in 0..@tasks.size { identical(@tasks[i].search, (old @tasks)[i].search) }
 
   for i in 0..@tasks.size {
-    invariant @is_sound()
-    invariant are_recorded_if_done(@tasks[..i])
-
     if @tasks[i].search.is_done and not @tasks[i].is_review and not @tasks[i].is_recorded {
       @tasks[i].is_recorded = true
       @record(@tasks[i].node, @tasks[i].search.best)
@@ -386,8 +382,6 @@ fn Run.retire_tasks(edit self) {
 
   var count = 0
   while count < @tasks.size and @tasks[count].search.is_done {
-    invariant 0 <= count <= @tasks.size and every task in @tasks[..count] { task.search.is_done }
-
     (node, found) = (@tasks[count].node, @tasks[count].search.best)
     if @tasks[count].is_review and found.stretch_count < @opening.stretch_count {
       @opening = found

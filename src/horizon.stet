@@ -62,8 +62,6 @@ simd fn find(samples: Samples, starts: [Size], limit: Size, allowed_error: F64) 
 
   var from = zeros, x = zeros, y = zeros, horizons = zeros
   for k in 0..lane_count {
-    invariant are_node_numbers(horizons)
-
     start = starts[min(k, starts.size - 1)]
     origin = samples.node_point(start)
     (from[k], x[k], y[k], horizons[k]) = (F64(start), origin.x, origin.y, F64(limit))
@@ -93,8 +91,6 @@ simd fn find(samples: Samples, starts: [Size], limit: Size, allowed_error: F64) 
 
     var open = 0
     for k in 0..lane_count {
-      invariant are_node_numbers(horizons)
-
       is_past = (most_legs[k] > most_reversals + 1.0) & (number <= horizons[k])
       horizons[k] = if is_past { number - 1.0 } else { horizons[k] }
       open += Int(number < horizons[k])

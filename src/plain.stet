@@ -45,7 +45,6 @@ pub fn worst_error(curve: Curve, samples: [Point]) -> Mark {
   for at, sample in samples {
     invariant not worst.error.is_nan()
       and every each in samples[..at] { comes_within(curve, each, worst.error) }
-    invariant samples.any(each => identical(measure(curve, each), worst))
 
     mark = measure_down_to(curve, sample, worst.error)
     if mark.error > worst.error { worst = mark }

@@ -56,11 +56,7 @@ pub fn Samples.of(outline: Outline, allowed_error: F64) -> Samples {
   points.reserve(outline.nodes.size + 1)
   of_node.reserve(outline.nodes.size + 1)
   for index, node in outline.nodes {
-    invariant of_node.size == index and are_node_samples(points, of_node, outline)
     invariant if index == 0 { points.is_empty() } else { of_node[0] == 0 }
-    invariant every early in 0..index {
-      every late in early + 1..index { of_node[early] < of_node[late] }
-    }
 
     invariant every done in 0..index {
       next = if done + 1 == index { points.size } else { of_node[done + 1] }

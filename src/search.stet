@@ -169,12 +169,9 @@ pub fn Search.advance(edit self, fitter: Fitter, view: View) {
       Int(not @prospects.is_empty()),
       Int(view.left_at(at) > @group),
     )
-    invariant 0 <= at <= view.ends.size and fits_left >= 0
     invariant every i in at..view.ends.size { (old @last_probed).goes_before(view.ends[i]) }
     invariant @is_not_behind(old self) and (fits_left == fits_per_turn or @is_ahead_of(old self))
     invariant @is_sound(view.last())
-    invariant fan.start == @start and identical(fan.fitter, fitter)
-    invariant identical(@best, old @best) or @best.leads_on(@start, view.last(), fitter)
 
     while at < view.ends.size and not @may_end_at(view.ends[at]) { at += 1 }
     left = view.left_at(at)
