@@ -57,7 +57,8 @@ pub type Fitter {
   grain: F64,
   scale: F64,  // The lanes measure in perimeters, so that an icon of any size fits their range.
   doubles_back: Bool,
-  // A fitted stretch that has passed is only used if this agrees.
+  // A fitted stretch that has passed is only used if this agrees. It isn't a closure, since the
+  // prover can't follow one through the search's nested parallel loops.
   pub screen: fn(Samples, Stretch) -> Bool = accept_any(_, _),
 }
   claim @samples.has_nodes_of(@outline) and @joints.size == @outline.nodes.size

@@ -367,7 +367,6 @@ fn view_of(routes: [Route], first: Size, ends: [End], outlook: Outlook, useless:
 fn Run.retire_tasks(edit self) {
   proved require @is_sound()
   proved require are_recorded_if_done(@tasks)
-
   claim @is_sound()
   claim never panics
   claim terminates
