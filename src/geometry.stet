@@ -77,6 +77,11 @@ pub fn Outline.polygon(points: [Point]) -> Outline {
 // Returns the edge that leaves a node.
 pub fn Outline.edge(self, index: Size) -> Curve {
   require index < @nodes.size
+  claim identical(result.start, @nodes[index].point)
+    and identical(result.handles, @nodes[index].handles)
+
+  // Each edge ends where the next begins, and the last one closes the outline.
+  claim identical(result.end, (@nodes.get(index + 1) else @nodes[0]).point)
 
   node = @nodes[index]
   Curve { start: node.point, handles: node.handles, end: @nodes[(index + 1) % @nodes.size].point }

@@ -102,6 +102,12 @@ pub fn Samples.node_distance(self, node: Size) -> F64 { @distances[@of_node[node
 
 // Returns the samples from one node to a later one, with both of them.
 pub fn Samples.between(self, start: Size, end: Size) -> [Point] {
+  // The claims about errors rely on this leaving out no sample.
+  claim result.size == @of_node[end] + 1 - @of_node[start]
+  claim every i in @of_node[start]..=@of_node[end] {
+    identical(result[i - @of_node[start]], @points[i])
+  }
+
   @points[@of_node[start]..@of_node[end] + 1]
 }
 
