@@ -80,23 +80,41 @@ without changing answers, since a fit that looks hopeless can still pass in a la
 ## What's proved and what's tested
 An outline can't be open, since its type has no way to say so.
 
-**Proved,** for every call that returns:
-- Each node of the result is an original one, at exactly the same coordinates.
-- An outline comes back either with fewer nodes, or exactly as it was.
-- `simplify` fails exactly when a coordinate or the allowed error isn't finite, the allowed error
-  is negative, or `corner_degrees` isn't above 0 and at most 180.
+**Proved,** for every input:
+- `simplify` always ends, on any number of cores, and never panics, unless memory or the stack runs
+  out. Its only recursion is 16 calls deep. The proof doesn't say how long a call takes.
+- It fails exactly when a coordinate or the allowed error isn't finite, the allowed error is
+  negative, or `corner_degrees` isn't above 0 and at most 180.
+- The first node, every pinned node and every node in `corners` is kept.
+- The result's nodes are original ones, in order, at exactly the same coordinates and pinned as they
+  were. Each edge ends where the next begins, and the last leads back to the first.
+- An edge between two neighbors that both stay is left exactly as it was.
+- An outline comes back either with fewer nodes, or exactly as it was and with no mark. It never has
+  more control points than the original.
+- Every original node is a sample, and the other samples are at equal steps of t along their edges.
+- For each sample of a replaced stretch, the returned edge has a place within the allowed error.
+- The mark is on one of those samples, and the plain version measures no other as farther off. Its
+  `nearest` is on that sample's edge, and its `error` is the distance between the two.
 
-**Checked on every call:**
-- The first node, every pinned node and every node in `corners` is kept, and the nodes stay in order.
-  It's proved that an answer which passes the check does that, but not that the search always passes.
-- Each sample of a replaced stretch is within the allowed error of its new curve, by the plain
-  version. That the plain version measures correctly is only tested.
+**Where the proofs stop:**
+- Places and distances are what `Curve.at` and `Point.distance_to` work out, in double precision.
+  The claims share those two with the code, along with the number of samples on an edge. The tests
+  in tests/rules.tests have their own formulas for curves and samples.
+- They don't say that anything is simplified. Returning every outline unchanged would meet them.
+- They assume std's claims, and that a parallel loop gives a plain loop's result.
+
+No rule rests on a check that panics. The plain version does measure each answer, and starts the
+second search if it has to, but it's proved that the answer of that search passes.
 
 **Only tested:**
-- The stretches are the fewest that pass. The search is compared with one that fits every candidate,
-  and the lanes with a plain fit. A probe is an estimate, so it could rule out a stretch that passes.
+- The stretches are the fewest that pass, apart from those that double back three times. The search
+  is compared with one that fits every candidate, on icons, odd outlines and ones that double back
+  (tests/every_candidate.stet), and the lanes with a plain fit. A probe is an estimate, so it could
+  still rule out a stretch that passes.
+- The plain version finds the *nearest* place. If it missed one, the mark could overstate an error
+  or be on the wrong sample, but the allowed error would still hold.
 - Corners are found, and curves meet smoothly elsewhere.
-- Between samples, a new curve stays within twice the allowed error of the path through them.
-- The mark is on the worst sample, and a result never has more control points than the original.
-- Every bit of an answer is the same as from the untuned version in tests/reference/.
-- No input causes a panic, or a search that never ends.
+- Between samples, a new curve stays within twice the allowed error of the path through them, and
+  the old edges within 2.375 times the allowed error of the new curve.
+- Every bit of an answer is the same as from the untuned version in tests/reference/, which runs on
+  one core.
