@@ -20,6 +20,19 @@ test "a chopped outline gets its two curves back" {
   expect answer.sources == [0, 40] and answer.corners == [0]
 }
 
+test "a chopped curve with a tight bend comes back as one curve" {
+  handles = each(
+    Handles { first: point(-20.0, 100.0), second: point(-20.0, 10.0) },
+    Handles { first: point(100.0, 10.0), second: point(-30.0, 110.0) },
+  )
+
+  drawn = Outline {
+    nodes: [Node { point: point(0.0, 0.0), handles }, Node { point: point(100.0, 0.0) }],
+  }
+
+  expect simplified(chopped(drawn, 10), 0.1).sources == [0, 10]
+}
+
 test "a circle takes more curves as less error is allowed" {
   // The best curves for a half, a third and a quarter of it are off by about 1.3, 0.11 and 0.02.
   (allowed_error, curves) = each((2.0, 2), (0.3, 3), (0.05, 4))
