@@ -163,7 +163,7 @@ fn edges_of(outline: Outline) -> List<Curve> {
 }
 
 // Cuts the outlines into about `count` pieces, on a canvas that is 24 across.
-fn cut(outlines: [Outline], count: F64, as_curves: Bool) -> List<Outline> {
+pub fn cut(outlines: [Outline], count: F64, as_curves: Bool) -> List<Outline> {
   total = outlines.flat_map(edges_of).sum(length_of)
   outlines.map(outline => {
     nodes = edges_of(outline).flat_map(edge => {

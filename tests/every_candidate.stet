@@ -2,30 +2,42 @@
 // reviews, and shares only the fits with the real one.
 
 import math { tau }
-import random
+import random { Rng }
+import ../demo/icon_set
 import ../src/batch { lane_count }
 import ../src/candidates { Fitter }
 import ../src/cover
-import ../src/geometry { Outline, Point }
+import ../src/geometry { Handles, Node, Outline, Point }
 import ./comparing { Case }
 
-// The fewest stretches that cover an outline, out of all that pass, and out of those that the
-// search has to try.
-pub data Counts { of_all: Int, of_required: Int }
+// The fewest stretches that cover an outline: out of all that pass, out of those that the search
+// has to try, and out of those of them that no probe may rule out, since they touch a kept node.
+pub data Counts { of_all: Int, of_required: Int, of_sure: Int }
 
 pub fn fewest(fitter: Fitter, must_keep: [Bool]) -> Counts {
-  var least = List.filled_by(must_keep.size + 1, node => Counts { of_all: node, of_required: node })
+  var least = List.filled_by(must_keep.size + 1, node => {
+    Counts { of_all: node, of_required: node, of_sure: node }
+  })
+
   for start in 0..must_keep.size {
     for end in [start + 1] + passing_ends(fitter, must_keep, start) {
-      least[end].of_all = min(least[end].of_all, least[start].of_all + 1)
-      count = least[start].of_required + 1
-      if count < least[end].of_required and not doubles_back_three_times(fitter, start, end) {
-        least[end].of_required = count
-      }
+      before = least[start]
+      edit after = least[end]
+      after.of_all = min(after.of_all, before.of_all + 1)
+      is_sure = end == start + 1 or is_kept(must_keep, start) or is_kept(must_keep, end)
+      may_gain = before.of_required + 1 < after.of_required
+        or (is_sure and before.of_sure + 1 < after.of_sure)
+      if not may_gain or doubles_back_three_times(fitter, start, end) { continue }
+      after.of_required = min(after.of_required, before.of_required + 1)
+      if is_sure { after.of_sure = min(after.of_sure, before.of_sure + 1) }
     }
   }
 
   least[must_keep.size]
+}
+
+fn is_kept(must_keep: [Bool], node: Int) -> Bool {
+  node == 0 or node == must_keep.size or must_keep[node]
 }
 
 fn passing_ends(fitter: Fitter, must_keep: [Bool], start: Size) -> List<Int> {
@@ -71,8 +83,9 @@ fn doubles_back_three_times(fitter: Fitter, start: Size, end: Size) -> Bool {
   })
 }
 
-// Says what is wrong with the number of stretches that the real search finds, if anything is.
-pub fn find_fault(case: Case) -> Text? {
+// Says what is wrong with the number of stretches that the real search finds, if anything is. With
+// `probes_may_err`, it needn't find a stretch that lies between two nodes that aren't kept.
+pub fn find_fault(case: Case, probes_may_err: Bool = false) -> Text? {
   fitter = Fitter.new(case.outline, case.allowed_error, case.corner_degrees)
   must_keep = List.filled_by(case.outline.nodes.size, node => {
     case.outline.nodes[node].is_pinned or fitter.joints[node].is_corner
@@ -80,8 +93,9 @@ pub fn find_fault(case: Case) -> Text? {
 
   found = cover.fewest(fitter, must_keep).size
   least = fewest(fitter, must_keep)
-  if least.of_all <= found <= least.of_required { return none }
-  "it found {found} stretches, and not {least.of_all} to {least.of_required}"
+  most = if probes_may_err { least.of_sure } else { least.of_required }
+  if least.of_all <= found <= most { return none }
+  "it found {found} stretches, and not {least.of_all} to {most}"
 }
 
 // Returns an oval whose pen keeps going back over its own track, so that one curve can pass near
@@ -100,3 +114,20 @@ pub fn doubling_back(seed: u64, most_nodes: Size) -> Case {
 
   Case { outline, allowed_error: 0.5 + 2.0 * rng.float(), corner_degrees: 180.0 }
 }
+
+// Returns a few curves with handles anywhere, cut into pieces. They have tight bends, loops and
+// near cusps, where a fit is slow to settle.
+pub fn freely_drawn(seed: u64) -> Case {
+  var rng = random.new(seed)
+  count = 2 + rng.below(4)
+  nodes = List.filled_by(count, _ => Node {
+    point: anywhere(edit rng),
+    handles: Handles { first: anywhere(edit rng), second: anywhere(edit rng) },
+  })
+
+  pieces = F64(count * (3 + rng.below(12)))
+  outline = icon_set.cut([Outline { nodes }], pieces, true)[0]
+  Case { outline, allowed_error: 0.7 * (0.005).pow(rng.float()), corner_degrees: 35.0 }
+}
+
+fn anywhere(edit rng: Rng) -> Point { Point { x: rng.float(), y: rng.float() } }

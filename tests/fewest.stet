@@ -1,5 +1,5 @@
 // Compares the search with fitting every candidate, on outlines that are too large for a test. The
-// reference has to agree too, on the ones that double back.
+// reference has to agree too, on the ones that double back or are freely drawn.
 //
 // Usage: fewest [CASE_COUNT MOST_NODES]
 
@@ -11,7 +11,8 @@ import ./every_candidate
 fn main() {
   numbers = Env.args().map(arg => arg.to_int() else panic("the arguments are numbers"))
   most_nodes = numbers.get(1) else 300
-  parallel.each_index(numbers.get(0) else 400, seed => {
+  count = numbers.get(0) else 400
+  parallel.each_index(count, seed => {
     if every_candidate.find_fault(comparing.odd_case(u64(seed), most_nodes)) is some(fault) {
       fail error.other("odd outline {seed}: {fault}")
     }
@@ -23,6 +24,18 @@ fn main() {
 
     if not comparing.agrees(case.outline, case.allowed_error, case.corner_degrees) {
       fail error.other("outline {seed} that doubles back gets another answer from the reference")
+    }
+  })
+
+  // These are small, and it takes many to meet a probe that doesn't settle.
+  parallel.each_index(25 * count, seed => {
+    case = every_candidate.freely_drawn(u64(seed))
+    if every_candidate.find_fault(case, probes_may_err: true) is some(fault) {
+      fail error.other("freely drawn outline {seed}: {fault}")
+    }
+
+    if not comparing.agrees(case.outline, case.allowed_error, case.corner_degrees) {
+      fail error.other("freely drawn outline {seed} gets another answer from the reference")
     }
   })
 }
