@@ -9,10 +9,10 @@
 - **Should a shape that is thinner than the allowed error be allowed to vanish?** Two lines with
   nothing between them would be within the error. We assume not, so a line may miss its samples by
   at most an eighth of the outline's width.
-- **Is rule 4 worth more than speed?** A probe is an estimate, and can rule out a stretch that would
-  pass, which costs a node or two. That happened on 8 of 60,000 outlines that double back, until
-  probes got more slack on those, and on none of 200,000 since. Only fitting every candidate would
-  rule it out, and that is many times slower. We assume that the speed matters more.
+- **Is rule 4 worth more than speed?** A probe is an estimate, and can rule out a passing stretch in
+  the middle of a run, which costs a node or two. That happens on 16 of 100,000 freely drawn
+  outlines, such as `freely_drawn(5830)` in tests/every_candidate.stet. Only fitting every candidate
+  would rule it out, and that is many times slower. We assume that the speed matters more.
 - **Does it matter which of several equally small covers is chosen?** We assume so, and keep the
   choice to the last bit. It depends on which candidates share a batch, so nearly every node has to
   be searched. A search that was free to choose another such cover could skip most of them.

@@ -52,7 +52,7 @@ With much less, the pixels' steps count as corners and stay.
 2. Its start, pins and corners cut it into runs. Any two nodes of a run are a candidate stretch.
 3. Each of 16 SIMD lanes takes a candidate, and alternates between fitting a cubic and sliding the
    samples to their nearest places on it (src/batch.stet). A quick probe on 16 samples rules out
-   most candidates first.
+   most candidates first, but never one that starts or ends its run.
 4. A shortest-path search picks the fewest stretches that pass (src/cover.stet). Up to 64 nodes are
    searched at once, and each waits only for the routes that it needs (src/search.stet).
 5. The plain version measures the chosen curves again, a sample at a time and in double precision
@@ -108,9 +108,9 @@ second search if it has to, but it's proved that the answer of that search passe
 
 **Only tested:**
 - The stretches are the fewest that pass, apart from those that double back three times. The search
-  is compared with one that fits every candidate, on icons, odd outlines and ones that double back
-  (tests/every_candidate.stet), and the lanes with a plain fit. A probe is an estimate, so it could
-  still rule out a stretch that passes.
+  is compared with one that fits every candidate, on icons, odd outlines, freely drawn curves and
+  outlines that double back (tests/every_candidate.stet), and the lanes with a plain fit. A probe is
+  an estimate, so it can still rule out a passing stretch in the middle of a run.
 - The plain version finds the *nearest* place. If it missed one, the mark could overstate an error
   or be on the wrong sample, but the allowed error would still hold.
 - Corners are found, and curves meet smoothly elsewhere.

@@ -215,44 +215,18 @@ fn Fan.fit(edit self, ends: [Size], effort: batch.Effort) -> Fits {
   batch.fit(@loaded[..span], @stretches(ends), effort, edit @places)
 }
 
-// Returns those of `starts` whose stretch to `end` isn't ruled out by a probe. Each has to be more
-// than a probe's samples away from it.
-pub fn Fitter.probe_to(self, starts: [Size], end: Size) -> List<Size> {
-  require 1 <= starts.size <= lane_count
-  proved require @may_start_at(starts, end)
-  claim never panics
-  claim terminates
-  claim every start in result { starts.has(start) }
-
-  frames = @frames(starts)
-  stretches = @stretches_to(starts, frames, end)
-  var samples = [no_samples; probe_size], distances = List.filled(probe_size, batch.zeros)
-  for k in 0..lane_count {
-    first = @samples.of_node[starts[min(k, starts.size - 1)]]
-    span = @samples.of_node[end] - first
-    for i in 0..probe_size {
-      sample = frames[k].sample(@samples, first + (i + 1) * span / probe_size)
-      samples[i].set(k, sample, stretches)
-      distances[i][k] = sample.distance
-    }
-  }
-
-  effort = batch.Effort { rounds: Trial.probe.rounds, counts_bulge: false, limit: @limit(:probe) }
-  fits = batch.fit_apart(samples, distances, stretches, effort)
-  var survivors = List<Size>()
-  for k, start in starts {
-    if @judge(start, end, fits, k, :probe) is not none { survivors.push(start) }
-  }
-
-  survivors
+// Says whether a stretch is so long that its margin for rounding is more than the allowed error.
+pub fn Fitter.is_too_long(self, start: Size, end: Size) -> Bool {
+  @margin(start, end) > @allowed_error
 }
 
-// Says whether `probe_to` and `passing_to` can take a stretch. The zeros that they pad a lane with
+fn Fitter.margin(self, start: Size, end: Size) -> F64 {
+  rounding_margin * (@samples.node_distance(end) - @samples.node_distance(start))
+}
+
+// Says whether `passing_to` can take the outline's stretches. The zeros that it pads a lane with
 // only have no effect where the numbers are finite.
-pub fn Fitter.can_fit_apart(self, start: Size, end: Size) -> Bool {
-  @samples.of_node[end] - @samples.of_node[start] > probe_size
-    and (@scale * @samples.perimeter()).is_finite()
-}
+pub fn Fitter.can_fit_apart(self) -> Bool { (@scale * @samples.perimeter()).is_finite() }
 
 // Fits a stretch from each of `starts` to `end`, and returns those that pass.
 pub fn Fitter.passing_to(self, starts: [Size], end: Size) -> List<Stretch> {
@@ -456,7 +430,7 @@ inline fn Fitter.judge(self, start: Size, end: Size, fits: Fits, k: Int, trial: 
     verdict.cost >= 0.0 and (verdict.is_line or @has_room_for_curve(start, end))
   }
 
-  margin = rounding_margin * (@samples.node_distance(end) - @samples.node_distance(start))
+  margin = @margin(start, end)
   line_error = F64(fits.line_error[k]) / @scale + margin
   curve_error = F64(fits.curve_error[k]) / @scale + margin
   curve_passes = curve_error <= @slack(trial) * @allowed_error and @has_room_for_curve(start, end)

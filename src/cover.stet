@@ -250,7 +250,9 @@ fn Run.add_node(edit self, node: Size) -> Bool {
   is_refused =
     node > @first and @opening.stretch_count <= 2 and finishing.tries(@fitter, node, @last)
   nearest = if is_refused { @last + 1 } else { node + 2 }
-  search = Search.new(node, nearest, @farthest_from(node))
+
+  // A probe errs most at a corner, and one node of a run can afford to fit all that it rules out.
+  search = Search.new(node, nearest, @farthest_from(node), trusts_probes: node > @first)
   @tasks.push(Task { node, is_review: false, search })
   true
 }

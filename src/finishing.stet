@@ -1,5 +1,6 @@
 // Finds the nodes that reach the end of their run in one stretch. No route can beat that, so they
-// need no search, and each takes one lane where a search would spend a batch on it.
+// need no search, and each takes one lane where a search would spend a batch on it. That is
+// cheap enough to give every one a full fit, with no probe.
 
 import parallel
 import ./batch { lane_count }
@@ -7,7 +8,7 @@ import ./candidates { Fitter, Stretch }
 
 // Says whether `find` gives the verdict on a node's stretch to `last`.
 pub fn tries(fitter: Fitter, start: Size, last: Size) -> Bool {
-  start + 2 <= last and fitter.can_fit_apart(start, last)
+  start + 2 <= last and fitter.can_fit_apart() and not fitter.is_too_long(start, last)
 }
 
 // Returns the passing stretches to `last` from the nodes that it tries in `from..to`.
@@ -28,13 +29,7 @@ pub fn find(fitter: Fitter, from: Size, to: Size, last: Size) -> List<Stretch> {
 
   batches = starts.chunks(lane_count).list()
   prove every batch in batches { are_within(batch, from, min(to, last - 1)) }
-  probed = parallel.map(batches, some_starts => fitter.probe_to(some_starts, last))
-  prove every batch in probed { are_within(batch, from, min(to, last - 1)) }
-  survivors = probed.flatten()
-  prove are_within(survivors, from, min(to, last - 1))
-  rivals = survivors.chunks(lane_count).list()
-  prove every batch in rivals { are_within(batch, from, min(to, last - 1)) }
-  passed = parallel.map(rivals, some_starts => {
+  passed = parallel.map(batches, some_starts => {
     fitter.passing_to(some_starts, last).filter(stretch => fitter.accepts(stretch))
   })
 

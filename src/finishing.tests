@@ -11,9 +11,7 @@ test "a stretch gets the same verdict and curve as it does in a batch of its own
   last = outline.nodes.size
   var expected = List<Stretch>()
   for start in 0..last {
-    if not tries(fitter, start, last) { continue }
-    var fan = fitter.fan(start)
-    if fan.probe([last])[0] is not none { expected.append(fan.passing([last])) }
+    if tries(fitter, start, last) { expected.append(fitter.fan(start).passing([last])) }
   }
 
   expect expected.size >= 5 and find(fitter, 0, last, last) == expected

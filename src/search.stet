@@ -96,6 +96,8 @@ pub type Search {
   pub readonly start: Size,
   pub readonly nearest: Size,  // The ends from this node to `farthest` are tried.
   pub readonly farthest: Size,
+  // If not, an end that a probe rules out is ranked last, and is fitted if it could save a stretch.
+  trusts_probes: Bool,
   pub readonly best: Route = no_route(too_many),
   pub readonly is_done: Bool = false,
   // The fewest stretches that a route with a fitted stretch could turn out to have.
@@ -131,8 +133,13 @@ spec fn Search.is_not_behind(self, earlier: Search) -> Bool {
     or (@last_probed == earlier.last_probed and @prospects.size() <= earlier.prospects.size())
 }
 
-pub fn Search.new(start: Size, nearest: Size, farthest: Size) -> Search {
-  Search { start, nearest, farthest }
+pub fn Search.new(
+  start: Size,
+  nearest: Size,
+  farthest: Size,
+  trusts_probes: Bool = true,
+) -> Search {
+  Search { start, nearest, farthest, trusts_probes }
 }
 
 // Makes the search start from a route that it has to beat, and not from the node's own edge.
@@ -241,7 +248,8 @@ fn Search.probe_batch(edit self, edit fan: Fan, view: View, edit at: Int) -> Boo
   for k, end in nodes[..count] {
     invariant @is_sound(view.last())
 
-    cost = costs[k] else continue
+    if costs[k] is none and (@trusts_probes or fan.fitter.is_too_long(@start, end)) { continue }
+    cost = costs[k] else F64.infinity()
     rest = view.route(end)
     @prospects.add(Prospect { stretch_count: rest.stretch_count + 1, cost: rest.cost + cost, end })
   }

@@ -125,9 +125,18 @@ fn Frame.sample(self, samples: Samples, index: Size) -> batch.Sample {
   }
 }
 
+// Says whether a stretch is so long that its margin for rounding is more than the allowed error.
+pub fn Fitter.is_too_long(self, start: Size, end: Size) -> Bool {
+  @margin(start, end) > @allowed_error
+}
+
+fn Fitter.margin(self, start: Size, end: Size) -> F64 {
+  rounding_margin * (@samples.node_distance(end) - @samples.node_distance(start))
+}
+
 // Returns lane k's line or curve, if either passes.
 fn Fitter.judge(self, start: Size, end: Size, fits: Fits, k: Int, slack: F64) -> Stretch? {
-  margin = rounding_margin * (@samples.node_distance(end) - @samples.node_distance(start))
+  margin = @margin(start, end)
   line_error = F64(fits.line_error[k]) / @scale + margin
   curve_error = F64(fits.curve_error[k]) / @scale + margin
   curve_passes = curve_error <= slack * @allowed_error and @has_room_for_curve(start, end)

@@ -65,14 +65,21 @@ fn search_run(
     // fewer stretches than the route has. If one curve spans the run, that rules out everything.
     useful = ends.partition_point(end => routes[end].stretch_count + 1 < opening.stretch_count)
     own = route_by(fitter.own_edge(start), routes)
-    routes[start] = improved(own, edit fitter, start, ends[..useful], routes, accept)
+
+    // The stretch that would finish the run gets a full fit, whatever a probe would say.
+    var route = own
+    if ends[..useful].first() == last {
+      route = fully_fitted(own, edit fitter, start, [last], routes, accept)
+    }
+
+    routes[start] = improved(route, edit fitter, start, ends[..useful], routes, accept)
 
     left = routes[start + 1].stretch_count
     ends.insert(ends.partition_point(end => routes[end].stretch_count <= left), start + 1)
   }
 
   own = route_by(fitter.own_edge(first), routes)
-  routes[first] = improved(own, edit fitter, first, ends, routes, accept)
+  routes[first] = improved(own, edit fitter, first, ends, routes, accept, trusts_probes: false)
 
   // The opening's first stretch may have gone beyond the horizon since it was found.
   if opening.stretch_count < routes[first].stretch_count { routes[first] = opening }
@@ -82,7 +89,8 @@ fn search_run(
 // `ends`.
 //
 // Most candidates fail, and most of the rest wouldn't be chosen. So they are probed in order of
-// promise, and only the best of those that survive get a full fit.
+// promise, and only the best of those that survive get a full fit. Without `trusts_probes`, the
+// others are ranked last.
 fn improved(
   known: Route,
   edit fitter: Fitter,
@@ -90,6 +98,7 @@ fn improved(
   ends: [Size],
   routes: [Route],
   accept: fn(Stretch) -> Bool,
+  trusts_probes: Bool = true,
 ) -> Route {
   var best = known, prospects = List<Route>(), probed = 0
   while probed < ends.size and routes[ends[probed]].stretch_count < best.stretch_count {
@@ -98,8 +107,15 @@ fn improved(
     prospects.clear()
     while probed < ends.size and routes[ends[probed]].stretch_count == left {
       some_ends = ends[probed..].first_items(lane_count)
-      for stretch in fitter.passing(start, some_ends, :probe) {
-        prospects.push(route_by(stretch, routes))
+      survivors = fitter.passing(start, some_ends, :probe)
+      for end in some_ends {
+        if survivors.first_where(stretch => stretch.end == end) is some(stretch) {
+          prospects.push(route_by(stretch, routes))
+        } else if not trusts_probes and not fitter.is_too_long(start, end) {
+          prospects.push(
+            route_by(Stretch { start, end, handles: none, cost: F64.infinity() }, routes)
+          )
+        }
       }
 
       probed += some_ends.size
