@@ -132,6 +132,22 @@ test "outlines that double back keep the rules" (seed: u64) {
   _ = expect_rules(case.outline, case.allowed_error, case.corner_degrees)
 }
 
+// It's negative if the outline goes clockwise.
+fn area_of(outline: Outline) -> F64 {
+  var area = 0.0
+  for index in 0..outline.nodes.size {
+    path = flattened(outline.edge(index), 20)
+    for i in 1..path.size { area += path[i - 1].cross(path[i]) / 2.0 }
+  }
+
+  area
+}
+
+test "a dot that is smaller than the allowed error keeps its area" {
+  dot = circle(0.45, 40)
+  expect area_of(expect_rules(dot, each(1.0, 5.0)).outline).is_near(area_of(dot), 0.05)
+}
+
 data Scribble { x: i8, y: i8, bend: (i8, i8)?, is_pinned: Bool }
 type Scribbles = List<Scribble> where it.size <= 8
 type Pieces = Int where 1 <= it <= 4
