@@ -2,6 +2,7 @@
 // package's own check or its sampler.
 
 import fewer { Curve, Handles, Node, Outline, Point, Simplified, simplify }
+import random
 import ../src/shapes { chopped, circle, drop, flower, point, rectangle, star, traced }
 import ./every_candidate
 
@@ -146,6 +147,36 @@ fn area_of(outline: Outline) -> F64 {
 test "a dot that is smaller than the allowed error keeps its area" {
   dot = circle(0.45, 40)
   expect area_of(expect_rules(dot, each(1.0, 5.0)).outline).is_near(area_of(dot), 0.05)
+}
+
+fn mapped(outline: Outline, move: fn(Point) -> Point) -> Outline {
+  Outline {
+    nodes: outline.nodes.map(node => Node {
+      ..node,
+      point: move(node.point),
+      handles: node.handles.map(both => {
+        Handles { first: move(both.first), second: move(both.second) }
+      }),
+    }),
+  }
+}
+
+test "no allowed error makes a shape vanish, swell or turn inside out" (seed: u64) {
+  var rng = random.new(seed)
+  shape = match rng.below(3) {
+    0 => circle(50.0, 5 + rng.below(30))
+    1 => chopped(circle(50.0, 3 + rng.below(6)), 1 + rng.below(4))
+    else => chopped(drop(), 1 + rng.below(10))
+  }
+
+  squash = (0.02).pow(rng.float())
+  var original = mapped(shape, place => point(place.x, squash * place.y))
+  original.nodes[rng.below(original.nodes.size)].is_pinned = rng.below(3) == 0
+
+  // This is from a tenth of the shape's height to ten times it.
+  allowed_error = 10.0 * squash * (100.0).pow(rng.float())
+  answer = simplify([original], allowed_error, [35.0, 180.0][rng.below(2)])[0]
+  expect 1.0 / 3.0 < area_of(answer.outline) / area_of(original) < 3.0
 }
 
 data Scribble { x: i8, y: i8, bend: (i8, i8)?, is_pinned: Bool }
