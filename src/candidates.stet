@@ -55,6 +55,7 @@ pub type Fitter {
   pub readonly joints: List<Joint>,
   pub readonly allowed_error: F64,
   grain: F64,
+  curve_limit: F64,  // The most that a curve may miss its samples by.
   scale: F64,  // The lanes measure in perimeters, so that an icon of any size fits their range.
   doubles_back: Bool,
   // A fitted stretch that has passed is only used if this agrees. It isn't a closure, since the
@@ -73,11 +74,16 @@ pub fn Fitter.new(outline: Outline, allowed_error: F64, corner_degrees: F64) -> 
 
   samples = Samples.of(outline, allowed_error)
   grain = joints.grain(samples, allowed_error)
+  curve_limit = min(allowed_error, shape_limit(samples))
   found = joints.find(outline, samples, grain, corner_degrees)
   scale = if samples.perimeter() > 0.0 { 1.0 / samples.perimeter() } else { 1.0 }
   doubles_back = joints.has_hairpin(samples, found)
-  Fitter { outline, samples, joints: found, allowed_error, grain, scale, doubles_back }
+  Fitter { outline, samples, joints: found, allowed_error, grain, curve_limit, scale, doubles_back }
 }
+
+// A curve that misses by more than this could flatten a small or thin outline, or make it swell. In
+// one that is nearly flat already, the width is mostly the rounding of its coordinates.
+fn shape_limit(samples: Samples) -> F64 { max(samples.width() / 4.0, samples.perimeter() / 1000.0) }
 
 fn accept_any(_samples: Samples, _stretch: Stretch) -> Bool { true }
 
@@ -433,7 +439,7 @@ inline fn Fitter.judge(self, start: Size, end: Size, fits: Fits, k: Int, trial: 
   margin = @margin(start, end)
   line_error = F64(fits.line_error[k]) / @scale + margin
   curve_error = F64(fits.curve_error[k]) / @scale + margin
-  curve_passes = curve_error <= @slack(trial) * @allowed_error and @has_room_for_curve(start, end)
+  curve_passes = curve_error <= @slack(trial) * @curve_limit and @has_room_for_curve(start, end)
 
   // A line is held to the grain, or a thin outline could become two lines with nothing between.
   if line_error <= @slack(trial) * @grain {
