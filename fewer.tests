@@ -90,6 +90,17 @@ test "a dot or a sliver that is smaller than the allowed error doesn't vanish" {
   expect simplified(circle(0.1, 40), 5.0).outline.nodes.all(node => node.handles is not none)
 }
 
+test "a figure of eight doesn't shrink to the point that its nodes share" {
+  right = Handles { first: point(100.0, 100.0), second: point(100.0, -100.0) }
+  left = Handles { first: point(-100.0, 100.0), second: point(-100.0, -100.0) }
+  middle = point(0.0, 0.0)
+  eight = Outline {
+    nodes: [Node { point: middle, handles: right }, Node { point: middle, handles: left }],
+  }
+
+  expect simplified(eight, each(-0.0, 1000.0)).outline == eight
+}
+
 test "the icon's size and place make no difference" {
   (scale, offset) = each((1e-30, 0.0), (1e30, 0.0), (1.0, 1e9))
   petals = flower(50.0, 5, 8.0, 150)
