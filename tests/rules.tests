@@ -204,6 +204,22 @@ test "any scribble keeps the rules" (scribbles: Scribbles, pieces: Pieces, error
   _ = expect_rules(original, [0.5, 2.0, 10.0, 500.0][error_level % 4])
 }
 
+// Returns the longer side of the box around the outline.
+fn size_of(outline: Outline) -> F64 {
+  path = List.filled_by(outline.nodes.size, i => flattened(outline.edge(i), 20)).flatten()
+  max(spread(path.map(place => place.x)), spread(path.map(place => place.y)))
+}
+
+fn spread(numbers: [F64]) -> F64 { (numbers.max() else 0.0) - (numbers.min() else 0.0) }
+
+// The nodes are drawn together, so that most of the shape is in the handles.
+test "no scribble shrinks to a speck" (scribbles: Scribbles, error_level: u8) {
+  var original = outline_of(scribbles)
+  for edit node in original.nodes { node.point = node.point.times(0.01) }
+  answer = simplify([original], [-0.0, 0.0, 50.0, 1e6][error_level % 4], each(35.0, 180.0))[0]
+  expect size_of(answer.outline) >= size_of(original) / 3.0
+}
+
 type Places = List<(F64, F64)> where it.size <= 6
 
 test "no numbers make it panic or move a kept point" (places: Places, allowed_error: F64) {
