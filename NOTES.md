@@ -30,8 +30,8 @@
 ## Other rules
 - "Can't be simplified" means that no cover has fewer nodes. An empty outline is unchanged too.
 - Samples cut each edge into equal steps of t. Their number is the square root of its span divided
-  by the allowed error, rounded up, from 1 to 256. A line's span is half its length, and a curve's
-  is twice the length of the path through its four control points.
+  by the allowed error, rounded up, from 1 (for a curve, 3) to 256. A line's span is half its
+  length, and a curve's is twice the length of the path through its four control points.
 - An edge between two neighboring nodes that both stay is left exactly as it was.
 - A pin or the start isn't a corner by itself: two fitted curves meet smoothly there. A line, or an
   edge that was left as it was, may meet its neighbor at an angle.

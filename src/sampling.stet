@@ -5,6 +5,9 @@ import ./geometry { Curve, Outline, Point }
 // Only an edge that is tens of thousands of times as long as the allowed error gets this many.
 const max_samples_per_edge = 256
 
+// With its end, that is the four points that settle a cubic. Fewer could hide all of its shape.
+const min_samples_per_curve = 3
+
 // Each list has one more item at its end, for the return to the outline's start.
 pub type Samples {
   pub readonly points: List<Point>,
@@ -93,7 +96,10 @@ fn sample_count(edge: Curve, allowed_error: F64) -> Int {
   }
 
   if span == 0.0 { return 1 }
-  (span / allowed_error).sqrt().ceil().to_int_clamped(1, max_samples_per_edge)
+  least = if edge.handles is none { 1 } else { min_samples_per_curve }
+
+  // The allowed error may be -0.0.
+  (span / allowed_error.abs()).sqrt().ceil().to_int_clamped(least, max_samples_per_edge)
 }
 
 pub fn Samples.perimeter(self) -> F64 { @distances[@distances.size - 1] }

@@ -28,7 +28,7 @@ fn samples_of_edge(edge: Curve, allowed_error: F64) -> List<Point> {
     span = 2.0 * (lengths[0] + lengths[1] + lengths[2])
   }
 
-  var steps = 1
+  var steps = if edge.handles is none { 1 } else { 3 }
   while steps < 256 and F64(steps * steps) < span / allowed_error { steps += 1 }
   List.filled_by(steps, step => place_on(edge, F64(step) / F64(steps)))
 }
