@@ -179,6 +179,30 @@ test "no allowed error makes a shape vanish, swell or turn inside out" (seed: u6
   expect 1.0 / 3.0 < area_of(answer.outline) / area_of(original) < 3.0
 }
 
+// Says whether the line through `from` and `to` has the two places clearly on opposite sides.
+fn separates(from: Point, to: Point, one: Point, other: Point) -> Bool {
+  direction = to.minus(from).unit()
+  (left, right) = (direction.cross(one.minus(from)), direction.cross(other.minus(from)))
+  min(left, right) < -1e-9 and max(left, right) > 1e-9
+}
+
+fn crosses_itself(curve: Curve) -> Bool {
+  path = flattened(curve, 31)
+  for i in 1..path.size {
+    for j in i + 2..path.size {
+      (a, b, c, d) = (path[i - 1], path[i], path[j - 1], path[j])
+      if separates(a, b, c, d) and separates(c, d, a, b) { return true }
+    }
+  }
+
+  false
+}
+
+test "a small flower doesn't grow a loop" {
+  outline = expect_rules(flower(8.0, 6, 3.0, 100), 1.0).outline
+  for index in 0..outline.nodes.size { expect not crosses_itself(outline.edge(index)) }
+}
+
 data Scribble { x: i8, y: i8, bend: (i8, i8)?, is_pinned: Bool }
 type Scribbles = List<Scribble> where it.size <= 8
 type Pieces = Int where 1 <= it <= 4
