@@ -45,6 +45,25 @@ fn distance_to_path(place: Point, path: [Point]) -> F64 {
   least
 }
 
+// Says whether the line through `from` and `to` has the two places clearly on opposite sides.
+fn separates(from: Point, to: Point, one: Point, other: Point) -> Bool {
+  direction = to.minus(from).unit()
+  (left, right) = (direction.cross(one.minus(from)), direction.cross(other.minus(from)))
+  min(left, right) < -1e-9 and max(left, right) > 1e-9
+}
+
+fn crosses_itself(curve: Curve) -> Bool {
+  path = flattened(curve, 31)
+  for i in 1..path.size {
+    for j in i + 2..path.size {
+      (a, b, c, d) = (path[i - 1], path[i], path[j - 1], path[j])
+      if separates(a, b, c, d) and separates(c, d, a, b) { return true }
+    }
+  }
+
+  false
+}
+
 fn expect_kept_points(original: Outline, answer: Simplified) {
   expect answer.sources.size == answer.outline.nodes.size
   expect Set.of(answer.sources).size == answer.sources.size and answer.sources.is_sorted()
@@ -81,6 +100,7 @@ fn expect_same_shape(original: Outline, answer: Simplified, allowed_error: F64) 
       continue
     }
 
+    expect not crosses_itself(edge)
     replaced = List.filled_by(end - start, i => original.edge(start + i))
     samples = replaced.flat_map(each => samples_of_edge(each, allowed_error)) + [edge.end]
     path = flattened(edge, 1000)
@@ -179,28 +199,14 @@ test "no allowed error makes a shape vanish, swell or turn inside out" (seed: u6
   expect 1.0 / 3.0 < area_of(answer.outline) / area_of(original) < 3.0
 }
 
-// Says whether the line through `from` and `to` has the two places clearly on opposite sides.
-fn separates(from: Point, to: Point, one: Point, other: Point) -> Bool {
-  direction = to.minus(from).unit()
-  (left, right) = (direction.cross(one.minus(from)), direction.cross(other.minus(from)))
-  min(left, right) < -1e-9 and max(left, right) > 1e-9
-}
+test "a small flower doesn't grow a loop" { _ = expect_rules(flower(8.0, 6, 3.0, 100), 1.0) }
 
-fn crosses_itself(curve: Curve) -> Bool {
-  path = flattened(curve, 31)
-  for i in 1..path.size {
-    for j in i + 2..path.size {
-      (a, b, c, d) = (path[i - 1], path[i], path[j - 1], path[j])
-      if separates(a, b, c, d) and separates(c, d, a, b) { return true }
-    }
-  }
-
-  false
-}
-
-test "a small flower doesn't grow a loop" {
-  outline = expect_rules(flower(8.0, 6, 3.0, 100), 1.0).outline
-  for index in 0..outline.nodes.size { expect not crosses_itself(outline.edge(index)) }
+// A curve is likeliest to loop where a petal is about as narrow as the allowed error.
+test "flowers with narrow petals keep the rules" (seed: u64) {
+  set_time_limit(120s)
+  var rng = random.new(seed)
+  original = flower(6.0 + 4.0 * rng.float(), 3 + rng.below(5), 2.0 + 2.0 * rng.float(), 40)
+  _ = expect_rules(original, 1.0 + 2.0 * rng.float())
 }
 
 data Scribble { x: i8, y: i8, bend: (i8, i8)?, is_pinned: Bool }
