@@ -39,6 +39,7 @@
   smaller errors throughout. That choice is made from estimates.
 - Corners are judged at the scale of the allowed error. Sharp turns within about four times that of
   each other count as one corner, and a traced bend with a radius that small may count as a corner.
+- A new curve never crosses itself, so an outline that does have a loop keeps a node on it.
 - A stretch that doubles back three times along an axis or a diagonal may not be tried. A leg of
   such a zigzag counts if it's longer than twice the allowed error.
 - A stretch passes only with a margin of two millionths of its length, for rounding. So an allowed

@@ -114,6 +114,7 @@ second search if it has to, but it's proved that the answer of that search passe
 - The plain version finds the *nearest* place. If it missed one, the mark could overstate an error
   or be on the wrong sample, but the allowed error would still hold.
 - A small or thin convex shape keeps between a third and three times its area, whatever the error.
+- No new curve crosses itself.
 - Corners are found, and curves meet smoothly elsewhere.
 - Between samples, a new curve stays within twice the allowed error of the path through them, and
   the old edges within 2.375 times the allowed error of the new curve.

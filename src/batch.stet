@@ -13,7 +13,7 @@ pub const lane_count = 16
 const all_lanes: u16 = 0xffff
 
 // A handle's length along its tangent, as a share of the stretch's length. A shorter one would look
-// like a kink, and a longer one makes a loop.
+// like a kink, and a longer one is likely to make a loop.
 const shortest_handle: F32 = 0.02
 const longest_handle: F32 = 2.0
 

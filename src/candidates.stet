@@ -427,8 +427,17 @@ simd fn Frame.load(self, samples: Samples, first: Size, edit loaded: [batch.Samp
 
 data Verdict { is_line: Bool, cost: F64 }
 
-// Chooses between lane k's line and its curve, if either passes.
-inline fn Fitter.judge(self, start: Size, end: Size, fits: Fits, k: Int, trial: Trial) -> Verdict? {
+// Chooses between lane k's line and its curve, if either passes. A curve has to be clean, which
+// a probe can't tell, since it isn't the one that would be used.
+inline fn Fitter.judge(
+  self,
+  start: Size,
+  end: Size,
+  fits: Fits,
+  k: Int,
+  trial: Trial,
+  is_clean: Bool = true,
+) -> Verdict? {
   proved require start + 2 <= end <= @outline.nodes.size and 0 <= k < lane_count
   claim never panics
   claim terminates
@@ -439,7 +448,8 @@ inline fn Fitter.judge(self, start: Size, end: Size, fits: Fits, k: Int, trial: 
   margin = @margin(start, end)
   line_error = F64(fits.line_error[k]) / @scale + margin
   curve_error = F64(fits.curve_error[k]) / @scale + margin
-  curve_passes = curve_error <= @slack(trial) * @curve_limit and @has_room_for_curve(start, end)
+  curve_passes =
+    is_clean and curve_error <= @slack(trial) * @curve_limit and @has_room_for_curve(start, end)
 
   // A line is held to the grain, or a thin outline could become two lines with nothing between.
   if line_error <= @slack(trial) * @grain {
@@ -465,23 +475,36 @@ fn Fitter.stretch(self, start: Size, end: Size, fits: Fits, k: Int) -> Stretch? 
       and stretch.cost >= 0.0
   }
 
-  verdict = try @judge(start, end, fits, k, :full)
-  if verdict.is_line {
-    return Stretch { start, end, handles: none, cost: verdict.cost }
-  }
+  handles = @handles(start, end, fits, k)
+  verdict = try @judge(start, end, fits, k, :full, is_clean: not @has_loop(start, end, handles))
+  Stretch { start, end, handles: if verdict.is_line { none } else { handles }, cost: verdict.cost }
+}
 
+fn Fitter.handles(self, start: Size, end: Size, fits: Fits, k: Int) -> Handles {
   back = @joint(end).arriving.times(-1.0)
-  handles = Handles {
+  Handles {
     first: @handle(start, @leaving(start), fits.handles[0][k], fits.handles[1][k]),
     second: @handle(end, back, fits.handles[2][k], fits.handles[3][k]),
   }
-
-  Stretch { start, end, handles, cost: verdict.cost }
 }
 
 fn Fitter.handle(self, node: Size, tangent: Point, along: F32, left: F32) -> Point {
   offset = tangent.times(F64(along)).plus(Point { x: -tangent.y, y: tangent.x }.times(F64(left)))
   @samples.node_point(node).plus(offset.times(1.0 / @scale))
+}
+
+// A cubic passes through one place twice, at most. This solves for the sum and the difference of
+// the two values of t. A curve that ends where it starts has used that place up.
+fn Fitter.has_loop(self, start: Size, end: Size, handles: Handles) -> Bool {
+  (from, to) = (@samples.node_point(start), @samples.node_point(end))
+  early = handles.first.minus(from).times(@scale)
+  middle = handles.second.minus(handles.first).times(@scale)
+  late = to.minus(handles.second).times(@scale)
+  quadratic = middle.minus(early)
+  cubic = late.minus(middle).minus(quadratic)
+  sum = -cubic.cross(early) / cubic.cross(quadratic)
+  difference = (12.0 * quadratic.cross(early) / cubic.cross(quadratic) - 3.0 * sum * sum).sqrt()
+  from != to and difference < sum < 2.0 - difference
 }
 
 // A curve takes three control points, so it mustn't replace just two lines.

@@ -69,10 +69,9 @@ pub fn Fitter.passing(edit self, start: Size, ends: [Size], trial: Trial = :full
   require 1 <= ends.size <= lane_count
 
   fits = @fit(start, ends, trial)
-  slack = if @doubles_back { trial.slack_if_doubling_back } else { trial.slack }
   var passed = List<Stretch>()
   for k, end in ends {
-    if @judge(start, end, fits, k, slack) is some(stretch) { passed.push(stretch) }
+    if @judge(start, end, fits, k, trial) is some(stretch) { passed.push(stretch) }
   }
 
   passed
@@ -141,11 +140,15 @@ fn Fitter.margin(self, start: Size, end: Size) -> F64 {
 }
 
 // Returns lane k's line or curve, if either passes.
-fn Fitter.judge(self, start: Size, end: Size, fits: Fits, k: Int, slack: F64) -> Stretch? {
+fn Fitter.judge(self, start: Size, end: Size, fits: Fits, k: Int, trial: Trial) -> Stretch? {
+  slack = if @doubles_back { trial.slack_if_doubling_back } else { trial.slack }
+  handles = @handles(start, end, fits, k)
+  is_clean = trial == :probe or not @has_loop(start, end, handles)
   margin = @margin(start, end)
   line_error = F64(fits.line_error[k]) / @scale + margin
   curve_error = F64(fits.curve_error[k]) / @scale + margin
-  curve_passes = curve_error <= slack * @curve_limit and @has_room_for_curve(start, end)
+  curve_passes =
+    is_clean and curve_error <= slack * @curve_limit and @has_room_for_curve(start, end)
 
   // A line is held to the grain, or a thin outline could become two lines with nothing between.
   if line_error <= slack * @grain {
@@ -156,18 +159,34 @@ fn Fitter.judge(self, start: Size, end: Size, fits: Fits, k: Int, slack: F64) ->
   }
 
   if not curve_passes { return none }
+  Stretch { start, end, handles, cost: curve_cost + @error_cost(curve_error) }
+}
+
+fn Fitter.handles(self, start: Size, end: Size, fits: Fits, k: Int) -> Handles {
   back = @joint(end).arriving.times(-1.0)
-  handles = Handles {
+  Handles {
     first: @handle(start, @leaving(start), fits.handles[0][k], fits.handles[1][k]),
     second: @handle(end, back, fits.handles[2][k], fits.handles[3][k]),
   }
-
-  Stretch { start, end, handles, cost: curve_cost + @error_cost(curve_error) }
 }
 
 fn Fitter.handle(self, node: Size, tangent: Point, along: F32, left: F32) -> Point {
   offset = tangent.times(F64(along)).plus(Point { x: -tangent.y, y: tangent.x }.times(F64(left)))
   @samples.node_point(node).plus(offset.times(1.0 / @scale))
+}
+
+// A cubic passes through one place twice, at most. This solves for the sum and the difference of
+// the two values of t. A curve that ends where it starts has used that place up.
+fn Fitter.has_loop(self, start: Size, end: Size, handles: Handles) -> Bool {
+  (from, to) = (@samples.node_point(start), @samples.node_point(end))
+  early = handles.first.minus(from).times(@scale)
+  middle = handles.second.minus(handles.first).times(@scale)
+  late = to.minus(handles.second).times(@scale)
+  quadratic = middle.minus(early)
+  cubic = late.minus(middle).minus(quadratic)
+  sum = -cubic.cross(early) / cubic.cross(quadratic)
+  difference = (12.0 * quadratic.cross(early) / cubic.cross(quadratic) - 3.0 * sum * sum).sqrt()
+  from != to and difference < sum < 2.0 - difference
 }
 
 // A curve takes three control points, so it mustn't replace just two lines.
