@@ -282,3 +282,12 @@ test "the plain check overrules the lanes where rounding moves the curves" {
   expect_kept_points(original, answer)
   expect answer.worst is some(mark) and mark.error <= allowed_error
 }
+
+test "a handle that would be beyond the largest number isn't returned" {
+  arc = circle(1e307, 10)
+  original = Outline.polygon(List.filled_by(10, i => {
+    arc.nodes[(i + 3) % 10].point.plus(point(1.69e308, 0.0))
+  }))
+
+  expect_kept_points(original, simplify([original], 3e307)[0])
+}
