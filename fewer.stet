@@ -51,6 +51,10 @@ pub fn simplify(
   }
 
   claim if succeeds {
+    every answer in result { answer.outline.is_finite() }
+  }
+
+  claim if succeeds {
     every i in 0..outlines.size {
       if result[i].worst is some(mark) {
         samples = Samples.of(outlines[i], allowed_error)
@@ -64,27 +68,15 @@ pub fn simplify(
     == (allowed_error.is_finite()
       and allowed_error >= 0.0
       and 0.0 < corner_degrees <= 180.0
-      and outlines.all(outline => outline.nodes.all(node => is_finite(node))))
+      and outlines.all(outline => outline.is_finite()))
 
   if not (allowed_error.is_finite() and allowed_error >= 0.0) { fail :bad_allowed_error }
   if not (0.0 < corner_degrees <= 180.0) { fail :bad_corner_degrees }
   for index, outline in outlines {
-    if outline.nodes.find_where(node => not is_finite(node)) is some(node) {
+    if outline.nodes.find_where(node => not node.is_finite()) is some(node) {
       fail :not_finite(index, node)
     }
   }
 
   parallel.map(outlines, outline => simplifying.simplify(outline, allowed_error, corner_degrees))
-}
-
-fn is_finite(node: Node) -> Bool {
-  claim result
-    == (node.point.x.is_finite() and node.point.y.is_finite() and match node.handles {
-      none => true
-      some(both) =>
-        [both.first.x, both.first.y, both.second.x, both.second.y].all(n => n.is_finite())
-    })
-
-  handles = node.handles else return node.point.is_finite()
-  node.point.is_finite() and handles.first.is_finite() and handles.second.is_finite()
 }

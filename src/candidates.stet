@@ -35,14 +35,15 @@ const kink_cost = 2.0
 pub data Stretch { start: Size, end: Size, handles: Handles?, cost: F64 }
 
 // A stretch of one edge is that edge as it was. A longer one has no more control points than the
-// edges that it replaces.
+// edges that it replaces, and they are finite.
 pub spec fn Stretch.may_replace(self, outline: Outline) -> Bool {
   if not (@start < @end <= outline.nodes.size) { return false }
   if @end == @start + 1 { return identical(@handles, outline.nodes[@start].handles) }
-  @handles is none
-    or @end - @start >= 3
-    or outline.nodes[@start].handles is not none
-    or outline.nodes[@start + 1].handles is not none
+  handles = @handles else return true
+  handles.is_finite()
+    and (@end - @start >= 3
+      or outline.nodes[@start].handles is not none
+      or outline.nodes[@start + 1].handles is not none)
 }
 
 pub spec fn Stretch.is_usable(self, fitter: Fitter) -> Bool {

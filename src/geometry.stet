@@ -31,6 +31,8 @@ pub fn Point.degrees_to(self, other: Point) -> F64 {
 // The two inner control points of a cubic Bézier curve, in the order of SVG's C command.
 pub data Handles { first: Point, second: Point }
 
+pub fn Handles.is_finite(self) -> Bool { @first.is_finite() and @second.is_finite() }
+
 // A cubic Bézier curve, or a straight line if it has no handles.
 pub data Curve { start: Point, handles: Handles?, end: Point }
 
@@ -66,8 +68,22 @@ pub data Node {
   is_pinned: Bool = false,
 }
 
+pub fn Node.is_finite(self) -> Bool {
+  claim result
+    == (@point.x.is_finite() and @point.y.is_finite() and match @handles {
+      none => true
+      some(both) =>
+        [both.first.x, both.first.y, both.second.x, both.second.y].all(n => n.is_finite())
+    })
+
+  handles = @handles else return @point.is_finite()
+  @point.is_finite() and handles.is_finite()
+}
+
 // The last node's edge leads back to the first node, so an outline can't be open.
 pub data Outline { nodes: List<Node> }
+
+pub spec fn Outline.is_finite(self) -> Bool { @nodes.all(node => node.is_finite()) }
 
 // Returns the outline that joins the points with straight edges.
 pub fn Outline.polygon(points: [Point]) -> Outline {

@@ -105,6 +105,7 @@ pub fn simplify(outline: Outline, allowed_error: F64, corner_degrees: F64) -> Si
   claim result.is_smaller_or_unchanged(outline, allowed_error)
   claim result.keeps_own_edges(outline)
   claim result.outline.control_point_count() <= outline.control_point_count()
+  claim if outline.is_finite() { result.outline.is_finite() }
   claim if result.worst is some(mark) {
     samples = Samples.of(outline, allowed_error)
     stays_near(result, outline, samples, allowed_error) and is_worst(result, mark, outline, samples)
@@ -147,6 +148,7 @@ fn replaced(
   claim result.corners == corners and identical(result.worst, worst)
   claim result.has_nodes_of(outline) and result.keeps_own_edges(outline)
   claim result.outline.control_point_count() <= outline.control_point_count()
+  claim if outline.is_finite() { result.outline.is_finite() }
   claim is_made_of(result, stretches, outline)
 
   var nodes = List<Node>()
