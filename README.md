@@ -88,6 +88,7 @@ An outline can't be open, since its type has no way to say so.
 - The first node, every pinned node and every node in `corners` is kept.
 - The result's nodes are original ones, in order, at exactly the same coordinates and pinned as they
   were. Each edge ends where the next begins, and the last leads back to the first.
+- Every coordinate of the result's nodes and handles is finite.
 - An edge between two neighbors that both stay is left exactly as it was.
 - An outline comes back either with fewer nodes, or exactly as it was and with no mark. It never has
   more control points than the original.

@@ -443,7 +443,7 @@ inline fn Fitter.judge(
   claim never panics
   claim terminates
   claim if result is some(verdict) {
-    verdict.cost >= 0.0 and (verdict.is_line or @has_room_for_curve(start, end))
+    verdict.cost >= 0.0 and (verdict.is_line or (is_clean and @has_room_for_curve(start, end)))
   }
 
   margin = @margin(start, end)
@@ -477,7 +477,8 @@ fn Fitter.stretch(self, start: Size, end: Size, fits: Fits, k: Int) -> Stretch? 
   }
 
   handles = @handles(start, end, fits, k)
-  verdict = try @judge(start, end, fits, k, :full, is_clean: not @has_loop(start, end, handles))
+  is_clean = handles.is_finite() and not @has_loop(start, end, handles)
+  verdict = try @judge(start, end, fits, k, :full, is_clean)
   Stretch { start, end, handles: if verdict.is_line { none } else { handles }, cost: verdict.cost }
 }
 

@@ -143,7 +143,7 @@ fn Fitter.margin(self, start: Size, end: Size) -> F64 {
 fn Fitter.judge(self, start: Size, end: Size, fits: Fits, k: Int, trial: Trial) -> Stretch? {
   slack = if @doubles_back { trial.slack_if_doubling_back } else { trial.slack }
   handles = @handles(start, end, fits, k)
-  is_clean = trial == :probe or not @has_loop(start, end, handles)
+  is_clean = trial == :probe or (handles.is_finite() and not @has_loop(start, end, handles))
   margin = @margin(start, end)
   line_error = F64(fits.line_error[k]) / @scale + margin
   curve_error = F64(fits.curve_error[k]) / @scale + margin
