@@ -90,6 +90,11 @@ test "a dot or a sliver that is smaller than the allowed error doesn't vanish" {
   expect simplified(circle(0.1, 40), 5.0).outline.nodes.all(node => node.handles is not none)
 }
 
+test "a stroke with no width becomes two lines" {
+  stroke = Outline.polygon([point(0.0, 0.0), each(point(100.0, 0.0), point(0.0, 100.0))])
+  expect simplified(chopped(stroke, 10), each(0.1, 1.0)).outline == stroke
+}
+
 test "a figure of eight doesn't shrink to the point that its nodes share" {
   right = Handles { first: point(100.0, 100.0), second: point(100.0, -100.0) }
   left = Handles { first: point(-100.0, 100.0), second: point(-100.0, -100.0) }
