@@ -201,6 +201,19 @@ test "no allowed error makes a shape vanish, swell or turn inside out" (seed: u6
 
 test "a small flower doesn't grow a loop" { _ = expect_rules(flower(8.0, 6, 3.0, 100), 1.0) }
 
+fn turned(outline: Outline, degrees: F64) -> Outline {
+  across = point(degrees.to_radians().cos(), degrees.to_radians().sin())
+  mapped(outline, place => across.times(place.x).plus(point(-across.y, across.x).times(place.y)))
+}
+
+test "a chopped bar gets its straight sides back, however thin it is" (seed: u64) {
+  var rng = random.new(seed)
+  height = 100.0 * (1e-8).pow(rng.float())
+  bar = turned(rectangle(100.0, if rng.below(4) == 0 { 0.0 } else { height }), F64(rng.below(360)))
+  answer = simplify([chopped(bar, 2 + rng.below(8))], 10.0 * (0.001).pow(rng.float()))[0]
+  expect answer.outline.control_point_count() <= 4
+}
+
 // A curve is likeliest to loop where a petal is about as narrow as the allowed error.
 test "flowers with narrow petals keep the rules" (seed: u64) {
   set_time_limit(120s)
