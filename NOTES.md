@@ -9,7 +9,8 @@
 - **Should a shape that is thinner than the allowed error be allowed to vanish?** Two lines with
   nothing between them would be within the error. We assume not, so a line may miss its samples by
   at most an eighth of the outline's width, and a curve by a quarter of that width or a thousandth
-  of the perimeter, whichever is more.
+  of the perimeter, whichever is more. A line may also miss by the margin for rounding, so a stroke
+  with no width becomes two lines.
 - **Is rule 4 worth more than speed?** A probe is an estimate, and can rule out a passing stretch in
   the middle of a run, which costs a node or two. That happens on 16 of 100,000 freely drawn
   outlines, such as `freely_drawn(5830)` in tests/every_candidate.stet. Only fitting every candidate

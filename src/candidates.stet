@@ -453,7 +453,8 @@ inline fn Fitter.judge(
     is_clean and curve_error <= @slack(trial) * @curve_limit and @has_room_for_curve(start, end)
 
   // A line is held to the grain, or a thin outline could become two lines with nothing between.
-  if line_error <= @slack(trial) * @grain {
+  // What rounding adds doesn't count against that, since an outline may have no width at all.
+  if line_error <= @slack(trial) * min(@grain + 2.0 * margin, @allowed_error) {
     cost = @line_cost(start, end)
     if cost == 0.0 or not curve_passes or line_error <= curve_error {
       return Verdict { is_line: true, cost: cost + @error_cost(line_error) }

@@ -6,6 +6,9 @@ import math
 import ./geometry { Outline, Point }
 import ./sampling { Samples }
 
+// As a share of the perimeter. With less, a flat outline's directions would be lost in rounding.
+const least_grain = 1e-10
+
 // How far to look on each side of a node, in grains.
 const reach_in_grains = 8.0
 
@@ -35,7 +38,7 @@ pub fn grain(samples: Samples, allowed_error: F64) -> F64 {
   claim never panics
   claim terminates
 
-  min(allowed_error, samples.width() / 8.0)
+  min(allowed_error, max(samples.width() / 8.0, least_grain * samples.perimeter()))
 }
 
 // Returns a joint for each node.

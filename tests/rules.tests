@@ -211,7 +211,7 @@ test "a chopped bar gets its straight sides back, however thin it is" (seed: u64
   height = 100.0 * (1e-8).pow(rng.float())
   bar = turned(rectangle(100.0, if rng.below(4) == 0 { 0.0 } else { height }), F64(rng.below(360)))
   answer = simplify([chopped(bar, 2 + rng.below(8))], 10.0 * (0.001).pow(rng.float()))[0]
-  expect answer.outline.control_point_count() <= 4
+  expect answer.outline.control_point_count() <= 4 and answer.corners.size >= 2
 }
 
 // A curve is likeliest to loop where a petal is about as narrow as the allowed error.

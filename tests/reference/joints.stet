@@ -6,6 +6,9 @@ import math
 import ../../src/geometry { Outline, Point }
 import ./sampling { Samples }
 
+// As a share of the perimeter. With less, a flat outline's directions would be lost in rounding.
+const least_grain = 1e-10
+
 // How far to look on each side of a node, in grains.
 const reach_in_grains = 8.0
 
@@ -32,7 +35,7 @@ pub data Joint { is_corner: Bool, arriving: Point, leaving: Point }
 // Returns the size below which a detail is noise. That is the allowed error, except in an outline
 // so thin that all of it would be noise.
 pub fn grain(samples: Samples, allowed_error: F64) -> F64 {
-  min(allowed_error, samples.width() / 8.0)
+  min(allowed_error, max(samples.width() / 8.0, least_grain * samples.perimeter()))
 }
 
 // Returns a joint for each node.
