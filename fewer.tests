@@ -70,6 +70,15 @@ test "corner_degrees says which turns are corners" {
   expect simplify([twelve_sides], 3.0, 25.0)[0].outline == circle(100.0, 12)
 }
 
+test "a right angle is a corner of 90 degrees on a tilted rectangle too" {
+  across = point((10.0).to_radians().cos(), (10.0).to_radians().sin())
+  tilted = Outline.polygon(rectangle(100.0, 60.0).nodes.map(node => {
+    across.times(node.point.x).plus(point(-across.y, across.x).times(node.point.y))
+  }))
+
+  expect simplify([chopped(tilted, 10)], 1.0, 90.0)[0].corners == [0, 10, 20, 30]
+}
+
 test "an outline that can't be simplified is returned unchanged" {
   var pinned = circle(10.0, 50)
   for edit node in pinned.nodes { node.is_pinned = true }
