@@ -214,6 +214,15 @@ test "a chopped bar gets its straight sides back, however thin it is" (seed: u64
   expect answer.outline.control_point_count() <= 4 and answer.corners.size >= 2
 }
 
+test "a regular polygon has corners just when they turn by enough" (seed: u64) {
+  var rng = random.new(seed)
+  (sides, pieces) = (3 + rng.below(10), 1 + rng.below(3))
+  original = chopped(turned(circle(100.0, sides), 360.0 * rng.float()), pieces)
+  turn = 360.0 / F64(sides)
+  expect simplify([original], 1.0, turn)[0].corners == List.filled_by(sides, i => i * pieces)
+  expect simplify([original], 1.0, turn + 0.001)[0].corners == []
+}
+
 // A curve is likeliest to loop where a petal is about as narrow as the allowed error.
 test "flowers with narrow petals keep the rules" (seed: u64) {
   set_time_limit(120s)
