@@ -29,6 +29,9 @@ const corner_size_in_grains = 4.0
 // A node whose edges differ by less than this was drawn to be smooth.
 const smooth_degrees = 0.5
 
+// A turn that equals `corner_degrees` may be rounded down by up to this share of it.
+const turn_rounding = 1e-9
+
 // The directions have length 1, unless the outline goes nowhere. They differ only at a corner.
 pub data Joint { is_corner: Bool, arriving: Point, leaving: Point }
 
@@ -42,7 +45,7 @@ pub fn grain(samples: Samples, allowed_error: F64) -> F64 {
 pub fn find(outline: Outline, samples: Samples, grain: F64, corner_degrees: F64) -> List<Joint> {
   reach = grain * reach_in_grains
   drawn = drawn_directions(outline)
-  is_corner = find_corners(samples, drawn, grain, corner_degrees)
+  is_corner = find_corners(samples, drawn, grain, corner_degrees * (1.0 - turn_rounding))
   List.filled_by(drawn.size, node => {
     room = room_around(samples, is_corner, node, reach)
     if is_corner[node] {
