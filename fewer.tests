@@ -122,6 +122,12 @@ test "the icon's size and place make no difference" {
   expect simplified(moved(petals, scale, offset), 0.3 * scale).outline.nodes.size == expected
 }
 
+test "a huge or tiny rectangle keeps its corners and loses its other nodes" {
+  scale = each(1e-200, 1e200)
+  answer = simplified(moved(chopped(rectangle(100.0, 60.0), 10), scale, 0.0), 0.5 * scale)
+  expect answer.corners == [0, 10, 20, 30] and answer.sources == [0, 10, 20, 30]
+}
+
 test "bad numbers are refused" {
   expect simplify([], each(-0.1, F64.nan(), F64.infinity())) fails :bad_allowed_error
   expect simplify([], 1.0, each(0.0, 180.1, F64.nan())) fails :bad_corner_degrees
