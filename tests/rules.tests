@@ -4,6 +4,7 @@
 import fewer { Curve, Handles, Node, Outline, Point, Simplified, simplify }
 import random
 import ../src/shapes { chopped, circle, drop, flower, point, rectangle, star, traced }
+import ./comparing
 import ./every_candidate
 
 // Uses the textbook formula.
@@ -293,6 +294,26 @@ test "an icon at the edge of the range of numbers keeps the rules" {
   answer = simplify([original], allowed_error)[0]
   expect_kept_points(original, answer)
   if answer.worst is some(mark) { expect mark.error <= allowed_error }
+}
+
+type Exponent = Int where -900 <= it <= 900
+
+// Scaling by a power of two rounds nothing.
+test "an outline's units make no difference to its answer" (seed: u64, exponent: Exponent) {
+  set_time_limit(120s)
+  case = if seed % 2 == 0 {
+    comparing.odd_case(seed, 30)
+  } else {
+    every_candidate.doubling_back(seed, 20)
+  }
+
+  scale = (2.0).powi(exponent)
+  expected = simplify([case.outline], case.allowed_error)[0]
+  answer =
+    simplify([mapped(case.outline, place => place.times(scale))], case.allowed_error * scale)[0]
+  expect answer.corners == expected.corners and answer.sources == expected.sources
+  error = (answer.worst?.error else 0.0) / scale
+  expect error.is_near(expected.worst?.error else 0.0, 1e-6 * case.allowed_error)
 }
 
 test "the plain check overrules the lanes where rounding moves the curves" {
