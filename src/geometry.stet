@@ -25,7 +25,10 @@ pub fn Point.unit(self) -> Point {
 // Returns the angle between two vectors, from 0 to 180, or 0 if either is zero.
 pub fn Point.degrees_to(self, other: Point) -> F64 {
   if @length() == 0.0 or other.length() == 0.0 { return 0.0 }
-  @cross(other).abs().atan2(@dot(other)).to_degrees()
+
+  // A product of two lengths could overflow, or come to zero.
+  (from, to) = (@unit(), other.unit())
+  from.cross(to).abs().atan2(from.dot(to)).to_degrees()
 }
 
 // The two inner control points of a cubic Bézier curve, in the order of SVG's C command.

@@ -77,7 +77,7 @@ pub fn has_hairpin(samples: Samples, joints: [Joint]) -> Bool {
 
   for node in 1..joints.size {
     around = samples.points[samples.of_node[node] - 1..]
-    turns_back = around[1].minus(around[0]).dot(around[2].minus(around[1])) < 0.0
+    turns_back = around[1].minus(around[0]).unit().dot(around[2].minus(around[1])) < 0.0
     if turns_back and not joints[node].is_corner { return true }
   }
 
@@ -163,11 +163,11 @@ fn is_pointed(samples: Samples, node: Size, grain: F64) -> Bool {
     distance = grain * pointed_reach_in_grains * F64(step) / F64(probe_count)
     back = samples.point_at(here - distance, edit behind)
     middle = back.toward(samples.point_at(here + distance, edit ahead), 0.5)
-    middles[step] = middle.minus(samples.node_point(node))
+    middles[step] = middle.minus(samples.node_point(node)).times(1.0 / grain)
   }
 
   lead = explained(middles, step => step) - explained(middles, step => step * step)
-  lead > least_pointed_lead * grain * grain
+  lead > least_pointed_lead
 }
 
 // Returns the sum of squares of the part of the points' movement that follows a trend.

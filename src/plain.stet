@@ -127,7 +127,7 @@ fn look_at(curve: Curve, piece: Piece, known: Mark) -> (Mark, Piece, Piece)? {
   start = curve.at(piece.low)
   end = curve.at(piece.high)
   chord = end.minus(start)
-  along = known.sample.minus(start).dot(chord) / chord.dot(chord)
+  along = known.sample.minus(start).dot(chord.unit()) / chord.length()
   share = if along > 0.0 { min(along, 1.0) } else { 0.0 }
   may_be_nearer = start.toward(end, share).distance_to(known.sample) - piece.bulge < known.error
   if not may_be_nearer { return none }

@@ -65,7 +65,7 @@ pub fn find(outline: Outline, samples: Samples, grain: F64, corner_degrees: F64)
 pub fn has_hairpin(samples: Samples, joints: [Joint]) -> Bool {
   for node in 1..joints.size {
     around = samples.points[samples.of_node[node] - 1..]
-    turns_back = around[1].minus(around[0]).dot(around[2].minus(around[1])) < 0.0
+    turns_back = around[1].minus(around[0]).unit().dot(around[2].minus(around[1])) < 0.0
     if turns_back and not joints[node].is_corner { return true }
   }
 
@@ -134,11 +134,11 @@ fn is_pointed(samples: Samples, node: Size, grain: F64) -> Bool {
   middles = List.filled_by(probe_count + 1, step => {
     distance = grain * pointed_reach_in_grains * F64(step) / F64(probe_count)
     middle = samples.point_at(here - distance).toward(samples.point_at(here + distance), 0.5)
-    middle.minus(samples.node_point(node))
+    middle.minus(samples.node_point(node)).times(1.0 / grain)
   })
 
   lead = explained(middles, step => step) - explained(middles, step => step * step)
-  lead > least_pointed_lead * grain * grain
+  lead > least_pointed_lead
 }
 
 // Returns the sum of squares of the part of the points' movement that follows a trend.

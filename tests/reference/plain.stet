@@ -42,7 +42,7 @@ fn search(curve: Curve, piece: Piece, halvings_left: Int, edit mark: Mark) {
   start = curve.at(piece.low)
   end = curve.at(piece.high)
   chord = end.minus(start)
-  along = mark.sample.minus(start).dot(chord) / chord.dot(chord)
+  along = mark.sample.minus(start).dot(chord.unit()) / chord.length()
   share = if along > 0.0 { min(along, 1.0) } else { 0.0 }
   may_be_nearer = start.toward(end, share).distance_to(mark.sample) - piece.bulge < mark.error
   if not may_be_nearer { return }
