@@ -7,12 +7,22 @@
 - **May an outline get fewer nodes but more control points?** Two lines (2 points) could become one
   curve (3 points). That goes against the title, so such a stretch doesn't pass.
 - **Should a shape that is thinner than the allowed error be allowed to vanish?** Two lines with
-  nothing between them would be within the error. We assume not, so a line may miss its samples by
-  at most an eighth of the outline's width, and a curve by a quarter of that width or a thousandth
-  of the perimeter, whichever is more. A line may also miss by the margin for rounding, so a stroke
-  with no width becomes two lines.
+  nothing between them would be within the error. We assume not. So a line may miss its samples by
+  an eighth of the outline's width, plus rounding, and a curve by a quarter of that width or a
+  thousandth of the perimeter, whichever is more. That is the width of the whole outline, so a thin
+  part isn't protected: an L with arms 0.4 thick loses half of its area at an allowed error of 1.
+- **Should a traced hairline be smoothed, or keep its pixels?** Corners are judged at no more than
+  an eighth of the width too. So at an allowed error of 1, a slanted bar that is 1 pixel thick keeps
+  172 of its 241 nodes, where one of 3 pixels keeps 5. Smoothing it would risk closing it up.
+- **Should every sharply drawn turn be a corner?** We assume not, since a tracing has one at each
+  pixel. So a notch of 89 degrees between two discs is rounded off, within the allowed error, if
+  their radius is only six times that error. Nor is a turn a corner if it's split between two nodes,
+  however close, and neither turns by `corner_degrees`. A pin keeps a node, as a smooth one.
+- **Should a stretch pass whenever some curve would fit it?** It passes if eight rounds of fitting
+  find one. So up to 8 in 100 random S-curves that were cut into pieces don't come back as one
+  curve. More rounds or more first guesses would cost time on every candidate.
 - **Is rule 4 worth more than speed?** A probe is an estimate, and can rule out a passing stretch in
-  the middle of a run, which costs a node or two. That happens on 16 of 100,000 freely drawn
+  the middle of a run, which costs a node or two. That happens on 11 of 100,000 freely drawn
   outlines, such as `freely_drawn(5830)` in tests/every_candidate.stet. Only fitting every candidate
   would rule it out, and that is many times slower. We assume that the speed matters more.
 - **Does it matter which of several equally small covers is chosen?** We assume so, and keep the
@@ -46,4 +56,4 @@
 - A stretch passes only with a margin of two millionths of its length, for rounding. So an allowed
   error of 0 removes nothing but repeated nodes.
 - Outlines are simplified separately. Two that are closer than twice the allowed error may come to
-  touch, and so may two sides of one outline.
+  touch or cross, and so may two edges of one outline.

@@ -62,14 +62,14 @@ With much less, the pixels' steps count as corners and stay.
 These times are from a shared Intel Xeon with four cores and AVX-512. One core takes about 3.3 times
 as long, and four with only AVX2 about 1.4 times.
 
-demo/load.stet simplifies 200 different icons, with 178,000 nodes in all, in about 6.4 s and 8 MB.
+demo/load.stet simplifies 200 different icons, with 178,000 nodes in all, in about 6.4 s and 10 MB.
 demo/bench.stet's five icons each end up with 4 to 32 nodes:
 
 | Nodes in the icon | Time |
 |-|-|
-| 300 to 650 | 1 to 7 ms |
-| 1,100 to 2,500 | 4 to 75 ms |
-| 4,600 to 10,000 | 0.02 to 1.2 s |
+| 300 to 650 | 1 to 9 ms |
+| 1,100 to 2,500 | 4 to 90 ms |
+| 4,600 to 10,000 | 0.02 to 1.3 s |
 
 Time grows with the square of the number of nodes in a run. It grows with their cube if the allowed
 error is just below the tracing's noise: a traced heart of 3,000 nodes took 1.5 s at 0.6 pixels.
@@ -102,6 +102,8 @@ An outline can't be open, since its type has no way to say so.
   The claims share those two with the code, along with the number of samples on an edge. The tests
   in tests/rules.tests have their own formulas for curves and samples.
 - They don't say that anything is simplified. Returning every outline unchanged would meet them.
+- They don't say that the new curves stay near the old outline, only that its samples stay near
+  them. A loop, a bulge or a flattened dot would meet them, and so would finding no corners.
 - They assume std's claims, and that a parallel loop gives a plain loop's result.
 
 No rule rests on a check that panics. The plain version does measure each answer, and starts the
@@ -114,10 +116,13 @@ second search if it has to, but it's proved that the answer of that search passe
   an estimate, so it can still rule out a passing stretch in the middle of a run.
 - The plain version finds the *nearest* place. If it missed one, the mark could overstate an error
   or be on the wrong sample, but the allowed error would still hold.
-- A small or thin convex shape keeps between a third and three times its area, whatever the error.
+- A convex shape that is up to 50 times as long as it's wide keeps between a third and three times
+  its area, however large the allowed error is.
+- An outline gets the same nodes and corners in any units, at scales from 2^-900 to 2^900.
 - No new curve crosses itself.
 - Corners are found, and curves meet smoothly elsewhere.
 - Between samples, a new curve stays within twice the allowed error of the path through them, and
-  the old edges within 2.375 times the allowed error of the new curve.
+  the old edges within 2.375 times the allowed error of the new curve. That needn't hold of an old
+  curve that would need more than its 256 samples: one's tip was cut off by 4.7 times the error.
 - Every bit of an answer is the same as from the untuned version in tests/reference/, which runs on
   one core.
