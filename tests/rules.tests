@@ -53,16 +53,41 @@ fn separates(from: Point, to: Point, one: Point, other: Point) -> Bool {
   min(left, right) < -1e-9 and max(left, right) > 1e-9
 }
 
-fn crosses_itself(curve: Curve) -> Bool {
-  path = flattened(curve, 31)
-  for i in 1..path.size {
-    for j in i + 2..path.size {
-      (a, b, c, d) = (path[i - 1], path[i], path[j - 1], path[j])
-      if separates(a, b, c, d) and separates(c, d, a, b) { return true }
+fn crosses_itself(curve: Curve) -> Bool { parts_cross(curve, (0.0, 1.0), (0.0, 1.0), 3) }
+
+// Each part is a range of t. Two chords can cross where the curve only comes close, so a crossing
+// has to still be there after looking closer, `zooms` times.
+fn parts_cross(curve: Curve, early: (F64, F64), late: (F64, F64), zooms: Int) -> Bool {
+  (early_ts, late_ts) = (steps_across(early), steps_across(late))
+  (one, other) = (early_ts.map(t => place_on(curve, t)), late_ts.map(t => place_on(curve, t)))
+  for i in 1..one.size {
+    for j in 1..other.size {
+      if early_ts[i] >= late_ts[j - 1] { continue }
+      (a, b, c, d) = (one[i - 1], one[i], other[j - 1], other[j])
+      if not (separates(a, b, c, d) and separates(c, d, a, b)) { continue }
+      if zooms == 0 or parts_cross(curve, around(early_ts, i), around(late_ts, j), zooms - 1) {
+        return true
+      }
     }
   }
 
   false
+}
+
+fn steps_across(part: (F64, F64)) -> List<F64> {
+  List.filled_by(32, step => part.0 + (part.1 - part.0) * F64(step) / 31.0)
+}
+
+// Returns the step that ends at an index, with its neighbors.
+fn around(ts: [F64], index: Int) -> (F64, F64) {
+  (ts[max(index - 2, 0)], ts[min(index + 1, ts.size - 1)])
+}
+
+test "a curve that stops just short of itself isn't taken for one that crosses" {
+  handles = Handles { first: point(12.0, 4.0), second: point(4.0, 11.0) }
+  curve = Curve { start: point(11.0, 11.0), handles, end: point(11.0, 9.0) }
+  expect not crosses_itself(curve)
+  expect crosses_itself(Curve { ..curve, end: point(11.01, 9.0) })
 }
 
 fn expect_kept_points(original: Outline, answer: Simplified) {
