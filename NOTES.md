@@ -1,33 +1,7 @@
 # Notes
 
 ## Open questions
-- **What is a "sample" of an outline that has long edges or curves?** SPEC.md doesn't say. Checking
-  only the nodes would let a curve swing wide between them, so the samples are every node and more
-  points along each edge.
-- **May an outline get fewer nodes but more control points?** Two lines (2 points) could become one
-  curve (3 points). That goes against the title, so such a stretch doesn't pass.
-- **Should a shape that is thinner than the allowed error be allowed to vanish?** Two lines with
-  nothing between them would be within the error. We assume not. So a line may miss its samples by
-  an eighth of the outline's width, plus rounding, and a curve by a quarter of that width or a
-  thousandth of the perimeter, whichever is more. That is the width of the whole outline, so a thin
-  part isn't protected: an L with arms 0.4 thick loses half of its area at an allowed error of 1.
-- **Should a traced hairline be smoothed, or keep its pixels?** Corners are judged at no more than
-  an eighth of the width too. So at an allowed error of 1, a slanted bar that is 1 pixel thick keeps
-  172 of its 241 nodes, where one of 3 pixels keeps 5. Smoothing it would risk closing it up.
-- **Should every sharply drawn turn be a corner?** We assume not, since a tracing has one at each
-  pixel. So a notch of 89 degrees between two discs is rounded off, within the allowed error, if
-  their radius is only six times that error. Nor is a turn a corner if it's split between two nodes,
-  however close, and neither turns by `corner_degrees`. A pin keeps a node, as a smooth one.
-- **Should a stretch pass whenever some curve would fit it?** It passes if eight rounds of fitting
-  find one. So up to 8 in 100 random S-curves that were cut into pieces don't come back as one
-  curve. More rounds or more first guesses would cost time on every candidate.
-- **Is rule 4 worth more than speed?** A probe is an estimate, and can rule out a passing stretch in
-  the middle of a run, which costs a node or two. That happens on 11 of 100,000 freely drawn
-  outlines, such as `freely_drawn(5830)` in tests/every_candidate.stet. Only fitting every candidate
-  would rule it out, and that is many times slower. We assume that the speed matters more.
-- **Does it matter which of several equally small covers is chosen?** We assume so, and keep the
-  choice to the last bit. It depends on which candidates share a batch, so nearly every node has to
-  be searched. A search that was free to choose another such cover could skip most of them.
+There are none.
 
 ## Rules that must always hold
 1. No sample of my outline ends up farther from the result than the error that I allowed.
@@ -37,19 +11,41 @@
    than I gave.
 5. An outline that can't be simplified comes back exactly as I gave it.
 6. The mark is on the sample that is farthest from its curve, and says how far that is.
+7. When I ask for straight sides, each one comes back straight, between exactly the ends that it
+   had.
+8. Asking for them breaks none of the old promises about my error, pins, corners, start and number
+   of points.
 
 ## Other rules
 - "Can't be simplified" means that no cover has fewer nodes. An empty outline is unchanged too.
-- Samples cut each edge into equal steps of t. Their number is the square root of its span divided
-  by the allowed error, rounded up, from 1 (for a curve, 3) to 256. A line's span is half its
-  length, and a curve's is twice the length of the path through its four control points.
+- The samples are every node, and more points that cut each edge into equal steps of t. An edge's
+  number of them is the square root of its span divided by the allowed error, rounded up, from 1
+  (for a curve, 3) to 256. A line's span is half its length, and a curve's is twice the length of
+  the path through its four control points.
+- Two lines never become one curve, since that would have more control points.
+- A shape that is thinner than the allowed error doesn't vanish. A line may miss its samples by an
+  eighth of the outline's width, plus rounding, and a curve by a quarter of that width or a
+  thousandth of the perimeter, whichever is more. That is the width of the whole outline, so a thin
+  part isn't protected: an L with arms 0.4 thick loses half of its area at an allowed error of 1.
+- A curve passes only if eight rounds of fitting find it. So up to 8 in 100 random S-curves that
+  were cut into pieces don't come back as one curve.
+- Speed comes before rule 4 in one respect. A probe is an estimate, and can rule out a passing
+  stretch in the middle of a run, which costs a node or two. That happens on 11 of 100,000 freely
+  drawn outlines, such as `freely_drawn(5830)` in tests/every_candidate.stet.
 - An edge between two neighboring nodes that both stay is left exactly as it was.
 - A pin or the start isn't a corner by itself: two fitted curves meet smoothly there. A line, or an
   edge that was left as it was, may meet its neighbor at an angle.
 - Among covers of equal size, smooth lines are preferred, then curves, then lines with a kink, and
-  smaller errors throughout. That choice is made from estimates.
+  smaller errors throughout. That choice is made from estimates. Any cover that keeps those
+  preferences will do, if it's the same on every run.
 - Corners are judged at the scale of the allowed error. Sharp turns within about four times that of
   each other count as one corner, and a traced bend with a radius that small may count as a corner.
+- Corners are judged at no more than an eighth of the outline's width too. So at an allowed error of
+  1, a slanted bar that is 1 pixel thick keeps 172 of its 241 nodes, where one of 3 pixels keeps 5.
+- Not every sharply drawn turn is a corner. A notch of 89 degrees between two discs is rounded off,
+  within the allowed error, if their radius is only six times that error. Nor is a turn a corner if
+  it's split between two nodes, however close, and neither turns by `corner_degrees`. A pin keeps a
+  node, as a smooth one.
 - A new curve never crosses itself, so an outline that does have a loop keeps a node on it.
 - A stretch that doubles back three times along an axis or a diagonal may not be tried. A leg of
   such a zigzag counts if it's longer than twice the allowed error.
@@ -57,3 +53,23 @@
   error of 0 removes nothing but repeated nodes.
 - Outlines are simplified separately. Two that are closer than twice the allowed error may come to
   touch or cross, and so may two edges of one outline.
+
+### Straight sides
+These apply only if the caller gives a length and a tolerance.
+- The length has to be finite and above 0, and the tolerance finite and at least 0.
+- Consecutive edges are *straight* if their two end nodes are at least the length apart, all their
+  nodes and handles are within the tolerance of the segment between those ends (plus a billionth of
+  its length), they don't pass over a corner, and each of their parts is a single edge or passes as
+  a line. Pins and the start cut them into those *parts*.
+- *Sides* share no edge. The level and upright ones are taken first, whose nodes and handles all
+  have exactly the same y or x, and then the others from the edges that are left. Within each group
+  the longest from end to end goes first, then the one with more edges, then the lower first index.
+- A side keeps both of its ends, and inside it only pins and the start. Each part comes back as one
+  line, but a single edge stays as it was, even if it's a curve.
+- Where a side's end isn't a corner, a new curve meets it in the direction of the part that is
+  there. Beside a level or upright side, that curve's handle has exactly the side's y or x.
+- A part that stays a curve has the direction of its tangent at the side's end. A part that goes
+  nowhere, between repeated nodes, has that of the next part in.
+- The rest gets the fewest passing stretches that the sides leave, which may be more than without
+  them. Sides don't change which nodes are corners or pinned, and the mark covers their samples too.
+- An answer lists its sides even if it's unchanged, in order of their first nodes.
