@@ -1,8 +1,9 @@
 // Decides which candidate stretches pass, and what replaces each of them.
 
 import ./batch { Fits, Row, lane_count }
-import ./geometry { Handles, Outline, Point }
+import ./geometry { Curve, Handles, Outline, Point, Segment }
 import ./joints { Joint }
+import ./plain
 import ./sampling { Samples }
 
 // A full fit decides whether a stretch passes. A probe fits just a few of its samples, to rule it
@@ -231,6 +232,21 @@ fn Fitter.margin(self, start: Size, end: Size) -> F64 {
   rounding_margin * (@samples.node_distance(end) - @samples.node_distance(start))
 }
 
+// A line is held to the grain, or a thin outline could become two lines with nothing between.
+// What rounding adds doesn't count against that, since an outline may have no width at all.
+fn Fitter.line_limit(self, margin: F64) -> F64 { min(@grain + 2.0 * margin, @allowed_error) }
+
+// Says whether a stretch passes as a line, even if a curve would be better. It measures one stretch
+// without the lanes, and the plain check has to agree.
+pub fn Fitter.line_passes(self, start: Size, end: Size) -> Bool {
+  line = Curve { start: @samples.node_point(start), handles: none, end: @samples.node_point(end) }
+  (segment, points) = (Segment.new(line.start, line.end), @samples.between(start, end))
+  margin = @margin(start, end)
+  most = @line_limit(margin) - margin
+  points.all(point => segment.is_within(point, most))
+    and plain.worst_error(line, points).error <= @allowed_error
+}
+
 // Says whether `passing_to` can take the outline's stretches. The zeros that it pads a lane with
 // only have no effect where the numbers are finite.
 pub fn Fitter.can_fit_apart(self) -> Bool { (@scale * @samples.perimeter()).is_finite() }
@@ -451,10 +467,7 @@ inline fn Fitter.judge(
   curve_error = F64(fits.curve_error[k]) / @scale + margin
   curve_passes =
     is_clean and curve_error <= @slack(trial) * @curve_limit and @has_room_for_curve(start, end)
-
-  // A line is held to the grain, or a thin outline could become two lines with nothing between.
-  // What rounding adds doesn't count against that, since an outline may have no width at all.
-  if line_error <= @slack(trial) * min(@grain + 2.0 * margin, @allowed_error) {
+  if line_error <= @slack(trial) * @line_limit(margin) {
     cost = @line_cost(start, end)
     if cost == 0.0 or not curve_passes or line_error <= curve_error {
       return Verdict { is_line: true, cost: cost + @error_cost(line_error) }

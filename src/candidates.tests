@@ -1,5 +1,3 @@
-import ./geometry { Curve }
-import ./plain
 import ./shapes { chopped, circle, drop, flower, point, rectangle, traced }
 
 fn fit_one(outline: Outline, allowed_error: F64, start: Size, end: Size) -> Stretch? {
@@ -22,6 +20,22 @@ test "a chopped curve gets its handles back" {
 
 test "a gentle arc stays a curve, though a line would be near enough" {
   expect fit_one(circle(100.0, 360), 1.0, 0, 10) is some(arc) and arc.handles is not none
+}
+
+test "a line passes alone just when it does in the lanes" {
+  // Two lines never become a curve, so the lanes have only the line to offer.
+  (height, allowed_error, bump, passes) = each(
+    (60.0, 0.5, 0.49, true),
+    (60.0, 0.5, 0.5, false),  // This leaves no margin for rounding.
+    (60.0, 0.0, 0.0, false),
+    (0.8, 0.5, 0.19, true),
+    (0.8, 0.5, 0.21, false),  // Across its diagonal, the box is only 1.6 wide.
+  )
+
+  var box = chopped(rectangle(100.0, height), 10)
+  box.nodes[5].point.y = bump
+  expect Fitter.new(box, allowed_error, 40.0).line_passes(4, 6) == passes
+  expect (fit_one(box, allowed_error, 4, 6) is not none) == passes
 }
 
 test "two lines never become a curve" {

@@ -31,6 +31,21 @@ pub fn Point.degrees_to(self, other: Point) -> F64 {
   from.cross(to).abs().atan2(from.dot(to)).to_degrees()
 }
 
+// A straight line between two points, for measuring how far other points are from it.
+pub type Segment { start: Point, end: Point, direction: Point, pub readonly length: F64 }
+
+pub fn Segment.new(start: Point, end: Point) -> Segment {
+  Segment { start, end, direction: end.minus(start).unit(), length: end.distance_to(start) }
+}
+
+pub fn Segment.is_within(self, point: Point, distance: F64) -> Bool {
+  offset = point.minus(@start)
+  along = @direction.dot(offset)
+  if along <= 0.0 { return offset.length() <= distance }
+  if along >= @length { return point.distance_to(@end) <= distance }
+  @direction.cross(offset).abs() <= distance
+}
+
 // The two inner control points of a cubic Bézier curve, in the order of SVG's C command.
 pub data Handles { first: Point, second: Point }
 

@@ -13,3 +13,15 @@ test "the last edge closes the outline" {
   expect triangle.edge(2) == Curve { start: point(1.0, 4.0), handles: none, end: point(1.0, 1.0) }
   expect triangle.control_point_count() == 3
 }
+
+test "a point is measured from the nearest place on a segment" {
+  (end, point, distance) = each(
+    (Point { x: 10.0, y: 0.0 }, Point { x: 3.0, y: -4.0 }, 4.0),
+    (Point { x: 10.0, y: 0.0 }, Point { x: -3.0, y: 4.0 }, 5.0),
+    (Point { x: 10.0, y: 0.0 }, Point { x: 13.0, y: 4.0 }, 5.0),
+    (Point { x: 0.0, y: 0.0 }, Point { x: 3.0, y: 4.0 }, 5.0),
+  )
+
+  segment = Segment.new(Point { x: 0.0, y: 0.0 }, end)
+  expect segment.is_within(point, distance) and not segment.is_within(point, distance - 0.001)
+}

@@ -1,0 +1,67 @@
+// Says whether some of an outline's edges are straight, taken together.
+
+import ./candidates { Fitter }
+import ./geometry { Outline, Segment }
+
+// What rounding may add to the tolerance, as a share of a side's length.
+pub const rounding_share = 1e-9
+
+// How long a side has to be from end to end, and how far its nodes and handles may stray from the
+// segment between those ends. Both are in the units of the coordinates.
+pub data Straightness { length: F64, tolerance: F64 }
+
+// The edges from one node to another. If `last` is the lower, they lead to the start or over it.
+pub data Side { first: Size, last: Size }
+
+// The piece of a side from one end or cut to the next. As in a stretch, the count of nodes stands
+// for the return to the start.
+pub data Part { start: Size, end: Size }
+
+// Returns the index of the node that is some steps on from another, at most once around.
+pub fn node_after(outline: Outline, node: Size, steps: Size = 1) -> Size {
+  if steps < outline.nodes.size - node { node + steps } else { node + steps - outline.nodes.size }
+}
+
+// Says whether a side that passes over the node is cut into parts there.
+pub fn is_cut(outline: Outline, node: Size) -> Bool { node == 0 or outline.nodes[node].is_pinned }
+
+pub fn edge_count(side: Side, outline: Outline) -> Size {
+  side.last - side.first + if side.last < side.first { outline.nodes.size } else { 0 }
+}
+
+pub fn parts_of(side: Side, outline: Outline) -> List<Part> {
+  var parts = List<Part>(), start = side.first
+  for step in 0..edge_count(side, outline) {
+    edge = node_after(outline, side.first, step)
+    next = node_after(outline, edge)
+    if next == side.last or is_cut(outline, next) {
+      parts.push(Part { start, end: edge + 1 })
+      start = next
+    }
+  }
+
+  parts
+}
+
+pub fn is_straight(side: Side, fitter: Fitter, wanted: Straightness) -> Bool {
+  outline = fitter.outline
+  chord = Segment.new(outline.nodes[side.first].point, outline.nodes[side.last].point)
+  if not (chord.length >= wanted.length) { return false }
+  most = wanted.tolerance + rounding_share * chord.length
+  for step in 0..edge_count(side, outline) {
+    index = node_after(outline, side.first, step)
+    node = outline.nodes[index]
+    if step > 0 and (fitter.joints[index].is_corner or not chord.is_within(node.point, most)) {
+      return false
+    }
+
+    handles = node.handles else continue
+    if not (chord.is_within(handles.first, most) and chord.is_within(handles.second, most)) {
+      return false
+    }
+  }
+
+  parts_of(side, outline).all(part => {
+    part.end == part.start + 1 or fitter.line_passes(part.start, part.end)
+  })
+}
