@@ -67,4 +67,4 @@ pub fn odd_case(seed: u64, most_nodes: Size) -> Case {
   }
 }
 
-fn one_of(choices: [F64], edit rng: Rng) -> F64 { choices[rng.below(choices.size)] }
+pub fn one_of(choices: [F64], edit rng: Rng) -> F64 { choices[rng.below(choices.size)] }

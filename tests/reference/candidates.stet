@@ -33,7 +33,7 @@ pub type Fitter {
   pub readonly samples: Samples,
   pub readonly joints: List<Joint>,
   pub readonly allowed_error: F64,
-  grain: F64,
+  pub readonly grain: F64,
   curve_limit: F64,  // The most that a curve may miss its samples by.
   scale: F64,  // The lanes measure in perimeters, so that an icon of any size fits their range.
   doubles_back: Bool,

@@ -1,0 +1,146 @@
+// Chooses an outline's sides from among its straight edges, the longest first.
+//
+// Each node has a prospect: a side from there that ranks at least as high as any that it really
+// has. Only the prospect that leads is ever looked at more closely, so most never are.
+
+import ./candidates { Fitter }
+import ./geometry { Curve }
+import ./straight { Side, Straightness, node_after }
+
+// Returns the sides in order of their first nodes.
+pub fn find(fitter: Fitter, wanted: Straightness) -> List<Side> {
+  var chooser = Chooser { fitter, wanted, is_taken: List.filled(fitter.outline.nodes.size, false) }
+  chooser.take_longest([:level, :upright])
+  chooser.take_longest([:any_way])
+  chooser.sides.sorted_by(side => side.first)
+}
+
+type Chooser {
+  fitter: read Fitter,
+  wanted: Straightness,
+  is_taken: List<Bool>,  // For each edge.
+  sides: List<Side> = [],
+}
+
+type Heading = level | upright | any_way
+
+fn Heading.allows(self, edge: Curve) -> Bool {
+  (start, end) = (edge.start, edge.end)
+  (first, second) = (edge.handles?.first else start, edge.handles?.second else start)
+  match self {
+    :level => start.y == first.y and start.y == second.y and start.y == end.y
+    :upright => start.x == first.x and start.x == second.x and start.x == end.x
+    :any_way => true
+  }
+}
+
+// A guess has only a length that no side from its node could beat. A prospect that has been sighted
+// leads to a node, and one that has been checked is straight.
+type Stage = guessed | sighted | checked
+
+data Prospect {
+  first: Size,
+  heading: Heading,
+  stage: Stage,
+  length: F64,
+  edge_count: Size,
+  most_edges: Size,  // No side from this node can have more.
+}
+
+fn goes_before(a: Prospect, b: Prospect) -> Bool {
+  if a.length != b.length { return a.length > b.length }
+  if a.edge_count != b.edge_count { a.edge_count > b.edge_count } else { a.first < b.first }
+}
+
+// Takes sides with any of the headings, until the edges that are left have none.
+fn Chooser.take_longest(edit self, headings: [Heading]) {
+  var prospects = Heap.of(headings.flat_map(heading => @guesses(heading)), goes_before)
+  while prospects.pop(goes_before) is some(leader) {
+    if @is_taken[leader.first] { continue }
+    var next: Prospect? = none
+    if leader.stage == :guessed or not @is_free(leader) {
+      next = best_of(@sight(leader, leader.edge_count - 1))
+    } else if leader.stage == :checked or @is_straight(leader) {
+      @take_side(leader)
+    } else {
+      next = @best_straight(leader)
+    }
+
+    if next is some(prospect) { prospects.push(prospect, goes_before) }
+  }
+}
+
+fn Chooser.guesses(self, heading: Heading) -> List<Prospect> {
+  count = @is_taken.size
+  List.filled_by(count, first => Prospect {
+    first,
+    heading,
+    stage: :guessed,
+    length: F64.infinity(),
+    edge_count: count,
+    most_edges: count,
+  })
+}
+
+// Returns the sides from a prospect's node that are long enough, and could be straight.
+fn Chooser.sight(self, from: Prospect, most_edges: Size) -> List<Prospect> {
+  outline = @fitter.outline
+  origin = outline.nodes[from.first].point
+  var found = List<Prospect>()
+  for step in 0..most_edges {
+    index = node_after(outline, from.first, step)
+    edge = outline.edge(index)
+    if @is_taken[index] or not from.heading.allows(edge) { break }
+    if step > 0 and @fitter.joints[index].is_corner { break }
+    length = edge.end.distance_to(origin)
+    if length >= @wanted.length {
+      found.push(Prospect { ..from, stage: :sighted, length, edge_count: step + 1, most_edges })
+    }
+  }
+
+  found
+}
+
+fn best_of(prospects: [Prospect]) -> Prospect? {
+  var best: Prospect? = none
+  for prospect in prospects {
+    if best is some(known) and goes_before(known, prospect) { continue }
+    best = prospect
+  }
+
+  best
+}
+
+fn Chooser.best_straight(self, from: Prospect) -> Prospect? {
+  var rivals = @sight(from, from.most_edges)
+  rivals.sort_with(goes_before)
+  best = try rivals.first_where(rival => @is_straight(rival))
+  Prospect { ..best, stage: :checked }
+}
+
+fn Chooser.side_of(self, prospect: Prospect) -> Side {
+  Side {
+    first: prospect.first,
+    last: node_after(@fitter.outline, prospect.first, prospect.edge_count),
+  }
+}
+
+fn Chooser.is_straight(self, prospect: Prospect) -> Bool {
+  straight.is_straight(@side_of(prospect), @fitter, @wanted)
+}
+
+fn Chooser.is_free(self, prospect: Prospect) -> Bool {
+  for step in 0..prospect.edge_count {
+    if @is_taken[node_after(@fitter.outline, prospect.first, step)] { return false }
+  }
+
+  true
+}
+
+fn Chooser.take_side(edit self, prospect: Prospect) {
+  for step in 0..prospect.edge_count {
+    @is_taken[node_after(@fitter.outline, prospect.first, step)] = true
+  }
+
+  @sides.push(@side_of(prospect))
+}
