@@ -7,6 +7,7 @@ import ./src/geometry
 import ./src/plain
 import ./src/sampling { Samples }
 import ./src/simplifying
+import ./src/straight
 
 pub type Point = geometry.Point
 pub type Handles = geometry.Handles
@@ -15,8 +16,15 @@ pub type Node = geometry.Node
 pub type Outline = geometry.Outline
 pub type Mark = plain.Mark
 pub type Simplified = simplifying.Simplified
+pub type Straightness = straight.Straightness
+pub type Side = straight.Side
 
-pub type Problem = bad_allowed_error | bad_corner_degrees | not_finite(outline: Size, node: Size)
+pub type Problem =
+  | bad_allowed_error
+  | bad_corner_degrees
+  | not_finite(outline: Size, node: Size)
+  | bad_side_length
+  | bad_side_tolerance
 
 Problem is Shown {
   fn text(self) -> Text {
@@ -25,6 +33,8 @@ Problem is Shown {
       :bad_corner_degrees => "corner_degrees has to be more than 0, and at most 180"
       :not_finite(outline, node) =>
         "node {node} of outline {outline} has a coordinate that isn't finite"
+      :bad_side_length => "a side's length has to be a finite number, and more than 0"
+      :bad_side_tolerance => "a side's tolerance has to be a finite number, and at least 0"
     }
   }
 }
@@ -32,10 +42,13 @@ Problem is Shown {
 // Returns each outline with as few of its nodes as will keep all of its samples within
 // `allowed_error`, which is in the units of the coordinates. The first node, the pinned nodes and
 // the corners always stay. A corner is where the outline turns by at least `corner_degrees`.
+// With `straight_sides`, each side that is that long and that straight keeps its two ends, and
+// comes back as a line.
 pub fn simplify(
   outlines: [Outline],
   allowed_error: F64,
   corner_degrees: F64 = 35.0,
+  straight_sides: Straightness? = none,
 ) -> List<Simplified> fails Problem {
   // The only recursion is in the plain check, and is 16 calls deep.
   claim never panics except ["deep recursion"]
@@ -68,15 +81,26 @@ pub fn simplify(
     == (allowed_error.is_finite()
       and allowed_error >= 0.0
       and 0.0 < corner_degrees <= 180.0
-      and outlines.all(outline => outline.is_finite()))
+      and outlines.all(outline => outline.is_finite())
+      and if straight_sides is some(wanted) {
+        0.0 < wanted.length < F64.infinity() and 0.0 <= wanted.tolerance < F64.infinity()
+      })
 
   if not (allowed_error.is_finite() and allowed_error >= 0.0) { fail :bad_allowed_error }
   if not (0.0 < corner_degrees <= 180.0) { fail :bad_corner_degrees }
+  if straight_sides is some(wanted) {
+    if not (wanted.length.is_finite() and wanted.length > 0.0) { fail :bad_side_length }
+    if not (wanted.tolerance.is_finite() and wanted.tolerance >= 0.0) { fail :bad_side_tolerance }
+  }
+
   for index, outline in outlines {
     if outline.nodes.find_where(node => not node.is_finite()) is some(node) {
       fail :not_finite(index, node)
     }
   }
 
-  parallel.map(outlines, outline => simplifying.simplify(outline, allowed_error, corner_degrees))
+  parallel.map(
+    outlines,
+    outline => simplifying.simplify(outline, allowed_error, corner_degrees, straight_sides),
+  )
 }

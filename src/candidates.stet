@@ -35,6 +35,11 @@ const kink_cost = 2.0
 // of nodes, which stands for the return to the start.
 pub data Stretch { start: Size, end: Size, handles: Handles?, cost: F64 }
 
+// Returns the line that replaces a part of a side. It has no rivals, so it needs no cost.
+pub fn side_line(start: Size, end: Size) -> Stretch {
+  Stretch { start, end, handles: none, cost: 0.0 }
+}
+
 // A stretch of one edge is that edge as it was. A longer one has no more control points than the
 // edges that it replaces, and they are finite.
 pub spec fn Stretch.may_replace(self, outline: Outline) -> Bool {
@@ -55,6 +60,7 @@ pub type Fitter {
   pub readonly outline: read Outline,
   pub readonly samples: Samples,
   pub readonly joints: List<Joint>,
+  pub readonly is_on_side: List<Bool>,  // For each edge, whether it belongs to a straight side.
   pub readonly allowed_error: F64,
   grain: F64,
   curve_limit: F64,  // The most that a curve may miss its samples by.
@@ -65,7 +71,7 @@ pub type Fitter {
   pub screen: fn(Samples, Stretch) -> Bool = accept_any(_, _),
 }
   claim @samples.has_nodes_of(@outline) and @joints.size == @outline.nodes.size
-  claim @allowed_error.is_finite()
+  claim @is_on_side.size == @outline.nodes.size and @allowed_error.is_finite()
 
 pub fn Fitter.new(outline: Outline, allowed_error: F64, corner_degrees: F64) -> Fitter {
   require not outline.nodes.is_empty(), allowed_error.is_finite()
@@ -80,7 +86,26 @@ pub fn Fitter.new(outline: Outline, allowed_error: F64, corner_degrees: F64) -> 
   found = joints.find(outline, samples, grain, corner_degrees)
   scale = if samples.perimeter() > 0.0 { 1.0 / samples.perimeter() } else { 1.0 }
   doubles_back = joints.has_hairpin(samples, found)
-  Fitter { outline, samples, joints: found, allowed_error, grain, curve_limit, scale, doubles_back }
+  is_on_side = List.filled(outline.nodes.size, false)
+  Fitter {
+    outline,
+    samples,
+    joints: found,
+    is_on_side,
+    allowed_error,
+    grain,
+    curve_limit,
+    scale,
+    doubles_back,
+  }
+}
+
+pub fn Fitter.put_on_side(edit self, edge: Size) { @is_on_side[edge] = true }
+
+// Makes new curves meet a node in this direction, unless it's a corner.
+pub fn Fitter.set_direction(edit self, node: Size, direction: Point) {
+  if @joints[node].is_corner { return }
+  @joints[node] = Joint { is_corner: false, arriving: direction.unit(), leaving: direction.unit() }
 }
 
 // A curve that misses by more than this could flatten a small or thin outline, or make it swell. In

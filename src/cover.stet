@@ -8,7 +8,7 @@
 part proofs/cover
 
 import parallel
-import ./candidates { Fitter, Stretch }
+import ./candidates { Fitter, Stretch, side_line }
 import ./finishing
 import ./horizon { review_interval }
 import ./search { End, Route, Search, View, are_ranked, are_short, no_route, too_many }
@@ -30,7 +30,7 @@ pub spec fn are_in_order(stretches: [Stretch], first: Int, last: Int) -> Bool {
 }
 
 // Returns the stretches in order. None of them passes over a node that `must_keep` marks, and a
-// fitted one is only used if the fitter accepts it.
+// fitted one is only used if the fitter accepts it. A run that is on a side takes just one.
 pub fn fewest(fitter: Fitter, must_keep: [Bool]) -> List<Stretch> {
   proved require must_keep.size == fitter.outline.nodes.size
   claim never panics except ["deep recursion"]
@@ -100,6 +100,7 @@ fn cover_run(fitter: Fitter, first: Size, last: Size) -> List<Stretch> {
   claim every stretch in result { stretch.is_usable(fitter) }
 
   if last == first + 1 { return [fitter.own_edge(first)] }
+  if fitter.is_on_side[first] { return [side_line(first, last)] }
   horizons = horizon.for_reviews(fitter.samples, first, last, fitter.allowed_error)
   if horizons.all(each => each == last) {
     whole = finishing.find(fitter, first, first + 1, last)

@@ -35,6 +35,25 @@ pub fn drop() -> Outline {
   }
 }
 
+// It's 20 by 16, with corners of radius 2. Its even edges are the curves.
+pub fn card() -> Outline {
+  (x, y) = (point(1.1045695, 0.0), point(0.0, 1.1045695))
+  bends = [
+    (point(22.0, 18.0), y, x, point(20.0, 20.0)),
+    (point(4.0, 20.0), x.times(-1.0), y, point(2.0, 18.0)),
+    (point(2.0, 6.0), y.times(-1.0), x.times(-1.0), point(4.0, 4.0)),
+    (point(20.0, 4.0), x, y.times(-1.0), point(22.0, 6.0)),
+  ]
+
+  var nodes = List<Node>()
+  for (start, onward, back, end) in bends {
+    handles = Handles { first: start.plus(onward), second: end.plus(back) }
+    nodes.extend([Node { point: start, handles }, Node { point: end }])
+  }
+
+  Outline { nodes }
+}
+
 // Cuts each edge into pieces without changing the shape, as combining shapes does.
 pub fn chopped(outline: Outline, pieces: Int) -> Outline {
   var nodes = List<Node>()
@@ -64,4 +83,21 @@ pub fn traced(outline: Outline) -> Outline {
   var points = outline.nodes.map(node => point(node.point.x.round(), node.point.y.round()))
   points.dedup()
   Outline.polygon(points)
+}
+
+pub fn mapped(outline: Outline, move: fn(Point) -> Point) -> Outline {
+  Outline {
+    nodes: outline.nodes.map(node => Node {
+      ..node,
+      point: move(node.point),
+      handles: node.handles.map(both => {
+        Handles { first: move(both.first), second: move(both.second) }
+      }),
+    }),
+  }
+}
+
+pub fn turned(outline: Outline, degrees: F64) -> Outline {
+  across = point(degrees.to_radians().cos(), degrees.to_radians().sin())
+  mapped(outline, place => across.times(place.x).plus(point(-across.y, across.x).times(place.y)))
 }

@@ -7,12 +7,15 @@ import ./cover
 import ./geometry { Curve, Node, Outline }
 import ./plain { Mark }
 import ./sampling { Samples }
+import ./sides
+import ./straight { Side, Straightness }
 
 pub data Simplified {
   outline: Outline,
   sources: List<Size>,  // For each node, its index in the original outline.
   corners: List<Size>,  // The original indexes of the nodes that were found to be corners.
   worst: Mark?,  // The sample that is farthest from its curve, or none if nothing was changed.
+  sides: List<Side> = [],  // The straight sides, by original indexes, if they were asked for.
 }
 
 // The nodes are some of the original ones, in order, at the very same coordinates, and pinned if
@@ -97,7 +100,12 @@ pub spec fn Simplified.is_smaller_or_unchanged(
   }
 }
 
-pub fn simplify(outline: Outline, allowed_error: F64, corner_degrees: F64) -> Simplified {
+pub fn simplify(
+  outline: Outline,
+  allowed_error: F64,
+  corner_degrees: F64,
+  straight_sides: Straightness?,
+) -> Simplified {
   proved require allowed_error.is_finite()
   claim never panics except ["deep recursion"]
   claim terminates
@@ -111,12 +119,15 @@ pub fn simplify(outline: Outline, allowed_error: F64, corner_degrees: F64) -> Si
     stays_near(result, outline, samples, allowed_error) and is_worst(result, mark, outline, samples)
   }
 
-  if outline.nodes.is_empty() { return unchanged(outline, []) }
+  if outline.nodes.is_empty() { return unchanged(outline, [], []) }
 
   var fitter = Fitter.new(outline, allowed_error, corner_degrees)
   is_corner = fitter.joints.map(joint => joint.is_corner)
   corners = indexes_of(is_corner)
-  must_keep = List.filled_by(outline.nodes.size, i => outline.nodes[i].is_pinned or is_corner[i])
+  var must_keep =
+    List.filled_by(outline.nodes.size, i => outline.nodes[i].is_pinned or is_corner[i])
+  found: List<Side> = if straight_sides is some(wanted) { sides.find(fitter, wanted) } else { [] }
+  for side in found { straight.keep(side, edit fitter, edit must_keep) }
   var stretches = cover.fewest(fitter, must_keep)
   var worst = worst_error(fitter.samples, stretches)
 
@@ -129,8 +140,8 @@ pub fn simplify(outline: Outline, allowed_error: F64, corner_degrees: F64) -> Si
   }
 
   prove worst is not none or every i in 0..stretches.size { stretches[i].end == i + 1 }
-  if stretches.size >= outline.nodes.size { return unchanged(outline, corners) }
-  answer = replaced(outline, stretches, corners, worst)
+  if stretches.size >= outline.nodes.size { return unchanged(outline, corners, found) }
+  answer = replaced(outline, stretches, corners, found, worst)
   proof mark_holds_for_answer(answer, outline, fitter.samples, stretches, allowed_error)
   answer
 }
@@ -140,6 +151,7 @@ fn replaced(
   outline: Outline,
   stretches: [Stretch],
   take corners: List<Size>,
+  take found: List<Side>,
   worst: Mark?,
 ) -> Simplified {
   proved require cover.are_in_order(stretches, 0, outline.nodes.size)
@@ -167,17 +179,17 @@ fn replaced(
   }
 
   sources = stretches.map(stretch => stretch.start)
-  Simplified { outline: Outline { nodes }, sources, corners, worst }
+  Simplified { outline: Outline { nodes }, sources, corners, worst, sides: found }
 }
 
-fn unchanged(outline: Outline, take corners: List<Size>) -> Simplified {
+fn unchanged(outline: Outline, take corners: List<Size>, take found: List<Side>) -> Simplified {
   claim result.has_nodes_of(outline) and result.keeps_what_it_must(outline)
   claim identical(result.outline, outline) and result.worst is none
   claim result.keeps_own_edges(outline)
     and every i in 0..result.sources.size { not result.is_fitted(i, outline) }
 
   sources: List<Size> = List.filled_by(outline.nodes.size, node => node)
-  Simplified { outline, sources, corners, worst: none }
+  Simplified { outline, sources, corners, worst: none, sides: found }
 }
 
 fn indexes_of(marks: [Bool]) -> List<Size> {

@@ -1,7 +1,7 @@
-// Says whether some of an outline's edges are straight, taken together.
+// Says whether some of an outline's edges are straight, taken together, and keeps them so.
 
 import ./candidates { Fitter }
-import ./geometry { Outline, Segment }
+import ./geometry { Curve, Outline, Segment }
 
 // What rounding may add to the tolerance, as a share of a side's length.
 pub const rounding_share = 1e-9
@@ -64,4 +64,34 @@ pub fn is_straight(side: Side, fitter: Fitter, wanted: Straightness) -> Bool {
   parts_of(side, outline).all(part => {
     part.end == part.start + 1 or fitter.line_passes(part.start, part.end)
   })
+}
+
+// Makes a cover keep the side's ends, give each of its parts one stretch, and meet it smoothly.
+pub fn keep(side: Side, edit fitter: Fitter, edit must_keep: [Bool]) {
+  outline = fitter.outline
+  must_keep[side.first] = true
+  must_keep[side.last] = true
+  for step in 0..edge_count(side, outline) {
+    fitter.put_on_side(node_after(outline, side.first, step))
+  }
+
+  // A part between repeated nodes has no direction.
+  edges = parts_of(side, outline).map(part => edge_for(part, outline))
+  if edges.first_where(edge => edge.leaving().length() > 0.0) is some(edge) {
+    fitter.set_direction(side.first, edge.leaving())
+  }
+
+  if edges.last_where(edge => edge.arriving().length() > 0.0) is some(edge) {
+    fitter.set_direction(side.last, edge.arriving())
+  }
+}
+
+// Returns what the part comes back as.
+fn edge_for(part: Part, outline: Outline) -> Curve {
+  if part.end == part.start + 1 { return outline.edge(part.start) }
+  Curve {
+    start: outline.nodes[part.start].point,
+    handles: none,
+    end: outline.edge(part.end - 1).end,
+  }
 }

@@ -3,7 +3,9 @@
 
 import fewer { Curve, Handles, Node, Outline, Point, Simplified, simplify }
 import random
-import ../src/shapes { chopped, circle, drop, flower, point, rectangle, star, traced }
+import ../src/shapes {
+  chopped, circle, drop, flower, mapped, point, rectangle, star, traced, turned,
+}
 import ./comparing
 import ./every_candidate
 
@@ -195,18 +197,6 @@ test "a dot that is smaller than the allowed error keeps its area" {
   expect area_of(expect_rules(dot, each(1.0, 5.0)).outline).is_near(area_of(dot), 0.05)
 }
 
-fn mapped(outline: Outline, move: fn(Point) -> Point) -> Outline {
-  Outline {
-    nodes: outline.nodes.map(node => Node {
-      ..node,
-      point: move(node.point),
-      handles: node.handles.map(both => {
-        Handles { first: move(both.first), second: move(both.second) }
-      }),
-    }),
-  }
-}
-
 test "no allowed error makes a shape vanish, swell or turn inside out" (seed: u64) {
   var rng = random.new(seed)
   shape = match rng.below(3) {
@@ -226,11 +216,6 @@ test "no allowed error makes a shape vanish, swell or turn inside out" (seed: u6
 }
 
 test "a small flower doesn't grow a loop" { _ = expect_rules(flower(8.0, 6, 3.0, 100), 1.0) }
-
-fn turned(outline: Outline, degrees: F64) -> Outline {
-  across = point(degrees.to_radians().cos(), degrees.to_radians().sin())
-  mapped(outline, place => across.times(place.x).plus(point(-across.y, across.x).times(place.y)))
-}
 
 test "a chopped bar gets its straight sides back, however thin it is" (seed: u64) {
   var rng = random.new(seed)
