@@ -2,17 +2,23 @@
 // tuned. That one takes a node at a time, on one core, and is not to be made faster. A mend that
 // changes answers is made in both.
 
-import fewer { Outline, Point }
+import fewer { Outline, Point, Straightness }
 import math { tau }
 import random { Rng }
 import ./reference/simplifying
 
 // Says whether every bit of the two answers is the same.
-pub fn agrees(outline: Outline, allowed_error: F64, corner_degrees: F64 = 35.0) -> Bool {
-  fast = fewer.simplify([outline], allowed_error, corner_degrees)[0]
-  slow = simplifying.simplify(outline, allowed_error, corner_degrees)
+pub fn agrees(
+  outline: Outline,
+  allowed_error: F64,
+  corner_degrees: F64 = 35.0,
+  straight_sides: Straightness? = none,
+) -> Bool {
+  fast = fewer.simplify([outline], allowed_error, corner_degrees, straight_sides)[0]
+  slow = simplifying.simplify(outline, allowed_error, corner_degrees, straight_sides)
   fast.sources == slow.sources
     and fast.corners == slow.corners
+    and fast.sides == slow.sides
     and bits_of(fast.outline) == bits_of(slow.outline)
     and fast.worst.map(mark => (bits(mark.sample), bits(mark.nearest), mark.error.bits()))
       == slow.worst.map(mark => (bits(mark.sample), bits(mark.nearest), mark.error.bits()))

@@ -1,5 +1,6 @@
 import ../demo/icon_set
 import ../src/shapes { flower }
+import ./sided
 
 test "small icons get the reference's answers" {
   icon = icon_set.icon(each(0..24), 0.12)
@@ -29,4 +30,9 @@ test "an icon at the edge of the range of numbers gets the reference's answer" {
 test "an own edge that is found late settles a search as an early one does" {
   case = odd_case(311, 400)
   expect agrees(case.outline, case.allowed_error, case.corner_degrees)
+}
+
+test "outlines with straight sides get the reference's answers" (seed: u64) {
+  (case, wanted) = sided.case(seed, 30)
+  expect agrees(case.outline, case.allowed_error, case.corner_degrees, wanted)
 }

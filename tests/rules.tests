@@ -1,13 +1,14 @@
 // Checks the rules in NOTES.md on many outlines, by measurements that share no code with the
 // package's own check or its sampler.
 
-import fewer { Curve, Handles, Node, Outline, Point, Simplified, simplify }
+import fewer { Curve, Handles, Node, Outline, Point, Simplified, Straightness, simplify }
 import random
 import ../src/shapes {
   chopped, circle, drop, flower, mapped, point, rectangle, star, traced, turned,
 }
 import ./comparing
 import ./every_candidate
+import ./sided
 
 // Uses the textbook formula.
 fn place_on(curve: Curve, t: F64) -> Point {
@@ -32,7 +33,7 @@ fn samples_of_edge(edge: Curve, allowed_error: F64) -> List<Point> {
   }
 
   var steps = if edge.handles is none { 1 } else { 3 }
-  while steps < 256 and F64(steps * steps) < span / allowed_error { steps += 1 }
+  while steps < 256 and F64(steps) < (span / allowed_error).sqrt() { steps += 1 }
   List.filled_by(steps, step => place_on(edge, F64(step) / F64(steps)))
 }
 
@@ -343,4 +344,84 @@ test "a handle that would be beyond the largest number isn't returned" {
   }))
 
   expect_kept_points(original, simplify([original], 3e307)[0])
+}
+
+// Checks a side's edges in the answer, and the new curves on either side of them.
+fn expect_straight(original: Outline, answer: Simplified, side: fewer.Side) {
+  (count, kept) = (original.nodes.size, answer.sources.size)
+  first = answer.sources.find(side.first) else panic("a side's first node is kept")
+  last = answer.sources.find(side.last) else panic("a side's last node is kept")
+  is_new = List.filled_by(kept, i => (answer.sources.get(i + 1) else count) > answer.sources[i] + 1)
+  var edges = List<Curve>()
+  for step in 0..(last - first).floor_mod(kept) {
+    at = (first + step) % kept
+    (edge, source) = (answer.outline.edge(at), answer.sources[at])
+    expect step == 0 or source == 0 or original.nodes[source].is_pinned
+    expect step == 0 or not answer.corners.has(source)
+    expect if is_new[at] { edge.handles is none } else { edge == original.edge(source) }
+    if edge.leaving() != point(0.0, 0.0) { edges.push(edge) }
+  }
+
+  (opening, closing, before) = (edges[0], edges[edges.size - 1], (first + kept - 1) % kept)
+  if is_new[before] and not answer.corners.has(side.first) {
+    if answer.outline.nodes[before].handles is some(both) {
+      expect_in_line(opening.start.minus(both.second), opening.leaving())
+    }
+  }
+
+  if is_new[last] and not answer.corners.has(side.last) {
+    if answer.outline.nodes[last].handles is some(both) {
+      expect_in_line(both.first.minus(closing.end), closing.arriving())
+    }
+  }
+}
+
+fn expect_in_line(handle: Point, side: Point) {
+  expect handle.degrees_to(side) < 1e-4
+  expect (side.y != 0.0 or handle.y == 0.0) and (side.x != 0.0 or handle.x == 0.0)
+}
+
+fn is_near_origin(outline: Outline) -> Bool { outline.nodes[0].point.length() < 1e3 }
+
+test "sides come back straight, and break no other rule" (seed: u64) {
+  set_time_limit(120s)
+  (case, wanted) = sided.case(seed, 24)
+  original = case.outline
+  answer = simplify([original], case.allowed_error, case.corner_degrees, wanted)[0]
+  unasked = simplify([original], case.allowed_error, case.corner_degrees)[0]
+  expect answer.corners == unasked.corners and (not answer.sides.is_empty() or answer == unasked)
+  expect_kept_points(original, answer)
+  expect (answer.worst?.error else 0.0) <= case.allowed_error
+
+  // Farther out, rounding turns a handle and defeats these measurements.
+  if not is_near_origin(original) { return }
+  for side in answer.sides { expect_straight(original, answer, side) }
+
+  // This can't measure anything finer than its own flattening and rounding.
+  if case.allowed_error >= flattening_error {
+    expect_same_shape(original, answer, case.allowed_error)
+  }
+}
+
+test "no numbers make sides panic or move a kept point" (places: Places, numbers: [F64; 3]) {
+  original = Outline.polygon(places.map(((x, y)) => point(x, y)))
+  wanted = Straightness { length: numbers[0].abs(), tolerance: numbers[1].abs() }
+  answers = simplify([original], numbers[2].abs(), each(35.0, 180.0), wanted) catch _ {
+    expect wanted.length == 0.0
+      or numbers.any(number => not number.is_finite())
+      or original.nodes.any(node => not node.point.is_finite())
+    return
+  }
+
+  expect_kept_points(original, answers[0])
+}
+
+test "an outline's units make no difference to its sides" (seed: u64, exponent: Exponent) {
+  set_time_limit(120s)
+  (case, wanted) = sided.case(seed, 24)
+  scale = (2.0).powi(exponent)
+  expected = simplify([case.outline], case.allowed_error, 35.0, wanted)[0]
+  scaled = Straightness { length: wanted.length * scale, tolerance: wanted.tolerance * scale }
+  outline = mapped(case.outline, place => place.times(scale))
+  expect simplify([outline], case.allowed_error * scale, 35.0, scaled)[0].sides == expected.sides
 }

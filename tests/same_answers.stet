@@ -7,6 +7,7 @@ import error
 import parallel
 import ../demo/icon_set
 import ./comparing
+import ./sided
 
 fn main() {
   numbers = Env.args().map(arg => arg.to_int() else panic("the arguments are numbers"))
@@ -21,6 +22,14 @@ fn main() {
     case = comparing.odd_case(u64(seed), numbers.get(2) else 400)
     if not comparing.agrees(case.outline, case.allowed_error, case.corner_degrees) {
       fail error.other("odd outline {seed} gets another answer")
+    }
+  })
+
+  // Most are small, since the reference ranks every run of edges.
+  parallel.each_index(10 * (numbers.get(1) else 1500), seed => {
+    (case, wanted) = sided.case(u64(seed), if seed % 20 == 0 { 250 } else { 60 })
+    if not comparing.agrees(case.outline, case.allowed_error, case.corner_degrees, wanted) {
+      fail error.other("outline {seed} with straight sides gets another answer")
     }
   })
 }

@@ -31,7 +31,7 @@ pub data Stretch { start: Size, end: Size, handles: Handles?, cost: F64 }
 pub type Fitter {
   pub readonly outline: Outline,
   pub readonly samples: Samples,
-  pub readonly joints: List<Joint>,
+  pub joints: List<Joint>,
   pub readonly allowed_error: F64,
   pub readonly grain: F64,
   curve_limit: F64,  // The most that a curve may miss its samples by.

@@ -17,17 +17,23 @@ fn Route.is_better_than(self, other: Route) -> Bool {
 }
 
 // Returns the stretches in order. None of them passes over a node that `must_keep` marks, and a
-// fitted one is only used if `accept` agrees.
+// fitted one is only used if `accept` agrees. A run that begins at one of `lines` is one line.
 pub fn fewest(
   edit fitter: Fitter,
   must_keep: [Bool],
   accept: fn(Stretch) -> Bool,
+  lines: [Size] = [],
 ) -> List<Stretch> {
   count = must_keep.size
   var routes = List.filled(count + 1, no_route(0)), stretches = List<Stretch>(), at = 0
   for last in 1..count + 1 {
     if last < count and not must_keep[last] { continue }
-    search_run(edit fitter, at, last, edit routes, accept)
+    if lines.has(at) {
+      routes[at].first = Stretch { start: at, end: last, handles: none, cost: 0.0 }
+    } else {
+      search_run(edit fitter, at, last, edit routes, accept)
+    }
+
     while at < last {
       stretches.push(routes[at].first)
       at = routes[at].first.end

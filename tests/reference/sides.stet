@@ -2,6 +2,7 @@
 
 import ../../src/geometry { Curve, Outline, Point }
 import ./candidates { Fitter }
+import ./joints { Joint }
 import ./plain
 
 // Its node numbers go on past the count of nodes, so that `last` is always the greater.
@@ -48,6 +49,26 @@ pub fn parts_of(side: Side, outline: Outline) -> List<(Size, Size)> {
   }
 
   parts
+}
+
+// Gives the side's ends the directions of its first and last parts, where they aren't corners.
+pub fn direct_ends(side: Side, edit fitter: Fitter) {
+  outline = copy fitter.outline
+  var leaving = List<Point>(), arriving = List<Point>()
+  for (start, end) in parts_of(side, outline) {
+    handles = if end == start + 1 { outline.nodes[start].handles } else { none }
+    edge = Curve { start: point_at(outline, start), handles, end: point_at(outline, end) }
+    if edge.leaving() == (Point { x: 0.0, y: 0.0 }) { continue }
+    leaving.push(edge.leaving().unit())
+    arriving.push(edge.arriving().unit())
+  }
+
+  for (node, direction) in [(side.first, leaving[0]), (side.last, arriving[arriving.size - 1])] {
+    edit joint = fitter.joints[node % outline.nodes.size]
+    if not joint.is_corner {
+      joint = Joint { is_corner: false, arriving: direction, leaving: direction }
+    }
+  }
 }
 
 fn is_straight(side: Side, fitter: Fitter, length: F64, tolerance: F64) -> Bool {

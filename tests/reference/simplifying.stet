@@ -5,23 +5,45 @@ import ./cover
 import ../../src/geometry { Curve, Node, Outline }
 import ./plain { Mark }
 import ./sampling { Samples }
+import ./sides
+import ../../src/straight { Side, Straightness }
 
 pub data Simplified {
   outline: Outline,
   sources: List<Size>,  // For each node, its index in the original outline.
   corners: List<Size>,  // The original indexes of the nodes that were found to be corners.
   worst: Mark?,  // The sample that is farthest from its curve, or none if nothing was changed.
+  sides: List<Side>,
 }
 
-pub fn simplify(outline: Outline, allowed_error: F64, corner_degrees: F64) -> Simplified {
-  if outline.nodes.is_empty() { return unchanged(outline, []) }
+pub fn simplify(
+  outline: Outline,
+  allowed_error: F64,
+  corner_degrees: F64,
+  straight_sides: Straightness?,
+) -> Simplified {
+  if outline.nodes.is_empty() { return unchanged(outline, [], []) }
 
   var fitter = Fitter.new(outline, allowed_error, corner_degrees)
   samples = copy fitter.samples
   is_corner = fitter.joints.map(joint => joint.is_corner)
   corners = indexes_of(is_corner)
-  must_keep = List.filled_by(outline.nodes.size, i => outline.nodes[i].is_pinned or is_corner[i])
-  var stretches = cover.fewest(edit fitter, must_keep, _ => true)
+  var must_keep =
+    List.filled_by(outline.nodes.size, i => outline.nodes[i].is_pinned or is_corner[i])
+  var listed = List<Side>(), lines = List<Size>()
+  if straight_sides is some(wanted) {
+    for side in sides.find(fitter, wanted.length, wanted.tolerance) {
+      last = side.last % outline.nodes.size
+      listed.push(Side { first: side.first, last })
+      (must_keep[side.first], must_keep[last]) = (true, true)
+      sides.direct_ends(side, edit fitter)
+      for (start, end) in sides.parts_of(side, outline) {
+        if end > start + 1 { lines.push(start) }
+      }
+    }
+  }
+
+  var stretches = cover.fewest(edit fitter, must_keep, _ => true, lines)
   var worst = worst_error(samples, stretches)
 
   // The check is too slow to run on every candidate, and seldom disagrees with the lanes. It can
@@ -29,12 +51,12 @@ pub fn simplify(outline: Outline, allowed_error: F64, corner_degrees: F64) -> Si
   if worst is some(mark) and not (mark.error <= allowed_error) {
     stretches = cover.fewest(edit fitter, must_keep, stretch => {
       stretch_error(samples, stretch).error <= allowed_error
-    })
+    }, lines)
 
     worst = worst_error(samples, stretches)
   }
 
-  if stretches.size >= outline.nodes.size { return unchanged(outline, corners) }
+  if stretches.size >= outline.nodes.size { return unchanged(outline, corners, listed) }
   if not (worst is some(mark) and mark.error <= allowed_error) {
     panic("a smaller cover has fitted stretches, and they have all passed the check")
   }
@@ -42,12 +64,12 @@ pub fn simplify(outline: Outline, allowed_error: F64, corner_degrees: F64) -> Si
   nodes =
     stretches.map(stretch => Node { ..outline.nodes[stretch.start], handles: stretch.handles })
   sources = stretches.map(stretch => stretch.start)
-  Simplified { outline: Outline { nodes }, sources, corners, worst }
+  Simplified { outline: Outline { nodes }, sources, corners, worst, sides: listed }
 }
 
-fn unchanged(outline: Outline, take corners: List<Size>) -> Simplified {
+fn unchanged(outline: Outline, take corners: List<Size>, take listed: List<Side>) -> Simplified {
   sources: List<Size> = List.filled_by(outline.nodes.size, node => node)
-  Simplified { outline, sources, corners, worst: none }
+  Simplified { outline, sources, corners, worst: none, sides: listed }
 }
 
 fn indexes_of(marks: [Bool]) -> List<Size> {
