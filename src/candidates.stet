@@ -64,7 +64,8 @@ pub type Fitter {
   pub readonly allowed_error: F64,
   grain: F64,
   curve_limit: F64,  // The most that a curve may miss its samples by.
-  scale: F64,  // The lanes measure in perimeters, so that an icon of any size fits their range.
+  // The lanes measure in perimeters, so that an icon of any size fits their range.
+  pub readonly scale: F64,
   doubles_back: Bool,
   // A fitted stretch that has passed is only used if this agrees. It isn't a closure, since the
   // prover can't follow one through the search's nested parallel loops.
@@ -260,6 +261,9 @@ fn Fitter.margin(self, start: Size, end: Size) -> F64 {
 // A line is held to the grain, or a thin outline could become two lines with nothing between.
 // What rounding adds doesn't count against that, since an outline may have no width at all.
 fn Fitter.line_limit(self, margin: F64) -> F64 { min(@grain + 2.0 * margin, @allowed_error) }
+
+// No line that passes misses a sample by more than this.
+pub fn Fitter.most_line_error(self) -> F64 { @line_limit(rounding_margin * @samples.perimeter()) }
 
 // Says whether a stretch passes as a line, even if a curve would be better. It measures one stretch
 // without the lanes, and the plain check has to agree.

@@ -5,7 +5,8 @@
 
 import ./candidates { Fitter }
 import ./geometry { Curve }
-import ./straight { Side, Straightness, node_after }
+import ./straight { Side, Straightness, node_after, rounding_share }
+import ./wedge { Wedge }
 
 // Returns the sides in order of their first nodes.
 pub fn find(fitter: Fitter, wanted: Straightness) -> List<Side> {
@@ -84,22 +85,54 @@ fn Chooser.guesses(self, heading: Heading) -> List<Prospect> {
 
 // Returns the sides from a prospect's node that are long enough, and could be straight.
 fn Chooser.sight(self, from: Prospect, most_edges: Size) -> List<Prospect> {
-  outline = @fitter.outline
+  (outline, samples, scale) = (@fitter.outline, @fitter.samples, @fitter.scale)
   origin = outline.nodes[from.first].point
+  part_slack = @slack_for(@fitter.most_line_error())
+  var whole = Wedge.new(origin, scale, @slack_for(@wanted.tolerance))
+  var part = Wedge.new(origin, scale, part_slack), part_start = from.first
   var found = List<Prospect>()
   for step in 0..most_edges {
+    edge = @edge_for(from.first, step, from.heading) else break
     index = node_after(outline, from.first, step)
-    edge = outline.edge(index)
-    if @is_taken[index] or not from.heading.allows(edge) { break }
-    if step > 0 and @fitter.joints[index].is_corner { break }
-    length = edge.end.distance_to(origin)
-    if length >= @wanted.length {
-      found.push(Prospect { ..from, stage: :sighted, length, edge_count: step + 1, most_edges })
+    if edge.handles is some(both) {
+      whole.add(both.first)
+      whole.add(both.second)
+    }
+
+    whole.add(edge.end)
+    for sample in samples.between(index, index + 1)[1..] { part.add(sample) }
+    is_single = index == part_start
+    part_may_go_on = part.has_segment() and not @fitter.is_too_long(part_start, index + 1)
+    if not (whole.has_segment() and (is_single or part_may_go_on)) { break }
+
+    part_may_end = is_single or part.has_segment_to(edge.end)
+    if part_may_end and whole.has_segment_to(edge.end) {
+      length = edge.end.distance_to(origin)
+      if length >= @wanted.length {
+        found.push(Prospect { ..from, stage: :sighted, length, edge_count: step + 1, most_edges })
+      }
+    }
+
+    next = node_after(outline, index)
+    if straight.is_cut(outline, next) {
+      if not part_may_end { break }
+      (part, part_start) = (Wedge.new(edge.end, scale, part_slack), next)
     }
   }
 
   found
 }
+
+// Returns the edge that is some steps on from a node, unless a side has to stop before it.
+inline fn Chooser.edge_for(self, first: Size, step: Size, heading: Heading) -> Curve? {
+  index = node_after(@fitter.outline, first, step)
+  if @is_taken[index] or (step > 0 and @fitter.joints[index].is_corner) { return none }
+  edge = @fitter.outline.edge(index)
+  if heading.allows(edge) { edge } else { none }
+}
+
+// This is in perimeters. No side is longer than half of one, so it allows amply for rounding.
+fn Chooser.slack_for(self, distance: F64) -> F64 { distance * @fitter.scale + rounding_share }
 
 fn best_of(prospects: [Prospect]) -> Prospect? {
   var best: Prospect? = none
