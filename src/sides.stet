@@ -4,7 +4,7 @@
 // has. Only the prospect that leads is ever looked at more closely, so most never are.
 
 import ./candidates { Fitter }
-import ./geometry { Curve }
+import ./geometry { Curve, Point }
 import ./straight { Side, Straightness, node_after, rounding_share }
 import ./wedge { Wedge }
 
@@ -59,7 +59,9 @@ fn Chooser.take_longest(edit self, headings: [Heading]) {
   while prospects.pop(goes_before) is some(leader) {
     if @is_taken[leader.first] { continue }
     var next: Prospect? = none
-    if leader.stage == :guessed or not @is_free(leader) {
+    if leader.stage == :guessed {
+      next = best_of(@sight(leader, leader.most_edges))
+    } else if not @is_free(leader) {
       next = best_of(@sight(leader, leader.edge_count - 1))
     } else if leader.stage == :checked or @is_straight(leader) {
       @take_side(leader)
@@ -71,16 +73,60 @@ fn Chooser.take_longest(edit self, headings: [Heading]) {
   }
 }
 
+// Looking ahead from every node of a long side would take time with the square of their number. So
+// this only looks ahead from a few posts, and lets each of them vouch for the nodes just before it.
 fn Chooser.guesses(self, heading: Heading) -> List<Prospect> {
-  count = @is_taken.size
-  List.filled_by(count, first => Prospect {
-    first,
-    heading,
-    stage: :guessed,
-    length: F64.infinity(),
-    edge_count: count,
-    most_edges: count,
-  })
+  nodes = @fitter.outline.nodes
+  var found = List<Prospect>(), done = 0, post = 0
+  while done < nodes.size {
+    (steps, ahead) = @look_ahead(post, heading)
+    var bounds = copy ahead
+    for first in reverse done..post + 1 {
+      bounds.add(nodes[first].point)
+      length = bounds.farthest_from(nodes[first].point) * (1.0 + rounding_share)
+      if length < @wanted.length { continue }
+      most_edges = min(post - first + steps, nodes.size - 1)
+      found.push(Prospect {
+        first,
+        heading,
+        stage: :guessed,
+        length,
+        edge_count: most_edges,
+        most_edges,
+      })
+    }
+
+    (done, post) = (post + 1, min(post + max(steps / 2, 1), nodes.size - 1))
+  }
+
+  found
+}
+
+// Returns how many edges a side that has reached a node could go on for, and the box around them.
+// The node may be off the side's line by the tolerance too, so that is doubled.
+fn Chooser.look_ahead(self, post: Size, heading: Heading) -> (Size, Bounds) {
+  nodes = @fitter.outline.nodes
+  var wedge = Wedge.new(nodes[post].point, @fitter.scale, 2.0 * @slack_for(@wanted.tolerance))
+  var bounds = Bounds { low: nodes[post].point, high: nodes[post].point }
+  for step in 0..nodes.size - 1 {
+    edge = @edge_for(post, step, heading) else return (step, bounds)
+    wedge.add(edge.end)
+    if not wedge.has_line() { return (step, bounds) }
+    bounds.add(edge.end)
+  }
+
+  (nodes.size - 1, bounds)
+}
+
+data Bounds { low: Point, high: Point }
+
+fn Bounds.add(edit self, point: Point) {
+  @low = Point { x: min(@low.x, point.x), y: min(@low.y, point.y) }
+  @high = Point { x: max(@high.x, point.x), y: max(@high.y, point.y) }
+}
+
+fn Bounds.farthest_from(self, point: Point) -> F64 {
+  max(@high.x - point.x, point.x - @low.x).hypot(max(@high.y - point.y, point.y - @low.y))
 }
 
 // Returns the sides from a prospect's node that are long enough, and could be straight.
