@@ -1,9 +1,8 @@
 // Decides which candidate stretches pass, and what replaces each of them.
 
 import ./batch { Fits, Row, lane_count }
-import ./geometry { Curve, Handles, Outline, Point, Segment }
+import ./geometry { Handles, Outline, Point, Segment }
 import ./joints { Joint }
-import ./plain
 import ./sampling { Samples }
 
 // A full fit decides whether a stretch passes. A probe fits just a few of its samples, to rule it
@@ -265,15 +264,12 @@ fn Fitter.line_limit(self, margin: F64) -> F64 { min(@grain + 2.0 * margin, @all
 // No line that passes misses a sample by more than this.
 pub fn Fitter.most_line_error(self) -> F64 { @line_limit(rounding_margin * @samples.perimeter()) }
 
-// Says whether a stretch passes as a line, even if a curve would be better. It measures one stretch
-// without the lanes, and the plain check has to agree.
+// Says whether one stretch passes as a line, even if a curve would be better. It needs no lanes.
 pub fn Fitter.line_passes(self, start: Size, end: Size) -> Bool {
-  line = Curve { start: @samples.node_point(start), handles: none, end: @samples.node_point(end) }
-  (segment, points) = (Segment.new(line.start, line.end), @samples.between(start, end))
+  line = Segment.new(@samples.node_point(start), @samples.node_point(end))
   margin = @margin(start, end)
   most = @line_limit(margin) - margin
-  points.all(point => segment.is_within(point, most))
-    and plain.worst_error(line, points).error <= @allowed_error
+  @samples.between(start, end).all(point => line.is_within(point, most))
 }
 
 // Says whether `passing_to` can take the outline's stretches. The zeros that it pads a lane with

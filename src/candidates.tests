@@ -1,3 +1,5 @@
+import ./geometry { Curve }
+import ./plain
 import ./shapes { chopped, circle, drop, flower, point, rectangle, traced }
 
 fn fit_one(outline: Outline, allowed_error: F64, start: Size, end: Size) -> Stretch? {

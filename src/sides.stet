@@ -10,7 +10,19 @@ import ./wedge { Wedge }
 
 // Returns the sides in order of their first nodes.
 pub fn find(fitter: Fitter, wanted: Straightness) -> List<Side> {
-  var chooser = Chooser { fitter, wanted, is_taken: List.filled(fitter.outline.nodes.size, false) }
+  found = choose(fitter, wanted, false)
+
+  // The plain check is too slow to run on every rival, and only disagrees far from the origin.
+  if found.all(side => straight.passes_check(side, fitter)) {
+    found
+  } else {
+    choose(fitter, wanted, true)
+  }
+}
+
+fn choose(fitter: Fitter, wanted: Straightness, checks_each: Bool) -> List<Side> {
+  is_taken = List.filled(fitter.outline.nodes.size, false)
+  var chooser = Chooser { fitter, wanted, checks_each, is_taken }
   chooser.take_longest([:level, :upright])
   chooser.take_longest([:any_way])
   chooser.sides.sorted_by(side => side.first)
@@ -19,6 +31,7 @@ pub fn find(fitter: Fitter, wanted: Straightness) -> List<Side> {
 type Chooser {
   fitter: read Fitter,
   wanted: Straightness,
+  checks_each: Bool,     // Whether the plain check has to agree before a side is taken.
   is_taken: List<Bool>,  // For each edge.
   sides: List<Side> = [],
 }
@@ -205,7 +218,9 @@ fn Chooser.side_of(self, prospect: Prospect) -> Side {
 }
 
 fn Chooser.is_straight(self, prospect: Prospect) -> Bool {
-  straight.is_straight(@side_of(prospect), @fitter, @wanted)
+  side = @side_of(prospect)
+  straight.is_straight(side, @fitter, @wanted)
+    and (not @checks_each or straight.passes_check(side, @fitter))
 }
 
 fn Chooser.is_free(self, prospect: Prospect) -> Bool {

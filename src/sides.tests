@@ -37,3 +37,14 @@ test "the sides are those that ranking every run of edges gives" (seed: u64) {
     Side { first: side.first, last: side.last % case.outline.nodes.size }
   })
 }
+
+test "the plain check overrules a side where rounding moves its line" {
+  // Out here, coordinates are multiples of 0.125.
+  places = List.filled_by(12, i => (F64(i), F64(i * 3 / 4) / 8.0)) + [(5.0, 9.0)]
+  outline = Outline.polygon(places.map(((x, y)) => point(1e15 + x, 1e15 + y)))
+  fitter = Fitter.new(outline, 0.1, 35.0)
+  wanted = Straightness { length: 2.0, tolerance: 0.1 }
+  expect not choose(fitter, wanted, false).all(side => straight.passes_check(side, fitter))
+  expect find(fitter, wanted).all(side => straight.passes_check(side, fitter))
+  expect find(fitter, wanted).any(side => side.first + 2 <= side.last)
+}

@@ -2,6 +2,8 @@
 
 import ./candidates { Fitter }
 import ./geometry { Curve, Outline, Segment }
+import ./plain
+import ./sampling { Samples }
 
 // What rounding may add to the tolerance, as a share of a side's length.
 pub const rounding_share = 1e-9
@@ -64,6 +66,19 @@ pub fn is_straight(side: Side, fitter: Fitter, wanted: Straightness) -> Bool {
   parts_of(side, outline).all(part => {
     part.end == part.start + 1 or fitter.line_passes(part.start, part.end)
   })
+}
+
+// Says whether the plain check accepts the lines that would replace the side's parts.
+pub fn passes_check(side: Side, fitter: Fitter) -> Bool {
+  parts_of(side, fitter.outline).all(part => {
+    part.end == part.start + 1
+      or line_error(fitter.samples, part.start, part.end) <= fitter.allowed_error
+  })
+}
+
+fn line_error(samples: Samples, start: Size, end: Size) -> F64 {
+  line = Curve { start: samples.node_point(start), handles: none, end: samples.node_point(end) }
+  plain.worst_error(line, samples.between(start, end)).error
 }
 
 // Makes a cover keep the side's ends, give each of its parts one stretch, and meet it smoothly.
