@@ -3,6 +3,7 @@
 // Each node has a prospect: a side from there that ranks at least as high as any that it really
 // has. Only the prospect that leads is ever looked at more closely, so most never are.
 
+import parallel
 import ./candidates { Fitter }
 import ./geometry { Curve, Point }
 import ./straight { Side, Straightness, node_after, rounding_share }
@@ -48,17 +49,15 @@ fn Heading.allows(self, edge: Curve) -> Bool {
   }
 }
 
-// A guess has only a length that no side from its node could beat. A prospect that has been sighted
-// leads to a node, and one that has been checked is straight.
-type Stage = guessed | sighted | checked
-
+// At first it's a guess, which has only a length that no side from its node could beat. Once it has
+// been sighted it leads to a node, and once it has been checked it's straight.
 data Prospect {
   first: Size,
   heading: Heading,
-  stage: Stage,
   length: F64,
   edge_count: Size,
   most_edges: Size,  // No side from this node can have more.
+  is_checked: Bool = false,
 }
 
 fn goes_before(a: Prospect, b: Prospect) -> Bool {
@@ -68,22 +67,38 @@ fn goes_before(a: Prospect, b: Prospect) -> Bool {
 
 // Takes sides with any of the headings, until the edges that are left have none.
 fn Chooser.take_longest(edit self, headings: [Heading]) {
-  var prospects = Heap.of(headings.flat_map(heading => @guesses(heading)), goes_before)
-  while prospects.pop(goes_before) is some(leader) {
-    if @is_taken[leader.first] { continue }
+  var guesses = headings.flat_map(heading => @guesses(heading))
+  guesses.sort_with(goes_before)
+  var sighted = Heap<Prospect>(), at = 0, streak = 0
+  loop {
+    if guesses.get(at) is some(guess) and leads(guess, sighted) {
+      // The longer it takes to find a side, the more guesses are shared out among the cores.
+      open = guesses[at..].first_items(streak + 1).filter(each => not @is_taken[each.first])
+      (at, streak) = (min(at + streak + 1, guesses.size), streak + open.size)
+      for found in parallel.map(open, each => best_of(@sight(each, each.most_edges))) {
+        if found is some(prospect) { sighted.push(prospect, goes_before) }
+      }
+
+      continue
+    }
+
+    leader = sighted.pop(goes_before) else return
     var next: Prospect? = none
-    if leader.stage == :guessed {
-      next = best_of(@sight(leader, leader.most_edges))
-    } else if not @is_free(leader) {
+    if not @is_free(leader) {
       next = best_of(@sight(leader, leader.edge_count - 1))
-    } else if leader.stage == :checked or @is_straight(leader) {
+    } else if leader.is_checked or @is_straight(leader) {
       @take_side(leader)
+      streak = 0
     } else {
       next = @best_straight(leader)
     }
 
-    if next is some(prospect) { prospects.push(prospect, goes_before) }
+    if next is some(prospect) { sighted.push(prospect, goes_before) }
   }
+}
+
+fn leads(guess: Prospect, sighted: Heap<Prospect>) -> Bool {
+  not (sighted.peek() is some(leader) and goes_before(leader, guess))
 }
 
 // Looking ahead from every node of a long side would take time with the square of their number. So
@@ -99,14 +114,7 @@ fn Chooser.guesses(self, heading: Heading) -> List<Prospect> {
       length = bounds.farthest_from(nodes[first].point) * (1.0 + rounding_share)
       if length < @wanted.length { continue }
       most_edges = min(post - first + steps, nodes.size - 1)
-      found.push(Prospect {
-        first,
-        heading,
-        stage: :guessed,
-        length,
-        edge_count: most_edges,
-        most_edges,
-      })
+      found.push(Prospect { first, heading, length, edge_count: most_edges, most_edges })
     }
 
     (done, post) = (post + 1, min(post + max(steps / 2, 1), nodes.size - 1))
@@ -168,7 +176,7 @@ fn Chooser.sight(self, from: Prospect, most_edges: Size) -> List<Prospect> {
     if part_may_end and whole.has_segment_to(edge.end) {
       length = edge.end.distance_to(origin)
       if length >= @wanted.length {
-        found.push(Prospect { ..from, stage: :sighted, length, edge_count: step + 1, most_edges })
+        found.push(Prospect { ..from, is_checked: false, length, edge_count: step + 1, most_edges })
       }
     }
 
@@ -207,7 +215,7 @@ fn Chooser.best_straight(self, from: Prospect) -> Prospect? {
   var rivals = @sight(from, from.most_edges)
   rivals.sort_with(goes_before)
   best = try rivals.first_where(rival => @is_straight(rival))
-  Prospect { ..best, stage: :checked }
+  Prospect { ..best, is_checked: true }
 }
 
 fn Chooser.side_of(self, prospect: Prospect) -> Side {
