@@ -1,9 +1,14 @@
 // Some icons with far too many points, on a canvas that is 128 across.
 
-import fewer { Handles, Node, Outline, Point }
+import fewer { Curve, Handles, Node, Outline, Point, Straightness }
 import math { tau }
 
-pub data Icon { name: Text, outlines: List<Outline>, allowed_error: F64 }
+pub data Icon {
+  name: Text,
+  outlines: List<Outline>,
+  allowed_error: F64,
+  straight_sides: Straightness? = none,
+}
 
 // With a `detail` of 1, an outline has about a node for each unit of its length.
 pub fn icons(detail: F64 = 1.0) -> List<Icon> {
@@ -16,6 +21,21 @@ pub fn icons(detail: F64 = 1.0) -> List<Icon> {
     Icon { name: "combined cloud", outlines: [pinned_cloud], allowed_error: 0.2 },
     Icon { name: "combined bubble", outlines: [flattened(bubble(), detail)], allowed_error: 0.1 },
   ]
+}
+
+// A card of 20 by 16 at five times its size, in 160 pieces, without and with its sides asked for.
+pub fn cards() -> List<Icon> {
+  drawn = card()
+  outline = Outline {
+    nodes: List.filled_by(
+      160,
+      i => piece(drawn.edge(i / 20), F64(i % 20) / 20.0, F64(i % 20 + 1) / 20.0),
+    ),
+  }
+
+  cut = Icon { name: "cut card", outlines: [outline], allowed_error: 0.5 }
+  straight_sides = Straightness { length: 20.0, tolerance: 0.0 }
+  [cut, Icon { ..cut, name: "card with straight sides", straight_sides }]
 }
 
 // Tracing a bitmap snaps each point to a pixel, so the allowed error has to be about a pixel.
@@ -43,6 +63,18 @@ fn flattened(outline: Outline, detail: F64) -> Outline {
   }
 
   Outline.polygon(points)
+}
+
+// Returns the node whose edge is the part of another between two values of t.
+fn piece(edge: Curve, from: F64, to: F64) -> Node {
+  both = edge.handles else return Node { point: edge.at(from) }
+  [first, second] = [from, to].map(t => {
+    middle = both.first.toward(both.second, t)
+    early = edge.start.toward(both.first, t).toward(middle, from)
+    early.toward(middle.toward(both.second.toward(edge.end, t), from), to)
+  }) else panic("there are two")
+
+  Node { point: edge.at(from), handles: Handles { first, second } }
 }
 
 fn at(x: F64, y: F64) -> Point { Point { x, y } }
@@ -107,6 +139,22 @@ fn bubble() -> Outline {
       curve_from(118.0, 74.0, at(118.0, 84.0), at(110.0, 92.0)),
       line_from(100.0, 92.0),
       line_from(60.0, 92.0),
+    ],
+  }
+}
+
+fn card() -> Outline {
+  pull = 5.5228475
+  Outline {
+    nodes: [
+      curve_from(114.0, 94.0, at(114.0, 94.0 + pull), at(104.0 + pull, 104.0)),
+      line_from(104.0, 104.0),
+      curve_from(24.0, 104.0, at(24.0 - pull, 104.0), at(14.0, 94.0 + pull)),
+      line_from(14.0, 94.0),
+      curve_from(14.0, 34.0, at(14.0, 34.0 - pull), at(24.0 - pull, 24.0)),
+      line_from(24.0, 24.0),
+      curve_from(104.0, 24.0, at(104.0 + pull, 24.0), at(114.0, 34.0 - pull)),
+      line_from(114.0, 34.0),
     ],
   }
 }

@@ -1,5 +1,6 @@
 // Prints an SVG picture of some icons, before and after they are simplified. Corners are squares,
 // pinned points are orange, and a red ring marks each outline's worst remaining error.
+// Straight sides are green, if they were asked for.
 
 import fewer { Outline, Point, Simplified }
 import markup
@@ -7,12 +8,14 @@ import ./gallery { Icon }
 
 const cell = 140
 
-fn main() { Console.print(picture(gallery.icons()).text()) }
+fn main() {
+  Console.print(picture(gallery.icons() + gallery.cards()).text())
+}
 
 fn picture(icons: [Icon]) -> Html {
   var columns = List<Html>()
   for index, icon in icons {
-    answers = fewer.simplify(icon.outlines, icon.allowed_error)
+    answers = fewer.simplify(icon.outlines, icon.allowed_error, straight_sides: icon.straight_sides)
     columns.push("""
       <g transform="translate({index * cell + 6} 0)">{before(icon)}</g>
       <g transform="translate({index * cell + 6} {cell + 10})">{after(icon, answers)}</g>
@@ -37,8 +40,14 @@ fn before(icon: Icon) -> Html {
 
 fn after(icon: Icon, answers: [Simplified]) -> Html {
   var marks = List<Html>(), node_count = 0, worst = 0.0
-  for answer in answers {
+  for at, answer in answers {
     node_count += answer.outline.nodes.size
+    old_nodes = icon.outlines[at].nodes
+    for side in answer.sides {
+      ends = "{pair(old_nodes[side.first].point)} {pair(old_nodes[side.last].point)}"
+      marks.push("<polyline points='{ends}' stroke='#2a9d4f' stroke-width='1.2'/>")
+    }
+
     for index, node in answer.outline.nodes {
       color = if node.is_pinned { "#f77f00" } else { "#1d3557" }
       is_corner = answer.corners.has(answer.sources[index])
