@@ -69,6 +69,13 @@ pub fn simplify(
 
   claim if succeeds {
     every i in 0..outlines.size {
+      result[i].keeps_its_sides(outlines[i])
+        and (straight_sides is not none or result[i].sides.is_empty())
+    }
+  }
+
+  claim if succeeds {
+    every i in 0..outlines.size {
       if result[i].worst is some(mark) {
         samples = Samples.of(outlines[i], allowed_error)
         simplifying.stays_near(result[i], outlines[i], samples, allowed_error)

@@ -79,6 +79,8 @@ pub fn Fitter.new(outline: Outline, allowed_error: F64, corner_degrees: F64) -> 
   claim terminates
   claim identical(result.samples, Samples.of(outline, allowed_error))
     and identical(result.outline, outline)
+    and identical(result.allowed_error, allowed_error)
+  claim every edge in 0..outline.nodes.size { not result.is_on_side[edge] }
 
   samples = Samples.of(outline, allowed_error)
   grain = joints.grain(samples, allowed_error)
@@ -266,6 +268,10 @@ pub fn Fitter.most_line_error(self) -> F64 { @line_limit(rounding_margin * @samp
 
 // Says whether one stretch passes as a line, even if a curve would be better. It needs no lanes.
 pub fn Fitter.line_passes(self, start: Size, end: Size) -> Bool {
+  proved require start < end <= @outline.nodes.size
+  claim never panics
+  claim terminates
+
   line = Segment.new(@samples.node_point(start), @samples.node_point(end))
   margin = @margin(start, end)
   most = @line_limit(margin) - margin

@@ -29,14 +29,47 @@ pub spec fn are_in_order(stretches: [Stretch], first: Int, last: Int) -> Bool {
     }
 }
 
+// Both nodes have to be kept, and none between them does.
+pub spec fn is_run(first: Int, last: Int, must_keep: [Bool]) -> Bool {
+  0 <= first < last <= must_keep.size
+    and (first == 0 or must_keep[first])
+    and (last == must_keep.size or must_keep[last])
+    and every node in first + 1..last { not must_keep[node] }
+}
+
+// A run is all on a side or not at all, and the fitter accepts its line if it needs one.
+pub spec fn suits_sides(fitter: Fitter, first: Int, last: Int) -> Bool {
+  0 <= first < last <= fitter.is_on_side.size
+    and (every edge in first..last { fitter.is_on_side[edge] == fitter.is_on_side[first] })
+    and if fitter.is_on_side[first] and last > first + 1 { fitter.accepts(side_line(first, last)) }
+}
+
+pub spec fn all_suit_sides(fitter: Fitter, must_keep: [Bool]) -> Bool {
+  every first in 0..must_keep.size {
+    every last in first + 1..must_keep.size + 1 {
+      if is_run(first, last, must_keep) { suits_sides(fitter, first, last) }
+    }
+  }
+}
+
+// A stretch on a side starts at a kept node, and is a line unless it's a single edge.
+pub spec fn keeps_sides(stretch: Stretch, is_on_side: [Bool], must_keep: [Bool]) -> Bool {
+  stretch.start < is_on_side.size == must_keep.size
+    and if is_on_side[stretch.start] {
+      (stretch.start == 0 or must_keep[stretch.start])
+        and (stretch.end == stretch.start + 1 or stretch.handles is none)
+    }
+}
+
 // Returns the stretches in order. None of them passes over a node that `must_keep` marks, and a
 // fitted one is only used if the fitter accepts it. A run that is on a side takes just one.
 pub fn fewest(fitter: Fitter, must_keep: [Bool]) -> List<Stretch> {
-  proved require must_keep.size == fitter.outline.nodes.size
+  proved require must_keep.size == fitter.outline.nodes.size and all_suit_sides(fitter, must_keep)
   claim never panics except ["deep recursion"]
   claim terminates
   claim are_in_order(result, 0, must_keep.size)
   claim every stretch in result { stretch.is_usable(fitter) }
+  claim every stretch in result { keeps_sides(stretch, fitter.is_on_side, must_keep) }
   claim every node in 0..must_keep.size {
     if node == 0 or must_keep[node] { result.any(stretch => stretch.start == node) }
   }
@@ -49,6 +82,7 @@ pub fn fewest(fitter: Fitter, must_keep: [Bool]) -> List<Stretch> {
 
     invariant are_in_order(stretches, 0, at)
     invariant every stretch in stretches { stretch.is_usable(fitter) }
+    invariant every stretch in stretches { keeps_sides(stretch, fitter.is_on_side, must_keep) }
     invariant every node in 0..at {
       if node == 0 or must_keep[node] { stretches.any(stretch => stretch.start == node) }
     }
@@ -68,7 +102,7 @@ spec fn are_spans_up_to(spans: [Span], last: Int, must_keep: [Bool]) -> Bool {
     and every i in 0..spans.size {
       spans[i].first == (if i == 0 { 0 } else { spans[i - 1].last })
         and spans[i].first < spans[i].last <= last
-        and every node in spans[i].first + 1..spans[i].last { not must_keep[node] }
+        and is_run(spans[i].first, spans[i].last, must_keep)
     }
 }
 
@@ -93,11 +127,14 @@ fn spans_of(must_keep: [Bool]) -> List<Span> {
 // Returns the best stretches from one kept node to the next.
 fn cover_run(fitter: Fitter, first: Size, last: Size) -> List<Stretch> {
   require first < last
-  proved require last <= fitter.outline.nodes.size
+  proved require last <= fitter.outline.nodes.size and suits_sides(fitter, first, last)
   claim never panics except ["deep recursion"]
   claim terminates
   claim are_in_order(result, first, last)
   claim every stretch in result { stretch.is_usable(fitter) }
+  claim if fitter.is_on_side[first] {
+    result.size == 1 and (last == first + 1 or result[0].handles is none)
+  }
 
   if last == first + 1 { return [fitter.own_edge(first)] }
   if fitter.is_on_side[first] { return [side_line(first, last)] }

@@ -5,12 +5,17 @@
 
 import parallel
 import ./candidates { Fitter }
-import ./geometry { Curve, Point }
+import ./geometry { Curve, Outline, Point }
 import ./straight { Side, Straightness, node_after, rounding_share }
 import ./wedge { Wedge }
 
 // Returns the sides in order of their first nodes.
 pub fn find(fitter: Fitter, wanted: Straightness) -> List<Side> {
+  claim never panics except ["deep recursion"]
+  claim terminates
+  claim straight.share_no_edge(result)
+  claim every side in result { is_sound(side, fitter, true) }
+
   found = choose(fitter, wanted, false)
 
   // The plain check is too slow to run on every rival, and only disagrees far from the origin.
@@ -22,6 +27,11 @@ pub fn find(fitter: Fitter, wanted: Straightness) -> List<Side> {
 }
 
 fn choose(fitter: Fitter, wanted: Straightness, checks_each: Bool) -> List<Side> {
+  claim never panics except ["deep recursion"]
+  claim terminates
+  claim straight.share_no_edge(result)
+  claim every side in result { is_sound(side, fitter, checks_each) }
+
   is_taken = List.filled(fitter.outline.nodes.size, false)
   var chooser = Chooser { fitter, wanted, checks_each, is_taken }
   chooser.take_longest([:level, :upright])
@@ -35,6 +45,19 @@ type Chooser {
   checks_each: Bool,     // Whether the plain check has to agree before a side is taken.
   is_taken: List<Bool>,  // For each edge.
   sides: List<Side> = [],
+}
+  claim @is_taken.size == @fitter.outline.nodes.size and straight.share_no_edge(@sides)
+  claim every side in @sides { is_sound(side, @fitter, @checks_each) }
+  claim every side in @sides {
+    every edge in 0..@is_taken.size {
+      if side.has_edge(edge) { @is_taken[edge] }
+    }
+  }
+
+pub spec fn is_sound(side: Side, fitter: Fitter, is_checked: Bool) -> Bool {
+  straight.passes_no_corner(side, fitter)
+    and (not is_checked
+      or straight.lines_pass(side, fitter.outline, fitter.samples, fitter.allowed_error))
 }
 
 type Heading = level | upright | any_way
@@ -60,6 +83,25 @@ data Prospect {
   is_checked: Bool = false,
 }
 
+spec fn Prospect.is_within(self, fitter: Fitter) -> Bool {
+  @first < fitter.outline.nodes.size and @edge_count <= @most_edges < fitter.outline.nodes.size
+}
+
+spec fn Prospect.is_sighted(self, fitter: Fitter, checks_each: Bool) -> Bool {
+  @is_within(fitter)
+    and @edge_count >= 1
+    and (not @is_checked or is_sound(@side(fitter.outline), fitter, checks_each))
+}
+
+// Each closer look leaves a prospect with less.
+spec fn Prospect.work_left(self) -> Int {
+  2 * @most_edges + if @is_checked { 1 } else { 2 }
+}
+
+fn Prospect.side(self, outline: Outline) -> Side {
+  Side { first: @first, last: node_after(outline, @first, @edge_count) }
+}
+
 fn goes_before(a: Prospect, b: Prospect) -> Bool {
   if a.length != b.length { return a.length > b.length }
   if a.edge_count != b.edge_count { a.edge_count > b.edge_count } else { a.first < b.first }
@@ -67,16 +109,25 @@ fn goes_before(a: Prospect, b: Prospect) -> Bool {
 
 // Takes sides with any of the headings, until the edges that are left have none.
 fn Chooser.take_longest(edit self, headings: [Heading]) {
+  claim never panics except ["deep recursion"]
+  claim terminates
+
   var guesses = headings.flat_map(heading => @guesses(heading))
   guesses.sort_with(goes_before)
   var sighted = Heap<Prospect>(), at = 0, streak = 0
   loop {
+    decreases (guesses.size - at, sighted.items().sum(each => each.work_left()))
+    invariant 0 <= streak <= at <= guesses.size
+    invariant every each in sighted.items() { each.is_sighted(@fitter, @checks_each) }
+
     if guesses.get(at) is some(guess) and leads(guess, sighted) {
       // The longer it takes to find a side, the more guesses are shared out among the cores.
       open = guesses[at..].first_items(streak + 1).filter(each => not @is_taken[each.first])
       (at, streak) = (min(at + streak + 1, guesses.size), streak + open.size)
-      for found in parallel.map(open, each => best_of(@sight(each, each.most_edges))) {
-        if found is some(prospect) { sighted.push(prospect, goes_before) }
+      for prospect in @sight_all(open) {
+        invariant every each in sighted.items() { each.is_sighted(@fitter, @checks_each) }
+
+        sighted.push(prospect, goes_before)
       }
 
       continue
@@ -97,6 +148,15 @@ fn Chooser.take_longest(edit self, headings: [Heading]) {
   }
 }
 
+fn Chooser.sight_all(self, guesses: [Prospect]) -> List<Prospect> {
+  proved require every guess in guesses { guess.is_within(@fitter) }
+  claim never panics
+  claim terminates
+  claim every each in result { each.is_sighted(@fitter, @checks_each) }
+
+  parallel.map(guesses, guess => best_of(@sight(guess, guess.most_edges))).filter_map(best => best)
+}
+
 fn leads(guess: Prospect, sighted: Heap<Prospect>) -> Bool {
   not (sighted.peek() is some(leader) and goes_before(leader, guess))
 }
@@ -104,9 +164,16 @@ fn leads(guess: Prospect, sighted: Heap<Prospect>) -> Bool {
 // Looking ahead from every node of a long side would take time with the square of their number. So
 // this only looks ahead from a few posts, and lets each of them vouch for the nodes just before it.
 fn Chooser.guesses(self, heading: Heading) -> List<Prospect> {
+  claim never panics
+  claim terminates
+  claim every guess in result { guess.is_within(@fitter) }
+
   nodes = @fitter.outline.nodes
   var found = List<Prospect>(), done = 0, post = 0
   while done < nodes.size {
+    decreases nodes.size - done
+    invariant 0 <= post < nodes.size and 0 <= done and (done <= post or done == nodes.size)
+
     (steps, ahead) = @look_ahead(post, heading)
     var bounds = copy ahead
     for first in reverse done..post + 1 {
@@ -126,6 +193,11 @@ fn Chooser.guesses(self, heading: Heading) -> List<Prospect> {
 // Returns how many edges a side that has reached a node could go on for, and the box around them.
 // The node may be off the side's line by the tolerance too, so that is doubled.
 fn Chooser.look_ahead(self, post: Size, heading: Heading) -> (Size, Bounds) {
+  proved require post < @is_taken.size
+  claim never panics
+  claim terminates
+  claim result.0 < @is_taken.size
+
   nodes = @fitter.outline.nodes
   var wedge = Wedge.new(nodes[post].point, @fitter.scale, 2.0 * @slack_for(@wanted.tolerance))
   var bounds = Bounds { low: nodes[post].point, high: nodes[post].point }
@@ -152,6 +224,16 @@ fn Bounds.farthest_from(self, point: Point) -> F64 {
 
 // Returns the sides from a prospect's node that are long enough, and could be straight.
 fn Chooser.sight(self, from: Prospect, most_edges: Size) -> List<Prospect> {
+  proved require from.first < @is_taken.size and most_edges < @is_taken.size
+  claim never panics
+  claim terminates
+  claim every each in result {
+    each.is_within(@fitter)
+      and each.edge_count >= 1
+      and each.most_edges == most_edges
+      and not each.is_checked
+  }
+
   (outline, samples, scale) = (@fitter.outline, @fitter.samples, @fitter.scale)
   origin = outline.nodes[from.first].point
   part_slack = @slack_for(@fitter.most_line_error())
@@ -202,6 +284,10 @@ inline fn Chooser.edge_for(self, first: Size, step: Size, heading: Heading) -> C
 fn Chooser.slack_for(self, distance: F64) -> F64 { distance * @fitter.scale + rounding_share }
 
 fn best_of(prospects: [Prospect]) -> Prospect? {
+  claim never panics
+  claim terminates
+  claim if result is some(best) { prospects.any(each => identical(each, best)) }
+
   var best: Prospect? = none
   for prospect in prospects {
     if best is some(known) and goes_before(known, prospect) { continue }
@@ -212,27 +298,53 @@ fn best_of(prospects: [Prospect]) -> Prospect? {
 }
 
 fn Chooser.best_straight(self, from: Prospect) -> Prospect? {
+  proved require from.is_within(@fitter)
+  claim never panics except ["deep recursion"]
+  claim terminates
+  claim if result is some(best) {
+    best.is_sighted(@fitter, @checks_each)
+      and best.is_checked
+      and best.most_edges == from.most_edges
+  }
+
   var rivals = @sight(from, from.most_edges)
   rivals.sort_with(goes_before)
   best = try rivals.first_where(rival => @is_straight(rival))
   Prospect { ..best, is_checked: true }
 }
 
-fn Chooser.side_of(self, prospect: Prospect) -> Side {
-  Side {
-    first: prospect.first,
-    last: node_after(@fitter.outline, prospect.first, prospect.edge_count),
-  }
-}
-
 fn Chooser.is_straight(self, prospect: Prospect) -> Bool {
-  side = @side_of(prospect)
+  proved require prospect.is_within(@fitter) and prospect.edge_count >= 1
+  claim never panics except ["deep recursion"]
+  claim terminates
+  claim if result {
+    is_sound(prospect.side(@fitter.outline), @fitter, @checks_each)
+  }
+
+  side = prospect.side(@fitter.outline)
   straight.is_straight(side, @fitter, @wanted)
     and (not @checks_each or straight.passes_check(side, @fitter))
 }
 
+spec fn Chooser.has_free(self, side: Side) -> Bool {
+  every edge in 0..@is_taken.size {
+    if side.has_edge(edge) { not @is_taken[edge] }
+  }
+}
+
 fn Chooser.is_free(self, prospect: Prospect) -> Bool {
+  proved require prospect.is_within(@fitter)
+  claim never panics
+  claim terminates
+  claim if result { @has_free(prospect.side(@fitter.outline)) }
+
   for step in 0..prospect.edge_count {
+    invariant every edge in 0..@is_taken.size {
+      if straight.steps_to(prospect.side(@fitter.outline), edge, @fitter.outline) < step {
+        not @is_taken[edge]
+      }
+    }
+
     if @is_taken[node_after(@fitter.outline, prospect.first, step)] { return false }
   }
 
@@ -240,9 +352,21 @@ fn Chooser.is_free(self, prospect: Prospect) -> Bool {
 }
 
 fn Chooser.take_side(edit self, prospect: Prospect) {
+  proved require prospect.is_within(@fitter) and @has_free(prospect.side(@fitter.outline))
+  proved require is_sound(prospect.side(@fitter.outline), @fitter, @checks_each)
+  claim identical(@fitter, old @fitter) and @checks_each == old @checks_each
+  claim never panics
+  claim terminates
+
   for step in 0..prospect.edge_count {
+    invariant every edge in 0..@is_taken.size {
+      @is_taken[edge]
+        == ((old @is_taken)[edge]
+          or straight.steps_to(prospect.side(@fitter.outline), edge, @fitter.outline) < step)
+    }
+
     @is_taken[node_after(@fitter.outline, prospect.first, step)] = true
   }
 
-  @sides.push(@side_of(prospect))
+  @sides.push(prospect.side(@fitter.outline))
 }

@@ -52,6 +52,20 @@ pub spec fn Simplified.keeps_own_edges(self, original: Outline) -> Bool {
   }
 }
 
+// No two sides share an edge. Each keeps its two ends, and inside it only pins and the start. Its
+// edges are lines, apart from those that are left as they were.
+pub spec fn Simplified.keeps_its_sides(self, original: Outline) -> Bool {
+  @has_nodes_of(original) and straight.share_no_edge(@sides) and every side in @sides {
+    @sources.has(side.first) and @sources.has(side.last) and every i in 0..@sources.size {
+      node = @sources[i]
+      if side.has_edge(node) {
+        (node == side.first or node == 0 or original.nodes[node].is_pinned)
+          and (@outline.nodes[i].handles is none or not @is_fitted(i, original))
+      }
+    }
+  }
+}
+
 // Each sample of a replaced stretch is within the allowed error of the edge that replaces it.
 pub spec fn stays_near(
   answer: Simplified,
@@ -111,7 +125,8 @@ pub fn simplify(
   claim terminates
   claim result.has_nodes_of(outline) and result.keeps_what_it_must(outline)
   claim result.is_smaller_or_unchanged(outline, allowed_error)
-  claim result.keeps_own_edges(outline)
+  claim result.keeps_own_edges(outline) and result.keeps_its_sides(outline)
+  claim straight_sides is not none or result.sides.is_empty()
   claim result.outline.control_point_count() <= outline.control_point_count()
   claim if outline.is_finite() { result.outline.is_finite() }
   claim if result.worst is some(mark) {
@@ -127,7 +142,12 @@ pub fn simplify(
   var must_keep =
     List.filled_by(outline.nodes.size, i => outline.nodes[i].is_pinned or is_corner[i])
   found: List<Side> = if straight_sides is some(wanted) { sides.find(fitter, wanted) } else { [] }
-  for side in found { straight.keep(side, edit fitter, edit must_keep) }
+  straight.keep(found, edit fitter, edit must_keep)
+  prove every node in 0..outline.nodes.size {
+    if outline.nodes[node].is_pinned or corners.has(node) { must_keep[node] }
+  }
+
+  proof runs_suit_sides(fitter, must_keep, found)
   var stretches = cover.fewest(fitter, must_keep)
   var worst = worst_error(fitter.samples, stretches)
 
@@ -135,14 +155,23 @@ pub fn simplify(
   // when the coordinates are so large that rounding moves a handle by about the allowed error.
   if worst is some(mark) and not (mark.error <= allowed_error) {
     fitter.screen = passes_check(_, _, allowed_error)
+    proof check_accepts_parts(fitter, found, allowed_error)
+    proof runs_suit_sides(fitter, must_keep, found)
     stretches = cover.fewest(fitter, must_keep)
     worst = worst_error(fitter.samples, stretches)
   }
 
   prove worst is not none or every i in 0..stretches.size { stretches[i].end == i + 1 }
-  if stretches.size >= outline.nodes.size { return unchanged(outline, corners, found) }
+  if stretches.size >= outline.nodes.size {
+    proof every_node_stays(stretches, outline.nodes.size)
+    same = unchanged(outline, corners, found)
+    proof kept_in_answer(same, outline, stretches, fitter.is_on_side, must_keep)
+    return same
+  }
+
   answer = replaced(outline, stretches, corners, found, worst)
   proof mark_holds_for_answer(answer, outline, fitter.samples, stretches, allowed_error)
+  proof kept_in_answer(answer, outline, stretches, fitter.is_on_side, must_keep)
   answer
 }
 
@@ -157,7 +186,7 @@ fn replaced(
   proved require cover.are_in_order(stretches, 0, outline.nodes.size)
   proved require every stretch in stretches { stretch.may_replace(outline) }
   claim never panics
-  claim result.corners == corners and identical(result.worst, worst)
+  claim result.corners == corners and result.sides == found and identical(result.worst, worst)
   claim result.has_nodes_of(outline) and result.keeps_own_edges(outline)
   claim result.outline.control_point_count() <= outline.control_point_count()
   claim if outline.is_finite() { result.outline.is_finite() }
@@ -184,7 +213,12 @@ fn replaced(
 
 fn unchanged(outline: Outline, take corners: List<Size>, take found: List<Side>) -> Simplified {
   claim result.has_nodes_of(outline) and result.keeps_what_it_must(outline)
-  claim identical(result.outline, outline) and result.worst is none
+  claim identical(result.outline, outline)
+    and result.worst is none
+    and result.sides == found
+    and result.corners == corners
+  claim result.sources.size == outline.nodes.size
+    and every i in 0..outline.nodes.size { result.sources[i] == i }
   claim result.keeps_own_edges(outline)
     and every i in 0..result.sources.size { not result.is_fitted(i, outline) }
 

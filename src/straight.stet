@@ -1,5 +1,7 @@
 // Says whether some of an outline's edges are straight, taken together, and keeps them so.
 
+part proofs/straight
+
 import ./candidates { Fitter }
 import ./geometry { Curve, Outline, Segment }
 import ./plain
@@ -32,8 +34,38 @@ pub fn edge_count(side: Side, outline: Outline) -> Size {
 }
 
 pub fn parts_of(side: Side, outline: Outline) -> List<Part> {
+  proved require side.is_on(outline)
+  claim never panics
+  claim terminates
+  claim every part in result { part.start < part.end <= outline.nodes.size }
+  claim every from in 0..outline.nodes.size {
+    every to in from + 1..outline.nodes.size + 1 {
+      if is_part(side, from, to, outline) {
+        result.any(part => part.start == from and part.end == to)
+      }
+    }
+  }
+
   var parts = List<Part>(), start = side.first
   for step in 0..edge_count(side, outline) {
+    spec done = steps_to(side, start, outline)
+
+    invariant start < outline.nodes.size and done <= step
+    invariant if step < edge_count(side, outline) {
+      begins_part(side, start, start + step - done + 1, outline)
+    } else {
+      start == side.last
+    }
+
+    invariant every part in parts { part.start < part.end <= outline.nodes.size }
+    invariant every from in 0..outline.nodes.size {
+      every to in from + 1..outline.nodes.size + 1 {
+        if is_part(side, from, to, outline) and steps_to(side, from, outline) < done {
+          parts.any(part => part.start == from and part.end == to)
+        }
+      }
+    }
+
     edge = node_after(outline, side.first, step)
     next = node_after(outline, edge)
     if next == side.last or is_cut(outline, next) {
@@ -46,11 +78,20 @@ pub fn parts_of(side: Side, outline: Outline) -> List<Part> {
 }
 
 pub fn is_straight(side: Side, fitter: Fitter, wanted: Straightness) -> Bool {
+  proved require side.is_on(fitter.outline)
+  claim never panics
+  claim terminates
+  claim if result { passes_no_corner(side, fitter) }
+
   outline = fitter.outline
   chord = Segment.new(outline.nodes[side.first].point, outline.nodes[side.last].point)
   if not (chord.length >= wanted.length) { return false }
   most = wanted.tolerance + rounding_share * chord.length
   for step in 0..edge_count(side, outline) {
+    invariant every inner in 0..outline.nodes.size {
+      if 0 < steps_to(side, inner, outline) < step { not fitter.joints[inner].is_corner }
+    }
+
     index = node_after(outline, side.first, step)
     node = outline.nodes[index]
     if step > 0 and (fitter.joints[index].is_corner or not chord.is_within(node.point, most)) {
@@ -70,6 +111,13 @@ pub fn is_straight(side: Side, fitter: Fitter, wanted: Straightness) -> Bool {
 
 // Says whether the plain check accepts the lines that would replace the side's parts.
 pub fn passes_check(side: Side, fitter: Fitter) -> Bool {
+  proved require side.is_on(fitter.outline)
+  claim never panics except ["deep recursion"]
+  claim terminates
+  claim if result {
+    lines_pass(side, fitter.outline, fitter.samples, fitter.allowed_error)
+  }
+
   parts_of(side, fitter.outline).all(part => {
     part.end == part.start + 1
       or line_error(fitter.samples, part.start, part.end) <= fitter.allowed_error
@@ -81,12 +129,55 @@ fn line_error(samples: Samples, start: Size, end: Size) -> F64 {
   plain.worst_error(line, samples.between(start, end)).error
 }
 
-// Makes a cover keep the side's ends, give each of its parts one stretch, and meet it smoothly.
-pub fn keep(side: Side, edit fitter: Fitter, edit must_keep: [Bool]) {
+// Makes a cover keep each side's ends, give each of its parts one stretch, and meet it smoothly.
+pub fn keep(sides: [Side], edit fitter: Fitter, edit must_keep: [Bool]) {
+  proved require share_no_edge(sides) and every side in sides { passes_no_corner(side, fitter) }
+  proved require must_keep.size == fitter.outline.nodes.size and every node in 0..must_keep.size {
+    must_keep[node] == (fitter.outline.nodes[node].is_pinned or fitter.joints[node].is_corner)
+      and not fitter.is_on_side[node]
+  }
+
+  claim never panics
+  claim terminates
+  claim are_kept(sides, fitter.outline, fitter.is_on_side, must_keep)
+  claim every node in 0..must_keep.size { must_keep[node] or not (old must_keep)[node] }
+
+  for at, side in sides {
+    invariant every node in 0..must_keep.size {
+      must_keep[node]
+        == ((old must_keep)[node]
+          or sides[..at].any(each => node == each.first or node == each.last))
+    }
+
+    invariant every edge in 0..must_keep.size {
+      fitter.is_on_side[edge] == sides[..at].any(each => each.has_edge(edge))
+    }
+
+    keep_one(side, edit fitter, edit must_keep)
+  }
+}
+
+fn keep_one(side: Side, edit fitter: Fitter, edit must_keep: [Bool]) {
+  proved require side.is_on(fitter.outline) and must_keep.size == fitter.outline.nodes.size
+  claim never panics
+  claim terminates
+  claim every node in 0..must_keep.size {
+    must_keep[node] == ((old must_keep)[node] or node == side.first or node == side.last)
+  }
+
+  claim every edge in 0..must_keep.size {
+    fitter.is_on_side[edge] == ((old fitter).is_on_side[edge] or side.has_edge(edge))
+  }
+
   outline = fitter.outline
   must_keep[side.first] = true
   must_keep[side.last] = true
   for step in 0..edge_count(side, outline) {
+    invariant every edge in 0..outline.nodes.size {
+      fitter.is_on_side[edge]
+        == ((old fitter).is_on_side[edge] or steps_to(side, edge, outline) < step)
+    }
+
     fitter.put_on_side(node_after(outline, side.first, step))
   }
 

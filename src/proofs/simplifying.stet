@@ -55,3 +55,70 @@ spec fn is_worst_of(mark: Mark, samples: Samples, stretches: [Stretch]) -> Bool 
 spec fn control_points(nodes: [Node]) -> Int {
   nodes.sum(node => if node.handles is none { 1 } else { 3 })
 }
+
+spec fn accepts_parts(fitter: Fitter, found: [Side]) -> Bool {
+  every side in found {
+    every start in 0..fitter.outline.nodes.size {
+      every end in start + 2..fitter.outline.nodes.size + 1 {
+        if straight.is_part(side, start, end, fitter.outline) {
+          fitter.accepts(candidates.side_line(start, end))
+        }
+      }
+    }
+  }
+}
+
+// The second search can't refuse a part, since the plain check has accepted its line already.
+proof fn check_accepts_parts(fitter: Fitter, found: [Side], allowed_error: F64) {
+  require every stretch: Stretch {
+    fitter.accepts(stretch) == passes_check(fitter.samples, stretch, allowed_error)
+  }
+
+  require every side in found {
+    straight.lines_pass(side, fitter.outline, fitter.samples, allowed_error)
+  }
+
+  claim accepts_parts(fitter, found)
+}
+
+// Each run on a side is one of its parts.
+proof fn runs_suit_sides(fitter: Fitter, must_keep: [Bool], found: [Side]) {
+  require straight.are_kept(found, fitter.outline, fitter.is_on_side, must_keep)
+  require accepts_parts(fitter, found)
+  claim cover.all_suit_sides(fitter, must_keep)
+}
+
+// Carries what the cover keeps over to the answer that is made of it.
+proof fn kept_in_answer(
+  answer: Simplified,
+  outline: Outline,
+  stretches: [Stretch],
+  is_on_side: [Bool],
+  must_keep: [Bool],
+) {
+  require answer.has_nodes_of(outline) and straight.share_no_edge(answer.sides)
+  require straight.are_kept(answer.sides, outline, is_on_side, must_keep)
+  require is_made_of(answer, stretches, outline)
+  require every stretch in stretches { cover.keeps_sides(stretch, is_on_side, must_keep) }
+  require every node in 0..must_keep.size {
+    if outline.nodes[node].is_pinned or answer.corners.has(node) { must_keep[node] }
+  }
+
+  require every node in 0..must_keep.size {
+    if node == 0 or must_keep[node] { stretches.any(stretch => stretch.start == node) }
+  }
+
+  claim answer.keeps_its_sides(outline) and answer.keeps_what_it_must(outline)
+}
+
+proof fn every_node_stays(stretches: [Stretch], count: Int) {
+  require cover.are_in_order(stretches, 0, count)
+  claim stretches.size <= count
+  claim if stretches.size == count {
+    every i in 0..count { stretches[i].start == i }
+  }
+
+  if stretches.last() is some(last) {
+    every_node_stays(stretches[..stretches.size - 1], last.start)
+  }
+}
