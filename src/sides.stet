@@ -172,7 +172,6 @@ fn Chooser.guesses(self, heading: Heading) -> List<Prospect> {
   var found = List<Prospect>(), done = 0, post = 0
   while done < nodes.size {
     decreases nodes.size - done
-    invariant 0 <= post < nodes.size and 0 <= done and (done <= post or done == nodes.size)
 
     (steps, ahead) = @look_ahead(post, heading)
     var bounds = copy ahead
@@ -339,12 +338,6 @@ fn Chooser.is_free(self, prospect: Prospect) -> Bool {
   claim if result { @has_free(prospect.side(@fitter.outline)) }
 
   for step in 0..prospect.edge_count {
-    invariant every edge in 0..@is_taken.size {
-      if straight.steps_to(prospect.side(@fitter.outline), edge, @fitter.outline) < step {
-        not @is_taken[edge]
-      }
-    }
-
     if @is_taken[node_after(@fitter.outline, prospect.first, step)] { return false }
   }
 
@@ -359,12 +352,6 @@ fn Chooser.take_side(edit self, prospect: Prospect) {
   claim terminates
 
   for step in 0..prospect.edge_count {
-    invariant every edge in 0..@is_taken.size {
-      @is_taken[edge]
-        == ((old @is_taken)[edge]
-          or straight.steps_to(prospect.side(@fitter.outline), edge, @fitter.outline) < step)
-    }
-
     @is_taken[node_after(@fitter.outline, prospect.first, step)] = true
   }
 

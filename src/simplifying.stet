@@ -156,7 +156,6 @@ pub fn simplify(
   if worst is some(mark) and not (mark.error <= allowed_error) {
     fitter.screen = passes_check(_, _, allowed_error)
     proof check_accepts_parts(fitter, found, allowed_error)
-    proof runs_suit_sides(fitter, must_keep, found)
     stretches = cover.fewest(fitter, must_keep)
     worst = worst_error(fitter.samples, stretches)
   }

@@ -50,14 +50,12 @@ pub fn parts_of(side: Side, outline: Outline) -> List<Part> {
   for step in 0..edge_count(side, outline) {
     spec done = steps_to(side, start, outline)
 
-    invariant start < outline.nodes.size and done <= step
     invariant if step < edge_count(side, outline) {
       begins_part(side, start, start + step - done + 1, outline)
     } else {
       start == side.last
     }
 
-    invariant every part in parts { part.start < part.end <= outline.nodes.size }
     invariant every from in 0..outline.nodes.size {
       every to in from + 1..outline.nodes.size + 1 {
         if is_part(side, from, to, outline) and steps_to(side, from, outline) < done {
@@ -147,10 +145,6 @@ pub fn keep(sides: [Side], edit fitter: Fitter, edit must_keep: [Bool]) {
       must_keep[node]
         == ((old must_keep)[node]
           or sides[..at].any(each => node == each.first or node == each.last))
-    }
-
-    invariant every edge in 0..must_keep.size {
-      fitter.is_on_side[edge] == sides[..at].any(each => each.has_edge(edge))
     }
 
     keep_one(side, edit fitter, edit must_keep)

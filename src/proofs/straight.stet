@@ -18,7 +18,7 @@ pub spec fn share_no_edge(sides: [Side]) -> Bool {
 }
 
 // How many edges come before this one, counting from the side's first.
-pub spec fn steps_to(side: Side, edge: Int, outline: Outline) -> Int {
+spec fn steps_to(side: Side, edge: Int, outline: Outline) -> Int {
   edge - side.first + if edge < side.first { outline.nodes.size } else { 0 }
 }
 
