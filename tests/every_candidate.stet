@@ -8,6 +8,8 @@ import ../src/batch { lane_count }
 import ../src/candidates { Fitter }
 import ../src/cover
 import ../src/geometry { Handles, Node, Outline, Point }
+import ../src/sides
+import ../src/straight { Straightness }
 import ./comparing { Case }
 
 // The fewest stretches that cover an outline: out of all that pass, out of those that the search
@@ -51,6 +53,8 @@ fn passing_ends(fitter: Fitter, must_keep: [Bool], start: Size) -> List<Int> {
     ends.push(end)
   }
 
+  // A part of a side is always one line.
+  if fitter.is_on_side[start] { return ends.last_items(1).map(end => Int(end)) }
   for some_ends in ends.chunks(lane_count) {
     for stretch in fitter.fan(start).passing(some_ends) { passing.push(stretch.end) }
   }
@@ -85,11 +89,19 @@ fn doubles_back_three_times(fitter: Fitter, start: Size, end: Size) -> Bool {
 
 // Says what is wrong with the number of stretches that the real search finds, if anything is. With
 // `probes_may_err`, it needn't find a stretch that lies between two nodes that aren't kept.
-pub fn find_fault(case: Case, probes_may_err: Bool = false) -> Text? {
-  fitter = Fitter.new(case.outline, case.allowed_error, case.corner_degrees)
-  must_keep = List.filled_by(case.outline.nodes.size, node => {
+pub fn find_fault(
+  case: Case,
+  probes_may_err: Bool = false,
+  straight_sides: Straightness? = none,
+) -> Text? {
+  var fitter = Fitter.new(case.outline, case.allowed_error, case.corner_degrees)
+  var must_keep = List.filled_by(case.outline.nodes.size, node => {
     case.outline.nodes[node].is_pinned or fitter.joints[node].is_corner
   })
+
+  if straight_sides is some(wanted) {
+    straight.keep(sides.find(fitter, wanted), edit fitter, edit must_keep)
+  }
 
   found = cover.fewest(fitter, must_keep).size
   least = fewest(fitter, must_keep)

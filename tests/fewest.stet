@@ -7,6 +7,7 @@ import error
 import parallel
 import ./comparing
 import ./every_candidate
+import ./sided
 
 fn main() {
   numbers = Env.args().map(arg => arg.to_int() else panic("the arguments are numbers"))
@@ -36,6 +37,13 @@ fn main() {
 
     if not comparing.agrees(case.outline, case.allowed_error, case.corner_degrees) {
       fail error.other("freely drawn outline {seed} gets another answer from the reference")
+    }
+  })
+
+  parallel.each_index(10 * count, seed => {
+    (case, wanted) = sided.case(u64(seed), 60)
+    if every_candidate.find_fault(case, straight_sides: wanted) is some(fault) {
+      fail error.other("outline {seed} with straight sides: {fault}")
     }
   })
 }
