@@ -24,14 +24,16 @@ fn main() {
 }
 ```
 
-The demo draws five icons before and after, with their corners, pins and worst errors:
+The demo draws five icons before and after, with their corners, pins and worst errors, and a card
+both without and with its straight sides kept:
 
     stet build demo/main.stet -o tmp/demo && tmp/demo > tmp/icons.svg
 
 ## What goes in and comes out
-`simplify(outlines, allowed_error, corner_degrees = 35.0)` returns a `Simplified` for each outline.
-It fails with a `Problem` if a number isn't finite or is out of range. It uses no ports. It works
-on every idle core, and gives the same answers on any number of them. `STET_CORES=1` keeps it to one.
+`simplify(outlines, allowed_error, corner_degrees = 35.0, straight_sides = none)` returns a
+`Simplified` for each outline. It fails with a `Problem` if a number isn't finite or is out of
+range. It uses no ports. It works on every idle core, and gives the same answers on any number of
+them. `STET_CORES=1` keeps it to one.
 
 An `Outline` is a list of nodes. A `Node` has a `point`, may be pinned, and has `handles` if the
 edge to the next node is a curve. The last edge leads back to the first node, so you needn't repeat
@@ -43,13 +45,39 @@ that. `outline.edge(i)` gives an edge as a `Curve`.
 | `sources` | Each node's index in the old outline. |
 | `corners` | The old indexes of the nodes where the outline turns by `corner_degrees` or more. |
 | `worst` | The `sample` with the largest `error`, and the `nearest` place to it on its curve. It's none if the outline is unchanged. |
+| `sides` | The old indexes of each straight side's `first` and `last` node, in order of the first. It's empty unless you ask for sides. |
 
 The allowed error is in the units of your coordinates. For a traced bitmap, allow about a pixel.
 With much less, the pixels' steps count as corners and stay.
 
+## Keeping straight sides straight
+The fewest curves may bow a side: a card with rounded corners can come back as just four of them.
+To prevent that, say how long a side has to be, and how far its nodes and handles may stray from it:
+
+```stet
+wanted = fewer.Straightness { length: 4.0, tolerance: 0.002 }
+answers = fewer.simplify(outlines, 0.05, straight_sides: wanted)
+```
+
+Each side then keeps its two ends and comes back as a line, cut only at pins and the start. A single
+edge stays as it was. New curves meet a side without a kink, unless its end is a corner. Level and
+upright sides are taken first, and then the longest. This may keep more nodes. NOTES.md has the
+exact rules.
+
+| Icon | Length | Tolerance |
+|-|-|-|
+| Drawn, on a canvas of 24 | 4, or just under its shortest side | 0.002 if it's rounded to three decimals, and 0 if it's exact |
+| Traced, at an allowed error of 1 to 1.5 pixels | A third of its width | 0 for level and upright sides, or 1 pixel for slanted ones too |
+
+**A flat enough arc counts as straight,** and comes back as one line or several. That happens from a
+radius of about length² / (8 × tolerance), if the line is within the allowed error too. A traced
+circle has level and upright runs of up to √(8 × radius) pixels, which count even at a tolerance of
+0. If a curve comes back with flats, raise the length or lower the tolerance.
+
 ## How it works
 1. The outline's *samples* are its nodes, and more points along its longer edges.
 2. Its start, pins and corners cut it into runs. Any two nodes of a run are a candidate stretch.
+   If sides are asked for, their ends cut it too, and a run on a side is one line (src/sides.stet).
 3. Each of 16 SIMD lanes takes a candidate, and alternates between fitting a cubic and sliding the
    samples to their nearest places on it (src/batch.stet). A quick probe on 16 samples rules out
    most candidates first, but never one that starts or ends its run.
@@ -74,6 +102,12 @@ demo/bench.stet's five icons each end up with 4 to 32 nodes:
 Time grows with the square of the number of nodes in a run. It grows with their cube if the allowed
 error is just below the tracing's noise: a traced heart of 3,000 nodes took 1.5 s at 0.6 pixels.
 
+Finding sides takes up to about 1 ms on one of the load's icons, and often saves more than that in
+fitting. A tilted square of 20,000 lines takes 25 ms in all, with sides or without. The slow case is
+thousands of nodes in a row that are nearly but not quite straight, where time grows with the square
+of their number. With its sides bowed by 5 times the tolerance, that square takes 0.3 s, and with a
+tolerance far above the allowed error, up to 1.3 s.
+
 Nine tenths of the time goes to fits, and most of those fail. They can't be cut short or estimated
 without changing answers, since a fit that looks hopeless can still pass in a later round.
 
@@ -84,7 +118,8 @@ An outline can't be open, since its type has no way to say so.
 - `simplify` always ends, on any number of cores, and never panics, unless memory or the stack runs
   out. Its only recursion is 16 calls deep. The proof doesn't say how long a call takes.
 - It fails exactly when a coordinate or the allowed error isn't finite, the allowed error is
-  negative, or `corner_degrees` isn't above 0 and at most 180.
+  negative, `corner_degrees` isn't above 0 and at most 180, a side's length isn't finite and above
+  0, or its tolerance isn't finite and at least 0.
 - The first node, every pinned node and every node in `corners` is kept.
 - The result's nodes are original ones, in order, at exactly the same coordinates and pinned as they
   were. Each edge ends where the next begins, and the last leads back to the first.
@@ -96,6 +131,9 @@ An outline can't be open, since its type has no way to say so.
 - For each sample of a replaced stretch, the returned edge has a place within the allowed error.
 - The mark is on one of those samples, and the plain version measures no other as farther off. Its
   `nearest` is on that sample's edge, and its `error` is the distance between the two.
+- All of that holds with straight sides too. Each side that an answer lists keeps both of its ends,
+  and between them only pins and the start. Its edges come back as lines, or exactly as they were.
+  No two sides share an edge, and none are listed unless they were asked for.
 
 **Where the proofs stop:**
 - Places and distances are what `Curve.at` and `Point.distance_to` work out, in double precision.
@@ -104,6 +142,7 @@ An outline can't be open, since its type has no way to say so.
 - They don't say that anything is simplified. Returning every outline unchanged would meet them.
 - They don't say that the new curves stay near the old outline, only that its samples stay near
   them. A loop, a bulge or a flattened dot would meet them, and so would finding no corners.
+- They don't say which edges are sides. Finding none, or listing a bent one, would meet them.
 - They assume std's claims, and that a parallel loop gives a plain loop's result.
 
 No rule rests on a check that panics. The plain version does measure each answer, and starts the
@@ -120,6 +159,10 @@ second search if it has to, but it's proved that the answer of that search passe
   its area, however large the allowed error is.
 - An outline gets the same nodes and corners in any units, at scales from 2^-900 to 2^900.
 - No new curve crosses itself.
+- The sides are the ones that the rules choose. They are compared with a plain version that ranks
+  every run of edges (tests/reference/sides.stet).
+- New curves meet sides without a kink, and with exactly level or upright handles beside such sides.
+- Asking for sides changes no corner, and changes nothing else in an outline that has none.
 - Corners are found, and curves meet smoothly elsewhere.
 - Between samples, a new curve stays within twice the allowed error of the path through them, and
   the old edges within 2.375 times the allowed error of the new curve. That needn't hold of an old
