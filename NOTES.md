@@ -1,7 +1,9 @@
 # Notes
 
 ## Open questions
-There are none.
+- How far may rounding turn a slanted handle? The ticket accepts "a little", and gives no number. So
+  only a turn of 90 degrees or more is refused, and a handle that is about as short as the last
+  decimal can turn by tens of degrees. A tighter limit would keep more nodes.
 
 ## Rules that must always hold
 1. No sample of my outline ends up farther from the result than the error that I allowed.
@@ -15,6 +17,8 @@ There are none.
    had.
 8. Asking for them breaks none of the old promises about my error, pins, corners, start and number
    of points.
+9. When I ask for decimals, no new handle has more than that, except in an x or y that it shares
+   with its own node. The rules above hold of the rounded curves.
 
 ## Other rules
 - "Can't be simplified" means that no cover has fewer nodes. An empty outline is unchanged too.
@@ -73,3 +77,17 @@ These apply only if the caller gives a length and a tolerance.
 - The rest gets the fewest passing stretches that the sides leave, which may be more than without
   them. Sides don't change which nodes are corners or pinned, and the mark covers their samples too.
 - An answer lists its sides even if it's unchanged, in order of their first nodes.
+
+### Decimals
+These apply only if the caller gives a number of decimals, which has to be from 0 to 9.
+- Each coordinate of a new curve's handles is the nearest number with that many decimals. A half
+  goes away from zero. That is judged on the exact value, so the double nearest to 2.675 gives 2.67.
+- An x or y that is exactly that of the handle's own node stays so. The first handle's own node is
+  the curve's start, and the second's is its end. A zero is never negative, even if the node's is.
+- Nodes aren't rounded, and neither is an edge that is left as it was. Decimals don't change which
+  nodes are corners, or which edges are sides.
+- A curve passes only if it's near enough to its samples both as it was fitted and once it's
+  rounded. The rounded curve mustn't loop or bulge, and is the one that the mark measures. So too
+  few decimals keep more nodes. No other numbers than the nearest are tried for a handle.
+- Rounding may turn a slanted handle, at a smooth node or beside a side. But unless the node is a
+  corner, a curve doesn't pass if its handle lands on the node, or turns by 90 degrees or more.
