@@ -20,6 +20,9 @@ const longest_handle: F32 = 2.0
 // The most that a sample's t changes in one slide. A longer step could jump to another bend.
 const longest_slide: F32 = 0.125
 
+// That many slides can take a sample from one end of a curve to the other.
+const slides_to_settle = 8
+
 // Damping in proportion to the error keeps the first steps short, and lets the last ones converge.
 const damping: F32 = 2.0
 const least_damping: F32 = 1e-7
@@ -57,6 +60,8 @@ pub data Fits {
 pub fn Fits.rules_out(self, k: Int, limit: F32) -> Bool {
   (@curve_error[k] > limit) & (@line_error[k] > limit)
 }
+
+pub fn Fits.has_curve_within(self, limit: F32) -> Bool { @curve_error.any(error => error <= limit) }
 
 // A bulge only means something if there are all of the stretch's samples. An error that is above
 // `limit` isn't worked out exactly, and may be reported as any number above it.
@@ -107,6 +112,64 @@ pub simd fn fit_apart(
   var places = distances
   for edit place in places { place = first_place(place, stretches) }
   fit_lanes(stretches, effort, 0, edit places, (i, _) => samples[i])
+}
+
+// Raises the error of each curve that `fit` found, if it's worse with the `rounded` handles.
+pub simd fn Fits.remeasure(
+  edit self,
+  rounded: HandleRows,
+  samples: [Sample],
+  stretches: Stretches,
+  edit places: List<Row>,
+) {
+  claim never panics
+  claim terminates
+
+  places.clear()
+  for sample in samples {
+    places.push(first_place([sample.distance; lane_count], stretches))
+  }
+
+  @remeasure_lanes(rounded, stretches, edit places, i => spread(samples[i], stretches, false))
+}
+
+// Does the same for the curves that `fit_apart` found.
+pub simd fn Fits.remeasure_apart(
+  edit self,
+  rounded: HandleRows,
+  samples: [Samples],
+  take distances: List<Row>,
+  stretches: Stretches,
+) {
+  require distances.size == samples.size
+  claim never panics
+  claim terminates
+
+  var places = distances
+  for edit place in places { place = first_place(place, stretches) }
+  @remeasure_lanes(rounded, stretches, edit places, i => samples[i])
+}
+
+inline fn Fits.remeasure_lanes(
+  edit self,
+  rounded: HandleRows,
+  stretches: Stretches,
+  edit places: [Row],
+  sample_at: fn(Size) -> Samples,
+) {
+  cubics = cubics_of(stretches, rounded)
+  for _ in 0..slides_to_settle { slide(stretches, cubics, edit places, i => sample_at(i)) }
+  error = measure(stretches, cubics, true, 0, places, (i, _) => sample_at(i)).error
+  bulge = bulges(cubics, places)
+  for k in 0..lane_count {
+    first = squared(rounded[0][k] - @handles[0][k], rounded[1][k] - @handles[1][k])
+    second = squared(rounded[2][k] - @handles[2][k], rounded[3][k] - @handles[3][k])
+
+    // The slides may miss places that the fit had found. But no place on a curve moves by more than
+    // three quarters as much as its handles do, so a slight rounding never costs much.
+    at_most = @curve_error[k] + 0.75 * greater(first, second).sqrt()
+    @curve_error[k] = greater(lesser(greater(error[k], bulge[k]), at_most), @curve_error[k])
+  }
 }
 
 // A lane takes every sample beyond its own stretch to be the stretch's end. That lies on the curve

@@ -1,14 +1,10 @@
+import arrays
 import ./geometry { Curve, Handles, Point }
+import ./plain
 import ./shapes { point }
 
-// Fits one stretch of the points in each lane. Lane k's ends at `ends[k]`, with `backs[k]`.
-fn fit_points(
-  points: [Point],
-  ends: [Size],
-  backs: [Point],
-  may_turn: F32,
-  limit: F32 = F32.infinity(),
-) -> Fits {
+// Gives each lane one stretch of the points. Lane k's ends at `ends[k]`, with `backs[k]`.
+fn load(points: [Point], ends: [Size], backs: [Point], may_turn: F32) -> (List<Sample>, Stretches) {
   var samples = List<Sample>(), distance = 0.0
   for i, place in points {
     if i > 0 { distance += place.distance_to(points[i - 1]) }
@@ -22,6 +18,17 @@ fn fit_points(
     stretches.length[k] = samples[end].distance
   }
 
+  (samples, stretches)
+}
+
+fn fit_points(
+  points: [Point],
+  ends: [Size],
+  backs: [Point],
+  may_turn: F32,
+  limit: F32 = F32.infinity(),
+) -> Fits {
+  (samples, stretches) = load(points, ends, backs, may_turn)
   var places = List<Row>()
   fit(samples, stretches, Effort { rounds: 8, counts_bulge: true, limit }, edit places)
 }
@@ -88,4 +95,38 @@ test "a limit changes no error that is within it" {
       expect if full[k] <= limit { short[k] == full[k] } else { short[k] > limit }
     }
   }
+}
+
+// Returns the error of the points' curve, which arrives upward, once it has these handles.
+fn error_with(points: [Point], handles: [F32; 4]) -> F64 {
+  (ends, backs) = ([Size(points.size - 1)], [point(0.0, -1.0)])
+  (samples, stretches) = load(points, ends, backs, 0.0)
+  var fits = fit_points(points, ends, backs, 0.0), rounded = copy fits.handles, places = List<Row>()
+  for i in 0..4 { rounded[i][0] = handles[i] }
+  var apart = copy fits
+  fits.remeasure(rounded, samples, stretches, edit places)
+  rows = samples.map(sample => spread(sample, stretches, false))
+  apart.remeasure_apart(rounded, rows, samples.map(sample => [sample.distance; 16]), stretches)
+  expect apart.curve_error == fits.curve_error
+  F64(fits.curve_error[0])
+}
+
+test "a curve whose handles have moved has the error that the plain check measures" {
+  (along, left, back) = each((0.75, 0.0, 0.2), (0.7, 0.05, 0.2), (0.5, -0.1, 0.5))
+  points = points_on(point(0.7, 0.0), point(1.0, 0.8), point(1.0, 1.0))
+  handles = Handles { first: point(along, left), second: point(1.0, 1.0 - back) }
+  expected = plain.worst_error(Curve { start: points[0], handles, end: points[200] }, points).error
+  expect error_with(points, [F32(along), F32(left), F32(back), 0.0]).is_near(expected, 1e-5)
+}
+
+test "moved handles can make a curve bulge, though it still goes through its samples" {
+  points = [point(0.0, 0.0), point(0.70711, 0.29289), point(1.0, 1.0)]
+  fitted = F64(fit_points(points, [2], [point(0.0, -1.0)], 0.0).curve_error[0])
+  expect error_with(points, [0.55228, 1.0, 1.55228, 0.0]) > 2.0 * fitted
+}
+
+test "handles that haven't moved change no error, however oddly the curve bends" (x: u8, y: i8) {
+  points = points_on(point(F64(x) / 64.0, 0.0), point(1.0, F64(y) / 32.0), point(1.0, 1.0))
+  fits = fit_points(points, [200], [point(0.0, -1.0)], 0.0)
+  expect error_with(points, arrays.map(fits.handles, row => row[0])) == F64(fits.curve_error[0])
 }
