@@ -5,6 +5,7 @@ pub module
 import parallel
 import ./src/geometry
 import ./src/plain
+import ./src/rounding { Decimals }
 import ./src/sampling { Samples }
 import ./src/simplifying
 import ./src/straight
@@ -25,6 +26,7 @@ pub type Problem =
   | not_finite(outline: Size, node: Size)
   | bad_side_length
   | bad_side_tolerance
+  | bad_decimals
 
 Problem is Shown {
   fn text(self) -> Text {
@@ -35,6 +37,7 @@ Problem is Shown {
         "node {node} of outline {outline} has a coordinate that isn't finite"
       :bad_side_length => "a side's length has to be a finite number, and more than 0"
       :bad_side_tolerance => "a side's tolerance has to be a finite number, and at least 0"
+      :bad_decimals => "the number of decimals has to be from 0 to 9"
     }
   }
 }
@@ -43,12 +46,14 @@ Problem is Shown {
 // `allowed_error`, which is in the units of the coordinates. The first node, the pinned nodes and
 // the corners always stay. A corner is where the outline turns by at least `corner_degrees`.
 // With `straight_sides`, each side that is that long and that straight keeps its two ends, and
-// comes back as a line.
+// comes back as a line. With `decimals`, from 0 to 9, the new curves' handles are rounded to that
+// many, and it's the rounded curves that are within the allowed error.
 pub fn simplify(
   outlines: [Outline],
   allowed_error: F64,
   corner_degrees: F64 = 35.0,
   straight_sides: Straightness? = none,
+  decimals: Int? = none,
 ) -> List<Simplified> fails Problem {
   // The only recursion is in the plain check, and is 16 calls deep.
   claim never panics except ["deep recursion"]
@@ -91,7 +96,8 @@ pub fn simplify(
       and outlines.all(outline => outline.is_finite())
       and if straight_sides is some(wanted) {
         0.0 < wanted.length < F64.infinity() and 0.0 <= wanted.tolerance < F64.infinity()
-      })
+      }
+      and if decimals is some(count) { 0 <= count <= 9 })
 
   if not (allowed_error.is_finite() and allowed_error >= 0.0) { fail :bad_allowed_error }
   if not (0.0 < corner_degrees <= 180.0) { fail :bad_corner_degrees }
@@ -99,6 +105,9 @@ pub fn simplify(
     if not (wanted.length.is_finite() and wanted.length > 0.0) { fail :bad_side_length }
     if not (wanted.tolerance.is_finite() and wanted.tolerance >= 0.0) { fail :bad_side_tolerance }
   }
+
+  var places: Decimals? = none
+  if decimals is some(count) { places = Decimals.of(count) else fail :bad_decimals }
 
   for index, outline in outlines {
     if outline.nodes.find_where(node => not node.is_finite()) is some(node) {
@@ -108,6 +117,6 @@ pub fn simplify(
 
   parallel.map(
     outlines,
-    outline => simplifying.simplify(outline, allowed_error, corner_degrees, straight_sides),
+    outline => simplifying.simplify(outline, allowed_error, corner_degrees, straight_sides, places),
   )
 }

@@ -3,6 +3,7 @@
 import ./batch { Fits, Row, lane_count }
 import ./geometry { Handles, Outline, Point, Segment }
 import ./joints { Joint }
+import ./rounding { Decimals }
 import ./sampling { Samples }
 
 // A full fit decides whether a stretch passes. A probe fits just a few of its samples, to rule it
@@ -61,6 +62,7 @@ pub type Fitter {
   pub readonly joints: List<Joint>,
   pub readonly is_on_side: List<Bool>,  // For each edge, whether it belongs to a straight side.
   pub readonly allowed_error: F64,
+  pub readonly decimals: Decimals?,  // What a new curve's handles are rounded to, if anything.
   grain: F64,
   curve_limit: F64,  // The most that a curve may miss its samples by.
   // The lanes measure in perimeters, so that an icon of any size fits their range.
@@ -73,7 +75,12 @@ pub type Fitter {
   claim @samples.has_nodes_of(@outline) and @joints.size == @outline.nodes.size
   claim @is_on_side.size == @outline.nodes.size and @allowed_error.is_finite()
 
-pub fn Fitter.new(outline: Outline, allowed_error: F64, corner_degrees: F64) -> Fitter {
+pub fn Fitter.new(
+  outline: Outline,
+  allowed_error: F64,
+  corner_degrees: F64,
+  decimals: Decimals? = none,
+) -> Fitter {
   require not outline.nodes.is_empty(), allowed_error.is_finite()
   claim never panics
   claim terminates
@@ -95,6 +102,7 @@ pub fn Fitter.new(outline: Outline, allowed_error: F64, corner_degrees: F64) -> 
     joints: found,
     is_on_side,
     allowed_error,
+    decimals,
     grain,
     curve_limit,
     scale,
@@ -174,7 +182,13 @@ pub fn Fan.passing(edit self, ends: [Size]) -> List<Stretch> {
   }
 
   limit = @fitter.limit(:full)
-  fits = @fit(ends, batch.Effort { rounds: Trial.full.rounds, counts_bulge: true, limit })
+  var fits = @fit(ends, batch.Effort { rounds: Trial.full.rounds, counts_bulge: true, limit })
+  if @fitter.decimals is not none and fits.has_curve_within(limit) {
+    var rounded = copy fits.handles
+    for k, end in ends { @fitter.round_lane(@start, end, fits, k, edit rounded) }
+    fits.remeasure(rounded, @loaded[..@span(ends)], @stretches(ends), edit @places)
+  }
+
   var passed = List<Stretch>()
   for k, end in ends {
     if fits.rules_out(k, limit) { continue }
@@ -299,7 +313,16 @@ pub fn Fitter.passing_to(self, starts: [Size], end: Size) -> List<Stretch> {
   stretches = @stretches_to(starts, frames, end)
   effort = batch.Effort { rounds: Trial.full.rounds, counts_bulge: true, limit: @limit(:full) }
   (samples, distances) = @samples_to(starts, frames, end, stretches)
-  fits = batch.fit_apart(samples, distances, stretches, effort)
+  var fits = batch.fit_apart(samples, distances, stretches, effort)
+  if @decimals is not none and fits.has_curve_within(effort.limit) {
+    var rounded = copy fits.handles
+    for k, start in starts { @round_lane(start, end, fits, k, edit rounded) }
+
+    // The fit has used up the distances, and keeping a copy would slow down other callers.
+    (rows, fresh_distances) = @samples_to(starts, frames, end, stretches)
+    fits.remeasure_apart(rounded, rows, fresh_distances, stretches)
+  }
+
   var passed = List<Stretch>()
   for k, start in starts {
     if @stretch(start, end, fits, k) is some(stretch) { passed.push(stretch) }
@@ -521,8 +544,12 @@ fn Fitter.stretch(self, start: Size, end: Size, fits: Fits, k: Int) -> Stretch? 
       and stretch.cost >= 0.0
   }
 
-  handles = @handles(start, end, fits, k)
-  is_clean = handles.is_finite() and not @has_loop(start, end, handles)
+  fitted = @handles(start, end, fits, k)
+  handles = @rounded(start, end, fitted)
+  is_clean = handles.is_finite()
+    and not @has_loop(start, end, handles)
+    and not @has_kink(start, fitted.first, handles.first)
+    and not @has_kink(end, fitted.second, handles.second)
   verdict = try @judge(start, end, fits, k, :full, is_clean)
   Stretch { start, end, handles: if verdict.is_line { none } else { handles }, cost: verdict.cost }
 }
@@ -538,6 +565,42 @@ fn Fitter.handles(self, start: Size, end: Size, fits: Fits, k: Int) -> Handles {
 fn Fitter.handle(self, node: Size, tangent: Point, along: F32, left: F32) -> Point {
   offset = tangent.times(F64(along)).plus(Point { x: -tangent.y, y: tangent.x }.times(F64(left)))
   @samples.node_point(node).plus(offset.times(1.0 / @scale))
+}
+
+// Returns the handles that a caller would get.
+fn Fitter.rounded(self, start: Size, end: Size, fitted: Handles) -> Handles {
+  decimals = @decimals else return fitted
+  Handles {
+    first: rounding.round_handle(fitted.first, @samples.node_point(start), decimals),
+    second: rounding.round_handle(fitted.second, @samples.node_point(end), decimals),
+  }
+}
+
+// Sets lane k of `rows` to its curve's rounded handles.
+fn Fitter.round_lane(
+  self,
+  start: Size,
+  end: Size,
+  fits: Fits,
+  k: Int,
+  edit rows: batch.HandleRows,
+) {
+  handles = @rounded(start, end, @handles(start, end, fits, k))
+  (rows[0][k], rows[1][k]) = @along_and_left(start, @leaving(start), handles.first)
+  (rows[2][k], rows[3][k]) = @along_and_left(end, @joint(end).arriving.times(-1.0), handles.second)
+}
+
+// This undoes `handle`.
+fn Fitter.along_and_left(self, node: Size, tangent: Point, handle: Point) -> (F32, F32) {
+  offset = handle.minus(@samples.node_point(node)).times(@scale)
+  (F32(tangent.dot(offset)), F32(tangent.cross(offset)))
+}
+
+// Says whether rounding has put a smooth node's handle on the node, or beside or behind it.
+fn Fitter.has_kink(self, node: Size, fitted: Point, rounded: Point) -> Bool {
+  if rounded == fitted or @joint(node).is_corner { return false }
+  point = @samples.node_point(node)
+  rounded.minus(point).unit().dot(fitted.minus(point).unit()) <= 0.0
 }
 
 // A cubic passes through one place twice, at most. This solves for the sum and the difference of

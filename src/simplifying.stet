@@ -6,6 +6,7 @@ import ./candidates { Fitter, Stretch }
 import ./cover
 import ./geometry { Curve, Node, Outline }
 import ./plain { Mark }
+import ./rounding { Decimals }
 import ./sampling { Samples }
 import ./sides
 import ./straight { Side, Straightness }
@@ -119,6 +120,7 @@ pub fn simplify(
   allowed_error: F64,
   corner_degrees: F64,
   straight_sides: Straightness?,
+  decimals: Decimals?,
 ) -> Simplified {
   proved require allowed_error.is_finite()
   claim never panics except ["deep recursion"]
@@ -136,7 +138,7 @@ pub fn simplify(
 
   if outline.nodes.is_empty() { return unchanged(outline, [], []) }
 
-  var fitter = Fitter.new(outline, allowed_error, corner_degrees)
+  var fitter = Fitter.new(outline, allowed_error, corner_degrees, decimals)
   is_corner = fitter.joints.map(joint => joint.is_corner)
   corners = indexes_of(is_corner)
   var must_keep =
