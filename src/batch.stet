@@ -20,8 +20,8 @@ const longest_handle: F32 = 2.0
 // The most that a sample's t changes in one slide. A longer step could jump to another bend.
 const longest_slide: F32 = 0.125
 
-// That many slides can take a sample from one end of a curve to the other.
-const slides_to_settle = 8
+// How many slides a sample gets, to find its place again on a curve whose handles have moved.
+const slides_to_settle = 4
 
 // Damping in proportion to the error keeps the first steps short, and lets the last ones converge.
 const damping: F32 = 2.0
@@ -64,15 +64,16 @@ pub fn Fits.rules_out(self, k: Int, limit: F32) -> Bool {
 pub fn Fits.has_curve_within(self, limit: F32) -> Bool { @curve_error.any(error => error <= limit) }
 
 // A bulge only means something if there are all of the stretch's samples. An error that is above
-// `limit` isn't worked out exactly, and may be reported as any number above it.
-pub data Effort { rounds: Int, counts_bulge: Bool, limit: F32 }
+// `limit` isn't worked out exactly, and may be reported as any number above it. If
+// `keeps_places`, the samples' places are of use afterward, so the last round slides them all.
+pub data Effort { rounds: Int, counts_bulge: Bool, limit: F32, keeps_places: Bool = false }
 
 // A sample for each lane.
 pub data Samples { x: Row, y: Row }
 
 // Returns the best curve that each lane found in any round. The stretches leave the same node, so
 // each sample is loaded once and sent to every lane. `samples` has to reach the end of the longest
-// stretch. `places` is scratch space, for each sample's t in each lane.
+// stretch. `places` is set to each sample's t in each lane.
 pub simd fn fit(
   samples: [Sample],
   stretches: Stretches,
@@ -98,37 +99,33 @@ pub simd fn fit(
 
 // Does the same for stretches that leave different nodes, so each lane has its own samples. A lane
 // with fewer of them begins with zeros, which lie on its curve at t = 0 and so have no effect.
-// `distances` says how far along its stretch each sample is.
+// `places` begins as how far along its stretch each sample is.
 pub simd fn fit_apart(
   samples: [Samples],
-  take distances: List<Row>,
   stretches: Stretches,
   effort: Effort,
+  edit places: [Row],
 ) -> Fits {
-  require distances.size == samples.size
+  require places.size == samples.size
   claim never panics
   claim terminates
 
-  var places = distances
   for edit place in places { place = first_place(place, stretches) }
   fit_lanes(stretches, effort, 0, edit places, (i, _) => samples[i])
 }
 
-// Raises the error of each curve that `fit` found, if it's worse with the `rounded` handles.
+// Raises the error of each curve that `fit` found, if it's worse with the `rounded` handles. The
+// samples start from the places that the fit kept, since in a tight bend they couldn't find them.
 pub simd fn Fits.remeasure(
   edit self,
   rounded: HandleRows,
   samples: [Sample],
   stretches: Stretches,
-  edit places: List<Row>,
+  edit places: [Row],
 ) {
+  require places.size <= samples.size
   claim never panics
   claim terminates
-
-  places.clear()
-  for sample in samples {
-    places.push(first_place([sample.distance; lane_count], stretches))
-  }
 
   @remeasure_lanes(rounded, stretches, edit places, i => spread(samples[i], stretches, false))
 }
@@ -138,15 +135,13 @@ pub simd fn Fits.remeasure_apart(
   edit self,
   rounded: HandleRows,
   samples: [Samples],
-  take distances: List<Row>,
   stretches: Stretches,
+  edit places: [Row],
 ) {
-  require distances.size == samples.size
+  require places.size == samples.size
   claim never panics
   claim terminates
 
-  var places = distances
-  for edit place in places { place = first_place(place, stretches) }
   @remeasure_lanes(rounded, stretches, edit places, i => samples[i])
 }
 
@@ -165,8 +160,8 @@ inline fn Fits.remeasure_lanes(
     first = squared(rounded[0][k] - @handles[0][k], rounded[1][k] - @handles[1][k])
     second = squared(rounded[2][k] - @handles[2][k], rounded[3][k] - @handles[3][k])
 
-    // The slides may miss places that the fit had found. But no place on a curve moves by more than
-    // three quarters as much as its handles do, so a slight rounding never costs much.
+    // The slides may miss the nearest places. But no place on a curve moves by more than three
+    // quarters as much as its handles do, so a slight rounding never costs much.
     at_most = @curve_error[k] + 0.75 * greater(first, second).sqrt()
     @curve_error[k] = greater(lesser(greater(error[k], bulge[k]), at_most), @curve_error[k])
   }
@@ -245,7 +240,7 @@ inline fn fit_lanes(
     }
 
     for k in 0..lane_count { error[k] = worst[k].sqrt() }
-    if not fits.may_gain(error, effort.limit) { return fits }
+    if not (effort.keeps_places or fits.may_gain(error, effort.limit)) { return fits }
   }
 
   fits.keep_better(handles, error, cubics, places, effort)

@@ -99,14 +99,17 @@ test "a limit changes no error that is within it" {
 
 // Returns the error of the points' curve, which arrives upward, once it has these handles.
 fn error_with(points: [Point], handles: [F32; 4]) -> F64 {
-  (ends, backs) = ([Size(points.size - 1)], [point(0.0, -1.0)])
-  (samples, stretches) = load(points, ends, backs, 0.0)
-  var fits = fit_points(points, ends, backs, 0.0), rounded = copy fits.handles, places = List<Row>()
+  (samples, stretches) = load(points, [points.size - 1], [point(0.0, -1.0)], 0.0)
+  effort = Effort { rounds: 8, counts_bulge: true, limit: F32.infinity(), keeps_places: true }
+  var places = List<Row>()
+  var fits = fit(samples, stretches, effort, edit places), rounded = copy fits.handles
   for i in 0..4 { rounded[i][0] = handles[i] }
-  var apart = copy fits
   fits.remeasure(rounded, samples, stretches, edit places)
+
   rows = samples.map(sample => spread(sample, stretches, false))
-  apart.remeasure_apart(rounded, rows, samples.map(sample => [sample.distance; 16]), stretches)
+  places = samples.map(sample => [sample.distance; 16])
+  var apart = fit_apart(rows, stretches, effort, edit places)
+  apart.remeasure_apart(rounded, rows, stretches, edit places)
   expect apart.curve_error == fits.curve_error
   F64(fits.curve_error[0])
 }

@@ -181,17 +181,17 @@ pub fn Fan.passing(edit self, ends: [Size]) -> List<Stretch> {
       and stretch.cost >= 0.0
   }
 
-  limit = @fitter.limit(:full)
-  var fits = @fit(ends, batch.Effort { rounds: Trial.full.rounds, counts_bulge: true, limit })
-  if @fitter.decimals is not none and fits.has_curve_within(limit) {
+  effort = @fitter.full_effort()
+  var fits = @fit(ends, effort)
+  if @fitter.decimals is not none and fits.has_curve_within(effort.limit) {
     var rounded = copy fits.handles
     for k, end in ends { @fitter.round_lane(@start, end, fits, k, edit rounded) }
-    fits.remeasure(rounded, @loaded[..@span(ends)], @stretches(ends), edit @places)
+    fits.remeasure(rounded, @loaded, @stretches(ends), edit @places)
   }
 
   var passed = List<Stretch>()
   for k, end in ends {
-    if fits.rules_out(k, limit) { continue }
+    if fits.rules_out(k, effort.limit) { continue }
     if @fitter.stretch(@start, end, fits, k) is some(stretch) { passed.push(stretch) }
   }
 
@@ -311,16 +311,14 @@ pub fn Fitter.passing_to(self, starts: [Size], end: Size) -> List<Stretch> {
 
   frames = @frames(starts)
   stretches = @stretches_to(starts, frames, end)
-  effort = batch.Effort { rounds: Trial.full.rounds, counts_bulge: true, limit: @limit(:full) }
+  effort = @full_effort()
   (samples, distances) = @samples_to(starts, frames, end, stretches)
-  var fits = batch.fit_apart(samples, distances, stretches, effort)
+  var places = distances
+  var fits = batch.fit_apart(samples, stretches, effort, edit places)
   if @decimals is not none and fits.has_curve_within(effort.limit) {
     var rounded = copy fits.handles
     for k, start in starts { @round_lane(start, end, fits, k, edit rounded) }
-
-    // The fit has used up the distances, and keeping a copy would slow down other callers.
-    (rows, fresh_distances) = @samples_to(starts, frames, end, stretches)
-    fits.remeasure_apart(rounded, rows, fresh_distances, stretches)
+    fits.remeasure_apart(rounded, samples, stretches, edit places)
   }
 
   var passed = List<Stretch>()
@@ -451,6 +449,15 @@ fn Fitter.slack(self, trial: Trial) -> F64 {
 fn Fitter.limit(self, trial: Trial) -> F32 {
   most = @slack(trial) * @allowed_error + F64.smallest_normal()
   F32(most * @scale * 1.001) + F32.smallest_normal()
+}
+
+fn Fitter.full_effort(self) -> batch.Effort {
+  batch.Effort {
+    rounds: Trial.full.rounds,
+    counts_bulge: true,
+    limit: @limit(:full),
+    keeps_places: @decimals is not none,
+  }
 }
 
 fn may_turn(joint: Joint) -> F32 {

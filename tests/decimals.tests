@@ -2,6 +2,7 @@
 
 import fewer { Handles, Node, Outline, Point, Simplified, Straightness, simplify }
 import ../src/shapes { card, chopped, circle, mapped, point, rectangle }
+import ./every_candidate
 
 fn with_sides(outline: Outline, decimals: Int) -> Simplified {
   wanted = Straightness { length: 4.0, tolerance: 0.0 }
@@ -103,4 +104,11 @@ test "a curve that rounding would take beyond the allowed error isn't used" {
   expect simplify([cut_card()], 0.05, straight_sides: wanted)[0].sources == card_nodes
   answer = simplify([cut_card()], 0.05, straight_sides: wanted, decimals: 0)[0]
   expect 8 < answer.sources.size < 40 and answer.worst is some(mark) and mark.error <= 0.05
+}
+
+test "a tight bend that is still near enough once it's rounded keeps no more nodes" {
+  (seed, decimals) = each((10, 2), (8, 1))
+  case = every_candidate.freely_drawn(u64(seed))
+  answer = simplify([case.outline], case.allowed_error, decimals: decimals)[0]
+  expect answer.sources.size == simplify([case.outline], case.allowed_error)[0].sources.size
 }
