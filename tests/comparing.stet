@@ -5,6 +5,7 @@
 import fewer { Outline, Point, Straightness }
 import math { tau }
 import random { Rng }
+import ../src/rounding { Decimals }
 import ./reference/simplifying
 
 // Says whether every bit of the two answers is the same.
@@ -13,9 +14,10 @@ pub fn agrees(
   allowed_error: F64,
   corner_degrees: F64 = 35.0,
   straight_sides: Straightness? = none,
+  decimals: Decimals? = none,
 ) -> Bool {
-  fast = fewer.simplify([outline], allowed_error, corner_degrees, straight_sides)[0]
-  slow = simplifying.simplify(outline, allowed_error, corner_degrees, straight_sides)
+  fast = fewer.simplify([outline], allowed_error, corner_degrees, straight_sides, decimals)[0]
+  slow = simplifying.simplify(outline, allowed_error, corner_degrees, straight_sides, decimals)
   fast.sources == slow.sources
     and fast.corners == slow.corners
     and fast.sides == slow.sides

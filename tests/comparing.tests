@@ -1,5 +1,6 @@
 import ../demo/icon_set
 import ../src/shapes { flower }
+import ./rounded
 import ./sided
 
 test "small icons get the reference's answers" {
@@ -35,4 +36,9 @@ test "an own edge that is found late settles a search as an early one does" {
 test "outlines with straight sides get the reference's answers" (seed: u64) {
   (case, wanted) = sided.case(seed, 30)
   expect agrees(case.outline, case.allowed_error, case.corner_degrees, wanted)
+}
+
+test "outlines with decimals get the reference's answers" (seed: u64) {
+  (case, wanted, decimals) = rounded.case(seed, 24)
+  expect agrees(case.outline, case.allowed_error, case.corner_degrees, wanted, decimals)
 }

@@ -8,6 +8,7 @@ import ../src/batch { lane_count }
 import ../src/candidates { Fitter }
 import ../src/cover
 import ../src/geometry { Handles, Node, Outline, Point }
+import ../src/rounding { Decimals }
 import ../src/sides
 import ../src/straight { Straightness }
 import ./comparing { Case }
@@ -93,8 +94,9 @@ pub fn find_fault(
   case: Case,
   probes_may_err: Bool = false,
   straight_sides: Straightness? = none,
+  decimals: Decimals? = none,
 ) -> Text? {
-  var fitter = Fitter.new(case.outline, case.allowed_error, case.corner_degrees)
+  var fitter = Fitter.new(case.outline, case.allowed_error, case.corner_degrees, decimals)
   var must_keep = List.filled_by(case.outline.nodes.size, node => {
     case.outline.nodes[node].is_pinned or fitter.joints[node].is_corner
   })

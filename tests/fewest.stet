@@ -7,6 +7,7 @@ import error
 import parallel
 import ./comparing
 import ./every_candidate
+import ./rounded
 import ./sided
 
 fn main() {
@@ -44,6 +45,13 @@ fn main() {
     (case, wanted) = sided.case(u64(seed), 60)
     if every_candidate.find_fault(case, straight_sides: wanted) is some(fault) {
       fail error.other("outline {seed} with straight sides: {fault}")
+    }
+  })
+
+  parallel.each_index(10 * count, seed => {
+    (case, wanted, decimals) = rounded.case(u64(seed), 60)
+    if every_candidate.find_fault(case, false, wanted, decimals) is some(fault) {
+      fail error.other("outline {seed} with decimals: {fault}")
     }
   })
 }

@@ -7,6 +7,7 @@ import error
 import parallel
 import ../demo/icon_set
 import ./comparing
+import ./rounded
 import ./sided
 
 fn main() {
@@ -30,6 +31,15 @@ fn main() {
     (case, wanted) = sided.case(u64(seed), if seed % 20 == 0 { 250 } else { 60 })
     if not comparing.agrees(case.outline, case.allowed_error, case.corner_degrees, wanted) {
       fail error.other("outline {seed} with straight sides gets another answer")
+    }
+  })
+
+  parallel.each_index(4 * (numbers.get(1) else 1500), seed => {
+    (case, wanted, decimals) = rounded.case(u64(seed), if seed % 20 == 0 { 250 } else { 60 })
+    if not comparing.agrees(
+      case.outline, case.allowed_error, case.corner_degrees, wanted, decimals,
+    ) {
+      fail error.other("outline {seed} with decimals gets another answer")
     }
   })
 }

@@ -94,6 +94,30 @@ pub simd fn fit(
   fits
 }
 
+// Returns the curves' errors with the `rounded` handles. `places` has to be as `fit` left it.
+pub simd fn rounded_errors(
+  fits: Fits,
+  rounded: HandleRows,
+  samples: [Sample],
+  stretches: Stretches,
+  edit places: [Row],
+) -> Row {
+  require places.size == samples.size
+
+  cubics = cubics_of(stretches, rounded)
+  for _ in 0..4 { slide(samples, stretches, cubics, edit places) }
+  (sums, bulge) = (measure(samples, stretches, cubics, places), bulges(cubics, places))
+  var errors = zeros
+  for k in 0..lane_count {
+    first = squared(rounded[0][k] - fits.handles[0][k], rounded[1][k] - fits.handles[1][k])
+    second = squared(rounded[2][k] - fits.handles[2][k], rounded[3][k] - fits.handles[3][k])
+    at_most = fits.curve_error[k] + 0.75 * greater(first, second).sqrt()
+    errors[k] = greater(lesser(greater(sums.error[k], bulge[k]), at_most), fits.curve_error[k])
+  }
+
+  errors
+}
+
 // A lane takes every sample beyond its own stretch to be the stretch's end. That lies on the curve
 // at t = 1, where the handles have no weight, so it needs no mask.
 inline fn sample_in(stretches: Stretches, k: Int, sample: Sample) -> (F32, F32) {

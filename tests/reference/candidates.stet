@@ -2,6 +2,7 @@
 
 import ./batch { Fits, Row, lane_count }
 import ../../src/geometry { Handles, Outline, Point }
+import ../../src/rounding { Decimals }
 import ./joints { Joint }
 import ./sampling { Samples }
 
@@ -32,6 +33,7 @@ pub type Fitter {
   pub readonly outline: Outline,
   pub readonly samples: Samples,
   pub joints: List<Joint>,
+  pub decimals: Decimals? = none,
   pub readonly allowed_error: F64,
   pub readonly grain: F64,
   curve_limit: F64,  // The most that a curve may miss its samples by.
@@ -110,7 +112,51 @@ fn Fitter.fit(edit self, start: Size, ends: [Size], trial: Trial) -> Fits {
 
   @places.grow_to(count, batch.zeros)
   effort = batch.Effort { rounds: trial.rounds, counts_bulge: count == span }
-  batch.fit(@loaded, stretches, effort, edit @places[..count])
+  var fits = batch.fit(@loaded, stretches, effort, edit @places[..count])
+  if trial == :probe or @decimals is none { return fits }
+
+  var rows = copy fits.handles
+  for k, end in ends {
+    handles = @rounded(start, end, @handles(start, end, fits, k))
+    onward = handles.first.minus(frame.origin).times(@scale)
+    backward = handles.second.minus(@samples.node_point(end)).times(@scale)
+    back = @joint(end).arriving.times(-1.0)
+    (rows[0][k], rows[1][k]) = (F32(frame.axis.dot(onward)), F32(frame.axis.cross(onward)))
+    (rows[2][k], rows[3][k]) = (F32(back.dot(backward)), F32(back.cross(backward)))
+  }
+
+  fits.curve_error = batch.rounded_errors(fits, rows, @loaded, stretches, edit @places[..count])
+  fits
+}
+
+fn Fitter.rounded(self, start: Size, end: Size, fitted: Handles) -> Handles {
+  decimals = @decimals else return fitted
+  (from, to) = (@samples.node_point(start), @samples.node_point(end))
+  Handles {
+    first: Point {
+      x: coordinate(fitted.first.x, from.x, decimals),
+      y: coordinate(fitted.first.y, from.y, decimals),
+    },
+    second: Point {
+      x: coordinate(fitted.second.x, to.x, decimals),
+      y: coordinate(fitted.second.y, to.y, decimals),
+    },
+  }
+}
+
+// It goes by way of text, which is slow but exact.
+fn coordinate(fitted: F64, of_node: F64, decimals: Decimals) -> F64 {
+  if not fitted.is_finite() { return fitted }
+  nearest = fitted.to_fixed(decimals).to_float() else panic("it's a number")
+  chosen = if fitted == of_node { fitted } else { nearest }
+  if chosen == 0.0 { 0.0 } else { chosen }
+}
+
+fn Fitter.still_leads_on(self, node: Size, fitted: Point, rounded: Point) -> Bool {
+  point = @samples.node_point(node)
+  @joint(node).is_corner
+    or rounded == fitted
+    or fitted.minus(point).unit().dot(rounded.minus(point).unit()) > 0.0
 }
 
 fn may_turn(joint: Joint) -> F32 {
@@ -142,8 +188,13 @@ fn Fitter.margin(self, start: Size, end: Size) -> F64 {
 // Returns lane k's line or curve, if either passes.
 fn Fitter.judge(self, start: Size, end: Size, fits: Fits, k: Int, trial: Trial) -> Stretch? {
   slack = if @doubles_back { trial.slack_if_doubling_back } else { trial.slack }
-  handles = @handles(start, end, fits, k)
-  is_clean = trial == :probe or (handles.is_finite() and not @has_loop(start, end, handles))
+  fitted = @handles(start, end, fits, k)
+  handles = if trial == :probe { fitted } else { @rounded(start, end, fitted) }
+  is_clean = trial == :probe
+    or (handles.is_finite()
+      and not @has_loop(start, end, handles)
+      and @still_leads_on(start, fitted.first, handles.first)
+      and @still_leads_on(end, fitted.second, handles.second))
   margin = @margin(start, end)
   line_error = F64(fits.line_error[k]) / @scale + margin
   curve_error = F64(fits.curve_error[k]) / @scale + margin

@@ -4,6 +4,7 @@ import ./candidates { Fitter, Stretch }
 import ./cover
 import ../../src/geometry { Curve, Node, Outline }
 import ./plain { Mark }
+import ../../src/rounding { Decimals }
 import ./sampling { Samples }
 import ./sides
 import ../../src/straight { Side, Straightness }
@@ -21,10 +22,12 @@ pub fn simplify(
   allowed_error: F64,
   corner_degrees: F64,
   straight_sides: Straightness?,
+  decimals: Decimals?,
 ) -> Simplified {
   if outline.nodes.is_empty() { return unchanged(outline, [], []) }
 
   var fitter = Fitter.new(outline, allowed_error, corner_degrees)
+  fitter.decimals = decimals
   samples = copy fitter.samples
   is_corner = fitter.joints.map(joint => joint.is_corner)
   corners = indexes_of(is_corner)
