@@ -4,10 +4,11 @@
 import fewer { Curve, Handles, Node, Outline, Point, Simplified, Straightness, simplify }
 import random
 import ../src/shapes {
-  chopped, circle, drop, flower, mapped, point, rectangle, star, traced, turned,
+  card, chopped, circle, drop, flower, mapped, point, rectangle, star, traced, turned,
 }
 import ./comparing
 import ./every_candidate
+import ./rounded
 import ./sided
 
 // Uses the textbook formula.
@@ -212,8 +213,15 @@ test "no allowed error makes a shape vanish, swell or turn inside out" (seed: u6
 
   // This is from a tenth of the shape's height to ten times it.
   allowed_error = 10.0 * squash * (100.0).pow(rng.float())
-  answer = simplify([original], allowed_error, [35.0, 180.0][rng.below(2)])[0]
+  degrees = [35.0, 180.0][rng.below(2)]
+  answer = simplify([original], allowed_error, degrees)[0]
   expect 1.0 / 3.0 < area_of(answer.outline) / area_of(original) < 3.0
+
+  // Nor does rounding, even if the whole shape is smaller than the last decimal.
+  scale = (0.002).pow(rng.float())
+  small = mapped(original, place => place.times(scale).plus(point(0.3, 0.4)))
+  coarse = simplify([small], allowed_error * scale, degrees, decimals: 0)[0]
+  expect 1.0 / 3.0 < area_of(coarse.outline) / area_of(small) < 3.0
 }
 
 test "a small flower doesn't grow a loop" { _ = expect_rules(flower(8.0, 6, 3.0, 100), 1.0) }
@@ -346,8 +354,9 @@ test "a handle that would be beyond the largest number isn't returned" {
   expect_kept_points(original, simplify([original], 3e307)[0])
 }
 
-// Checks a side's edges in the answer, and the new curves on either side of them.
-fn expect_straight(original: Outline, answer: Simplified, side: fewer.Side) {
+// Checks a side's edges in the answer, and the new curves on either side of them, which have to
+// turn from it by less than `degrees`.
+fn expect_straight(original: Outline, answer: Simplified, side: fewer.Side, degrees: F64 = 1e-4) {
   (count, kept) = (original.nodes.size, answer.sources.size)
   first = answer.sources.find(side.first) else panic("a side's first node is kept")
   last = answer.sources.find(side.last) else panic("a side's last node is kept")
@@ -365,19 +374,19 @@ fn expect_straight(original: Outline, answer: Simplified, side: fewer.Side) {
   (opening, closing, before) = (edges[0], edges[edges.size - 1], (first + kept - 1) % kept)
   if is_new[before] and not answer.corners.has(side.first) {
     if answer.outline.nodes[before].handles is some(both) {
-      expect_in_line(opening.start.minus(both.second), opening.leaving())
+      expect_in_line(opening.start.minus(both.second), opening.leaving(), degrees)
     }
   }
 
   if is_new[last] and not answer.corners.has(side.last) {
     if answer.outline.nodes[last].handles is some(both) {
-      expect_in_line(both.first.minus(closing.end), closing.arriving())
+      expect_in_line(both.first.minus(closing.end), closing.arriving(), degrees)
     }
   }
 }
 
-fn expect_in_line(handle: Point, side: Point) {
-  expect handle.degrees_to(side) < 1e-4
+fn expect_in_line(handle: Point, side: Point, degrees: F64) {
+  expect handle.length() > 0.0 and handle.degrees_to(side) < degrees
   expect (side.y != 0.0 or handle.y == 0.0) and (side.x != 0.0 or handle.x == 0.0)
 }
 
@@ -424,4 +433,73 @@ test "an outline's units make no difference to its sides" (seed: u64, exponent: 
   scaled = Straightness { length: wanted.length * scale, tolerance: wanted.tolerance * scale }
   outline = mapped(case.outline, place => place.times(scale))
   expect simplify([outline], case.allowed_error * scale, 35.0, scaled)[0].sides == expected.sides
+}
+
+// Goes by how the numbers print.
+fn expect_short_handles(original: Outline, answer: Simplified, decimals: Int) {
+  for index, start in answer.sources {
+    if (answer.sources.get(index + 1) else original.nodes.size) == start + 1 { continue }
+    edge = answer.outline.edge(index)
+    both = edge.handles else continue
+    for (handle, node) in [(both.first, edge.start), (both.second, edge.end)] {
+      for (number, of_node) in [(handle.x, node.x), (handle.y, node.y)] {
+        expect number == of_node or (number.without_exponent().cut('.').1 else "").size <= decimals
+        expect number != 0.0 or number.bits() == 0
+      }
+    }
+  }
+}
+
+fn expect_rules_with_decimals(seed: u64) {
+  (case, wanted, decimals) = rounded.case(seed, 24)
+  original = case.outline
+  answer = simplify([original], case.allowed_error, case.corner_degrees, wanted, decimals)[0]
+  unasked = simplify([original], case.allowed_error, case.corner_degrees, wanted)[0]
+  expect answer.corners == unasked.corners and answer.sides == unasked.sides
+  expect_short_handles(original, answer, decimals)
+  expect_kept_points(original, answer)
+  expect (answer.worst?.error else 0.0) <= case.allowed_error
+
+  // These measurements have the same limits as they do without decimals.
+  if not is_near_origin(original) { return }
+  for side in answer.sides { expect_straight(original, answer, side, 90.0) }
+  if case.allowed_error >= flattening_error {
+    expect_same_shape(original, answer, case.allowed_error)
+  }
+}
+
+test "handles come back rounded, and break no other rule" (seed: u64) {
+  set_time_limit(120s)
+  expect_rules_with_decimals(seed)
+}
+
+test "a curve that rounding would make loop isn't used" { expect_rules_with_decimals(3957) }
+
+test "a handle isn't rounded onto its smooth node, or behind it" {
+  // The first handle is 0.11 long, and its y would be rounded down to 2.
+  start = point(0.0, each(2.0, 2.01))
+  small = mapped(chopped(card(), 20), at => at.minus(point(22.0, 18.0)).times(0.1).plus(start))
+  wanted = Straightness { length: 0.4, tolerance: 0.0 }
+  answer = simplify([small], 0.1, straight_sides: wanted, decimals: 0)[0]
+  expect answer.sides.size == 4
+  for side in answer.sides { expect_straight(small, answer, side) }
+}
+
+test "rounded handles keep the rules at the edge of the range of numbers" {
+  scale = each(1e-320, 1e-300, 1e-9, 1e5, 1e6, 1e15, 1e300, 7e306)
+  original = Outline.polygon(flower(20.0, 3, 4.0, 18).nodes.map(node => node.point.times(scale)))
+  (allowed_error, decimals) = (each(2.0, 20.0) * scale, each(0, 9))
+  answer = simplify([original], allowed_error, decimals: decimals)[0]
+  expect_short_handles(original, answer, decimals)
+  expect_kept_points(original, answer)
+  expect (answer.worst?.error else 0.0) <= allowed_error
+}
+
+test "handles are rounded where the plain check may overrule the lanes" {
+  // Out here, coordinates are multiples of 0.125.
+  original = mapped(flower(20.0, 3, 4.0, 80), place => place.plus(point(1e15, 1e15)))
+  (allowed_error, decimals) = (each(0.1, 0.12, 0.15, 0.2), each(0, 9))
+  answer = simplify([original], allowed_error, decimals: decimals)[0]
+  expect_short_handles(original, answer, decimals)
+  expect answer.worst is some(mark) and mark.error <= allowed_error
 }
