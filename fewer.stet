@@ -89,6 +89,10 @@ pub fn simplify(
     }
   }
 
+  claim if succeeds {
+    every i in 0..outlines.size { result[i].has_rounded_handles(outlines[i], decimals) }
+  }
+
   claim succeeds
     == (allowed_error.is_finite()
       and allowed_error >= 0.0

@@ -1,7 +1,7 @@
 // Decides which candidate stretches pass, and what replaces each of them.
 
 import ./batch { Fits, Row, lane_count }
-import ./geometry { Handles, Outline, Point, Segment }
+import ./geometry { Curve, Handles, Outline, Point, Segment }
 import ./joints { Joint }
 import ./rounding { Decimals }
 import ./sampling { Samples }
@@ -52,8 +52,19 @@ pub spec fn Stretch.may_replace(self, outline: Outline) -> Bool {
       or outline.nodes[@start + 1].handles is not none)
 }
 
+pub spec fn Stretch.is_rounded(self, samples: Samples, decimals: Decimals?) -> Bool {
+  @start < @end < samples.of_node.size
+    and rounding.has_rounded_handles(
+      Curve { start: samples.node_point(@start), handles: @handles, end: samples.node_point(@end) },
+      decimals,
+    )
+}
+
 pub spec fn Stretch.is_usable(self, fitter: Fitter) -> Bool {
-  @may_replace(fitter.outline) and @cost >= 0.0 and (@end == @start + 1 or fitter.accepts(self))
+  @may_replace(fitter.outline)
+    and @cost >= 0.0
+    and (@end == @start + 1
+      or (fitter.accepts(self) and @is_rounded(fitter.samples, fitter.decimals)))
 }
 
 pub type Fitter {
@@ -87,6 +98,7 @@ pub fn Fitter.new(
   claim identical(result.samples, Samples.of(outline, allowed_error))
     and identical(result.outline, outline)
     and identical(result.allowed_error, allowed_error)
+    and result.decimals == decimals
   claim every edge in 0..outline.nodes.size { not result.is_on_side[edge] }
 
   samples = Samples.of(outline, allowed_error)
@@ -178,6 +190,7 @@ pub fn Fan.passing(edit self, ends: [Size]) -> List<Stretch> {
     stretch.start == @start
       and ends.has(stretch.end)
       and stretch.may_replace(@fitter.outline)
+      and stretch.is_rounded(@fitter.samples, @fitter.decimals)
       and stretch.cost >= 0.0
   }
 
@@ -306,6 +319,7 @@ pub fn Fitter.passing_to(self, starts: [Size], end: Size) -> List<Stretch> {
     starts.has(stretch.start)
       and stretch.end == end
       and stretch.may_replace(@outline)
+      and stretch.is_rounded(@samples, @decimals)
       and stretch.cost >= 0.0
   }
 
@@ -548,6 +562,7 @@ fn Fitter.stretch(self, start: Size, end: Size, fits: Fits, k: Int) -> Stretch? 
     stretch.start == start
       and stretch.end == end
       and stretch.may_replace(@outline)
+      and stretch.is_rounded(@samples, @decimals)
       and stretch.cost >= 0.0
   }
 

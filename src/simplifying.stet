@@ -67,6 +67,13 @@ pub spec fn Simplified.keeps_its_sides(self, original: Outline) -> Bool {
   }
 }
 
+// No new handle has more decimals than were asked for, except in an x or y that is its own node's.
+pub spec fn Simplified.has_rounded_handles(self, original: Outline, decimals: Int?) -> Bool {
+  @has_nodes_of(original) and every i in 0..@sources.size {
+    if @is_fitted(i, original) { rounding.has_rounded_handles(@outline.edge(i), decimals) }
+  }
+}
+
 // Each sample of a replaced stretch is within the allowed error of the edge that replaces it.
 pub spec fn stays_near(
   answer: Simplified,
@@ -128,6 +135,7 @@ pub fn simplify(
   claim result.has_nodes_of(outline) and result.keeps_what_it_must(outline)
   claim result.is_smaller_or_unchanged(outline, allowed_error)
   claim result.keeps_own_edges(outline) and result.keeps_its_sides(outline)
+  claim result.has_rounded_handles(outline, decimals)
   claim straight_sides is not none or result.sides.is_empty()
   claim result.outline.control_point_count() <= outline.control_point_count()
   claim if outline.is_finite() { result.outline.is_finite() }
@@ -172,6 +180,7 @@ pub fn simplify(
 
   answer = replaced(outline, stretches, corners, found, worst)
   proof mark_holds_for_answer(answer, outline, fitter.samples, stretches, allowed_error)
+  proof rounded_in_answer(answer, outline, fitter.samples, stretches, decimals)
   proof kept_in_answer(answer, outline, stretches, fitter.is_on_side, must_keep)
   answer
 }

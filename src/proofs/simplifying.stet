@@ -24,6 +24,28 @@ proof fn mark_holds_for_answer(
   }
 }
 
+// Carries the stretches' rounding over to the answer that is made of them.
+proof fn rounded_in_answer(
+  answer: Simplified,
+  outline: Outline,
+  samples: Samples,
+  stretches: [Stretch],
+  decimals: Decimals?,
+) {
+  require samples.has_nodes_of(outline) and answer.has_nodes_of(outline)
+  require cover.are_in_order(stretches, 0, outline.nodes.size)
+    and is_made_of(answer, stretches, outline)
+  require every stretch in stretches {
+    stretch.end == stretch.start + 1 or stretch.is_rounded(samples, decimals)
+  }
+
+  claim answer.has_rounded_handles(outline, decimals)
+
+  prove every i in 0..stretches.size {
+    identical(answer.outline.edge(i), curve_of(samples, stretches[i]))
+  }
+}
+
 spec fn is_made_of(answer: Simplified, stretches: [Stretch], outline: Outline) -> Bool {
   answer.sources.size == stretches.size
     and answer.outline.nodes.size == stretches.size
