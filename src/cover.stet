@@ -81,8 +81,6 @@ pub fn fewest(fitter: Fitter, must_keep: [Bool]) -> List<Stretch> {
     spec at = if i == 0 { 0 } else { spans[i - 1].last }
 
     invariant are_in_order(stretches, 0, at)
-    invariant every stretch in stretches { stretch.is_usable(fitter) }
-    invariant every stretch in stretches { keeps_sides(stretch, fitter.is_on_side, must_keep) }
     invariant every node in 0..at {
       if node == 0 or must_keep[node] { stretches.any(stretch => stretch.start == node) }
     }
@@ -113,9 +111,6 @@ fn spans_of(must_keep: [Bool]) -> List<Span> {
 
   var spans = List<Span>(), first: Size = 0
   for last in 1..must_keep.size + 1 {
-    invariant first < last and are_spans_up_to(spans, first, must_keep)
-    invariant every node in first + 1..last { node < must_keep.size and not must_keep[node] }
-
     if last < must_keep.size and not must_keep[last] { continue }
     spans.push(Span { first, last })
     first = last

@@ -270,7 +270,6 @@ fn Search.fit_rivals(edit self, edit fan: Fan, view: View) {
 
   var ends = [Size(0); lane_count], count = 0
   while count < lane_count and @prospects.take_best() is some(rival) {
-    invariant 0 <= count <= lane_count and (count > 0 or not @prospects.is_empty())
     invariant @is_sound(view.last())
     invariant every k in 0..count { @nearest <= ends[k] <= @farthest }
     invariant @prospects.size() == (old @prospects).size() - count
