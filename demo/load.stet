@@ -1,7 +1,7 @@
 // Times the package on 200 different icons, with one call for each. The digest covers every bit of
 // the answers, so two builds that print the same one agree.
 //
-// Usage: load [FIRST_ICON ICON_COUNT]
+// Usage: load [FIRST_ICON ICON_COUNT DECIMALS]
 
 import fewer { Point, Simplified }
 import io
@@ -16,7 +16,7 @@ fn main() {
   for number in first..first + (numbers.get(1) else 200) {
     icon = icon_set.icon(number)
     start = Clock.monotonic()
-    answers = fewer.simplify(icon.outlines, icon.allowed_error)
+    answers = fewer.simplify(icon.outlines, icon.allowed_error, decimals: numbers.get(2))
     time = Clock.monotonic() - start
     for name in ["all", icon.name] {
       edit total = totals.get_or_insert(name, Total {})
