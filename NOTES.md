@@ -3,7 +3,8 @@
 ## Open questions
 - How far may rounding turn a slanted handle? The ticket accepts "a little", and gives no number. So
   only a turn of 90 degrees or more is refused, and a handle that is about as short as the last
-  decimal can turn by tens of degrees. A tighter limit would keep more nodes.
+  decimal can turn by tens of degrees. A tighter limit would keep more nodes. With 0 decimals, the
+  load's icons have kinks of up to 25 degrees.
 
 ## Rules that must always hold
 1. No sample of my outline ends up farther from the result than the error that I allowed.

@@ -30,10 +30,10 @@ both without and with its straight sides kept:
     stet build demo/main.stet -o tmp/demo && tmp/demo > tmp/icons.svg
 
 ## What goes in and comes out
-`simplify(outlines, allowed_error, corner_degrees = 35.0, straight_sides = none)` returns a
-`Simplified` for each outline. It fails with a `Problem` if a number isn't finite or is out of
-range. It uses no ports. It works on every idle core, and gives the same answers on any number of
-them. `STET_CORES=1` keeps it to one.
+`simplify(outlines, allowed_error, corner_degrees = 35.0, straight_sides = none, decimals = none)`
+returns a `Simplified` for each outline. It fails with a `Problem` if a number isn't finite or is
+out of range. It uses no ports. It works on every idle core, and gives the same answers on any
+number of them. `STET_CORES=1` keeps it to one.
 
 An `Outline` is a list of nodes. A `Node` has a `point`, may be pinned, and has `handles` if the
 edge to the next node is a curve. The last edge leads back to the first node, so you needn't repeat
@@ -74,13 +74,38 @@ radius of about length² / (8 × tolerance), if the line is within the allowed e
 circle has level and upright runs of up to √(8 × radius) pixels, which count even at a tolerance of
 0. If a curve comes back with flats, raise the length or lower the tolerance.
 
+## Rounding the new handles
+A new curve's handles come back with numbers like 19.10456970231175. For smaller files that you can
+read, ask for 0 to 9 decimals, with straight sides or without:
+
+```stet
+answers = fewer.simplify(outlines, 0.05, decimals: 2)  // That number is now 19.1.
+```
+
+An x or y that a handle shares with its own node stays as it is, so level and upright handles stay
+so. Nodes aren't rounded, and neither are edges that are left as they were. The allowed error and
+the mark are of the rounded curves.
+
+| Icon | Decimals |
+|-|-|
+| Drawn, on a canvas of 24, at an allowed error of 0.02 or more | 2 |
+| Traced, in pixels | 1 |
+
+On the icons of demo/load.stet, those about halve the coordinates' text, and cost no nodes.
+
+**Too few decimals keep more nodes,** since a curve isn't used if rounding takes it beyond the
+allowed error. With 0, the load's drawn icons keep twice as many. Rounding also turns a slanted
+handle, and a short one most. The worst kink between two of the load's new curves is 3.3 degrees
+with the numbers above, and 25 degrees with 0 decimals.
+
 ## How it works
 1. The outline's *samples* are its nodes, and more points along its longer edges.
 2. Its start, pins and corners cut it into runs. Any two nodes of a run are a candidate stretch.
    If sides are asked for, their ends cut it too, and a run on a side is one line (src/sides.stet).
 3. Each of 16 SIMD lanes takes a candidate, and alternates between fitting a cubic and sliding the
    samples to their nearest places on it (src/batch.stet). A quick probe on 16 samples rules out
-   most candidates first, but never one that starts or ends its run.
+   most candidates first, but never one that starts or ends its run. If decimals are asked for, a
+   curve that passes is rounded (src/rounding.stet), and has to pass again.
 4. A shortest-path search picks the fewest stretches that pass (src/cover.stet). Up to 64 nodes are
    searched at once, and each waits only for the routes that it needs (src/search.stet).
 5. The plain version measures the chosen curves again, a sample at a time and in double precision
@@ -108,6 +133,11 @@ thousands of nodes in a row that are nearly but not quite straight, where time g
 of their number. With its sides bowed by 5 times the tolerance, that square takes 0.3 s, and with a
 tolerance far above the allowed error, up to 1.3 s.
 
+Asking for decimals takes about as long, unless they are too few for the allowed error. Then most
+curves fail only after a full fit, and time grows with the cube of the nodes in a run. With 0, the
+load's drawn icons take three times as long. A circle of radius 10 at an allowed error of 0.002
+takes 0.6 s with 1,000 nodes and 3 minutes with 10,000, against 0.1 s and 7 s without asking.
+
 Nine tenths of the time goes to fits, and most of those fail. They can't be cut short or estimated
 without changing answers, since a fit that looks hopeless can still pass in a later round.
 
@@ -119,7 +149,7 @@ An outline can't be open, since its type has no way to say so.
   out. Its only recursion is 16 calls deep. The proof doesn't say how long a call takes.
 - It fails exactly when a coordinate or the allowed error isn't finite, the allowed error is
   negative, `corner_degrees` isn't above 0 and at most 180, a side's length isn't finite and above
-  0, or its tolerance isn't finite and at least 0.
+  0, its tolerance isn't finite and at least 0, or `decimals` isn't from 0 to 9.
 - The first node, every pinned node and every node in `corners` is kept.
 - The result's nodes are original ones, in order, at exactly the same coordinates and pinned as they
   were. Each edge ends where the next begins, and the last leads back to the first.
@@ -134,6 +164,9 @@ An outline can't be open, since its type has no way to say so.
 - All of that holds with straight sides too. Each side that an answer lists keeps both of its ends,
   and between them only pins and the start. Its edges come back as lines, or exactly as they were.
   No two sides share an edge, and none are listed unless they were asked for.
+- All of that holds with decimals too, of the rounded curves. Each x and y of a new handle is then
+  its own node's, or a whole number divided by that power of ten, or too large for a double to have
+  more decimals. None is a negative zero.
 
 **Where the proofs stop:**
 - Places and distances are what `Curve.at` and `Point.distance_to` work out, in double precision.
@@ -143,6 +176,7 @@ An outline can't be open, since its type has no way to say so.
 - They don't say that the new curves stay near the old outline, only that its samples stay near
   them. A loop, a bulge or a flattened dot would meet them, and so would finding no corners.
 - They don't say which edges are sides. Finding none, or listing a bent one, would meet them.
+- They don't say that a handle is rounded to the *nearest* such number.
 - They assume std's claims, and that a parallel loop gives a plain loop's result.
 
 No rule rests on a check that panics. The plain version does measure each answer, and starts the
@@ -163,7 +197,10 @@ second search if it has to, but it's proved that the answer of that search passe
   every run of edges (tests/reference/sides.stet).
 - New curves meet sides without a kink, and with exactly level or upright handles beside such sides.
 - Asking for sides changes no corner, and changes nothing else in an outline that has none.
-- Corners are found, and curves meet smoothly elsewhere.
+- Corners are found, and curves meet smoothly elsewhere. With decimals, they and the curves beside
+  sides may meet at the angle that rounding gives them, but no handle turns by 90 degrees.
+- A rounded handle is the nearest to the fitted one, and prints with no more decimals. It's compared
+  with `to_fixed`. Asking for decimals changes no corner and no side.
 - Between samples, a new curve stays within twice the allowed error of the path through them, and
   the old edges within 2.375 times the allowed error of the new curve. That needn't hold of an old
   curve that would need more than its 256 samples: one's tip was cut off by 4.7 times the error.
