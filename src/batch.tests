@@ -1,4 +1,3 @@
-import arrays
 import ./geometry { Curve, Handles, Point }
 import ./plain
 import ./shapes { point }
@@ -131,5 +130,7 @@ test "moved handles can make a curve bulge, though it still goes through its sam
 test "handles that haven't moved change no error, however oddly the curve bends" (x: u8, y: i8) {
   points = points_on(point(F64(x) / 64.0, 0.0), point(1.0, F64(y) / 32.0), point(1.0, 1.0))
   fits = fit_points(points, [200], [point(0.0, -1.0)], 0.0)
-  expect error_with(points, arrays.map(fits.handles, row => row[0])) == F64(fits.curve_error[0])
+  rows = fits.handles
+  expect error_with(points, [rows[0][0], rows[1][0], rows[2][0], rows[3][0]])
+    == F64(fits.curve_error[0])
 }
