@@ -142,44 +142,51 @@ Nine tenths of the time goes to fits, and most of those fail. They can't be cut 
 without changing answers, since a fit that looks hopeless can still pass in a later round.
 
 ## What's proved and what's tested
-An outline can't be open, since its type has no way to say so.
+An outline can't be open, since its type has no way to say so. Below, the *mark* is an answer's
+`worst`, and a *new* edge is one that replaces several old ones.
 
-**Proved,** for every input:
-- `simplify` always ends, on any number of cores, and never panics, unless memory or the stack runs
-  out. Its only recursion is 16 calls deep. The proof doesn't say how long a call takes.
-- It fails exactly when a coordinate or the allowed error isn't finite, the allowed error is
-  negative, `corner_degrees` isn't above 0 and at most 180, a side's length isn't finite and above
-  0, its tolerance isn't finite and at least 0, or `decimals` isn't from 0 to 9.
+**Proved,** for every input, with or without straight sides and decimals:
+- `simplify` always ends, and never panics unless memory or the stack runs out. The proof doesn't
+  say how long a call takes.
+- It fails if, and only if, one of these is so:
+  - A coordinate isn't finite.
+  - The allowed error or a side's tolerance is negative or isn't finite.
+  - A side's length isn't a finite number above 0.
+  - `corner_degrees` isn't above 0 and at most 180, or `decimals` isn't from 0 to 9.
 - The first node, every pinned node and every node in `corners` is kept.
 - The result's nodes are original ones, in order, at exactly the same coordinates and pinned as they
   were. Each edge ends where the next begins, and the last leads back to the first.
 - Every coordinate of the result's nodes and handles is finite.
 - An edge between two neighbors that both stay is left exactly as it was.
 - An outline comes back either with fewer nodes, or exactly as it was and with no mark. It never has
-  more control points than the original.
-- Every original node is a sample, and the other samples are at equal steps of t along their edges.
-- For each sample of a replaced stretch, the returned edge has a place within the allowed error.
-- The mark is on one of those samples, and the plain version measures no other as farther off. Its
-  `nearest` is on that sample's edge, and its `error` is the distance between the two.
-- All of that holds with straight sides too. Each side that an answer lists keeps both of its ends,
-  and between them only pins and the start. Its edges come back as lines, or exactly as they were.
-  No two sides share an edge, and none are listed unless they were asked for.
-- All of that holds with decimals too, of the rounded curves. Each x and y of a new handle is then
-  its own node's, or a whole number divided by that power of ten, or too large for a double to have
-  more decimals. None is a negative zero.
+  more control points (nodes and handles) than the original.
+- Every original node is a sample, and the other samples are points along the old edges, at equal
+  steps of t.
+- Each new edge, as it's returned, passes within the allowed error of every sample that it replaces.
+- The mark is on the sample whose measured error is the largest. Its `nearest` is a point on that
+  sample's new edge, and its `error` is the distance between the two.
+- Each side that an answer lists keeps both of its ends, and between them only pins and the start.
+  Its edges come back as lines, or exactly as they were. Different sides share no edge, and none are
+  listed unless you ask for them.
+- If you ask for decimals, a new handle's x and y have no more than that, unless they're the same as
+  its own node's. Neither is a negative zero.
 
 **Where the proofs stop:**
-- Places and distances are what `Curve.at` and `Point.distance_to` work out, in double precision.
-  The claims share those two with the code, along with the number of samples on an edge. The tests
-  in tests/rules.tests have their own formulas for curves and samples.
 - They don't say that anything is simplified. Returning every outline unchanged would meet them.
+- The allowed error is proved only at the samples. That an edge gets enough of them is only tested.
 - They don't say that the new curves stay near the old outline, only that its samples stay near
-  them. A loop, a bulge or a flattened dot would meet them, and so would finding no corners.
-- They don't say which edges are sides. Finding none, or listing a bent one, would meet them.
-- They don't say that a handle is rounded to the *nearest* such number.
-- They assume std's claims, and that a parallel loop gives a plain loop's result.
+  them. A loop, a bulge, a kink or a flattened dot would meet them.
+- They don't say which nodes are corners, or which edges are sides. Finding none would meet them,
+  and so would listing a bent side, or the same side twice.
+- They don't say that a handle is rounded to the *nearest* such number, or that a level or upright
+  one stays so.
+- They trust three things that the code uses too, and that are only tested: `Curve.at` and
+  `Point.distance_to`, which work in double precision, and the table of powers of ten that says
+  what a decimal is.
+- They assume that the standard library keeps its claims, and that a parallel loop gives a plain
+  loop's result.
 
-No rule rests on a check that panics. The plain version does measure each answer, and starts the
+No rule rests on a check that panics. The plain version does measure each answer, and starts a
 second search if it has to, but it's proved that the answer of that search passes.
 
 **Only tested:**
