@@ -72,3 +72,67 @@ README.md or NOTES.md names each of these, so I haven't counted them as bugs.
    at (10,0), and has a last node at (10,-1e-12), lists five corners.
 6. **May a thin part collapse?** An L with arms 20 long and 0.4 thick, at an error of 1, goes from an
    area of 15.8 to 8, with both arms tapering to a point.
+
+## 2027-01-09, a second look, at 0cf1596
+
+### What I tried
+I called `simplify` from a program of my own, and looked mostly at which nodes become corners. Below,
+a *tracing* follows the edges of the pixels whose centers are inside a shape. It has a node at each
+turn, and starts at the left end of the row from y = 0 to 1.
+- About 3,000 traced discs and 1,200 traced regular polygons, at README.md's errors of 1 and 1.5.
+- Known answers: 4,800 shapes with sharp corners, cut up, rounded or flattened. All of the 3,200
+  whose handles were exactly on their nodes or well away got their corners back, and no more nodes.
+- 4,000 outlines mirrored, reversed, moved and started elsewhere, half of them with sides. Mirroring
+  never changed the number of nodes, and the drawn ones' corners never changed.
+- The old edges between their samples, on 450 scribbles. They stayed within the allowed error.
+- Lines written as curves, an outline that goes around twice, thin crescents, allowed errors from 0
+  to 1e9, `corner_degrees` from 1e-9 to 180, and 200,000 nodes (4 s, 100 MB). I found no bug there.
+
+### Bugs
+The allowed error held in all three, as is proved. It's the corners that are wrong.
+
+**1. Some traced circles get eight corners, and come back looking like octagons.**
+- Input: the tracing of x² + y² < 16.5², at an allowed error of 1.
+- Right: no corners, and two or three smooth curves. Radii of 16 and 17 give two curves, and so does
+  this one at an error of 1.25. NOTES.md allows a corner on a bend whose radius is about four times
+  the error, and this is 16 times.
+- It listed eight corners, at (±16,±6) and (±6,±16), and kept nine nodes. They're joined by lines
+  and curves in turn, with a kink of 38 degrees at each corner.
+- A disc of radius 19 about (0.5,0.5), at an error of 1.5, came back as an octagon of lines. Of 2,000
+  discs with random centers and radii from 10 to 30, 63 had corners at an error of 1, the largest
+  with a radius of 25. Discs that exactly fill a box of 12 to 256 pixels had none.
+
+**2. A large traced hexagon or octagon can lose corners.**
+- Input: the tracing of |x| < 50 and |x|/2 + |y|·√3/2 < 50, which is a regular hexagon 100 pixels
+  wide, at an allowed error of 1.
+- Right: six corners. Each turns by 60 degrees, where 35 is enough, and has 58 straight pixels on
+  either side. It does find six with 49 or 51 in place of 50, or at an error of 1.5. NOTES.md says
+  that not every sharp turn is a corner, but its cases are small details and split nodes.
+- It listed four. The top and bottom tips, at (±2,±57), kept no node. Each is rounded off by a curve
+  from (-50,-29) to (13,-50), or its opposite.
+- That happened for 24 of the 109 half-widths from 20 to 128, with sides or without. A regular
+  octagon 120 pixels wide lost four of its corners at 8 of 45 whole degrees of tilt, such as 6.
+
+**3. A handle that just misses its node hides a corner, which can then be removed.** Rounded or
+relative coordinates can leave a handle there.
+- Input: the nodes (0,0) (10,0) (15,8) (0,10), where only (10,0) has handles, (10.001,0) and (16,5).
+  Cut it up by `chopped(outline, 10)` from src/shapes.tests, and allow an error of 0.05.
+- Right: nodes 0, 10, 20 and 30, all corners. That is its answer with the handle at (10,0), and
+  NOTES.md says that corners are judged at the scale of the allowed error, which is 50 times the miss.
+- It kept 0, 12, 20 and 30. The corner at (10,0) wasn't listed, and its node was gone.
+- With (10,10) as the third node and (13,5) as the second handle, a miss of 1e-12 is enough to hide
+  a corner of 59 degrees. That keeps five nodes instead of four.
+
+### For the owner to decide
+These are in addition to the first review's. The rules allow each of them.
+1. **Should a side leave a pixel's step beside a corner?** At README.md's values for a tracing, the
+   hexagon above with 32 in place of 50 has 7 nodes without sides, and 13 with a length of 21.3 and
+   a tolerance of 1. Its slanted sides stop a step short of their corners, and those steps stay. Of
+   44 tilted rectangles, 80 by 50, at an error of 1.5, 28 kept from 6 to 15 nodes with a length of 26
+   and a tolerance of 1. None kept more than 5 without sides.
+2. **May a curve end in a hook at a corner?** With 64 in place of 50, at an error of 1 and with no
+   sides, the hexagon's tips turn by 149 degrees instead of 60. A mitered stroke would show a spike
+   there. Of the 109 hexagons, 13 had a turn of over 100 degrees.
+3. **How large may a rounded-off notch be?** NOTES.md's example has discs whose radius is six times
+   the allowed error. A drawn notch of 60 degrees is missed at 12 times too, and one of 50 degrees at
+   16 times, which is a radius of 1.6 at an error of 0.1.
