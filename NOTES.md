@@ -1,11 +1,5 @@
 # Notes
 
-## Open questions
-- How far may rounding turn a slanted handle? The ticket accepts "a little", and gives no number. So
-  only a turn of 90 degrees or more is refused, and a handle that is about as short as the last
-  decimal can turn by tens of degrees. A tighter limit would keep more nodes. With 0 decimals, the
-  load's icons have kinks of up to 25 degrees.
-
 ## Rules that must always hold
 1. No sample of my outline ends up farther from the result than the error that I allowed.
 2. My pinned points, the corners and each outline's start keep their exact coordinates.
@@ -31,7 +25,7 @@
 - A shape that is thinner than the allowed error doesn't vanish. A line may miss its samples by an
   eighth of the outline's width, plus rounding, and a curve by a quarter of that width or a
   thousandth of the perimeter, whichever is more. That is the width of the whole outline, so a thin
-  part isn't protected: an L with arms 0.4 thick loses half of its area at an allowed error of 1.
+  part may collapse: an L with arms 0.4 thick loses half of its area at an allowed error of 1.
 - A curve passes only if eight rounds of fitting find it. So up to 8 in 100 random S-curves that
   were cut into pieces don't come back as one curve.
 - Speed comes before rule 4 in one respect. A probe is an estimate, and can rule out a passing
@@ -51,6 +45,8 @@
   within the allowed error, if their radius is only six times that error. Nor is a turn a corner if
   it's split between two nodes, however close, and neither turns by `corner_degrees`. A pin keeps a
   node, as a smooth one.
+- Small details may not be corners either, such as a cut of 3 by 3 pixels in a traced square.
+- A new curve may leave a corner in any direction, so it may end in a hook at a traced one.
 - A new curve never crosses itself, so an outline that does have a loop keeps a node on it.
 - A stretch that doubles back three times along an axis or a diagonal may not be tried. A leg of
   such a zigzag counts if it's longer than twice the allowed error.
@@ -75,6 +71,7 @@ These apply only if the caller gives a length and a tolerance.
   there. Beside a level or upright side, that curve's handle has exactly the side's y or x.
 - A part that stays a curve has the direction of its tangent at the side's end. A part that goes
   nowhere, between repeated nodes, has that of the next part in.
+- On a tracing, a slanted side may stop a pixel's step short of a corner, and that step stays.
 - The rest gets the fewest passing stretches that the sides leave, which may be more than without
   them. Sides don't change which nodes are corners or pinned, and the mark covers their samples too.
 - An answer lists its sides even if it's unchanged, in order of their first nodes.

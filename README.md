@@ -96,7 +96,8 @@ On the icons of demo/load.stet, those about halve the coordinates' text, and cos
 **Too few decimals keep more nodes,** since a curve isn't used if rounding takes it beyond the
 allowed error. With 0, the load's drawn icons keep twice as many. Rounding also turns a slanted
 handle, and a short one most. The worst kink between two of the load's new curves is 3.3 degrees
-with the numbers above, and 25 degrees with 0 decimals.
+with the numbers above, and 25 degrees with 0 decimals. Small tracings can get kinks of over 30
+degrees at 1 decimal.
 
 ## How it works
 1. The outline's *samples* are its nodes, and more points along its longer edges.
@@ -125,7 +126,8 @@ demo/bench.stet's five icons each end up with 4 to 32 nodes:
 | 4,600 to 10,000 | 0.02 to 1.3 s |
 
 Time grows with the square of the number of nodes in a run. It grows with their cube if the allowed
-error is just below the tracing's noise: a traced heart of 3,000 nodes took 1.5 s at 0.6 pixels.
+error equals the tracing's noise, or is just below it. A traced heart of 3,000 nodes took 1.5 s at
+0.6 pixels. An edge of 5,300 nodes that steps between two rows took 80 s at 1, and 0.006 s at 1.1.
 
 Finding sides takes up to about 1 ms on one of the load's icons, and often saves more than that in
 fitting. A tilted square of 20,000 lines takes 25 ms in all, with sides or without. The slow case is
