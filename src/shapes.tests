@@ -85,6 +85,32 @@ pub fn traced(outline: Outline) -> Outline {
   Outline.polygon(points)
 }
 
+// Follows the edges of the pixels whose centers are inside a shape, with a node at each turn. The
+// shape has to hold the pixel at the origin. Its first edge is at the left end of that pixel's row.
+pub fn along_pixels(is_inside: fn(Point) -> Bool) -> Outline {
+  var start = point(0.0, 1.0)
+  while is_inside(start.minus(point(0.5, 0.5))) { start.x -= 1.0 }
+  while is_inside(start.plus(point(0.5, 0.5))) and not is_inside(start.plus(point(-0.5, 0.5))) {
+    start.y += 1.0
+  }
+
+  var points: List<Point> = [start], at = start, step = point(0.0, -1.0)
+  loop {
+    at = at.plus(step)
+    if at == start { return Outline.polygon(points) }
+    inward = point(-step.y, step.x)
+    if not is_inside(at.plus(step.plus(inward).times(0.5))) {
+      step = inward
+    } else if is_inside(at.plus(step.minus(inward).times(0.5))) {
+      step = inward.times(-1.0)
+    } else {
+      continue
+    }
+
+    points.push(at)
+  }
+}
+
 pub fn mapped(outline: Outline, move: fn(Point) -> Point) -> Outline {
   Outline {
     nodes: outline.nodes.map(node => Node {
