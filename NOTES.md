@@ -14,6 +14,8 @@
    of points.
 9. When I ask for decimals, no new handle has more than that, except in an x or y that it shares
    with its own node. The rules above hold of the rounded curves.
+10. Within the limit that README.md gives, my traced polygons keep their corners, and my traced
+    circles get none.
 
 ## Other rules
 - "Can't be simplified" means that no cover has fewer nodes. An empty outline is unchanged too.
@@ -39,6 +41,9 @@
   preferences will do, if it's the same on every run.
 - Corners are judged at the scale of the allowed error. Sharp turns within about four times that of
   each other count as one corner, and a traced bend with a radius that small may count as a corner.
+- A node is among a tracing's steps if, within 8 times the allowed error, the outline sidesteps by
+  at most 1.5 times that error and goes on as before. There a turn is *blunt* if it seems to be
+  under 43 degrees, and its sides have to be straight for 24 times the error.
 - Corners are judged at no more than an eighth of the outline's width too. So at an allowed error of
   1, a slanted bar that is 1 pixel thick keeps 172 of its 241 nodes, where one of 3 pixels keeps 5.
 - Not every sharply drawn turn is a corner. A notch of 89 degrees between two discs is rounded off,

@@ -50,6 +50,17 @@ that. `outline.edge(i)` gives an edge as a `Curve`.
 The allowed error is in the units of your coordinates. For a traced bitmap, allow about a pixel.
 With much less, the pixels' steps count as corners and stay.
 
+## Corners in a tracing
+Pixels can make a blunt corner look round, and a circle look blunt. So **among a tracing's steps, a
+blunt turn is a corner only if both of its sides are straight.** For a tracing that follows the
+pixels' edges, at an allowed error of 1 and the default `corner_degrees`:
+
+- A polygon's corner is found, within 4 pixels of its tip, from a turn of **45 degrees** between
+  sides of **30 pixels**. Above 135 degrees, the pixels themselves may cut the tip back farther.
+- A circle has no corners from a radius of **16 pixels**.
+
+Anything smaller can't always show whether it was round or pointed, so it may be taken for either.
+
 ## Keeping straight sides straight
 The fewest curves may bow a side: a card with rounded corners can come back as just four of them.
 To prevent that, say how long a side has to be, and how far its nodes and handles may stray from it:

@@ -26,6 +26,19 @@ const least_pointed_lead = 0.7
 // Two sharp turns that are this close together, in grains, are one blunt corner.
 const corner_size_in_grains = 4.0
 
+// A tracing's step is a pixel or its diagonal, and turns by 45 or 90 degrees and back again.
+const longest_step_in_grains = 1.5
+const least_step_degrees = 40.0
+
+// Among steps, a circle with a radius of 16 grains can look pointed, and seem to turn by 42.1.
+const least_traced_point_degrees = 43.0
+
+// Where two straight sides of a tracing meet, the node shows this much of their turn, and hides no
+// more than this. The sides bend by less than this share of it, and a circle's by two thirds.
+const least_shown_degrees = 25.0
+const most_hidden_degrees = 25.0
+const most_side_bend = 0.3
+
 // A node whose edges differ by less than this was drawn to be smooth.
 const smooth_degrees = 0.5
 
@@ -111,7 +124,8 @@ fn drawn_directions(outline: Outline) -> List<Directions> {
 }
 
 // A sharp turn between clean edges is a corner. Among wiggles, it also has to look like one from a
-// little way off. The sharpest of those are taken first, and then hide what is behind them, so that
+// little way off. A tracing's steps can fake or hide a blunt point, so there it's straight sides
+// that make one. The sharpest of those are taken first, and then hide what is behind them, so that
 // a corner's neighbors don't borrow its turn.
 fn find_corners(samples: Samples, drawn: [Directions], grain: F64, degrees: F64) -> List<Bool> {
   proved require samples.of_node.size == drawn.size + 1
@@ -120,36 +134,102 @@ fn find_corners(samples: Samples, drawn: [Directions], grain: F64, degrees: F64)
   claim result.size == drawn.size
 
   reach = grain * reach_in_grains
-  var is_corner = List.filled(drawn.size, false), sharp = List<(Size, F64)>()
+  is_step = find_steps(samples, drawn, grain)
+  var is_corner = List.filled(drawn.size, false), sharp = List<Suspect>()
   for node, directions in drawn {
-    invariant is_corner.size == drawn.size and sharp.all(each => each.0 < drawn.size)
+    invariant is_corner.size == drawn.size and sharp.all(each => each.node < drawn.size)
 
     if directions.turn() < degrees { continue }
     turn = directions_seen(samples, node, Room { behind: reach, ahead: reach }).turn()
     if is_crisp(samples, node, directions, grain * corner_size_in_grains) {
       // Seen from far enough, the small steps beside a corner can line up with its sides too.
       room = room_around(samples, is_corner, node, reach)
-      is_corner[node] = min(room.behind, room.ahead) >= grain * corner_size_in_grains / 2.0
-    } else if turn >= degrees and is_pointed(samples, node, grain) {
-      sharp.push((node, turn))
+      is_corner[node] = room.least() >= grain * corner_size_in_grains / 2.0
+      continue
+    }
+
+    if turn < min(degrees, least_shown_degrees) { continue }
+    is_traced = room_around(samples, is_step, node, reach).least() < reach
+    least_turn = if is_traced { max(degrees, least_traced_point_degrees) } else { degrees }
+    if turn >= least_turn and is_pointed(samples, node, grain) {
+      sharp.push(Suspect { node, turn, looks_pointed: true })
+    } else if is_traced and joins_straight_sides(samples, node, reach, turn, degrees) {
+      sharp.push(Suspect { node, turn, looks_pointed: false })
     }
   }
 
-  sharp.sort_by(((_, turn)) => -turn)
-  for (node, _) in sharp {
-    room = room_around(samples, is_corner, node, reach)
-    is_apart = min(room.behind, room.ahead) > grain * corner_size_in_grains
-    is_corner[node] = is_apart and directions_seen(samples, node, room).turn() >= degrees
+  sharp.sort_by(suspect => -suspect.turn)
+  for Suspect { node, looks_pointed, .. } in sharp {
+    is_corner[node] = if looks_pointed {
+      room = room_around(samples, is_corner, node, reach)
+      room.least() > grain * corner_size_in_grains
+        and directions_seen(samples, node, room).turn() >= degrees
+    } else {
+      clear = grain * pointed_reach_in_grains
+      room_around(samples, is_corner, node, clear).least() >= clear
+    }
   }
 
   is_corner
 }
 
+// A node that is a corner unless a sharper one is too near.
+data Suspect { node: Size, turn: F64, looks_pointed: Bool }
+
+// Marks both ends of each short sidestep, after which the outline goes on as it did before.
+fn find_steps(samples: Samples, drawn: [Directions], grain: F64) -> List<Bool> {
+  proved require samples.of_node.size == drawn.size + 1
+  claim never panics
+  claim terminates
+  claim result.size == drawn.size
+
+  var turns = List<Size>(), is_step = List.filled(drawn.size, false)
+  for node, directions in drawn {
+    if directions.turn() >= least_step_degrees { turns.push(node) }
+  }
+
+  for at, node in turns {
+    next = turns[(at + 1) % turns.size]
+    length = samples.node_point(node).distance_to(samples.node_point(next))
+    if length > grain * longest_step_in_grains { continue }
+    if drawn[node].arriving.degrees_to(drawn[next].leaving) < crisp_degrees {
+      (is_step[node], is_step[next]) = (true, true)
+    }
+  }
+
+  is_step
+}
+
+// Says whether the outline is straight for three reaches on both sides of a node, and those sides
+// turn by `degrees`. A rounded corner has such sides too, but shows too little of their turn.
+fn joins_straight_sides(
+  samples: Samples,
+  node: Size,
+  reach: F64,
+  shown: F64,
+  degrees: F64,
+) -> Bool {
+  (back, bend_behind) = side_seen(samples, node, -reach)
+  (onward, bend_ahead) = side_seen(samples, node, reach)
+  turn = back.times(-1.0).degrees_to(onward)
+  turn >= degrees
+    and shown >= max(least_shown_degrees, turn - most_hidden_degrees)
+    and bend_behind + bend_ahead < most_side_bend * turn
+}
+
+// Returns the direction of the next three reaches of the outline, and how many degrees they bend
+// by.
+fn side_seen(samples: Samples, node: Size, reach: F64) -> (Point, F64) {
+  near = mean_offset(samples, node, reach)
+  middle = mean_offset(samples, node, reach, skipped: reach)
+  far = mean_offset(samples, node, reach, skipped: 2.0 * reach)
+  (far.minus(near), middle.minus(near).degrees_to(far.minus(middle)))
+}
+
 // Says whether the outline holds its drawn directions for `reach` on both sides of a node.
 fn is_crisp(samples: Samples, node: Size, drawn: Directions, reach: F64) -> Bool {
-  seen = directions_seen(samples, node, Room { behind: reach, ahead: reach })
-  seen.arriving.degrees_to(drawn.arriving) < crisp_degrees
-    and seen.leaving.degrees_to(drawn.leaving) < crisp_degrees
+  mean_offset(samples, node, -reach).times(-1.0).degrees_to(drawn.arriving) < crisp_degrees
+    and mean_offset(samples, node, reach).degrees_to(drawn.leaving) < crisp_degrees
 }
 
 // Says whether the outline around a node is more like a V than a U. The midpoints of chords across
@@ -186,20 +266,22 @@ fn explained(points: [Point], trend: fn(F64) -> F64) -> F64 {
 // Distances along the outline from a node.
 data Room { behind: F64, ahead: F64 }
 
-// Returns how far the outline goes each way before it meets a corner, up to `reach`.
-fn room_around(samples: Samples, is_corner: [Bool], node: Size, reach: F64) -> Room {
-  count = is_corner.size
+fn Room.least(self) -> F64 { min(@behind, @ahead) }
+
+// Returns how far the outline goes each way before it meets a marked node, up to `reach`.
+fn room_around(samples: Samples, is_marked: [Bool], node: Size, reach: F64) -> Room {
+  count = is_marked.size
   var behind = 0.0, ahead = 0.0
   for step in 1..=count {
     other = (node - step).floor_mod(count)
     behind += samples.node_distance(other + 1) - samples.node_distance(other)
-    if behind >= reach or is_corner[other] { break }
+    if behind >= reach or is_marked[other] { break }
   }
 
   for step in 0..count {
     other = (node + step) % count
     ahead += samples.node_distance(other + 1) - samples.node_distance(other)
-    if ahead >= reach or is_corner[(other + 1) % count] { break }
+    if ahead >= reach or is_marked[(other + 1) % count] { break }
   }
 
   Room { behind: min(behind, reach), ahead: min(ahead, reach) }
@@ -214,17 +296,17 @@ fn directions_seen(samples: Samples, node: Size, room: Room) -> Directions {
 
 // This looks equally far both ways, so that the outline's bend cancels out.
 fn tangent_seen(samples: Samples, node: Size, room: Room) -> Point {
-  reach = min(room.behind, room.ahead)
+  reach = room.least()
   mean_offset(samples, node, reach).minus(mean_offset(samples, node, -reach))
 }
 
-// Returns the vector from a node to the middle of the next `reach` of the outline.
-fn mean_offset(samples: Samples, node: Size, reach: F64) -> Point {
+// Returns the vector from a node to the middle of the next `reach` of the outline, after `skipped`.
+fn mean_offset(samples: Samples, node: Size, reach: F64, skipped: F64 = 0.0) -> Point {
   var mean = Point { x: 0.0, y: 0.0 }
   if reach == 0.0 { return mean }
   var near = samples.of_node[node]
   for step in 1..=probe_count {
-    distance = samples.node_distance(node) + reach * F64(step) / F64(probe_count)
+    distance = samples.node_distance(node) + skipped + reach * F64(step) / F64(probe_count)
     point = samples.point_at(distance, edit near)
     mean = mean.plus(point.minus(samples.node_point(node)).times(1.0 / F64(probe_count)))
   }
