@@ -1,7 +1,10 @@
 // Checks that a point which just misses another doesn't change an outline's corners.
 
-import fewer { Handles, Outline, simplify }
-import ../src/shapes { chopped, point }
+import fewer { Handles, Node, Outline, Point, simplify }
+import math { tau }
+import random { Rng }
+import ../src/shapes { chopped, circle, mapped, point }
+import ./comparing { one_of }
 
 fn polygon(places: [(F64, F64)]) -> Outline { Outline.polygon(places.map(((x, y)) => point(x, y))) }
 
@@ -11,7 +14,7 @@ fn backward(outline: Outline) -> Outline {
     nodes: List.filled_by(outline.nodes.size, i => {
       edge = outline.edge(outline.nodes.size - 1 - i)
       handles = edge.handles.map(both => Handles { first: both.second, second: both.first })
-      fewer.Node { point: edge.end, handles }
+      Node { point: edge.end, handles }
     }),
   }
 }
@@ -22,4 +25,45 @@ test "a handle that just misses its node doesn't hide a corner" {
   drawn.nodes[1].handles = Handles { first: point(10.0 + each(0.0, 1e-12, 0.001), 0.0), second }
   answer = simplify([chopped(if each(false, true) { backward(drawn) } else { drawn }, 10)], 0.05)[0]
   expect answer.sources == [0, 10, 20, 30] and answer.corners == [0, 10, 20, 30]
+}
+
+// Returns a vector in any direction, whose length is from a rounding error to `most`.
+fn miss(most: F64, edit rng: Rng) -> Point {
+  angle = tau * if rng.below(2) == 0 { F64(rng.below(4)) / 4.0 } else { rng.float() }
+  point(angle.cos(), angle.sin()).times(most * one_of([1e-10, 0.02, 0.5, 1.0], edit rng))
+}
+
+// Returns lines and curves around a circle that may be squashed, cut into pieces. Half of the
+// curves' handles are on their nodes.
+fn any_drawing(squash: F64, edit rng: Rng) -> Outline {
+  var drawn = circle(10.0, 3 + rng.below(8))
+  for index in 0..drawn.nodes.size {
+    if rng.below(3) == 0 { continue }
+    edge = drawn.edge(index)
+    bulge = miss(0.3 * edge.leaving().length(), edit rng)
+    drawn.nodes[index].handles = Handles {
+      first: if rng.below(2) == 0 { edge.start } else { edge.at(0.3).plus(bulge) },
+      second: if rng.below(2) == 0 { edge.end } else { edge.at(0.7).plus(bulge) },
+    }
+  }
+
+  chopped(mapped(drawn, at => point(at.x, squash * at.y)), 1 + rng.below(5))
+}
+
+test "handles within a tenth of the error give the corners that they do on their nodes" (
+  seed: u64,
+) {
+  var rng = random.new(seed)
+  exact = any_drawing(one_of([1.0, 1.0, 0.3, 0.001], edit rng), edit rng)
+  allowed_error = one_of([0.005, 0.05, 0.5], edit rng)
+  var missing = copy exact
+  for index, edit node in missing.nodes {
+    edit both = node.handles else continue
+    (edge, tenth) = (exact.edge(index), allowed_error / 10.0)
+    if both.first == edge.start { both.first = edge.start.plus(miss(tenth, edit rng)) }
+    if both.second == edge.end { both.second = edge.end.plus(miss(tenth, edit rng)) }
+  }
+
+  expect simplify([missing], allowed_error)[0].corners
+    == simplify([exact], allowed_error)[0].corners
 }
