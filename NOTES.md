@@ -16,6 +16,7 @@
    with its own node. The rules above hold of the rounded curves.
 10. Within the limit that README.md gives, my traced polygons keep their corners, and my traced
     circles get none.
+11. A handle that's off by a rounding error doesn't hide a corner.
 
 ## Other rules
 - "Can't be simplified" means that no cover has fewer nodes. An empty outline is unchanged too.
@@ -44,6 +45,9 @@
 - A node is among a tracing's steps if, within 8 times the allowed error, the outline sidesteps by
   at most 1.5 times that error and goes on as before. There a turn is *blunt* if it seems to be
   under 43 degrees, and its sides have to be straight for 24 times the error.
+- Corners are judged as if each handle that is within a tenth of the allowed error of an end of its
+  edge were on that end. So a bend with such short handles may be a corner. That distance is at most
+  a 200th of the perimeter, or a tiny round shape would get corners.
 - Corners are judged at no more than an eighth of the outline's width too. So at an allowed error of
   1, a slanted bar that is 1 pixel thick keeps 172 of its 241 nodes, where one of 3 pixels keeps 5.
 - Not every sharply drawn turn is a corner. A notch of 89 degrees between two discs is rounded off,

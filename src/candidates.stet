@@ -104,7 +104,7 @@ pub fn Fitter.new(
   samples = Samples.of(outline, allowed_error)
   grain = joints.grain(samples, allowed_error)
   curve_limit = min(allowed_error, shape_limit(samples))
-  found = joints.find(outline, samples, grain, corner_degrees)
+  found = joints.find(outline, samples, allowed_error, corner_degrees)
   scale = if samples.perimeter() > 0.0 { 1.0 / samples.perimeter() } else { 1.0 }
   doubles_back = joints.has_hairpin(samples, found)
   is_on_side = List.filled(outline.nodes.size, false)

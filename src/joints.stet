@@ -5,6 +5,7 @@
 import math
 import ./geometry { Outline, Point }
 import ./sampling { Samples }
+import ./tidying
 
 // As a share of the perimeter. With less, a flat outline's directions would be lost in rounding.
 const least_grain = 1e-10
@@ -58,15 +59,29 @@ pub fn grain(samples: Samples, allowed_error: F64) -> F64 {
 }
 
 // Returns a joint for each node.
-pub fn find(outline: Outline, samples: Samples, grain: F64, corner_degrees: F64) -> List<Joint> {
+pub fn find(
+  outline: Outline,
+  samples: Samples,
+  allowed_error: F64,
+  corner_degrees: F64,
+) -> List<Joint> {
   proved require samples.of_node.size == outline.nodes.size + 1
   claim never panics
   claim terminates
   claim result.size == outline.nodes.size
 
-  reach = grain * reach_in_grains
+  own_grain = grain(samples, allowed_error)
+  reach = own_grain * reach_in_grains
   drawn = drawn_directions(outline)
-  is_corner = find_corners(samples, drawn, grain, corner_degrees * (1.0 - turn_rounding))
+  degrees = corner_degrees * (1.0 - turn_rounding)
+  tidy = tidying.with_handles_on_nodes(outline, allowed_error, samples.perimeter())
+  is_corner = if tidy == outline {
+    find_corners(samples, drawn, own_grain, degrees)
+  } else {
+    tidy_samples = Samples.of(tidy, allowed_error)
+    find_corners(tidy_samples, drawn_directions(tidy), grain(tidy_samples, allowed_error), degrees)
+  }
+
   List.filled_by(drawn.size, node => {
     room = room_around(samples, is_corner, node, reach)
     if is_corner[node] {

@@ -1,8 +1,7 @@
 import ./shapes { chopped, circle, drop, point, rectangle, star, traced }
 
 fn joints_of(outline: Outline, allowed_error: F64) -> List<Joint> {
-  samples = Samples.of(outline, allowed_error)
-  find(outline, samples, grain(samples, allowed_error), 35.0)
+  find(outline, Samples.of(outline, allowed_error), allowed_error, 35.0)
 }
 
 fn corners_of(outline: Outline, allowed_error: F64) -> List<Int> {

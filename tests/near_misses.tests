@@ -3,7 +3,7 @@
 import fewer { Handles, Node, Outline, Point, simplify }
 import math { tau }
 import random { Rng }
-import ../src/shapes { chopped, circle, mapped, point }
+import ../src/shapes { card, chopped, circle, mapped, point }
 import ./comparing { one_of }
 
 fn polygon(places: [(F64, F64)]) -> Outline { Outline.polygon(places.map(((x, y)) => point(x, y))) }
@@ -66,4 +66,8 @@ test "handles within a tenth of the error give the corners that they do on their
 
   expect simplify([missing], allowed_error)[0].corners
     == simplify([exact], allowed_error)[0].corners
+}
+
+test "a rounded shape that is far smaller than the allowed error gets no corners" {
+  expect simplify([chopped(card(), each(1, 2))], 1000.0)[0].corners == []
 }

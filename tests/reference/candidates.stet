@@ -49,7 +49,7 @@ pub fn Fitter.new(take outline: Outline, allowed_error: F64, corner_degrees: F64
   samples = Samples.of(outline, allowed_error)
   grain = joints.grain(samples, allowed_error)
   curve_limit = min(allowed_error, shape_limit(samples))
-  found = joints.find(outline, samples, grain, corner_degrees)
+  found = joints.find(outline, samples, allowed_error, corner_degrees)
   scale = if samples.perimeter() > 0.0 { 1.0 / samples.perimeter() } else { 1.0 }
   doubles_back = joints.has_hairpin(samples, found)
   Fitter { outline, samples, joints: found, allowed_error, grain, curve_limit, scale, doubles_back }

@@ -55,10 +55,20 @@ pub fn grain(samples: Samples, allowed_error: F64) -> F64 {
 }
 
 // Returns a joint for each node.
-pub fn find(outline: Outline, samples: Samples, grain: F64, corner_degrees: F64) -> List<Joint> {
-  reach = grain * reach_in_grains
+pub fn find(
+  outline: Outline,
+  samples: Samples,
+  allowed_error: F64,
+  corner_degrees: F64,
+) -> List<Joint> {
+  reach = grain(samples, allowed_error) * reach_in_grains
   drawn = drawn_directions(outline)
-  is_corner = find_corners(samples, drawn, grain, corner_degrees * (1.0 - turn_rounding))
+  tenth = (0.1 + 1e-9) * allowed_error
+  tidy = with_handles_on_nodes(outline, min(tenth, 0.005 * samples.perimeter()))
+  tidy_samples = Samples.of(tidy, allowed_error)
+  degrees = corner_degrees * (1.0 - turn_rounding)
+  is_corner =
+    find_corners(tidy_samples, drawn_directions(tidy), grain(tidy_samples, allowed_error), degrees)
   List.filled_by(drawn.size, node => {
     room = room_around(samples, is_corner, node, reach)
     if is_corner[node] {
@@ -72,6 +82,19 @@ pub fn find(outline: Outline, samples: Samples, grain: F64, corner_degrees: F64)
     tangent = if is_drawn_smooth { drawn[node].arriving } else { tangent_seen(samples, node, room) }
     Joint { is_corner: false, arriving: tangent.unit(), leaving: tangent.unit() }
   })
+}
+
+fn with_handles_on_nodes(outline: Outline, most: F64) -> Outline {
+  var tidy = copy outline
+  for index, edit node in tidy.nodes {
+    edit both = node.handles else continue
+    (start, end) = (outline.edge(index).start, outline.edge(index).end)
+    both.first = [start, end].first_where(at => at.distance_to(both.first) <= most) else both.first
+    both.second =
+      [end, start].first_where(at => at.distance_to(both.second) <= most) else both.second
+  }
+
+  tidy
 }
 
 // Says whether the outline turns by more than a right angle at a node that isn't a corner.
