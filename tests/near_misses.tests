@@ -3,7 +3,7 @@
 import fewer { Handles, Node, Outline, Point, simplify }
 import math { tau }
 import random { Rng }
-import ../src/shapes { card, chopped, circle, mapped, point }
+import ../src/shapes { card, chopped, circle, drop, mapped, point, rectangle }
 import ./comparing { one_of }
 
 fn polygon(places: [(F64, F64)]) -> Outline { Outline.polygon(places.map(((x, y)) => point(x, y))) }
@@ -70,4 +70,42 @@ test "handles within a tenth of the error give the corners that they do on their
 
 test "a rounded shape that is far smaller than the allowed error gets no corners" {
   expect simplify([chopped(card(), each(1, 2))], 1000.0)[0].corners == []
+}
+
+fn expect_only_corners(outline: Outline, kept: List<Size>) {
+  answer = simplify([outline], 0.05)[0]
+  expect answer.sources == kept and answer.corners == kept
+}
+
+test "a repeated start or pin is the corner, and its copy goes" {
+  square = [(0.0, 0.0), (10.0, 0.0), (10.0, 10.0), (0.0, 10.0)]
+  expect_only_corners(polygon(square[..1] + square[..]), [0, 2, 3, 4])
+
+  var pinned = polygon(square[..2] + square[1..])
+  pinned.nodes[1].is_pinned = true
+  expect_only_corners(pinned, [0, 1, 3, 4])
+
+  pinned.nodes[2].is_pinned = true
+  both = simplify([pinned], 0.05)[0]
+  expect both.sources == [0, 1, 2, 3, 4] and both.corners.size == 4
+}
+
+// Gives the outline one more node at its end, which just misses its start.
+fn closed_roughly(take outline: Outline) -> Outline {
+  way = each(point(-1.0, 0.0), point(1.0, 0.0), point(0.0, -1.0), point(0.0, 1.0))
+  last = Node { point: outline.nodes[0].point.plus(way.times(each(1e-12, 0.001))) }
+  Outline { nodes: outline.nodes + [last] }
+}
+
+test "a last node that just misses the start of a polygon goes" {
+  expect_only_corners(closed_roughly(rectangle(10.0, 10.0)), [0, 1, 2, 3])
+}
+
+test "nor does it split the turn at the start of a hexagon" {
+  expect_only_corners(closed_roughly(circle(10.0, 6)), [0, 1, 2, 3, 4, 5])
+}
+
+test "nor does it take the corner of a drop" {
+  answer = simplify([closed_roughly(chopped(drop(), 20))], 0.05)[0]
+  expect answer.sources == [0, 20] and answer.corners == [0]
 }
