@@ -109,3 +109,45 @@ test "nor does it take the corner of a drop" {
   answer = simplify([closed_roughly(chopped(drop(), 20))], 0.05)[0]
   expect answer.sources == [0, 20] and answer.corners == [0]
 }
+
+// Puts up to two copies before a node and up to two after it. Returns the new outline, and the new
+// index of each old node.
+fn with_copies(exact: Outline, kept: Size, most: F64, edit rng: Rng) -> (Outline, List<Size>) {
+  var nodes = List<Node>(), indexes = List<Size>()
+  for index, node in exact.nodes {
+    indexes.push(nodes.size)
+    nodes.push(node)
+    if index == kept {
+      for _ in 0..rng.below(3) {
+        nodes[nodes.size - 1].handles = none
+        nodes.push(Node { point: node.point.plus(miss(most, edit rng)), handles: node.handles })
+      }
+    }
+
+    if (index + 1) % exact.nodes.size == kept {
+      for _ in 0..rng.below(3) {
+        nodes.push(Node { point: exact.nodes[kept].point.plus(miss(most, edit rng)) })
+      }
+    }
+  }
+
+  (Outline { nodes }, indexes)
+}
+
+test "copies of a start or pin at a corner change no corner, and go beside lines" (seed: u64) {
+  var rng = random.new(seed)
+  var exact = any_drawing(one_of([1.0, 0.3], edit rng), edit rng)
+  allowed_error = one_of([0.005, 0.05, 0.5], edit rng)
+  corners = simplify([exact], allowed_error)[0].corners
+  kept = rng.choice(corners) else return
+  exact.nodes[kept].is_pinned = kept > 0
+
+  most = one_of([0.0, 0.1, 0.1], edit rng) * allowed_error
+  (repeating, indexes) = with_copies(exact, kept, most, edit rng)
+  answer = simplify([repeating], allowed_error)[0]
+  expect answer.corners == corners.map(corner => indexes[corner])
+  before = (kept + exact.nodes.size - 1) % exact.nodes.size
+  if exact.nodes[before].handles is none and exact.nodes[kept].handles is none {
+    expect answer.sources.all(source => indexes.has(source))
+  }
+}
