@@ -16,7 +16,7 @@
    with its own node. The rules above hold of the rounded curves.
 10. Within the limit that README.md gives, my traced polygons keep their corners, and my traced
     circles get none.
-11. A handle that's off by a rounding error doesn't hide a corner.
+11. A handle, or a copy of my start or pin, that's off by a rounding error doesn't hide a corner.
 
 ## Other rules
 - "Can't be simplified" means that no cover has fewer nodes. An empty outline is unchanged too.
@@ -45,15 +45,20 @@
 - A node is among a tracing's steps if, within 8 times the allowed error, the outline sidesteps by
   at most 1.5 times that error and goes on as before. There a turn is *blunt* if it seems to be
   under 43 degrees, and its sides have to be straight for 24 times the error.
-- Corners are judged as if each handle that is within a tenth of the allowed error of an end of its
-  edge were on that end. So a bend with such short handles may be a corner. That distance is at most
-  a 200th of the perimeter, or a tiny round shape would get corners.
+- A *near miss* is within a tenth of the allowed error. It's also within a 200th of the perimeter,
+  or a tiny round shape would get corners.
+- Corners are judged as if each handle that is a near miss of an end of its edge were on that end.
+  So a bend with such short handles may be a corner.
+- The nodes next to the start or a pin are its *copies*, for as long as they and the handles between
+  them are near misses of it. They also have to be within an eighth of the outline's width, so that
+  a thin bar keeps its four corners. A corner among them is the start or pin. A copy is an ordinary
+  node, which goes if it can. Of several pins that repeat each other, the first is the corner.
 - Corners are judged at no more than an eighth of the outline's width too. So at an allowed error of
   1, a slanted bar that is 1 pixel thick keeps 172 of its 241 nodes, where one of 3 pixels keeps 5.
 - Not every sharply drawn turn is a corner. A notch of 89 degrees between two discs is rounded off,
   within the allowed error, if their radius is only six times that error. Nor is a turn a corner if
-  it's split between two nodes, however close, and neither turns by `corner_degrees`. A pin keeps a
-  node, as a smooth one.
+  it's split between two nodes, however close, and neither turns by `corner_degrees`, unless one is
+  a copy. A pin keeps a node, as a smooth one.
 - Small details may not be corners either, such as a cut of 3 by 3 pixels in a traced square.
 - A new curve may leave a corner in any direction, so it may end in a hook at a traced one.
 - A new curve never crosses itself, so an outline that does have a loop keeps a node on it.

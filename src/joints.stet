@@ -74,12 +74,22 @@ pub fn find(
   reach = own_grain * reach_in_grains
   drawn = drawn_directions(outline)
   degrees = corner_degrees * (1.0 - turn_rounding)
-  tidy = tidying.with_handles_on_nodes(outline, allowed_error, samples.perimeter())
-  is_corner = if tidy == outline {
+  miss = tidying.most_miss(allowed_error, samples.perimeter())
+
+  // A node that is more than a grain away is no copy, but the other corner of a thin bar's end.
+  originals = tidying.originals(outline, min(miss, own_grain))
+  tidy = tidying.tidied(outline, originals, miss)
+  found = if tidy == outline {
     find_corners(samples, drawn, own_grain, degrees)
   } else {
     tidy_samples = Samples.of(tidy, allowed_error)
-    find_corners(tidy_samples, drawn_directions(tidy), grain(tidy_samples, allowed_error), degrees)
+    directions = tidy_directions(tidy, originals, drawn)
+    find_corners(tidy_samples, directions, grain(tidy_samples, allowed_error), degrees)
+  }
+
+  var is_corner = List.filled(drawn.size, false)
+  for node, original in originals {
+    if found[node] { is_corner[original] = true }
   }
 
   List.filled_by(drawn.size, node => {
@@ -91,8 +101,16 @@ pub fn find(
 
     touches_curve = outline.nodes[node].handles is not none
       or outline.nodes[(node + drawn.size - 1) % drawn.size].handles is not none
-    is_drawn_smooth = touches_curve and drawn[node].turn() < smooth_degrees
-    tangent = if is_drawn_smooth { drawn[node].arriving } else { tangent_seen(samples, node, room) }
+    tangent = if outline.nodes[node].is_pinned and is_corner[originals[node]] {
+      // A corner's copy that has to stay goes by the side that leads away from the corner.
+      ways = if touches_curve { drawn[node] } else { directions_seen(samples, node, room) }
+      if room.ahead < room.behind { ways.arriving } else { ways.leaving }
+    } else if touches_curve and drawn[node].turn() < smooth_degrees {
+      drawn[node].arriving
+    } else {
+      tangent_seen(samples, node, room)
+    }
+
     Joint { is_corner: false, arriving: tangent.unit(), leaving: tangent.unit() }
   })
 }
@@ -135,6 +153,31 @@ fn drawn_directions(outline: Outline) -> List<Directions> {
     directions = Directions { arriving, leaving: edge.leaving() }
     if edge.arriving() != zero { arriving = edge.arriving() }
     directions
+  })
+}
+
+// A copy may really be the next node of a finely cut outline. Moving it then bends the edge beyond
+// it, which can split a turn. So the nodes that would get no turn, since they're repeated, get the
+// directions of the edges that were drawn into and out of their group.
+fn tidy_directions(tidy: Outline, originals: [Size], drawn: [Directions]) -> List<Directions> {
+  proved require originals.size == drawn.size == tidy.nodes.size
+  proved require originals.all(each => each < drawn.size)
+  claim never panics
+  claim terminates
+  claim result.size == drawn.size
+
+  var of_group = copy drawn, is_repeated = List.filled(drawn.size, false)
+  for node, original in originals {
+    next = (node + 1) % drawn.size
+    is_repeated[node] = originals[next] == original and tidy.edge(node).leaving().length() == 0.0
+    if is_repeated[node] { continue }
+    of_group[original].leaving = drawn[node].leaving
+    of_group[originals[next]].arriving = drawn[next].arriving
+  }
+
+  own = drawn_directions(tidy)
+  List.filled_by(drawn.size, node => {
+    if is_repeated[node] { of_group[originals[node]] } else { own[node] }
   })
 }
 

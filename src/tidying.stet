@@ -1,30 +1,73 @@
 // Rounded or relative coordinates leave points that just miss where they were meant to be. The
 // direction of such a miss is noise, so corners are judged on an outline that has them put right.
 
-import ./geometry { Handles, Node, Outline, Point }
+import ./geometry { Curve, Handles, Node, Outline, Point }
 
 // A near miss is a tenth of the allowed error, and a little for the rounding of that distance.
 const miss_share = 0.1 + 1e-9
 
-// In an outline that is hardly larger than the allowed error, every handle is that near its node.
-const most_handle_miss_in_perimeters = 0.005
+// In an outline that is hardly larger than the allowed error, every detail would be a near miss.
+const most_miss_in_perimeters = 0.005
 
-// Returns the outline with each handle that just misses an end of its edge put on that end.
-pub fn with_handles_on_nodes(outline: Outline, allowed_error: F64, perimeter: F64) -> Outline {
+// Returns how far a point may be from a node, and still be taken for it.
+pub fn most_miss(allowed_error: F64, perimeter: F64) -> F64 {
+  min(miss_share * allowed_error, most_miss_in_perimeters * perimeter)
+}
+
+// Returns, for each node, the start or pin that it's a copy of, or else the node itself.
+pub fn originals(outline: Outline, most: F64) -> List<Size> {
+  claim never panics
+  claim terminates
+  claim result.size == outline.nodes.size and result.all(each => each < outline.nodes.size)
+
+  count = outline.nodes.size
+  var found: List<Size> = List.filled_by(count, node => node)
+  for index, node in outline.nodes {
+    if found[index] != index or not (index == 0 or node.is_pinned) { continue }
+    for later in index + 1..count {
+      if found[later] != later or not stays_near(outline.edge(later - 1), node.point, most) {
+        break
+      }
+
+      found[later] = index
+    }
+
+    for earlier in reverse 1..(if index == 0 { count } else { index }) {
+      if found[earlier] != earlier or not stays_near(outline.edge(earlier), node.point, most) {
+        break
+      }
+
+      found[earlier] = index
+    }
+  }
+
+  found
+}
+
+fn stays_near(edge: Curve, point: Point, most: F64) -> Bool {
+  (first, second) = (edge.handles?.first else point, edge.handles?.second else point)
+  [edge.start, first, second, edge.end].all(each => each.distance_to(point) <= most)
+}
+
+// Returns the outline with each copy put on its original, and each handle that just misses an end
+// of its edge put on that end.
+pub fn tidied(outline: Outline, originals: [Size], most: F64) -> Outline {
+  proved require originals.all(each => each < outline.nodes.size)
+  proved require originals.size == outline.nodes.size
   claim never panics
   claim terminates
   claim result.nodes.size == outline.nodes.size
 
-  most = min(miss_share * allowed_error, most_handle_miss_in_perimeters * perimeter)
   Outline {
     nodes: List.filled_by(outline.nodes.size, index => {
-      edge = outline.edge(index)
-      handles = edge.handles.map(both => Handles {
-        first: snapped(both.first, edge.start, edge.end, most),
-        second: snapped(both.second, edge.end, edge.start, most),
+      start = outline.nodes[originals[index]].point
+      end = outline.nodes[originals[(index + 1) % originals.size]].point
+      handles = outline.nodes[index].handles.map(both => Handles {
+        first: snapped(both.first, start, end, most),
+        second: snapped(both.second, end, start, most),
       })
 
-      Node { ..outline.nodes[index], handles }
+      Node { ..outline.nodes[index], point: start, handles }
     }),
   }
 }

@@ -14,7 +14,7 @@ fn backward(outline: Outline) -> Outline {
     nodes: List.filled_by(outline.nodes.size, i => {
       edge = outline.edge(outline.nodes.size - 1 - i)
       handles = edge.handles.map(both => Handles { first: both.second, second: both.first })
-      Node { point: edge.end, handles }
+      Node { ..outline.nodes[(-i).floor_mod(outline.nodes.size)], handles }
     }),
   }
 }
@@ -134,6 +134,15 @@ fn with_copies(exact: Outline, kept: Size, most: F64, edit rng: Rng) -> (Outline
   (Outline { nodes }, indexes)
 }
 
+fn is_one_line(outline: Outline, from: Size, to: Size) -> Bool {
+  count = outline.nodes.size
+  edges = List.filled_by((to - from).floor_mod(count), step => outline.edge((from + step) % count))
+  from != to
+    and edges.all(
+      edge => edge.handles is none and edge.leaving().degrees_to(edges[0].leaving()) < 1e-6
+    )
+}
+
 test "copies of a start or pin at a corner change no corner, and go beside lines" (seed: u64) {
   var rng = random.new(seed)
   var exact = any_drawing(one_of([1.0, 0.3], edit rng), edit rng)
@@ -146,8 +155,29 @@ test "copies of a start or pin at a corner change no corner, and go beside lines
   (repeating, indexes) = with_copies(exact, kept, most, edit rng)
   answer = simplify([repeating], allowed_error)[0]
   expect answer.corners == corners.map(corner => indexes[corner])
-  before = (kept + exact.nodes.size - 1) % exact.nodes.size
-  if exact.nodes[before].handles is none and exact.nodes[kept].handles is none {
+
+  // Where a curve is fitted, a copy may serve as well as another node to end it.
+  at = corners.find(kept) else panic("it was chosen from them")
+  (before, after) = (corners[(at - 1).floor_mod(corners.size)], corners[(at + 1) % corners.size])
+  if is_one_line(exact, before, kept) and is_one_line(exact, kept, after) {
     expect answer.sources.all(source => indexes.has(source))
   }
+}
+
+test "a pinned copy stays, and costs no other node" {
+  var outline = closed_roughly(chopped(drop(), 20))
+  outline.nodes[40].is_pinned = true
+  answer = simplify([if each(false, true) { backward(outline) } else { outline }], 0.05)[0]
+  expect answer.sources.size == 3 and answer.corners == [0]
+}
+
+test "a start that is just beside a corner of a finely cut outline takes the corner" {
+  nodes = chopped(circle(4.0, 8), 100).nodes
+  start = each(797, 798, 799, 1, 2, 3)
+  corners = simplify([Outline { nodes: nodes[start..] + nodes[..start] }], 1.0)[0].corners
+  expect corners.size == 8 and corners[0] == 0
+}
+
+test "the other corner of a thin bar's end isn't a copy of its start" {
+  expect simplify([rectangle(100.0, 0.1)], 5.0)[0].corners == [0, 1, 2, 3]
 }

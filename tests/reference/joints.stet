@@ -63,12 +63,34 @@ pub fn find(
 ) -> List<Joint> {
   reach = grain(samples, allowed_error) * reach_in_grains
   drawn = drawn_directions(outline)
-  tenth = (0.1 + 1e-9) * allowed_error
-  tidy = with_handles_on_nodes(outline, min(tenth, 0.005 * samples.perimeter()))
+  miss = min((0.1 + 1e-9) * allowed_error, 0.005 * samples.perimeter())
+  var tidy = copy outline, originals = List.filled_by(drawn.size, node => node)
+  groups = groups_of_copies(outline, min(miss, grain(samples, allowed_error)))
+  for (original, group) in groups {
+    for node in group {
+      (originals[node], tidy.nodes[node].point) = (original, outline.nodes[original].point)
+    }
+  }
+
+  tidy = with_handles_on_nodes(tidy, miss)
+  var directions = drawn_directions(tidy)
+  for (_, group) in groups {
+    (first, last) = (drawn[group[0]], drawn[group[group.size - 1]])
+    for node in group[..group.size - 1] {
+      if directions[node].leaving.length() == 0.0 {
+        directions[node] = Directions { arriving: first.arriving, leaving: last.leaving }
+      }
+    }
+  }
+
   tidy_samples = Samples.of(tidy, allowed_error)
   degrees = corner_degrees * (1.0 - turn_rounding)
-  is_corner =
-    find_corners(tidy_samples, drawn_directions(tidy), grain(tidy_samples, allowed_error), degrees)
+  turns = find_corners(tidy_samples, directions, grain(tidy_samples, allowed_error), degrees)
+  var is_corner = List.filled(drawn.size, false)
+  for node, is_turn in turns {
+    if is_turn { is_corner[originals[node]] = true }
+  }
+
   List.filled_by(drawn.size, node => {
     room = room_around(samples, is_corner, node, reach)
     if is_corner[node] {
@@ -78,10 +100,44 @@ pub fn find(
 
     touches_curve = outline.nodes[node].handles is not none
       or outline.nodes[(node + drawn.size - 1) % drawn.size].handles is not none
-    is_drawn_smooth = touches_curve and drawn[node].turn() < smooth_degrees
-    tangent = if is_drawn_smooth { drawn[node].arriving } else { tangent_seen(samples, node, room) }
+    tangent = if outline.nodes[node].is_pinned and is_corner[originals[node]] {
+      // A corner's copy that has to stay goes by the side that leads away from the corner.
+      ways = if touches_curve { drawn[node] } else { directions_seen(samples, node, room) }
+      if room.ahead < room.behind { ways.arriving } else { ways.leaving }
+    } else if touches_curve and drawn[node].turn() < smooth_degrees {
+      drawn[node].arriving
+    } else {
+      tangent_seen(samples, node, room)
+    }
+
     Joint { is_corner: false, arriving: tangent.unit(), leaving: tangent.unit() }
   })
+}
+
+// Returns each start or pin that isn't a copy itself, and it and its copies in order.
+fn groups_of_copies(outline: Outline, most: F64) -> List<(Int, List<Int>)> {
+  count = outline.nodes.size
+  var groups = List<(Int, List<Int>)>(), taken = Set<Int>()
+  for original, node in outline.nodes {
+    if taken.has(original) or not (original == 0 or node.is_pinned) { continue }
+    var group: List<Int> = [original]
+    taken.add(original)
+    for way in [1, -1] {
+      for step in 1..count {
+        other = (original + way * step).floor_mod(count)
+        edge = outline.edge(if way == 1 { (other - 1).floor_mod(count) } else { other })
+        var points: List<Point> = [edge.start, edge.end]
+        if edge.handles is some(both) { points.extend([both.first, both.second]) }
+        if taken.has(other) or not points.all(at => at.distance_to(node.point) <= most) { break }
+        taken.add(other)
+        group.insert(if way == 1 { group.size } else { 0 }, other)
+      }
+    }
+
+    groups.push((original, group))
+  }
+
+  groups
 }
 
 fn with_handles_on_nodes(outline: Outline, most: F64) -> Outline {
