@@ -92,13 +92,21 @@ fn is_within_limits(drawn: Outline) -> Bool {
   })
 }
 
-test "any traced polygon within the limits has its corners, and no others" (seed: u64) {
+fn expect_corners_of_polygons(seed: u64) {
   var rng = random.new(seed)
   for _ in 0..8 {
     (tilt, center) = (360.0 * rng.float(), point(rng.float(), rng.float()))
     drawn = mapped(turned(any_polygon(edit rng), tilt), at => at.plus(center))
     if is_within_limits(drawn) { expect_corners_at(traced_polygon(drawn), drawn) }
   }
+}
+
+test "any traced polygon within the limits has its corners, and no others" (seed: u64) {
+  expect_corners_of_polygons(seed)
+}
+
+test "both ends of a tip that is 4 pixels wide aren't corners, however that distance is rounded" {
+  expect_corners_of_polygons(each(5904, 12762))
 }
 
 test "no traced disc within the limit has a corner" (seed: u64) {
