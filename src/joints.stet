@@ -27,6 +27,9 @@ const least_pointed_lead = 0.7
 // Two sharp turns that are this close together, in grains, are one blunt corner.
 const corner_size_in_grains = 4.0
 
+// In a tracing they may be exactly that far apart, which rounding may add this share to.
+const size_rounding = 1e-9
+
 // A tracing's step is a pixel or its diagonal, and turns by 45 or 90 degrees and back again.
 const longest_step_in_grains = 1.5
 const least_step_degrees = 40.0
@@ -220,7 +223,7 @@ fn find_corners(samples: Samples, drawn: [Directions], grain: F64, degrees: F64)
   for Suspect { node, looks_pointed, .. } in sharp {
     is_corner[node] = if looks_pointed {
       room = room_around(samples, is_corner, node, reach)
-      room.least() > grain * corner_size_in_grains
+      room.least() > grain * corner_size_in_grains * (1.0 + size_rounding)
         and directions_seen(samples, node, room).turn() >= degrees
     } else {
       clear = grain * pointed_reach_in_grains
