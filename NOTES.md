@@ -83,8 +83,9 @@ These apply only if the caller gives a length and a tolerance.
   line, but a single edge stays as it was, even if it's a curve.
 - Where a side's end isn't a corner, a new curve meets it in the direction of the part that is
   there. Beside a level or upright side, that curve's handle has exactly the side's y or x.
-- A part that stays a curve has the direction of its tangent at the side's end. A part that goes
-  nowhere, between repeated nodes, has that of the next part in.
+- A part that stays a curve has the direction of its tangent at the side's end. A part whose ends
+  are no farther apart than the allowed error has that of the next part in. If all of a side's parts
+  are that short, only those that go nowhere, between repeated nodes, are passed over.
 - On a tracing, a slanted side may stop a pixel's step short of a corner, and that step stays.
 - The rest gets the fewest passing stretches that the sides leave, which may be more than without
   them. Sides don't change which nodes are corners or pinned, and the mark covers their samples too.

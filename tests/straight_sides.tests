@@ -150,6 +150,16 @@ test "a curve meets a side whose end is a repeated start" {
   expect curves_of(answer) == [20, 60, 100, 140] and has_square_handles(answer.outline)
 }
 
+test "a curve meets a side that runs a sliver past the start in the side's own direction" {
+  var bend = polygon([(8.001, 6.002), (8.0, 9.0)])
+  bend.nodes[0].handles = Handles { first: point(8.8, 6.6), second: point(9.0, 8.0) }
+  var outline = polygon([(8.0, 6.0), (8.0, 9.0), (0.0, 0.0)])
+  outline.nodes = outline.nodes[..1] + chopped(bend, 5).nodes[..5] + outline.nodes[1..]
+  answer = with_sides(outline, 4.0, 0.002, error: 0.05)
+  expect answer.sources == [0, 1, 6, 7] and sides_of(answer) == [(6, 7), (7, 1)]
+  expect answer.outline.edge(1).leaving().degrees_to(point(8.0, 6.0)) < 1e-6
+}
+
 test "a side that is one flat curve stays as it was, and is met along its tangent" {
   var outline = cut_card()
   outline.nodes.remove_range(21, 40)
