@@ -356,7 +356,13 @@ test "a handle that would be beyond the largest number isn't returned" {
 
 // Checks a side's edges in the answer, and the new curves on either side of them, which have to
 // turn from it by less than `degrees`.
-fn expect_straight(original: Outline, answer: Simplified, side: fewer.Side, degrees: F64 = 1e-4) {
+fn expect_straight(
+  original: Outline,
+  answer: Simplified,
+  side: fewer.Side,
+  allowed_error: F64,
+  degrees: F64 = 1e-4,
+) {
   (count, kept) = (original.nodes.size, answer.sources.size)
   first = answer.sources.find(side.first) else panic("a side's first node is kept")
   last = answer.sources.find(side.last) else panic("a side's last node is kept")
@@ -371,16 +377,25 @@ fn expect_straight(original: Outline, answer: Simplified, side: fewer.Side, degr
     if edge.leaving() != point(0.0, 0.0) { edges.push(edge) }
   }
 
+  // The direction of a part that is shorter than the allowed error is mostly rounding.
+  if edges.any(edge => edge.start.distance_to(edge.end) > allowed_error) {
+    edges.retain(edge => edge.start.distance_to(edge.end) > allowed_error)
+  }
+
   (opening, closing, before) = (edges[0], edges[edges.size - 1], (first + kept - 1) % kept)
   if is_new[before] and not answer.corners.has(side.first) {
     if answer.outline.nodes[before].handles is some(both) {
-      expect_in_line(opening.start.minus(both.second), opening.leaving(), degrees)
+      expect_in_line(
+        original.nodes[side.first].point.minus(both.second),
+        opening.leaving(),
+        degrees,
+      )
     }
   }
 
   if is_new[last] and not answer.corners.has(side.last) {
     if answer.outline.nodes[last].handles is some(both) {
-      expect_in_line(both.first.minus(closing.end), closing.arriving(), degrees)
+      expect_in_line(both.first.minus(original.nodes[side.last].point), closing.arriving(), degrees)
     }
   }
 }
@@ -404,12 +419,29 @@ test "sides come back straight, and break no other rule" (seed: u64) {
 
   // Farther out, rounding turns a handle and defeats these measurements.
   if not is_near_origin(original) { return }
-  for side in answer.sides { expect_straight(original, answer, side) }
+  for side in answer.sides { expect_straight(original, answer, side, case.allowed_error) }
 
   // This can't measure anything finer than its own flattening and rounding.
   if case.allowed_error >= flattening_error {
     expect_same_shape(original, answer, case.allowed_error)
   }
+}
+
+test "curves meet a slanted side without a kink, wherever a pin cuts a sliver from it" (seed: u64) {
+  var rng = random.new(seed)
+  var original = turned(chopped(card(), 5), 360.0 * rng.float())
+  for end in [35, 30, 25, 20, 15, 10, 5] {
+    // The side's end stays where it is, and a pin goes just inside it, a little off its line.
+    inside = original.nodes[if end % 10 == 5 { end + 1 } else { end - 1 }].point
+    noise = point(rng.float() - 0.5, rng.float() - 0.5).times(0.001)
+    place = original.nodes[end].point.toward(inside, 0.001 + 0.01 * rng.float()).plus(noise)
+    if rng.below(2) == 0 { continue }
+    original.nodes.insert(end + end % 10 / 5, Node { point: place, is_pinned: true })
+  }
+
+  answer = simplify([original], 0.05, 35.0, Straightness { length: 4.0, tolerance: 0.002 })[0]
+  expect answer.sides.size == 4
+  for side in answer.sides { expect_straight(original, answer, side, 0.05) }
 }
 
 test "no numbers make sides panic or move a kept point" (places: Places, numbers: [F64; 3]) {
@@ -462,7 +494,10 @@ fn expect_rules_with_decimals(seed: u64) {
 
   // These measurements have the same limits as they do without decimals.
   if not is_near_origin(original) { return }
-  for side in answer.sides { expect_straight(original, answer, side, 90.0) }
+  for side in answer.sides {
+    expect_straight(original, answer, side, case.allowed_error, 90.0)
+  }
+
   if case.allowed_error >= flattening_error {
     expect_same_shape(original, answer, case.allowed_error)
   }
@@ -482,7 +517,7 @@ test "a handle isn't rounded onto its smooth node, or behind it" {
   wanted = Straightness { length: 0.4, tolerance: 0.0 }
   answer = simplify([small], 0.1, straight_sides: wanted, decimals: 0)[0]
   expect answer.sides.size == 4
-  for side in answer.sides { expect_straight(small, answer, side) }
+  for side in answer.sides { expect_straight(small, answer, side, 0.1) }
 }
 
 test "rounded handles keep the rules at the edge of the range of numbers" {
