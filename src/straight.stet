@@ -175,8 +175,10 @@ fn keep_one(side: Side, edit fitter: Fitter, edit must_keep: [Bool]) {
     fitter.put_on_side(node_after(outline, side.first, step))
   }
 
-  // A part between repeated nodes has no direction.
-  edges = parts_of(side, outline).map(part => edge_for(part, outline))
+  // A sliver's direction is mostly rounding, and a part between repeated nodes has none.
+  parts = parts_of(side, outline).map(part => edge_for(part, outline))
+  long = parts.filter(edge => edge.start.distance_to(edge.end) > fitter.allowed_error)
+  edges = if long.is_empty() { parts } else { long }
   if edges.first_where(edge => edge.leaving().length() > 0.0) is some(edge) {
     fitter.set_direction(side.first, edge.leaving())
   }

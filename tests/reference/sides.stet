@@ -52,10 +52,17 @@ pub fn parts_of(side: Side, outline: Outline) -> List<(Size, Size)> {
 }
 
 // Gives the side's ends the directions of its first and last parts, where they aren't corners.
+// Short parts don't count, unless there are no others.
 pub fn direct_ends(side: Side, edit fitter: Fitter) {
   outline = copy fitter.outline
   var leaving = List<Point>(), arriving = List<Point>()
+  has_long_part = parts_of(side, outline).any(((start, end)) => {
+    length_of(Side { first: start, last: end }, outline) > fitter.allowed_error
+  })
+
   for (start, end) in parts_of(side, outline) {
+    is_short = length_of(Side { first: start, last: end }, outline) <= fitter.allowed_error
+    if is_short and has_long_part { continue }
     handles = if end == start + 1 { outline.nodes[start].handles } else { none }
     edge = Curve { start: point_at(outline, start), handles, end: point_at(outline, end) }
     if edge.leaving() == (Point { x: 0.0, y: 0.0 }) { continue }
