@@ -1,3 +1,4 @@
+import ../tests/comparing { Case }
 import ../tests/reference/candidates as reference_candidates
 import ../tests/reference/sides as reference_sides
 import ../tests/sided
@@ -31,6 +32,15 @@ test "a tie goes to the side with more edges, and then to the lower first index"
 
 test "the sides are those that ranking every run of edges gives" (seed: u64) {
   (case, wanted) = sided.case(seed, 40)
+  expect_ranked_sides(case, wanted)
+}
+
+test "so they are on an edge that just fails to be straight" (seed: u64) {
+  (case, wanted) = sided.ragged(seed, 24)
+  expect_ranked_sides(case, wanted)
+}
+
+fn expect_ranked_sides(case: Case, wanted: Straightness) {
   found = find(Fitter.new(case.outline, case.allowed_error, case.corner_degrees), wanted)
   reference = reference_candidates.Fitter.new(case.outline, case.allowed_error, case.corner_degrees)
   expect found == reference_sides.find(reference, wanted.length, wanted.tolerance).map(side => {

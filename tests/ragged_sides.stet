@@ -3,8 +3,24 @@
 
 import error
 import fewer { Outline, Point, Straightness }
+import ../src/candidates { Fitter }
+import ../src/sides
+import ./sided
 
-fn main() { time_ragged_tracing() }
+fn main() {
+  time_ragged_tracing()
+  for seed in 0..40 { time_ragged_box(u64(seed)) }
+}
+
+// This leaves out the fitting, which is slow on such an edge too.
+fn time_ragged_box(seed: u64) {
+  (case, wanted) = sided.ragged(seed, 4000)
+  fitter = Fitter.new(case.outline, case.allowed_error, case.corner_degrees)
+  start = Clock.monotonic()
+  _ = sides.find(fitter, wanted)
+  time = Clock.monotonic() - start
+  if time > 4s { fail error.other("ragged box {seed} took {time}") }
+}
 
 fn at(x: F64, y: F64) -> Point { Point { x, y } }
 

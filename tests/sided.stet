@@ -68,6 +68,47 @@ fn of_legs(count: Size, edit rng: Rng) -> Outline {
   }
 }
 
+// Returns a box whose top edge has `count` nodes, and bumps that are a hair too high for most of
+// the sides along it. There may be one bump or many, in nodes or in handles, and it may be the
+// allowed error or the tolerance that they break. Half of the nodes may crowd together before a
+// bump.
+pub fn ragged(seed: u64, count: Size) -> (Case, Straightness) {
+  var rng = random.new(seed)
+  width = 3000.0 + 9000.0 * rng.float()
+  (bump_odds, pin_odds) = (one_of([0.0, 0.01, 0.3], edit rng), one_of([0.0, 0.0, 2.0], edit rng))
+  (is_crowded, is_curved) = (rng.below(4) == 0, rng.below(4) == 0)
+  sure_bump = if is_crowded { count / 2 } else { count / 4 + rng.below(count / 2) }
+  height = if is_crowded { 1.5 } else { 1.0 }
+  var nodes = List.filled_by(count, i => {
+    share = F64(i) / F64(count)
+    x = if is_crowded and i <= sure_bump { share } else { width * share }
+    bump = Point { x, y: if i == sure_bump or rng.chance(bump_odds) { height } else { 0.0 } }
+    is_pinned = rng.chance(pin_odds / F64(count))
+    if not is_curved { return Node { point: bump, is_pinned } }
+    Node { point: Point { x, y: 0.0 }, handles: Handles { first: bump, second: bump }, is_pinned }
+  })
+
+  for (x, y) in [(width, 0.0), (width, 500.0), (0.0, 500.0)] {
+    nodes.push(Node { point: Point { x, y } })
+  }
+
+  // A line has a margin for rounding that grows with its length.
+  is_tolerance = is_curved or rng.below(3) == 0
+  made = Case {
+    outline: Outline { nodes },
+    allowed_error: if is_tolerance { 5.0 } else { 1.0 + one_of([0.0, 3e-7], edit rng) * width },
+    corner_degrees: 180.0,
+  }
+
+  (
+    made,
+    Straightness {
+      length: width / 5.0,
+      tolerance: if is_tolerance { 1.0 - 1.5e-9 * width } else { 3.0 },
+    },
+  )
+}
+
 fn shaken(point: Point, noise: F64, edit rng: Rng) -> Point {
   point.plus(Point { x: rng.float() - 0.5, y: rng.float() - 0.5 }.times(noise))
 }
