@@ -144,7 +144,8 @@ Finding sides takes up to about 1 ms on one of the load's icons, and often saves
 fitting. A tilted square of 20,000 lines takes 25 ms in all, with sides or without. The slow case is
 thousands of nodes in a row that are nearly but not quite straight, where time grows with the square
 of their number. With its sides bowed by 5 times the tolerance, that square takes 0.3 s, and with a
-tolerance far above the allowed error, up to 1.3 s.
+tolerance far above the allowed error, up to 1.3 s. A ragged edge of 4,000 nodes, whose bumps are
+just too high, takes up to about 1 s.
 
 Asking for decimals takes about as long, unless they are too few for the allowed error. Then most
 curves fail only after a full fit, and time grows with the cube of the nodes in a run. With 0, the

@@ -299,10 +299,14 @@ pub fn Fitter.line_passes(self, start: Size, end: Size) -> Bool {
   claim never panics
   claim terminates
 
-  line = Segment.new(@samples.node_point(start), @samples.node_point(end))
-  margin = @margin(start, end)
-  most = @line_limit(margin) - margin
+  (line, most) = @line_and_limit(start, end)
   @samples.between(start, end).all(point => line.is_within(point, most))
+}
+
+// Returns a stretch's line, and how far its samples may be from that.
+pub fn Fitter.line_and_limit(self, start: Size, end: Size) -> (Segment, F64) {
+  margin = @margin(start, end)
+  (Segment.new(@samples.node_point(start), @samples.node_point(end)), @line_limit(margin) - margin)
 }
 
 // Says whether `passing_to` can take the outline's stretches. The zeros that it pads a lane with

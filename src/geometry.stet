@@ -38,12 +38,16 @@ pub fn Segment.new(start: Point, end: Point) -> Segment {
   Segment { start, end, direction: end.minus(start).unit(), length: end.distance_to(start) }
 }
 
-pub fn Segment.is_within(self, point: Point, distance: F64) -> Bool {
+pub fn Segment.distance_to(self, point: Point) -> F64 {
   offset = point.minus(@start)
   along = @direction.dot(offset)
-  if along <= 0.0 { return offset.length() <= distance }
-  if along >= @length { return point.distance_to(@end) <= distance }
-  @direction.cross(offset).abs() <= distance
+  if along <= 0.0 { return offset.length() }
+  if along >= @length { return point.distance_to(@end) }
+  @direction.cross(offset).abs()
+}
+
+pub fn Segment.is_within(self, point: Point, distance: F64) -> Bool {
+  @distance_to(point) <= distance
 }
 
 // The two inner control points of a cubic Bézier curve, in the order of SVG's C command.

@@ -5,6 +5,7 @@
 
 import parallel
 import ./candidates { Fitter }
+import ./flaws { Flaws }
 import ./geometry { Curve, Outline, Point }
 import ./straight { Side, Straightness, node_after, rounding_share }
 import ./wedge { Wedge }
@@ -307,9 +308,18 @@ fn Chooser.best_straight(self, from: Prospect) -> Prospect? {
   }
 
   var rivals = @sight(from, from.most_edges)
+  longest = (try rivals.last()).side(@fitter.outline)
+  var flaws = Flaws.new(@fitter, @wanted, @checks_each, longest)
   rivals.sort_with(goes_before)
-  best = try rivals.first_where(rival => @is_straight(rival))
-  Prospect { ..best, is_checked: true }
+
+  // Checking every rival in full, from every node, would take time with the cube of their number.
+  for rival in rivals {
+    if not flaws.spoil(rival.side(@fitter.outline)) and @is_straight(rival) {
+      return Prospect { ..rival, is_checked: true }
+    }
+  }
+
+  none
 }
 
 fn Chooser.is_straight(self, prospect: Prospect) -> Bool {

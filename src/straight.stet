@@ -75,6 +75,12 @@ pub fn parts_of(side: Side, outline: Outline) -> List<Part> {
   parts
 }
 
+// Returns the segment between a side's ends, and how far its nodes and handles may be from that.
+pub fn chord_and_limit(side: Side, outline: Outline, wanted: Straightness) -> (Segment, F64) {
+  chord = Segment.new(outline.nodes[side.first].point, outline.nodes[side.last].point)
+  (chord, wanted.tolerance + rounding_share * chord.length)
+}
+
 pub fn is_straight(side: Side, fitter: Fitter, wanted: Straightness) -> Bool {
   proved require side.is_on(fitter.outline)
   claim never panics
@@ -82,9 +88,8 @@ pub fn is_straight(side: Side, fitter: Fitter, wanted: Straightness) -> Bool {
   claim if result { passes_no_corner(side, fitter) }
 
   outline = fitter.outline
-  chord = Segment.new(outline.nodes[side.first].point, outline.nodes[side.last].point)
+  (chord, most) = chord_and_limit(side, outline, wanted)
   if not (chord.length >= wanted.length) { return false }
-  most = wanted.tolerance + rounding_share * chord.length
   for step in 0..edge_count(side, outline) {
     invariant every inner in 0..outline.nodes.size {
       if 0 < steps_to(side, inner, outline) < step { not fitter.joints[inner].is_corner }

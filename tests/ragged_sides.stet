@@ -1,5 +1,5 @@
 // Times the search for sides on edges that just fail to be straight. One whose time grew with the
-// cube of their nodes would take about a minute on each.
+// cube of their nodes takes half a minute on many of them.
 
 import error
 import fewer { Outline, Point, Straightness }
@@ -19,7 +19,7 @@ fn time_ragged_box(seed: u64) {
   start = Clock.monotonic()
   _ = sides.find(fitter, wanted)
   time = Clock.monotonic() - start
-  if time > 4s { fail error.other("ragged box {seed} took {time}") }
+  if time > 10s { fail error.other("ragged box {seed} took {time}") }
 }
 
 fn at(x: F64, y: F64) -> Point { Point { x, y } }

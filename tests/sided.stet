@@ -69,44 +69,56 @@ fn of_legs(count: Size, edit rng: Rng) -> Outline {
 }
 
 // Returns a box whose top edge has `count` nodes, and bumps that are a hair too high for most of
-// the sides along it. There may be one bump or many, in nodes or in handles, and it may be the
-// allowed error or the tolerance that they break. Half of the nodes may crowd together before a
-// bump.
+// the sides along it. They may be one or many, and break the allowed error or the tolerance.
 pub fn ragged(seed: u64, count: Size) -> (Case, Straightness) {
   var rng = random.new(seed)
   width = 3000.0 + 9000.0 * rng.float()
+  bumps = Bumps.all[rng.below(Bumps.all.size)]
   (bump_odds, pin_odds) = (one_of([0.0, 0.01, 0.3], edit rng), one_of([0.0, 0.0, 2.0], edit rng))
-  (is_crowded, is_curved) = (rng.below(4) == 0, rng.below(4) == 0)
-  sure_bump = if is_crowded { count / 2 } else { count / 4 + rng.below(count / 2) }
-  height = if is_crowded { 1.5 } else { 1.0 }
+  sure_bump = if bumps == :after_a_crowd { count / 2 } else { count / 4 + rng.below(count / 2) }
+  pose = Pose {
+    angle: one_of([0.0, 0.0, 0.5], edit rng),
+    offset: one_of([0.0, 0.0, 1e15], edit rng),
+  }
+
   var nodes = List.filled_by(count, i => {
     share = F64(i) / F64(count)
-    x = if is_crowded and i <= sure_bump { share } else { width * share }
-    bump = Point { x, y: if i == sure_bump or rng.chance(bump_odds) { height } else { 0.0 } }
-    is_pinned = rng.chance(pin_odds / F64(count))
-    if not is_curved { return Node { point: bump, is_pinned } }
-    Node { point: Point { x, y: 0.0 }, handles: Handles { first: bump, second: bump }, is_pinned }
+    (x, y) = (width * share, if i == sure_bump or rng.chance(bump_odds) { 1.0 } else { 0.0 })
+    (place, handle): (Point, Point?) = match bumps {
+      :level => (pose.at(x, y), none)
+      :growing => (pose.at(x, y * (1.0 + 1e-7 * share)), none)
+      :after_a_crowd => (pose.at(if i <= sure_bump { share } else { x }, 1.5 * y), none)
+      :in_handles => (pose.at(x, 0.0), pose.at(x, y))
+      :overshooting => (pose.at(x, 0.0), pose.at(x + width / F64(count) + 0.8, 0.8))
+    }
+
+    handles = handle.map(at => Handles { first: at, second: at })
+    Node { point: place, handles, is_pinned: rng.chance(pin_odds / F64(count)) }
   })
 
   for (x, y) in [(width, 0.0), (width, 500.0), (0.0, 500.0)] {
-    nodes.push(Node { point: Point { x, y } })
+    nodes.push(Node { point: pose.at(x, y) })
   }
 
-  // A line has a margin for rounding that grows with its length.
-  is_tolerance = is_curved or rng.below(3) == 0
-  made = Case {
-    outline: Outline { nodes },
-    allowed_error: if is_tolerance { 5.0 } else { 1.0 + one_of([0.0, 3e-7], edit rng) * width },
-    corner_degrees: 180.0,
+  // Both limits have a margin for rounding that grows with a side's length.
+  (allowed_error, tolerance) = if nodes[0].handles is not none or rng.below(3) == 0 {
+    (5.0, 1.0 - 1.5e-9 * width)
+  } else {
+    (1.0 + one_of([0.0, 3e-7], edit rng) * width, 3.0)
   }
 
-  (
-    made,
-    Straightness {
-      length: width / 5.0,
-      tolerance: if is_tolerance { 1.0 - 1.5e-9 * width } else { 3.0 },
-    },
-  )
+  made = Case { outline: Outline { nodes }, allowed_error, corner_degrees: 180.0 }
+  (made, Straightness { length: width / 5.0, tolerance })
+}
+
+type Bumps = level | growing | after_a_crowd | in_handles | overshooting
+
+// Far from the origin, it's the plain check that refuses a side.
+data Pose { angle: F64, offset: F64 }
+
+fn Pose.at(self, x: F64, y: F64) -> Point {
+  (cos, sin) = (@angle.cos(), @angle.sin())
+  Point { x: @offset + x * cos - y * sin, y: @offset + x * sin + y * cos }
 }
 
 fn shaken(point: Point, noise: F64, edit rng: Rng) -> Point {

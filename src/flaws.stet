@@ -1,0 +1,92 @@
+// Rules out sides from one node without checking each of them in full. An edge that keeps one from
+// being straight usually spoils the shorter ones too, so it's remembered and tried first.
+
+import ./candidates { Fitter }
+import ./geometry { Curve, Segment }
+import ./plain
+import ./straight { Part, Side, Straightness }
+
+pub type Flaws {
+  pub readonly fitter: read Fitter,
+  wanted: Straightness,
+  checks_each: Bool,       // Whether the plain check has to accept a sample too.
+  edges: List<Edge>,       // Those of the side that has the most. A step is a position among them.
+  known: List<Size> = [],  // The steps that have spoiled a side.
+}
+  claim every edge in @edges { edge.is_on(@fitter) }
+  claim every step in @known { step < @edges.size }
+
+data Edge { index: Size, part: Part }
+
+spec fn Edge.is_on(self, fitter: Fitter) -> Bool {
+  @part.start <= @index < @part.end <= fitter.outline.nodes.size
+}
+
+pub fn Flaws.new(fitter: Fitter, wanted: Straightness, checks_each: Bool, longest: Side) -> Flaws {
+  proved require longest.is_on(fitter.outline)
+  claim never panics
+  claim terminates
+  claim identical(result.fitter, fitter)
+
+  var edges = List<Edge>()
+  for part in straight.parts_of(longest, fitter.outline) {
+    for index in part.start..part.end { edges.push(Edge { index, part }) }
+  }
+
+  Flaws { fitter, wanted, checks_each, edges }
+}
+
+// Says whether a node, a handle or a sample is too far from a side, which has to begin where the
+// longest does.
+pub fn Flaws.spoil(edit self, side: Side) -> Bool {
+  proved require side.is_on(@fitter.outline)
+  claim never panics except ["deep recursion"]
+  claim terminates
+  claim identical(@fitter, old @fitter)
+
+  count = straight.edge_count(side, @fitter.outline)
+  chord = straight.chord_and_limit(side, @fitter.outline, @wanted)
+  @known.retain(step => step < count)
+  if @known.any(step => @excess(step, count, chord) > 0.0) { return true }
+
+  // This takes the worst edge within twice the distance from the end to the last bad one. So a long
+  // search finds an edge that many shorter sides have too, and that they don't just scrape past.
+  var worst: Size? = none, most = 0.0, earliest = 0
+  for step, _ in reverse @edges.first_items(count) {
+    if step < earliest { break }
+    excess = @excess(step, count, chord)
+    if not (excess > most) { continue }
+    if worst is none { earliest = 2 * step - count }
+    (worst, most) = (step, excess)
+  }
+
+  @known.push(worst else return false)
+  true
+}
+
+// Returns how far an edge goes beyond the limits of the side with `count` edges, or else 0.
+fn Flaws.excess(self, step: Size, count: Size, chord: (Segment, F64)) -> F64 {
+  proved require step < count and step < @edges.size
+  claim never panics except ["deep recursion"]
+  claim terminates
+
+  Edge { index, part } = @edges[step]
+  (node, samples) = (@fitter.outline.nodes[index], @fitter.samples)
+  (whole, tolerance) = chord
+  var most = max(0.0, whole.distance_to(node.point) - tolerance)
+  if node.handles is some(both) {
+    most = max(most, max(whole.distance_to(both.first), whole.distance_to(both.second)) - tolerance)
+  }
+
+  (start, end) = (part.start, min(part.end, index + count - step))
+  if end == start + 1 { return most }
+  (line, limit) = @fitter.line_and_limit(start, end)
+  for sample in samples.between(index, index + 1) {
+    most = max(most, line.distance_to(sample) - limit)
+    if not @checks_each { continue }
+    curve = Curve { start: samples.node_point(start), handles: none, end: samples.node_point(end) }
+    most = max(most, plain.measure(curve, sample).error - @fitter.allowed_error)
+  }
+
+  most
+}
