@@ -21,23 +21,18 @@ pub fn originals(outline: Outline, most: F64) -> List<Size> {
   claim result.size == outline.nodes.size and result.all(each => each < outline.nodes.size)
 
   count = outline.nodes.size
-  var found: List<Size> = List.filled_by(count, node => node)
+  var found: List<Size> = List.filled_by(count, node => node), is_taken = List.filled(count, false)
   for index, node in outline.nodes {
-    if found[index] != index or not (index == 0 or node.is_pinned) { continue }
+    if is_taken[index] or not (index == 0 or node.is_pinned) { continue }
+    is_taken[index] = true
     for later in index + 1..count {
-      if found[later] != later or not stays_near(outline.edge(later - 1), node.point, most) {
-        break
-      }
-
-      found[later] = index
+      if is_taken[later] or not stays_near(outline.edge(later - 1), node.point, most) { break }
+      (found[later], is_taken[later]) = (index, true)
     }
 
-    for earlier in reverse 1..(if index == 0 { count } else { index }) {
-      if found[earlier] != earlier or not stays_near(outline.edge(earlier), node.point, most) {
-        break
-      }
-
-      found[earlier] = index
+    for earlier in reverse 0..(if index == 0 { count } else { index }) {
+      if is_taken[earlier] or not stays_near(outline.edge(earlier), node.point, most) { break }
+      (found[earlier], is_taken[earlier]) = (index, true)
     }
   }
 

@@ -33,6 +33,11 @@ test "an own edge that is found late settles a search as an early one does" {
   expect agrees(case.outline, case.allowed_error, case.corner_degrees)
 }
 
+test "a pin that has had its turn doesn't become a copy of a later one" {
+  (case, _) = sided.case(5152, 60)
+  expect agrees(case.outline, case.allowed_error, case.corner_degrees)
+}
+
 test "outlines with straight sides get the reference's answers" (seed: u64) {
   (case, wanted) = sided.case(seed, 30)
   expect agrees(case.outline, case.allowed_error, case.corner_degrees, wanted)
