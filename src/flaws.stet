@@ -45,16 +45,22 @@ pub fn Flaws.spoil(edit self, side: Side) -> Bool {
   claim identical(@fitter, old @fitter)
 
   count = straight.edge_count(side, @fitter.outline)
-  chord = straight.chord_and_limit(side, @fitter.outline, @wanted)
+  last = @edges.first_items(count).last() else return false
+  limits = Limits {
+    chord: straight.chord_and_limit(side, @fitter.outline, @wanted),
+    last_part: Part { start: last.part.start, end: last.index + 1 },
+    last_line: @fitter.line_and_limit(last.part.start, last.index + 1),
+  }
+
   @known.retain(step => step < count)
-  if @known.any(step => @excess(step, count, chord) > 0.0) { return true }
+  if @known.any(step => @excess(step, limits) > 0.0) { return true }
 
   // This takes the worst edge within twice the distance from the end to the last bad one. So a long
   // search finds an edge that many shorter sides have too, and that they don't just scrape past.
   var worst: Size? = none, most = 0.0, earliest = 0
   for step, _ in reverse @edges.first_items(count) {
     if step < earliest { break }
-    excess = @excess(step, count, chord)
+    excess = @excess(step, limits)
     if not (excess > most) { continue }
     if worst is none { earliest = 2 * step - count }
     (worst, most) = (step, excess)
@@ -64,23 +70,28 @@ pub fn Flaws.spoil(edit self, side: Side) -> Bool {
   true
 }
 
-// Returns how far an edge goes beyond the limits of the side with `count` edges, or else 0.
-fn Flaws.excess(self, step: Size, count: Size, chord: (Segment, F64)) -> F64 {
-  proved require step < count and step < @edges.size
+// What one side's edges are measured against. Its other parts are the same as the longest side's.
+data Limits { chord: (Segment, F64), last_part: Part, last_line: (Segment, F64) }
+
+// Returns how far an edge goes beyond a side's limits, or else 0.
+fn Flaws.excess(self, step: Size, limits: Limits) -> F64 {
+  proved require step < @edges.size
+  proved require limits.last_part.start < limits.last_part.end <= @fitter.outline.nodes.size
   claim never panics except ["deep recursion"]
   claim terminates
 
   Edge { index, part } = @edges[step]
   (node, samples) = (@fitter.outline.nodes[index], @fitter.samples)
-  (whole, tolerance) = chord
+  (whole, tolerance) = limits.chord
   var most = max(0.0, whole.distance_to(node.point) - tolerance)
   if node.handles is some(both) {
     most = max(most, max(whole.distance_to(both.first), whole.distance_to(both.second)) - tolerance)
   }
 
-  (start, end) = (part.start, min(part.end, index + count - step))
+  is_last = part.start == limits.last_part.start
+  Part { start, end } = if is_last { limits.last_part } else { part }
   if end == start + 1 { return most }
-  (line, limit) = @fitter.line_and_limit(start, end)
+  (line, limit) = if is_last { limits.last_line } else { @fitter.line_and_limit(start, end) }
   for sample in samples.between(index, index + 1) {
     most = max(most, line.distance_to(sample) - limit)
     if not @checks_each { continue }
