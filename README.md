@@ -61,6 +61,13 @@ pixels' edges, at an allowed error of 1 and the default `corner_degrees`:
 
 Anything smaller can't always show whether it was round or pointed, so it may be taken for either.
 
+## Corners in a drawing
+Rounded or relative coordinates leave points that just miss each other. A handle within a tenth of
+the allowed error of its node doesn't hide a corner. Nor does a node that repeats the start or a pin
+that closely: the start or pin is the corner, and the copy goes if it can. Small details, shallow
+notches between small discs, and other turns that are split between two nodes may not be corners.
+NOTES.md has the exact rules.
+
 ## Keeping straight sides straight
 The fewest curves may bow a side: a card with rounded corners can come back as just four of them.
 To prevent that, say how long a side has to be, and how far its nodes and handles may stray from it:
@@ -112,7 +119,8 @@ degrees at 1 decimal.
 
 ## How it works
 1. The outline's *samples* are its nodes, and more points along its longer edges.
-2. Its start, pins and corners cut it into runs. Any two nodes of a run are a candidate stretch.
+2. Its corners are found (src/joints.stet), with near misses put right (src/tidying.stet). They, the
+   start and the pins cut it into runs. Any two nodes of a run are a candidate stretch.
    If sides are asked for, their ends cut it too, and a run on a side is one line (src/sides.stet).
 3. Each of 16 SIMD lanes takes a candidate, and alternates between fitting a cubic and sliding the
    samples to their nearest places on it (src/batch.stet). A quick probe on 16 samples rules out
@@ -144,7 +152,7 @@ Finding sides takes up to about 1 ms on one of the load's icons, and often saves
 fitting. A tilted square of 20,000 lines takes 25 ms in all, with sides or without. The slow case is
 thousands of nodes in a row that are nearly but not quite straight, where time grows with the square
 of their number. With its sides bowed by 5 times the tolerance, that square takes 0.3 s, and with a
-tolerance far above the allowed error, up to 1.3 s. A ragged edge of 4,000 nodes, whose bumps are
+tolerance far above the allowed error, about 2 s. A ragged edge of 4,000 nodes, whose bumps are
 just too high, takes up to about 1 s.
 
 Asking for decimals takes about as long, unless they are too few for the allowed error. Then most
@@ -218,6 +226,9 @@ second search if it has to, but it's proved that the answer of that search passe
   every run of edges (tests/reference/sides.stet).
 - New curves meet sides without a kink, and with exactly level or upright handles beside such sides.
 - Asking for sides changes no corner, and changes nothing else in an outline that has none.
+- Tracings within the limits above get their corners and no others (tests/traced_corners.tests).
+- A handle that just misses its node, or a copy of a start or pin at a corner, changes no corner.
+- The time to find sides grows at worst with the square of the nodes (tests/ragged_sides.stet).
 - Corners are found, and curves meet smoothly elsewhere. With decimals, they and the curves beside
   sides may meet at the angle that rounding gives them, but no handle turns by 90 degrees.
 - A rounded handle is the nearest to the fitted one, and prints with no more decimals. It's compared
