@@ -1,11 +1,9 @@
-import ./src/shapes { chopped, circle, drop, flower, point, rectangle, star, traced }
+import ./src/shapes {
+  chopped, circle, drop, flower, point, rectangle, scaled, shifted, star, traced, turned,
+}
 
 fn simplified(outline: Outline, allowed_error: F64) -> Simplified {
   simplify([outline], allowed_error)[0]
-}
-
-fn moved(outline: Outline, scale: F64, offset: F64) -> Outline {
-  Outline.polygon(outline.nodes.map(node => node.point.times(scale).plus(point(offset, offset))))
 }
 
 test "each outline of an icon is simplified, in order" {
@@ -71,11 +69,7 @@ test "corner_degrees says which turns are corners" {
 }
 
 test "a right angle is a corner of 90 degrees on a tilted rectangle too" {
-  across = point((10.0).to_radians().cos(), (10.0).to_radians().sin())
-  tilted = Outline.polygon(rectangle(100.0, 60.0).nodes.map(node => {
-    across.times(node.point.x).plus(point(-across.y, across.x).times(node.point.y))
-  }))
-
+  tilted = turned(rectangle(100.0, 60.0), 10.0)
   expect simplify([chopped(tilted, 10)], 1.0, 90.0)[0].corners == [0, 10, 20, 30]
 }
 
@@ -119,12 +113,13 @@ test "the icon's size and place make no difference" {
   (scale, offset) = each((1e-30, 0.0), (1e30, 0.0), (1.0, 1e9))
   petals = flower(50.0, 5, 8.0, 150)
   expected = simplified(petals, 0.3).outline.nodes.size
-  expect simplified(moved(petals, scale, offset), 0.3 * scale).outline.nodes.size == expected
+  moved = shifted(scaled(petals, scale), offset, offset)
+  expect simplified(moved, 0.3 * scale).outline.nodes.size == expected
 }
 
 test "a huge or tiny rectangle keeps its corners and loses its other nodes" {
   scale = each(1e-200, 1e200)
-  answer = simplified(moved(chopped(rectangle(100.0, 60.0), 10), scale, 0.0), 0.5 * scale)
+  answer = simplified(scaled(chopped(rectangle(100.0, 60.0), 10), scale), 0.5 * scale)
   expect answer.corners == [0, 10, 20, 30] and answer.sources == [0, 10, 20, 30]
 }
 

@@ -1,4 +1,4 @@
-import ./shapes { chopped, circle, drop, point, rectangle, star, traced }
+import ./shapes { chopped, circle, drop, point, polygon, rectangle, star, traced }
 
 fn joints_of(outline: Outline, allowed_error: F64) -> List<Joint> {
   find(outline, Samples.of(outline, allowed_error), allowed_error, 35.0)
@@ -63,8 +63,7 @@ test "a node that was drawn smooth keeps its direction, however tight the bend" 
 
 test "a large allowed error doesn't turn a corner's steps into more corners" {
   places = [(0.0, 0.0), (100.0, 0.0), (100.0, 0.5), (100.5, 0.5), (100.5, 100.0), (0.0, 100.0)]
-  outline = Outline.polygon(places.map(((x, y)) => point(x, y)))
-  expect corners_of(outline, 10.0) == [0, 1, 4, 5]
+  expect corners_of(polygon(places), 10.0) == [0, 1, 4, 5]
 }
 
 test "a sharp turn is a hairpin unless it's a corner" {

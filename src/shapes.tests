@@ -5,6 +5,10 @@ import ./geometry { Curve, Handles, Node, Outline, Point }
 
 pub fn point(x: F64, y: F64) -> Point { Point { x, y } }
 
+pub fn polygon(places: [(F64, F64)]) -> Outline {
+  Outline.polygon(places.map(((x, y)) => point(x, y)))
+}
+
 // Goes counterclockwise around the origin, from the positive x axis.
 pub fn circle(radius: F64, count: Size) -> Outline { flower(radius, 0, 0.0, count) }
 
@@ -53,6 +57,8 @@ pub fn card() -> Outline {
 
   Outline { nodes }
 }
+
+pub fn cut_card() -> Outline { chopped(card(), 20) }
 
 // Cuts each edge into pieces without changing the shape, as combining shapes does.
 pub fn chopped(outline: Outline, pieces: Int) -> Outline {
@@ -111,6 +117,36 @@ pub fn along_pixels(is_inside: fn(Point) -> Bool) -> Outline {
   }
 }
 
+// Gives an outline from `along_pixels` a node at every pixel's corner along it.
+pub fn at_every_pixel(tracing: Outline) -> Outline {
+  var points = List<Point>()
+  for index in 0..tracing.nodes.size {
+    edge = tracing.edge(index)
+    var at = edge.start
+    while at != edge.end {
+      points.push(at)
+      at = at.plus(edge.leaving().unit())
+    }
+  }
+
+  Outline.polygon(points)
+}
+
+pub fn started_at(outline: Outline, node: Size) -> Outline {
+  Outline { nodes: outline.nodes[node..] + outline.nodes[..node] }
+}
+
+// Goes the other way round, from the same start.
+pub fn backward(outline: Outline) -> Outline {
+  Outline {
+    nodes: List.filled_by(outline.nodes.size, i => {
+      edge = outline.edge(outline.nodes.size - 1 - i)
+      handles = edge.handles.map(both => Handles { first: both.second, second: both.first })
+      Node { ..outline.nodes[(-i).floor_mod(outline.nodes.size)], handles }
+    }),
+  }
+}
+
 pub fn mapped(outline: Outline, move: fn(Point) -> Point) -> Outline {
   Outline {
     nodes: outline.nodes.map(node => Node {
@@ -121,6 +157,14 @@ pub fn mapped(outline: Outline, move: fn(Point) -> Point) -> Outline {
       }),
     }),
   }
+}
+
+pub fn scaled(outline: Outline, factor: F64) -> Outline {
+  mapped(outline, place => place.times(factor))
+}
+
+pub fn shifted(outline: Outline, x: F64, y: F64) -> Outline {
+  mapped(outline, place => place.plus(point(x, y)))
 }
 
 pub fn turned(outline: Outline, degrees: F64) -> Outline {

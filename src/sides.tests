@@ -2,12 +2,10 @@ import ../tests/comparing { Case }
 import ../tests/reference/candidates as reference_candidates
 import ../tests/reference/sides as reference_sides
 import ../tests/sided
-import ./geometry { Outline }
-import ./shapes { point }
+import ./shapes { polygon, shifted }
 
 fn sides_of(places: [(F64, F64)], length: F64, tolerance: F64) -> List<(Size, Size)> {
-  outline = Outline.polygon(places.map(((x, y)) => point(x, y)))
-  found = find(Fitter.new(outline, 0.5, 35.0), Straightness { length, tolerance })
+  found = find(Fitter.new(polygon(places), 0.5, 35.0), Straightness { length, tolerance })
   found.map(side => (side.first, side.last))
 }
 
@@ -51,7 +49,7 @@ fn expect_ranked_sides(case: Case, wanted: Straightness) {
 test "the plain check overrules a side where rounding moves its line" {
   // Out here, coordinates are multiples of 0.125.
   places = List.filled_by(12, i => (F64(i), F64(i * 3 / 4) / 8.0)) + [(5.0, 9.0)]
-  outline = Outline.polygon(places.map(((x, y)) => point(1e15 + x, 1e15 + y)))
+  outline = shifted(polygon(places), 1e15, 1e15)
   fitter = Fitter.new(outline, 0.1, 35.0)
   wanted = Straightness { length: 2.0, tolerance: 0.1 }
   expect not choose(fitter, wanted, false).all(side => straight.passes_check(side, fitter))

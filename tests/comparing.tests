@@ -1,5 +1,5 @@
 import ../demo/icon_set
-import ../src/shapes { flower }
+import ../src/shapes { flower, polygon, scaled }
 import ./rounded
 import ./sided
 
@@ -16,7 +16,7 @@ test "odd outlines get the reference's answers" (seed: u64) {
 type Places = List<(F64, F64)> where it.size <= 6
 
 test "any numbers get the reference's answers" (places: Places, allowed_error: F64) {
-  outline = Outline.polygon(places.map(((x, y)) => Point { x, y }))
+  outline = polygon(places)
   if allowed_error.is_finite() and outline.nodes.all(node => node.point.is_finite()) {
     expect agrees(outline, allowed_error.abs(), each(35.0, 180.0))
   }
@@ -24,7 +24,7 @@ test "any numbers get the reference's answers" (places: Places, allowed_error: F
 
 test "an icon at the edge of the range of numbers gets the reference's answer" {
   scale = each(1e-320, 1e-310, 1e-300, 1e-160, 1e150, 1e160, 1e300, 1e306, 7e306)
-  outline = Outline.polygon(flower(20.0, 3, 4.0, 24).nodes.map(node => node.point.times(scale)))
+  outline = scaled(flower(20.0, 3, 4.0, 24), scale)
   expect agrees(outline, each(0.2, 20.0) * scale, each(35.0, 180.0))
 }
 

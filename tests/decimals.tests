@@ -1,7 +1,7 @@
 // Examples of what a caller gets by asking for decimals.
 
 import fewer { Handles, Node, Outline, Point, Simplified, Straightness, simplify }
-import ../src/shapes { card, chopped, circle, mapped, point, rectangle }
+import ../src/shapes { card, chopped, circle, cut_card, point, rectangle, shifted }
 import ./every_candidate
 
 fn with_sides(outline: Outline, decimals: Int) -> Simplified {
@@ -15,8 +15,6 @@ fn curves_of(answer: Simplified) -> List<Text> {
     "({both.first.x},{both.first.y}) ({both.second.x},{both.second.y})"
   })
 }
-
-fn cut_card() -> Outline { chopped(card(), 20) }
 
 const card_nodes: List<Size> = [0, 20, 40, 60, 80, 100, 120, 140]
 
@@ -40,7 +38,7 @@ test "with 0 decimals it keeps the same nodes, and the mark is of the rounded cu
 }
 
 test "level and upright handles stay so, and no zero is negative" {
-  answer = with_sides(mapped(cut_card(), at => at.plus(point(-21.125, 0.125))), 1)
+  answer = with_sides(shifted(cut_card(), -21.125, 0.125), 1)
   expect answer.sources == card_nodes and answer.outline.nodes[0].point == point(0.875, 18.125)
   expect curves_of(answer) == [
     "(0.875,19.2) (0,20.125)",

@@ -3,21 +3,10 @@
 import fewer { Handles, Node, Outline, Point, simplify }
 import math { tau }
 import random { Rng }
-import ../src/shapes { card, chopped, circle, drop, mapped, point, rectangle }
-import ./comparing { one_of }
-
-fn polygon(places: [(F64, F64)]) -> Outline { Outline.polygon(places.map(((x, y)) => point(x, y))) }
-
-// Goes the other way round, from the same start.
-fn backward(outline: Outline) -> Outline {
-  Outline {
-    nodes: List.filled_by(outline.nodes.size, i => {
-      edge = outline.edge(outline.nodes.size - 1 - i)
-      handles = edge.handles.map(both => Handles { first: both.second, second: both.first })
-      Node { ..outline.nodes[(-i).floor_mod(outline.nodes.size)], handles }
-    }),
-  }
+import ../src/shapes {
+  backward, card, chopped, circle, drop, mapped, point, polygon, rectangle, started_at,
 }
+import ./comparing { one_of }
 
 test "a handle that just misses its node doesn't hide a corner" {
   (third, second) = each(((15.0, 8.0), point(16.0, 5.0)), ((10.0, 10.0), point(13.0, 5.0)))
@@ -172,9 +161,8 @@ test "a pinned copy stays, and costs no other node" {
 }
 
 test "a start that is just beside a corner of a finely cut outline takes the corner" {
-  nodes = chopped(circle(4.0, 8), 100).nodes
-  start = each(797, 798, 799, 1, 2, 3)
-  corners = simplify([Outline { nodes: nodes[start..] + nodes[..start] }], 1.0)[0].corners
+  outline = started_at(chopped(circle(4.0, 8), 100), each(797, 798, 799, 1, 2, 3))
+  corners = simplify([outline], 1.0)[0].corners
   expect corners.size == 8 and corners[0] == 0
 }
 

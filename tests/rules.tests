@@ -4,7 +4,8 @@
 import fewer { Curve, Handles, Node, Outline, Point, Simplified, Straightness, simplify }
 import random
 import ../src/shapes {
-  card, chopped, circle, drop, flower, mapped, point, rectangle, star, traced, turned,
+  card, chopped, circle, cut_card, drop, flower, mapped, point, polygon, rectangle, scaled, shifted,
+  star, started_at, traced, turned,
 }
 import ./comparing
 import ./every_candidate
@@ -219,7 +220,7 @@ test "no allowed error makes a shape vanish, swell or turn inside out" (seed: u6
 
   // Nor does rounding, even if the whole shape is smaller than the last decimal.
   scale = (0.002).pow(rng.float())
-  small = mapped(original, place => place.times(scale).plus(point(0.3, 0.4)))
+  small = shifted(scaled(original, scale), 0.3, 0.4)
   coarse = simplify([small], allowed_error * scale, degrees, decimals: 0)[0]
   expect 1.0 / 3.0 < area_of(coarse.outline) / area_of(small) < 3.0
 }
@@ -295,7 +296,7 @@ test "no scribble shrinks to a speck" (scribbles: Scribbles, error_level: u8) {
 type Places = List<(F64, F64)> where it.size <= 6
 
 test "no numbers make it panic or move a kept point" (places: Places, allowed_error: F64) {
-  original = Outline.polygon(places.map(((x, y)) => point(x, y)))
+  original = polygon(places)
   answers = simplify([original], allowed_error) catch _ {
     is_in_range = allowed_error.is_finite() and allowed_error >= 0.0
     expect not (is_in_range and original.nodes.all(node => node.point.is_finite()))
@@ -308,7 +309,7 @@ test "no numbers make it panic or move a kept point" (places: Places, allowed_er
 
 test "an icon at the edge of the range of numbers keeps the rules" {
   scale = each(1e-320, 1e-300, 1e-160, 1e150, 1e160, 1e300, 1e306, 7e306)
-  original = Outline.polygon(flower(20.0, 3, 4.0, 18).nodes.map(node => node.point.times(scale)))
+  original = scaled(flower(20.0, 3, 4.0, 18), scale)
   allowed_error = each(0.2, 20.0) * scale
   answer = simplify([original], allowed_error)[0]
   expect_kept_points(original, answer)
@@ -328,8 +329,7 @@ test "an outline's units make no difference to its answer" (seed: u64, exponent:
 
   scale = (2.0).powi(exponent)
   expected = simplify([case.outline], case.allowed_error)[0]
-  answer =
-    simplify([mapped(case.outline, place => place.times(scale))], case.allowed_error * scale)[0]
+  answer = simplify([scaled(case.outline, scale)], case.allowed_error * scale)[0]
   expect answer.corners == expected.corners and answer.sources == expected.sources
   error = (answer.worst?.error else 0.0) / scale
   expect error.is_near(expected.worst?.error else 0.0, 1e-6 * case.allowed_error)
@@ -337,8 +337,7 @@ test "an outline's units make no difference to its answer" (seed: u64, exponent:
 
 test "the plain check overrules the lanes where rounding moves the curves" {
   // Out here, coordinates are multiples of 0.125.
-  far = point(1e15, 1e15)
-  original = Outline.polygon(flower(20.0, 3, 4.0, 80).nodes.map(node => node.point.plus(far)))
+  original = shifted(flower(20.0, 3, 4.0, 80), 1e15, 1e15)
   allowed_error = each(0.1, 0.12, 0.15, 0.2)
   answer = simplify([original], allowed_error)[0]
   expect_kept_points(original, answer)
@@ -346,11 +345,7 @@ test "the plain check overrules the lanes where rounding moves the curves" {
 }
 
 test "a handle that would be beyond the largest number isn't returned" {
-  arc = circle(1e307, 10)
-  original = Outline.polygon(List.filled_by(10, i => {
-    arc.nodes[(i + 3) % 10].point.plus(point(1.69e308, 0.0))
-  }))
-
+  original = shifted(started_at(circle(1e307, 10), 3), 1.69e308, 0.0)
   expect_kept_points(original, simplify([original], 3e307)[0])
 }
 
@@ -445,7 +440,7 @@ test "curves meet a slanted side without a kink, wherever a pin cuts a sliver fr
 }
 
 test "no numbers make sides panic or move a kept point" (places: Places, numbers: [F64; 3]) {
-  original = Outline.polygon(places.map(((x, y)) => point(x, y)))
+  original = polygon(places)
   wanted = Straightness { length: numbers[0].abs(), tolerance: numbers[1].abs() }
   answers = simplify([original], numbers[2].abs(), each(35.0, 180.0), wanted) catch _ {
     expect wanted.length == 0.0
@@ -462,9 +457,10 @@ test "an outline's units make no difference to its sides" (seed: u64, exponent: 
   (case, wanted) = sided.case(seed, 24)
   scale = (2.0).powi(exponent)
   expected = simplify([case.outline], case.allowed_error, 35.0, wanted)[0]
-  scaled = Straightness { length: wanted.length * scale, tolerance: wanted.tolerance * scale }
-  outline = mapped(case.outline, place => place.times(scale))
-  expect simplify([outline], case.allowed_error * scale, 35.0, scaled)[0].sides == expected.sides
+  in_new_units = Straightness { length: wanted.length * scale, tolerance: wanted.tolerance * scale }
+  outline = scaled(case.outline, scale)
+  expect simplify([outline], case.allowed_error * scale, 35.0, in_new_units)[0].sides
+    == expected.sides
 }
 
 // Goes by how the numbers print.
@@ -513,7 +509,7 @@ test "a curve that rounding would make loop isn't used" { expect_rules_with_deci
 test "a handle isn't rounded onto its smooth node, or behind it" {
   // The first handle is 0.11 long, and its y would be rounded down to 2.
   start = point(0.0, each(2.0, 2.01))
-  small = mapped(chopped(card(), 20), at => at.minus(point(22.0, 18.0)).times(0.1).plus(start))
+  small = mapped(cut_card(), at => at.minus(point(22.0, 18.0)).times(0.1).plus(start))
   wanted = Straightness { length: 0.4, tolerance: 0.0 }
   answer = simplify([small], 0.1, straight_sides: wanted, decimals: 0)[0]
   expect answer.sides.size == 4
@@ -522,7 +518,7 @@ test "a handle isn't rounded onto its smooth node, or behind it" {
 
 test "rounded handles keep the rules at the edge of the range of numbers" {
   scale = each(1e-320, 1e-300, 1e-9, 1e5, 1e6, 1e15, 1e300, 7e306)
-  original = Outline.polygon(flower(20.0, 3, 4.0, 18).nodes.map(node => node.point.times(scale)))
+  original = scaled(flower(20.0, 3, 4.0, 18), scale)
   (allowed_error, decimals) = (each(2.0, 20.0) * scale, each(0, 9))
   answer = simplify([original], allowed_error, decimals: decimals)[0]
   expect_short_handles(original, answer, decimals)
@@ -532,7 +528,7 @@ test "rounded handles keep the rules at the edge of the range of numbers" {
 
 test "handles are rounded where the plain check may overrule the lanes" {
   // Out here, coordinates are multiples of 0.125.
-  original = mapped(flower(20.0, 3, 4.0, 80), place => place.plus(point(1e15, 1e15)))
+  original = shifted(flower(20.0, 3, 4.0, 80), 1e15, 1e15)
   (allowed_error, decimals) = (each(0.1, 0.12, 0.15, 0.2), each(0, 9))
   answer = simplify([original], allowed_error, decimals: decimals)[0]
   expect_short_handles(original, answer, decimals)

@@ -1,7 +1,10 @@
 // Examples of what a caller gets by asking for straight sides.
 
 import fewer { Handles, Outline, Point, Simplified, Straightness, simplify }
-import ../src/shapes { card, chopped, circle, mapped, point, turned }
+import ../src/shapes {
+  along_pixels, at_every_pixel, card, chopped, circle, cut_card, mapped, point, polygon, shifted,
+  started_at, turned,
+}
 
 fn with_sides(outline: Outline, length: F64, tolerance: F64 = 0.0, error: F64 = 0.1) -> Simplified {
   simplify([outline], error, straight_sides: Straightness { length, tolerance })[0]
@@ -34,10 +37,6 @@ fn turn_after(outline: Outline, edge: Size) -> F64 {
   outline.edge(edge).arriving().degrees_to(outline.edge((edge + 1) % outline.nodes.size).leaving())
 }
 
-fn polygon(places: [(F64, F64)]) -> Outline { Outline.polygon(places.map(((x, y)) => point(x, y))) }
-
-fn cut_card() -> Outline { chopped(card(), 20) }
-
 test "the cut card gets its four sides back, with level and upright handles" {
   answer = with_sides(cut_card(), each(4.0, 12.0))
   expect sides_of(answer) == [(20, 40), (60, 80), (100, 120), (140, 0)]
@@ -67,8 +66,7 @@ test "the drawn card is unchanged, and still lists its sides" {
 }
 
 test "a side passes over the start and a pin, which stay" {
-  nodes = cut_card().nodes
-  var outline = Outline { nodes: nodes[38..] + nodes[..38] }
+  var outline = started_at(cut_card(), 38)
   outline.nodes[32].is_pinned = true
   answer = with_sides(outline, 4.0)
   expect sides_of(answer) == [(22, 42), (62, 82), (102, 122), (142, 2)]
@@ -110,23 +108,13 @@ test "a side has to be within both the tolerance and the allowed error" {
 
 // Follows the pixels whose centers are in a rectangle of 120 by 80, with corners of radius 16.
 fn traced_card() -> Outline {
-  var points = List<Point>(), at = point(12.0, 0.0), step = point(1.0, 0.0)
-  while points.is_empty() or at != points[0] {
-    points.push(at)
-    at = at.plus(step)
-    inward = point(-step.y, step.x)
-    if not is_in_card(at.plus(step.plus(inward).times(0.5))) {
-      step = inward
-    } else if is_in_card(at.plus(step.minus(inward).times(0.5))) {
-      step = inward.times(-1.0)
-    }
-  }
+  centered = along_pixels(at => {
+    at.distance_to(point(at.x.clamp(-44.0, 44.0), at.y.clamp(-24.0, 24.0))) <= 16.0
+  })
 
-  Outline.polygon(points)
-}
-
-fn is_in_card(at: Point) -> Bool {
-  at.distance_to(point(at.x.clamp(16.0, 104.0), at.y.clamp(16.0, 64.0))) <= 16.0
+  outline = shifted(at_every_pixel(centered), 60.0, 40.0)
+  start = outline.nodes.find_where(node => node.point == point(12.0, 0.0))
+  started_at(outline, start else panic("the first side begins there"))
 }
 
 test "a traced card becomes four lines and four curves" {
@@ -143,8 +131,8 @@ test "a circle has no sides, and the same answer as without asking" {
 }
 
 test "a curve meets a side whose end is a repeated start" {
-  nodes = cut_card().nodes
-  outline = Outline { nodes: nodes[20..] + nodes[..20] + [fewer.Node { point: nodes[20].point }] }
+  var outline = started_at(cut_card(), 20)
+  outline.nodes.push(fewer.Node { point: outline.nodes[0].point })
   answer = with_sides(outline, 4.0)
   expect sides_of(answer) == [(40, 60), (80, 100), (120, 140), (160, 20)]
   expect curves_of(answer) == [20, 60, 100, 140] and has_square_handles(answer.outline)
