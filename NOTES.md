@@ -37,7 +37,7 @@
 - Speed comes before rule 4 in two ways:
   - A probe can rule out a passing stretch in the middle of a run, which costs a node or two. That
     happens on 11 of 100,000 freely drawn outlines, such as `freely_drawn(5830)` in
-    tests/every_candidate.stet.
+    tests/generators.stet.
   - A stretch that doubles back three times along an axis or a diagonal may not be tried. A leg of
     such a zigzag counts if it's longer than twice the allowed error.
 - Among covers of equal size, smooth lines are preferred, then curves, then lines with a kink, and

@@ -1,6 +1,6 @@
 import ../demo/gallery
-import ../tests/comparing
 import ../tests/every_candidate
+import ../tests/generators
 import ../tests/reference/candidates as reference_candidates
 import ../tests/reference/cover as reference_cover
 import ./geometry { Outline }
@@ -94,11 +94,11 @@ test "it does on generated flowers too" (petals: u8, depth: u8, error_level: u8,
 
 test "it does on outlines that double back" (seed: u64) {
   set_time_limit(120s)
-  expect every_candidate.find_fault(every_candidate.doubling_back(seed, 48)) is none
+  expect every_candidate.find_fault(generators.doubling_back(seed, 48)) is none
 }
 
 test "a review's route is kept when it goes beyond the horizon" {
-  case = each(comparing.odd_case(1013, 60), every_candidate.doubling_back(34, 60))
+  case = each(generators.odd(1013, 60), generators.doubling_back(34, 60))
   expect every_candidate.find_fault(case) is none
 }
 
@@ -109,14 +109,14 @@ test "a probe doesn't rule out a noisy stretch that only just passes" {
 
 test "a probe doesn't rule out a stretch that doubles back" {
   seed: u64 = each(4413, 10057, 20321, 20524, 21980, 40197, 45798, 48123)
-  expect every_candidate.find_fault(every_candidate.doubling_back(seed, 60)) is none
+  expect every_candidate.find_fault(generators.doubling_back(seed, 60)) is none
 }
 
 // With so many stretches refused, neighbors need different numbers of them, and searches often
 // have to wait for each other.
 test "searches that are under way together choose what the reference does" (seed: u64, odds: u8) {
   set_time_limit(120s)
-  case = comparing.odd_case(seed, 90)
+  case = generators.odd(seed, 90)
   allowed_error = max(case.allowed_error, 0.5)
   must_keep = case.outline.nodes.map(node => node.is_pinned)
   var fitter = Fitter.new(case.outline, allowed_error, 180.0)

@@ -1,4 +1,4 @@
-import ../tests/comparing
+import ../tests/generators
 import ../tests/reference/horizon as reference_horizon
 import ../tests/reference/sampling as reference_sampling
 import ./geometry { Curve, Handles, Outline }
@@ -30,7 +30,7 @@ test "it never cuts short points that are near one curve" (
 }
 
 test "each review gets the horizon that the reference finds" (seed: u64) {
-  case = comparing.odd_case(seed, 400)
+  case = generators.odd(seed, 400)
   samples = Samples.of(case.outline, max(case.allowed_error, 0.3))
   reference = reference_sampling.Samples.of(case.outline, max(case.allowed_error, 0.3))
   last = case.outline.nodes.size

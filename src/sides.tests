@@ -1,7 +1,6 @@
-import ../tests/comparing { Case }
+import ../tests/generators { Case }
 import ../tests/reference/candidates as reference_candidates
 import ../tests/reference/sides as reference_sides
-import ../tests/sided
 import ./shapes { polygon, shifted }
 
 fn sides_of(places: [(F64, F64)], length: F64, tolerance: F64) -> List<(Size, Size)> {
@@ -29,12 +28,12 @@ test "a tie goes to the side with more edges, and then to the lower first index"
 }
 
 test "the sides are those that ranking every run of edges gives" (seed: u64) {
-  (case, wanted) = sided.case(seed, 40)
+  (case, wanted) = generators.with_sides(seed, 40)
   expect_ranked_sides(case, wanted)
 }
 
 test "so they are on an edge that just fails to be straight" (seed: u64) {
-  (case, wanted) = sided.ragged(seed, 24)
+  (case, wanted) = generators.ragged(seed, 24)
   expect_ranked_sides(case, wanted)
 }
 

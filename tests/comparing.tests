@@ -1,7 +1,6 @@
 import ../demo/icon_set
 import ../src/shapes { flower, polygon, scaled }
-import ./rounded
-import ./sided
+import ./generators
 
 test "small icons get the reference's answers" {
   icon = icon_set.icon(each(0..24), 0.12)
@@ -9,7 +8,7 @@ test "small icons get the reference's answers" {
 }
 
 test "odd outlines get the reference's answers" (seed: u64) {
-  case = odd_case(seed, 40)
+  case = generators.odd(seed, 40)
   expect agrees(case.outline, case.allowed_error, case.corner_degrees)
 }
 
@@ -29,21 +28,21 @@ test "an icon at the edge of the range of numbers gets the reference's answer" {
 }
 
 test "an own edge that is found late settles a search as an early one does" {
-  case = odd_case(311, 400)
+  case = generators.odd(311, 400)
   expect agrees(case.outline, case.allowed_error, case.corner_degrees)
 }
 
 test "a pin that has had its turn doesn't become a copy of a later one" {
-  (case, _) = sided.case(5152, 60)
+  (case, _) = generators.with_sides(5152, 60)
   expect agrees(case.outline, case.allowed_error, case.corner_degrees)
 }
 
 test "outlines with straight sides get the reference's answers" (seed: u64) {
-  (case, wanted) = sided.case(seed, 30)
+  (case, wanted) = generators.with_sides(seed, 30)
   expect agrees(case.outline, case.allowed_error, case.corner_degrees, wanted)
 }
 
 test "outlines with decimals get the reference's answers" (seed: u64) {
-  (case, wanted, decimals) = rounded.case(seed, 24)
+  (case, wanted, decimals) = generators.with_decimals(seed, 24)
   expect agrees(case.outline, case.allowed_error, case.corner_degrees, wanted, decimals)
 }

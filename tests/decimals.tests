@@ -2,7 +2,7 @@
 
 import fewer { Handles, Node, Outline, Point, Simplified, Straightness, simplify }
 import ../src/shapes { card, chopped, circle, cut_card, point, rectangle, shifted }
-import ./every_candidate
+import ./generators
 
 fn with_sides(outline: Outline, decimals: Int) -> Simplified {
   wanted = Straightness { length: 4.0, tolerance: 0.0 }
@@ -106,7 +106,7 @@ test "a curve that rounding would take beyond the allowed error isn't used" {
 
 test "a tight bend that is still near enough once it's rounded keeps no more nodes" {
   (seed, decimals) = each((10, 2), (8, 1))
-  case = every_candidate.freely_drawn(u64(seed))
+  case = generators.freely_drawn(u64(seed))
   answer = simplify([case.outline], case.allowed_error, decimals: decimals)[0]
   expect answer.sources.size == simplify([case.outline], case.allowed_error)[0].sources.size
 }

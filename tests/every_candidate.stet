@@ -1,17 +1,14 @@
 // The plain version of the search. It gives every candidate a full fit, with no probes, horizons or
 // reviews, and shares only the fits with the real one.
 
-import math { tau }
-import random { Rng }
-import ../demo/icon_set
 import ../src/batch { lane_count }
 import ../src/candidates { Fitter }
 import ../src/cover
-import ../src/geometry { Handles, Node, Outline, Point }
+import ../src/geometry { Point }
 import ../src/rounding { Decimals }
 import ../src/sides
 import ../src/straight { Straightness }
-import ./comparing { Case }
+import ./generators { Case }
 
 // The fewest stretches that cover an outline: out of all that pass, out of those that the search
 // has to try, and out of those of them that no probe may rule out, since they touch a kept node.
@@ -111,37 +108,3 @@ pub fn find_fault(
   if least.of_all <= found <= most { return none }
   "it found {found} stretches, and not {least.of_all} to {most}"
 }
-
-// Returns an oval whose pen keeps going back over its own track, so that one curve can pass near
-// all of a stretch that zigzags. Its turns aren't corners, which would cut it into short runs.
-pub fn doubling_back(seed: u64, most_nodes: Size) -> Case {
-  var rng = random.new(seed)
-  count = most_nodes / 2 + rng.below(most_nodes / 2)
-  (swing, period) = (3.0 + 7.0 * rng.float(), 1.5 + 4.0 * rng.float())
-  (radius, height) = (F64(count) / 6.0, [1.0, 0.5, 0.1][rng.below(3)])
-  noise = [0.0, 0.3, 1.0][rng.below(3)]
-  outline = Outline.polygon(List.filled_by(count, i => {
-    angle = tau * (F64(i) + swing * (F64(i) / period).sin()) / F64(count)
-    reach = radius + noise * rng.float()
-    Point { x: reach * angle.cos(), y: height * reach * angle.sin() }
-  }))
-
-  Case { outline, allowed_error: 0.5 + 2.0 * rng.float(), corner_degrees: 180.0 }
-}
-
-// Returns a few curves with handles anywhere, cut into pieces. They have tight bends, loops and
-// near cusps, where a fit is slow to settle.
-pub fn freely_drawn(seed: u64) -> Case {
-  var rng = random.new(seed)
-  count = 2 + rng.below(4)
-  nodes = List.filled_by(count, _ => Node {
-    point: anywhere(edit rng),
-    handles: Handles { first: anywhere(edit rng), second: anywhere(edit rng) },
-  })
-
-  pieces = F64(count * (3 + rng.below(12)))
-  outline = icon_set.cut([Outline { nodes }], pieces, true)[0]
-  Case { outline, allowed_error: 0.7 * (0.005).pow(rng.float()), corner_degrees: 35.0 }
-}
-
-fn anywhere(edit rng: Rng) -> Point { Point { x: rng.float(), y: rng.float() } }

@@ -7,19 +7,18 @@ import error
 import parallel
 import ./comparing
 import ./every_candidate
-import ./rounded
-import ./sided
+import ./generators
 
 fn main() {
   numbers = Env.args().map(arg => arg.to_int() else panic("the arguments are numbers"))
   most_nodes = numbers.get(1) else 300
   count = numbers.get(0) else 400
   parallel.each_index(count, seed => {
-    if every_candidate.find_fault(comparing.odd_case(u64(seed), most_nodes)) is some(fault) {
+    if every_candidate.find_fault(generators.odd(u64(seed), most_nodes)) is some(fault) {
       fail error.other("odd outline {seed}: {fault}")
     }
 
-    case = every_candidate.doubling_back(u64(seed), most_nodes)
+    case = generators.doubling_back(u64(seed), most_nodes)
     if every_candidate.find_fault(case) is some(fault) {
       fail error.other("outline {seed} that doubles back: {fault}")
     }
@@ -31,7 +30,7 @@ fn main() {
 
   // These are small, and it takes many to meet a probe that doesn't settle.
   parallel.each_index(25 * count, seed => {
-    case = every_candidate.freely_drawn(u64(seed))
+    case = generators.freely_drawn(u64(seed))
     if every_candidate.find_fault(case, probes_may_err: true) is some(fault) {
       fail error.other("freely drawn outline {seed}: {fault}")
     }
@@ -42,14 +41,14 @@ fn main() {
   })
 
   parallel.each_index(10 * count, seed => {
-    (case, wanted) = sided.case(u64(seed), 60)
+    (case, wanted) = generators.with_sides(u64(seed), 60)
     if every_candidate.find_fault(case, straight_sides: wanted) is some(fault) {
       fail error.other("outline {seed} with straight sides: {fault}")
     }
   })
 
   parallel.each_index(10 * count, seed => {
-    (case, wanted, decimals) = rounded.case(u64(seed), 60)
+    (case, wanted, decimals) = generators.with_decimals(u64(seed), 60)
     if every_candidate.find_fault(case, false, wanted, decimals) is some(fault) {
       fail error.other("outline {seed} with decimals: {fault}")
     }

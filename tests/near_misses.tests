@@ -6,7 +6,7 @@ import random { Rng }
 import ../src/shapes {
   backward, card, chopped, circle, drop, mapped, point, polygon, rectangle, started_at,
 }
-import ./comparing { one_of }
+import ./generators { one_of }
 
 test "a handle that just misses its node doesn't hide a corner" {
   (third, second) = each(((15.0, 8.0), point(16.0, 5.0)), ((10.0, 10.0), point(13.0, 5.0)))

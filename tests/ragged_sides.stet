@@ -5,7 +5,7 @@ import error
 import fewer { Outline, Point, Straightness }
 import ../src/candidates { Fitter }
 import ../src/sides
-import ./sided
+import ./generators
 
 fn main() {
   time_ragged_tracing()
@@ -14,7 +14,7 @@ fn main() {
 
 // This leaves out the fitting, which is slow on such an edge too.
 fn time_ragged_box(seed: u64) {
-  (case, wanted) = sided.ragged(seed, 4000)
+  (case, wanted) = generators.ragged(seed, 4000)
   fitter = Fitter.new(case.outline, case.allowed_error, case.corner_degrees)
   start = Clock.monotonic()
   _ = sides.find(fitter, wanted)

@@ -7,10 +7,7 @@ import ../src/shapes {
   card, chopped, circle, cut_card, drop, flower, mapped, point, polygon, rectangle, scaled, shifted,
   star, started_at, traced, turned,
 }
-import ./comparing
-import ./every_candidate
-import ./rounded
-import ./sided
+import ./generators
 
 // Uses the textbook formula.
 fn place_on(curve: Curve, t: F64) -> Point {
@@ -180,7 +177,7 @@ test "traced and chopped icons keep the rules, and lose most of their nodes" {
 
 test "outlines that double back keep the rules" (seed: u64) {
   set_time_limit(120s)
-  case = every_candidate.doubling_back(seed, 30)
+  case = generators.doubling_back(seed, 30)
   _ = expect_rules(case.outline, case.allowed_error, case.corner_degrees)
 }
 
@@ -321,11 +318,7 @@ type Exponent = Int where -900 <= it <= 900
 // Scaling by a power of two rounds nothing.
 test "an outline's units make no difference to its answer" (seed: u64, exponent: Exponent) {
   set_time_limit(120s)
-  case = if seed % 2 == 0 {
-    comparing.odd_case(seed, 30)
-  } else {
-    every_candidate.doubling_back(seed, 20)
-  }
+  case = if seed % 2 == 0 { generators.odd(seed, 30) } else { generators.doubling_back(seed, 20) }
 
   scale = (2.0).powi(exponent)
   expected = simplify([case.outline], case.allowed_error)[0]
@@ -404,7 +397,7 @@ fn is_near_origin(outline: Outline) -> Bool { outline.nodes[0].point.length() < 
 
 test "sides come back straight, and break no other rule" (seed: u64) {
   set_time_limit(120s)
-  (case, wanted) = sided.case(seed, 24)
+  (case, wanted) = generators.with_sides(seed, 24)
   original = case.outline
   answer = simplify([original], case.allowed_error, case.corner_degrees, wanted)[0]
   unasked = simplify([original], case.allowed_error, case.corner_degrees)[0]
@@ -454,7 +447,7 @@ test "no numbers make sides panic or move a kept point" (places: Places, numbers
 
 test "an outline's units make no difference to its sides" (seed: u64, exponent: Exponent) {
   set_time_limit(120s)
-  (case, wanted) = sided.case(seed, 24)
+  (case, wanted) = generators.with_sides(seed, 24)
   scale = (2.0).powi(exponent)
   expected = simplify([case.outline], case.allowed_error, 35.0, wanted)[0]
   in_new_units = Straightness { length: wanted.length * scale, tolerance: wanted.tolerance * scale }
@@ -479,7 +472,7 @@ fn expect_short_handles(original: Outline, answer: Simplified, decimals: Int) {
 }
 
 fn expect_rules_with_decimals(seed: u64) {
-  (case, wanted, decimals) = rounded.case(seed, 24)
+  (case, wanted, decimals) = generators.with_decimals(seed, 24)
   original = case.outline
   answer = simplify([original], case.allowed_error, case.corner_degrees, wanted, decimals)[0]
   unasked = simplify([original], case.allowed_error, case.corner_degrees, wanted)[0]

@@ -7,8 +7,7 @@ import error
 import parallel
 import ../demo/icon_set
 import ./comparing
-import ./rounded
-import ./sided
+import ./generators
 
 fn main() {
   numbers = Env.args().map(arg => arg.to_int() else panic("the arguments are numbers"))
@@ -20,7 +19,7 @@ fn main() {
   }
 
   parallel.each_index(numbers.get(1) else 1500, seed => {
-    case = comparing.odd_case(u64(seed), numbers.get(2) else 400)
+    case = generators.odd(u64(seed), numbers.get(2) else 400)
     if not comparing.agrees(case.outline, case.allowed_error, case.corner_degrees) {
       fail error.other("odd outline {seed} gets another answer")
     }
@@ -28,14 +27,15 @@ fn main() {
 
   // Most are small, since the reference ranks every run of edges.
   parallel.each_index(10 * (numbers.get(1) else 1500), seed => {
-    (case, wanted) = sided.case(u64(seed), if seed % 20 == 0 { 250 } else { 60 })
+    (case, wanted) = generators.with_sides(u64(seed), if seed % 20 == 0 { 250 } else { 60 })
     if not comparing.agrees(case.outline, case.allowed_error, case.corner_degrees, wanted) {
       fail error.other("outline {seed} with straight sides gets another answer")
     }
   })
 
   parallel.each_index(4 * (numbers.get(1) else 1500), seed => {
-    (case, wanted, decimals) = rounded.case(u64(seed), if seed % 20 == 0 { 250 } else { 60 })
+    (case, wanted, decimals) =
+      generators.with_decimals(u64(seed), if seed % 20 == 0 { 250 } else { 60 })
     if not comparing.agrees(
       case.outline, case.allowed_error, case.corner_degrees, wanted, decimals,
     ) {

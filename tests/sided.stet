@@ -1,131 +1,0 @@
-// Makes outlines whose sides are hard to choose.
-
-import math { tau }
-import random { Rng }
-import ../src/geometry { Handles, Node, Outline, Point }
-import ../src/straight { Straightness }
-import ./comparing { Case, one_of }
-
-// Returns an outline of up to `most_nodes`, and what to ask of its sides. A third are odd outlines,
-// and the rest are made of legs.
-pub fn case(seed: u64, most_nodes: Size) -> (Case, Straightness) {
-  var rng = random.new(seed)
-  wanted = Straightness {
-    length: one_of([1e-3, 1.0, 2.0, 3.0, 5.0, 10.0], edit rng),
-    tolerance: one_of([0.0, 0.0, 0.002, 0.05, 0.25, 0.5, 1.0, 3.0, 1000.0], edit rng),
-  }
-
-  if rng.below(3) == 0 { return (comparing.odd_case(rng.next(), most_nodes), wanted) }
-  made = Case {
-    outline: of_legs(2 + rng.below(most_nodes - 1), edit rng),
-    allowed_error: one_of([0.0, 3e-5, 0.02, 0.1, 0.3, 0.5, 1.0, 2.0, 100.0], edit rng),
-    corner_degrees: one_of([35.0, 35.0, 100.0, 180.0], edit rng),
-  }
-
-  (made, wanted)
-}
-
-// The legs are level, upright, slanted or gently bent. They may be noisy, traced, pinned or made of
-// curves, and may stand still or step back. The start is anywhere along one.
-fn of_legs(count: Size, edit rng: Rng) -> Outline {
-  noise = one_of([0.0, 0.0, 0.0, 1e-8, 0.002, 0.1, 0.6], edit rng)
-  grid = one_of([0.0, 0.0, 0.001, 0.25, 1.0], edit rng)
-  pin_odds = one_of([0.0, 0.0, 0.05, 0.3, 1.0], edit rng)
-  curve_odds = one_of([0.0, 0.0, 0.1, 1.0], edit rng)
-  stumble_odds = one_of([0.0, 0.0, 0.05, 0.3], edit rng)
-  var points = List<Point>(), at = Point { x: 0.0, y: 0.0 }, turns = 0.0, bend = 0.0
-  for _ in 0..count {
-    if rng.below(4 + count / 8) == 0 {
-      turns += one_of([0.25, 0.25, 0.125, 0.0, 0.01, -0.03, 0.49], edit rng)
-      if rng.below(2) == 0 { turns = (4.0 * turns).round() / 4.0 }
-      bend = one_of([0.0, 0.0, 0.0, 0.002, 0.05], edit rng)
-    }
-
-    turns += bend
-    pace = if rng.chance(stumble_odds) { one_of([0.0, -0.3, -2.0, 4.0], edit rng) } else { 1.0 }
-    step = Point { x: (tau * turns).cos().round_to(15), y: (tau * turns).sin().round_to(15) }
-    at = at.plus(step.times(pace))
-    points.push(snapped(shaken(at, noise, edit rng), grid))
-  }
-
-  start = rng.below(count)
-  Outline {
-    nodes: List.filled_by(count, i => {
-      (point, next) = (points[(start + i) % count], points[(start + i + 1) % count])
-      bulge = one_of([0.0, 0.0, noise, 0.3], edit rng)
-      handles = Handles {
-        first: shaken(point.toward(next, 0.3), bulge, edit rng),
-        second: point.toward(next, one_of([0.7, 0.7, 1.0, 1.2], edit rng)),
-      }
-
-      is_curve = rng.chance(curve_odds)
-      Node {
-        point,
-        handles: if is_curve { handles } else { none },
-        is_pinned: rng.chance(pin_odds),
-      }
-    }),
-  }
-}
-
-// Returns a box whose top edge has `count` nodes, and bumps that are a hair too high for most of
-// the sides along it. They may be one or many, and break the allowed error or the tolerance.
-pub fn ragged(seed: u64, count: Size) -> (Case, Straightness) {
-  var rng = random.new(seed)
-  width = 3000.0 + 9000.0 * rng.float()
-  bumps = Bumps.all[rng.below(Bumps.all.size)]
-  (bump_odds, pin_odds) = (one_of([0.0, 0.01, 0.3], edit rng), one_of([0.0, 0.0, 2.0], edit rng))
-  sure_bump = if bumps == :after_a_crowd { count / 2 } else { count / 4 + rng.below(count / 2) }
-  pose = Pose {
-    angle: one_of([0.0, 0.0, 0.5], edit rng),
-    offset: one_of([0.0, 0.0, 1e15], edit rng),
-  }
-
-  var nodes = List.filled_by(count, i => {
-    share = F64(i) / F64(count)
-    (x, y) = (width * share, if i == sure_bump or rng.chance(bump_odds) { 1.0 } else { 0.0 })
-    (place, handle): (Point, Point?) = match bumps {
-      :level => (pose.at(x, y), none)
-      :growing => (pose.at(x, y * (1.0 + 1e-7 * share)), none)
-      :after_a_crowd => (pose.at(if i <= sure_bump { share } else { x }, 1.5 * y), none)
-      :in_handles => (pose.at(x, 0.0), pose.at(x, y))
-      :overshooting => (pose.at(x, 0.0), pose.at(x + width / F64(count) + 0.8, 0.8))
-    }
-
-    handles = handle.map(at => Handles { first: at, second: at })
-    Node { point: place, handles, is_pinned: rng.chance(pin_odds / F64(count)) }
-  })
-
-  for (x, y) in [(width, 0.0), (width, 500.0), (0.0, 500.0)] {
-    nodes.push(Node { point: pose.at(x, y) })
-  }
-
-  // Both limits have a margin for rounding that grows with a side's length.
-  (allowed_error, tolerance) = if nodes[0].handles is not none or rng.below(3) == 0 {
-    (5.0, 1.0 - 1.5e-9 * width)
-  } else {
-    (1.0 + one_of([0.0, 3e-7], edit rng) * width, 3.0)
-  }
-
-  made = Case { outline: Outline { nodes }, allowed_error, corner_degrees: 180.0 }
-  (made, Straightness { length: width / 5.0, tolerance })
-}
-
-type Bumps = level | growing | after_a_crowd | in_handles | overshooting
-
-// Far from the origin, it's the plain check that refuses a side.
-data Pose { angle: F64, offset: F64 }
-
-fn Pose.at(self, x: F64, y: F64) -> Point {
-  (cos, sin) = (@angle.cos(), @angle.sin())
-  Point { x: @offset + x * cos - y * sin, y: @offset + x * sin + y * cos }
-}
-
-fn shaken(point: Point, noise: F64, edit rng: Rng) -> Point {
-  point.plus(Point { x: rng.float() - 0.5, y: rng.float() - 0.5 }.times(noise))
-}
-
-fn snapped(point: Point, grid: F64) -> Point {
-  if grid == 0.0 { return point }
-  Point { x: (point.x / grid).round() * grid, y: (point.y / grid).round() * grid }
-}
