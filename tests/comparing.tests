@@ -1,6 +1,6 @@
 import ../demo/icon_set
 import ../src/shapes { flower, polygon, scaled }
-import ./generators
+import ./generators { Places }
 
 test "small icons get the reference's answers" {
   icon = icon_set.icon(each(0..24), 0.12)
@@ -11,8 +11,6 @@ test "odd outlines get the reference's answers" (seed: u64) {
   case = generators.odd(seed, 40)
   expect agrees(case.outline, case.allowed_error, case.corner_degrees)
 }
-
-type Places = List<(F64, F64)> where it.size <= 6
 
 test "any numbers get the reference's answers" (places: Places, allowed_error: F64) {
   outline = polygon(places)

@@ -10,6 +10,12 @@ import ../src/straight { Straightness }
 
 pub data Case { outline: Outline, allowed_error: F64, corner_degrees: F64 }
 
+// As a test's parameter, these are a polygon's nodes, with any numbers at all.
+pub type Places = List<(F64, F64)> where it.size <= 6
+
+// Scaling an outline by two to this power rounds nothing.
+pub type Exponent = Int where -900 <= it <= 900
+
 pub fn one_of(choices: [F64], edit rng: Rng) -> F64 { choices[rng.below(choices.size)] }
 
 // Returns an outline of up to `most_nodes`, of a sort that icons seldom have: wavy, flat, noisy,
