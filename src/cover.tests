@@ -85,14 +85,19 @@ test "the search finds as few stretches as fitting every candidate does" {
   expect_as_few_as_plain(outline, allowed_error)
 }
 
-test "it does on generated flowers too" (petals: u8, depth: u8, error_level: u8, is_traced: Bool) {
+test "the search finds the fewest stretches on generated flowers" (
+  petals: u8,
+  depth: u8,
+  error_level: u8,
+  is_traced: Bool,
+) {
   set_time_limit(120s)
   drawn = flower(12.0, Int(petals % 7), F64(depth) / 64.0, 48)
   allowed_error = 0.1 + F64(error_level) / 200.0
   expect_as_few_as_plain(if is_traced { traced(drawn) } else { drawn }, allowed_error)
 }
 
-test "it does on outlines that double back" (seed: u64) {
+test "the search finds the fewest stretches on outlines that double back" (seed: u64) {
   set_time_limit(120s)
   expect every_candidate.find_fault(generators.doubling_back(seed, 48)) is none
 }

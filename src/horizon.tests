@@ -14,7 +14,7 @@ test "the horizon comes before the fourth leg of a zigzag, unless the error hide
   expect horizon_of(zigzag, 0.5) == 9
 }
 
-test "it never cuts short points that are near one curve" (
+test "the horizon never cuts short points that are near one curve" (
   places: [(i8, i8); 4],
   nudges: [(i8, i8); 24],
 ) {

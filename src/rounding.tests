@@ -15,14 +15,14 @@ test "a number becomes the nearest with that many decimals, and a half goes away
   expect round(number, decimals) == rounded and round(-number, decimals) == -rounded
 }
 
-test "an x or y that is exactly the node's stays, and one that is only near it doesn't" {
+test "a handle's x or y isn't rounded if it's exactly its node's, but is if it's only near" {
   node = point(0.875, 18.125)
   expect round_handle(point(0.875, 19.23), node, 1) == point(0.875, 19.2)
   expect round_handle(point(1.98, 18.125), node, 1) == point(2.0, 18.125)
   expect round_handle(point(0.8750000000000001, 0.875), node, 1) == point(0.9, 0.9)
 }
 
-test "a zero is never negative" {
+test "a rounded handle's zero is never negative" {
   handle = round_handle(point(-0.02, -0.0), point(1.0, each(1.0, 0.0, -0.0)), 1)
   expect handle.x.bits() == 0 and handle.y.bits() == 0
 }
@@ -38,7 +38,10 @@ test "any number is rounded as its text is, and prints with no more decimals" (n
   if number.is_finite() { expect_as_text(number, each(0..10)) }
 }
 
-test "so are the numbers next to a half, of every size" (bits: u64, decimals: Decimals) {
+test "numbers next to a half, of every size, are rounded as their text is" (
+  bits: u64,
+  decimals: Decimals,
+) {
   for shift in 8..64 {
     half = F64.from_decimal(10 * Int(bits >> shift) + 5, -1 - decimals)
     for number in [half.nextafter(0.0), half, half.nextafter(F64.infinity())] {

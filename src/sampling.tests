@@ -38,7 +38,7 @@ test "a distance along the outline wraps around both ways" {
   expect samples.point_at(-5.0, edit near) == point(4.0, 3.0)
 }
 
-test "where it looks first makes no difference" {
+test "the point at a distance doesn't depend on which sample is looked at first" {
   samples = Samples.of(triangle(), 0.25)
   distance = F64(each(-2..50)) / 2.0
   var near: Size = each(0..14), far: Size = 0

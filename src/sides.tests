@@ -32,7 +32,7 @@ test "the sides are those that ranking every run of edges gives" (seed: u64) {
   expect_ranked_sides(case, wanted)
 }
 
-test "so they are on an edge that just fails to be straight" (seed: u64) {
+test "an edge that just fails to be straight gets the sides that ranking gives" (seed: u64) {
   (case, wanted) = generators.ragged(seed, 24)
   expect_ranked_sides(case, wanted)
 }

@@ -14,7 +14,7 @@ test "a side's ends are at least the length apart" {
   expect is_side(box(), bottom, 100.0, 0.0) and not is_side(box(), bottom, 100.001, 0.0)
 }
 
-test "its nodes are within the tolerance, plus a billionth of its length" {
+test "a side's nodes are within the tolerance, plus a billionth of its length" {
   (bump, tolerance, expected) =
     each((0.2, 0.2, true), (0.2, 0.19, false), (0.9e-7, 0.0, true), (1.1e-7, 0.0, false))
   var outline = box()
@@ -22,7 +22,7 @@ test "its nodes are within the tolerance, plus a billionth of its length" {
   expect is_side(outline, bottom, 5.0, tolerance) == expected
 }
 
-test "so are its handles, which may not reach beyond its ends either" {
+test "a side's handles are within the tolerance too, even beyond its ends" {
   var outline = box()
   outline.nodes[0].handles = each(
     Handles { first: point(3.0, 0.0), second: point(6.0, 0.2) },
@@ -32,13 +32,13 @@ test "so are its handles, which may not reach beyond its ends either" {
   expect is_side(outline, bottom, 5.0, 0.2) and not is_side(outline, bottom, 5.0, 0.19)
 }
 
-test "it doesn't pass over a corner, even a pinned one" {
+test "a side doesn't pass over a corner, even a pinned one" {
   var outline = box()
   outline.nodes[10].is_pinned = true
   expect not is_side(outline, Side { first: 9, last: 11 }, 5.0, 100.0)
 }
 
-test "pins and the start cut it into parts" {
+test "pins and the start cut a side into parts" {
   var outline = circle(100.0, 360)
   outline.nodes[1].is_pinned = true
   expect parts_of(Side { first: 357, last: 4 }, outline)
@@ -46,7 +46,7 @@ test "pins and the start cut it into parts" {
   expect parts_of(Side { first: 357, last: 0 }, outline) == [Part { start: 357, end: 360 }]
 }
 
-test "each part is a single edge or passes as a line" {
+test "each part of a side is a single edge or passes as a line" {
   var outline = box()
   outline.nodes[5].point.y = 0.3
   side = Side { first: 4, last: 6 }

@@ -7,7 +7,7 @@ fn wedge_of(points: [Point], slack: F64) -> Wedge {
   wedge
 }
 
-test "a segment has to point between the points, and reach them" {
+test "a segment has to point between a wedge's points, and reach them" {
   wedge = wedge_of([point(10.0, 0.5), point(20.0, -1.0)], 1.0)
   expect wedge.has_segment_to(point(30.0, -1.0)) and wedge.has_segment_to(point(19.5, -0.5))
   for end in [point(30.0, 0.1), point(30.0, -1.6), point(18.0, -0.5), point(-30.0, 1.0)] {

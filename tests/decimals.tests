@@ -28,7 +28,7 @@ test "the cut card gets handles with 2 decimals, and its sides are lines" {
   expect answer.outline.nodes[each(1, 3, 5, 7)].handles is none
 }
 
-test "with 0 decimals it keeps the same nodes, and the mark is of the rounded curves" {
+test "with 0 decimals the cut card keeps its 8 nodes, and its mark is of the rounded curves" {
   answer = with_sides(cut_card(), 0)
   expect answer.sources == card_nodes
   expect curves_of(answer) == ["(22,19) (21,20)", "(3,20) (2,19)", "(2,5) (3,4)", "(21,4) (22,5)"]
@@ -37,7 +37,7 @@ test "with 0 decimals it keeps the same nodes, and the mark is of the rounded cu
   expect answer.worst is some(mark) and mark.error.is_near(0.375 * 0.1045695 * 2.0.sqrt(), 1e-6)
 }
 
-test "level and upright handles stay so, and no zero is negative" {
+test "rounding keeps handles level and upright, and makes no zero negative" {
   answer = with_sides(shifted(cut_card(), -21.125, 0.125), 1)
   expect answer.sources == card_nodes and answer.outline.nodes[0].point == point(0.875, 18.125)
   expect curves_of(answer) == [
@@ -87,7 +87,7 @@ test "a bad number of decimals is refused, even with no outlines" {
   expect simplify([], 0.1, decimals: each(0, 9)) == []
 }
 
-test "an empty outline and a single node are unchanged" {
+test "an empty outline and a single node are unchanged by decimals" {
   handles = Handles { first: point(5.4321, 0.0), second: point(0.0, 5.4321) }
   outline = each(Outline { nodes: [] }, Outline.polygon([point(1.2345, 2.0)]), Outline {
     nodes: [Node { point: point(1.2345, 2.0), handles }],

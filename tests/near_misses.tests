@@ -90,11 +90,11 @@ test "a last node that just misses the start of a polygon goes" {
   expect_only_corners(closed_roughly(rectangle(10.0, 10.0)), [0, 1, 2, 3])
 }
 
-test "nor does it split the turn at the start of a hexagon" {
+test "a last node that just misses the start of a hexagon doesn't split the turn there" {
   expect_only_corners(closed_roughly(circle(10.0, 6)), [0, 1, 2, 3, 4, 5])
 }
 
-test "nor does it take the corner of a drop" {
+test "a last node that just misses the start of a drop doesn't take its corner" {
   answer = simplify([closed_roughly(chopped(drop(), 20))], 0.05)[0]
   expect answer.sources == [0, 20] and answer.corners == [0]
 }

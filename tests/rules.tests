@@ -126,7 +126,7 @@ test "no scribble shrinks to a speck" (scribbles: Scribbles, error_level: u8) {
   expect size_of(answer.outline) >= size_of(original) / 3.0
 }
 
-test "no numbers make it panic or move a kept point" (places: Places, allowed_error: F64) {
+test "no numbers make simplify panic or move a kept point" (places: Places, allowed_error: F64) {
   original = polygon(places)
   answers = simplify([original], allowed_error) catch _ {
     is_in_range = allowed_error.is_finite() and allowed_error >= 0.0

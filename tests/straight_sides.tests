@@ -44,7 +44,7 @@ test "the cut card gets its four sides back, with level and upright handles" {
   expect curves_of(answer) == [0, 40, 80, 120] and has_square_handles(answer.outline)
 }
 
-test "without asking, it has no sides and becomes four curves" {
+test "the cut card has no sides and becomes four curves, if sides aren't asked for" {
   answer = simplify([cut_card()], 0.1)[0]
   expect answer.sides == [] and answer.sources.size == 4 and curves_of(answer) == answer.sources
 }
@@ -158,7 +158,7 @@ test "a side that is one flat curve stays as it was, and is met along its tangen
   expect turn_after(answer.outline, 0) < 1e-9 and turn_after(answer.outline, 1) < 1e-9
 }
 
-test "a bad length or tolerance is refused, even with no outlines" {
+test "a bad length or tolerance for sides is refused, even with no outlines" {
   for length in [0.0, -1.0, F64.infinity(), F64.nan()] {
     wanted = Straightness { length, tolerance: 0.0 }
     expect simplify([], 0.1, straight_sides: wanted) fails :bad_side_length
