@@ -1,7 +1,2 @@
 #!/bin/sh
-# A script in Stet isn't optimized, and this comparison has to run the real vector code.
-set -e
-folder=$(mktemp -d)
-trap 'rm -rf "$folder"' EXIT
-stet build tests/fewest.stet -o "$folder/fewest"
-"$folder/fewest"
+exec sh tests/run_optimized.sh tests/fewest.stet

@@ -1,7 +1,2 @@
 #!/bin/sh
-# A script in Stet isn't optimized, and this comparison has to run the real vector code.
-set -e
-folder=$(mktemp -d)
-trap 'rm -rf "$folder"' EXIT
-stet build tests/same_answers.stet -o "$folder/same_answers"
-"$folder/same_answers"
+exec sh tests/run_optimized.sh tests/same_answers.stet
