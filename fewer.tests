@@ -1,5 +1,5 @@
 import ./src/shapes {
-  chopped, circle, drop, flower, point, rectangle, scaled, shifted, star, traced, turned,
+  chopped, circle, drop, flower, point, polygon, rectangle, scaled, shifted, star, traced, turned,
 }
 
 fn simplified(outline: Outline, allowed_error: F64) -> Simplified {
@@ -131,6 +131,32 @@ test "bad numbers are refused" {
   broken.nodes[1].handles = Handles { first: point(0.0, 0.0), second: point(F64.nan(), 0.0) }
   expect simplify([drop(), drop(), broken], 1.0) fails :not_finite(2, 1)
   expect simplify([Outline.polygon([point(0.0, F64.infinity())])], 1.0) fails :not_finite(0, 0)
+}
+
+test "of several bad numbers, the arguments' are reported in order, and then a node's" {
+  messages = [
+    "the allowed error has to be a finite number, and at least 0",
+    "corner_degrees has to be more than 0, and at most 180",
+    "a side's length has to be a finite number, and more than 0",
+    "a side's tolerance has to be a finite number, and at least 0",
+    "the number of decimals has to be from 0 to 9",
+    "node 1 of outline 0 has a coordinate that isn't finite",
+  ]
+
+  put_right = each(0..6)
+  allowed_error = if put_right > 0 { 0.1 } else { -1.0 }
+  corner_degrees = if put_right > 1 { 35.0 } else { 0.0 }
+  length = if put_right > 2 { 4.0 } else { 0.0 }
+  tolerance = if put_right > 3 { 0.0 } else { -1.0 }
+  decimals = if put_right > 4 { 2 } else { 10 }
+  outline = polygon([(0.0, 0.0), (F64.nan(), 0.0)])
+  wanted = Straightness { length, tolerance }
+  var message = ""
+  _ = simplify([outline], allowed_error, corner_degrees, wanted, decimals) catch problem {
+    message = "{problem}"
+  }
+
+  expect message == messages[put_right]
 }
 
 expect "{Problem.not_finite(2, 1)}" == "node 1 of outline 2 has a coordinate that isn't finite"

@@ -79,6 +79,32 @@ test "a repeated start or pin is the corner, and its copy goes" {
   expect both.sources == [0, 1, 2, 3, 4] and both.corners.size == 4
 }
 
+// Its corner at (10,0) is there three times.
+const tripled = [(0.0, 0.0), (10.0, 0.0), (10.0, 0.0), (10.0, 0.0), (10.0, 10.0), (0.0, 10.0)]
+
+test "of a node's repeats, the last is the corner if none is pinned" {
+  outline = polygon(tripled[..1] + [(5.0, 0.0)] + tripled[1..])
+  expect_only_corners(outline, [0, 4, 5, 6])
+  exact = simplify([outline], 0.0)[0]
+  expect exact.sources == [0, 1, 2, 4, 5, 6] and exact.corners == [0, 4, 5, 6]
+}
+
+test "of several pins that repeat each other, the first is the corner, and all stay" {
+  var outline = polygon(tripled)
+  for node in 1..=3 { outline.nodes[node].is_pinned = true }
+  answer = simplify([outline], 0.05)[0]
+  expect answer.sources == [0, 1, 2, 3, 4, 5] and answer.corners == [0, 1, 4, 5]
+}
+
+test "a last node is a copy of the start up to a tenth of the allowed error from it" {
+  square = [(0.0, 0.0), (10.0, 0.0), (10.0, 10.0), (0.0, 10.0)]
+  expect_only_corners(polygon(square[..] + [(-0.005, 0.0)]), [0, 1, 2, 3])
+
+  beyond = polygon(square[..] + [(-0.006, 0.0)])
+  answer = simplify([beyond], 0.05)[0]
+  expect answer.outline == beyond and answer.corners == [1, 2, 3, 4]
+}
+
 // Gives the outline one more node at its end, which just misses its start.
 fn closed_roughly(take outline: Outline) -> Outline {
   way = each(point(-1.0, 0.0), point(1.0, 0.0), point(0.0, -1.0), point(0.0, 1.0))

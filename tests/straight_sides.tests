@@ -125,6 +125,19 @@ test "a traced card becomes four lines and four curves" {
   expect curves_of(answer) == [96, 176, 296, 376] and has_square_handles(answer.outline)
 }
 
+test "a traced circle's level and upright runs are sides, if they're long enough" {
+  tracing = along_pixels(at => at.dot(at) < 50.0 * 50.0)
+  expect tracing.nodes.size == 236
+  expect tracing.edge(0).start == point(-50.0, 7.0) and tracing.edge(0).end == point(-50.0, -7.0)
+
+  flats = with_sides(tracing, 14.0, error: 1.5)
+  expect sides_of(flats) == [(0, 1), (59, 60), (118, 119), (177, 178)]
+  expect flats.sources == [0, 1, 59, 60, 118, 119, 177, 178] and flats.corners == []
+
+  round = with_sides(tracing, 15.0, error: 1.5)
+  expect round.sides == [] and round == simplify([tracing], 1.5)[0]
+}
+
 test "a circle has no sides, and the same answer as without asking" {
   answer = with_sides(circle(10.0, 360), 4.0, 0.01, error: 0.05)
   expect answer.sides == [] and answer == simplify([circle(10.0, 360)], 0.05)[0]
@@ -138,14 +151,39 @@ test "a curve meets a side whose end is a repeated start" {
   expect curves_of(answer) == [20, 60, 100, 140] and has_square_handles(answer.outline)
 }
 
-test "a curve meets a side that runs a sliver past the start in the side's own direction" {
+// Its side from the origin ends at node 1, which is just past the start. A cut curve follows.
+fn with_sliver() -> Outline {
   var bend = polygon([(8.001, 6.002), (8.0, 9.0)])
   bend.nodes[0].handles = Handles { first: point(8.8, 6.6), second: point(9.0, 8.0) }
   var outline = polygon([(8.0, 6.0), (8.0, 9.0), (0.0, 0.0)])
   outline.nodes = outline.nodes[..1] + chopped(bend, 5).nodes[..5] + outline.nodes[1..]
-  answer = with_sides(outline, 4.0, 0.002, error: 0.05)
+  outline
+}
+
+test "a curve meets a side that runs a sliver past the start in the side's own direction" {
+  answer = with_sides(with_sliver(), 4.0, 0.002, error: 0.05)
   expect answer.sources == [0, 1, 6, 7] and sides_of(answer) == [(6, 7), (7, 1)]
   expect answer.outline.edge(1).leaving().degrees_to(point(8.0, 6.0)) < 1e-6
+}
+
+test "a curve beside a sliver gets its drawn handles back with 2 decimals" {
+  wanted = Straightness { length: 4.0, tolerance: 0.002 }
+  answer = simplify([with_sliver()], 0.05, straight_sides: wanted, decimals: 2)[0]
+  expect answer.sources == [0, 1, 6, 7] and answer.outline.nodes[1].point == point(8.001, 6.002)
+  expect answer.outline.nodes[1].handles
+    == Handles { first: point(8.8, 6.6), second: point(9.0, 8.0) }
+}
+
+test "each outline of a call gets the sides and decimals that it would alone" {
+  hole = chopped(polygon([(8.0, 8.0), (8.0, 14.0), (16.0, 14.0), (16.0, 8.0)]), 5)
+  icon = [cut_card(), Outline { nodes: [] }, hole]
+  wanted = Straightness { length: 7.0, tolerance: 0.0 }
+  answers = simplify(icon, 0.1, straight_sides: wanted, decimals: 2)
+  expect sides_of(answers[0]) == [(20, 40), (60, 80), (100, 120), (140, 0)]
+  expect answers[2].sources == [0, 5, 10, 15] and sides_of(answers[2]) == [(5, 10), (15, 0)]
+  for at, outline in icon {
+    expect answers[at] == simplify([outline], 0.1, straight_sides: wanted, decimals: 2)[0]
+  }
 }
 
 test "a side that is one flat curve stays as it was, and is met along its tangent" {

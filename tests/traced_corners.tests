@@ -4,7 +4,7 @@ import math { tau }
 import random { Rng }
 import ../src/candidates { Fitter }
 import ../src/geometry { Outline, Point }
-import ../src/shapes { along_pixels, circle, mapped, point, turned }
+import ../src/shapes { along_pixels, at_every_pixel, backward, circle, mapped, point, turned }
 
 // This leaves out the fitting, which would take most of the time.
 fn corners_of(outline: Outline) -> List<Point> {
@@ -41,11 +41,26 @@ fn traced_disc(center: Point, radius: F64) -> Outline {
   along_pixels(at => at.distance_to(center) < radius)
 }
 
-test "a traced hexagon has six corners" {
-  h = F64(each(32..=128))
+// Returns the tracing of a regular hexagon with upright sides, and the hexagon itself.
+fn traced_hexagon(half_width: F64) -> (Outline, Outline) {
   sine = (3.0).sqrt() / 2.0
-  tracing = along_pixels(at => at.x.abs() < h and at.x.abs() / 2.0 + at.y.abs() * sine < h)
-  expect_corners_at(tracing, turned(circle(h / sine, 6), 30.0))
+  tracing = along_pixels(at => {
+    at.x.abs() < half_width and at.x.abs() / 2.0 + at.y.abs() * sine < half_width
+  })
+
+  (tracing, turned(circle(half_width / sine, 6), 30.0))
+}
+
+test "a traced hexagon has six corners" {
+  (tracing, drawn) = traced_hexagon(F64(each(32..=128)))
+  expect_corners_at(tracing, drawn)
+}
+
+test "a traced hexagon with a node at every pixel has six corners, either way round" {
+  (tracing, drawn) = traced_hexagon(50.0)
+  dense = at_every_pixel(tracing)
+  expect dense.nodes.size == 428
+  expect_corners_at(if each(false, true) { backward(dense) } else { dense }, drawn)
 }
 
 test "a traced octagon has eight corners at any tilt" {
