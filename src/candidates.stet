@@ -5,6 +5,7 @@ import ./geometry { Curve, Handles, Outline, Point, Segment }
 import ./joints { Joint }
 import ./rounding { Decimals }
 import ./sampling { Samples }
+import ./surveying
 
 // A full fit decides whether a stretch passes. A probe fits just a few of its samples, to rule it
 // out cheaply. It needs slack, since a few noisy samples can lead it to a worse curve. It needs
@@ -102,7 +103,7 @@ pub fn Fitter.new(
   claim every edge in 0..outline.nodes.size { not result.is_on_side[edge] }
 
   samples = Samples.of(outline, allowed_error)
-  grain = joints.grain(samples, allowed_error)
+  grain = surveying.grain(samples, allowed_error)
   curve_limit = min(allowed_error, shape_limit(samples))
   found = joints.find(outline, samples, allowed_error, corner_degrees)
   scale = if samples.perimeter() > 0.0 { 1.0 / samples.perimeter() } else { 1.0 }

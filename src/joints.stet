@@ -1,20 +1,11 @@
 // Works out how the outline passes through each node: around a corner, or smoothly in some
-// direction. A traced outline turns sharply at every pixel, so both are judged from a little way
-// off, where wiggles of the size of the allowed error average out.
+// direction.
 
 import math
 import ./geometry { Outline, Point }
 import ./sampling { Samples }
+import ./surveying { Directions, Room, Survey, drawn_directions, look_count }
 import ./tidying
-
-// As a share of the perimeter. With less, a flat outline's directions would be lost in rounding.
-const least_grain = 1e-10
-
-// How far to look on each side of a node, in grains.
-const reach_in_grains = 8.0
-
-// How many points of the outline to look at within that reach.
-const probe_count = 8
 
 // How far an edge may wander from its direction beside a corner, and still be clean.
 const crisp_degrees = 5.0
@@ -52,15 +43,6 @@ const turn_rounding = 1e-9
 // The directions have length 1, unless the outline goes nowhere. They differ only at a corner.
 pub data Joint { is_corner: Bool, arriving: Point, leaving: Point }
 
-// Returns the size below which a detail is noise. That is the allowed error, except in an outline
-// so thin that all of it would be noise.
-pub fn grain(samples: Samples, allowed_error: F64) -> F64 {
-  claim never panics
-  claim terminates
-
-  min(allowed_error, max(samples.width() / 8.0, least_grain * samples.perimeter()))
-}
-
 // Returns a joint for each node.
 pub fn find(
   outline: Outline,
@@ -73,21 +55,20 @@ pub fn find(
   claim terminates
   claim result.size == outline.nodes.size
 
-  own_grain = grain(samples, allowed_error)
-  reach = own_grain * reach_in_grains
-  drawn = drawn_directions(outline)
+  survey = Survey.new(samples, drawn_directions(outline), allowed_error)
+  drawn = survey.drawn
   degrees = corner_degrees * (1.0 - turn_rounding)
   miss = tidying.most_miss(allowed_error, samples.perimeter())
 
   // A node that is more than a grain away is no copy, but the other corner of a thin bar's end.
-  originals = tidying.originals(outline, min(miss, own_grain))
+  originals = tidying.originals(outline, min(miss, survey.grain))
   tidy = tidying.tidied(outline, originals, miss)
   found = if tidy == outline {
-    find_corners(samples, drawn, own_grain, degrees)
+    find_corners(survey, degrees)
   } else {
     tidy_samples = Samples.of(tidy, allowed_error)
     directions = tidy_directions(tidy, originals, drawn)
-    find_corners(tidy_samples, directions, grain(tidy_samples, allowed_error), degrees)
+    find_corners(Survey.new(tidy_samples, directions, allowed_error), degrees)
   }
 
   var is_corner = List.filled(drawn.size, false)
@@ -96,9 +77,9 @@ pub fn find(
   }
 
   List.filled_by(drawn.size, node => {
-    room = room_around(samples, is_corner, node, reach)
+    room = survey.room_around(node, is_corner, survey.reach())
     if is_corner[node] {
-      seen = directions_seen(samples, node, room)
+      seen = survey.directions_seen(node, room)
       return Joint { is_corner: true, arriving: seen.arriving.unit(), leaving: seen.leaving.unit() }
     }
 
@@ -106,12 +87,12 @@ pub fn find(
       or outline.nodes[(node + drawn.size - 1) % drawn.size].handles is not none
     tangent = if outline.nodes[node].is_pinned and is_corner[originals[node]] {
       // A corner's copy that has to stay goes by the side that leads away from the corner.
-      ways = if touches_curve { drawn[node] } else { directions_seen(samples, node, room) }
+      ways = if touches_curve { drawn[node] } else { survey.directions_seen(node, room) }
       if room.ahead < room.behind { ways.arriving } else { ways.leaving }
     } else if touches_curve and drawn[node].turn() < smooth_degrees {
       drawn[node].arriving
     } else {
-      tangent_seen(samples, node, room)
+      survey.tangent_seen(node, room)
     }
 
     Joint { is_corner: false, arriving: tangent.unit(), leaving: tangent.unit() }
@@ -131,32 +112,6 @@ pub fn has_hairpin(samples: Samples, joints: [Joint]) -> Bool {
   }
 
   false
-}
-
-data Directions { arriving: Point, leaving: Point }
-
-fn Directions.turn(self) -> F64 { @arriving.degrees_to(@leaving) }
-
-// Returns the directions of the edges at each node. Where a node is repeated, its last copy gets
-// the whole turn.
-fn drawn_directions(outline: Outline) -> List<Directions> {
-  claim result.size == outline.nodes.size
-
-  zero = Point { x: 0.0, y: 0.0 }
-  var arriving = zero
-  for node in reverse 0..outline.nodes.size {
-    if outline.edge(node).arriving() != zero {
-      arriving = outline.edge(node).arriving()
-      break
-    }
-  }
-
-  List.filled_by(outline.nodes.size, node => {
-    edge = outline.edge(node)
-    directions = Directions { arriving, leaving: edge.leaving() }
-    if edge.arriving() != zero { arriving = edge.arriving() }
-    directions
-  })
 }
 
 // A copy may really be the next node of a finely cut outline. Moving it then bends the edge beyond
@@ -188,33 +143,32 @@ fn tidy_directions(tidy: Outline, originals: [Size], drawn: [Directions]) -> Lis
 // little way off. A tracing's steps can fake or hide a blunt point, so there it's straight sides
 // that make one. The sharpest of those are taken first, and then hide what is behind them, so that
 // a corner's neighbors don't borrow its turn.
-fn find_corners(samples: Samples, drawn: [Directions], grain: F64, degrees: F64) -> List<Bool> {
-  proved require samples.of_node.size == drawn.size + 1
+fn find_corners(survey: Survey, degrees: F64) -> List<Bool> {
   claim never panics
   claim terminates
-  claim result.size == drawn.size
+  claim result.size == survey.drawn.size
 
-  reach = grain * reach_in_grains
-  is_step = find_steps(samples, drawn, grain)
+  (drawn, grain, reach) = (survey.drawn[..], survey.grain, survey.reach())
+  is_step = find_steps(survey)
   var is_corner = List.filled(drawn.size, false), sharp = List<Suspect>()
   for node, directions in drawn {
     invariant is_corner.size == drawn.size and sharp.all(each => each.node < drawn.size)
 
     if directions.turn() < degrees { continue }
-    turn = directions_seen(samples, node, Room { behind: reach, ahead: reach }).turn()
-    if is_crisp(samples, node, directions, grain * corner_size_in_grains) {
+    turn = survey.directions_seen(node, Room { behind: reach, ahead: reach }).turn()
+    if is_crisp(survey, node, directions, grain * corner_size_in_grains) {
       // Seen from far enough, the small steps beside a corner can line up with its sides too.
-      room = room_around(samples, is_corner, node, reach)
+      room = survey.room_around(node, is_corner, reach)
       is_corner[node] = room.least() >= grain * corner_size_in_grains / 2.0
       continue
     }
 
     if turn < min(degrees, least_shown_degrees) { continue }
-    is_traced = room_around(samples, is_step, node, reach).least() < reach
+    is_traced = survey.room_around(node, is_step, reach).least() < reach
     least_turn = if is_traced { max(degrees, least_traced_point_degrees) } else { degrees }
-    if turn >= least_turn and is_pointed(samples, node, grain) {
+    if turn >= least_turn and is_pointed(survey, node) {
       sharp.push(Suspect { node, turn, looks_pointed: true })
-    } else if is_traced and joins_straight_sides(samples, node, reach, turn, degrees) {
+    } else if is_traced and joins_straight_sides(survey, node, reach, turn, degrees) {
       sharp.push(Suspect { node, turn, looks_pointed: false })
     }
   }
@@ -222,12 +176,12 @@ fn find_corners(samples: Samples, drawn: [Directions], grain: F64, degrees: F64)
   sharp.sort_by(suspect => -suspect.turn)
   for Suspect { node, looks_pointed, .. } in sharp {
     is_corner[node] = if looks_pointed {
-      room = room_around(samples, is_corner, node, reach)
+      room = survey.room_around(node, is_corner, reach)
       room.least() > grain * corner_size_in_grains * (1.0 + size_rounding)
-        and directions_seen(samples, node, room).turn() >= degrees
+        and survey.directions_seen(node, room).turn() >= degrees
     } else {
       clear = grain * pointed_reach_in_grains
-      room_around(samples, is_corner, node, clear).least() >= clear
+      survey.room_around(node, is_corner, clear).least() >= clear
     }
   }
 
@@ -238,12 +192,12 @@ fn find_corners(samples: Samples, drawn: [Directions], grain: F64, degrees: F64)
 data Suspect { node: Size, turn: F64, looks_pointed: Bool }
 
 // Marks both ends of each short sidestep, after which the outline goes on as it did before.
-fn find_steps(samples: Samples, drawn: [Directions], grain: F64) -> List<Bool> {
-  proved require samples.of_node.size == drawn.size + 1
+fn find_steps(survey: Survey) -> List<Bool> {
   claim never panics
   claim terminates
-  claim result.size == drawn.size
+  claim result.size == survey.drawn.size
 
+  (samples, drawn, grain) = (survey.samples, survey.drawn[..], survey.grain)
   var turns = List<Size>(), is_step = List.filled(drawn.size, false)
   for node, directions in drawn {
     if directions.turn() >= least_step_degrees { turns.push(node) }
@@ -263,15 +217,9 @@ fn find_steps(samples: Samples, drawn: [Directions], grain: F64) -> List<Bool> {
 
 // Says whether the outline is straight for three reaches on both sides of a node, and those sides
 // turn by `degrees`. A rounded corner has such sides too, but shows too little of their turn.
-fn joins_straight_sides(
-  samples: Samples,
-  node: Size,
-  reach: F64,
-  shown: F64,
-  degrees: F64,
-) -> Bool {
-  (back, bend_behind) = side_seen(samples, node, -reach)
-  (onward, bend_ahead) = side_seen(samples, node, reach)
+fn joins_straight_sides(survey: Survey, node: Size, reach: F64, shown: F64, degrees: F64) -> Bool {
+  (back, bend_behind) = side_seen(survey, node, -reach)
+  (onward, bend_ahead) = side_seen(survey, node, reach)
   turn = back.times(-1.0).degrees_to(onward)
   turn >= degrees
     and shown >= max(least_shown_degrees, turn - most_hidden_degrees)
@@ -280,28 +228,29 @@ fn joins_straight_sides(
 
 // Returns the direction of the next three reaches of the outline, and how many degrees they bend
 // by.
-fn side_seen(samples: Samples, node: Size, reach: F64) -> (Point, F64) {
-  near = mean_offset(samples, node, reach)
-  middle = mean_offset(samples, node, reach, skipped: reach)
-  far = mean_offset(samples, node, reach, skipped: 2.0 * reach)
+fn side_seen(survey: Survey, node: Size, reach: F64) -> (Point, F64) {
+  near = survey.mean_offset(node, reach)
+  middle = survey.mean_offset(node, reach, skipped: reach)
+  far = survey.mean_offset(node, reach, skipped: 2.0 * reach)
   (far.minus(near), middle.minus(near).degrees_to(far.minus(middle)))
 }
 
 // Says whether the outline holds its drawn directions for `reach` on both sides of a node.
-fn is_crisp(samples: Samples, node: Size, drawn: Directions, reach: F64) -> Bool {
-  mean_offset(samples, node, -reach).times(-1.0).degrees_to(drawn.arriving) < crisp_degrees
-    and mean_offset(samples, node, reach).degrees_to(drawn.leaving) < crisp_degrees
+fn is_crisp(survey: Survey, node: Size, drawn: Directions, reach: F64) -> Bool {
+  survey.mean_offset(node, -reach).times(-1.0).degrees_to(drawn.arriving) < crisp_degrees
+    and survey.mean_offset(node, reach).degrees_to(drawn.leaving) < crisp_degrees
 }
 
 // Says whether the outline around a node is more like a V than a U. The midpoints of chords across
 // a V move away from its tip in proportion to their reach, and across a U in proportion to its
 // square. This compares how much of their movement each of those explains.
-fn is_pointed(samples: Samples, node: Size, grain: F64) -> Bool {
+fn is_pointed(survey: Survey, node: Size) -> Bool {
+  (samples, grain) = (survey.samples, survey.grain)
   here = samples.node_distance(node)
-  var middles = [Point { x: 0.0, y: 0.0 }; probe_count + 1]
+  var middles = [Point { x: 0.0, y: 0.0 }; look_count + 1]
   var behind = samples.of_node[node], ahead = samples.of_node[node]
-  for step in 0..=probe_count {
-    distance = grain * pointed_reach_in_grains * F64(step) / F64(probe_count)
+  for step in 0..=look_count {
+    distance = grain * pointed_reach_in_grains * F64(step) / F64(look_count)
     back = samples.point_at(here - distance, edit behind)
     middle = back.toward(samples.point_at(here + distance, edit ahead), 0.5)
     middles[step] = middle.minus(samples.node_point(node)).times(1.0 / grain)
@@ -322,55 +271,4 @@ fn explained(points: [Point], trend: fn(F64) -> F64) -> F64 {
   }
 
   covariance.dot(covariance) / variance
-}
-
-// Distances along the outline from a node.
-data Room { behind: F64, ahead: F64 }
-
-fn Room.least(self) -> F64 { min(@behind, @ahead) }
-
-// Returns how far the outline goes each way before it meets a marked node, up to `reach`.
-fn room_around(samples: Samples, is_marked: [Bool], node: Size, reach: F64) -> Room {
-  count = is_marked.size
-  var behind = 0.0, ahead = 0.0
-  for step in 1..=count {
-    other = (node - step).floor_mod(count)
-    behind += samples.node_distance(other + 1) - samples.node_distance(other)
-    if behind >= reach or is_marked[other] { break }
-  }
-
-  for step in 0..count {
-    other = (node + step) % count
-    ahead += samples.node_distance(other + 1) - samples.node_distance(other)
-    if ahead >= reach or is_marked[(other + 1) % count] { break }
-  }
-
-  Room { behind: min(behind, reach), ahead: min(ahead, reach) }
-}
-
-fn directions_seen(samples: Samples, node: Size, room: Room) -> Directions {
-  Directions {
-    arriving: mean_offset(samples, node, -room.behind).times(-1.0),
-    leaving: mean_offset(samples, node, room.ahead),
-  }
-}
-
-// This looks equally far both ways, so that the outline's bend cancels out.
-fn tangent_seen(samples: Samples, node: Size, room: Room) -> Point {
-  reach = room.least()
-  mean_offset(samples, node, reach).minus(mean_offset(samples, node, -reach))
-}
-
-// Returns the vector from a node to the middle of the next `reach` of the outline, after `skipped`.
-fn mean_offset(samples: Samples, node: Size, reach: F64, skipped: F64 = 0.0) -> Point {
-  var mean = Point { x: 0.0, y: 0.0 }
-  if reach == 0.0 { return mean }
-  var near = samples.of_node[node]
-  for step in 1..=probe_count {
-    distance = samples.node_distance(node) + skipped + reach * F64(step) / F64(probe_count)
-    point = samples.point_at(distance, edit near)
-    mean = mean.plus(point.minus(samples.node_point(node)).times(1.0 / F64(probe_count)))
-  }
-
-  mean
 }
