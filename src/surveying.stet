@@ -62,6 +62,11 @@ const reach_in_grains = 8.0
 // How far to look on each side of a node.
 pub fn Survey.reach(self) -> F64 { @grain * reach_in_grains }
 
+const corner_size_in_grains = 4.0
+
+// Two sharp turns that are this close together are one blunt corner.
+pub fn Survey.corner_size(self) -> F64 { @grain * corner_size_in_grains }
+
 // Distances along the outline from a node.
 pub data Room { behind: F64, ahead: F64 }
 
