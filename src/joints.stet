@@ -1,14 +1,10 @@
 // Works out how the outline passes through each node: around a corner, or smoothly in some
 // direction.
 
-import ./corners/finding { find_corners }
+import ./corners/near_misses { NearMisses }
 import ./geometry { Outline, Point }
 import ./sampling { Samples }
-import ./surveying { Directions, Survey, drawn_directions }
-import ./tidying
-
-// A node whose edges differ by less than this was drawn to be smooth.
-const smooth_degrees = 0.5
+import ./surveying { Room, Survey, drawn_directions, touches_curve }
 
 // The directions have length 1, unless the outline goes nowhere. They differ only at a corner.
 pub data Joint { is_corner: Bool, arriving: Point, leaving: Point }
@@ -26,46 +22,29 @@ pub fn find(
   claim result.size == outline.nodes.size
 
   survey = Survey.new(samples, drawn_directions(outline), allowed_error)
-  drawn = survey.drawn
-  miss = tidying.most_miss(allowed_error, samples.perimeter())
-
-  // A node that is more than a grain away is no copy, but the other corner of a thin bar's end.
-  originals = tidying.originals(outline, min(miss, survey.grain))
-  tidy = tidying.tidied(outline, originals, miss)
-  found = if tidy == outline {
-    find_corners(survey, corner_degrees)
-  } else {
-    tidy_samples = Samples.of(tidy, allowed_error)
-    directions = tidy_directions(tidy, originals, drawn)
-    find_corners(Survey.new(tidy_samples, directions, allowed_error), corner_degrees)
-  }
-
-  var is_corner = List.filled(drawn.size, false)
-  for node, original in originals {
-    if found[node] { is_corner[original] = true }
-  }
-
-  List.filled_by(drawn.size, node => {
+  misses = NearMisses.of(outline, survey, allowed_error)
+  is_corner = misses.find_corners(corner_degrees)
+  List.filled_by(is_corner.size, node => {
     room = survey.room_around(node, is_corner, survey.reach())
     if is_corner[node] {
       seen = survey.directions_seen(node, room)
       return Joint { is_corner: true, arriving: seen.arriving.unit(), leaving: seen.leaving.unit() }
     }
 
-    touches_curve = outline.nodes[node].handles is not none
-      or outline.nodes[(node + drawn.size - 1) % drawn.size].handles is not none
-    tangent = if outline.nodes[node].is_pinned and is_corner[originals[node]] {
-      // A corner's copy that has to stay goes by the side that leads away from the corner.
-      ways = if touches_curve { drawn[node] } else { survey.directions_seen(node, room) }
-      if room.ahead < room.behind { ways.arriving } else { ways.leaving }
-    } else if touches_curve and drawn[node].turn() < smooth_degrees {
-      drawn[node].arriving
-    } else {
-      survey.tangent_seen(node, room)
-    }
-
+    tangent = misses.tangent_if_pinned_copy(node, is_corner, room)
+      else tangent_at(outline, survey, node, room)
     Joint { is_corner: false, arriving: tangent.unit(), leaving: tangent.unit() }
   })
+}
+
+// A node whose edges differ by less than this was drawn to be smooth.
+const smooth_degrees = 0.5
+
+// A node that was drawn smooth on a curve keeps its direction. Any other's is seen from a way off.
+fn tangent_at(outline: Outline, survey: Survey, node: Size, room: Room) -> Point {
+  drawn = survey.drawn[node]
+  is_smooth = touches_curve(outline, node) and drawn.turn() < smooth_degrees
+  if is_smooth { drawn.arriving } else { survey.tangent_seen(node, room) }
 }
 
 // Says whether the outline turns by more than a right angle at a node that isn't a corner.
@@ -81,29 +60,4 @@ pub fn has_hairpin(samples: Samples, joints: [Joint]) -> Bool {
   }
 
   false
-}
-
-// A copy may really be the next node of a finely cut outline. Moving it then bends the edge beyond
-// it, which can split a turn. So the nodes that would get no turn, since they're repeated, get the
-// directions of the edges that were drawn into and out of their group.
-fn tidy_directions(tidy: Outline, originals: [Size], drawn: [Directions]) -> List<Directions> {
-  proved require originals.size == drawn.size == tidy.nodes.size
-  proved require originals.all(each => each < drawn.size)
-  claim never panics
-  claim terminates
-  claim result.size == drawn.size
-
-  var of_group = copy drawn, is_repeated = List.filled(drawn.size, false)
-  for node, original in originals {
-    next = (node + 1) % drawn.size
-    is_repeated[node] = originals[next] == original and tidy.edge(node).leaving().length() == 0.0
-    if is_repeated[node] { continue }
-    of_group[original].leaving = drawn[node].leaving
-    of_group[originals[next]].arriving = drawn[next].arriving
-  }
-
-  own = drawn_directions(tidy)
-  List.filled_by(drawn.size, node => {
-    if is_repeated[node] { of_group[originals[node]] } else { own[node] }
-  })
 }

@@ -42,6 +42,12 @@ pub fn drawn_directions(outline: Outline) -> List<Directions> {
   })
 }
 
+// Says whether either of a node's edges is a curve.
+pub fn touches_curve(outline: Outline, node: Size) -> Bool {
+  before = (node + outline.nodes.size - 1) % outline.nodes.size
+  outline.nodes[node].handles is not none or outline.nodes[before].handles is not none
+}
+
 // An outline, ready to be looked at from any of its nodes.
 pub type Survey {
   pub readonly samples: read Samples,
