@@ -119,11 +119,11 @@ degrees at 1 decimal.
 
 ## How it works
 1. The outline's *samples* are its nodes, and more points along its longer edges.
-2. Its corners are found (src/joints.stet), with near misses put right (src/tidying.stet). They, the
+2. Its corners are found (src/joints.stet), with near misses put right (src/corners/near_misses.stet). They, the
    start and the pins cut it into runs. Any two nodes of a run are a candidate stretch.
    If sides are asked for, their ends cut it too, and a run on a side is one line (src/sides.stet).
 3. Each of 16 SIMD lanes takes a candidate, and alternates between fitting a cubic and sliding the
-   samples to their nearest places on it (src/batch.stet). A quick probe on 16 samples rules out
+   samples to their nearest places on it (src/fitting/batch.stet). A quick probe on 16 samples rules out
    most candidates first, but never one that starts or ends its run. If decimals are asked for, a
    curve that passes is rounded (src/rounding.stet), and has to pass again.
 4. A shortest-path search picks the fewest stretches that pass (src/cover.stet). Up to 64 nodes are

@@ -1,6 +1,6 @@
 // Decides which candidate stretches pass, and what replaces each of them.
 
-import ./batch { Fits, Row, lane_count }
+import ./fitting/batch { Fits, Row, lane_count }
 import ./geometry { Curve, Handles, Outline, Point, Segment }
 import ./joints { Joint }
 import ./rounding { Decimals }
@@ -19,7 +19,7 @@ table Trial | rounds: Int | slack: F64 | slack_if_doubling_back: F64 {
 const probe_size = 16
 
 const no_sample = batch.Sample { x: 0.0, y: 0.0, distance: 0.0 }
-const no_samples = batch.Samples { x: batch.zeros, y: batch.zeros }
+const empty_row = batch.SampleRow { x: batch.zeros, y: batch.zeros }
 
 // What single precision may hide, as a share of a stretch's length.
 const rounding_margin = 2e-6
@@ -200,7 +200,7 @@ pub fn Fan.passing(edit self, ends: [Size]) -> List<Stretch> {
   if @fitter.decimals is not none and fits.has_curve_within(effort.limit) {
     var rounded = copy fits.handles
     for k, end in ends { @fitter.round_lane(@start, end, fits, k, edit rounded) }
-    fits.remeasure(rounded, @loaded, @stretches(ends), edit @places)
+    fits.remeasure(rounded, @loaded, @lanes(ends), edit @places)
   }
 
   var passed = List<Stretch>()
@@ -247,7 +247,7 @@ inline fn Fan.fit_roughly(edit self, ends: [Size], limit: F32) -> Fits {
     samples[i] = @frame.sample(@fitter.samples, first + (i + 1) * span / probe_size)
   }
 
-  batch.fit(samples, @stretches(ends), effort, edit @places)
+  batch.fit(samples, @lanes(ends), effort, edit @places)
 }
 
 // Counts the samples after the start of the longest stretch.
@@ -275,7 +275,7 @@ fn Fan.fit(edit self, ends: [Size], effort: batch.Effort) -> Fits {
     @frame.load(@fitter.samples, @fitter.samples.of_node[@start] + 1 + known, edit @loaded[known..])
   }
 
-  batch.fit(@loaded[..span], @stretches(ends), effort, edit @places)
+  batch.fit(@loaded[..span], @lanes(ends), effort, edit @places)
 }
 
 // Says whether a stretch is so long that its margin for rounding is more than the allowed error.
@@ -329,15 +329,15 @@ pub fn Fitter.passing_to(self, starts: [Size], end: Size) -> List<Stretch> {
   }
 
   frames = @frames(starts)
-  stretches = @stretches_to(starts, frames, end)
+  lanes = @lanes_to(starts, frames, end)
   effort = @full_effort()
-  (samples, distances) = @samples_to(starts, frames, end, stretches)
+  (samples, distances) = @samples_to(starts, frames, end, lanes)
   var places = distances
-  var fits = batch.fit_apart(samples, stretches, effort, edit places)
+  var fits = batch.fit_apart(samples, lanes, effort, edit places)
   if @decimals is not none and fits.has_curve_within(effort.limit) {
     var rounded = copy fits.handles
     for k, start in starts { @round_lane(start, end, fits, k, edit rounded) }
-    fits.remeasure_apart(rounded, samples, stretches, edit places)
+    fits.remeasure_apart(rounded, samples, lanes, edit places)
   }
 
   var passed = List<Stretch>()
@@ -357,16 +357,16 @@ fn Fitter.frames(self, starts: [Size]) -> Frames {
   frames
 }
 
-fn Fitter.stretches_to(self, starts: [Size], frames: Frames, end: Size) -> batch.Stretches {
+fn Fitter.lanes_to(self, starts: [Size], frames: Frames, end: Size) -> batch.Lanes {
   joint = @joint(end)
-  var stretches = batch.Stretches { end_may_turn: [may_turn(joint); lane_count] }
+  var lanes = batch.Lanes { end_may_turn: [may_turn(joint); lane_count] }
   for k in 0..lane_count {
-    stretches.start_may_turn[k] = may_turn(@joints[starts[min(k, starts.size - 1)]])
+    lanes.start_may_turn[k] = may_turn(@joints[starts[min(k, starts.size - 1)]])
     (point, distance) = (@samples.node_point(end), @samples.node_distance(end))
-    frames[k].set_end(point, distance, joint.arriving, k, edit stretches)
+    frames[k].set_end(point, distance, joint.arriving, k, edit lanes)
   }
 
-  stretches
+  lanes
 }
 
 // Returns each lane's samples and their distances, with zeros before the lane's own start.
@@ -375,8 +375,8 @@ simd fn Fitter.samples_to(
   starts: [Size],
   frames: Frames,
   end: Size,
-  stretches: batch.Stretches,
-) -> (List<batch.Samples>, List<Row>) {
+  lanes: batch.Lanes,
+) -> (List<batch.SampleRow>, List<Row>) {
   proved require @may_start_at(starts, end)
   claim never panics
   claim terminates
@@ -391,12 +391,12 @@ simd fn Fitter.samples_to(
 
   first = @samples.of_node[starts.min() else panic("a batch has a stretch")] + 1
   count = @samples.of_node[end] + 1 - first
-  var rows = List<batch.Samples>(), distances = List<Row>()
+  var rows = List<batch.SampleRow>(), distances = List<Row>()
   rows.reserve(count)
   distances.reserve(count)
   for i in 0..count {
     (point, along) = (@samples.points[first + i], @samples.distances[first + i])
-    var row = no_samples, row_distances = batch.zeros
+    var row = empty_row, row_distances = batch.zeros
     for k in 0..lane_count {
       frame = Frame {
         origin: Point { x: x[k], y: y[k] },
@@ -406,7 +406,7 @@ simd fn Fitter.samples_to(
       }
 
       sample = frame.convert(point, along)
-      row.set(k, sample, stretches)
+      row.set(k, sample, lanes)
       row_distances[k] = sample.distance
     }
 
@@ -433,7 +433,7 @@ fn Fitter.frame(self, start: Size) -> Frame {
 }
 
 // Spare lanes repeat the last stretch.
-simd fn Fan.stretches(self, ends: [Size]) -> batch.Stretches {
+simd fn Fan.lanes(self, ends: [Size]) -> batch.Lanes {
   require 1 <= ends.size <= lane_count
   proved require @may_end_at(ends)
   claim never panics
@@ -451,13 +451,13 @@ simd fn Fan.stretches(self, ends: [Size]) -> batch.Stretches {
   }
 
   start_may_turn = [may_turn(@fitter.joints[@start]); lane_count]
-  var stretches = batch.Stretches { start_may_turn, end_may_turn }
+  var lanes = batch.Lanes { start_may_turn, end_may_turn }
   for k in 0..lane_count {
     arriving = Point { x: arriving_x[k], y: arriving_y[k] }
-    @frame.set_end(Point { x: x[k], y: y[k] }, distance[k], arriving, k, edit stretches)
+    @frame.set_end(Point { x: x[k], y: y[k] }, distance[k], arriving, k, edit lanes)
   }
 
-  stretches
+  lanes
 }
 
 fn Fitter.slack(self, trial: Trial) -> F64 {
@@ -506,13 +506,13 @@ inline fn Frame.set_end(
   distance: F64,
   arriving: Point,
   k: Int,
-  edit stretches: batch.Stretches,
+  edit lanes: batch.Lanes,
 ) {
   sample = @convert(end, distance)
-  (stretches.end_x[k], stretches.end_y[k]) = (sample.x, sample.y)
-  stretches.length[k] = sample.distance
-  stretches.back_x[k] = F32(-@axis.dot(arriving))
-  stretches.back_y[k] = F32(-@axis.cross(arriving))
+  (lanes.end_x[k], lanes.end_y[k]) = (sample.x, sample.y)
+  lanes.length[k] = sample.distance
+  lanes.back_x[k] = F32(-@axis.dot(arriving))
+  lanes.back_y[k] = F32(-@axis.cross(arriving))
 }
 
 // Fills `loaded` with the samples from `first` on.

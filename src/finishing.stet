@@ -3,7 +3,7 @@
 // cheap enough to give every one a full fit, with no probe.
 
 import parallel
-import ./batch { lane_count }
+import ./fitting/batch { lane_count }
 import ./candidates { Fitter, Stretch }
 
 // Says whether `find` gives the verdict on a node's stretch to `last`.

@@ -2,7 +2,7 @@
 // search needs may not be known yet. It goes as far as the known ones take it, and carries on from
 // there when it's called again. So it makes the same fits as it would if it had known them all.
 
-import ./batch { lane_count }
+import ./fitting/batch { lane_count }
 import ./candidates { Fan, Fitter, Stretch }
 import ./geometry { Outline }
 import ./prospects { Prospect, Prospects }

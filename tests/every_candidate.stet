@@ -1,7 +1,7 @@
 // The plain version of the search. It gives every candidate a full fit, with no probes, horizons or
 // reviews, and shares only the fits with the real one.
 
-import ../src/batch { lane_count }
+import ../src/fitting/batch { lane_count }
 import ../src/candidates { Fitter }
 import ../src/cover
 import ../src/geometry { Point }

@@ -34,8 +34,8 @@ pub const zeros: Row = [0.0; lane_count]
 // `distance` is measured along the outline, from the start.
 pub data Sample { x: F32, y: F32, distance: F32 }
 
-// What differs from lane to lane.
-pub data Stretches {
+// What each lane knows of its stretch, apart from the samples.
+pub data Lanes {
   end_x: Row = zeros,
   end_y: Row = zeros,
   length: Row = zeros,
@@ -69,31 +69,26 @@ pub fn Fits.has_curve_within(self, limit: F32) -> Bool { @curve_error.any(error 
 pub data Effort { rounds: Int, counts_bulge: Bool, limit: F32, keeps_places: Bool = false }
 
 // A sample for each lane.
-pub data Samples { x: Row, y: Row }
+pub data SampleRow { x: Row, y: Row }
 
 // Returns the best curve that each lane found in any round. The stretches leave the same node, so
 // each sample is loaded once and sent to every lane. `samples` has to reach the end of the longest
 // stretch. `places` is set to each sample's t in each lane.
-pub simd fn fit(
-  samples: [Sample],
-  stretches: Stretches,
-  effort: Effort,
-  edit places: List<Row>,
-) -> Fits {
+pub simd fn fit(samples: [Sample], lanes: Lanes, effort: Effort, edit places: List<Row>) -> Fits {
   claim never panics
   claim terminates
 
   places.clear()
   for sample in samples {
-    places.push(first_place([sample.distance; lane_count], stretches))
+    places.push(first_place([sample.distance; lane_count], lanes))
   }
 
   shared = samples.partition_point(sample => {
-    bitmask_x16(k => sample.distance < stretches.length[k]) == all_lanes
+    bitmask_x16(k => sample.distance < lanes.length[k]) == all_lanes
   })
 
-  fit_lanes(stretches, effort, shared, edit places, (i, is_shared) => {
-    spread(samples[i], stretches, is_shared)
+  fit_lanes(lanes, effort, shared, edit places, (i, is_shared) => {
+    spread(samples[i], lanes, is_shared)
   })
 }
 
@@ -101,8 +96,8 @@ pub simd fn fit(
 // with fewer of them begins with zeros, which lie on its curve at t = 0 and so have no effect.
 // `places` begins as how far along its stretch each sample is.
 pub simd fn fit_apart(
-  samples: [Samples],
-  stretches: Stretches,
+  samples: [SampleRow],
+  lanes: Lanes,
   effort: Effort,
   edit places: [Row],
 ) -> Fits {
@@ -110,8 +105,8 @@ pub simd fn fit_apart(
   claim never panics
   claim terminates
 
-  for edit place in places { place = first_place(place, stretches) }
-  fit_lanes(stretches, effort, 0, edit places, (i, _) => samples[i])
+  for edit place in places { place = first_place(place, lanes) }
+  fit_lanes(lanes, effort, 0, edit places, (i, _) => samples[i])
 }
 
 // Raises the error of each curve that `fit` found, if it's worse with the `rounded` handles. The
@@ -120,41 +115,41 @@ pub simd fn Fits.remeasure(
   edit self,
   rounded: HandleRows,
   samples: [Sample],
-  stretches: Stretches,
+  lanes: Lanes,
   edit places: [Row],
 ) {
   require places.size <= samples.size
   claim never panics
   claim terminates
 
-  @remeasure_lanes(rounded, stretches, edit places, i => spread(samples[i], stretches, false))
+  @remeasure_lanes(rounded, lanes, edit places, i => spread(samples[i], lanes, false))
 }
 
 // Does the same for the curves that `fit_apart` found.
 pub simd fn Fits.remeasure_apart(
   edit self,
   rounded: HandleRows,
-  samples: [Samples],
-  stretches: Stretches,
+  samples: [SampleRow],
+  lanes: Lanes,
   edit places: [Row],
 ) {
   require places.size == samples.size
   claim never panics
   claim terminates
 
-  @remeasure_lanes(rounded, stretches, edit places, i => samples[i])
+  @remeasure_lanes(rounded, lanes, edit places, i => samples[i])
 }
 
 inline fn Fits.remeasure_lanes(
   edit self,
   rounded: HandleRows,
-  stretches: Stretches,
+  lanes: Lanes,
   edit places: [Row],
-  sample_at: fn(Size) -> Samples,
+  sample_at: fn(Size) -> SampleRow,
 ) {
-  cubics = cubics_of(stretches, rounded)
-  for _ in 0..slides_to_settle { slide(stretches, cubics, edit places, i => sample_at(i)) }
-  error = measure(stretches, cubics, true, 0, places, (i, _) => sample_at(i)).error
+  cubics = cubics_of(lanes, rounded)
+  for _ in 0..slides_to_settle { slide(lanes, cubics, edit places, i => sample_at(i)) }
+  error = measure(lanes, cubics, true, 0, places, (i, _) => sample_at(i)).error
   bulge = bulges(cubics, places)
   for k in 0..lane_count {
     first = squared(rounded[0][k] - @handles[0][k], rounded[1][k] - @handles[1][k])
@@ -169,67 +164,67 @@ inline fn Fits.remeasure_lanes(
 
 // A lane takes every sample beyond its own stretch to be the stretch's end. That lies on the curve
 // at t = 1, where the handles have no weight, so it needs no mask.
-pub inline fn Samples.set(
+pub inline fn SampleRow.set(
   edit self,
   k: Int,
   sample: Sample,
-  stretches: Stretches,
+  lanes: Lanes,
   is_shared: Bool = false,
 ) {
-  is_inside = is_shared or sample.distance < stretches.length[k]
-  @x[k] = if is_inside { sample.x } else { stretches.end_x[k] }
-  @y[k] = if is_inside { sample.y } else { stretches.end_y[k] }
+  is_inside = is_shared or sample.distance < lanes.length[k]
+  @x[k] = if is_inside { sample.x } else { lanes.end_x[k] }
+  @y[k] = if is_inside { sample.y } else { lanes.end_y[k] }
 }
 
-inline fn spread(sample: Sample, stretches: Stretches, is_shared: Bool) -> Samples {
+inline fn spread(sample: Sample, lanes: Lanes, is_shared: Bool) -> SampleRow {
   var x = zeros, y = zeros
-  var samples = Samples { x, y }
-  for k in 0..lane_count { samples.set(k, sample, stretches, is_shared) }
-  samples
+  var row = SampleRow { x, y }
+  for k in 0..lane_count { row.set(k, sample, lanes, is_shared) }
+  row
 }
 
 // The first `shared` samples are inside every lane's stretch. They get loops of their own, which
 // tell `sample_at` so.
 inline fn fit_lanes(
-  stretches: Stretches,
+  lanes: Lanes,
   effort: Effort,
   shared: Size,
   edit places: [Row],
-  sample_at: fn(Size, Bool) -> Samples,
+  sample_at: fn(Size, Bool) -> SampleRow,
 ) -> Fits {
   require shared <= places.size
 
   var fits = Fits {
     handles: [zeros; 4],
     curve_error: [F32.infinity(); lane_count],
-    line_error: line_errors(stretches, effort.limit, places.size, i => sample_at(i, false)),
+    line_error: line_errors(lanes, effort.limit, places.size, i => sample_at(i, false)),
   }
 
-  var handles = first_handles(stretches), is_smooth = stretches.are_smooth()
+  var handles = first_handles(lanes), is_smooth = lanes.are_smooth()
   for _ in 1..effort.rounds {
-    cubics = cubics_of(stretches, handles)
-    slide(stretches, cubics, edit places[..shared], i => sample_at(i, true))
-    slide(stretches, cubics, edit places[shared..], i => sample_at(shared + i, false))
+    cubics = cubics_of(lanes, handles)
+    slide(lanes, cubics, edit places[..shared], i => sample_at(i, true))
+    slide(lanes, cubics, edit places[shared..], i => sample_at(shared + i, false))
     if is_smooth {
-      sums = measure(stretches, cubics, true, shared, places, sample_at)
+      sums = measure(lanes, cubics, true, shared, places, sample_at)
       fits.keep_better(handles, sums.error, cubics, places, effort)
-      is_smooth = refit_smooth(stretches, sums, edit handles)
+      is_smooth = refit_smooth(lanes, sums, edit handles)
     }
 
     if not is_smooth {
-      sums = measure(stretches, cubics, false, shared, places, sample_at)
+      sums = measure(lanes, cubics, false, shared, places, sample_at)
       fits.keep_better(handles, sums.error, cubics, places, effort)
-      refit(stretches, sums, edit handles)
+      refit(lanes, sums, edit handles)
     }
   }
 
   // The last round only has to find the errors, and can stop once none of them can be of use.
-  cubics = cubics_of(stretches, handles)
+  cubics = cubics_of(lanes, handles)
   var worst = zeros, error = zeros
   for phase in [1, 3, 0, 2] {
     for i in phase..places.size by 4 {
       sample = sample_at(i, false)
-      place = slid(sample, places[i], stretches, cubics)
+      place = slid(sample, places[i], lanes, cubics)
       for k in 0..lane_count {
         (gap_x, _) = gap_and_slope(cubics.x, k, place[k], sample.x[k])
         (gap_y, _) = gap_and_slope(cubics.y, k, place[k], sample.y[k])
@@ -247,15 +242,15 @@ inline fn fit_lanes(
   fits
 }
 
-inline fn Stretches.are_smooth(self) -> Bool {
+inline fn Lanes.are_smooth(self) -> Bool {
   bitmask_x16(k => @start_may_turn[k] + @end_may_turn[k] > 0.0) == 0
 }
 
-inline fn first_handles(stretches: Stretches) -> HandleRows {
+inline fn first_handles(lanes: Lanes) -> HandleRows {
   var handles = [zeros; 4]
   for k in 0..lane_count {
-    handles[0][k] = stretches.length[k] / 3.0
-    handles[2][k] = stretches.length[k] / 3.0
+    handles[0][k] = lanes.length[k] / 3.0
+    handles[2][k] = lanes.length[k] / 3.0
   }
 
   handles
@@ -291,10 +286,10 @@ inline fn Fits.keep_better(
 }
 
 // Gives a sample a first t, by its distance along the outline.
-inline fn first_place(distance: Row, stretches: Stretches) -> Row {
+inline fn first_place(distance: Row, lanes: Lanes) -> Row {
   var place = zeros
   for k in 0..lane_count {
-    per_length = 1.0 / greater(stretches.length[k], F32.smallest_normal())
+    per_length = 1.0 / greater(lanes.length[k], F32.smallest_normal())
     place[k] = lesser(distance[k] * per_length, 1.0)
   }
 
@@ -303,14 +298,14 @@ inline fn first_place(distance: Row, stretches: Stretches) -> Row {
 
 // It starts in the middle, since that sample alone usually rules out every line.
 inline fn line_errors(
-  stretches: Stretches,
+  lanes: Lanes,
   limit: F32,
   count: Size,
-  sample_at: fn(Size) -> Samples,
+  sample_at: fn(Size) -> SampleRow,
 ) -> Row {
   var per_chord_squared = zeros, worst = zeros, error = zeros
   for k in 0..lane_count {
-    chord_squared = squared(stretches.end_x[k], stretches.end_y[k])
+    chord_squared = squared(lanes.end_x[k], lanes.end_y[k])
     per_chord_squared[k] = 1.0 / greater(chord_squared, F32.smallest_normal())
   }
 
@@ -319,7 +314,7 @@ inline fn line_errors(
       sample = sample_at(i)
       for k in 0..lane_count {
         (x, y) = (sample.x[k], sample.y[k])
-        (end_x, end_y) = (stretches.end_x[k], stretches.end_y[k])
+        (end_x, end_y) = (lanes.end_x[k], lanes.end_y[k])
         share = between(x.mul_add(end_x, y * end_y) * per_chord_squared[k], 0.0, 1.0)
         worst[k] = greater(squared(share.mul_add(end_x, -x), share.mul_add(end_y, -y)), worst[k])
       }
@@ -335,14 +330,14 @@ inline fn line_errors(
 // For each axis, the coefficients of t³, t² and t.
 data Cubics { x: [Row; 3], y: [Row; 3] }
 
-inline fn cubics_of(stretches: Stretches, handles: HandleRows) -> Cubics {
+inline fn cubics_of(lanes: Lanes, handles: HandleRows) -> Cubics {
   var x = [zeros; 3], y = [zeros; 3]
   for k in 0..lane_count {
-    (back_x, back_y) = (stretches.back_x[k], stretches.back_y[k])
-    second_x = stretches.end_x[k] + handles[2][k] * back_x - handles[3][k] * back_y
-    second_y = stretches.end_y[k] + handles[2][k] * back_y + handles[3][k] * back_x
-    (x[0][k], x[1][k], x[2][k]) = coefficients(handles[0][k], second_x, stretches.end_x[k])
-    (y[0][k], y[1][k], y[2][k]) = coefficients(handles[1][k], second_y, stretches.end_y[k])
+    (back_x, back_y) = (lanes.back_x[k], lanes.back_y[k])
+    second_x = lanes.end_x[k] + handles[2][k] * back_x - handles[3][k] * back_y
+    second_y = lanes.end_y[k] + handles[2][k] * back_y + handles[3][k] * back_x
+    (x[0][k], x[1][k], x[2][k]) = coefficients(handles[0][k], second_x, lanes.end_x[k])
+    (y[0][k], y[1][k], y[2][k]) = coefficients(handles[1][k], second_y, lanes.end_y[k])
   }
 
   Cubics { x, y }
@@ -367,20 +362,20 @@ inline fn speed_squared(speed_x: F32, speed_y: F32, length: F32) -> F32 {
 // Slides each sample toward its nearest place on each lane's curve. A slide has three stages, each
 // of which waits for the last, so the loop does each stage for a different sample.
 inline fn slide(
-  stretches: Stretches,
+  lanes: Lanes,
   cubics: Cubics,
   edit places: [Row],
-  sample_at: fn(Size) -> Samples,
+  sample_at: fn(Size) -> SampleRow,
 ) {
   if places.size < 2 {
-    for i in 0..places.size { places[i] = slid(sample_at(i), places[i], stretches, cubics) }
+    for i in 0..places.size { places[i] = slid(sample_at(i), places[i], lanes, cubics) }
     return
   }
 
-  var step = tug_on(sample_at(0), places[0], stretches, cubics).step()
-  var tug = tug_on(sample_at(1), places[1], stretches, cubics)
+  var step = tug_on(sample_at(0), places[0], lanes, cubics).step()
+  var tug = tug_on(sample_at(1), places[1], lanes, cubics)
   for i in 2..places.size {
-    next_tug = tug_on(sample_at(i), places[i], stretches, cubics)
+    next_tug = tug_on(sample_at(i), places[i], lanes, cubics)
     next_step = tug.step()
     places[i - 2] = moved(places[i - 2], step)
     (tug, step) = (next_tug, next_step)
@@ -390,20 +385,20 @@ inline fn slide(
   places[places.size - 1] = moved(places[places.size - 1], tug.step())
 }
 
-inline fn slid(sample: Samples, place: Row, stretches: Stretches, cubics: Cubics) -> Row {
-  moved(place, tug_on(sample, place, stretches, cubics).step())
+inline fn slid(sample: SampleRow, place: Row, lanes: Lanes, cubics: Cubics) -> Row {
+  moved(place, tug_on(sample, place, lanes, cubics).step())
 }
 
 // `along` is how far ahead of its place a sample is, times the curve's speed there.
 data Tug { along: Row, speed_squared: Row }
 
-inline fn tug_on(sample: Samples, place: Row, stretches: Stretches, cubics: Cubics) -> Tug {
+inline fn tug_on(sample: SampleRow, place: Row, lanes: Lanes, cubics: Cubics) -> Tug {
   var along = zeros, squares = zeros
   for k in 0..lane_count {
     (gap_x, speed_x) = gap_and_slope(cubics.x, k, place[k], sample.x[k])
     (gap_y, speed_y) = gap_and_slope(cubics.y, k, place[k], sample.y[k])
     along[k] = gap_x.mul_add(speed_x, gap_y * speed_y)
-    squares[k] = speed_squared(speed_x, speed_y, stretches.length[k])
+    squares[k] = speed_squared(speed_x, speed_y, lanes.length[k])
   }
 
   Tug { along, speed_squared: squares }
@@ -433,12 +428,12 @@ data Sums {
 
 // If `is_smooth`, this leaves out the sums that only a handle that may turn has a use for.
 inline fn measure(
-  stretches: Stretches,
+  lanes: Lanes,
   cubics: Cubics,
   is_smooth: Bool,
   shared: Size,
   places: [Row],
-  sample_at: fn(Size, Bool) -> Samples,
+  sample_at: fn(Size, Bool) -> SampleRow,
 ) -> Sums {
   require shared <= places.size
 
@@ -446,11 +441,11 @@ inline fn measure(
   var matrix = [[zeros; 4]; 4], pull = [zeros; 4]
   var sums = Sums { error: zeros, matrix, pull }
   for i in 0..shared {
-    sums.add(sample_at(i, true), places[i], stretches, cubics, is_smooth)
+    sums.add(sample_at(i, true), places[i], lanes, cubics, is_smooth)
   }
 
   for i in shared..places.size {
-    sums.add(sample_at(i, false), places[i], stretches, cubics, is_smooth)
+    sums.add(sample_at(i, false), places[i], lanes, cubics, is_smooth)
   }
 
   // These put right the square and the sign that `add` leaves.
@@ -471,9 +466,9 @@ inline fn measure(
 // dozens.
 inline fn Sums.add(
   edit self,
-  sample: Samples,
+  sample: SampleRow,
   place: Row,
-  stretches: Stretches,
+  lanes: Lanes,
   cubics: Cubics,
   is_smooth: Bool,
 ) {
@@ -484,14 +479,14 @@ inline fn Sums.add(
     (gap_y, speed_y) = gap_and_slope(cubics.y, k, t, sample.y[k])
     @error[k] = greater(squared(gap_x, gap_y), @error[k])
     across[k] = speed_x.mul_add(gap_y, -(speed_y * gap_x))
-    weight[k] = 1.0 / speed_squared(speed_x, speed_y, stretches.length[k])
+    weight[k] = 1.0 / speed_squared(speed_x, speed_y, lanes.length[k])
 
     // How far each of the four handle offsets moves the curve toward its left, times its speed.
     // The first has the wrong sign, which saves an instruction.
     both = 3.0 * t * (1.0 - t)
     late = both * t
     early = both - late
-    (back_x, back_y) = (stretches.back_x[k], stretches.back_y[k])
+    (back_x, back_y) = (lanes.back_x[k], lanes.back_y[k])
     effects[0][k] = early * speed_y
     effects[1][k] = early * speed_x
     effects[2][k] = late * speed_x.mul_add(back_y, -(speed_y * back_x))
@@ -537,11 +532,11 @@ inline fn bulges(cubics: Cubics, places: [Row]) -> Row {
   bulge
 }
 
-inline fn resistances(stretches: Stretches, sums: Sums) -> Row {
+inline fn resistances(lanes: Lanes, sums: Sums) -> Row {
   matrix = sums.matrix
   var resistance = zeros
   for k in 0..lane_count {
-    share = sums.error[k] / stretches.length[k]
+    share = sums.error[k] / lanes.length[k]
     total = matrix[0][0][k] + matrix[1][1][k] + matrix[2][2][k] + matrix[3][3][k]
     resistance[k] = total * (damping * share * share + least_damping) + 1e-12
   }
@@ -551,8 +546,8 @@ inline fn resistances(stretches: Stretches, sums: Sums) -> Row {
 
 // This is what is left of `refit` when no handle may turn, and its other terms are all multiplied
 // by zero. That isn't so for a number that isn't finite, so then it does nothing and returns false.
-inline fn refit_smooth(stretches: Stretches, sums: Sums, edit handles: HandleRows) -> Bool {
-  resistance = resistances(stretches, sums)
+inline fn refit_smooth(lanes: Lanes, sums: Sums, edit handles: HandleRows) -> Bool {
+  resistance = resistances(lanes, sums)
   var first = zeros, second = zeros
   for k in 0..lane_count {
     mixed = sums.matrix[0][2][k]
@@ -566,8 +561,7 @@ inline fn refit_smooth(stretches: Stretches, sums: Sums, edit handles: HandleRow
   are_finite = bitmask_x16(k => (first[k] + second[k] + resistance[k]).abs() < F32.infinity())
   if are_finite != all_lanes { return false }
   for k in 0..lane_count {
-    (shortest, longest) =
-      (shortest_handle * stretches.length[k], longest_handle * stretches.length[k])
+    (shortest, longest) = (shortest_handle * lanes.length[k], longest_handle * lanes.length[k])
     handles[0][k] = between(handles[0][k] + first[k], shortest, longest)
     handles[2][k] = between(handles[2][k] + second[k], shortest, longest)
   }
@@ -576,10 +570,10 @@ inline fn refit_smooth(stretches: Stretches, sums: Sums, edit handles: HandleRow
 }
 
 // Moves the handles to the least-squares solution, by Gaussian elimination.
-inline fn refit(stretches: Stretches, sums: Sums, edit handles: HandleRows) {
+inline fn refit(lanes: Lanes, sums: Sums, edit handles: HandleRows) {
   ones: Row = [1.0; lane_count]
-  may_move = [ones, stretches.start_may_turn, ones, stretches.end_may_turn]
-  resistance = resistances(stretches, sums)
+  may_move = [ones, lanes.start_may_turn, ones, lanes.end_may_turn]
+  resistance = resistances(lanes, sums)
   var matrix = sums.matrix, step = sums.pull
   for row in 0..4 {
     for column in row..4 {
@@ -620,8 +614,7 @@ inline fn refit(stretches: Stretches, sums: Sums, edit handles: HandleRows) {
   }
 
   for k in 0..lane_count {
-    (shortest, longest) =
-      (shortest_handle * stretches.length[k], longest_handle * stretches.length[k])
+    (shortest, longest) = (shortest_handle * lanes.length[k], longest_handle * lanes.length[k])
     handles[0][k] = between(handles[0][k] + step[0][k], shortest, longest)
     handles[1][k] = between(handles[1][k] + step[1][k], -longest, longest)
     handles[2][k] = between(handles[2][k] + step[2][k], shortest, longest)

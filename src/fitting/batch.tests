@@ -1,23 +1,23 @@
-import ./geometry { Curve, Handles, Point }
-import ./plain
-import ./shapes { point }
+import ../geometry { Curve, Handles, Point }
+import ../plain
+import ../shapes { point }
 
 // Gives each lane one stretch of the points. Lane k's ends at `ends[k]`, with `backs[k]`.
-fn load(points: [Point], ends: [Size], backs: [Point], may_turn: F32) -> (List<Sample>, Stretches) {
+fn load(points: [Point], ends: [Size], backs: [Point], may_turn: F32) -> (List<Sample>, Lanes) {
   var samples = List<Sample>(), distance = 0.0
   for i, place in points {
     if i > 0 { distance += place.distance_to(points[i - 1]) }
     samples.push(Sample { x: F32(place.x), y: F32(place.y), distance: F32(distance) })
   }
 
-  var stretches = Stretches { start_may_turn: [may_turn; 16], end_may_turn: [may_turn; 16] }
+  var lanes = Lanes { start_may_turn: [may_turn; 16], end_may_turn: [may_turn; 16] }
   for k, end in ends {
-    (stretches.end_x[k], stretches.end_y[k]) = (samples[end].x, samples[end].y)
-    (stretches.back_x[k], stretches.back_y[k]) = (F32(backs[k].x), F32(backs[k].y))
-    stretches.length[k] = samples[end].distance
+    (lanes.end_x[k], lanes.end_y[k]) = (samples[end].x, samples[end].y)
+    (lanes.back_x[k], lanes.back_y[k]) = (F32(backs[k].x), F32(backs[k].y))
+    lanes.length[k] = samples[end].distance
   }
 
-  (samples, stretches)
+  (samples, lanes)
 }
 
 fn fit_points(
@@ -27,9 +27,9 @@ fn fit_points(
   may_turn: F32,
   limit: F32 = F32.infinity(),
 ) -> Fits {
-  (samples, stretches) = load(points, ends, backs, may_turn)
+  (samples, lanes) = load(points, ends, backs, may_turn)
   var places = List<Row>()
-  fit(samples, stretches, Effort { rounds: 8, counts_bulge: true, limit }, edit places)
+  fit(samples, lanes, Effort { rounds: 8, counts_bulge: true, limit }, edit places)
 }
 
 fn points_on(first: Point, second: Point, end: Point) -> List<Point> {
@@ -98,17 +98,17 @@ test "a limit changes no error that is within it" {
 
 // Returns the error of the points' curve, which arrives upward, once it has these handles.
 fn error_with(points: [Point], handles: [F32; 4]) -> F64 {
-  (samples, stretches) = load(points, [points.size - 1], [point(0.0, -1.0)], 0.0)
+  (samples, lanes) = load(points, [points.size - 1], [point(0.0, -1.0)], 0.0)
   effort = Effort { rounds: 8, counts_bulge: true, limit: F32.infinity(), keeps_places: true }
   var places = List<Row>()
-  var fits = fit(samples, stretches, effort, edit places), rounded = copy fits.handles
+  var fits = fit(samples, lanes, effort, edit places), rounded = copy fits.handles
   for i in 0..4 { rounded[i][0] = handles[i] }
-  fits.remeasure(rounded, samples, stretches, edit places)
+  fits.remeasure(rounded, samples, lanes, edit places)
 
-  rows = samples.map(sample => spread(sample, stretches, false))
+  rows = samples.map(sample => spread(sample, lanes, false))
   places = samples.map(sample => [sample.distance; 16])
-  var apart = fit_apart(rows, stretches, effort, edit places)
-  apart.remeasure_apart(rounded, rows, stretches, edit places)
+  var apart = fit_apart(rows, lanes, effort, edit places)
+  apart.remeasure_apart(rounded, rows, lanes, edit places)
   expect apart.curve_error == fits.curve_error
   F64(fits.curve_error[0])
 }
