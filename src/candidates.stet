@@ -1,6 +1,8 @@
 // Decides which candidate stretches pass, and what replaces each of them.
 
 import ./fitting/batch { Fits, Row, lane_count }
+import ./fitting/frames { Frame, may_turn }
+import ./fitting/rounded
 import ./geometry { Curve, Handles, Outline, Point, Segment }
 import ./joints { Joint }
 import ./rounding { Decimals }
@@ -178,7 +180,7 @@ pub fn Fitter.fan(self, start: Size) -> Fan {
   claim terminates
   claim result.start == start and identical(result.fitter, self)
 
-  Fan { fitter: self, start, frame: @frame(start) }
+  Fan { fitter: self, start, frame: Frame.at(self, start) }
 }
 
 // Fits a stretch to each of `ends`, and returns those that pass.
@@ -198,9 +200,9 @@ pub fn Fan.passing(edit self, ends: [Size]) -> List<Stretch> {
   effort = @fitter.full_effort()
   var fits = @fit(ends, effort)
   if @fitter.decimals is not none and fits.has_curve_within(effort.limit) {
-    var rounded = copy fits.handles
-    for k, end in ends { @fitter.round_lane(@start, end, fits, k, edit rounded) }
-    fits.remeasure(rounded, @loaded, @lanes(ends), edit @places)
+    var rows = copy fits.handles
+    for k, end in ends { rounded.round_lane(@fitter, @start, end, fits, k, edit rows) }
+    fits.remeasure(rows, @loaded, @lanes(ends), edit @places)
   }
 
   var passed = List<Stretch>()
@@ -335,9 +337,9 @@ pub fn Fitter.passing_to(self, starts: [Size], end: Size) -> List<Stretch> {
   var places = distances
   var fits = batch.fit_apart(samples, lanes, effort, edit places)
   if @decimals is not none and fits.has_curve_within(effort.limit) {
-    var rounded = copy fits.handles
-    for k, start in starts { @round_lane(start, end, fits, k, edit rounded) }
-    fits.remeasure_apart(rounded, samples, lanes, edit places)
+    var rows = copy fits.handles
+    for k, start in starts { rounded.round_lane(self, start, end, fits, k, edit rows) }
+    fits.remeasure_apart(rows, samples, lanes, edit places)
   }
 
   var passed = List<Stretch>()
@@ -352,8 +354,8 @@ type Frames = [Frame; lane_count]
 
 // Spare lanes repeat the last start.
 fn Fitter.frames(self, starts: [Size]) -> Frames {
-  var frames = [@frame(starts[starts.size - 1]); lane_count]
-  for k, start in starts { frames[k] = @frame(start) }
+  var frames = [Frame.at(self, starts[starts.size - 1]); lane_count]
+  for k, start in starts { frames[k] = Frame.at(self, start) }
   frames
 }
 
@@ -423,15 +425,6 @@ simd fn Fitter.samples_to(
   (rows, distances)
 }
 
-fn Fitter.frame(self, start: Size) -> Frame {
-  Frame {
-    origin: @samples.node_point(start),
-    axis: @leaving(start),
-    distance: @samples.node_distance(start),
-    scale: @scale,
-  }
-}
-
 // Spare lanes repeat the last stretch.
 simd fn Fan.lanes(self, ends: [Size]) -> batch.Lanes {
   require 1 <= ends.size <= lane_count
@@ -477,49 +470,6 @@ fn Fitter.full_effort(self) -> batch.Effort {
     limit: @limit(:full),
     keeps_places: @decimals is not none,
   }
-}
-
-fn may_turn(joint: Joint) -> F32 {
-  if joint.is_corner { 1.0 } else { 0.0 }
-}
-
-// Converts to the lanes' coordinates. It subtracts before it rounds, so an icon that is far from
-// the origin loses nothing.
-data Frame { origin: Point, axis: Point, distance: F64, scale: F64 }
-
-inline fn Frame.sample(self, samples: Samples, index: Size) -> batch.Sample {
-  @convert(samples.points[index], samples.distances[index])
-}
-
-inline fn Frame.convert(self, point: Point, distance: F64) -> batch.Sample {
-  offset = point.minus(@origin).times(@scale)
-  batch.Sample {
-    x: F32(@axis.dot(offset)),
-    y: F32(@axis.cross(offset)),
-    distance: F32((distance - @distance) * @scale),
-  }
-}
-
-inline fn Frame.set_end(
-  self,
-  end: Point,
-  distance: F64,
-  arriving: Point,
-  k: Int,
-  edit lanes: batch.Lanes,
-) {
-  sample = @convert(end, distance)
-  (lanes.end_x[k], lanes.end_y[k]) = (sample.x, sample.y)
-  lanes.length[k] = sample.distance
-  lanes.back_x[k] = F32(-@axis.dot(arriving))
-  lanes.back_y[k] = F32(-@axis.cross(arriving))
-}
-
-// Fills `loaded` with the samples from `first` on.
-simd fn Frame.load(self, samples: Samples, first: Size, edit loaded: [batch.Sample]) {
-  points = samples.points[first..first + loaded.size]
-  distances = samples.distances[first..first + loaded.size]
-  for i in 0..loaded.size { loaded[i] = @convert(points[i], distances[i]) }
 }
 
 data Verdict { is_line: Bool, cost: F64 }
@@ -571,63 +521,14 @@ fn Fitter.stretch(self, start: Size, end: Size, fits: Fits, k: Int) -> Stretch? 
       and stretch.cost >= 0.0
   }
 
-  fitted = @handles(start, end, fits, k)
-  handles = @rounded(start, end, fitted)
+  fitted = frames.handles_in_lane(self, start, end, fits.handles, k)
+  handles = rounded.handles(self, start, end, fitted)
   is_clean = handles.is_finite()
     and not @has_loop(start, end, handles)
-    and not @has_kink(start, fitted.first, handles.first)
-    and not @has_kink(end, fitted.second, handles.second)
+    and not rounded.has_kink(self, start, fitted.first, handles.first)
+    and not rounded.has_kink(self, end, fitted.second, handles.second)
   verdict = try @judge(start, end, fits, k, :full, is_clean)
   Stretch { start, end, handles: if verdict.is_line { none } else { handles }, cost: verdict.cost }
-}
-
-fn Fitter.handles(self, start: Size, end: Size, fits: Fits, k: Int) -> Handles {
-  back = @joint(end).arriving.times(-1.0)
-  Handles {
-    first: @handle(start, @leaving(start), fits.handles[0][k], fits.handles[1][k]),
-    second: @handle(end, back, fits.handles[2][k], fits.handles[3][k]),
-  }
-}
-
-fn Fitter.handle(self, node: Size, tangent: Point, along: F32, left: F32) -> Point {
-  offset = tangent.times(F64(along)).plus(Point { x: -tangent.y, y: tangent.x }.times(F64(left)))
-  @samples.node_point(node).plus(offset.times(1.0 / @scale))
-}
-
-// Returns the handles that a caller would get.
-fn Fitter.rounded(self, start: Size, end: Size, fitted: Handles) -> Handles {
-  decimals = @decimals else return fitted
-  Handles {
-    first: rounding.round_handle(fitted.first, @samples.node_point(start), decimals),
-    second: rounding.round_handle(fitted.second, @samples.node_point(end), decimals),
-  }
-}
-
-// Sets lane k of `rows` to its curve's rounded handles.
-fn Fitter.round_lane(
-  self,
-  start: Size,
-  end: Size,
-  fits: Fits,
-  k: Int,
-  edit rows: batch.HandleRows,
-) {
-  handles = @rounded(start, end, @handles(start, end, fits, k))
-  (rows[0][k], rows[1][k]) = @along_and_left(start, @leaving(start), handles.first)
-  (rows[2][k], rows[3][k]) = @along_and_left(end, @joint(end).arriving.times(-1.0), handles.second)
-}
-
-// This undoes `handle`.
-fn Fitter.along_and_left(self, node: Size, tangent: Point, handle: Point) -> (F32, F32) {
-  offset = handle.minus(@samples.node_point(node)).times(@scale)
-  (F32(tangent.dot(offset)), F32(tangent.cross(offset)))
-}
-
-// Says whether rounding has put a smooth node's handle on the node, or beside or behind it.
-fn Fitter.has_kink(self, node: Size, fitted: Point, rounded: Point) -> Bool {
-  if rounded == fitted or @joint(node).is_corner { return false }
-  point = @samples.node_point(node)
-  rounded.minus(point).unit().dot(fitted.minus(point).unit()) <= 0.0
 }
 
 // A cubic passes through one place twice, at most. This solves for the sum and the difference of
@@ -664,12 +565,7 @@ fn Fitter.error_cost(self, error: F64) -> F64 {
   if error == 0.0 { 0.0 } else { (error / @allowed_error) * (error / @allowed_error) }
 }
 
-fn Fitter.joint(self, node: Size) -> Joint {
+// The count of nodes stands for the return to the start.
+pub fn Fitter.joint(self, node: Size) -> Joint {
   @joints[if node == @joints.size { 0 } else { node }]
-}
-
-// The lanes need an axis even where the outline has no direction.
-fn Fitter.leaving(self, node: Size) -> Point {
-  direction = @joints[node].leaving
-  if direction.dot(direction) > 0.0 { direction } else { Point { x: 1.0, y: 0.0 } }
 }
