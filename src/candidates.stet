@@ -3,19 +3,12 @@
 import ./fitting/batch { Fits, Row, lane_count }
 import ./fitting/frames { Frame, may_turn }
 import ./fitting/rounded
+import ./fitting/verdicts { Trial }
 import ./geometry { Curve, Handles, Outline, Point, Segment }
 import ./joints { Joint }
 import ./rounding { Decimals }
 import ./sampling { Samples }
 import ./surveying
-
-// A full fit decides whether a stretch passes. A probe fits just a few of its samples, to rule it
-// out cheaply. It needs slack, since a few noisy samples can lead it to a worse curve. It needs
-// more on an outline that doubles back, but giving that much to every outline takes a third longer.
-table Trial | rounds: Int | slack: F64 | slack_if_doubling_back: F64 {
-  full      | 8           | 1.0        | 1.0
-  probe     | 10          | 2.0        | 4.0
-}
 
 // How many of a stretch's samples a probe has.
 const probe_size = 16
@@ -25,14 +18,6 @@ const empty_row = batch.SampleRow { x: batch.zeros, y: batch.zeros }
 
 // What single precision may hide, as a share of a stretch's length.
 const rounding_margin = 2e-6
-
-// A line that is within 2 degrees of a smooth node's tangent leaves no kink that anyone would see.
-const least_smooth_cosine = 0.99939
-
-// Among covers of equal size, lines are better than curves, and curves are better than kinks. These
-// costs are added to the square of the share of the allowed error that a stretch uses.
-const curve_cost = 1.0
-const kink_cost = 2.0
 
 // The edge that replaces the outline from one node to a later one. Node numbers go up to the count
 // of nodes, which stands for the return to the start.
@@ -78,10 +63,10 @@ pub type Fitter {
   pub readonly allowed_error: F64,
   pub readonly decimals: Decimals?,  // What a new curve's handles are rounded to, if anything.
   grain: F64,
-  curve_limit: F64,  // The most that a curve may miss its samples by.
+  pub readonly curve_limit: F64,  // The most that a curve may miss its samples by.
   // The lanes measure in perimeters, so that an icon of any size fits their range.
   pub readonly scale: F64,
-  doubles_back: Bool,
+  pub readonly doubles_back: Bool,
   // A fitted stretch that has passed is only used if this agrees. It isn't a closure, since the
   // prover can't follow one through the search's nested parallel loops.
   pub screen: fn(Samples, Stretch) -> Bool = accept_any(_, _),
@@ -141,19 +126,6 @@ fn accept_any(_samples: Samples, _stretch: Stretch) -> Bool { true }
 
 pub fn Fitter.accepts(self, stretch: Stretch) -> Bool { @screen(@samples, stretch) }
 
-// Returns the stretch that is one of the outline's own edges. It has no error, so it always passes.
-pub fn Fitter.own_edge(self, start: Size) -> Stretch {
-  proved require start < @outline.nodes.size
-  claim never panics
-  claim terminates
-  claim result.start == start and result.end == start + 1 and result.may_replace(@outline)
-  claim result.cost >= 0.0
-
-  handles = @outline.nodes[start].handles
-  cost = if handles is none { @line_cost(start, start + 1) } else { curve_cost }
-  Stretch { start, end: start + 1, handles, cost }
-}
-
 // The stretches that leave one node. It keeps the samples that their fits have in common.
 pub type Fan {
   pub readonly fitter: read Fitter,
@@ -197,7 +169,7 @@ pub fn Fan.passing(edit self, ends: [Size]) -> List<Stretch> {
       and stretch.cost >= 0.0
   }
 
-  effort = @fitter.full_effort()
+  effort = verdicts.full_effort(@fitter)
   var fits = @fit(ends, effort)
   if @fitter.decimals is not none and fits.has_curve_within(effort.limit) {
     var rows = copy fits.handles
@@ -208,7 +180,9 @@ pub fn Fan.passing(edit self, ends: [Size]) -> List<Stretch> {
   var passed = List<Stretch>()
   for k, end in ends {
     if fits.rules_out(k, effort.limit) { continue }
-    if @fitter.stretch(@start, end, fits, k) is some(stretch) { passed.push(stretch) }
+    if verdicts.passing_in_lane(@fitter, @start, end, fits, k) is some(stretch) {
+      passed.push(stretch)
+    }
   }
 
   passed
@@ -223,12 +197,12 @@ pub fn Fan.probe(edit self, ends: [Size]) -> [F64?; lane_count] {
   claim terminates
   claim every k in 0..lane_count { (result[k] else 0.0) >= 0.0 }
 
-  limit = @fitter.limit(:probe)
+  limit = verdicts.limit(@fitter, :probe)
   fits = @fit_roughly(ends, limit)
   var costs: [F64?; lane_count] = [none; lane_count]
   for k, end in ends {
     if fits.rules_out(k, limit) { continue }
-    costs[k] = @fitter.judge(@start, end, fits, k, :probe)?.cost
+    costs[k] = verdicts.judge(@fitter, @start, end, fits, k, :probe)?.cost
   }
 
   costs
@@ -285,13 +259,13 @@ pub fn Fitter.is_too_long(self, start: Size, end: Size) -> Bool {
   @margin(start, end) > @allowed_error
 }
 
-fn Fitter.margin(self, start: Size, end: Size) -> F64 {
+pub fn Fitter.margin(self, start: Size, end: Size) -> F64 {
   rounding_margin * (@samples.node_distance(end) - @samples.node_distance(start))
 }
 
 // A line is held to the grain, or a thin outline could become two lines with nothing between.
 // What rounding adds doesn't count against that, since an outline may have no width at all.
-fn Fitter.line_limit(self, margin: F64) -> F64 { min(@grain + 2.0 * margin, @allowed_error) }
+pub fn Fitter.line_limit(self, margin: F64) -> F64 { min(@grain + 2.0 * margin, @allowed_error) }
 
 // No line that passes misses a sample by more than this.
 pub fn Fitter.most_line_error(self) -> F64 { @line_limit(rounding_margin * @samples.perimeter()) }
@@ -332,7 +306,7 @@ pub fn Fitter.passing_to(self, starts: [Size], end: Size) -> List<Stretch> {
 
   frames = @frames(starts)
   lanes = @lanes_to(starts, frames, end)
-  effort = @full_effort()
+  effort = verdicts.full_effort(self)
   (samples, distances) = @samples_to(starts, frames, end, lanes)
   var places = distances
   var fits = batch.fit_apart(samples, lanes, effort, edit places)
@@ -344,7 +318,7 @@ pub fn Fitter.passing_to(self, starts: [Size], end: Size) -> List<Stretch> {
 
   var passed = List<Stretch>()
   for k, start in starts {
-    if @stretch(start, end, fits, k) is some(stretch) { passed.push(stretch) }
+    if verdicts.passing_in_lane(self, start, end, fits, k) is some(stretch) { passed.push(stretch) }
   }
 
   passed
@@ -451,118 +425,6 @@ simd fn Fan.lanes(self, ends: [Size]) -> batch.Lanes {
   }
 
   lanes
-}
-
-fn Fitter.slack(self, trial: Trial) -> F64 {
-  if @doubles_back { trial.slack_if_doubling_back } else { trial.slack }
-}
-
-// Returns an error in the lanes' units, above which nothing passes however it's rounded.
-fn Fitter.limit(self, trial: Trial) -> F32 {
-  most = @slack(trial) * @allowed_error + F64.smallest_normal()
-  F32(most * @scale * 1.001) + F32.smallest_normal()
-}
-
-fn Fitter.full_effort(self) -> batch.Effort {
-  batch.Effort {
-    rounds: Trial.full.rounds,
-    counts_bulge: true,
-    limit: @limit(:full),
-    keeps_places: @decimals is not none,
-  }
-}
-
-data Verdict { is_line: Bool, cost: F64 }
-
-// Chooses between lane k's line and its curve, if either passes. A curve has to be clean, which
-// a probe can't tell, since it isn't the one that would be used.
-inline fn Fitter.judge(
-  self,
-  start: Size,
-  end: Size,
-  fits: Fits,
-  k: Int,
-  trial: Trial,
-  is_clean: Bool = true,
-) -> Verdict? {
-  proved require start + 2 <= end <= @outline.nodes.size and 0 <= k < lane_count
-  claim never panics
-  claim terminates
-  claim if result is some(verdict) {
-    verdict.cost >= 0.0 and (verdict.is_line or (is_clean and @has_room_for_curve(start, end)))
-  }
-
-  margin = @margin(start, end)
-  line_error = F64(fits.line_error[k]) / @scale + margin
-  curve_error = F64(fits.curve_error[k]) / @scale + margin
-  curve_passes =
-    is_clean and curve_error <= @slack(trial) * @curve_limit and @has_room_for_curve(start, end)
-  if line_error <= @slack(trial) * @line_limit(margin) {
-    cost = @line_cost(start, end)
-    if cost == 0.0 or not curve_passes or line_error <= curve_error {
-      return Verdict { is_line: true, cost: cost + @error_cost(line_error) }
-    }
-  }
-
-  if not curve_passes { return none }
-  Verdict { is_line: false, cost: curve_cost + @error_cost(curve_error) }
-}
-
-// Returns lane k's line or curve from a full fit, if either passes.
-fn Fitter.stretch(self, start: Size, end: Size, fits: Fits, k: Int) -> Stretch? {
-  proved require start + 2 <= end <= @outline.nodes.size and 0 <= k < lane_count
-  claim never panics
-  claim terminates
-  claim if result is some(stretch) {
-    stretch.start == start
-      and stretch.end == end
-      and stretch.may_replace(@outline)
-      and stretch.is_rounded(@samples, @decimals)
-      and stretch.cost >= 0.0
-  }
-
-  fitted = frames.handles_in_lane(self, start, end, fits.handles, k)
-  handles = rounded.handles(self, start, end, fitted)
-  is_clean = handles.is_finite()
-    and not @has_loop(start, end, handles)
-    and not rounded.has_kink(self, start, fitted.first, handles.first)
-    and not rounded.has_kink(self, end, fitted.second, handles.second)
-  verdict = try @judge(start, end, fits, k, :full, is_clean)
-  Stretch { start, end, handles: if verdict.is_line { none } else { handles }, cost: verdict.cost }
-}
-
-// A cubic passes through one place twice, at most. This solves for the sum and the difference of
-// the two values of t. A curve that ends where it starts has used that place up.
-fn Fitter.has_loop(self, start: Size, end: Size, handles: Handles) -> Bool {
-  (from, to) = (@samples.node_point(start), @samples.node_point(end))
-  early = handles.first.minus(from).times(@scale)
-  middle = handles.second.minus(handles.first).times(@scale)
-  late = to.minus(handles.second).times(@scale)
-  quadratic = middle.minus(early)
-  cubic = late.minus(middle).minus(quadratic)
-  sum = -cubic.cross(early) / cubic.cross(quadratic)
-  difference = (12.0 * quadratic.cross(early) / cubic.cross(quadratic) - 3.0 * sum * sum).sqrt()
-  from != to and difference < sum < 2.0 - difference
-}
-
-// A curve takes three control points, so it mustn't replace just two lines.
-fn Fitter.has_room_for_curve(self, start: Size, end: Size) -> Bool {
-  end - start >= 3 or @outline.nodes[start..end].any(node => node.handles is not none)
-}
-
-fn Fitter.line_cost(self, start: Size, end: Size) -> F64 {
-  direction = @samples.node_point(end).minus(@samples.node_point(start)).unit()
-  is_smooth = [@joint(start), @joint(end)].all(joint => {
-    joint.is_corner or direction.dot(joint.leaving) >= least_smooth_cosine
-  })
-
-  if is_smooth { 0.0 } else { kink_cost }
-}
-
-fn Fitter.error_cost(self, error: F64) -> F64 {
-  claim error.is_nan() or result >= 0.0
-
-  if error == 0.0 { 0.0 } else { (error / @allowed_error) * (error / @allowed_error) }
 }
 
 // The count of nodes stands for the return to the start.

@@ -10,6 +10,7 @@ part proofs/cover
 import parallel
 import ./candidates { Fitter, Stretch, side_line }
 import ./finishing
+import ./fitting/verdicts { own_edge }
 import ./horizon { review_interval }
 import ./search { End, Route, Search, View, are_ranked, are_short, no_route, too_many }
 
@@ -131,7 +132,7 @@ fn cover_run(fitter: Fitter, first: Size, last: Size) -> List<Stretch> {
     result.size == 1 and (last == first + 1 or result[0].handles is none)
   }
 
-  if last == first + 1 { return [fitter.own_edge(first)] }
+  if last == first + 1 { return [own_edge(fitter, first)] }
   if fitter.is_on_side[first] { return [side_line(first, last)] }
   horizons = horizon.for_reviews(fitter.samples, first, last, fitter.allowed_error)
   if horizons.all(each => each == last) {
@@ -331,7 +332,7 @@ fn Run.outlooks(self) -> List<Outlook> {
     var outlook = Outlook { unsure, own: none, least_own: latest.stretch_count + 1 }
     if not task.is_review and not task.search.is_done {
       if not is_next_unsure {
-        own = @route(task.node + 1).after(@fitter.own_edge(task.node))
+        own = @route(task.node + 1).after(own_edge(@fitter, task.node))
         outlook = Outlook { unsure, own, least_own: own.stretch_count }
       }
 

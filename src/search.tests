@@ -1,9 +1,10 @@
+import ./fitting/verdicts { own_edge }
 import ./shapes { circle }
 
 test "a search waits for the ends and the own edge that could change its choice" {
   fitter = Fitter.new(circle(100.0, 60), 3.0, 35.0)
   ends = List.filled_by(20, i => End { stretch_count: 1, node: 40 - i })
-  own = no_route(1).after(fitter.own_edge(0))
+  own = no_route(1).after(own_edge(fitter, 0))
   routes = List.filled(60, no_route(1)) + [no_route(0)]
   whole = View { routes, first: 0, ends, least_beyond: too_many, own: none, least_own: 3 }
   var search = Search.new(0, 2, 60)
