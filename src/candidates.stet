@@ -19,8 +19,11 @@ const empty_row = batch.SampleRow { x: batch.zeros, y: batch.zeros }
 // What single precision may hide, as a share of a stretch's length.
 const rounding_margin = 2e-6
 
-// The edge that replaces the outline from one node to a later one. Node numbers go up to the count
-// of nodes, which stands for the return to the start.
+// The outline from one node to a later one, which one new edge might replace. Node numbers go up to
+// the count of nodes, which stands for the return to the start.
+pub data Candidate { start: Size, end: Size }
+
+// A candidate that passes, with the edge that would replace it.
 pub data Stretch { start: Size, end: Size, handles: Handles?, cost: F64 }
 
 // Returns the line that replaces a part of a side. It has no rivals, so it needs no cost.
@@ -169,23 +172,14 @@ pub fn Fan.passing(edit self, ends: [Size]) -> List<Stretch> {
       and stretch.cost >= 0.0
   }
 
+  candidates = ends.map(end => Candidate { start: @start, end })
   effort = verdicts.full_effort(@fitter)
   var fits = @fit(ends, effort)
-  if @fitter.decimals is not none and fits.has_curve_within(effort.limit) {
-    var rows = copy fits.handles
-    for k, end in ends { rounded.round_lane(@fitter, @start, end, fits, k, edit rows) }
+  if rounded.rows_to_remeasure(@fitter, candidates, fits, effort.limit) is some(rows) {
     fits.remeasure(rows, @loaded, @lanes(ends), edit @places)
   }
 
-  var passed = List<Stretch>()
-  for k, end in ends {
-    if fits.rules_out(k, effort.limit) { continue }
-    if verdicts.passing_in_lane(@fitter, @start, end, fits, k) is some(stretch) {
-      passed.push(stretch)
-    }
-  }
-
-  passed
+  verdicts.passing(@fitter, candidates, fits)
 }
 
 // Probes a stretch to each of `ends`, and returns the estimated cost of each one that isn't ruled
@@ -310,18 +304,12 @@ pub fn Fitter.passing_to(self, starts: [Size], end: Size) -> List<Stretch> {
   (samples, distances) = @samples_to(starts, frames, end, lanes)
   var places = distances
   var fits = batch.fit_apart(samples, lanes, effort, edit places)
-  if @decimals is not none and fits.has_curve_within(effort.limit) {
-    var rows = copy fits.handles
-    for k, start in starts { rounded.round_lane(self, start, end, fits, k, edit rows) }
+  candidates = starts.map(start => Candidate { start, end })
+  if rounded.rows_to_remeasure(self, candidates, fits, effort.limit) is some(rows) {
     fits.remeasure_apart(rows, samples, lanes, edit places)
   }
 
-  var passed = List<Stretch>()
-  for k, start in starts {
-    if verdicts.passing_in_lane(self, start, end, fits, k) is some(stretch) { passed.push(stretch) }
-  }
-
-  passed
+  verdicts.passing(self, candidates, fits)
 }
 
 type Frames = [Frame; lane_count]

@@ -1,6 +1,6 @@
 // Gives a fitted curve the decimals that the caller asked for, and sees what that does to it.
 
-import ../candidates { Fitter }
+import ../candidates { Candidate, Fitter }
 import ../geometry { Handles, Point }
 import ../rounding
 import ./batch { Fits, HandleRows }
@@ -15,17 +15,22 @@ pub fn handles(fitter: Fitter, start: Size, end: Size, fitted: Handles) -> Handl
   }
 }
 
-// Sets lane k of `rows` to its curve's rounded handles.
-pub fn round_lane(
+// Returns the rounded handles of each candidate's lane, for its curve to be measured again. That is
+// none if no decimals were asked for, or if no curve was within the limit as it was fitted.
+pub fn rows_to_remeasure(
   fitter: Fitter,
-  start: Size,
-  end: Size,
+  candidates: [Candidate],
   fits: Fits,
-  k: Int,
-  edit rows: HandleRows,
-) {
-  fitted = frames.handles_in_lane(fitter, start, end, fits.handles, k)
-  frames.put_in_lane(fitter, start, end, handles(fitter, start, end, fitted), k, edit rows)
+  limit: F32,
+) -> HandleRows? {
+  if fitter.decimals is none or not fits.has_curve_within(limit) { return none }
+  var rows = copy fits.handles
+  for k, Candidate { start, end } in candidates {
+    fitted = frames.handles_in_lane(fitter, start, end, fits.handles, k)
+    frames.put_in_lane(fitter, start, end, handles(fitter, start, end, fitted), k, edit rows)
+  }
+
+  rows
 }
 
 // Says whether rounding has put a smooth node's handle on the node, or beside or behind it.

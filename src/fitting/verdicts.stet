@@ -1,7 +1,7 @@
 // Decides from a fit whether a stretch passes, whether it becomes a line or a curve, and what it
 // costs.
 
-import ../candidates { Fitter, Stretch }
+import ../candidates { Candidate, Fitter, Stretch }
 import ../geometry { Handles }
 import ./batch { Fits, lane_count }
 import ./frames
@@ -85,8 +85,32 @@ pub inline fn judge(
   Verdict { is_line: false, cost: curve_cost + error_cost(fitter, curve_error) }
 }
 
+// Returns the stretches that pass a full fit, whose lanes have these candidates in order.
+pub fn passing(fitter: Fitter, candidates: [Candidate], fits: Fits) -> List<Stretch> {
+  proved require candidates.size <= lane_count
+  proved require candidates.all(each => each.start + 2 <= each.end <= fitter.outline.nodes.size)
+  claim never panics
+  claim terminates
+  claim every stretch in result {
+    candidates.any(each => each.start == stretch.start and each.end == stretch.end)
+      and stretch.may_replace(fitter.outline)
+      and stretch.is_rounded(fitter.samples, fitter.decimals)
+      and stretch.cost >= 0.0
+  }
+
+  most = limit(fitter, :full)
+  var passed = List<Stretch>()
+  for k, Candidate { start, end } in candidates {
+    // This changes no verdict. It only saves working out the handles of a lane that can't pass.
+    if fits.rules_out(k, most) { continue }
+    if passing_in_lane(fitter, start, end, fits, k) is some(stretch) { passed.push(stretch) }
+  }
+
+  passed
+}
+
 // Returns lane k's line or curve from a full fit, if either passes.
-pub fn passing_in_lane(fitter: Fitter, start: Size, end: Size, fits: Fits, k: Int) -> Stretch? {
+fn passing_in_lane(fitter: Fitter, start: Size, end: Size, fits: Fits, k: Int) -> Stretch? {
   proved require start + 2 <= end <= fitter.outline.nodes.size and 0 <= k < lane_count
   claim never panics
   claim terminates
