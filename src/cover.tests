@@ -3,6 +3,7 @@ import ../tests/every_candidate
 import ../tests/generators
 import ../tests/reference/candidates as reference_candidates
 import ../tests/reference/cover as reference_cover
+import ./fitting/fan { Fan }
 import ./geometry { Outline }
 import ./sampling { Samples }
 import ./shapes { chopped, circle, drop, flower, star, traced }
@@ -39,7 +40,7 @@ test "no choice of nodes gives a smaller cover" (refused: [[Bool; 13]; 12], kept
     passes[start][start + 1] = true
     for end in start + 2..13 {
       passes[start][end] =
-        not refused[start][end] and not fitter.fan(start).passing([end]).is_empty()
+        not refused[start][end] and not Fan.new(fitter, start).passing([end]).is_empty()
     }
   }
 

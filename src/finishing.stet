@@ -3,12 +3,13 @@
 // cheap enough to give every one a full fit, with no probe.
 
 import parallel
-import ./fitting/batch { lane_count }
 import ./candidates { Fitter, Stretch }
+import ./fitting/batch { lane_count }
+import ./fitting/funnel
 
 // Says whether `find` gives the verdict on a node's stretch to `last`.
 pub fn tries(fitter: Fitter, start: Size, last: Size) -> Bool {
-  start + 2 <= last and fitter.can_fit_apart() and not fitter.is_too_long(start, last)
+  start + 2 <= last and funnel.can_fit(fitter) and not fitter.is_too_long(start, last)
 }
 
 // Returns the passing stretches to `last` from the nodes that it tries in `from..to`.
@@ -30,7 +31,7 @@ pub fn find(fitter: Fitter, from: Size, to: Size, last: Size) -> List<Stretch> {
   batches = starts.chunks(lane_count).list()
   prove every batch in batches { are_within(batch, from, min(to, last - 1)) }
   passed = parallel.map(batches, some_starts => {
-    fitter.passing_to(some_starts, last).filter(stretch => fitter.accepts(stretch))
+    funnel.passing(fitter, some_starts, last).filter(stretch => fitter.accepts(stretch))
   })
 
   prove every batch in passed {

@@ -1,3 +1,4 @@
+import ./fitting/fan { Fan }
 import ./shapes { chopped, circle, drop, flower, traced }
 
 test "a stretch gets the same verdict and curve as it does in a batch of its own" {
@@ -11,7 +12,7 @@ test "a stretch gets the same verdict and curve as it does in a batch of its own
   last = outline.nodes.size
   var expected = List<Stretch>()
   for start in 0..last {
-    if tries(fitter, start, last) { expected.append(fitter.fan(start).passing([last])) }
+    if tries(fitter, start, last) { expected.append(Fan.new(fitter, start).passing([last])) }
   }
 
   expect expected.size >= 5 and find(fitter, 0, last, last) == expected

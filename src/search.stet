@@ -3,7 +3,8 @@
 // there when it's called again. So it makes the same fits as it would if it had known them all.
 
 import ./fitting/batch { lane_count }
-import ./candidates { Fan, Fitter, Stretch }
+import ./candidates { Fitter, Stretch }
+import ./fitting/fan { Fan }
 import ./geometry { Outline }
 import ./prospects { Prospect, Prospects }
 
@@ -167,7 +168,7 @@ pub fn Search.advance(edit self, fitter: Fitter, view: View) {
 
   // A route with fewer stretches than this beats the own edge, whatever that turns out to take.
   sure = if @has_own { too_many + 1 } else { view.least_own }
-  var fan = fitter.fan(@start), fits_left = fits_per_turn
+  var fan = Fan.new(fitter, @start), fits_left = fits_per_turn
   var at = view.ends.partition_point(end => not @last_probed.goes_before(end))
   loop {
     decreases (

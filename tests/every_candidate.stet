@@ -4,6 +4,7 @@
 import ../src/fitting/batch { lane_count }
 import ../src/candidates { Fitter }
 import ../src/cover
+import ../src/fitting/fan { Fan }
 import ../src/geometry { Point }
 import ../src/rounding { Decimals }
 import ../src/sides
@@ -54,7 +55,7 @@ fn passing_ends(fitter: Fitter, must_keep: [Bool], start: Size) -> List<Int> {
   // A part of a side is always one line.
   if fitter.is_on_side[start] { return ends.last_items(1).map(end => Int(end)) }
   for some_ends in ends.chunks(lane_count) {
-    for stretch in fitter.fan(start).passing(some_ends) { passing.push(stretch.end) }
+    for stretch in Fan.new(fitter, start).passing(some_ends) { passing.push(stretch.end) }
   }
 
   passing

@@ -1,10 +1,10 @@
-import ./geometry { Curve }
-import ./plain
-import ./shapes { chopped, circle, drop, flower, point, rectangle, traced }
+import ../geometry { Curve, Handles, Outline }
+import ../plain
+import ../shapes { chopped, circle, drop, flower, point, rectangle, traced }
 
 fn fit_one(outline: Outline, allowed_error: F64, start: Size, end: Size) -> Stretch? {
   fitter = Fitter.new(outline, allowed_error, 40.0)
-  fitter.fan(start).passing([end]).first()
+  Fan.new(fitter, start).passing([end]).first()
 }
 
 test "a straight stretch becomes a line, and one around a corner fails" {
@@ -48,10 +48,10 @@ test "two lines never become a curve" {
 test "a lane's answer doesn't depend on the other lanes" {
   fitter = Fitter.new(flower(50.0, 3, 8.0, 120), 0.3, 40.0)
   ends: List<Size> = List.filled_by(16, k => 52 - 3 * k)
-  together = fitter.fan(4).passing(ends)
+  together = Fan.new(fitter, 4).passing(ends)
   expect 3 < together.size < 13
   for end in ends {
-    alone = fitter.fan(4).passing([end])
+    alone = Fan.new(fitter, 4).passing([end])
     expect alone.size == together.count(stretch => stretch.end == end)
     for stretch in alone {
       expect together.any(other => other.end == end and other.cost.is_near(stretch.cost, 1e-3))
@@ -100,7 +100,7 @@ test "the lanes pass what the plain fit passes, and nothing that the plain check
   var plain_passes = 0
   for start in [0, 7, 22, 41] {
     ends: List<Size> = List.filled_by(16, k => start + 5 + 4 * k)
-    passed = fitter.fan(start).passing(ends)
+    passed = Fan.new(fitter, start).passing(ends)
     for end in ends {
       points = fitter.samples.between(start, end)
       back = fitter.joints[end].arriving.times(-1.0)
