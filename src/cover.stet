@@ -8,8 +8,9 @@
 part proofs/cover
 
 import parallel
-import ./candidates { Fitter, Stretch, side_line }
+import ./candidates { Stretch, side_line }
 import ./finishing
+import ./fitting/fitter { Fitter }
 import ./fitting/verdicts { own_edge }
 import ./horizon { review_interval }
 import ./search { End, Route, Search, View, are_ranked, are_short, no_route, too_many }

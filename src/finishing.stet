@@ -3,8 +3,9 @@
 // cheap enough to give every one a full fit, with no probe.
 
 import parallel
-import ./candidates { Fitter, Stretch }
+import ./candidates { Stretch }
 import ./fitting/batch { lane_count }
+import ./fitting/fitter { Fitter }
 import ./fitting/funnel
 
 // Says whether `find` gives the verdict on a node's stretch to `last`.

@@ -1,7 +1,7 @@
 // Rules out sides from one node without checking each of them in full. An edge that keeps one from
 // being straight usually spoils the shorter ones too, so it's remembered and tried first.
 
-import ./candidates { Fitter }
+import ./fitting/fitter { Fitter }
 import ./geometry { Curve, Segment }
 import ./plain
 import ./straight { Part, Side, Straightness }

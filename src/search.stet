@@ -2,9 +2,10 @@
 // search needs may not be known yet. It goes as far as the known ones take it, and carries on from
 // there when it's called again. So it makes the same fits as it would if it had known them all.
 
+import ./candidates { Stretch }
 import ./fitting/batch { lane_count }
-import ./candidates { Fitter, Stretch }
 import ./fitting/fan { Fan }
+import ./fitting/fitter { Fitter }
 import ./geometry { Outline }
 import ./prospects { Prospect, Prospects }
 

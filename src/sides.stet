@@ -4,7 +4,7 @@
 // has. Only the prospect that leads is ever looked at more closely, so most never are.
 
 import parallel
-import ./candidates { Fitter }
+import ./fitting/fitter { Fitter }
 import ./flaws { Flaws }
 import ./geometry { Curve, Outline, Point }
 import ./straight { Side, Straightness, node_after, rounding_share }

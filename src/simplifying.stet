@@ -2,8 +2,9 @@
 
 part proofs/simplifying
 
-import ./candidates { Fitter, Stretch }
+import ./candidates { Stretch }
 import ./cover
+import ./fitting/fitter { Fitter }
 import ./geometry { Curve, Node, Outline }
 import ./plain { Mark }
 import ./rounding { Decimals }

@@ -2,7 +2,7 @@
 
 part proofs/straight
 
-import ./candidates { Fitter }
+import ./fitting/fitter { Fitter }
 import ./geometry { Curve, Outline, Segment }
 import ./plain
 import ./sampling { Samples }

@@ -1,10 +1,10 @@
 // The plain version of the search. It gives every candidate a full fit, with no probes, horizons or
 // reviews, and shares only the fits with the real one.
 
-import ../src/fitting/batch { lane_count }
-import ../src/candidates { Fitter }
 import ../src/cover
+import ../src/fitting/batch { lane_count }
 import ../src/fitting/fan { Fan }
+import ../src/fitting/fitter { Fitter }
 import ../src/geometry { Point }
 import ../src/rounding { Decimals }
 import ../src/sides

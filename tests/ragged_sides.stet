@@ -3,7 +3,7 @@
 
 import error
 import fewer { Outline, Point, Straightness }
-import ../src/candidates { Fitter }
+import ../src/fitting/fitter { Fitter }
 import ../src/sides
 import ./generators
 

@@ -2,7 +2,7 @@
 
 import math { tau }
 import random { Rng }
-import ../src/candidates { Fitter }
+import ../src/fitting/fitter { Fitter }
 import ../src/geometry { Outline, Point }
 import ../src/shapes { along_pixels, at_every_pixel, backward, circle, mapped, point, turned }
 

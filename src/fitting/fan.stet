@@ -1,8 +1,9 @@
 // Fits a batch of stretches that leave the same node. They overlap, so the lanes share each sample.
 
-import ../candidates { Candidate, Fitter, Stretch }
+import ../candidates { Candidate, Stretch }
 import ../geometry { Point }
 import ./batch { Fits, Row, lane_count }
+import ./fitter { Fitter }
 import ./frames { Frame, may_turn }
 import ./rounded
 import ./verdicts { Trial }

@@ -1,11 +1,11 @@
 // Converts between an outline's coordinates and the lanes'. A stretch's frame has its origin at the
 // stretch's start and its x axis along the outline there, and measures in perimeters.
 
-import ../candidates { Fitter }
 import ../geometry { Handles, Point }
 import ../joints { Joint }
 import ../sampling { Samples }
 import ./batch { HandleRows }
+import ./fitter { Fitter }
 
 // It subtracts before it rounds, so an icon that is far from the origin loses nothing.
 pub data Frame { origin: Point, axis: Point, distance: F64, scale: F64 }

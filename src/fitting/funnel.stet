@@ -1,8 +1,9 @@
 // Fits a batch of stretches that reach the same node. Each lane has its own frame and samples.
 
-import ../candidates { Candidate, Fitter, Stretch }
+import ../candidates { Candidate, Stretch }
 import ../geometry { Point }
 import ./batch { Row, lane_count }
+import ./fitter { Fitter }
 import ./frames { Frame, may_turn }
 import ./rounded
 import ./verdicts

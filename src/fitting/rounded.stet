@@ -1,9 +1,10 @@
 // Gives a fitted curve the decimals that the caller asked for, and sees what that does to it.
 
-import ../candidates { Candidate, Fitter }
+import ../candidates { Candidate }
 import ../geometry { Handles, Point }
 import ../rounding
 import ./batch { Fits, HandleRows }
+import ./fitter { Fitter }
 import ./frames
 
 // Returns the handles that a caller would get.

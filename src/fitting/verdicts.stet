@@ -1,9 +1,10 @@
 // Decides from a fit whether a stretch passes, whether it becomes a line or a curve, and what it
 // costs.
 
-import ../candidates { Candidate, Fitter, Stretch }
+import ../candidates { Candidate, Stretch }
 import ../geometry { Handles }
 import ./batch { Fits, lane_count }
+import ./fitter { Fitter }
 import ./frames
 import ./rounded
 
