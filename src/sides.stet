@@ -1,7 +1,7 @@
 // Chooses an outline's sides from among its straight edges, the longest first.
 //
-// Each node has a prospect: a side from there that ranks at least as high as any that it really
-// has. Only the prospect that leads is ever looked at more closely, so most never are.
+// Each node has a contender: a side from there that ranks at least as high as any that it really
+// has. Only the contender that leads is ever looked at more closely, so most never are.
 
 import parallel
 import ./fitting/fitter { Fitter }
@@ -74,36 +74,36 @@ fn Heading.allows(self, edge: Curve) -> Bool {
 }
 
 // At first it's a guess, which has only a length that no side from its node could beat. Once it has
-// been sighted it leads to a node, and once it has been checked it's straight.
-data Prospect {
+// been sighted it leads to a node, and once it has been confirmed it's straight.
+data Contender {
   first: Size,
   heading: Heading,
   length: F64,
   edge_count: Size,
   most_edges: Size,  // No side from this node can have more.
-  is_checked: Bool = false,
+  is_confirmed: Bool = false,
 }
 
-spec fn Prospect.is_within(self, fitter: Fitter) -> Bool {
+spec fn Contender.is_within(self, fitter: Fitter) -> Bool {
   @first < fitter.outline.nodes.size and @edge_count <= @most_edges < fitter.outline.nodes.size
 }
 
-spec fn Prospect.is_sighted(self, fitter: Fitter, checks_each: Bool) -> Bool {
+spec fn Contender.is_sighted(self, fitter: Fitter, checks_each: Bool) -> Bool {
   @is_within(fitter)
     and @edge_count >= 1
-    and (not @is_checked or is_sound(@side(fitter.outline), fitter, checks_each))
+    and (not @is_confirmed or is_sound(@side(fitter.outline), fitter, checks_each))
 }
 
-// Each closer look leaves a prospect with less.
-spec fn Prospect.work_left(self) -> Int {
-  2 * @most_edges + if @is_checked { 1 } else { 2 }
+// Each closer look leaves a contender with less.
+spec fn Contender.work_left(self) -> Int {
+  2 * @most_edges + if @is_confirmed { 1 } else { 2 }
 }
 
-fn Prospect.side(self, outline: Outline) -> Side {
+fn Contender.side(self, outline: Outline) -> Side {
   Side { first: @first, last: node_after(outline, @first, @edge_count) }
 }
 
-fn goes_before(a: Prospect, b: Prospect) -> Bool {
+fn goes_before(a: Contender, b: Contender) -> Bool {
   if a.length != b.length { return a.length > b.length }
   if a.edge_count != b.edge_count { a.edge_count > b.edge_count } else { a.first < b.first }
 }
@@ -115,7 +115,7 @@ fn Chooser.take_longest(edit self, headings: [Heading]) {
 
   var guesses = headings.flat_map(heading => @guesses(heading))
   guesses.sort_with(goes_before)
-  var sighted = Heap<Prospect>(), at = 0, streak = 0
+  var sighted = Heap<Contender>(), at = 0, streak = 0
   loop {
     decreases (guesses.size - at, sighted.items().sum(each => each.work_left()))
     invariant 0 <= streak <= at <= guesses.size
@@ -125,31 +125,31 @@ fn Chooser.take_longest(edit self, headings: [Heading]) {
       // The longer it takes to find a side, the more guesses are shared out among the cores.
       open = guesses[at..].first_items(streak + 1).filter(each => not @is_taken[each.first])
       (at, streak) = (min(at + streak + 1, guesses.size), streak + open.size)
-      for prospect in @sight_all(open) {
+      for contender in @sight_all(open) {
         invariant every each in sighted.items() { each.is_sighted(@fitter, @checks_each) }
 
-        sighted.push(prospect, goes_before)
+        sighted.push(contender, goes_before)
       }
 
       continue
     }
 
     leader = sighted.pop(goes_before) else return
-    var next: Prospect? = none
+    var next: Contender? = none
     if not @is_free(leader) {
       next = best_of(@sight(leader, leader.edge_count - 1))
-    } else if leader.is_checked or @is_straight(leader) {
+    } else if leader.is_confirmed or @is_straight(leader) {
       @take_side(leader)
       streak = 0
     } else {
       next = @best_straight(leader)
     }
 
-    if next is some(prospect) { sighted.push(prospect, goes_before) }
+    if next is some(contender) { sighted.push(contender, goes_before) }
   }
 }
 
-fn Chooser.sight_all(self, guesses: [Prospect]) -> List<Prospect> {
+fn Chooser.sight_all(self, guesses: [Contender]) -> List<Contender> {
   proved require every guess in guesses { guess.is_within(@fitter) }
   claim never panics
   claim terminates
@@ -158,19 +158,19 @@ fn Chooser.sight_all(self, guesses: [Prospect]) -> List<Prospect> {
   parallel.map(guesses, guess => best_of(@sight(guess, guess.most_edges))).filter_map(best => best)
 }
 
-fn leads(guess: Prospect, sighted: Heap<Prospect>) -> Bool {
+fn leads(guess: Contender, sighted: Heap<Contender>) -> Bool {
   not (sighted.peek() is some(leader) and goes_before(leader, guess))
 }
 
 // Looking ahead from every node of a long side would take time with the square of their number. So
 // this only looks ahead from a few posts, and lets each of them vouch for the nodes just before it.
-fn Chooser.guesses(self, heading: Heading) -> List<Prospect> {
+fn Chooser.guesses(self, heading: Heading) -> List<Contender> {
   claim never panics
   claim terminates
   claim every guess in result { guess.is_within(@fitter) }
 
   nodes = @fitter.outline.nodes
-  var found = List<Prospect>(), done = 0, post = 0
+  var found = List<Contender>(), done = 0, post = 0
   while done < nodes.size {
     decreases nodes.size - done
 
@@ -181,7 +181,7 @@ fn Chooser.guesses(self, heading: Heading) -> List<Prospect> {
       length = bounds.farthest_from(nodes[first].point) * (1.0 + rounding_share)
       if length < @wanted.length { continue }
       most_edges = min(post - first + steps, nodes.size - 1)
-      found.push(Prospect { first, heading, length, edge_count: most_edges, most_edges })
+      found.push(Contender { first, heading, length, edge_count: most_edges, most_edges })
     }
 
     (done, post) = (post + 1, min(post + max(steps / 2, 1), nodes.size - 1))
@@ -202,7 +202,7 @@ fn Chooser.look_ahead(self, post: Size, heading: Heading) -> (Size, Bounds) {
   var wedge = Wedge.new(nodes[post].point, @fitter.scale, 2.0 * @slack_for(@wanted.tolerance))
   var bounds = Bounds { low: nodes[post].point, high: nodes[post].point }
   for step in 0..nodes.size - 1 {
-    edge = @edge_for(post, step, heading) else return (step, bounds)
+    edge = @open_edge(post, step, heading) else return (step, bounds)
     wedge.add(edge.end)
     if not wedge.has_line() { return (step, bounds) }
     bounds.add(edge.end)
@@ -222,8 +222,8 @@ fn Bounds.farthest_from(self, point: Point) -> F64 {
   max(@high.x - point.x, point.x - @low.x).hypot(max(@high.y - point.y, point.y - @low.y))
 }
 
-// Returns the sides from a prospect's node that are long enough, and could be straight.
-fn Chooser.sight(self, from: Prospect, most_edges: Size) -> List<Prospect> {
+// Returns the sides from a contender's node that are long enough, and could be straight.
+fn Chooser.sight(self, from: Contender, most_edges: Size) -> List<Contender> {
   proved require from.first < @is_taken.size and most_edges < @is_taken.size
   claim never panics
   claim terminates
@@ -231,7 +231,7 @@ fn Chooser.sight(self, from: Prospect, most_edges: Size) -> List<Prospect> {
     each.is_within(@fitter)
       and each.edge_count >= 1
       and each.most_edges == most_edges
-      and not each.is_checked
+      and not each.is_confirmed
   }
 
   (outline, samples, scale) = (@fitter.outline, @fitter.samples, @fitter.scale)
@@ -239,9 +239,9 @@ fn Chooser.sight(self, from: Prospect, most_edges: Size) -> List<Prospect> {
   part_slack = @slack_for(@fitter.most_line_error())
   var whole = Wedge.new(origin, scale, @slack_for(@wanted.tolerance))
   var part = Wedge.new(origin, scale, part_slack), part_start = from.first
-  var found = List<Prospect>()
+  var found = List<Contender>()
   for step in 0..most_edges {
-    edge = @edge_for(from.first, step, from.heading) else break
+    edge = @open_edge(from.first, step, from.heading) else break
     index = node_after(outline, from.first, step)
     if edge.handles is some(both) {
       whole.add(both.first)
@@ -258,7 +258,13 @@ fn Chooser.sight(self, from: Prospect, most_edges: Size) -> List<Prospect> {
     if part_may_end and whole.has_segment_to(edge.end) {
       length = edge.end.distance_to(origin)
       if length >= @wanted.length {
-        found.push(Prospect { ..from, is_checked: false, length, edge_count: step + 1, most_edges })
+        found.push(Contender {
+          ..from,
+          is_confirmed: false,
+          length,
+          edge_count: step + 1,
+          most_edges,
+        })
       }
     }
 
@@ -273,7 +279,7 @@ fn Chooser.sight(self, from: Prospect, most_edges: Size) -> List<Prospect> {
 }
 
 // Returns the edge that is some steps on from a node, unless a side has to stop before it.
-inline fn Chooser.edge_for(self, first: Size, step: Size, heading: Heading) -> Curve? {
+inline fn Chooser.open_edge(self, first: Size, step: Size, heading: Heading) -> Curve? {
   index = node_after(@fitter.outline, first, step)
   if @is_taken[index] or (step > 0 and @fitter.joints[index].is_corner) { return none }
   edge = @fitter.outline.edge(index)
@@ -283,27 +289,27 @@ inline fn Chooser.edge_for(self, first: Size, step: Size, heading: Heading) -> C
 // This is in perimeters. No side is longer than half of one, so it allows amply for rounding.
 fn Chooser.slack_for(self, distance: F64) -> F64 { distance * @fitter.scale + rounding_share }
 
-fn best_of(prospects: [Prospect]) -> Prospect? {
+fn best_of(contenders: [Contender]) -> Contender? {
   claim never panics
   claim terminates
-  claim if result is some(best) { prospects.any(each => identical(each, best)) }
+  claim if result is some(best) { contenders.any(each => identical(each, best)) }
 
-  var best: Prospect? = none
-  for prospect in prospects {
-    if best is some(known) and goes_before(known, prospect) { continue }
-    best = prospect
+  var best: Contender? = none
+  for contender in contenders {
+    if best is some(known) and goes_before(known, contender) { continue }
+    best = contender
   }
 
   best
 }
 
-fn Chooser.best_straight(self, from: Prospect) -> Prospect? {
+fn Chooser.best_straight(self, from: Contender) -> Contender? {
   proved require from.is_within(@fitter)
   claim never panics except ["deep recursion"]
   claim terminates
   claim if result is some(best) {
     best.is_sighted(@fitter, @checks_each)
-      and best.is_checked
+      and best.is_confirmed
       and best.most_edges == from.most_edges
   }
 
@@ -315,22 +321,22 @@ fn Chooser.best_straight(self, from: Prospect) -> Prospect? {
   // Checking every rival in full, from every node, would take time with the cube of their number.
   for rival in rivals {
     if not flaws.spoil(rival.side(@fitter.outline)) and @is_straight(rival) {
-      return Prospect { ..rival, is_checked: true }
+      return Contender { ..rival, is_confirmed: true }
     }
   }
 
   none
 }
 
-fn Chooser.is_straight(self, prospect: Prospect) -> Bool {
-  proved require prospect.is_within(@fitter) and prospect.edge_count >= 1
+fn Chooser.is_straight(self, contender: Contender) -> Bool {
+  proved require contender.is_within(@fitter) and contender.edge_count >= 1
   claim never panics except ["deep recursion"]
   claim terminates
   claim if result {
-    is_sound(prospect.side(@fitter.outline), @fitter, @checks_each)
+    is_sound(contender.side(@fitter.outline), @fitter, @checks_each)
   }
 
-  side = prospect.side(@fitter.outline)
+  side = contender.side(@fitter.outline)
   straight.is_straight(side, @fitter, @wanted)
     and (not @checks_each or straight.passes_check(side, @fitter))
 }
@@ -341,29 +347,29 @@ spec fn Chooser.has_free(self, side: Side) -> Bool {
   }
 }
 
-fn Chooser.is_free(self, prospect: Prospect) -> Bool {
-  proved require prospect.is_within(@fitter)
+fn Chooser.is_free(self, contender: Contender) -> Bool {
+  proved require contender.is_within(@fitter)
   claim never panics
   claim terminates
-  claim if result { @has_free(prospect.side(@fitter.outline)) }
+  claim if result { @has_free(contender.side(@fitter.outline)) }
 
-  for step in 0..prospect.edge_count {
-    if @is_taken[node_after(@fitter.outline, prospect.first, step)] { return false }
+  for step in 0..contender.edge_count {
+    if @is_taken[node_after(@fitter.outline, contender.first, step)] { return false }
   }
 
   true
 }
 
-fn Chooser.take_side(edit self, prospect: Prospect) {
-  proved require prospect.is_within(@fitter) and @has_free(prospect.side(@fitter.outline))
-  proved require is_sound(prospect.side(@fitter.outline), @fitter, @checks_each)
+fn Chooser.take_side(edit self, contender: Contender) {
+  proved require contender.is_within(@fitter) and @has_free(contender.side(@fitter.outline))
+  proved require is_sound(contender.side(@fitter.outline), @fitter, @checks_each)
   claim identical(@fitter, old @fitter) and @checks_each == old @checks_each
   claim never panics
   claim terminates
 
-  for step in 0..prospect.edge_count {
-    @is_taken[node_after(@fitter.outline, prospect.first, step)] = true
+  for step in 0..contender.edge_count {
+    @is_taken[node_after(@fitter.outline, contender.first, step)] = true
   }
 
-  @sides.push(prospect.side(@fitter.outline))
+  @sides.push(contender.side(@fitter.outline))
 }

@@ -181,7 +181,7 @@ fn keep_one(side: Side, edit fitter: Fitter, edit must_keep: [Bool]) {
   }
 
   // A sliver's direction is mostly rounding, and a part between repeated nodes has none.
-  parts = parts_of(side, outline).map(part => edge_for(part, outline))
+  parts = parts_of(side, outline).map(part => part.new_edge(outline))
   long = parts.filter(edge => edge.start.distance_to(edge.end) > fitter.allowed_error)
   edges = if long.is_empty() { parts } else { long }
   if edges.first_where(edge => edge.leaving().length() > 0.0) is some(edge) {
@@ -194,11 +194,7 @@ fn keep_one(side: Side, edit fitter: Fitter, edit must_keep: [Bool]) {
 }
 
 // Returns what the part comes back as.
-fn edge_for(part: Part, outline: Outline) -> Curve {
-  if part.end == part.start + 1 { return outline.edge(part.start) }
-  Curve {
-    start: outline.nodes[part.start].point,
-    handles: none,
-    end: outline.edge(part.end - 1).end,
-  }
+fn Part.new_edge(self, outline: Outline) -> Curve {
+  if @end == @start + 1 { return outline.edge(@start) }
+  Curve { start: outline.nodes[@start].point, handles: none, end: outline.edge(@end - 1).end }
 }
