@@ -2,7 +2,7 @@
 // being straight usually spoils the shorter ones too, so it's remembered and tried first.
 
 import ./fitting/fitter { Fitter }
-import ./geometry { Curve, Segment }
+import ./geometry { Band }
 import ./plain
 import ./straight { Part, Side, Straightness }
 
@@ -47,9 +47,9 @@ pub fn Flaws.spoil(edit self, side: Side) -> Bool {
   count = straight.edge_count(side, @fitter.outline)
   last = @edges.first_items(count).last() else return false
   limits = Limits {
-    chord: straight.chord_and_limit(side, @fitter.outline, @wanted),
+    chord: straight.chord_band(side, @fitter.outline, @wanted),
     last_part: Part { start: last.part.start, end: last.index + 1 },
-    last_line: @fitter.line_and_limit(last.part.start, last.index + 1),
+    last_line: @fitter.line_band(last.part.start, last.index + 1),
   }
 
   @known.retain(step => step < count)
@@ -71,7 +71,7 @@ pub fn Flaws.spoil(edit self, side: Side) -> Bool {
 }
 
 // What one side's edges are measured against. Its other parts are the same as the longest side's.
-data Limits { chord: (Segment, F64), last_part: Part, last_line: (Segment, F64) }
+data Limits { chord: Band, last_part: Part, last_line: Band }
 
 // Returns how far an edge goes beyond a side's limits, or else 0.
 fn Flaws.excess(self, step: Size, limits: Limits) -> F64 {
@@ -81,22 +81,15 @@ fn Flaws.excess(self, step: Size, limits: Limits) -> F64 {
   claim terminates
 
   Edge { index, part } = @edges[step]
-  (node, samples) = (@fitter.outline.nodes[index], @fitter.samples)
-  (whole, tolerance) = limits.chord
-  var most = max(0.0, whole.distance_to(node.point) - tolerance)
-  if node.handles is some(both) {
-    most = max(most, max(whole.distance_to(both.first), whole.distance_to(both.second)) - tolerance)
-  }
-
+  var most = straight.chord_excess(limits.chord, @fitter.outline.nodes[index], step)
   is_last = part.start == limits.last_part.start
-  Part { start, end } = if is_last { limits.last_part } else { part }
-  if end == start + 1 { return most }
-  (line, limit) = if is_last { limits.last_line } else { @fitter.line_and_limit(start, end) }
-  for sample in samples.between(index, index + 1) {
-    most = max(most, line.distance_to(sample) - limit)
+  own = if is_last { limits.last_part } else { part }
+  if own.is_single_edge() { return most }
+  band = if is_last { limits.last_line } else { @fitter.line_band(own.start, own.end) }
+  for sample in @fitter.samples.between(index, index + 1) {
+    most = max(most, band.excess(sample))
     if not @checks_each { continue }
-    curve = Curve { start: samples.node_point(start), handles: none, end: samples.node_point(end) }
-    most = max(most, plain.measure(curve, sample).error - @fitter.allowed_error)
+    most = max(most, plain.measure(own.line(@fitter.samples), sample).error - @fitter.allowed_error)
   }
 
   most

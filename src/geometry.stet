@@ -50,6 +50,17 @@ pub fn Segment.is_within(self, point: Point, distance: F64) -> Bool {
   @distance_to(point) <= distance
 }
 
+// The places that are at most a distance from a segment.
+pub data Band { segment: Segment, most: F64 }
+
+pub fn Band.has(self, point: Point) -> Bool { @segment.is_within(point, @most) }
+
+// Returns how far outside a point is. That is 0 just when the band has it.
+pub fn Band.excess(self, point: Point) -> F64 {
+  distance = @segment.distance_to(point)
+  if distance <= @most { 0.0 } else { distance - @most }
+}
+
 // The two inner control points of a cubic Bézier curve, in the order of SVG's C command.
 pub data Handles { first: Point, second: Point }
 

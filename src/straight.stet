@@ -3,7 +3,7 @@
 part proofs/straight
 
 import ./fitting/fitter { Fitter }
-import ./geometry { Curve, Outline, Segment }
+import ./geometry { Band, Curve, Node, Outline, Segment }
 import ./plain
 import ./sampling { Samples }
 
@@ -20,6 +20,17 @@ pub data Side { first: Size, last: Size }
 // The piece of a side from one end or cut to the next. As in a stretch, the count of nodes stands
 // for the return to the start.
 pub data Part { start: Size, end: Size }
+
+pub fn Part.is_single_edge(self) -> Bool { @end == @start + 1 }
+
+pub fn Part.line(self, samples: Samples) -> Curve {
+  Curve { start: samples.node_point(@start), handles: none, end: samples.node_point(@end) }
+}
+
+// Returns what the part comes back as.
+fn Part.new_edge(self, fitter: Fitter) -> Curve {
+  if @is_single_edge() { fitter.outline.edge(@start) } else { @line(fitter.samples) }
+}
 
 // Returns the index of the node that is some steps on from another, at most once around.
 pub fn node_after(outline: Outline, node: Size, steps: Size = 1) -> Size {
@@ -75,10 +86,18 @@ pub fn parts_of(side: Side, outline: Outline) -> List<Part> {
   parts
 }
 
-// Returns the segment between a side's ends, and how far its nodes and handles may be from that.
-pub fn chord_and_limit(side: Side, outline: Outline, wanted: Straightness) -> (Segment, F64) {
-  chord = Segment.new(outline.nodes[side.first].point, outline.nodes[side.last].point)
-  (chord, wanted.tolerance + rounding_share * chord.length)
+// Returns where a side's nodes and handles have to be, which is near the segment between its ends.
+pub fn chord_band(side: Side, outline: Outline, wanted: Straightness) -> Band {
+  segment = Segment.new(outline.nodes[side.first].point, outline.nodes[side.last].point)
+  Band { segment, most: wanted.tolerance + rounding_share * segment.length }
+}
+
+// Returns how far a node or its handles are outside that band, or else 0. The node is `step` edges
+// into the side. The first is the chord's own end, so only its handles count.
+pub fn chord_excess(chord: Band, node: Node, step: Size) -> F64 {
+  of_node = if step == 0 { 0.0 } else { chord.excess(node.point) }
+  handles = node.handles else return of_node
+  max(of_node, max(chord.excess(handles.first), chord.excess(handles.second)))
 }
 
 pub fn is_straight(side: Side, fitter: Fitter, wanted: Straightness) -> Bool {
@@ -88,27 +107,20 @@ pub fn is_straight(side: Side, fitter: Fitter, wanted: Straightness) -> Bool {
   claim if result { passes_no_corner(side, fitter) }
 
   outline = fitter.outline
-  (chord, most) = chord_and_limit(side, outline, wanted)
-  if not (chord.length >= wanted.length) { return false }
+  chord = chord_band(side, outline, wanted)
+  if not (chord.segment.length >= wanted.length) { return false }
   for step in 0..edge_count(side, outline) {
     invariant every inner in 0..outline.nodes.size {
       if 0 < steps_to(side, inner, outline) < step { not fitter.joints[inner].is_corner }
     }
 
     index = node_after(outline, side.first, step)
-    node = outline.nodes[index]
-    if step > 0 and (fitter.joints[index].is_corner or not chord.is_within(node.point, most)) {
-      return false
-    }
-
-    handles = node.handles else continue
-    if not (chord.is_within(handles.first, most) and chord.is_within(handles.second, most)) {
-      return false
-    }
+    if step > 0 and fitter.joints[index].is_corner { return false }
+    if chord_excess(chord, outline.nodes[index], step) != 0.0 { return false }
   }
 
   parts_of(side, outline).all(part => {
-    part.end == part.start + 1 or fitter.line_passes(part.start, part.end)
+    part.is_single_edge() or fitter.line_passes(part.start, part.end)
   })
 }
 
@@ -122,14 +134,13 @@ pub fn passes_check(side: Side, fitter: Fitter) -> Bool {
   }
 
   parts_of(side, fitter.outline).all(part => {
-    part.end == part.start + 1
+    part.is_single_edge()
       or line_error(fitter.samples, part.start, part.end) <= fitter.allowed_error
   })
 }
 
 fn line_error(samples: Samples, start: Size, end: Size) -> F64 {
-  line = Curve { start: samples.node_point(start), handles: none, end: samples.node_point(end) }
-  plain.worst_error(line, samples.between(start, end)).error
+  plain.worst_error(Part { start, end }.line(samples), samples.between(start, end)).error
 }
 
 // Makes a cover keep each side's ends, give each of its parts one stretch, and meet it smoothly.
@@ -181,7 +192,7 @@ fn keep_one(side: Side, edit fitter: Fitter, edit must_keep: [Bool]) {
   }
 
   // A sliver's direction is mostly rounding, and a part between repeated nodes has none.
-  parts = parts_of(side, outline).map(part => part.new_edge(outline))
+  parts = parts_of(side, outline).map(part => part.new_edge(fitter))
   long = parts.filter(edge => edge.start.distance_to(edge.end) > fitter.allowed_error)
   edges = if long.is_empty() { parts } else { long }
   if edges.first_where(edge => edge.leaving().length() > 0.0) is some(edge) {
@@ -191,10 +202,4 @@ fn keep_one(side: Side, edit fitter: Fitter, edit must_keep: [Bool]) {
   if edges.last_where(edge => edge.arriving().length() > 0.0) is some(edge) {
     fitter.set_direction(side.last, edge.arriving())
   }
-}
-
-// Returns what the part comes back as.
-fn Part.new_edge(self, outline: Outline) -> Curve {
-  if @end == @start + 1 { return outline.edge(@start) }
-  Curve { start: outline.nodes[@start].point, handles: none, end: outline.edge(@end - 1).end }
 }

@@ -1,7 +1,7 @@
 // Holds what every fit needs to know of one outline, and how far a new edge may miss its samples.
 
 import ../candidates { Stretch }
-import ../geometry { Outline, Point, Segment }
+import ../geometry { Band, Outline, Point, Segment }
 import ../joints { Joint }
 import ../rounding { Decimals }
 import ../sampling { Samples }
@@ -103,14 +103,15 @@ pub fn Fitter.line_passes(self, start: Size, end: Size) -> Bool {
   claim never panics
   claim terminates
 
-  (line, most) = @line_and_limit(start, end)
-  @samples.between(start, end).all(point => line.is_within(point, most))
+  band = @line_band(start, end)
+  @samples.between(start, end).all(point => band.has(point))
 }
 
-// Returns a stretch's line, and how far its samples may be from that.
-pub fn Fitter.line_and_limit(self, start: Size, end: Size) -> (Segment, F64) {
+// Returns where a stretch's samples have to be, for it to pass as a line.
+pub fn Fitter.line_band(self, start: Size, end: Size) -> Band {
   margin = @margin(start, end)
-  (Segment.new(@samples.node_point(start), @samples.node_point(end)), @line_limit(margin) - margin)
+  segment = Segment.new(@samples.node_point(start), @samples.node_point(end))
+  Band { segment, most: @line_limit(margin) - margin }
 }
 
 // The count of nodes stands for the return to the start.
