@@ -3,13 +3,11 @@
 
 import ./fitting/fitter { Fitter }
 import ./geometry { Band }
-import ./plain
-import ./straight { Part, Side, Straightness }
+import ./straight { Part, Side, Standard }
 
 pub type Flaws {
   pub readonly fitter: read Fitter,
-  wanted: Straightness,
-  checks_each: Bool,       // Whether the plain check has to accept a sample too.
+  standard: Standard,
   edges: List<Edge>,       // Those of the side that has the most. A step is a position among them.
   known: List<Size> = [],  // The steps that have spoiled a side.
 }
@@ -22,7 +20,7 @@ spec fn Edge.is_on(self, fitter: Fitter) -> Bool {
   @part.start <= @index < @part.end <= fitter.outline.nodes.size
 }
 
-pub fn Flaws.new(fitter: Fitter, wanted: Straightness, checks_each: Bool, longest: Side) -> Flaws {
+pub fn Flaws.new(fitter: Fitter, standard: Standard, longest: Side) -> Flaws {
   proved require longest.is_on(fitter.outline)
   claim never panics
   claim terminates
@@ -33,7 +31,7 @@ pub fn Flaws.new(fitter: Fitter, wanted: Straightness, checks_each: Bool, longes
     for index in part.start..part.end { edges.push(Edge { index, part }) }
   }
 
-  Flaws { fitter, wanted, checks_each, edges }
+  Flaws { fitter, standard, edges }
 }
 
 // Says whether a node, a handle or a sample is too far from a side, which has to begin where the
@@ -47,7 +45,7 @@ pub fn Flaws.spoil(edit self, side: Side) -> Bool {
   count = straight.edge_count(side, @fitter.outline)
   last = @edges.first_items(count).last() else return false
   limits = Limits {
-    chord: straight.chord_band(side, @fitter.outline, @wanted),
+    chord: straight.chord_band(side, @fitter.outline, @standard.wanted),
     last_part: Part { start: last.part.start, end: last.index + 1 },
     last_line: @fitter.line_band(last.part.start, last.index + 1),
   }
@@ -81,16 +79,10 @@ fn Flaws.excess(self, step: Size, limits: Limits) -> F64 {
   claim terminates
 
   Edge { index, part } = @edges[step]
-  var most = straight.chord_excess(limits.chord, @fitter.outline.nodes[index], step)
+  off_chord = straight.chord_excess(limits.chord, @fitter.outline.nodes[index], step)
   is_last = part.start == limits.last_part.start
   own = if is_last { limits.last_part } else { part }
-  if own.is_single_edge() { return most }
+  if own.is_single_edge() { return off_chord }
   band = if is_last { limits.last_line } else { @fitter.line_band(own.start, own.end) }
-  for sample in @fitter.samples.between(index, index + 1) {
-    most = max(most, band.excess(sample))
-    if not @checks_each { continue }
-    most = max(most, plain.measure(own.line(@fitter.samples), sample).error - @fitter.allowed_error)
-  }
-
-  most
+  max(off_chord, @standard.line_excess(index, own, band, @fitter))
 }

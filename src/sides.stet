@@ -7,7 +7,7 @@ import parallel
 import ./fitting/fitter { Fitter }
 import ./flaws { Flaws }
 import ./geometry { Curve, Outline, Point }
-import ./straight { Side, Straightness, node_after, rounding_share }
+import ./straight { Side, Standard, Straightness, is_sound, node_after, rounding_share }
 import ./wedge { Wedge }
 
 // Returns the sides in order of their first nodes.
@@ -15,26 +15,25 @@ pub fn find(fitter: Fitter, wanted: Straightness) -> List<Side> {
   claim never panics except ["deep recursion"]
   claim terminates
   claim straight.share_no_edge(result)
-  claim every side in result { is_sound(side, fitter, true) }
+  claim every side in result { is_sound(side, fitter, :required) }
 
-  found = choose(fitter, wanted, false)
-
-  // The plain check is too slow to run on every rival, and only disagrees far from the origin.
+  // The plain check is too slow to run on every rival, unless it turns out to be needed.
+  found = choose(fitter, Standard { wanted, plain_check: :skipped })
   if found.all(side => straight.passes_check(side, fitter)) {
     found
   } else {
-    choose(fitter, wanted, true)
+    choose(fitter, Standard { wanted, plain_check: :required })
   }
 }
 
-fn choose(fitter: Fitter, wanted: Straightness, checks_each: Bool) -> List<Side> {
+fn choose(fitter: Fitter, standard: Standard) -> List<Side> {
   claim never panics except ["deep recursion"]
   claim terminates
   claim straight.share_no_edge(result)
-  claim every side in result { is_sound(side, fitter, checks_each) }
+  claim every side in result { is_sound(side, fitter, standard.plain_check) }
 
   is_taken = List.filled(fitter.outline.nodes.size, false)
-  var chooser = Chooser { fitter, wanted, checks_each, is_taken }
+  var chooser = Chooser { fitter, standard, is_taken }
   chooser.take_longest([:level, :upright])
   chooser.take_longest([:any_way])
   chooser.sides.sorted_by(side => side.first)
@@ -42,24 +41,17 @@ fn choose(fitter: Fitter, wanted: Straightness, checks_each: Bool) -> List<Side>
 
 type Chooser {
   fitter: read Fitter,
-  wanted: Straightness,
-  checks_each: Bool,     // Whether the plain check has to agree before a side is taken.
+  standard: Standard,
   is_taken: List<Bool>,  // For each edge.
   sides: List<Side> = [],
 }
   claim @is_taken.size == @fitter.outline.nodes.size and straight.share_no_edge(@sides)
-  claim every side in @sides { is_sound(side, @fitter, @checks_each) }
+  claim every side in @sides { is_sound(side, @fitter, @standard.plain_check) }
   claim every side in @sides {
     every edge in 0..@is_taken.size {
       if side.has_edge(edge) { @is_taken[edge] }
     }
   }
-
-pub spec fn is_sound(side: Side, fitter: Fitter, is_checked: Bool) -> Bool {
-  straight.passes_no_corner(side, fitter)
-    and (not is_checked
-      or straight.lines_pass(side, fitter.outline, fitter.samples, fitter.allowed_error))
-}
 
 type Heading = level | upright | any_way
 
@@ -88,10 +80,10 @@ spec fn Contender.is_within(self, fitter: Fitter) -> Bool {
   @first < fitter.outline.nodes.size and @edge_count <= @most_edges < fitter.outline.nodes.size
 }
 
-spec fn Contender.is_sighted(self, fitter: Fitter, checks_each: Bool) -> Bool {
+spec fn Contender.is_sighted(self, fitter: Fitter, standard: Standard) -> Bool {
   @is_within(fitter)
     and @edge_count >= 1
-    and (not @is_confirmed or is_sound(@side(fitter.outline), fitter, checks_each))
+    and (not @is_confirmed or is_sound(@side(fitter.outline), fitter, standard.plain_check))
 }
 
 // Each closer look leaves a contender with less.
@@ -119,14 +111,14 @@ fn Chooser.take_longest(edit self, headings: [Heading]) {
   loop {
     decreases (guesses.size - at, sighted.items().sum(each => each.work_left()))
     invariant 0 <= streak <= at <= guesses.size
-    invariant every each in sighted.items() { each.is_sighted(@fitter, @checks_each) }
+    invariant every each in sighted.items() { each.is_sighted(@fitter, @standard) }
 
     if guesses.get(at) is some(guess) and leads(guess, sighted) {
       // The longer it takes to find a side, the more guesses are shared out among the cores.
       open = guesses[at..].first_items(streak + 1).filter(each => not @is_taken[each.first])
       (at, streak) = (min(at + streak + 1, guesses.size), streak + open.size)
       for contender in @sight_all(open) {
-        invariant every each in sighted.items() { each.is_sighted(@fitter, @checks_each) }
+        invariant every each in sighted.items() { each.is_sighted(@fitter, @standard) }
 
         sighted.push(contender, goes_before)
       }
@@ -134,11 +126,13 @@ fn Chooser.take_longest(edit self, headings: [Heading]) {
       continue
     }
 
+    spec work = sighted.items().sum(each => each.work_left())
     leader = sighted.pop(goes_before) else return
+    prove sighted.items().sum(each => each.work_left()) == work - leader.work_left()
     var next: Contender? = none
     if not @is_free(leader) {
       next = best_of(@sight(leader, leader.edge_count - 1))
-    } else if leader.is_confirmed or @is_straight(leader) {
+    } else if leader.is_confirmed or @standard.is_met_by(leader.side(@fitter.outline), @fitter) {
       @take_side(leader)
       streak = 0
     } else {
@@ -146,6 +140,7 @@ fn Chooser.take_longest(edit self, headings: [Heading]) {
     }
 
     if next is some(contender) { sighted.push(contender, goes_before) }
+    prove 0 <= sighted.items().sum(each => each.work_left()) < work
   }
 }
 
@@ -153,7 +148,7 @@ fn Chooser.sight_all(self, guesses: [Contender]) -> List<Contender> {
   proved require every guess in guesses { guess.is_within(@fitter) }
   claim never panics
   claim terminates
-  claim every each in result { each.is_sighted(@fitter, @checks_each) }
+  claim every each in result { each.is_sighted(@fitter, @standard) }
 
   parallel.map(guesses, guess => best_of(@sight(guess, guess.most_edges))).filter_map(best => best)
 }
@@ -179,7 +174,7 @@ fn Chooser.guesses(self, heading: Heading) -> List<Contender> {
     for first in reverse done..post + 1 {
       bounds.add(nodes[first].point)
       length = bounds.farthest_from(nodes[first].point) * (1.0 + rounding_share)
-      if length < @wanted.length { continue }
+      if length < @standard.wanted.length { continue }
       most_edges = min(post - first + steps, nodes.size - 1)
       found.push(Contender { first, heading, length, edge_count: most_edges, most_edges })
     }
@@ -199,7 +194,8 @@ fn Chooser.look_ahead(self, post: Size, heading: Heading) -> (Size, Bounds) {
   claim result.0 < @is_taken.size
 
   nodes = @fitter.outline.nodes
-  var wedge = Wedge.new(nodes[post].point, @fitter.scale, 2.0 * @slack_for(@wanted.tolerance))
+  var wedge =
+    Wedge.new(nodes[post].point, @fitter.scale, 2.0 * @slack_for(@standard.wanted.tolerance))
   var bounds = Bounds { low: nodes[post].point, high: nodes[post].point }
   for step in 0..nodes.size - 1 {
     edge = @open_edge(post, step, heading) else return (step, bounds)
@@ -237,7 +233,7 @@ fn Chooser.sight(self, from: Contender, most_edges: Size) -> List<Contender> {
   (outline, samples, scale) = (@fitter.outline, @fitter.samples, @fitter.scale)
   origin = outline.nodes[from.first].point
   part_slack = @slack_for(@fitter.most_line_error())
-  var whole = Wedge.new(origin, scale, @slack_for(@wanted.tolerance))
+  var whole = Wedge.new(origin, scale, @slack_for(@standard.wanted.tolerance))
   var part = Wedge.new(origin, scale, part_slack), part_start = from.first
   var found = List<Contender>()
   for step in 0..most_edges {
@@ -257,7 +253,7 @@ fn Chooser.sight(self, from: Contender, most_edges: Size) -> List<Contender> {
     part_may_end = is_single or part.has_segment_to(edge.end)
     if part_may_end and whole.has_segment_to(edge.end) {
       length = edge.end.distance_to(origin)
-      if length >= @wanted.length {
+      if length >= @standard.wanted.length {
         found.push(Contender {
           ..from,
           is_confirmed: false,
@@ -308,37 +304,23 @@ fn Chooser.best_straight(self, from: Contender) -> Contender? {
   claim never panics except ["deep recursion"]
   claim terminates
   claim if result is some(best) {
-    best.is_sighted(@fitter, @checks_each)
-      and best.is_confirmed
-      and best.most_edges == from.most_edges
+    best.is_sighted(@fitter, @standard) and best.is_confirmed and best.most_edges == from.most_edges
   }
 
   var rivals = @sight(from, from.most_edges)
   longest = (try rivals.last()).side(@fitter.outline)
-  var flaws = Flaws.new(@fitter, @wanted, @checks_each, longest)
+  var flaws = Flaws.new(@fitter, @standard, longest)
   rivals.sort_with(goes_before)
 
   // Checking every rival in full, from every node, would take time with the cube of their number.
   for rival in rivals {
-    if not flaws.spoil(rival.side(@fitter.outline)) and @is_straight(rival) {
+    side = rival.side(@fitter.outline)
+    if not flaws.spoil(side) and @standard.is_met_by(side, @fitter) {
       return Contender { ..rival, is_confirmed: true }
     }
   }
 
   none
-}
-
-fn Chooser.is_straight(self, contender: Contender) -> Bool {
-  proved require contender.is_within(@fitter) and contender.edge_count >= 1
-  claim never panics except ["deep recursion"]
-  claim terminates
-  claim if result {
-    is_sound(contender.side(@fitter.outline), @fitter, @checks_each)
-  }
-
-  side = contender.side(@fitter.outline)
-  straight.is_straight(side, @fitter, @wanted)
-    and (not @checks_each or straight.passes_check(side, @fitter))
 }
 
 spec fn Chooser.has_free(self, side: Side) -> Bool {
@@ -362,8 +344,8 @@ fn Chooser.is_free(self, contender: Contender) -> Bool {
 
 fn Chooser.take_side(edit self, contender: Contender) {
   proved require contender.is_within(@fitter) and @has_free(contender.side(@fitter.outline))
-  proved require is_sound(contender.side(@fitter.outline), @fitter, @checks_each)
-  claim identical(@fitter, old @fitter) and @checks_each == old @checks_each
+  proved require is_sound(contender.side(@fitter.outline), @fitter, @standard.plain_check)
+  claim identical(@fitter, old @fitter) and identical(@standard, old @standard)
   claim never panics
   claim terminates
 

@@ -51,7 +51,8 @@ test "the plain check overrules a side where rounding moves its line" {
   outline = shifted(polygon(places), 1e15, 1e15)
   fitter = Fitter.new(outline, 0.1, 35.0)
   wanted = Straightness { length: 2.0, tolerance: 0.1 }
-  expect not choose(fitter, wanted, false).all(side => straight.passes_check(side, fitter))
+  unchecked = choose(fitter, Standard { wanted, plain_check: :skipped })
+  expect not unchecked.all(side => straight.passes_check(side, fitter))
   expect find(fitter, wanted).all(side => straight.passes_check(side, fitter))
   expect find(fitter, wanted).any(side => side.first + 2 <= side.last)
 }

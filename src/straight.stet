@@ -100,7 +100,46 @@ pub fn chord_excess(chord: Band, node: Node, step: Size) -> F64 {
   max(of_node, max(chord.excess(handles.first), chord.excess(handles.second)))
 }
 
-pub fn is_straight(side: Side, fitter: Fitter, wanted: Straightness) -> Bool {
+// Whether the plain check has to accept a side's lines too. It's slow, and only disagrees with
+// `is_straight` far from the origin.
+pub type PlainCheck = skipped | required
+
+// What it takes for some edges to be a side.
+pub data Standard { wanted: Straightness, plain_check: PlainCheck }
+
+pub fn Standard.is_met_by(self, side: Side, fitter: Fitter) -> Bool {
+  proved require side.is_on(fitter.outline)
+  claim never panics except ["deep recursion"]
+  claim terminates
+  claim if result { is_sound(side, fitter, @plain_check) }
+
+  is_straight(side, fitter, @wanted) and (@plain_check == :skipped or passes_check(side, fitter))
+}
+
+// Returns how far one edge's samples are beyond the limits for its part's line, or else 0. `band`
+// is the part's `line_band`.
+//
+// src/flaws.stet refuses a side by this and `chord_excess`. So this mustn't be above 0 on a side
+// that `is_met_by` accepts, or that side would be lost. src/flaws.tests checks that they agree.
+pub inline fn Standard.line_excess(
+  self,
+  edge: Size,
+  part: Part,
+  band: Band,
+  fitter: Fitter,
+) -> F64 {
+  var most = 0.0
+  for sample in fitter.samples.between(edge, edge + 1) {
+    most = max(most, band.excess(sample))
+    if @plain_check == :skipped { continue }
+    most = max(most, plain.measure(part.line(fitter.samples), sample).error - fitter.allowed_error)
+  }
+
+  most
+}
+
+// If this comes to allow a part's line more, `Standard.line_excess` has to as well.
+fn is_straight(side: Side, fitter: Fitter, wanted: Straightness) -> Bool {
   proved require side.is_on(fitter.outline)
   claim never panics
   claim terminates
@@ -124,7 +163,8 @@ pub fn is_straight(side: Side, fitter: Fitter, wanted: Straightness) -> Bool {
   })
 }
 
-// Says whether the plain check accepts the lines that would replace the side's parts.
+// Says whether the plain check accepts the lines that would replace the side's parts. If this
+// comes to allow them more, `Standard.line_excess` has to as well.
 pub fn passes_check(side: Side, fitter: Fitter) -> Bool {
   proved require side.is_on(fitter.outline)
   claim never panics except ["deep recursion"]

@@ -50,6 +50,12 @@ pub spec fn lines_pass(side: Side, outline: Outline, samples: Samples, allowed_e
   }
 }
 
+pub spec fn is_sound(side: Side, fitter: Fitter, plain_check: PlainCheck) -> Bool {
+  passes_no_corner(side, fitter)
+    and (plain_check == :skipped
+      or lines_pass(side, fitter.outline, fitter.samples, fitter.allowed_error))
+}
+
 // The edges that are marked as on a side are these sides' edges. Their ends have to be kept, and
 // inside them only the pins do.
 pub spec fn are_kept(
