@@ -12,7 +12,8 @@ import ./candidates { Stretch, side_line }
 import ./finishing
 import ./fitting/fitter { Fitter }
 import ./fitting/verdicts { own_edge }
-import ./horizon { review_interval }
+import ./horizon
+import ./reviews { Schedule }
 import ./search { End, Route, Search, View, are_ranked, are_short, no_route, too_many }
 
 // How many searches may be under way. More would keep the cores busier, but waste more work when a
@@ -183,7 +184,7 @@ type Run {
   fitter: read Fitter,
   first: Size,
   last: Size,
-  horizons: List<Size>,
+  horizons: List<Size>,  // For each review.
   // For each node, a route that is the best one if that could matter.
   routes: List<Route>,
   // The nodes that have been searched, apart from those that are beyond the horizon.
@@ -209,8 +210,9 @@ fn Run.new(fitter: Fitter, first: Size, last: Size, take horizons: List<Size>) -
   claim result.is_sound() and result.first == first and result.last == last
   claim identical(result.fitter, fitter)
 
-  // From this node on, the end of the run is within the horizon.
-  in_sight = max(first + 1, last - 1 - review_interval * horizons.count(each => each == last))
+  // The end of the run is within the horizon until the first review whose horizon falls short.
+  short = Schedule { first, last }.node_of(horizons.count(each => each == last))
+  in_sight = max(first, short) + 1
   var routes = List.filled(last + 1 - first, no_route(0))
   for stretch in finishing.find(fitter, in_sight, last, last) {
     invariant are_sound(routes, first, last, fitter)
@@ -234,9 +236,11 @@ fn Run.new(fitter: Fitter, first: Size, last: Size, take horizons: List<Size>) -
 
 fn Run.route(self, node: Size) -> Route { @routes[node - @first] }
 
+fn Run.schedule(self) -> Schedule { Schedule { first: @first, last: @last } }
+
+// Returns the last node that a stretch from this one could reach, as far as the reviews know.
 fn Run.farthest_from(self, node: Size) -> Size {
-  steps = @last - 2 - max(node, @first + 1)
-  if steps < 0 { @last } else { @horizons[steps / review_interval] }
+  if @schedule().latest_at(node) is some(review) { @horizons[review] } else { @last }
 }
 
 fn Run.add_tasks(edit self) {
@@ -257,7 +261,7 @@ fn Run.add_tasks(edit self) {
     invariant @is_sound()
 
     node = Size(@next)
-    if node > @first and (@last - node) % review_interval == 2 and node < @reviewed {
+    if @schedule().has_review_at(node) and node < @reviewed {
       if @is_close and @tasks.any(task => task.is_review) { return }
       @add_review(node)
       room -= 1

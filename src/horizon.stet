@@ -2,11 +2,8 @@
 // search of a long, wavy outline from trying every pair of its nodes.
 
 import ./geometry { Point }
+import ./reviews { Schedule }
 import ./sampling { Samples }
-
-// How many nodes the search does between its attempts to rule out more work. The first review is
-// two nodes before the end of the run.
-pub const review_interval = 16
 
 // Along any axis, a cubic's speed is a quadratic, so it turns back at most twice.
 const most_reversals = 2.0
@@ -30,13 +27,11 @@ pub fn for_reviews(samples: Samples, first: Size, last: Size, allowed_error: F64
   proved require first < last < samples.of_node.size
   claim never panics
   claim terminates
-  claim result.size == (last - first + review_interval - 3) / review_interval
+  claim result.size == Schedule { first, last }.count()
   claim result.all(horizon => horizon <= last)
 
-  starts: List<Size> = List.filled_by((last - first + review_interval - 3) / review_interval, i => {
-    last - 2 - i * review_interval
-  })
-
+  schedule = Schedule { first, last }
+  starts = List.filled_by(schedule.count(), review => Size(schedule.node_of(review)))
   var horizons = List<Size>(), horizon = last
   for some_starts in starts.chunks(lane_count) {
     invariant horizons.size + _rest.remaining().sum(part => part.size) == starts.size

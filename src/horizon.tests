@@ -36,7 +36,7 @@ test "each review gets the horizon that the reference finds" (seed: u64) {
   last = case.outline.nodes.size
   var expected = List<Size>()
   for start in reverse 2..last {
-    if (last - start) % review_interval != 2 { continue }
+    if (last - start) % 16 != 2 { continue }
     limit = expected.last() else last
     expected.push(reference_horizon.find(reference, start, limit, case.allowed_error))
   }

@@ -20,9 +20,8 @@ spec fn Run.has_sound_routes(self) -> Bool {
     and (@opening.stretch_count == @last - @first + 1 or @opening.leads_on(@first, @last, @fitter))
 }
 
-spec fn are_horizons(horizons: [Size], first: Int, last: Int) -> Bool {
-  horizons.size == (last - first + review_interval - 3) / review_interval
-    and horizons.all(horizon => horizon <= last)
+spec fn are_horizons(horizons: [Size], first: Size, last: Size) -> Bool {
+  horizons.size == Schedule { first, last }.count() and horizons.all(horizon => horizon <= last)
 }
 
 spec fn are_sound(routes: [Route], first: Int, last: Int, fitter: Fitter) -> Bool {
