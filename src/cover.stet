@@ -14,7 +14,8 @@ import ./fitting/fitter { Fitter }
 import ./fitting/verdicts { own_edge }
 import ./horizon
 import ./reviews { Schedule }
-import ./search { End, Route, Search, View, are_ranked, are_short, no_route, too_many }
+import ./routes { Route, Routes, at_end }
+import ./search { End, Search, View, are_ranked, too_many }
 
 // How many searches may be under way. More would keep the cores busier, but waste more work when a
 // review makes them start again.
@@ -147,15 +148,8 @@ fn cover_run(fitter: Fitter, first: Size, last: Size) -> List<Stretch> {
     // A restart needs a shorter opening, and the task at the front never waits for another.
     spec front = run.front_work()
 
-    decreases (
-      run.opening.stretch_count,
-      run.next + 1 - first,
-      run.tasks.size,
-      front.0,
-      front.1,
-      front.2,
-    )
-    invariant run.is_sound()
+    decreases (run.opening_count(), run.next + 1 - first, run.tasks.size, front.0, front.1, front.2)
+    invariant run.is_sound() and are_recorded_if_done(run.tasks)
 
     run.add_tasks()
     run.advance_tasks()
@@ -165,14 +159,16 @@ fn cover_run(fitter: Fitter, first: Size, last: Size) -> List<Stretch> {
 
   // The last search misses a review's route if that has since gone beyond the horizon. The other
   // nodes were only searched for routes that could beat it, so nothing else would come close.
-  if run.opening.stretch_count < run.route(first).stretch_count { run.routes[0] = run.opening }
+  if run.opening is some(route) and route.stretch_count < run.routes.score_at(first).stretch_count {
+    run.routes.put(first, route)
+  }
 
   var stretches = List<Stretch>(), at = first
   while at < last {
     decreases last - at
     invariant first <= at <= last and are_in_order(stretches, first, at)
 
-    stretch = run.route(at).first
+    stretch = (run.routes.from(at) else panic("each node has been searched")).first
     stretches.push(stretch)
     at = stretch.end
   }
@@ -186,12 +182,12 @@ type Run {
   last: Size,
   horizons: List<Size>,  // For each review.
   // For each node, a route that is the best one if that could matter.
-  routes: List<Route>,
+  routes: Routes,
   // The nodes that have been searched, apart from those that are beyond the horizon.
   ends: List<End>,
   // The shortest route that a review has found for `first`. A stretch is no use to a later node
   // unless that node would need fewer stretches.
-  opening: Route,
+  opening: Route? = none,
   reviewed: Size,  // The node whose review found that.
   // A review has come close to finding the first route, so little should be staked on the next one.
   is_close: Bool = false,
@@ -208,33 +204,24 @@ fn Run.new(fitter: Fitter, first: Size, last: Size, take horizons: List<Size>) -
   claim never panics except ["deep recursion"]
   claim terminates
   claim result.is_sound() and result.first == first and result.last == last
-  claim identical(result.fitter, fitter)
+  claim identical(result.fitter, fitter) and result.tasks.is_empty()
 
   // The end of the run is within the horizon until the first review whose horizon falls short.
   short = Schedule { first, last }.node_of(horizons.count(each => each == last))
   in_sight = max(first, short) + 1
-  var routes = List.filled(last + 1 - first, no_route(0))
+  var routes = Routes.new(first, last)
   for stretch in finishing.find(fitter, in_sight, last, last) {
-    invariant are_sound(routes, first, last, fitter)
+    invariant routes.are_sound(first, last, fitter)
 
-    routes[stretch.start - first] = no_route(0).after(stretch)
+    routes.put(stretch.start, at_end.after(stretch))
   }
 
   ends: List<End> = [End { stretch_count: 0, node: last }]
-  Run {
-    fitter,
-    first,
-    last,
-    horizons,
-    routes,
-    ends,
-    opening: no_route(last - first + 1),
-    next: last - 1,
-    reviewed: last,
-  }
+  Run { fitter, first, last, horizons, routes, ends, next: last - 1, reviewed: last }
 }
 
-fn Run.route(self, node: Size) -> Route { @routes[node - @first] }
+// Counts the opening's stretches. Until there is one, this is more than any route could have.
+fn Run.opening_count(self) -> Int { @opening?.stretch_count else (@last - @first + 1) }
 
 fn Run.schedule(self) -> Schedule { Schedule { first: @first, last: @last } }
 
@@ -244,8 +231,8 @@ fn Run.farthest_from(self, node: Size) -> Size {
 }
 
 fn Run.add_tasks(edit self) {
-  proved require @is_sound()
-  claim @is_sound()
+  proved require @is_sound() and are_recorded_if_done(@tasks)
+  claim @is_sound() and are_recorded_if_done(@tasks)
   claim never panics
   claim terminates
   claim @next < old @next or (@next == old @next and identical(@tasks, old @tasks))
@@ -273,21 +260,19 @@ fn Run.add_tasks(edit self) {
 }
 
 fn Run.add_review(edit self, node: Size) {
-  var search = Search.new(@first, node + 2, @farthest_from(node))
-  search.beat(no_route(@opening.stretch_count))
+  search = Search.for_shorter(@first, node + 2, @farthest_from(node), @opening_count())
   @tasks.push(Task { node, is_review: true, search })
 }
 
 // Returns whether the node needs a task.
 fn Run.add_node(edit self, node: Size) -> Bool {
-  if @route(node).stretch_count == 1 and @opening.stretch_count > 1 {
-    @record(node, @route(node))
+  if @routes.from(node) is some(route) and route.stretch_count == 1 and @opening_count() > 1 {
+    @record(node, route)
     return false
   }
 
   // If only the end of the run is of use, and that stretch has been refused, no end is left to try.
-  is_refused =
-    node > @first and @opening.stretch_count <= 2 and finishing.tries(@fitter, node, @last)
+  is_refused = node > @first and @opening_count() <= 2 and finishing.tries(@fitter, node, @last)
   nearest = if is_refused { @last + 1 } else { node + 2 }
 
   // A probe errs most at a corner, and one node of a run can afford to fit all that it rules out.
@@ -297,7 +282,7 @@ fn Run.add_node(edit self, node: Size) -> Bool {
 }
 
 fn Run.record(edit self, node: Size, route: Route) {
-  @routes[node - @first] = route
+  @routes.put(node, route)
   end = End { stretch_count: route.stretch_count, node }
   @ends.insert(@ends.partition_point(each => each.goes_before(end)), end)
 }
@@ -310,7 +295,7 @@ data Outlook {
 }
 
 fn Run.outlooks(self) -> List<Outlook> {
-  proved require @is_sound()
+  proved require @is_sound() and are_recorded_if_done(@tasks)
   claim never panics
   claim terminates
   claim result.size == @tasks.size
@@ -329,6 +314,13 @@ fn Run.outlooks(self) -> List<Outlook> {
 
     invariant outlooks.size == at
       and (latest.node == 0 or latest.stretch_count <= @last - latest.node)
+    invariant every i in 0..at {
+      if @tasks[i].is_unfinished() {
+        latest.node <= @tasks[i].node
+          and any j in 0..at { @tasks[j].is_unfinished() and @tasks[j].node == latest.node }
+      }
+    }
+
     invariant every i in 0..at { outlooks[i].suits(@tasks[i], @last, @fitter) }
 
     // A stretch never ends at the very next node, so that one only matters to the own edge.
@@ -337,7 +329,7 @@ fn Run.outlooks(self) -> List<Outlook> {
     var outlook = Outlook { unsure, own: none, least_own: latest.stretch_count + 1 }
     if not task.is_review and not task.search.is_done {
       if not is_next_unsure {
-        own = @route(task.node + 1).after(own_edge(@fitter, task.node))
+        own = @routes.score_at(task.node + 1).after(own_edge(@fitter, task.node))
         outlook = Outlook { unsure, own, least_own: own.stretch_count }
       }
 
@@ -352,7 +344,7 @@ fn Run.outlooks(self) -> List<Outlook> {
 }
 
 fn Run.advance_tasks(edit self) {
-  proved require @is_sound()
+  proved require @is_sound() and are_recorded_if_done(@tasks)
   claim @is_sound()
   claim never panics except ["deep recursion"]
   claim terminates
@@ -363,11 +355,12 @@ fn Run.advance_tasks(edit self) {
 
   outlooks = @outlooks()
   fitter = @fitter
-  (routes, ends, first, opening) = (@routes[..], @ends[..], @first, @opening.stretch_count)
+  routes = @routes
+  (ends, first, opening) = (@ends[..], @first, @opening_count())
   @tasks.parallel_each((i, edit task) => {
     if task.search.is_done { return }
     useless = if task.is_review or task.node == first { too_many } else { opening - 1 }
-    task.search.advance(fitter, view_of(routes, first, ends, outlooks[i], useless))
+    task.search.advance(fitter, view_of(routes, ends, outlooks[i], useless))
   })
 }
 
@@ -383,19 +376,18 @@ fn Run.record_tasks(edit self) {
   for i in 0..@tasks.size {
     if @tasks[i].search.is_done and not @tasks[i].is_review and not @tasks[i].is_recorded {
       @tasks[i].is_recorded = true
-      @record(@tasks[i].node, @tasks[i].search.best)
+      @record(@tasks[i].node, @tasks[i].search.best else panic("a node has its own edge"))
     }
   }
 }
 
 // Leaves out the ends that have `useless` stretches left to go, or more.
-fn view_of(routes: [Route], first: Size, ends: [End], outlook: Outlook, useless: Int) -> View {
+fn view_of(routes: Routes, ends: [End], outlook: Outlook, useless: Int) -> View {
   known =
     ends.partition_point(end => end.stretch_count < useless and end.goes_before(outlook.unsure))
   least_beyond = outlook.unsure.stretch_count
   View {
     routes,
-    first,
     ends: ends[..known],
     least_beyond: if least_beyond < useless { least_beyond } else { too_many },
     own: outlook.own,
@@ -408,10 +400,10 @@ fn view_of(routes: [Route], first: Size, ends: [End], outlook: Outlook, useless:
 fn Run.retire_tasks(edit self) {
   proved require @is_sound()
   proved require are_recorded_if_done(@tasks)
-  claim @is_sound()
+  claim @is_sound() and are_recorded_if_done(@tasks)
   claim never panics
   claim terminates
-  claim @opening.stretch_count < old @opening.stretch_count
+  claim @opening_count() < (old self).opening_count()
     or (identical(@opening, old @opening)
       and @next == old @next
       and if (old @tasks).first() is some(front) and front.search.is_done {
@@ -423,8 +415,8 @@ fn Run.retire_tasks(edit self) {
   var count = 0
   while count < @tasks.size and @tasks[count].search.is_done {
     (node, found) = (@tasks[count].node, @tasks[count].search.best)
-    if @tasks[count].is_review and found.stretch_count < @opening.stretch_count {
-      @opening = found
+    if @tasks[count].is_review and found is some(route) and route.stretch_count < @opening_count() {
+      @opening = route
       @is_close = false
       @tasks.clear()
       @ends.retain(end => end.node > node)
@@ -433,7 +425,7 @@ fn Run.retire_tasks(edit self) {
     }
 
     if @tasks[count].is_review {
-      @is_close = @opening.stretch_count > @last - @first and @tasks[count].search.has_fitted
+      @is_close = @opening is none and @tasks[count].search.has_fitted
       farthest = @tasks[count].search.farthest
       @ends.retain(end => end.node <= farthest)
     }

@@ -3,6 +3,7 @@
 // each is found by a vector scan, and the rest are never sorted.
 
 import masks { bitmask_x16 }
+import ./routes { Routes }
 
 pub data Prospect { stretch_count: Int, cost: F64, end: Size }
 
@@ -24,9 +25,10 @@ pub spec fn Prospects.size(self) -> Int {
 
 pub spec fn Prospects.is_empty(self) -> Bool { @tiers.is_empty() }
 
-pub spec fn Prospects.end_within(self, nearest: Int, farthest: Int) -> Bool {
+// Each end is in that range, and has a score among the routes.
+pub spec fn Prospects.end_within(self, nearest: Int, farthest: Int, routes: Routes) -> Bool {
   every tier in @tiers {
-    every end in tier.ends { nearest <= end <= farthest }
+    every end in tier.ends { nearest <= end <= farthest and routes.has_score(end) }
   }
 }
 

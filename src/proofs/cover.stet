@@ -8,7 +8,7 @@ spec fn Run.is_sound(self) -> Bool {
     and @has_sound_tasks()
     and @has_tasks_in_order()
     and are_ranked(@ends)
-    and @ends.all(end => end.stretch_count < too_many)
+    and @ends.all(end => end.stretch_count < too_many and @routes.has_score(end.node))
     and @misses_no_node(@next + 1)
 }
 
@@ -16,48 +16,43 @@ spec fn Run.is_sound(self) -> Bool {
 spec fn Run.has_sound_routes(self) -> Bool {
   @first < @last <= @fitter.outline.nodes.size
     and are_horizons(@horizons, @first, @last)
-    and are_sound(@routes, @first, @last, @fitter)
-    and (@opening.stretch_count == @last - @first + 1 or @opening.leads_on(@first, @last, @fitter))
+    and @routes.are_sound(@first, @last, @fitter)
+    and if @opening is some(route) { route.leads_on(@first, @last, @fitter) }
 }
 
 spec fn are_horizons(horizons: [Size], first: Size, last: Size) -> Bool {
   horizons.size == Schedule { first, last }.count() and horizons.all(horizon => horizon <= last)
 }
 
-spec fn are_sound(routes: [Route], first: Int, last: Int, fitter: Fitter) -> Bool {
-  routes.size == last + 1 - first and every i in 0..routes.size {
-    (routes[i].stretch_count == 0 and routes[i].cost == 0.0)
-      or routes[i].leads_on(first + i, last, fitter)
-  }
-}
-
 spec fn Run.has_sound_tasks(self) -> Bool {
-  every task in @tasks {
-    task.is_sound(@first, @last, @opening.stretch_count, @fitter)
-  }
+  every task in @tasks { task.is_sound(@routes, @fitter) }
 }
 
-// Its best route leads on, or is still the one that it started with.
-spec fn Task.is_sound(self, first: Int, last: Int, opening: Int, fitter: Fitter) -> Bool {
-  (start, to_beat) = if @is_review { (first, opening) } else { (@node, too_many) }
-  first <= @node < last
-    and @search.start == start
-    and @search.is_sound(last)
-    and (not @is_review or @search.has_own)
-    and (@search.best.stretch_count >= to_beat or @search.best.leads_on(start, last, fitter))
+// Only a review may end without a route, and it never waits for an own edge.
+spec fn Task.is_sound(self, routes: Routes, fitter: Fitter) -> Bool {
+  routes.first <= @node < routes.last()
+    and @search.start == (if @is_review { routes.first } else { @node })
+    and @search.is_sound(routes)
+    and @search.leads_on(routes.last(), fitter)
+    and if @is_review { not @search.needs_own } else { @search.count_to_beat == too_many }
 }
 
+spec fn Task.is_unfinished(self) -> Bool { not @is_review and not @search.is_done }
+
+// A node's review comes before its own search, and it has only one of those.
 spec fn Run.has_tasks_in_order(self) -> Bool {
   every i in 0..@tasks.size {
-    @tasks[i].node >= @next
-      and every later in i + 1..@tasks.size { @tasks[later].node <= @tasks[i].node }
+    @tasks[i].node > @next and every later in i + 1..@tasks.size {
+      @tasks[later].node < @tasks[i].node
+        or (@tasks[later].node == @tasks[i].node and @tasks[i].is_review)
+    }
   }
 }
 
 // Each node from `from` on has a route, or a task that has yet to record one.
 spec fn Run.misses_no_node(self, from: Int) -> Bool {
   every node in from..@last {
-    is_found(@routes, node - @first) or @tasks.any(task => task.will_record(node))
+    @routes.has_score(node) or @tasks.any(task => task.will_record(node))
   }
 }
 
@@ -65,10 +60,6 @@ spec fn are_recorded_if_done(tasks: [Task]) -> Bool {
   every task in tasks {
     task.is_recorded or task.is_review or not task.search.is_done
   }
-}
-
-spec fn is_found(routes: [Route], index: Int) -> Bool {
-  0 <= index < routes.size and routes[index].stretch_count != 0
 }
 
 spec fn Task.will_record(self, node: Int) -> Bool {
