@@ -34,7 +34,7 @@ pub fn Point.degrees_to(self, other: Point) -> F64 {
 // A straight line between two points, for measuring how far other points are from it.
 pub type Segment { start: Point, end: Point, direction: Point, pub readonly length: F64 }
 
-pub fn Segment.new(start: Point, end: Point) -> Segment {
+pub inline fn Segment.new(start: Point, end: Point) -> Segment {
   Segment { start, end, direction: end.minus(start).unit(), length: end.distance_to(start) }
 }
 

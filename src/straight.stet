@@ -87,14 +87,14 @@ pub fn parts_of(side: Side, outline: Outline) -> List<Part> {
 }
 
 // Returns where a side's nodes and handles have to be, which is near the segment between its ends.
-pub fn chord_band(side: Side, outline: Outline, wanted: Straightness) -> Band {
+pub inline fn chord_band(side: Side, outline: Outline, wanted: Straightness) -> Band {
   segment = Segment.new(outline.nodes[side.first].point, outline.nodes[side.last].point)
   Band { segment, most: wanted.tolerance + rounding_share * segment.length }
 }
 
 // Returns how far a node or its handles are outside that band, or else 0. The node is `step` edges
 // into the side. The first is the chord's own end, so only its handles count.
-pub fn chord_excess(chord: Band, node: Node, step: Size) -> F64 {
+pub inline fn chord_excess(chord: Band, node: Node, step: Size) -> F64 {
   of_node = if step == 0 { 0.0 } else { chord.excess(node.point) }
   handles = node.handles else return of_node
   max(of_node, max(chord.excess(handles.first), chord.excess(handles.second)))
@@ -128,11 +128,17 @@ pub inline fn Standard.line_excess(
   band: Band,
   fitter: Fitter,
 ) -> F64 {
+  samples = fitter.samples.between(edge, edge + 1)
   var most = 0.0
-  for sample in fitter.samples.between(edge, edge + 1) {
-    most = max(most, band.excess(sample))
-    if @plain_check == :skipped { continue }
-    most = max(most, plain.measure(part.line(fitter.samples), sample).error - fitter.allowed_error)
+  for sample in samples {
+    excess = band.excess(sample)
+    if excess > most { most = excess }
+  }
+
+  if @plain_check == :skipped { return most }
+  line = part.line(fitter.samples)
+  for sample in samples {
+    most = max(most, plain.measure(line, sample).error - fitter.allowed_error)
   }
 
   most

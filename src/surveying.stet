@@ -117,11 +117,11 @@ pub const look_count = 8
 pub fn Survey.mean_offset(self, node: Size, reach: F64, skipped: F64 = 0.0) -> Point {
   var mean = Point { x: 0.0, y: 0.0 }
   if reach == 0.0 { return mean }
+  (origin, from) = (@samples.node_point(node), @samples.node_distance(node) + skipped)
   var near = @samples.of_node[node]
   for step in 1..=look_count {
-    distance = @samples.node_distance(node) + skipped + reach * F64(step) / F64(look_count)
-    point = @samples.point_at(distance, edit near)
-    mean = mean.plus(point.minus(@samples.node_point(node)).times(1.0 / F64(look_count)))
+    point = @samples.point_at(from + reach * F64(step) / F64(look_count), edit near)
+    mean = mean.plus(point.minus(origin).times(1.0 / F64(look_count)))
   }
 
   mean

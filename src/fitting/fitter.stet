@@ -108,7 +108,7 @@ pub fn Fitter.line_passes(self, start: Size, end: Size) -> Bool {
 }
 
 // Returns where a stretch's samples have to be, for it to pass as a line.
-pub fn Fitter.line_band(self, start: Size, end: Size) -> Band {
+pub inline fn Fitter.line_band(self, start: Size, end: Size) -> Band {
   margin = @margin(start, end)
   segment = Segment.new(@samples.node_point(start), @samples.node_point(end))
   Band { segment, most: @line_limit(margin) - margin }
