@@ -1,7 +1,8 @@
 // Some icons with far too many points, on a canvas that is 128 across.
 
-import fewer { Curve, Handles, Node, Outline, Point, Straightness }
+import fewer { Curve, Node, Outline, Point, Straightness }
 import math { tau }
+import ./drawing { at, curve_from, line_from, rough_length }
 
 pub data Icon {
   name: Text,
@@ -57,8 +58,8 @@ fn flattened(outline: Outline, detail: F64) -> Outline {
   var points = List<Point>()
   for index in 0..outline.nodes.size {
     edge = outline.edge(index)
-    length = edge.start.distance_to(edge.at(0.5)) + edge.at(0.5).distance_to(edge.end)
-    steps = (length * detail).ceil().to_int() else panic("the gallery's icons are small")
+    steps =
+      (rough_length(edge) * detail).ceil().to_int() else panic("the gallery's icons are small")
     for step in 0..steps { points.push(edge.at(F64(step) / F64(steps))) }
   }
 
@@ -67,21 +68,14 @@ fn flattened(outline: Outline, detail: F64) -> Outline {
 
 // Returns the node whose edge is the part of another between two values of t.
 fn piece(edge: Curve, from: F64, to: F64) -> Node {
-  both = edge.handles else return Node { point: edge.at(from) }
+  both = edge.handles else return line_from(edge.at(from))
   [first, second] = [from, to].map(t => {
     middle = both.first.toward(both.second, t)
     early = edge.start.toward(both.first, t).toward(middle, from)
     early.toward(middle.toward(both.second.toward(edge.end, t), from), to)
   }) else panic("there are two")
 
-  Node { point: edge.at(from), handles: Handles { first, second } }
-}
-
-fn at(x: F64, y: F64) -> Point { Point { x, y } }
-fn line_from(x: F64, y: F64) -> Node { Node { point: at(x, y) } }
-
-fn curve_from(x: F64, y: F64, first: Point, second: Point) -> Node {
-  Node { point: at(x, y), handles: Handles { first, second } }
+  curve_from(edge.at(from), first, second)
 }
 
 fn around_center(radius: F64, turns: F64) -> Point {
@@ -106,10 +100,10 @@ fn gear() -> Outline {
 fn heart() -> Outline {
   Outline {
     nodes: [
-      curve_from(64.0, 114.0, at(40.0, 92.0), at(10.0, 72.0)),
-      curve_from(10.0, 44.0, at(10.0, 12.0), at(52.0, 6.0)),
-      curve_from(64.0, 36.0, at(76.0, 6.0), at(118.0, 12.0)),
-      curve_from(118.0, 44.0, at(118.0, 72.0), at(88.0, 92.0)),
+      curve_from(at(64.0, 114.0), at(40.0, 92.0), at(10.0, 72.0)),
+      curve_from(at(10.0, 44.0), at(10.0, 12.0), at(52.0, 6.0)),
+      curve_from(at(64.0, 36.0), at(76.0, 6.0), at(118.0, 12.0)),
+      curve_from(at(118.0, 44.0), at(118.0, 72.0), at(88.0, 92.0)),
     ],
   }
 }
@@ -117,10 +111,10 @@ fn heart() -> Outline {
 fn cloud() -> Outline {
   Outline {
     nodes: [
-      curve_from(30.0, 100.0, at(2.0, 100.0), at(0.0, 60.0)),
-      curve_from(28.0, 57.0, at(28.0, 20.0), at(78.0, 12.0)),
-      curve_from(88.0, 48.0, at(128.0, 42.0), at(132.0, 100.0)),
-      line_from(96.0, 100.0),
+      curve_from(at(30.0, 100.0), at(2.0, 100.0), at(0.0, 60.0)),
+      curve_from(at(28.0, 57.0), at(28.0, 20.0), at(78.0, 12.0)),
+      curve_from(at(88.0, 48.0), at(128.0, 42.0), at(132.0, 100.0)),
+      line_from(at(96.0, 100.0)),
     ],
   }
 }
@@ -128,17 +122,17 @@ fn cloud() -> Outline {
 fn bubble() -> Outline {
   Outline {
     nodes: [
-      line_from(30.0, 116.0),
-      line_from(34.0, 92.0),
-      curve_from(28.0, 92.0, at(18.0, 92.0), at(10.0, 84.0)),
-      line_from(10.0, 74.0),
-      curve_from(10.0, 34.0, at(10.0, 24.0), at(18.0, 16.0)),
-      line_from(28.0, 16.0),
-      curve_from(100.0, 16.0, at(110.0, 16.0), at(118.0, 24.0)),
-      line_from(118.0, 34.0),
-      curve_from(118.0, 74.0, at(118.0, 84.0), at(110.0, 92.0)),
-      line_from(100.0, 92.0),
-      line_from(60.0, 92.0),
+      line_from(at(30.0, 116.0)),
+      line_from(at(34.0, 92.0)),
+      curve_from(at(28.0, 92.0), at(18.0, 92.0), at(10.0, 84.0)),
+      line_from(at(10.0, 74.0)),
+      curve_from(at(10.0, 34.0), at(10.0, 24.0), at(18.0, 16.0)),
+      line_from(at(28.0, 16.0)),
+      curve_from(at(100.0, 16.0), at(110.0, 16.0), at(118.0, 24.0)),
+      line_from(at(118.0, 34.0)),
+      curve_from(at(118.0, 74.0), at(118.0, 84.0), at(110.0, 92.0)),
+      line_from(at(100.0, 92.0)),
+      line_from(at(60.0, 92.0)),
     ],
   }
 }
@@ -147,14 +141,14 @@ fn card() -> Outline {
   pull = 5.5228475
   Outline {
     nodes: [
-      curve_from(114.0, 94.0, at(114.0, 94.0 + pull), at(104.0 + pull, 104.0)),
-      line_from(104.0, 104.0),
-      curve_from(24.0, 104.0, at(24.0 - pull, 104.0), at(14.0, 94.0 + pull)),
-      line_from(14.0, 94.0),
-      curve_from(14.0, 34.0, at(14.0, 34.0 - pull), at(24.0 - pull, 24.0)),
-      line_from(24.0, 24.0),
-      curve_from(104.0, 24.0, at(104.0 + pull, 24.0), at(114.0, 34.0 - pull)),
-      line_from(114.0, 34.0),
+      curve_from(at(114.0, 94.0), at(114.0, 94.0 + pull), at(104.0 + pull, 104.0)),
+      line_from(at(104.0, 104.0)),
+      curve_from(at(24.0, 104.0), at(24.0 - pull, 104.0), at(14.0, 94.0 + pull)),
+      line_from(at(14.0, 94.0)),
+      curve_from(at(14.0, 34.0), at(14.0, 34.0 - pull), at(24.0 - pull, 24.0)),
+      line_from(at(24.0, 24.0)),
+      curve_from(at(104.0, 24.0), at(104.0 + pull, 24.0), at(114.0, 34.0 - pull)),
+      line_from(at(114.0, 34.0)),
     ],
   }
 }

@@ -3,6 +3,7 @@
 import fewer { Curve, Handles, Node, Outline, Point }
 import math { tau }
 import random { Rng }
+import ./drawing { at, curve_from, line_from, rough_length }
 import ./gallery { Icon }
 
 table Shape | title: Str {
@@ -45,7 +46,6 @@ pub fn icon(number: Size, detail: F64 = 1.0) -> Icon {
 }
 
 fn between(low: F64, high: F64, edit rng: Rng) -> F64 { low + (high - low) * rng.float() }
-fn at(x: F64, y: F64) -> Point { Point { x, y } }
 fn whole(number: F64) -> Int { number.to_int() else panic("icons are small") }
 
 // Returns the outlines of a shape, on a canvas that is 1 across.
@@ -120,10 +120,6 @@ fn blob(center: Point, distances: [F64]) -> Outline {
   }
 }
 
-fn curve_from(point: Point, first: Point, second: Point) -> Node {
-  Node { point, handles: Handles { first, second } }
-}
-
 fn heart(notch: F64) -> Outline {
   Outline {
     nodes: [
@@ -142,7 +138,7 @@ fn rounded(half_height: F64, radius: F64) -> Outline {
     (out, onward) = (around(radius, F64(quarter) / 4.0), around(radius, F64(quarter + 1) / 4.0))
     (start, end) = (center.plus(out), center.plus(onward))
     nodes.push(curve_from(start, start.plus(onward.times(0.5523)), end.plus(out.times(0.5523))))
-    nodes.push(Node { point: end })
+    nodes.push(line_from(end))
   }
 
   Outline { nodes }
@@ -154,28 +150,20 @@ fn star(tips: Int, inner: F64) -> Outline {
   }))
 }
 
-fn length_of(edge: Curve) -> F64 {
-  edge.start.distance_to(edge.at(0.5)) + edge.at(0.5).distance_to(edge.end)
-}
-
 fn edges_of(outline: Outline) -> List<Curve> {
   List.filled_by(outline.nodes.size, node => outline.edge(node))
 }
 
 // Cuts the outlines into about `count` pieces, on a canvas that is 24 across.
 pub fn cut(outlines: [Outline], count: F64, as_curves: Bool) -> List<Outline> {
-  total = outlines.flat_map(edges_of).sum(length_of)
+  total = outlines.flat_map(edges_of).sum(rough_length)
   outlines.map(outline => {
     nodes = edges_of(outline).flat_map(edge => {
-      pieces = (length_of(edge) / total * count).ceil()
+      pieces = (rough_length(edge) / total * count).ceil()
       List.filled_by(whole(pieces), piece => {
         [a, b, c, d] = [0.0, 1.0, 2.0, 3.0].map(k => edge.at((F64(piece) + k / 3.0) / pieces))
           else panic("there are four")
-        if as_curves {
-          curve_from(a, handle(a, b, c, d), handle(d, c, b, a))
-        } else {
-          Node { point: a }
-        }
+        if as_curves { curve_from(a, handle(a, b, c, d), handle(d, c, b, a)) } else { line_from(a) }
       })
     })
 

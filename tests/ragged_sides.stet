@@ -3,6 +3,7 @@
 
 import error
 import fewer { Outline, Point, Straightness }
+import ../demo/drawing { at }
 import ../src/fitting/fitter { Fitter }
 import ../src/sides
 import ./generators
@@ -21,8 +22,6 @@ fn time_ragged_box(seed: u64) {
   time = Clock.monotonic() - start
   if time > 10s { fail error.other("ragged box {seed} took {time}") }
 }
-
-fn at(x: F64, y: F64) -> Point { Point { x, y } }
 
 // Its top edge steps between two rows of pixels.
 fn time_ragged_tracing() {
