@@ -1,6 +1,6 @@
-// Compares the package with the version in reference/, which is the package as it was before it was
-// tuned. That one takes a node at a time, on one core, and is not to be made faster. A mend that
-// changes answers is made in both.
+// Compares the package with the plain version of it in reference/. That one follows the same rules,
+// sides and decimals too, but takes a node at a time, on one core, and is not to be made faster. A
+// change to a rule is made in both.
 
 import fewer { Outline, Point, Straightness }
 import ../src/rounding { Decimals }

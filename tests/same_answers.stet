@@ -1,5 +1,4 @@
-// Compares the package with its reference version, on outlines that are too large for a test. It's
-// also the only place where the search really runs on several cores.
+// Compares the package with its reference version, on outlines that are too large for a test.
 //
 // Usage: same_answers [ICON_COUNT ODD_COUNT MOST_NODES]
 

@@ -1,4 +1,4 @@
-// Finds the straight sides in the ticket's words: it tries every run of edges, and ranks them all.
+// Finds the straight sides as NOTES.md defines them. It tries and ranks every row of edges.
 
 import ../../src/geometry { Curve, Outline, Point }
 import ./candidates { Fitter }
