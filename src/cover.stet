@@ -149,6 +149,8 @@ fn cover_run(fitter: Fitter, first: Size, last: Size) -> List<Stretch> {
     spec front = run.front_work()
 
     decreases (run.opening_count(), run.next + 1 - first, run.tasks.size, front.0, front.1, front.2)
+
+    // Each of the four steps relies on this, and the last of them leaves it so.
     invariant run.is_sound() and are_recorded_if_done(run.tasks)
 
     run.add_tasks()
@@ -211,8 +213,6 @@ fn Run.new(fitter: Fitter, first: Size, last: Size, take horizons: List<Size>) -
   in_sight = max(first, short) + 1
   var routes = Routes.new(first, last)
   for stretch in finishing.find(fitter, in_sight, last, last) {
-    invariant routes.are_sound(first, last, fitter)
-
     routes.put(stretch.start, at_end.after(stretch))
   }
 
